@@ -1,0 +1,15 @@
+// The names and titles that clients send. Each one's form is part of its type, so it's checked
+// once, where it's read from a request or from the disk.
+
+pub type BookId = Text where is_name(it)
+pub type Title = Text where is_title(it)
+
+fn is_name(text: Str) -> Bool {
+  1 <= text.size <= 32
+    and text.bytes.all(c => c.is_letter() or c.is_digit() or c is '-' | '_' | '.')
+}
+
+// A bar separates the fields of a line, so a title can't have one.
+fn is_title(text: Str) -> Bool {
+  1 <= text.size <= 300 and text.char_list().all(c => c != '|' and not c.is_unsafe_to_print())
+}

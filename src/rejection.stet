@@ -1,0 +1,5 @@
+// Why a request was rejected. The client gets "ERR" and the case's name.
+pub type Rejection =
+  | unknown  // There's no such command.
+  | bad      // An argument is missing or malformed.
+  | full     // The catalog is at its limit.
