@@ -1,4 +1,5 @@
 // What's known about one copy of a book.
+import ./call_numbers { CallNumber }
 import ./names { Title }
 
-pub data Book { title: Title }
+pub data Book { call_number: CallNumber, title: Title }

@@ -13,17 +13,19 @@ fn send(connection: Str, request: Str) -> Text {
   write_bytes(connection, "{request}\n", 10s).bytes().utf8_lossy().trim_end()
 }
 
-test "a book needs an id and a title" {
+test "a book needs an id, a call number and a title" {
   with_server(() => {
-    expect send("desk", "BOOK b1 Cosmos") == "OK"
+    expect send("desk", "BOOK b1 520 SAG | Cosmos") == "OK"
     expect send("desk", "BOOK b2") == "ERR bad"
-    expect send("desk", "BOOK b/2 Cosmos") == "ERR bad"
+    expect send("desk", "BOOK b2 520 SAG") == "ERR bad"
+    expect send("desk", "BOOK b2 | Cosmos") == "ERR bad"
+    expect send("desk", "BOOK b/2 520 SAG | Cosmos") == "ERR bad"
   })
 }
 
 test "a line that isn't a command closes the connection, and the lines after it aren't run" {
   with_server(() => {
-    reply = write_bytes("stranger", "HELLO\nBOOK b1 Cosmos\n", 1s)
+    reply = write_bytes("stranger", "HELLO\nBOOK b1 520 SAG | Cosmos\n", 1s)
     expect reply.bytes() == "ERR unknown\n"
     expect reply.is_closed()
   })
@@ -37,7 +39,7 @@ test "a line that's too long is refused" {
 
 test "a shutdown doesn't wait for an idle client" {
   with_server(() => {
-    expect send("desk", "BOOK b1 Cosmos") == "OK"
+    expect send("desk", "BOOK b1 520 SAG | Cosmos") == "OK"
     since = checkpoint()
     send_sigterm()
     expect since.exit_codes() == [0]

@@ -3,6 +3,7 @@
 import server/saved_state
 import server/store
 import ./books { Book }
+import ./call_numbers { CallNumber }
 import ./names { BookId, Title }
 import ./rejection { Rejection }
 
@@ -20,7 +21,7 @@ pub const database = saved_state.Database<State>.new()
 
 // ## The catalog
 
-pub fn State.put_book(edit self, id: BookId, title: Title) {
+pub fn State.put_book(edit self, id: BookId, call_number: CallNumber, title: Title) {
   if not @books.has(id) and @books.size() >= max_books { fail Rejection.full }
-  @books.put(id, Book { title })
+  @books.put(id, Book { call_number, title })
 }

@@ -47,6 +47,6 @@ fn respond(line: [u8]) -> Text {
 
 fn apply(edit state: State, command: Command) {
   match command {
-    :put_book(id, title) => state.put_book(id, title)
+    :put_book(id, call_number, title) => state.put_book(id, call_number, title)
   }
 }

@@ -1,0 +1,60 @@
+// Call numbers, and the order that they set on a shelf. README.md describes that order.
+import server/store
+
+const max_label_size = 64
+
+// Two call numbers compare as their keys do. Keys are saved, so a change to `sort_key` needs a
+// migration.
+pub type CallNumber { pub readonly label: Text, pub readonly key: Text }
+
+pub CallNumber is store.Row
+
+pub fn CallNumber.parse(label: Str) -> CallNumber? {
+  if label.size > max_label_size or not label.bytes.all(c => c is ' '..='~' and c != '|') {
+    return none
+  }
+
+  key = sort_key(label)
+  if key.is_empty() { none } else { CallNumber { label, key } }
+}
+
+const letters = ascii_set_where(c => c is 'A'..='Z')
+const digits = ascii_set_where(c => c is '0'..='9')
+
+// A key is the label's words and numbers with a space before each, which sorts before anything
+// that could make the previous one longer.
+fn sort_key(label: Str) -> Text {
+  text = label.replace("'", "").upper_ascii()
+  var key = "", at = 0
+  while at < text.size {
+    if letters.has(text[at]) {
+      // Digits that follow letters are a decimal, as in the author mark B123, which comes before
+      // B23. The exception is a label's first letters, as in the class QA76.
+      word_end = text.skip(at, letters)
+      end = if key.is_empty() { word_end } else { text.skip(word_end, digits) }
+      key.add(" {text[at..end]}")
+      at = end
+    } else if digits.has(text[at]) {
+      whole_end = text.skip(at, digits)
+      end = fraction_end(text, whole_end)
+      key.add(" {whole_number_key(text[at..whole_end])}{text[whole_end..end]}")
+      at = end
+    } else {
+      at += 1
+    }
+  }
+
+  key
+}
+
+// Returns the end of the point and digits that start at `at`, or `at` if there are none.
+fn fraction_end(text: Str, at: Size) -> Size {
+  has_fraction = text.get(at) == '.' and text.get(at + 1) is some(c) and c.is_digit()
+  if has_fraction { text.skip(at + 1, digits) } else { at }
+}
+
+// The count of digits comes first, so that 9 sorts before 10.
+fn whole_number_key(number: Str) -> Text {
+  significant = number[number.skip(0, "0")..]
+  "{significant.size.zero_pad(2)}{significant}"
+}
