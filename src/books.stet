@@ -2,4 +2,4 @@
 import ./call_numbers { CallNumber }
 import ./names { Title }
 
-pub data Book { call_number: CallNumber, title: Title }
+pub data Book { call_number: CallNumber, title: Title, is_on_loan: Bool = false }

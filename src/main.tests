@@ -1,5 +1,7 @@
 // These tests run the real main on a simulated network, disk and clock.
-import server/scenarios { checkpoint, send_sigterm, write_bytes }
+import server/scenarios {
+  checkpoint, close, power_loss, send_sigterm, set_disk_fault, start, write_bytes,
+}
 
 with scenarios
 
@@ -13,6 +15,20 @@ fn send(connection: Str, request: Str) -> Text {
   write_bytes(connection, "{request}\n", 10s).bytes().utf8_lossy().trim_end()
 }
 
+// Sends commands that have to succeed.
+fn tell(commands: [Str]) {
+  for command in commands { expect send("desk", command) == "OK" }
+}
+
+// Sends a query on a new connection, and returns the lines of its listing.
+fn ask(query: Str) -> List<Text> {
+  reply = send("asker", query)
+  close("asker")
+  lines = reply.lines()
+  expect lines[0] == "OK {lines.size - 1}"
+  lines[1..].map(line => "{line}")
+}
+
 test "a book needs an id, a call number and a title" {
   with_server(() => {
     expect send("desk", "BOOK b1 520 SAG | Cosmos") == "OK"
@@ -20,6 +36,40 @@ test "a book needs an id, a call number and a title" {
     expect send("desk", "BOOK b2 520 SAG") == "ERR bad"
     expect send("desk", "BOOK b2 | Cosmos") == "ERR bad"
     expect send("desk", "BOOK b/2 520 SAG | Cosmos") == "ERR bad"
+  })
+}
+
+test "a book is lent, corrected, returned and withdrawn" {
+  with_server(() => {
+    tell(["BOOK b1 520 SAG | Kosmos", "LOAN b1", "LOAN b1", "BOOK b1 523 SAG | Cosmos"])
+    expect ask("FIND b1") == ["on-loan b1 | 523 SAG | Cosmos"]
+    tell(["RETURN b1", "RETURN b1"])
+    expect ask("FIND b1") == ["unscanned b1 | 523 SAG | Cosmos"]
+    tell(["WITHDRAW b1"])
+    for verb in ["FIND", "LOAN", "RETURN", "WITHDRAW"] {
+      expect send("desk", "{verb} b1") == "ERR no_book"
+    }
+  })
+}
+
+test "a loan that can't be saved isn't confirmed or shown" {
+  with_server(() => {
+    tell(["BOOK b1 520 SAG | Cosmos"])
+    set_disk_fault(:full)
+    expect send("desk", "LOAN b1") == "ERR down"
+    expect ask("FIND b1") == ["unscanned b1 | 520 SAG | Cosmos"]
+  })
+}
+
+test "whatever fails, a confirmed loan is kept" {
+  with_server(() => {
+    tell(["BOOK b1 520 SAG | Cosmos"])
+    reply = simulate(() => send("desk", "LOAN b1"))
+    power_loss()
+    start([])
+    found = ask("FIND b1")
+    expect found == ["on-loan b1 | 520 SAG | Cosmos"]
+      or (reply != "OK" and found == ["unscanned b1 | 520 SAG | Cosmos"])
   })
 }
 

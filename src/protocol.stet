@@ -3,16 +3,28 @@ import ./call_numbers { CallNumber }
 import ./names { BookId, Title }
 import ./rejection { Rejection }
 
-pub type Command = put_book(BookId, CallNumber, Title)
+pub type Request = command(Command) | query(Query)
 
-pub fn parse(line: [u8]) -> Command {
+pub type Command =
+  | put_book(BookId, CallNumber, Title)
+  | withdraw(BookId)
+  | lend(BookId)
+  | take_back(BookId)
+
+pub type Query = find(BookId)
+
+pub fn parse(line: [u8]) -> Request {
   (verb, rest) = line.trim().cut(' ')
   arguments = (rest else []).trim()
   match verb {
     "BOOK" => {
       (id, label, title) = three_fields(arguments)
-      :put_book(book_id(id), call_number(label), book_title(title))
+      :command(:put_book(book_id(id), call_number(label), book_title(title)))
     }
+    "WITHDRAW" => :command(:withdraw(book_id(arguments)))
+    "LOAN" => :command(:lend(book_id(arguments)))
+    "RETURN" => :command(:take_back(book_id(arguments)))
+    "FIND" => :query(:find(book_id(arguments)))
     else => fail Rejection.unknown
   }
 }

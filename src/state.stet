@@ -21,7 +21,25 @@ pub const database = saved_state.Database<State>.new()
 
 // ## The catalog
 
+pub fn State.book(self, id: BookId) -> Book { @books.get(id) else fail Rejection.no_book }
+
+// Adds a book, or corrects its entry.
 pub fn State.put_book(edit self, id: BookId, call_number: CallNumber, title: Title) {
-  if not @books.has(id) and @books.size() >= max_books { fail Rejection.full }
-  @books.put(id, Book { call_number, title })
+  if @books.get(id) is some(book) {
+    @books.put(id, Book { ..book, call_number, title })
+  } else {
+    if @books.size() >= max_books { fail Rejection.full }
+    @books.insert(id, Book { call_number, title })
+  }
+}
+
+pub fn State.withdraw(edit self, id: BookId) {
+  if not @books.has(id) { fail Rejection.no_book }
+  @books.remove(id)
+}
+
+// Records a loan or a return. The desk has the book in its hands, so it's believed whatever was
+// recorded before.
+pub fn State.set_on_loan(edit self, id: BookId, is_on_loan: Bool) {
+  @books.put(id, Book { ..@book(id), is_on_loan })
 }

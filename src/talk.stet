@@ -1,10 +1,12 @@
-// Handles one connection. A change gets its reply only once it's safely on disk.
+// Handles one connection. A change gets its reply only once it's safely on disk, and a query sees
+// only what's on disk.
 import error
 import net
 import server/listener
 import server/rules
 import ./protocol { Command }
 import ./rejection { Rejection }
+import ./reports
 import ./state { database, State }
 
 const max_line_size = 1_024
@@ -40,13 +42,27 @@ pub fn send_goodbye(socket: net.Conn, reason: listener.EndReason) {
 }
 
 fn respond(line: [u8]) -> Text {
-  command = protocol.parse(line)
-  database.change(rules.no_caller(), (state, _) => apply(edit state, command))
-  "OK"
+  match protocol.parse(line) {
+    :query(query) => listing(reports.run(database.state(), query))
+    :command(command) => {
+      database.change(rules.no_caller(), (state, _) => apply(edit state, command))
+      "OK"
+    }
+  }
+}
+
+fn listing(lines: [Text]) -> Text {
+  var reply = "OK {lines.size}"
+  for line in lines { reply.add("\n{line}") }
+
+  reply
 }
 
 fn apply(edit state: State, command: Command) {
   match command {
     :put_book(id, call_number, title) => state.put_book(id, call_number, title)
+    :withdraw(id) => state.withdraw(id)
+    :lend(id) => state.set_on_loan(id, true)
+    :take_back(id) => state.set_on_loan(id, false)
   }
 }
