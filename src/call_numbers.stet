@@ -18,6 +18,26 @@ pub fn CallNumber.parse(label: Str) -> CallNumber? {
   if key.is_empty() { none } else { CallNumber { label, key } }
 }
 
+// The call numbers from `first` to `last`, and those that begin with `last`. So the range from 500
+// to 599 holds 599.9 ABC.
+pub type Range {
+  pub readonly first: CallNumber,
+  pub readonly last: CallNumber,
+  pub readonly end_key: Text,
+}
+
+pub Range is store.Row
+
+// Returns none if the range would run backward.
+pub fn Range.of(first: CallNumber, last: CallNumber) -> Range? {
+  end_key = "{last.key}~"  // A tilde sorts after every character of a key.
+  if first.key < end_key { Range { first, last, end_key } } else { none }
+}
+
+pub fn Range.holds(self, number: CallNumber) -> Bool { @first.key <= number.key < @end_key }
+
+// ## Sort keys
+
 const letters = ascii_set_where(c => c is 'A'..='Z')
 const digits = ascii_set_where(c => c is '0'..='9')
 

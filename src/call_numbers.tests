@@ -1,4 +1,6 @@
-fn key(label: Str) -> Text { CallNumber.parse(label)?.key else panic("not a call number") }
+fn number(label: Str) -> CallNumber { CallNumber.parse(label) else panic("not a call number") }
+
+fn key(label: Str) -> Text { number(label).key }
 
 fn is_rising(labels: [Str]) -> Bool {
   every i in 1..labels.size { key(labels[i - 1]) < key(labels[i]) }
@@ -43,5 +45,19 @@ test "two decimals sort by value" (a: u16, b: u16) {
 }
 
 test "an accepted label is kept as it was written" (label: Text) {
-  if CallNumber.parse(label) is some(number) { expect number.label == label }
+  if CallNumber.parse(label) is some(parsed) { expect parsed.label == label }
 }
+
+fn holds(first: Str, last: Str, label: Str) -> Bool {
+  range = Range.of(number(first), number(last)) else panic("a backward range")
+  range.holds(number(label))
+}
+
+test "a range holds its ends, and whatever begins with its last call number" {
+  expect holds("500", "599", each("500", "510 EUC", "599", "599 ZIM", "599.99 ZIM"))
+  expect not holds("500", "599", each("499.9", "600", "5990", "59", "FIC"))
+  expect holds("FIC DAV", "FIC D", each("FIC DAV", "FIC DYE"))
+  expect not holds("FIC A", "FIC D", "FIC E")
+}
+
+expect Range.of(number("600"), number("599")) is none

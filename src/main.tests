@@ -52,6 +52,16 @@ test "a book is lent, corrected, returned and withdrawn" {
   })
 }
 
+test "shelves are added, changed, removed, and listed in call number order" {
+  with_server(() => {
+    tell(["SHELF A FIC A | FIC K", "SHELF B 000 | 499", "SHELF C 600 | 999", "SHELF B 000 | 599"])
+    tell(["REMOVE C"])
+    expect ask("SHELVES") == ["unscanned B | 000 | 599", "unscanned A | FIC A | FIC K"]
+    expect send("desk", "REMOVE C") == "ERR no_shelf"
+    expect send("desk", "SHELF C 999 | 600") == "ERR bad"
+  })
+}
+
 test "a loan that can't be saved isn't confirmed or shown" {
   with_server(() => {
     tell(["BOOK b1 520 SAG | Cosmos"])

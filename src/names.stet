@@ -2,6 +2,7 @@
 // once, where it's read from a request or from the disk.
 
 pub type BookId = Text where is_name(it)
+pub type ShelfName = Text where is_name(it)
 pub type Title = Text where is_title(it)
 
 fn is_name(text: Str) -> Bool {

@@ -1,6 +1,6 @@
 // Parses a line into a request. README.md describes the protocol.
-import ./call_numbers { CallNumber }
-import ./names { BookId, Title }
+import ./call_numbers { CallNumber, Range }
+import ./names { BookId, ShelfName, Title }
 import ./rejection { Rejection }
 
 pub type Request = command(Command) | query(Query)
@@ -10,8 +10,10 @@ pub type Command =
   | withdraw(BookId)
   | lend(BookId)
   | take_back(BookId)
+  | put_shelf(ShelfName, Range)
+  | remove_shelf(ShelfName)
 
-pub type Query = find(BookId)
+pub type Query = find(BookId) | shelves
 
 pub fn parse(line: [u8]) -> Request {
   (verb, rest) = line.trim().cut(' ')
@@ -24,7 +26,14 @@ pub fn parse(line: [u8]) -> Request {
     "WITHDRAW" => :command(:withdraw(book_id(arguments)))
     "LOAN" => :command(:lend(book_id(arguments)))
     "RETURN" => :command(:take_back(book_id(arguments)))
+    "SHELF" => {
+      (name, first, last) = three_fields(arguments)
+      range = Range.of(call_number(first), call_number(last)) else fail Rejection.bad
+      :command(:put_shelf(shelf_name(name), range))
+    }
+    "REMOVE" => :command(:remove_shelf(shelf_name(arguments)))
     "FIND" => :query(:find(book_id(arguments)))
+    "SHELVES" => if arguments.is_empty() { :query(:shelves) } else { fail Rejection.bad }
     else => fail Rejection.unknown
   }
 }
@@ -39,6 +48,8 @@ fn three_fields(arguments: [u8]) -> ([u8], [u8], [u8]) {
 fn text(field: [u8]) -> Str { field.trim().utf8() else fail Rejection.bad }
 
 fn book_id(field: [u8]) -> BookId { BookId.of(text(field)) else fail Rejection.bad }
+
+fn shelf_name(field: [u8]) -> ShelfName { ShelfName.of(text(field)) else fail Rejection.bad }
 
 fn book_title(field: [u8]) -> Title { Title.of(text(field)) else fail Rejection.bad }
 

@@ -3,13 +3,18 @@
 import server/saved_state
 import server/store
 import ./books { Book }
-import ./call_numbers { CallNumber }
-import ./names { BookId, Title }
+import ./call_numbers { CallNumber, Range }
+import ./names { BookId, ShelfName, Title }
 import ./rejection { Rejection }
+import ./shelves { Shelf }
 
 const max_books = 200_000
+const max_shelves = 5_000
 
-pub type State { pub readonly books: store.Table<BookId, Book> = store.Table(max_rows: max_books) }
+pub type State {
+  pub readonly books: store.Table<BookId, Book> = store.Table(max_rows: max_books),
+  pub readonly shelves: store.Table<ShelfName, Shelf> = store.Table(max_rows: max_shelves),
+}
 
 pub State is store.Tables
 
@@ -42,4 +47,17 @@ pub fn State.withdraw(edit self, id: BookId) {
 // recorded before.
 pub fn State.set_on_loan(edit self, id: BookId, is_on_loan: Bool) {
   @books.put(id, Book { ..@book(id), is_on_loan })
+}
+
+// ## Shelves
+
+// Adds a shelf, or changes its range.
+pub fn State.put_shelf(edit self, name: ShelfName, range: Range) {
+  if not @shelves.has(name) and @shelves.size() >= max_shelves { fail Rejection.full }
+  @shelves.put(name, Shelf { range })
+}
+
+pub fn State.remove_shelf(edit self, name: ShelfName) {
+  if not @shelves.has(name) { fail Rejection.no_shelf }
+  @shelves.remove(name)
 }

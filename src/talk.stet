@@ -64,5 +64,7 @@ fn apply(edit state: State, command: Command) {
     :withdraw(id) => state.withdraw(id)
     :lend(id) => state.set_on_loan(id, true)
     :take_back(id) => state.set_on_loan(id, false)
+    :put_shelf(name, range) => state.put_shelf(name, range)
+    :remove_shelf(name) => state.remove_shelf(name)
   }
 }

@@ -1,0 +1,4 @@
+// One shelf.
+import ./call_numbers { Range }
+
+pub data Shelf { range: Range }
