@@ -1,9 +1,13 @@
-// The names and titles that clients send. Each one's form is part of its type, so it's checked
-// once, where it's read from a request or from the disk.
+// Small types that the other modules share. The form of a name or a title is part of its type, so
+// it's checked once, where it's read from a request or from the disk.
 
 pub type BookId = Text where is_name(it)
 pub type ShelfName = Text where is_name(it)
 pub type Title = Text where is_title(it)
+
+// A count of the events so far, which puts loans, returns and sweeps in order whatever the clock
+// says.
+pub type Tick = Int
 
 fn is_name(text: Str) -> Bool {
   1 <= text.size <= 32

@@ -1,0 +1,121 @@
+// Turns a scanner's reads into stretches of shelf, and joins the stretches that overlap.
+import ./names { BookId, Tick }
+
+// What a scanner can read. A stray is a book that wasn't in the catalog when it was read.
+pub type Mark = left_end | book(BookId) | stray(BookId) | right_end
+
+// The scanner read `left` and then `right`, so nothing stood between them.
+pub data Gap { left: Mark, right: Mark, swept_at: Tick }
+
+// A part of a shelf that has been swept with no break.
+pub data Stretch { gaps: List<Gap> } where gaps.size > 0
+
+// Returns none if there are too few marks to have a gap between them.
+pub fn Stretch.of(marks: [Mark], swept_at: Tick) -> Stretch? {
+  if marks.size < 2 { return none }
+  Stretch {
+    gaps: List.filled_by(marks.size - 1, i => Gap {
+      left: marks[i],
+      right: marks[i + 1],
+      swept_at,
+    }),
+  }
+}
+
+pub fn Stretch.first_gap(self) -> read Gap { @gaps[0] }
+
+pub fn Stretch.last_gap(self) -> read Gap { @gaps[@gaps.size - 1] }
+
+pub fn Stretch.marks(self) -> List<Mark> { [@first_gap().left] + @gaps.map(gap => gap.right) }
+
+pub fn Stretch.is_whole_shelf(self) -> Bool {
+  @first_gap().left is :left_end and @last_gap().right is :right_end
+}
+
+// Every part of the stretch has been swept at this time or later.
+pub fn Stretch.swept_since(self) -> Tick {
+  var oldest = @first_gap().swept_at
+  for gap in @gaps { oldest = min(oldest, gap.swept_at) }
+
+  oldest
+}
+
+// Adds a new sweep to a shelf's stretches, and joins it to each one that it overlaps. If it
+// contradicts one, the shelf has changed there, so older sweeps are forgotten until the rest agree.
+pub fn add_sweep(take stretches: List<Stretch>, take sweep: Stretch) -> List<Stretch> {
+  var joined = sweep, pending = stretches, apart = List<Stretch>()
+  while pending.pop() is some(older) {
+    if joined.is_whole_shelf() { break }
+    if join(older, joined) is some(longer) {
+      joined = longer
+    } else if contradicts(older, joined) {
+      pending.append(older.without_sweep(oldest_in_dispute(older, joined)))
+    } else {
+      apart.push(older)
+    }
+  }
+
+  if joined.is_whole_shelf() { return [joined] }
+
+  // It may have grown since they were compared.
+  apart.retain(older => not contradicts(older, joined))
+  apart.reversed() + [joined]
+}
+
+// Two stretches join if they agree on the first gap of their overlap and on the last. In between,
+// the newer one is believed.
+//
+// Sharing one book isn't enough. It may have been moved between the two sweeps, and joining them
+// there would pass over all the shelf between its two places.
+fn join(older: Stretch, newer: Stretch) -> Stretch? {
+  start = older.find(newer.first_gap())
+  end = older.find(newer.last_gap())
+  if start is none and newer.find(older.first_gap()) is none { return none }
+  if end is none and newer.find(older.last_gap()) is none { return none }
+
+  before = if start is some(at) { older.gaps[..at] } else { [] }
+  after = if end is some(at) { older.gaps[at + 1..] } else { [] }
+  joined = Stretch { gaps: before + newer.gaps + after }
+
+  // A book that's in both, but outside the overlap, has been moved.
+  marks = joined.marks()
+  if Set.of(marks).size == marks.size { joined } else { none }
+}
+
+// Returns the position of the gap between the same two marks.
+fn Stretch.find(self, wanted: Gap) -> Int? {
+  @gaps.find_where(gap => gap.left == wanted.left and gap.right == wanted.right)
+}
+
+// Two stretches that didn't join can only share a book if one ends with it and the other begins
+// with it. A whole shelf leaves no room for another stretch.
+fn contradicts(older: Stretch, newer: Stretch) -> Bool {
+  if older.is_whole_shelf() { return true }
+
+  newer_marks = Set.of(newer.marks())
+  shared = older.marks().count(mark => newer_marks.has(mark))
+  is_touching = older.last_gap().right == newer.first_gap().left
+    or newer.last_gap().right == older.first_gap().left
+  shared > if is_touching { 1 } else { 0 }
+}
+
+// Returns the time of the oldest sweep in `older` that read a mark of `newer`, or of its oldest
+// sweep if none did.
+fn oldest_in_dispute(older: Stretch, newer: Stretch) -> Tick {
+  newer_marks = Set.of(newer.marks())
+  disputed = older.gaps.filter(gap => newer_marks.has(gap.left) or newer_marks.has(gap.right))
+  disputed.map(gap => gap.swept_at).min() else older.swept_since()
+}
+
+// Returns the pieces that are left without the gaps of one sweep.
+fn Stretch.without_sweep(self, swept_at: Tick) -> List<Stretch> {
+  var pieces = List<Stretch>(), start = 0
+  for end in 0..=@gaps.size {
+    if end == @gaps.size or @gaps[end].swept_at == swept_at {
+      if start < end { pieces.push(Stretch { gaps: @gaps[start..end] }) }
+      start = end + 1
+    }
+  }
+
+  pieces
+}

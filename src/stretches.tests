@@ -1,0 +1,88 @@
+// In these tests a sweep is written with one character for each mark, as in "[abc".
+
+fn stretch(text: Str, swept_at: Tick) -> Stretch {
+  marks = text.char_list().map(c => match c {
+    '[' => Mark.left_end
+    ']' => Mark.right_end
+    else => Mark.book("{c}")
+  })
+
+  Stretch.of(marks, swept_at) else panic("too short")
+}
+
+fn spell(part: Stretch) -> Text {
+  letters: List<Text> = part.marks().map(mark => match mark {
+    :left_end => "["
+    :right_end => "]"
+    :book(id) | :stray(id) => "{id}"
+  })
+
+  letters.join("")
+}
+
+// Each sweep is made one tick after the one before.
+fn swept(sweeps: [Str]) -> List<Stretch> {
+  var stretches = List<Stretch>()
+  for tick, sweep in sweeps { stretches = add_sweep(stretches, stretch(sweep, tick)) }
+
+  stretches
+}
+
+fn joined(sweeps: [Str]) -> Text { swept(sweeps).map(part => spell(part)).join(" ") }
+
+test "sweeps that overlap by two books are joined, in any order" {
+  expect joined(["[abc", "bcde]"]) == "[abcde]"
+  expect joined(["bcde]", "[abc"]) == "[abcde]"
+  expect joined(["[ab", "de]", "abcde"]) == "[abcde]"
+  expect joined(["[abcd", "bc"]) == "[abcd"
+  expect joined(["bc", "abcd", "abcd"]) == "abcd"
+}
+
+test "sweeps that share one book or none stay apart until another bridges them" {
+  expect joined(["[ab", "cd]"]) == "[ab cd]"
+  expect joined(["[abc", "cde]"]) == "[abc cde]"
+  expect joined(["[abc", "cde]", "bcd"]) == "[abcde]"
+}
+
+test "inside an overlap, the newer sweep is believed" {
+  expect joined(["[abdcefg]", "abcdef"]) == "[abcdefg]"
+  expect joined(["[abxcd", "abcde]"]) == "[abcde]"
+}
+
+test "books that were moved don't join two parts of a shelf" {
+  expect joined(["[abx", "xyz]"]) == "[abx xyz]"
+  expect joined(["[axybc", "xyz]"]) == "xyz]"
+  expect joined(["abcd", "cdab"]) == "cdab"
+  expect joined(["[xabcd]", "bcxd]"]) == "bcxd]"
+}
+
+test "a contradiction forgets the oldest sweep in dispute, and keeps the others" {
+  expect joined(["[abcdef]", "[abcd", "cdfe]"]) == "[abcdfe]"
+  expect joined(["[abcd", "cdef", "exfg"]) == "[abc exfg"
+  expect joined(["[abc]", "pq"]) == "pq"
+}
+
+test "a sweep of the whole shelf replaces all the others" {
+  expect joined(["[ab", "pq", "[ba]"]) == "[ba]"
+}
+
+test "only the gaps that a sweep crosses get its time" {
+  [whole] = swept(["[abcd]", "[ab", "cd]"]) else panic("not joined")
+  expect whole.gaps.map(gap => gap.swept_at) == [1, 1, 0, 2, 2]
+}
+
+const still_shelf = "[abcdef]"
+
+type Position = Int where 0 <= it < 8
+
+test "on a shelf that doesn't change, sweeps join up exactly when they cover it with overlaps" (
+  ends: List<(Position, Position)>,
+) {
+  spans = ends.filter(((a, b)) => a != b).map(((a, b)) => (min(a, b), max(a, b)))
+  stretches = swept(spans.map(((first, last)) => still_shelf[first..last + 1]))
+  expect stretches.all(part => still_shelf.contains(spell(part)))
+
+  // Every book has to have been swept along with both of its neighbors.
+  is_covered = every book in 1..=6 { spans.any(((first, last)) => first < book < last) }
+  expect stretches.any(part => part.is_whole_shelf()) == is_covered
+}
