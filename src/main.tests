@@ -1,4 +1,5 @@
 // These tests run the real main on a simulated network, disk and clock.
+import tasks
 import server/scenarios {
   checkpoint, close, power_loss, send_sigterm, set_disk_fault, start, write_bytes,
 }
@@ -19,6 +20,14 @@ fn send(connection: Str, request: Str) -> Text {
 fn tell(commands: [Str]) {
   for command in commands { expect send("desk", command) == "OK" }
 }
+
+// Sends a whole sweep, whose reads are separated by spaces, and returns the reply to its end.
+fn sweep_from(scanner: Str, shelf: Str, reads: Str) -> Text {
+  expect send(scanner, "SWEEP {shelf}") == "OK"
+  send(scanner, "{reads.replace(" ", "\n")}\nDONE")
+}
+
+fn sweep(shelf: Str, reads: Str) -> Text { sweep_from("scanner", shelf, reads) }
 
 // Sends a query on a new connection, and returns the lines of its listing.
 fn ask(query: Str) -> List<Text> {
@@ -59,6 +68,53 @@ test "shelves are added, changed, removed, and listed in call number order" {
     expect ask("SHELVES") == ["unscanned B | 000 | 599", "unscanned A | FIC A | FIC K"]
     expect send("desk", "REMOVE C") == "ERR no_shelf"
     expect send("desk", "SHELF C 999 | 600") == "ERR bad"
+  })
+}
+
+// Books a to e belong on shelf A in that order, and y and z on shelf B.
+fn with_library(scenario: fn()) {
+  with_server(() => {
+    tell(["SHELF A 100 | 599", "SHELF B 600 | 999"])
+    tell(["BOOK a 100 | Ants", "BOOK b 200 | Bees", "BOOK c 300 | Cats", "BOOK d 400 | Dogs"])
+    tell(["BOOK e 500 | Eels", "BOOK y 800 | Yaks", "BOOK z 900 | Zebras"])
+    scenario()
+  })
+}
+
+test "a shelf is scanned once its sweeps join up, even across a power failure" {
+  with_library(() => {
+    expect sweep("A", "[ a a b a c") == "OK partial"
+    power_loss()
+    start([])
+    expect ask("SHELVES") == ["partial A | 100 | 599", "unscanned B | 600 | 999"]
+    expect sweep_from("later", "A", "b c d d e ]") == "OK scanned"
+    expect ask("SHELVES") == ["scanned A | 100 | 599", "unscanned B | 600 | 999"]
+  })
+}
+
+test "scanners that sweep one shelf at once have their sweeps joined" {
+  with_library(() => {
+    replies = simulate(only: [], () => {
+      tasks.map(["[ a b", "a b c d", "c d e ]"], reads => sweep_from(reads, "A", reads))
+    })
+
+    expect replies.sorted() == ["OK partial", "OK partial", "OK scanned"]
+  })
+}
+
+test "a sweep with a bad read, or that's cut off, is dropped" {
+  with_library(() => {
+    expect send("scanner", "SWEEP C") == "ERR no_shelf"
+    expect sweep("A", "a a") == "ERR bad"
+
+    // Forgetting DONE mustn't put the next shelf's books on this one.
+    reply = write_bytes("scanner", "SWEEP A\n[\na\nSWEEP B\ny\n]\nDONE\n", 1s)
+    expect reply.bytes() == "OK\nERR bad\n"
+    expect reply.is_closed()
+
+    expect send("flat", "SWEEP A\n[\na\n]") == "OK"
+    close("flat")
+    expect ask("SHELVES") == ["unscanned A | 100 | 599", "unscanned B | 600 | 999"]
   })
 }
 

@@ -1,7 +1,7 @@
 // Small types that the other modules share. The form of a name or a title is part of its type, so
 // it's checked once, where it's read from a request or from the disk.
 
-pub type BookId = Text where is_name(it)
+pub type BookId = Text where is_name(it) and it != "DONE"  // That word ends a sweep.
 pub type ShelfName = Text where is_name(it)
 pub type Title = Text where is_title(it)
 

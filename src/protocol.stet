@@ -2,8 +2,9 @@
 import ./call_numbers { CallNumber, Range }
 import ./names { BookId, ShelfName, Title }
 import ./rejection { Rejection }
+import ./stretches { Mark }
 
-pub type Request = command(Command) | query(Query)
+pub type Request = command(Command) | query(Query) | sweep(ShelfName)
 
 pub type Command =
   | put_book(BookId, CallNumber, Title)
@@ -32,9 +33,20 @@ pub fn parse(line: [u8]) -> Request {
       :command(:put_shelf(shelf_name(name), range))
     }
     "REMOVE" => :command(:remove_shelf(shelf_name(arguments)))
+    "SWEEP" => :sweep(shelf_name(arguments))
     "FIND" => :query(:find(book_id(arguments)))
     "SHELVES" => if arguments.is_empty() { :query(:shelves) } else { fail Rejection.bad }
     else => fail Rejection.unknown
+  }
+}
+
+// Parses a line in a sweep. Returns none for the line that ends it.
+pub fn parse_read(line: [u8]) -> Mark? {
+  match line.trim() {
+    "DONE" => none
+    "[" => Mark.left_end
+    "]" => Mark.right_end
+    else => Mark.book(book_id(line))
   }
 }
 

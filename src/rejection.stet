@@ -1,7 +1,7 @@
 // Why a request was rejected. The client gets "ERR" and the case's name.
 pub type Rejection =
   | unknown   // There's no such command.
-  | bad       // An argument is missing or malformed.
+  | bad       // An argument is malformed, or a sweep is too short or runs past an end.
   | no_book   // The catalog has no such book.
   | no_shelf  // There's no such shelf.
-  | full      // There would be too many books or shelves.
+  | full      // There would be too many books or shelves, or too many books on a shelf.

@@ -25,7 +25,7 @@ fn list_shelves(state: State) -> List<Text> {
 }
 
 fn describe_shelf(name: ShelfName, shelf: Shelf) -> Text {
-  "unscanned {name} | {shelf.range.first.label} | {shelf.range.last.label}"
+  "{shelf.progress().name} {name} | {shelf.range.first.label} | {shelf.range.last.label}"
 }
 
 fn describe(id: BookId, book: Book) -> Text { "{id} | {book.call_number.label} | {book.title}" }

@@ -1,4 +1,20 @@
-// One shelf.
+// One shelf, and how much of it has been scanned.
 import ./call_numbers { Range }
+import ./stretches { Stretch }
 
-pub data Shelf { range: Range }
+pub data Shelf { range: Range, stretches: List<Stretch> = [] }
+
+// Returns the stretch that runs from one end of the shelf to the other, if the sweeps join up.
+pub fn Shelf.whole(self) -> read Stretch? { @stretches.first_where(part => part.is_whole_shelf()) }
+
+pub type Progress = unscanned | partial | scanned
+
+pub fn Shelf.progress(self) -> Progress {
+  if @whole() is not none {
+    :scanned
+  } else if @stretches.is_empty() {
+    :unscanned
+  } else {
+    :partial
+  }
+}

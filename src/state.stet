@@ -4,14 +4,17 @@ import server/saved_state
 import server/store
 import ./books { Book }
 import ./call_numbers { CallNumber, Range }
-import ./names { BookId, ShelfName, Title }
+import ./names { BookId, ShelfName, Tick, Title }
 import ./rejection { Rejection }
-import ./shelves { Shelf }
+import ./shelves { Progress, Shelf }
+import ./stretches { Stretch }
+import ./sweeps { max_books_per_shelf, Sweep }
 
 const max_books = 200_000
 const max_shelves = 5_000
 
 pub type State {
+  clock: Tick = 0,
   pub readonly books: store.Table<BookId, Book> = store.Table(max_rows: max_books),
   pub readonly shelves: store.Table<ShelfName, Shelf> = store.Table(max_rows: max_shelves),
 }
@@ -23,6 +26,11 @@ pub State is saved_state.Stored {
 }
 
 pub const database = saved_state.Database<State>.new()
+
+fn State.next_tick(edit self) -> Tick {
+  @clock += 1
+  @clock
+}
 
 // ## The catalog
 
@@ -51,6 +59,10 @@ pub fn State.set_on_loan(edit self, id: BookId, is_on_loan: Bool) {
 
 // ## Shelves
 
+pub fn State.shelf(self, name: ShelfName) -> Shelf {
+  @shelves.get(name) else fail Rejection.no_shelf
+}
+
 // Adds a shelf, or changes its range.
 pub fn State.put_shelf(edit self, name: ShelfName, range: Range) {
   if not @shelves.has(name) and @shelves.size() >= max_shelves { fail Rejection.full }
@@ -60,4 +72,28 @@ pub fn State.put_shelf(edit self, name: ShelfName, range: Range) {
 pub fn State.remove_shelf(edit self, name: ShelfName) {
   if not @shelves.has(name) { fail Rejection.no_shelf }
   @shelves.remove(name)
+}
+
+// ## Sweeps
+
+pub fn State.begin_sweep(self, name: ShelfName) -> Sweep {
+  if not @shelves.has(name) { fail Rejection.no_shelf }
+  Sweep(name, @clock)
+}
+
+pub fn State.finish_sweep(edit self, sweep: Sweep) -> Progress {
+  var shelf = @shelf(sweep.shelf)
+  marks = sweep.marks.map(mark => if mark is :book(id) and not @books.has(id) {
+    :stray(id)
+  } else {
+    mark
+  })
+
+  swept = Stretch.of(marks, sweep.begun_at) else fail Rejection.bad
+  shelf.stretches = stretches.add_sweep(shelf.stretches, swept)
+  if shelf.stretches.sum(part => part.book_count()) > max_books_per_shelf { fail Rejection.full }
+
+  _ = @next_tick()
+  @shelves.put(sweep.shelf, shelf)
+  shelf.progress()
 }

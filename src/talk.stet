@@ -8,19 +8,30 @@ import ./protocol { Command }
 import ./rejection { Rejection }
 import ./reports
 import ./state { database, State }
+import ./sweeps { Sweep }
 
 const max_line_size = 1_024
 
-pub const options: listener.Options = listener.Options { idle_timeout: 10m, shutdown_timeout: 4s }
+pub const options: listener.Options = listener.Options {
+  idle_timeout: 10m,
+  memory_per_connection: 128 << 10,
+  shutdown_timeout: 4s,
+}
+
+type Session = taking_requests | sweeping(Sweep)
 
 pub fn handle_connection(edit connection: listener.Connection) {
+  var session = Session.taking_requests
   loop {
-    connection.mark_idle()  // A shutdown doesn't wait for a connection that is between requests.
+    connection.mark_idle()  // A shutdown doesn't wait for a connection that is between lines.
     line = connection.read_line(max_line_size)
-    reply = respond(line) catch e {
+    reply = respond(edit session, line) catch e {
       match e {
         // The client may be speaking another protocol, so its later lines mustn't run as commands.
         Rejection(:unknown) => return connection.send("ERR unknown\n")
+        // Carrying on after a lost read would make a book seem missing.
+        Rejection(reason) if session is :sweeping(_) =>
+          return connection.send("ERR {reason.name}\n")
         Rejection(reason) => "ERR {reason.name}"
         error.Error(failure) => {
           Log.line("can't save a change: {failure}")
@@ -29,7 +40,7 @@ pub fn handle_connection(edit connection: listener.Connection) {
       }
     }
 
-    connection.send("{reply}\n")
+    if reply is some(text) { connection.send("{text}\n") }
   }
 }
 
@@ -41,8 +52,25 @@ pub fn send_goodbye(socket: net.Conn, reason: listener.EndReason) {
   }
 }
 
-fn respond(line: [u8]) -> Text {
+// Returns none for a read in a sweep, which gets no reply.
+fn respond(edit session: Session, line: [u8]) -> Text? {
+  if edit session is :sweeping(sweep) {
+    if protocol.parse_read(line) is some(mark) {
+      sweep.add_read(mark)
+      return none
+    }
+
+    finished = copy sweep
+    session = :taking_requests
+    progress = database.change(rules.no_caller(), (state, _) => state.finish_sweep(finished))
+    return "OK {progress.name}"
+  }
+
   match protocol.parse(line) {
+    :sweep(shelf) => {
+      session = :sweeping(database.state().begin_sweep(shelf))
+      "OK"
+    }
     :query(query) => listing(reports.run(database.state(), query))
     :command(command) => {
       database.change(rules.no_caller(), (state, _) => apply(edit state, command))
