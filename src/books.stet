@@ -1,5 +1,32 @@
 // What's known about one copy of a book.
 import ./call_numbers { CallNumber }
-import ./names { Title }
+import ./names { ShelfName, Tick, Title }
 
-pub data Book { call_number: CallNumber, title: Title, is_on_loan: Bool = false }
+// The book was read on this shelf, and nothing since has shown that it left.
+pub data Sighting { shelf: ShelfName }
+
+pub data Book {
+  call_number: CallNumber,
+  title: Title,
+  is_on_loan: Bool = false,
+  sighting: Sighting? = none,
+  accounted_at: Tick,  // The latest time when it's known to have been in the library or on loan.
+}
+
+pub fn Book.is_on(self, shelf: ShelfName) -> Bool {
+  @sighting is some(seen) and seen.shelf == shelf
+}
+
+// Records that somebody has the book in their hands, so that it's on no shelf.
+pub fn Book.take_off_shelf(edit self, now: Tick) {
+  @sighting = none
+  @accounted_at = now
+}
+
+// Records a read in a sweep that began at `begun_at` and is now done.
+pub fn Book.record_read(edit self, shelf: ShelfName, begun_at: Tick, now: Tick) {
+  // A book that was lent during the sweep was read before it left.
+  if @is_on_loan and @accounted_at > begun_at { return }
+  @sighting = Sighting { shelf }
+  @accounted_at = now
+}

@@ -118,6 +118,53 @@ test "a sweep with a bad read, or that's cut off, is dropped" {
   })
 }
 
+test "a report shows how far the sweeps have got, and which books have to go to the desk" {
+  with_library(() => {
+    tell(["LOAN b"])
+    expect sweep("A", "[ a b gift") == "OK partial"
+    expect sweep("A", "gift e") == "OK partial"
+    expect ask("REPORT A") == [
+      "partial A | 100 | 599",
+      "swept [ to gift",
+      "swept gift to e",
+      "check-in b | 200 | Bees",
+      "unknown gift",
+    ]
+    expect ask("FIND b") == ["on-loan b | 200 | Bees"]
+
+    tell(["RETURN b", "BOOK gift 700 | Geese"])
+    expect ask("REPORT A") == ["partial A | 100 | 599", "swept [ to a"]
+  })
+}
+
+test "a loan between two sweeps doesn't keep them from joining" {
+  with_library(() => {
+    expect sweep("A", "[ a b c d") == "OK partial"
+    tell(["LOAN d"])
+    expect sweep("A", "b c e ]") == "OK scanned"
+  })
+}
+
+test "a book that's lent during a sweep isn't taken to be on the shelf" {
+  with_library(() => {
+    expect send("scanner", "SWEEP B\n[\ny") == "OK"
+    tell(["LOAN y"])
+    expect send("scanner", "z\n]\nDONE") == "OK scanned"
+    expect ask("REPORT B") == ["scanned B | 600 | 999"]
+  })
+}
+
+test "a book is found where it was last read, until that shelf is scanned without it" {
+  with_library(() => {
+    expect sweep("A", "[ a b") == "OK partial"
+    expect sweep("B", "[ y z a ]") == "OK scanned"
+    expect sweep("B", "[ z y") == "OK partial"
+    expect ask("FIND a") == ["found a | 100 | Ants | on B"]
+    expect sweep("B", "z y ]") == "OK scanned"
+    expect ask("FIND a") == ["unscanned a | 100 | Ants"]
+  })
+}
+
 test "a loan that can't be saved isn't confirmed or shown" {
   with_server(() => {
     tell(["BOOK b1 520 SAG | Cosmos"])

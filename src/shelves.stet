@@ -1,11 +1,14 @@
 // One shelf, and how much of it has been scanned.
 import ./call_numbers { Range }
-import ./stretches { Stretch }
+import ./stretches { Mark, Stretch }
 
 pub data Shelf { range: Range, stretches: List<Stretch> = [] }
 
 // Returns the stretch that runs from one end of the shelf to the other, if the sweeps join up.
 pub fn Shelf.whole(self) -> read Stretch? { @stretches.first_where(part => part.is_whole_shelf()) }
+
+// Two stretches may share the book where they meet, which is listed once.
+pub fn Shelf.marks(self) -> List<Mark> { Set.of(@stretches.flat_map(part => part.marks())).keys() }
 
 pub type Progress = unscanned | partial | scanned
 

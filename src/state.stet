@@ -7,15 +7,27 @@ import ./call_numbers { CallNumber, Range }
 import ./names { BookId, ShelfName, Tick, Title }
 import ./rejection { Rejection }
 import ./shelves { Progress, Shelf }
-import ./stretches { Stretch }
+import ./stretches { Mark, Stretch }
 import ./sweeps { max_books_per_shelf, Sweep }
 
 const max_books = 200_000
 const max_shelves = 5_000
 
+// This leaves room for the books that have left a shelf, until it's scanned to the end.
+const max_sightings_per_shelf = 2 * max_books_per_shelf
+
+data BookIndexes { shelf: store.Index<ShelfName> }
+
+BookIndexes is store.Indexes<BookId, Book> {
+  fn add_keys(edit self, _id: BookId, book: Book) {
+    if book.sighting is some(seen) { @shelf.add(seen.shelf) }
+  }
+}
+
 pub type State {
   clock: Tick = 0,
-  pub readonly books: store.Table<BookId, Book> = store.Table(max_rows: max_books),
+  pub readonly books: store.Table<BookId, Book, store.InMemory, BookIndexes> =
+    store.Table(max_rows: max_books),
   pub readonly shelves: store.Table<ShelfName, Shelf> = store.Table(max_rows: max_shelves),
 }
 
@@ -38,12 +50,17 @@ pub fn State.book(self, id: BookId) -> Book { @books.get(id) else fail Rejection
 
 // Adds a book, or corrects its entry.
 pub fn State.put_book(edit self, id: BookId, call_number: CallNumber, title: Title) {
-  if @books.get(id) is some(book) {
-    @books.put(id, Book { ..book, call_number, title })
-  } else {
-    if @books.size() >= max_books { fail Rejection.full }
-    @books.insert(id, Book { call_number, title })
-  }
+  now = @next_tick()
+  was_known = @books.update(id, book => {
+    if book.call_number.key != call_number.key { book.take_off_shelf(now) }
+    book.call_number = call_number
+    book.title = title
+  })
+
+  if was_known { return }
+
+  if @books.size() >= max_books { fail Rejection.full }
+  @books.insert(id, Book { call_number, title, accounted_at: now })
 }
 
 pub fn State.withdraw(edit self, id: BookId) {
@@ -54,13 +71,34 @@ pub fn State.withdraw(edit self, id: BookId) {
 // Records a loan or a return. The desk has the book in its hands, so it's believed whatever was
 // recorded before.
 pub fn State.set_on_loan(edit self, id: BookId, is_on_loan: Bool) {
-  @books.put(id, Book { ..@book(id), is_on_loan })
+  var book = @book(id)
+  book.take_off_shelf(@next_tick())
+  book.is_on_loan = is_on_loan
+  @books.put(id, book)
 }
 
 // ## Shelves
 
+// Returns a shelf as it stands now, without the books that the desk has handled or that have been
+// read elsewhere since its sweeps.
 pub fn State.shelf(self, name: ShelfName) -> Shelf {
-  @shelves.get(name) else fail Rejection.no_shelf
+  saved = @shelves.get(name) else fail Rejection.no_shelf
+  Shelf {
+    ..saved,
+    stretches: saved.stretches.filter_map(part => part.keeping(mark => @is_still_on(name, mark))),
+  }
+}
+
+fn State.is_still_on(self, shelf: ShelfName, mark: Mark) -> Bool {
+  match mark {
+    :left_end | :right_end => true
+    :book(id) => @books.get(id) is some(book) and book.is_on(shelf)
+    :stray(id) => not @books.has(id)
+  }
+}
+
+fn State.ids_sighted_on(self, shelf: ShelfName) -> List<BookId> {
+  @books.all_with_key(it => it.shelf, shelf).keys()
 }
 
 // Adds a shelf, or changes its range.
@@ -72,6 +110,8 @@ pub fn State.put_shelf(edit self, name: ShelfName, range: Range) {
 pub fn State.remove_shelf(edit self, name: ShelfName) {
   if not @shelves.has(name) { fail Rejection.no_shelf }
   @shelves.remove(name)
+  now = @next_tick()
+  for id in @ids_sighted_on(name) { _ = @books.update(id, book => book.take_off_shelf(now)) }
 }
 
 // ## Sweeps
@@ -91,9 +131,30 @@ pub fn State.finish_sweep(edit self, sweep: Sweep) -> Progress {
 
   swept = Stretch.of(marks, sweep.begun_at) else fail Rejection.bad
   shelf.stretches = stretches.add_sweep(shelf.stretches, swept)
-  if shelf.stretches.sum(part => part.book_count()) > max_books_per_shelf { fail Rejection.full }
 
-  _ = @next_tick()
+  now = @next_tick()
+  for mark in marks {
+    if mark is :book(id) {
+      _ = @books.update(id, book => book.record_read(sweep.shelf, sweep.begun_at, now))
+    }
+  }
+
+  if shelf.whole() is some(whole) { @end_sightings_outside(whole, sweep.shelf) }
+
+  is_overfull = shelf.stretches.sum(part => part.book_count()) > max_books_per_shelf
+    or @books.count_by(it => it.shelf, sweep.shelf) > max_sightings_per_shelf
+  if is_overfull { fail Rejection.full }
+
   @shelves.put(sweep.shelf, shelf)
   shelf.progress()
+}
+
+// Only a scan of the whole shelf shows that a book has left it.
+fn State.end_sightings_outside(edit self, whole: Stretch, shelf: ShelfName) {
+  present = Set.of(whole.marks())
+  for id in @ids_sighted_on(shelf) {
+    if not present.has(:book(id)) {
+      _ = @books.update(id, book => { book.sighting = none })
+    }
+  }
 }

@@ -42,6 +42,23 @@ pub fn Stretch.swept_since(self) -> Tick {
   oldest
 }
 
+// Returns the stretch as it is without the marks that have gone, whose neighbors now stand side by
+// side. Returns none if too few are left.
+pub fn Stretch.keeping(self, is_there: fn(Mark) -> Bool) -> Stretch? {
+  var gaps = List<Gap>(), open: Gap? = none
+  for gap in @gaps {
+    if open is some(earlier) {
+      open = Gap { ..earlier, right: gap.right, swept_at: min(earlier.swept_at, gap.swept_at) }
+    } else if is_there(gap.left) {
+      open = gap
+    }
+
+    if is_there(gap.right) and open.take() is some(closed) { gaps.push(closed) }
+  }
+
+  if gaps.is_empty() { none } else { Stretch { gaps } }
+}
+
 // Adds a new sweep to a shelf's stretches, and joins it to each one that it overlaps. If it
 // contradicts one, the shelf has changed there, so older sweeps are forgotten until the rest agree.
 pub fn add_sweep(take stretches: List<Stretch>, take sweep: Stretch) -> List<Stretch> {

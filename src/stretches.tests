@@ -71,6 +71,18 @@ test "only the gaps that a sweep crosses get its time" {
   expect whole.gaps.map(gap => gap.swept_at) == [1, 1, 0, 2, 2]
 }
 
+test "a book that has gone leaves one gap, as old as the older of its two" {
+  [whole] = swept(["[abcd]", "[ab"]) else panic("not joined")
+  rest = whole.keeping(mark => mark != :book("b")) else panic("nothing left")
+  expect spell(rest) == "[acd]"
+  expect rest.gaps.map(gap => gap.swept_at) == [1, 0, 0, 0]
+}
+
+test "a stretch ends at the last book that's still there" {
+  expect stretch("abcd", 0).keeping(mark => mark is :book("b" | "c")) == stretch("bc", 0)
+  expect stretch("abcd", 0).keeping(mark => mark is :book("b")) is none
+}
+
 const still_shelf = "[abcdef]"
 
 type Position = Int where 0 <= it < 8
