@@ -165,6 +165,45 @@ test "a book is found where it was last read, until that shelf is scanned withou
   })
 }
 
+test "a report says which books to move, and where each one goes" {
+  with_library(() => {
+    tell(["BOOK f FIC AUS | Emma", "BOOK c2 300 | Cats"])
+    expect sweep("A", "[ e b z c2 c d f a y ]") == "OK scanned"
+    expect ask("REPORT A") == [
+      "scanned A | 100 | 599",
+      "move a | 100 | Ants | to A at left end",
+      "move e | 500 | Eels | to A after d | 400 | Dogs",
+      "move y | 800 | Yaks | to B",
+      "move z | 900 | Zebras | to B",
+      "move f | FIC AUS | Emma | no shelf",
+    ]
+
+    // Once the other shelf is scanned, its books have an exact place too.
+    expect sweep("B", "[ ]") == "OK scanned"
+    expect ask("REPORT A")[3..5] == [
+      "move y | 800 | Yaks | to B at left end",
+      "move z | 900 | Zebras | to B after y | 800 | Yaks",
+    ]
+  })
+}
+
+test "on part of a shelf, only the books from other shelves are moved" {
+  with_library(() => {
+    expect sweep("A", "[ c d z a") == "OK partial"
+    expect ask("REPORT A")
+      == ["partial A | 100 | 599", "swept [ to a", "move z | 900 | Zebras | to B"]
+  })
+}
+
+test "a book that has been lent is neither moved nor used to say where another goes" {
+  with_library(() => {
+    expect sweep("A", "[ e d a b c ]") == "OK scanned"
+    tell(["LOAN c", "LOAN e"])
+    expect ask("REPORT A")
+      == ["scanned A | 100 | 599", "move d | 400 | Dogs | to A after b | 200 | Bees"]
+  })
+}
+
 test "a loan that can't be saved isn't confirmed or shown" {
   with_server(() => {
     tell(["BOOK b1 520 SAG | Cosmos"])

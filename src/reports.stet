@@ -1,15 +1,16 @@
 // The queries. Each returns the lines of a listing, whose form README.md describes.
 import ./books { Book }
+import ./moves { Entry }
 import ./names { BookId, ShelfName }
 import ./protocol { Query }
-import ./shelves { Shelf }
+import ./shelves { Shelf, Summary }
 import ./state { State }
 import ./stretches { Mark }
 
 pub fn run(state: State, query: Query) -> List<Text> {
   match query {
     :find(id) => [find(state, id)]
-    :shelves => list_shelves(state)
+    :shelves => state.summaries().map(shelf => describe_shelf(shelf))
     :report(name) => report(state, name)
   }
 }
@@ -21,21 +22,16 @@ fn find(state: State, id: BookId) -> Text {
   "unscanned {describe(id, book)}"
 }
 
-// The shelves are listed in the order of their call numbers.
-fn list_shelves(state: State) -> List<Text> {
-  var all = state.shelves.all().to_list()
-  all.sort_by(((_, shelf)) => shelf.range.first.key[..])
-  all.map(((name, shelf)) => describe_shelf(name, shelf))
-}
-
 fn report(state: State, name: ShelfName) -> List<Text> {
   shelf = state.shelf(name)
-  var lines: List<Text> = [describe_shelf(name, shelf)]
+  var lines: List<Text> = [describe_shelf(shelf.summary(name))]
   if shelf.progress() is :partial {
     for part in shelf.stretches {
       lines.push("swept {spell(part.first_gap().left)} to {spell(part.last_gap().right)}")
     }
   }
+
+  lines.append(list_moves(state, name, shelf))
 
   for mark in shelf.marks() {
     match mark {
@@ -51,6 +47,44 @@ fn report(state: State, name: ShelfName) -> List<Text> {
   lines
 }
 
+// The moves are listed in call number order, and are meant to be made in that order, since a book
+// may go after one that was moved before it.
+fn list_moves(state: State, name: ShelfName, shelf: Shelf) -> List<Text> {
+  plan = state.plan(shelf)
+  all_shelves = state.summaries()
+  var rows = Map.of_pairs([(name, plan.staying)]), lines = List<Text>()
+  for entry in plan.moving.sorted_by(each => each.call_number.key[..]) {
+    home = if shelf.range.holds(entry.call_number) {
+      shelf.summary(name)
+    } else {
+      home_of(entry, all_shelves)
+    }
+
+    place = match home {
+      none => "no shelf"
+      some(other) if other.progress is not :scanned => "to {other.name}"
+      some(other) => {
+        if not rows.has(other.name) {
+          rows[other.name] = state.plan(state.shelf(other.name)).staying
+        }
+
+        match moves.insert(edit rows[other.name], entry) {
+          none => "to {other.name} at left end"
+          some(left) => "to {other.name} after {describe(left.id, state.book(left.id))}"
+        }
+      }
+    }
+
+    lines.push("move {describe(entry.id, state.book(entry.id))} | {place}")
+  }
+
+  lines
+}
+
+fn home_of(entry: Entry, all_shelves: [Summary]) -> Summary? {
+  all_shelves.first_where(shelf => shelf.range.holds(entry.call_number))
+}
+
 fn spell(mark: Mark) -> Str {
   match mark {
     :left_end => "["
@@ -59,8 +93,8 @@ fn spell(mark: Mark) -> Str {
   }
 }
 
-fn describe_shelf(name: ShelfName, shelf: Shelf) -> Text {
-  "{shelf.progress().name} {name} | {shelf.range.first.label} | {shelf.range.last.label}"
+fn describe_shelf(shelf: Summary) -> Text {
+  "{shelf.progress.name} {shelf.name} | {shelf.range.first.label} | {shelf.range.last.label}"
 }
 
 fn describe(id: BookId, book: Book) -> Text { "{id} | {book.call_number.label} | {book.title}" }

@@ -1,5 +1,6 @@
 // One shelf, and how much of it has been scanned.
 import ./call_numbers { Range }
+import ./names { ShelfName }
 import ./stretches { Mark, Stretch }
 
 pub data Shelf { range: Range, stretches: List<Stretch> = [] }
@@ -20,4 +21,11 @@ pub fn Shelf.progress(self) -> Progress {
   } else {
     :partial
   }
+}
+
+// A shelf without its books, for work that looks at all the shelves.
+pub data Summary { name: ShelfName, range: Range, progress: Progress }
+
+pub fn Shelf.summary(self, name: ShelfName) -> Summary {
+  Summary { name, range: @range, progress: @progress() }
 }

@@ -4,9 +4,10 @@ import server/saved_state
 import server/store
 import ./books { Book }
 import ./call_numbers { CallNumber, Range }
+import ./moves { Entry, Plan }
 import ./names { BookId, ShelfName, Tick, Title }
 import ./rejection { Rejection }
-import ./shelves { Progress, Shelf }
+import ./shelves { Progress, Shelf, Summary }
 import ./stretches { Mark, Stretch }
 import ./sweeps { max_books_per_shelf, Sweep }
 
@@ -95,6 +96,27 @@ fn State.is_still_on(self, shelf: ShelfName, mark: Mark) -> Bool {
     :book(id) => @books.get(id) is some(book) and book.is_on(shelf)
     :stray(id) => not @books.has(id)
   }
+}
+
+// The shelves are in the order of their call numbers.
+pub fn State.summaries(self) -> List<Summary> {
+  var all = @shelves.all().map(row => row.value().summary(row.key()))
+  all.sort_by(shelf => shelf.range.first.key[..])
+  all
+}
+
+// The fewest moves for part of a shelf may be too many for the whole. So until it's scanned to both
+// ends, only the books from other shelves are moved, and none is known to stay.
+pub fn State.plan(self, shelf: Shelf) -> Plan {
+  var row = List<Entry>()
+  for mark in shelf.marks() {
+    if mark is :book(id) and @books.get(id) is some(book) and not book.is_on_loan {
+      row.push(Entry { id, call_number: book.call_number })
+    }
+  }
+
+  if shelf.progress() is :scanned { return moves.plan(row, shelf.range) }
+  Plan { staying: [], moving: moves.from_other_shelves(row, shelf.range) }
 }
 
 fn State.ids_sighted_on(self, shelf: ShelfName) -> List<BookId> {
