@@ -53,7 +53,7 @@ test "a book is lent, corrected, returned and withdrawn" {
     tell(["BOOK b1 520 SAG | Kosmos", "LOAN b1", "LOAN b1", "BOOK b1 523 SAG | Cosmos"])
     expect ask("FIND b1") == ["on-loan b1 | 523 SAG | Cosmos"]
     tell(["RETURN b1", "RETURN b1"])
-    expect ask("FIND b1") == ["unscanned b1 | 523 SAG | Cosmos"]
+    expect ask("FIND b1") == ["no-shelf b1 | 523 SAG | Cosmos"]
     tell(["WITHDRAW b1"])
     for verb in ["FIND", "LOAN", "RETURN", "WITHDRAW"] {
       expect send("desk", "{verb} b1") == "ERR no_book"
@@ -129,11 +129,19 @@ test "a report shows how far the sweeps have got, and which books have to go to 
       "swept gift to e",
       "check-in b | 200 | Bees",
       "unknown gift",
+      "unscanned c | 300 | Cats",
+      "unscanned d | 400 | Dogs",
     ]
     expect ask("FIND b") == ["on-loan b | 200 | Bees"]
 
     tell(["RETURN b", "BOOK gift 700 | Geese"])
-    expect ask("REPORT A") == ["partial A | 100 | 599", "swept [ to a"]
+    expect ask("REPORT A") == [
+      "partial A | 100 | 599",
+      "swept [ to a",
+      "unscanned b | 200 | Bees",
+      "unscanned c | 300 | Cats",
+      "unscanned d | 400 | Dogs",
+    ]
   })
 }
 
@@ -150,7 +158,7 @@ test "a book that's lent during a sweep isn't taken to be on the shelf" {
     expect send("scanner", "SWEEP B\n[\ny") == "OK"
     tell(["LOAN y"])
     expect send("scanner", "z\n]\nDONE") == "OK scanned"
-    expect ask("REPORT B") == ["scanned B | 600 | 999"]
+    expect ask("REPORT B") == ["scanned B | 600 | 999", "on-loan y | 800 | Yaks"]
   })
 }
 
@@ -190,8 +198,13 @@ test "a report says which books to move, and where each one goes" {
 test "on part of a shelf, only the books from other shelves are moved" {
   with_library(() => {
     expect sweep("A", "[ c d z a") == "OK partial"
-    expect ask("REPORT A")
-      == ["partial A | 100 | 599", "swept [ to a", "move z | 900 | Zebras | to B"]
+    expect ask("REPORT A") == [
+      "partial A | 100 | 599",
+      "swept [ to a",
+      "move z | 900 | Zebras | to B",
+      "unscanned b | 200 | Bees",
+      "unscanned e | 500 | Eels",
+    ]
   })
 }
 
@@ -199,8 +212,74 @@ test "a book that has been lent is neither moved nor used to say where another g
   with_library(() => {
     expect sweep("A", "[ e d a b c ]") == "OK scanned"
     tell(["LOAN c", "LOAN e"])
-    expect ask("REPORT A")
-      == ["scanned A | 100 | 599", "move d | 400 | Dogs | to A after b | 200 | Bees"]
+    expect ask("REPORT A") == [
+      "scanned A | 100 | 599",
+      "move d | 400 | Dogs | to A after b | 200 | Bees",
+      "on-loan c | 300 | Cats",
+      "on-loan e | 500 | Eels",
+    ]
+  })
+}
+
+fn missing_ids() -> Text {
+  ask("MISSING").map(line => "{line.words().list()[1]}").join(" ")
+}
+
+test "a missing book is told from one that's on loan, elsewhere or on a shelf not yet scanned" {
+  with_library(() => {
+    tell(["LOAN b"])
+    expect sweep("B", "[ d y") == "OK partial"
+    expect sweep("A", "[ a e ]") == "OK scanned"
+    expect ask("MISSING") == ["missing c | 300 | Cats"]
+    expect ask("REPORT A") == [
+      "scanned A | 100 | 599",
+      "on-loan b | 200 | Bees",
+      "missing c | 300 | Cats",
+      "found d | 400 | Dogs | on B",
+    ]
+    expect ask("FIND z") == ["unscanned z | 900 | Zebras"]
+  })
+}
+
+test "a misplaced book at the end of a sweep doesn't make the books before it missing" {
+  with_library(() => {
+    expect sweep("A", "[ a b e") == "OK partial"
+    expect missing_ids() == ""
+  })
+}
+
+test "a book that's returned, added or relabeled after a sweep began waits for the next scan" {
+  with_library(() => {
+    tell(["LOAN a"])
+    expect send("scanner", "SWEEP A\n[\nb") == "OK"
+    tell(["RETURN a", "BOOK new 150 | Newts", "BOOK z 350 | Zebras", "BOOK c 300 | Big Cats"])
+    expect send("scanner", "d\ne\n]\nDONE") == "OK scanned"
+    expect missing_ids() == "c"
+
+    expect sweep("A", "[ b d") == "OK scanned"
+    expect missing_ids() == "c"
+    expect sweep("A", "d e ]") == "OK scanned"
+    expect missing_ids() == "a new c z"
+  })
+}
+
+test "a book stops being missing when the desk or a scanner reads it" {
+  with_library(() => {
+    expect sweep("A", "[ a b ]") == "OK scanned"
+    expect missing_ids() == "c d e"
+    tell(["LOAN c", "RETURN d"])
+    expect sweep("B", "e y") == "OK partial"
+    expect missing_ids() == ""
+  })
+}
+
+test "a copy that could be on either of two shelves isn't missing until both are scanned" {
+  with_library(() => {
+    tell(["SHELF B 500 | 999"])
+    expect sweep("A", "[ a b c d ]") == "OK scanned"
+    expect missing_ids() == ""
+    expect sweep("B", "[ y z ]") == "OK scanned"
+    expect missing_ids() == "e"
   })
 }
 
@@ -209,7 +288,7 @@ test "a loan that can't be saved isn't confirmed or shown" {
     tell(["BOOK b1 520 SAG | Cosmos"])
     set_disk_fault(:full)
     expect send("desk", "LOAN b1") == "ERR down"
-    expect ask("FIND b1") == ["unscanned b1 | 520 SAG | Cosmos"]
+    expect ask("FIND b1") == ["no-shelf b1 | 520 SAG | Cosmos"]
   })
 }
 
@@ -221,7 +300,7 @@ test "whatever fails, a confirmed loan is kept" {
     start([])
     found = ask("FIND b1")
     expect found == ["on-loan b1 | 520 SAG | Cosmos"]
-      or (reply != "OK" and found == ["unscanned b1 | 520 SAG | Cosmos"])
+      or (reply != "OK" and found == ["no-shelf b1 | 520 SAG | Cosmos"])
   })
 }
 

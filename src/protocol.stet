@@ -14,7 +14,7 @@ pub type Command =
   | put_shelf(ShelfName, Range)
   | remove_shelf(ShelfName)
 
-pub type Query = find(BookId) | shelves | report(ShelfName)
+pub type Query = find(BookId) | shelves | missing | report(ShelfName)
 
 pub fn parse(line: [u8]) -> Request {
   (verb, rest) = line.trim().cut(' ')
@@ -36,6 +36,7 @@ pub fn parse(line: [u8]) -> Request {
     "SWEEP" => :sweep(shelf_name(arguments))
     "FIND" => :query(:find(book_id(arguments)))
     "REPORT" => :query(:report(shelf_name(arguments)))
+    "MISSING" => if arguments.is_empty() { :query(:missing) } else { fail Rejection.bad }
     "SHELVES" => if arguments.is_empty() { :query(:shelves) } else { fail Rejection.bad }
     else => fail Rejection.unknown
   }

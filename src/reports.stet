@@ -1,5 +1,6 @@
 // The queries. Each returns the lines of a listing, whose form README.md describes.
 import ./books { Book }
+import ./missing { Standing }
 import ./moves { Entry }
 import ./names { BookId, ShelfName }
 import ./protocol { Query }
@@ -11,15 +12,26 @@ pub fn run(state: State, query: Query) -> List<Text> {
   match query {
     :find(id) => [find(state, id)]
     :shelves => state.summaries().map(shelf => describe_shelf(shelf))
+    :missing => list_missing(state)
     :report(name) => report(state, name)
   }
 }
 
 fn find(state: State, id: BookId) -> Text {
   book = state.book(id)
-  if book.is_on_loan { return "on-loan {describe(id, book)}" }
-  if book.sighting is some(seen) { return "found {describe(id, book)} | on {seen.shelf}" }
-  "unscanned {describe(id, book)}"
+  describe_standing(id, book, missing.standing(book, state.summaries()))
+}
+
+fn list_missing(state: State) -> List<Text> {
+  all_shelves = state.summaries()
+  var lines = List<Text>()
+  state.each_book(none, (id, book) => {
+    if missing.standing(book, all_shelves) is :missing {
+      lines.push(describe_standing(id, book, :missing))
+    }
+  })
+
+  lines
 }
 
 fn report(state: State, name: ShelfName) -> List<Text> {
@@ -31,8 +43,28 @@ fn report(state: State, name: ShelfName) -> List<Text> {
     }
   }
 
-  lines.append(list_moves(state, name, shelf))
+  all_shelves = state.summaries()
+  lines.append(list_moves(state, name, shelf, all_shelves))
+  lines.append(list_for_desk(state, shelf))
+  lines.append(list_absent(state, name, shelf, all_shelves))
+  lines
+}
 
+// Lists the books that belong on a shelf and weren't read there.
+fn list_absent(state: State, name: ShelfName, shelf: Shelf, all_shelves: [Summary]) -> List<Text> {
+  var lines = List<Text>()
+  state.each_book(shelf.range, (id, book) => {
+    if not book.is_on(name) {
+      lines.push(describe_standing(id, book, missing.standing(book, all_shelves)))
+    }
+  })
+
+  lines
+}
+
+// Lists the books that were read on a shelf, but aren't in the catalog or are still on loan.
+fn list_for_desk(state: State, shelf: Shelf) -> List<Text> {
+  var lines = List<Text>()
   for mark in shelf.marks() {
     match mark {
       :left_end | :right_end => {}
@@ -49,9 +81,8 @@ fn report(state: State, name: ShelfName) -> List<Text> {
 
 // The moves are listed in call number order, and are meant to be made in that order, since a book
 // may go after one that was moved before it.
-fn list_moves(state: State, name: ShelfName, shelf: Shelf) -> List<Text> {
+fn list_moves(state: State, name: ShelfName, shelf: Shelf, all_shelves: [Summary]) -> List<Text> {
   plan = state.plan(shelf)
-  all_shelves = state.summaries()
   var rows = Map.of_pairs([(name, plan.staying)]), lines = List<Text>()
   for entry in plan.moving.sorted_by(each => each.call_number.key[..]) {
     home = if shelf.range.holds(entry.call_number) {
@@ -83,6 +114,17 @@ fn list_moves(state: State, name: ShelfName, shelf: Shelf) -> List<Text> {
 
 fn home_of(entry: Entry, all_shelves: [Summary]) -> Summary? {
   all_shelves.first_where(shelf => shelf.range.holds(entry.call_number))
+}
+
+fn describe_standing(id: BookId, book: Book, standing: Standing) -> Text {
+  entry = describe(id, book)
+  match standing {
+    :on_loan => "on-loan {entry}"
+    :found(shelf) => "found {entry} | on {shelf}"
+    :missing => "missing {entry}"
+    :unscanned => "unscanned {entry}"
+    :no_shelf => "no-shelf {entry}"
+  }
 }
 
 fn spell(mark: Mark) -> Str {

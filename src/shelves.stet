@@ -1,6 +1,6 @@
 // One shelf, and how much of it has been scanned.
 import ./call_numbers { Range }
-import ./names { ShelfName }
+import ./names { ShelfName, Tick }
 import ./stretches { Mark, Stretch }
 
 pub data Shelf { range: Range, stretches: List<Stretch> = [] }
@@ -24,8 +24,8 @@ pub fn Shelf.progress(self) -> Progress {
 }
 
 // A shelf without its books, for work that looks at all the shelves.
-pub data Summary { name: ShelfName, range: Range, progress: Progress }
+pub data Summary { name: ShelfName, range: Range, progress: Progress, scanned_since: Tick? }
 
 pub fn Shelf.summary(self, name: ShelfName) -> Summary {
-  Summary { name, range: @range, progress: @progress() }
+  Summary { name, range: @range, progress: @progress(), scanned_since: @whole()?.swept_since() }
 }

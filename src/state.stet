@@ -17,10 +17,11 @@ const max_shelves = 5_000
 // This leaves room for the books that have left a shelf, until it's scanned to the end.
 const max_sightings_per_shelf = 2 * max_books_per_shelf
 
-data BookIndexes { shelf: store.Index<ShelfName> }
+data BookIndexes { call_number: store.Index<Text>, shelf: store.Index<ShelfName> }
 
 BookIndexes is store.Indexes<BookId, Book> {
   fn add_keys(edit self, _id: BookId, book: Book) {
+    @call_number.add(book.call_number.key)
     if book.sighting is some(seen) { @shelf.add(seen.shelf) }
   }
 }
@@ -48,6 +49,13 @@ fn State.next_tick(edit self) -> Tick {
 // ## The catalog
 
 pub fn State.book(self, id: BookId) -> Book { @books.get(id) else fail Rejection.no_book }
+
+// Walks the catalog in call number order.
+pub fn State.each_book(self, within: Range?, visit: fn(BookId, Book)) {
+  var rows = @books.all_by(it => it.call_number)
+  if within is some(range) { rows = rows.from(range.first.key).before(range.end_key) }
+  for row in take rows { visit(row.key(), row.value()) }
+}
 
 // Adds a book, or corrects its entry.
 pub fn State.put_book(edit self, id: BookId, call_number: CallNumber, title: Title) {

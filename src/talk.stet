@@ -1,5 +1,6 @@
 // Handles one connection. A change gets its reply only once it's safely on disk, and a query sees
 // only what's on disk.
+import cores
 import error
 import net
 import server/listener
@@ -71,7 +72,11 @@ fn respond(edit session: Session, line: [u8]) -> Text? {
       session = :sweeping(database.state().begin_sweep(shelf))
       "OK"
     }
-    :query(query) => listing(reports.run(database.state(), query))
+    :query(query) => {
+      // A long report is paused now and then, so that it doesn't hold up the desk.
+      state = database.state()
+      cores.compute(() => listing(reports.run(state, query))) else "ERR busy"
+    }
     :command(command) => {
       database.change(rules.no_caller(), (state, _) => apply(edit state, command))
       "OK"
