@@ -3,7 +3,10 @@ import ./call_numbers { CallNumber }
 import ./names { ShelfName, Tick, Title }
 
 // The book was read on this shelf, and nothing since has shown that it left.
-pub data Sighting { shelf: ShelfName }
+pub data Sighting {
+  shelf: ShelfName,
+  is_misplaced: Bool = false,  // It has been on the move list since it was read.
+}
 
 pub data Book {
   call_number: CallNumber,
@@ -29,4 +32,15 @@ pub fn Book.record_read(edit self, shelf: ShelfName, begun_at: Tick, now: Tick) 
   if @is_on_loan and @accounted_at > begun_at { return }
   @sighting = Sighting { shelf }
   @accounted_at = now
+}
+
+pub fn Book.mark_misplaced(edit self) {
+  if edit @sighting is some(seen) { seen.is_misplaced = true }
+}
+
+// Records that a sweep that began at `begun_at` has shown it to be gone from its shelf.
+pub fn Book.record_gone(edit self, begun_at: Tick) {
+  // The librarian was told to move it, and may have done so after she last swept its proper place.
+  if @sighting is some(seen) and seen.is_misplaced { @accounted_at = max(@accounted_at, begun_at) }
+  @sighting = none
 }

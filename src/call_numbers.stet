@@ -36,6 +36,14 @@ pub fn Range.of(first: CallNumber, last: CallNumber) -> Range? {
 
 pub fn Range.holds(self, number: CallNumber) -> Bool { @first.key <= number.key < @end_key }
 
+pub fn Range.overlaps(self, other: Range) -> Bool {
+  @first.key < other.end_key and other.first.key < @end_key
+}
+
+pub fn Range.is_same_as(self, other: Range) -> Bool {
+  @first.key == other.first.key and @end_key == other.end_key
+}
+
 // ## Sort keys
 
 const letters = ascii_set_where(c => c is 'A'..='Z')

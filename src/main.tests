@@ -283,6 +283,43 @@ test "a copy that could be on either of two shelves isn't missing until both are
   })
 }
 
+test "a book that's moved to a shelf that was scanned earlier isn't missing" {
+  with_library(() => {
+    expect sweep("B", "[ y c z ]") == "OK scanned"
+    expect sweep("A", "[ a b d e ]") == "OK scanned"
+    expect sweep("B", "[ y z ]") == "OK scanned"
+    expect missing_ids() == ""
+    expect sweep("A", "[ a b d e ]") == "OK scanned"
+    expect missing_ids() == "c"
+  })
+}
+
+test "a book that's moved to a part of its shelf that was swept earlier isn't missing" {
+  with_library(() => {
+    expect sweep("A", "[ a e b c d ]") == "OK scanned"
+    expect sweep("A", "b c d ]") == "OK scanned"
+    expect sweep("A", "[ a b c") == "OK scanned"
+    expect missing_ids() == ""
+  })
+}
+
+test "changing or removing a shelf forgets the scans of the shelves that shared its range" {
+  with_library(() => {
+    tell(["SHELF B 500 | 899", "SHELF C 900 | 999"])
+    for (name, reads) in [("A", "[ a b c d ]"), ("B", "[ y ]"), ("C", "[ ]")] {
+      expect sweep(name, reads) == "OK scanned"
+    }
+
+    tell(["SHELF B 500 | 899"])
+    expect missing_ids() == "e z"
+
+    expect send("scanner", "SWEEP A\n[\n]") == "OK"
+    expect send("desk", each("SHELF B 600 | 899", "REMOVE B")) == "OK"
+    expect send("scanner", "DONE") == "ERR stale"
+    expect missing_ids() == "z"
+  })
+}
+
 test "a loan that can't be saved isn't confirmed or shown" {
   with_server(() => {
     tell(["BOOK b1 520 SAG | Cosmos"])

@@ -3,7 +3,11 @@ import ./call_numbers { Range }
 import ./names { ShelfName, Tick }
 import ./stretches { Mark, Stretch }
 
-pub data Shelf { range: Range, stretches: List<Stretch> = [] }
+pub data Shelf {
+  range: Range,
+  stretches: List<Stretch> = [],
+  reset_at: Tick,  // A sweep that began before this time doesn't count.
+}
 
 // Returns the stretch that runs from one end of the shelf to the other, if the sweeps join up.
 pub fn Shelf.whole(self) -> read Stretch? { @stretches.first_where(part => part.is_whole_shelf()) }

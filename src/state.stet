@@ -133,15 +133,31 @@ fn State.ids_sighted_on(self, shelf: ShelfName) -> List<BookId> {
 
 // Adds a shelf, or changes its range.
 pub fn State.put_shelf(edit self, name: ShelfName, range: Range) {
-  if not @shelves.has(name) and @shelves.size() >= max_shelves { fail Rejection.full }
-  @shelves.put(name, Shelf { range })
+  now = @next_tick()
+  if @shelves.get(name) is some(shelf) {
+    if not shelf.range.is_same_as(range) { @forget_scans(shelf.range, now) }
+    _ = @shelves.update(name, changed => { changed.range = range })
+  } else {
+    if @shelves.size() >= max_shelves { fail Rejection.full }
+    @shelves.insert(name, Shelf { range, reset_at: now })
+  }
 }
 
 pub fn State.remove_shelf(edit self, name: ShelfName) {
-  if not @shelves.has(name) { fail Rejection.no_shelf }
-  @shelves.remove(name)
+  shelf = @shelves.get(name) else fail Rejection.no_shelf
   now = @next_tick()
+  @shelves.remove(name)
+  @forget_scans(shelf.range, now)
   for id in @ids_sighted_on(name) { _ = @books.update(id, book => book.take_off_shelf(now)) }
+}
+
+// When a shelf gives up its range, its books may have been shifted to any that shares the range.
+fn State.forget_scans(edit self, range: Range, now: Tick) {
+  for shelf in @summaries() {
+    if shelf.range.overlaps(range) {
+      @shelves.put(shelf.name, Shelf { range: shelf.range, reset_at: now })
+    }
+  }
 }
 
 // ## Sweeps
@@ -153,6 +169,8 @@ pub fn State.begin_sweep(self, name: ShelfName) -> Sweep {
 
 pub fn State.finish_sweep(edit self, sweep: Sweep) -> Progress {
   var shelf = @shelf(sweep.shelf)
+  if sweep.begun_at < shelf.reset_at { fail Rejection.stale }
+
   marks = sweep.marks.map(mark => if mark is :book(id) and not @books.has(id) {
     :stray(id)
   } else {
@@ -169,7 +187,8 @@ pub fn State.finish_sweep(edit self, sweep: Sweep) -> Progress {
     }
   }
 
-  if shelf.whole() is some(whole) { @end_sightings_outside(whole, sweep.shelf) }
+  for entry in @plan(shelf).moving { _ = @books.update(entry.id, book => book.mark_misplaced()) }
+  if shelf.whole() is some(whole) { @end_sightings_outside(whole, sweep) }
 
   is_overfull = shelf.stretches.sum(part => part.book_count()) > max_books_per_shelf
     or @books.count_by(it => it.shelf, sweep.shelf) > max_sightings_per_shelf
@@ -180,11 +199,11 @@ pub fn State.finish_sweep(edit self, sweep: Sweep) -> Progress {
 }
 
 // Only a scan of the whole shelf shows that a book has left it.
-fn State.end_sightings_outside(edit self, whole: Stretch, shelf: ShelfName) {
+fn State.end_sightings_outside(edit self, whole: Stretch, sweep: Sweep) {
   present = Set.of(whole.marks())
-  for id in @ids_sighted_on(shelf) {
+  for id in @ids_sighted_on(sweep.shelf) {
     if not present.has(:book(id)) {
-      _ = @books.update(id, book => { book.sighting = none })
+      _ = @books.update(id, book => book.record_gone(sweep.begun_at))
     }
   }
 }
