@@ -41,6 +41,8 @@ pub State is saved_state.Stored {
 
 pub const database = saved_state.Database<State>.new()
 
+pub fn State.new() -> State { State {} }
+
 fn State.next_tick(edit self) -> Tick {
   @clock += 1
   @clock
