@@ -31,5 +31,14 @@ pub fn Shelf.progress(self) -> Progress {
 pub data Summary { name: ShelfName, range: Range, progress: Progress, scanned_since: Tick? }
 
 pub fn Shelf.summary(self, name: ShelfName) -> Summary {
+  // A shelf only counts as scanned since some time if it has been swept from end to end since then.
+  claim if result.scanned_since is some(since) {
+    any part in @stretches {
+      part.gaps[0].left is :left_end
+        and part.gaps[part.gaps.size - 1].right is :right_end
+        and every gap in part.gaps { gap.swept_at >= since }
+    }
+  }
+
   Summary { name, range: @range, progress: @progress(), scanned_since: @whole()?.swept_since() }
 }

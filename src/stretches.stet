@@ -1,4 +1,5 @@
 // Turns a scanner's reads into stretches of shelf, and joins the stretches that overlap.
+import server/store
 import ./names { BookId, Tick }
 
 // What a scanner can read. A stray is a book that wasn't in the catalog when it was read.
@@ -8,7 +9,18 @@ pub type Mark = left_end | book(BookId) | stray(BookId) | right_end
 pub data Gap { left: Mark, right: Mark, swept_at: Tick }
 
 // A part of a shelf that has been swept with no break.
-pub data Stretch { gaps: List<Gap> } where gaps.size > 0
+pub type Stretch { pub readonly gaps: List<Gap> } where gaps.size > 0
+  claim is_unbroken(@gaps)
+
+pub Stretch is store.Row
+
+spec fn is_unbroken(gaps: [Gap]) -> Bool {
+  every i in 1..gaps.size { gaps[i - 1].right == gaps[i].left }
+}
+
+spec fn is_made_of(stretch: Stretch, gaps: [Gap]) -> Bool {
+  every gap in stretch.gaps { gaps.has(gap) }
+}
 
 // Returns none if there are too few marks to have a gap between them.
 pub fn Stretch.of(marks: [Mark], swept_at: Tick) -> Stretch? {
@@ -36,6 +48,9 @@ pub fn Stretch.is_whole_shelf(self) -> Bool {
 
 // Every part of the stretch has been swept at this time or later.
 pub fn Stretch.swept_since(self) -> Tick {
+  claim every gap in @gaps { result <= gap.swept_at }
+  claim any gap in @gaps { result == gap.swept_at }
+
   var oldest = @first_gap().swept_at
   for gap in @gaps { oldest = min(oldest, gap.swept_at) }
 
@@ -45,15 +60,16 @@ pub fn Stretch.swept_since(self) -> Tick {
 // Returns the stretch as it is without the marks that have gone, whose neighbors now stand side by
 // side. Returns none if too few are left.
 pub fn Stretch.keeping(self, is_there: fn(Mark) -> Bool) -> Stretch? {
-  var gaps = List<Gap>(), open: Gap? = none
+  var gaps = List<Gap>(), latest: Mark? = none, swept_at = Tick.max_value()
+  if is_there(@first_gap().left) { latest = @first_gap().left }
   for gap in @gaps {
-    if open is some(earlier) {
-      open = Gap { ..earlier, right: gap.right, swept_at: min(earlier.swept_at, gap.swept_at) }
-    } else if is_there(gap.left) {
-      open = gap
-    }
+    invariant is_unbroken(gaps) and if gaps.last() is some(last) { latest == last.right }
 
-    if is_there(gap.right) and open.take() is some(closed) { gaps.push(closed) }
+    swept_at = min(swept_at, gap.swept_at)
+    if not is_there(gap.right) { continue }
+    if latest is some(left) { gaps.push(Gap { left, right: gap.right, swept_at }) }
+    latest = gap.right
+    swept_at = Tick.max_value()
   }
 
   if gaps.is_empty() { none } else { Stretch { gaps } }
@@ -62,8 +78,17 @@ pub fn Stretch.keeping(self, is_there: fn(Mark) -> Bool) -> Stretch? {
 // Adds a new sweep to a shelf's stretches, and joins it to each one that it overlaps. If it
 // contradicts one, the shelf has changed there, so older sweeps are forgotten until the rest agree.
 pub fn add_sweep(take stretches: List<Stretch>, take sweep: Stretch) -> List<Stretch> {
+  spec swept = (old stretches).flat_map(part => part.gaps) + (old sweep).gaps
+
+  // Joining never makes up a gap that no sweep crossed, or changes when one was crossed.
+  claim every part in result { is_made_of(part, swept) }
+
   var joined = sweep, pending = stretches, apart = List<Stretch>()
   while pending.pop() is some(older) {
+    invariant is_made_of(joined, swept)
+    invariant every part in pending { is_made_of(part, swept) }
+    invariant every part in apart { is_made_of(part, swept) }
+
     if joined.is_whole_shelf() { break }
     if join(older, joined) is some(longer) {
       joined = longer
@@ -87,6 +112,8 @@ pub fn add_sweep(take stretches: List<Stretch>, take sweep: Stretch) -> List<Str
 // Sharing one book isn't enough. It may have been moved between the two sweeps, and joining them
 // there would pass over all the shelf between its two places.
 fn join(older: Stretch, newer: Stretch) -> Stretch? {
+  claim if result is some(both) { is_made_of(both, older.gaps + newer.gaps) }
+
   start = older.find(newer.first_gap())
   end = older.find(newer.last_gap())
   if start is none and newer.find(older.first_gap()) is none { return none }
@@ -128,6 +155,8 @@ fn oldest_in_dispute(older: Stretch, newer: Stretch) -> Tick {
 
 // Returns the pieces that are left without the gaps of one sweep.
 fn Stretch.without_sweep(self, swept_at: Tick) -> List<Stretch> {
+  claim every piece in result { is_made_of(piece, @gaps) }
+
   var pieces = List<Stretch>(), start = 0
   for end in 0..=@gaps.size {
     if end == @gaps.size or @gaps[end].swept_at == swept_at {
