@@ -349,6 +349,24 @@ test "a line that isn't a command closes the connection, and the lines after it 
   })
 }
 
+test "with TOKENS set, a connection has to begin with a token" {
+  token = "0123456789abcdef0123456789abcdef"
+  scenarios.run(main, settings: ["--listen", "0.0.0.0:8090", "TOKENS=desk:{token}"], () => {
+    reply = write_bytes("stranger", "{each("TOKEN guess\n", "")}SHELF A 100 | 599\n", 1s)
+    expect reply.bytes() == "ERR token\n"
+    expect reply.is_closed()
+    expect send("desk", "TOKEN {token}\nSHELVES") == "OK\nOK 0"
+  })
+}
+
+test "without TOKENS, it won't listen to other machines" {
+  scenarios.run(main, autostart: false, settings: ["--listen", "0.0.0.0:8090"], () => {
+    since = checkpoint()
+    start([])
+    expect since.exit_codes() == [2]
+  })
+}
+
 test "a line that's too long is refused" {
   with_server(() => {
     expect send("desk", "BOOK b1 {"x".repeat(2000)}") == "ERR long"

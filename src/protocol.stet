@@ -42,6 +42,8 @@ pub fn parse(line: [u8]) -> Request {
   }
 }
 
+pub fn parse_token(line: [u8]) -> Str? { (try line.strip_prefix("TOKEN ")).trim().utf8() }
+
 // Parses a line in a sweep. Returns none for the line that ends it.
 pub fn parse_read(line: [u8]) -> Mark? {
   match line.trim() {

@@ -3,6 +3,8 @@
 import cores
 import error
 import net
+import server/auth_throttle
+import server/config
 import server/listener
 import server/rules
 import ./protocol { Command }
@@ -21,7 +23,9 @@ pub const options: listener.Options = listener.Options {
 
 type Session = taking_requests | sweeping(Sweep)
 
-pub fn handle_connection(edit connection: listener.Connection) {
+pub fn handle_connection(edit connection: listener.Connection, tokens: config.Tokens?) {
+  if tokens is some(known) and not sign_in(edit connection, known) { return }
+
   var session = Session.taking_requests
   loop {
     connection.mark_idle()  // A shutdown doesn't wait for a connection that is between lines.
@@ -43,6 +47,24 @@ pub fn handle_connection(edit connection: listener.Connection) {
 
     if reply is some(text) { connection.send("{text}\n") }
   }
+}
+
+// Reads the first line, which has to give a token, and replies to it.
+fn sign_in(edit connection: listener.Connection, tokens: config.Tokens) -> Bool {
+  connection.mark_idle()
+  line = connection.read_line(max_line_size)
+  outcome = match protocol.parse_token(line) {
+    some(token) => auth_throttle.verify_token_text(connection.socket, token, tokens)
+    none => :invalid
+  }
+
+  connection.send(match outcome {
+    :valid(_) => "OK\n"
+    :invalid => "ERR token\n"
+    :try_later => "ERR busy\n"
+  })
+
+  outcome is :valid(_)
 }
 
 pub fn send_goodbye(socket: net.Conn, reason: listener.EndReason) {
