@@ -1,0 +1,119 @@
+#!/usr/bin/env python3
+# Runs the built server with a full catalog and the longest shelf, and kills it to check that
+# nothing confirmed is lost. The test runner sets PROGRAM and PORT.
+import os
+import socket
+import subprocess
+import time
+from concurrent.futures import ThreadPoolExecutor
+from contextlib import contextmanager
+
+BOOKS, SHELVES, LONGEST = 200_000, 5_000, 1_000
+PER_SHELF = BOOKS // SHELVES
+CLIENTS = 100
+PORT = int(os.environ["PORT"])
+
+
+@contextmanager
+def server():
+    command = [os.environ["PROGRAM"], "--listen", f"127.0.0.1:{PORT}", "--data", "data"]
+    process = subprocess.Popen(command, stdout=subprocess.PIPE)
+    try:
+        assert process.stdout.readline().startswith(b"listening"), "the server didn't start"
+        yield process
+    finally:
+        process.kill()
+        process.wait()
+
+
+@contextmanager
+def timed(job):
+    start = time.monotonic()
+    yield
+    print(f"{job}: {time.monotonic() - start:.2f} s", flush=True)
+
+
+def connect():
+    """Returns a connection that the server has accepted."""
+    connection = socket.create_connection(("127.0.0.1", PORT), timeout=120)
+    connection.sendall(b"LOAN\n")
+    assert connection.recv(100) == b"ERR bad\n"
+    return connection
+
+
+def talk(lines, connection=None):
+    """Sends the lines, closes the connection, and returns the lines that came back."""
+    with connection or connect() as connection:
+        connection.sendall("".join(f"{line}\n" for line in lines).encode())
+        connection.shutdown(socket.SHUT_WR)
+        return connection.makefile().read().splitlines()
+
+
+def talk_at_once(requests):
+    """Shares the requests, each a list of lines, among many clients, and returns their replies."""
+    shares = [[line for lines in requests[i::CLIENTS] for line in lines] for i in range(CLIENTS)]
+    # They all connect first, since an overloaded server turns newcomers away.
+    connections = [connect() for _ in shares]
+    with ThreadPoolExecutor(CLIENTS) as pool:
+        return [reply for replies in pool.map(talk, shares, connections) for reply in replies]
+
+
+def book(n):
+    return f"{n:032}"
+
+
+def entry(n):
+    return f"{book(n)} | {n} | {'t' * 300}"
+
+
+def sweep(shelf, books):
+    return [f"SWEEP s{shelf}", "[", *map(book, books), "]", "DONE"]
+
+
+with server():
+    with timed("catalog"):
+        books = [[f"BOOK {book(n)} {n} | {'t' * 300}"] for n in range(BOOKS)]
+        assert talk_at_once(books) == ["OK"] * BOOKS
+        shelves = [
+            [f"SHELF s{s} {s * PER_SHELF} | {(s + 1) * PER_SHELF - 1}"] for s in range(SHELVES)
+        ]
+        assert talk_at_once(shelves) == ["OK"] * SHELVES
+        assert talk(["BOOK extra 1 | Extra", "SHELF extra 1 | 2"]) == ["ERR full"] * 2
+
+    with timed("nothing scanned"):
+        with ThreadPoolExecutor(1) as pool:
+            listing = pool.submit(talk, ["MISSING"])
+            time.sleep(0.2)
+            with timed("a return during that listing"):
+                assert talk([f"RETURN {book(0)}"]) == ["OK"]
+            assert listing.result() == ["OK 0"]
+
+    with timed("every shelf empty"):
+        assert talk_at_once([sweep(s, []) for s in range(SHELVES)]) == ["OK", "OK scanned"] * SHELVES
+        assert talk(["MISSING"]) == [f"OK {BOOKS}"] + [f"missing {entry(n)}" for n in range(BOOKS)]
+
+    with timed("every shelf without its first book"):
+        sweeps = [sweep(s, range(s * PER_SHELF + 1, (s + 1) * PER_SHELF)) for s in range(SHELVES)]
+        assert talk_at_once(sweeps) == ["OK", "OK scanned"] * SHELVES
+        assert talk([f"LOAN {book(0)}"]) == ["OK"]
+
+with server() as process:
+    with timed("after a kill"):
+        lost = [f"missing {entry(s * PER_SHELF)}" for s in range(1, SHELVES)]
+        assert talk(["MISSING"]) == [f"OK {len(lost)}"] + lost
+        assert len(talk(["SHELVES"])) == 1 + SHELVES
+
+    with timed("the longest shelf, with each book from a different one"):
+        strays = [s * PER_SHELF + 1 for s in range(1, LONGEST + 1)]
+        assert talk(sweep(0, strays)) == ["OK", "OK scanned"]
+        moves = [line for line in talk(["REPORT s0"]) if line.startswith("move")]
+        assert moves == [f"move {entry(n)} | to s{n // PER_SHELF} at left end" for n in strays]
+
+    with timed("the longest shelf, backward, with the whole catalog in its range"):
+        assert talk([f"SHELF s0 0 | {BOOKS}"]) == ["OK"]
+        assert talk(sweep(0, range(LONGEST, 0, -1))) == ["OK", "OK scanned"]
+        assert sum(line.startswith("move") for line in talk(["REPORT s0"])) == LONGEST - 1
+        assert talk(sweep(0, range(LONGEST + 1))) == ["OK", "ERR full"]
+
+    process.terminate()
+    assert process.wait(10) == 0, "the server didn't stop cleanly"
