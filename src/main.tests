@@ -349,6 +349,32 @@ test "a line that isn't a command closes the connection, and the lines after it 
   })
 }
 
+test "whatever fails, a sweep is saved whole or not at all, and a confirmed one is kept" {
+  with_library(() => {
+    expect send("scanner", "SWEEP B\n[\na\ny\n]") == "OK"
+    reply = simulate(() => send("scanner", "DONE"))
+    power_loss()
+    start([])
+    shown = ask("FIND a") + ask("MISSING")
+    expect shown == ["found a | 100 | Ants | on B", "missing z | 900 | Zebras"]
+      or (reply != "OK scanned" and shown == ["unscanned a | 100 | Ants"])
+  })
+}
+
+test "a loan and a return that race with the end of a sweep make no book missing" {
+  with_library(() => {
+    tell(["LOAN y"])
+    expect send("scanner", "SWEEP B\n[\n]") == "OK"
+    replies = simulate(only: [], () => {
+      lines = [("scanner", "DONE"), ("desk", "LOAN z"), ("book drop", "RETURN y")]
+      tasks.map(lines, ((client, line)) => send(client, line))
+    })
+
+    expect replies == ["OK scanned", "OK", "OK"]
+    expect missing_ids() == ""
+  })
+}
+
 test "with TOKENS set, a connection has to begin with a token" {
   token = "0123456789abcdef0123456789abcdef"
   scenarios.run(main, settings: ["--listen", "0.0.0.0:8090", "TOKENS=desk:{token}"], () => {
