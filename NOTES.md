@@ -11,3 +11,15 @@
 4. When I've made the moves on the list, the shelf is in order.
 5. Overlapping sweeps and repeated reads never count a book twice, and never pass over a part of the shelf that I didn't sweep.
 6. A loan, a return or a sweep that the server has confirmed is never lost.
+
+## Other rules
+- Shelves' ranges may overlap, as when copies run over from one to the next. Such a book may stand on either. One that's on neither is sent to the shelf whose range begins first.
+- A book that's in no shelf's range is never called missing.
+- Changing a shelf's range or removing it forgets its scan, and those of the shelves that overlapped its old range. A sweep that's under way on one of them gets `ERR stale`.
+- A loan, a return or a new call number takes a book off its shelf until it's next read. A scan never ends a loan.
+- The desk is always believed, so lending a book that's on loan, or returning one that isn't, is accepted.
+- A book stays `found` where it was last read until that shelf has been scanned from end to end without it.
+- If that book was on the move list, scans that began before the sweep that showed it gone don't count toward calling it missing, since it may have been moved after them.
+- Each move list is worked out by itself. If two shelves' lists send books to the same spot, they may end up out of order there, which the next scan shows.
+- A sweep gets `ERR full` if the shelf's unjoined sweeps would hold over 1,000 books, or over 2,000 would be `found` on it. A sweep of the whole shelf clears both.
+- `DONE` can't be a book's id.
