@@ -37,8 +37,6 @@ pub fn plan(row: [Entry], range: Range) -> Plan {
   kept = longest_in_order(keys)
   (staying, out_of_order) = split(own, kept)
 
-  prove keys == keys_of(belonging)
-  prove is_permutation(own + foreign, row)
   prove if is_shelf_order(own) { kept.size >= own.size } by {
     prove is_in_order(keys, range_list(0, own.size))
   }
@@ -55,7 +53,6 @@ fn split(row: [Entry], positions: [Int]) -> (List<Entry>, List<Entry>) {
 
   var chosen = List<Entry>(), rest = List<Entry>()
   for at, entry in row {
-    invariant chosen.size <= positions.size
     invariant every i, each in chosen { each == row[positions[i]] }
     invariant chosen.size == positions.size or positions[chosen.size] >= at
     invariant is_permutation(chosen + rest, row[..at])

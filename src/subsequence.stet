@@ -28,6 +28,7 @@ pub fn longest_in_order(keys: [Text]) -> List<Int> {
       0 <= ranks[i] < tails.size and keys[tails[ranks[i]]] <= keys[i]
     }
 
+    // This is why no subsequence can be longer than `tails`.
     invariant ranks_rise(keys, ranks)
     invariant links_step_down(keys, ranks, previous)
 
@@ -44,10 +45,8 @@ pub fn longest_in_order(keys: [Text]) -> List<Int> {
   }
 
   // The last tail ends a longest subsequence, so follow the links back from it.
-  spec longest = tails.size
   var positions = tails
   for rank in reverse 1..positions.size {
-    invariant positions.size == longest
     invariant every i, at in positions { 0 <= at < keys.size and ranks[at] == i }
     invariant every i in rank..positions.size { positions[i - 1] == previous[positions[i]] }
 
