@@ -17,6 +17,7 @@
 - A book that's in no shelf's range is never called missing.
 - Changing a shelf's range or removing it forgets its scan, and those of the shelves that overlapped its old range. A sweep that's under way on one of them gets `ERR stale`.
 - A loan, a return or a new call number takes a book off its shelf until it's next read. A scan never ends a loan.
+- A read is ignored if the desk, or a sweep that ends first, accounts for that book between the read and `DONE`.
 - The desk is always believed, so lending a book that's on loan, or returning one that isn't, is accepted.
 - A book stays `found` where it was last read until that shelf has been scanned from end to end without it.
 - If that book was on the move list, scans that began before the sweep that showed it gone don't count toward calling it missing, since it may have been moved after them.

@@ -26,10 +26,10 @@ pub fn Book.take_off_shelf(edit self, now: Tick) {
   @accounted_at = now
 }
 
-// Records a read in a sweep that began at `begun_at` and is now done.
-pub fn Book.record_read(edit self, shelf: ShelfName, begun_at: Tick, now: Tick) {
-  // A book that was lent during the sweep was read before it left.
-  if @is_on_loan and @accounted_at > begun_at { return }
+// Records a read that was made at `read_at`, in a sweep that's now done.
+pub fn Book.record_read(edit self, shelf: ShelfName, read_at: Tick, now: Tick) {
+  // The desk or another scanner has had the book since, so the read is out of date.
+  if @accounted_at > read_at { return }
   @sighting = Sighting { shelf }
   @accounted_at = now
 }

@@ -162,6 +162,51 @@ test "a book that's lent during a sweep isn't taken to be on the shelf" {
   })
 }
 
+test "a book that the desk handles after it's read is off the shelf, though the sweep goes on" {
+  with_library(() => {
+    expect send("scanner", "SWEEP A\n[\na\nc") == "OK"
+    tell(
+      each(
+        ["LOAN c", "RETURN c"],
+        ["RETURN c"],
+        ["BOOK c 310 | Cats"],
+        ["WITHDRAW c", "BOOK c 300 | Cats"],
+      )
+    )
+    expect send("scanner", "b\nd\ne\n]\nDONE") == "OK scanned"
+    [_, line] = ask("REPORT A") else panic("there should be no moves")
+    expect line.starts_with("unscanned c |")
+  })
+}
+
+test "a book that the desk handles during a sweep is on the shelf if it's read afterward" {
+  with_library(() => {
+    expect send("scanner", "SWEEP B\n[") == "OK"
+    tell(["LOAN y", "RETURN z"])
+    expect send("scanner", "y\nz\n]\nDONE") == "OK scanned"
+    expect ask("REPORT B") == ["scanned B | 600 | 999", "check-in y | 800 | Yaks"]
+  })
+}
+
+test "a loan during a sweep doesn't keep it from joining an earlier one" {
+  with_library(() => {
+    expect sweep("A", "[ a b c d") == "OK partial"
+    expect send("scanner", "SWEEP A\nb\nc") == "OK"
+    tell(["LOAN c"])
+    expect send("scanner", "d\ne\n]\nDONE") == "OK scanned"
+  })
+}
+
+test "a slow sweep doesn't take back a book that another scanner has read since" {
+  with_library(() => {
+    expect send("slow", "SWEEP B\n[\ny\na") == "OK"
+    expect sweep("A", "[ a b") == "OK partial"
+    expect send("slow", "z\n]\nDONE") == "OK scanned"
+    expect ask("FIND a") == ["found a | 100 | Ants | on A"]
+    expect ask("REPORT B") == ["scanned B | 600 | 999"]
+  })
+}
+
 test "a book is found where it was last read, until that shelf is scanned without it" {
   with_library(() => {
     expect sweep("A", "[ a b") == "OK partial"

@@ -58,10 +58,10 @@ fn Library.sweep(edit self, shelf: Int, first: Int, last: Int) {
   marks = [Mark.left_end] + @rows[shelf].map(book => Mark.book("{book}")) + [Mark.right_end]
   var sweep = @state.begin_sweep("{shelf}")
   for at, mark in marks {
-    if first <= at <= last { sweep.add_read(mark) }
+    if first <= at <= last { sweep.add_read(mark, @state.clock) }
   }
 
-  if sweep.marks.size >= 2 { _ = @state.finish_sweep(sweep) }
+  if sweep.reads.size >= 2 { _ = @state.finish_sweep(sweep) }
 }
 
 fn Library.live_through(edit self, event: Event) {

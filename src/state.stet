@@ -27,7 +27,7 @@ BookIndexes is store.Indexes<BookId, Book> {
 }
 
 pub type State {
-  clock: Tick = 0,
+  pub readonly clock: Tick = 0,
   pub readonly books: store.Table<BookId, Book, store.InMemory, BookIndexes> =
     store.Table(max_rows: max_books),
   pub readonly shelves: store.Table<ShelfName, Shelf> = store.Table(max_rows: max_shelves),
@@ -173,21 +173,25 @@ pub fn State.finish_sweep(edit self, sweep: Sweep) -> Progress {
   var shelf = @shelf(sweep.shelf)
   if sweep.begun_at < shelf.reset_at { fail Rejection.stale }
 
-  marks = sweep.marks.map(mark => if mark is :book(id) and not @books.has(id) {
+  marks = sweep.reads.map(each => if each.mark is :book(id) and not @books.has(id) {
     :stray(id)
   } else {
-    mark
+    each.mark
   })
 
   swept = Stretch.of(marks, sweep.begun_at) else fail Rejection.bad
-  shelf.stretches = stretches.add_sweep(shelf.stretches, swept)
 
   now = @next_tick()
-  for mark in marks {
-    if mark is :book(id) {
-      _ = @books.update(id, book => book.record_read(sweep.shelf, sweep.begun_at, now))
+  for each in sweep.reads {
+    if each.mark is :book(id) {
+      _ = @books.update(id, book => book.record_read(sweep.shelf, each.at, now))
     }
   }
+
+  // A book that has left since it was read is gone from the earlier sweeps, so it would keep this
+  // one from joining them.
+  remaining = swept.keeping(mark => @is_still_on(sweep.shelf, mark)) else swept
+  shelf.stretches = stretches.add_sweep(shelf.stretches, remaining)
 
   for entry in @plan(shelf).moving { _ = @books.update(entry.id, book => book.mark_misplaced()) }
   if shelf.whole() is some(whole) { @end_sightings_outside(whole, sweep) }

@@ -5,27 +5,33 @@ import ./stretches { Mark }
 
 pub const max_books_per_shelf = 1_000
 
+// The time tells whether the desk handled a book before the scanner reached it, or after.
+pub data Read { mark: Mark, at: Tick }
+
 pub type Sweep {
   pub readonly shelf: ShelfName,
   pub readonly begun_at: Tick,
-  pub readonly marks: List<Mark> = [],
+  pub readonly reads: List<Read> = [],
 }
-  claim @marks.all_distinct(mark => mark)
+  claim @reads.all_distinct(each => each.mark)
 
 pub fn Sweep.new(shelf: ShelfName, begun_at: Tick) -> Sweep { Sweep { shelf, begun_at } }
 
 // A scanner that lingers or wobbles reads a mark again, so only the first read of each counts.
-pub fn Sweep.add_read(edit self, mark: Mark) {
+pub fn Sweep.add_read(edit self, mark: Mark, now: Tick) {
+  spec is_repeat = (old @reads).any(each => each.mark == mark)
+
   claim if succeeds {
-    @marks == if (old @marks).has(mark) { old @marks } else { old @marks + [mark] }
+    @reads == if is_repeat { old @reads } else { old @reads + [Read { mark, at: now }] }
   }
 
-  if @marks.has(mark) { return }
+  if @reads.any(each => each.mark == mark) { return }
 
-  is_past_an_end = @marks.last() is some(:right_end) or (mark is :left_end and @marks.size > 0)
+  is_past_an_end =
+    @reads.last()?.mark is some(:right_end) or (mark is :left_end and @reads.size > 0)
   if is_past_an_end { fail Rejection.bad }
 
-  book_count = @marks.count(each => each is :book(_))
+  book_count = @reads.count(each => each.mark is :book(_))
   if mark is :book(_) and book_count >= max_books_per_shelf { fail Rejection.full }
-  @marks.push(mark)
+  @reads.push(Read { mark, at: now })
 }

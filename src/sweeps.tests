@@ -1,8 +1,8 @@
 fn read_all(reads: [Mark]) -> List<Mark> {
   var sweep = Sweep("A", 0)
-  for mark in reads { sweep.add_read(mark) }
+  for mark in reads { sweep.add_read(mark, 0) }
 
-  sweep.marks
+  sweep.reads.map(each => each.mark)
 }
 
 test "repeated reads are dropped, even when others come between" {

@@ -79,7 +79,7 @@ pub fn send_goodbye(socket: net.Conn, reason: listener.EndReason) {
 fn respond(edit session: Session, line: [u8]) -> Text? {
   if edit session is :sweeping(sweep) {
     if protocol.parse_read(line) is some(mark) {
-      sweep.add_read(mark)
+      sweep.add_read(mark, database.state().clock)
       return none
     }
 
