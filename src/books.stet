@@ -20,6 +20,8 @@ pub fn Book.is_on(self, shelf: ShelfName) -> Bool {
   @sighting is some(seen) and seen.shelf == shelf
 }
 
+pub fn Book.is_misplaced(self) -> Bool { @sighting is some(seen) and seen.is_misplaced }
+
 // Records that somebody has the book in their hands, so that it's on no shelf.
 pub fn Book.take_off_shelf(edit self, now: Tick) {
   @sighting = none
@@ -41,6 +43,6 @@ pub fn Book.mark_misplaced(edit self) {
 // Records that a sweep that began at `begun_at` has shown it to be gone from its shelf.
 pub fn Book.record_gone(edit self, begun_at: Tick) {
   // The librarian was told to move it, and may have done so after she last swept its proper place.
-  if @sighting is some(seen) and seen.is_misplaced { @accounted_at = max(@accounted_at, begun_at) }
+  if @is_misplaced() { @accounted_at = max(@accounted_at, begun_at) }
   @sighting = none
 }

@@ -348,6 +348,22 @@ test "a book that's moved to a part of its shelf that was swept earlier isn't mi
   })
 }
 
+test "nor is one that only came onto the move list when other books left the shelf" {
+  with_library(() => {
+    expect sweep("A", "[ c d e a b ]") == "OK scanned"
+    expect sweep("A", "a b ]") == "OK scanned"
+    match each("LOAN", "RETURN", "WITHDRAW", "BOOK", "SWEEP") {
+      "BOOK" => tell(["BOOK d 700 | Dogs", "BOOK e 710 | Eels"])
+      "SWEEP" => expect sweep("B", "d e") == "OK partial"
+      verb => tell(["{verb} d", "{verb} e"])
+    }
+
+    expect ask("REPORT A")[1] == "move c | 300 | Cats | to A after b | 200 | Bees"
+    expect sweep("A", "[ a b") == "OK scanned"
+    expect ask("FIND c") == ["unscanned c | 300 | Cats"]
+  })
+}
+
 test "changing or removing a shelf forgets the scans of the shelves that shared its range" {
   with_library(() => {
     tell(["SHELF B 500 | 899", "SHELF C 900 | 999"])

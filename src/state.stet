@@ -62,30 +62,36 @@ pub fn State.each_book(self, within: Range?, visit: fn(BookId, Book)) {
 // Adds a book, or corrects its entry.
 pub fn State.put_book(edit self, id: BookId, call_number: CallNumber, title: Title) {
   now = @next_tick()
-  was_known = @books.update(id, book => {
-    if book.call_number.key != call_number.key { book.take_off_shelf(now) }
-    book.call_number = call_number
-    book.title = title
-  })
-
-  if was_known { return }
-
-  if @books.size() >= max_books { fail Rejection.full }
-  @books.insert(id, Book { call_number, title, accounted_at: now })
+  if @books.get(id) is some(known) {
+    if known.call_number.key != call_number.key { @take_off_shelf(id, now) }
+    _ = @books.update(id, book => {
+      book.call_number = call_number
+      book.title = title
+    })
+  } else {
+    if @books.size() >= max_books { fail Rejection.full }
+    @books.insert(id, Book { call_number, title, accounted_at: now })
+  }
 }
 
 pub fn State.withdraw(edit self, id: BookId) {
-  if not @books.has(id) { fail Rejection.no_book }
+  now = @next_tick()
+  @take_off_shelf(id, now)
   @books.remove(id)
 }
 
 // Records a loan or a return. The desk has the book in its hands, so it's believed whatever was
 // recorded before.
 pub fn State.set_on_loan(edit self, id: BookId, is_on_loan: Bool) {
-  var book = @book(id)
-  book.take_off_shelf(@next_tick())
-  book.is_on_loan = is_on_loan
-  @books.put(id, book)
+  now = @next_tick()
+  @take_off_shelf(id, now)
+  _ = @books.update(id, book => { book.is_on_loan = is_on_loan })
+}
+
+fn State.take_off_shelf(edit self, id: BookId, now: Tick) {
+  sighting = @book(id).sighting
+  _ = @books.update(id, book => book.take_off_shelf(now))
+  if sighting is some(seen) { @mark_moves(@shelf(seen.shelf)) }
 }
 
 // ## Shelves
@@ -127,6 +133,16 @@ pub fn State.plan(self, shelf: Shelf) -> Plan {
 
   if shelf.progress() is :scanned { return moves.plan(row, shelf.range) }
   Plan { staying: [], moving: moves.from_other_shelves(row, shelf.range) }
+}
+
+// Remembers which books are on a shelf's move list. The fewest moves may be different ones after a
+// book has left, so this has to follow that too, and not only a sweep.
+fn State.mark_moves(edit self, shelf: Shelf) {
+  for entry in @plan(shelf).moving {
+    if not @book(entry.id).is_misplaced() {
+      _ = @books.update(entry.id, book => book.mark_misplaced())
+    }
+  }
 }
 
 fn State.ids_sighted_on(self, shelf: ShelfName) -> List<BookId> {
@@ -181,19 +197,14 @@ pub fn State.finish_sweep(edit self, sweep: Sweep) -> Progress {
 
   swept = Stretch.of(marks, sweep.begun_at) else fail Rejection.bad
 
-  now = @next_tick()
-  for each in sweep.reads {
-    if each.mark is :book(id) {
-      _ = @books.update(id, book => book.record_read(sweep.shelf, each.at, now))
-    }
-  }
+  @record_reads(sweep)
 
   // A book that has left since it was read is gone from the earlier sweeps, so it would keep this
   // one from joining them.
   remaining = swept.keeping(mark => @is_still_on(sweep.shelf, mark)) else swept
   shelf.stretches = stretches.add_sweep(shelf.stretches, remaining)
 
-  for entry in @plan(shelf).moving { _ = @books.update(entry.id, book => book.mark_misplaced()) }
+  @mark_moves(shelf)
   if shelf.whole() is some(whole) { @end_sightings_outside(whole, sweep) }
 
   is_overfull = shelf.stretches.sum(part => part.book_count()) > max_books_per_shelf
@@ -202,6 +213,23 @@ pub fn State.finish_sweep(edit self, sweep: Sweep) -> Progress {
 
   @shelves.put(sweep.shelf, shelf)
   shelf.progress()
+}
+
+fn State.record_reads(edit self, sweep: Sweep) {
+  now = @next_tick()
+  var former_shelves = Set<ShelfName>()
+  for each in sweep.reads {
+    :book(id) = each.mark else continue
+    _ = @books.update(id, book => {
+      if book.sighting is some(seen) and seen.shelf != sweep.shelf {
+        former_shelves.add(seen.shelf)
+      }
+
+      book.record_read(sweep.shelf, each.at, now)
+    })
+  }
+
+  for name in former_shelves { @mark_moves(@shelf(name)) }
 }
 
 // Only a scan of the whole shelf shows that a book has left it.
