@@ -52,7 +52,7 @@ The error words are in src/rejection.stet, apart from `token`, `long` (a line ov
 ### Sweeps
 After `SWEEP`, the scanner sends one read on each line as it goes, from left to right, and then `DONE`. Reads get no reply, and `DONE` gets `OK scanned` or `OK partial`. A read is a book's id, or `[` or `]` from a sticker at the shelf's left or right end. Only the first read of each counts. A sweep needs two different reads, and is dropped if it's cut off. It's taken to happen as it's sent, so sweep again instead of replaying a stored one.
 
-A shelf can be swept in pieces, in any order. **Overlap them by at least two books.** One isn't enough, since it may have been moved in between. Two that are moved together, from just where one sweep ended to just where the next begins, do fool the join, and the books in between seem missing until the shelf is swept again. If a sweep contradicts an earlier one, the earlier one is forgotten.
+A shelf can be swept in pieces, in any order. **Overlap them by at least two books.** One isn't enough, since it may have been moved in between, and nor are books that you've been told to move along that shelf, unless the overlap goes on to another. Two that a reader moves together, from just where one sweep ended to just where the next begins, do fool the join, and the books in between seem missing until the shelf is swept again. If a sweep contradicts an earlier one, the earlier one is forgotten.
 
 ### A shelf's report
 | Line | Meaning |

@@ -359,8 +359,43 @@ test "nor is one that only came onto the move list when other books left the she
     }
 
     expect ask("REPORT A")[1] == "move c | 300 | Cats | to A after b | 200 | Bees"
-    expect sweep("A", "[ a b") == "OK scanned"
-    expect ask("FIND c") == ["unscanned c | 300 | Cats"]
+    expect sweep("A", "[ a b") == "OK partial"
+    expect missing_ids() == ""
+  })
+}
+
+test "two books that she has moved together as told don't join the sweeps at their two places" {
+  with_library(() => {
+    tell(["BOOK v 560 | Voles", "BOOK w 570 | Wasps"])
+    expect sweep("A", "[ a v w b c d e ]") == "OK scanned"
+    expect sweep("A", "[ a v w") == "OK scanned"
+    expect sweep("A", "v w ]") == "OK partial"
+    expect missing_ids() == ""
+  })
+}
+
+test "nor do two that only came onto the move list when other books left the shelf" {
+  with_library(() => {
+    tell(["BOOK a2 110 | Apes", "BOOK f 510 | Fish", "BOOK w 570 | Wasps"])
+    expect sweep("A", "[ c d e f a a2 b w ]") == "OK scanned"
+    match each("LOAN", "RETURN", "WITHDRAW", "BOOK", "SWEEP") {
+      "BOOK" => tell(["BOOK e 700 | Eels", "BOOK f 710 | Fish"])
+      "SWEEP" => expect sweep("B", "e f") == "OK partial"
+      verb => tell(["{verb} e", "{verb} f"])
+    }
+
+    expect ask("REPORT A")[1..3] == [
+      "move c | 300 | Cats | to A after b | 200 | Bees",
+      "move d | 400 | Dogs | to A after c | 300 | Cats",
+    ]
+    expect sweep("A", "c d w ]") == "OK partial"
+  })
+}
+
+test "two books from another shelf are as good an overlap as any" {
+  with_library(() => {
+    expect sweep("A", "[ a y z") == "OK partial"
+    expect sweep("A", "y z b ]") == "OK scanned"
   })
 }
 

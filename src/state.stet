@@ -197,12 +197,13 @@ pub fn State.finish_sweep(edit self, sweep: Sweep) -> Progress {
 
   swept = Stretch.of(marks, sweep.begun_at) else fail Rejection.bad
 
+  movable = @movable_along(shelf)
   @record_reads(sweep)
 
   // A book that has left since it was read is gone from the earlier sweeps, so it would keep this
   // one from joining them.
   remaining = swept.keeping(mark => @is_still_on(sweep.shelf, mark)) else swept
-  shelf.stretches = stretches.add_sweep(shelf.stretches, remaining)
+  shelf.stretches = stretches.add_sweep(shelf.stretches, remaining, movable)
 
   @mark_moves(shelf)
   if shelf.whole() is some(whole) { @end_sightings_outside(whole, sweep) }
@@ -213,6 +214,16 @@ pub fn State.finish_sweep(edit self, sweep: Sweep) -> Progress {
 
   @shelves.put(sweep.shelf, shelf)
   shelf.progress()
+}
+
+// Returns the books that have been on the move list for another place on the same shelf.
+fn State.movable_along(self, shelf: Shelf) -> Set<Mark> {
+  Set.of(shelf.marks().filter(mark => {
+    mark is :book(id)
+      and @books.get(id) is some(book)
+      and book.is_misplaced()
+      and shelf.range.holds(book.call_number)
+  }))
 }
 
 fn State.record_reads(edit self, sweep: Sweep) {

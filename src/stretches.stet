@@ -77,7 +77,12 @@ pub fn Stretch.keeping(self, is_there: fn(Mark) -> Bool) -> Stretch? {
 
 // Adds a new sweep to a shelf's stretches, and joins it to each one that it overlaps. If it
 // contradicts one, the shelf has changed there, so older sweeps are forgotten until the rest agree.
-pub fn add_sweep(take stretches: List<Stretch>, take sweep: Stretch) -> List<Stretch> {
+// `movable` has the books that the librarian has been told to move along this shelf.
+pub fn add_sweep(
+  take stretches: List<Stretch>,
+  take sweep: Stretch,
+  movable: Set<Mark>,
+) -> List<Stretch> {
   spec swept = (old stretches).flat_map(part => part.gaps) + (old sweep).gaps
 
   // Joining never makes up a gap that no sweep crossed, or changes when one was crossed.
@@ -90,9 +95,9 @@ pub fn add_sweep(take stretches: List<Stretch>, take sweep: Stretch) -> List<Str
     invariant every part in apart { is_made_of(part, swept) }
 
     if joined.is_whole_shelf() { break }
-    if join(older, joined) is some(longer) {
+    if join(older, joined, movable) is some(longer) {
       joined = longer
-    } else if contradicts(older, joined) {
+    } else if contradicts(older, joined, movable) {
       pending.append(older.without_sweep(oldest_in_dispute(older, joined)))
     } else {
       apart.push(older)
@@ -102,7 +107,7 @@ pub fn add_sweep(take stretches: List<Stretch>, take sweep: Stretch) -> List<Str
   if joined.is_whole_shelf() { return [joined] }
 
   // It may have grown since they were compared.
-  apart.retain(older => not contradicts(older, joined))
+  apart.retain(older => not contradicts(older, joined, movable))
   apart.reversed() + [joined]
 }
 
@@ -110,14 +115,21 @@ pub fn add_sweep(take stretches: List<Stretch>, take sweep: Stretch) -> List<Str
 // the newer one is believed.
 //
 // Sharing one book isn't enough. It may have been moved between the two sweeps, and joining them
-// there would pass over all the shelf between its two places.
-fn join(older: Stretch, newer: Stretch) -> Stretch? {
+// there would pass over all the shelf between its two places. The same goes for any number of
+// books that are on the move list.
+fn join(older: Stretch, newer: Stretch, movable: Set<Mark>) -> Stretch? {
   claim if result is some(both) { is_made_of(both, older.gaps + newer.gaps) }
 
   start = older.find(newer.first_gap())
   end = older.find(newer.last_gap())
   if start is none and newer.find(older.first_gap()) is none { return none }
   if end is none and newer.find(older.last_gap()) is none { return none }
+
+  if start is some(at) and not is_anchored(older.gaps[at..], newer.gaps, movable) { return none }
+  if end is some(at)
+      and not is_anchored(older.gaps[..at + 1].reversed(), newer.gaps.reversed(), movable) {
+    return none
+  }
 
   before = if start is some(at) { older.gaps[..at] } else { [] }
   after = if end is some(at) { older.gaps[at + 1..] } else { [] }
@@ -128,21 +140,32 @@ fn join(older: Stretch, newer: Stretch) -> Stretch? {
   if Set.of(marks).size == marks.size { joined } else { none }
 }
 
-// Returns the position of the gap between the same two marks.
-fn Stretch.find(self, wanted: Gap) -> Int? {
-  @gaps.find_where(gap => gap.left == wanted.left and gap.right == wanted.right)
+// True if the two lists agree from their start as far as a mark that isn't movable.
+fn is_anchored(older: [Gap], newer: [Gap], movable: Set<Mark>) -> Bool {
+  for at, gap in newer {
+    if not (older.get(at) is some(other) and other.has_same_marks(gap)) { return false }
+    if not movable.has(gap.left) or not movable.has(gap.right) { return true }
+  }
+
+  false
 }
 
+fn Gap.has_same_marks(self, other: Gap) -> Bool { @left == other.left and @right == other.right }
+
+// Returns the position of the gap between the same two marks.
+fn Stretch.find(self, wanted: Gap) -> Int? { @gaps.find_where(gap => gap.has_same_marks(wanted)) }
+
 // Two stretches that didn't join can only share a book if one ends with it and the other begins
-// with it. A whole shelf leaves no room for another stretch.
-fn contradicts(older: Stretch, newer: Stretch) -> Bool {
+// with it, and it can be trusted not to have moved. A whole shelf leaves no room for another
+// stretch.
+fn contradicts(older: Stretch, newer: Stretch, movable: Set<Mark>) -> Bool {
   if older.is_whole_shelf() { return true }
 
   newer_marks = Set.of(newer.marks())
-  shared = older.marks().count(mark => newer_marks.has(mark))
+  shared = older.marks().filter(mark => newer_marks.has(mark))
   is_touching = older.last_gap().right == newer.first_gap().left
     or newer.last_gap().right == older.first_gap().left
-  shared > if is_touching { 1 } else { 0 }
+  shared.size > (if is_touching { 1 } else { 0 }) or shared.any(mark => movable.has(mark))
 }
 
 // Returns the time of the oldest sweep in `older` that read a mark of `newer`, or of its oldest

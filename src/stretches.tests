@@ -20,10 +20,13 @@ fn spell(part: Stretch) -> Text {
   letters.join("")
 }
 
-// Each sweep is made one tick after the one before.
+// Each sweep is made one tick after the one before. The capitals are on the move list.
 fn swept(sweeps: [Str]) -> List<Stretch> {
+  movable = Set.of(stretch("XYZ", 0).marks())
   var stretches = List<Stretch>()
-  for tick, sweep in sweeps { stretches = add_sweep(stretches, stretch(sweep, tick)) }
+  for tick, sweep in sweeps {
+    stretches = add_sweep(stretches, stretch(sweep, tick), movable)
+  }
 
   stretches
 }
@@ -54,6 +57,17 @@ test "books that were moved don't join two parts of a shelf" {
   expect joined(["[axybc", "xyz]"]) == "xyz]"
   expect joined(["abcd", "cdab"]) == "cdab"
   expect joined(["[xabcd]", "bcxd]"]) == "bcxd]"
+}
+
+test "books on the move list only make an overlap along with one that isn't on it" {
+  expect joined(["[aXYbcd]", "XY]"]) == "XY]"
+  expect joined(["[abcXYd]", "[XY"]) == "[XY"
+  expect joined(["[aXYZbcde]", "XYZde]"]) == "XYZde]"
+  expect joined(["[aXY", "XYb]"]) == "XYb]"
+  expect joined(["[aXY", "Y]"]) == "Y]"
+  expect joined(["[aXYb", "XYbc]"]) == "[aXYbc]"
+  expect joined(["aXYb]", "[caXY"]) == "[caXYb]"
+  expect joined(["[aX", "aXb]"]) == "[aXb]"
 }
 
 test "a contradiction forgets the oldest sweep in dispute, and keeps the others" {
