@@ -21,6 +21,7 @@
 - The desk is always believed, so lending a book that's on loan, or returning one that isn't, is accepted.
 - A book stays `found` where it was last read until that shelf has been scanned from end to end without it.
 - If that book was on the move list, scans that began before the sweep that showed it gone don't count toward calling it missing, since it may have been moved after them.
+- On a shelf that's swept again in pieces, two pieces that share only one book leave that spot as old as the scan before, until a later sweep passes it with two books or an end on each side.
 - Each move list is worked out by itself. If two shelves' lists send books to the same spot, they may end up out of order there, which the next scan shows.
 - A sweep gets `ERR full` if the shelf's unjoined sweeps would hold over 1,000 books, or over 2,000 would be `found` on it. A sweep of the whole shelf clears both.
 - `DONE` can't be a book's id.

@@ -74,7 +74,7 @@ Call numbers are compared a word or a number at a time, ignoring case and punctu
 - Given a shelf's books from left to right, each one either stays or moves. Those that stay belong there and are in order, and no other choice leaves fewer to move. A shelf that's in order gets no moves, however its equal call numbers stand.
 - Putting a book in the place that's chosen for it keeps an ordered row in order.
 - Given a book's record and the shelves' scan times, it's never called missing while on loan, or unless every shelf that it belongs on has been scanned since it was last accounted for. If they all have, and it's neither lent nor found, it is called missing.
-- A shelf only has a scan time if an unbroken chain of neighboring reads runs from one end to the other, with none older than that time. Joining sweeps never makes up a link in that chain, or changes its time.
+- A shelf only has a scan time if an unbroken chain of neighboring reads runs from one end to the other, with none older than that time. Joining sweeps never makes up a link in that chain, or makes one seem more recent.
 - An accepted read goes at the end of its sweep unless it repeats an earlier one, so no book is in a sweep twice.
 
 The rest is only tested. That includes the order of call numbers and which range holds one, that overlapping sweeps do join, closing the gap that a lent book leaves, keeping each book's record up to date, the protocol and the wording of reports, and that confirmed changes survive a crash. src/reports.tests checks the reports against a simulated library, and test/largest.py runs the built server at its limits, where it takes about 300 MB and `MISSING` takes a few seconds.

@@ -303,8 +303,23 @@ test "a book that's returned, added or relabeled after a sweep began waits for t
 
     expect sweep("A", "[ b d") == "OK scanned"
     expect missing_ids() == "c"
-    expect sweep("A", "d e ]") == "OK scanned"
+    expect sweep("A", "b d e ]") == "OK scanned"
     expect missing_ids() == "a new c z"
+  })
+}
+
+test "an old scan doesn't make up for two new sweeps that overlap by only one book" {
+  with_library(() => {
+    tell(["LOAN c"])
+    expect sweep("A", "[ a b d e ]") == "OK scanned"
+    tell(["RETURN c"])
+    expect sweep("A", "[ a b") == "OK scanned"
+
+    // A reader puts b back on the other side of c, which neither sweep then reaches.
+    expect sweep("A", "b d e ]") == "OK scanned"
+    expect missing_ids() == ""
+    expect sweep("A", "[ a b d") == "OK scanned"
+    expect missing_ids() == "c"
   })
 }
 

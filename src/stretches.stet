@@ -19,7 +19,11 @@ spec fn is_unbroken(gaps: [Gap]) -> Bool {
 }
 
 spec fn is_made_of(stretch: Stretch, gaps: [Gap]) -> Bool {
-  every gap in stretch.gaps { gaps.has(gap) }
+  every gap in stretch.gaps {
+    any source in gaps {
+      source.left == gap.left and source.right == gap.right and source.swept_at >= gap.swept_at
+    }
+  }
 }
 
 // Returns none if there are too few marks to have a gap between them.
@@ -85,7 +89,7 @@ pub fn add_sweep(
 ) -> List<Stretch> {
   spec swept = (old stretches).flat_map(part => part.gaps) + (old sweep).gaps
 
-  // Joining never makes up a gap that no sweep crossed, or changes when one was crossed.
+  // Joining never makes up a gap that no sweep crossed, or makes one seem more recent.
   claim every part in result { is_made_of(part, swept) }
 
   var joined = sweep, pending = stretches, apart = List<Stretch>()
@@ -131,13 +135,31 @@ fn join(older: Stretch, newer: Stretch, movable: Set<Mark>) -> Stretch? {
     return none
   }
 
-  before = if start is some(at) { older.gaps[..at] } else { [] }
-  after = if end is some(at) { older.gaps[at + 1..] } else { [] }
+  before = if start is some(at) { older.gaps_before(at) } else { [] }
+  after = if end is some(at) { older.gaps_after(at) } else { [] }
   joined = Stretch { gaps: before + newer.gaps + after }
 
   // A book that's in both, but outside the overlap, has been moved.
   marks = joined.marks()
   if Set.of(marks).size == marks.size { joined } else { none }
+}
+
+// Returns the gaps to the left of one that a newer sweep replaces. Only the replaced gap showed
+// that the book at the seam stayed put, so the gap beside it can't count as any newer than it was.
+fn Stretch.gaps_before(self, at: Int) -> List<Gap> {
+  var gaps = copy @gaps[..at]
+  if at > 0 {
+    gaps[at - 1].swept_at = min(gaps[at - 1].swept_at, @gaps[at].swept_at)
+  }
+
+  gaps
+}
+
+// The same, to the right.
+fn Stretch.gaps_after(self, at: Int) -> List<Gap> {
+  var gaps = copy @gaps[at + 1..]
+  if gaps.size > 0 { gaps[0].swept_at = min(gaps[0].swept_at, @gaps[at].swept_at) }
+  gaps
 }
 
 // True if the two lists agree from their start as far as a mark that isn't movable.

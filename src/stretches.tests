@@ -85,6 +85,13 @@ test "only the gaps that a sweep crosses get its time" {
   expect whole.gaps.map(gap => gap.swept_at) == [1, 1, 0, 2, 2]
 }
 
+test "where two new sweeps share only one book, the old time is kept" {
+  [whole] = swept(["[abcd]", "[ab", "bcd]"]) else panic("not joined")
+  expect whole.gaps.map(gap => gap.swept_at) == [1, 0, 2, 2, 2]
+  expect swept(["[abcd]", "bcd]", "[ab"])[0].swept_since() == 0
+  expect swept(["[abcd]", "[abc", "bcd]"])[0].swept_since() == 1
+}
+
 test "a book that has gone leaves one gap, as old as the older of its two" {
   [whole] = swept(["[abcd]", "[ab"]) else panic("not joined")
   rest = whole.keeping(mark => mark != :book("b")) else panic("nothing left")
