@@ -1,0 +1,346 @@
+// A library for tests, with real shelves. It tells the server what the desk and the scanner would,
+// and keeps its own account of what happened, which shares no code with the server's.
+import random
+import ./call_numbers { CallNumber, Range }
+import ./reports
+import ./state { State }
+import ./stretches { Mark }
+import ./sweeps { Sweep }
+
+pub const book_count = 12
+pub const shelf_count = 2
+
+pub type BookNumber = Int where 0 <= it < book_count
+pub type ShelfNumber = Int where 0 <= it < shelf_count
+pub type Label = Int where 0 <= it < 6  // With so few call numbers, many are equal.
+pub type Spot = Int where 0 <= it < 14
+
+// A place on a shelf, which is after that many books.
+pub data At { shelf: ShelfNumber, spot: Spot }
+
+// The desk keeps a book that's given no place, as on the returns trolley.
+pub type Event =
+  | lend(BookNumber)
+  | bring_back(BookNumber, At?)
+  | catalog(BookNumber, Label, At?)  // This adds a book, or relabels it.
+  | withdraw(BookNumber, At?)
+  | steal(BookNumber)
+  | misplace(BookNumber, At)      // A reader does this unseen, even with a lent or an unknown book.
+  | misplace_two(BookNumber, At)  // The next book on the shelf goes along with it.
+  | follow_moves(ShelfNumber)
+  | set_range(ShelfNumber, Label, Label)
+  | remove_shelf(ShelfNumber)
+  | begin_sweep(At)
+  | read_on(Spot)
+  | end_sweep
+  | sweep(At, Spot)
+
+pub data Copy {
+  label: Int?,  // This is none if it isn't in the catalog.
+  is_lent: Bool = false,
+  accounted_at: Int = 0,   // when the desk last had it, or a finished sweep read it
+  misplaced_at: Int = -1,  // when a reader last moved it
+  moved_at: Int = -1,      // when a reader or the librarian did
+}
+
+// A place stays when its book leaves, so that each part of a shelf keeps the time it was swept.
+data Place { mark: Mark?, swept_at: Int = -1 }  // The time is for the part to its left.
+
+data RealShelf {
+  places: List<Place>,
+  range: (Int, Int)? = none,
+  whole_sweep_at: Int = 0,  // when it last began to be swept in one go
+  is_join_fooled: Bool = false,
+}
+
+data Scanner { shelf: Int, at: Int, sweep: Sweep, reads: List<(Mark, Int)> = [] }
+
+pub type Library {
+  pub readonly state: State = State(),
+  pub readonly copies: List<Copy> = [],
+  shelves: List<RealShelf> = [],
+  scanner: Scanner? = none,
+  now: Int = 0,
+}
+
+fn call_number(label: Int) -> CallNumber {
+  CallNumber.parse("{label}") else panic("not a call number")
+}
+
+fn mark_of(book: Int) -> Mark { :book("{book}") }
+
+fn book_of(mark: Mark?) -> Int? {
+  if mark is some(:book(id)) { id.to_int() } else { none }
+}
+
+// Books 2n and 2n + 1 begin with the call number n. Shelf 0 holds the numbers 0 to 2, and shelf 1
+// holds 2 to 5, so books 4 and 5 may stand on either.
+pub fn Library.new() -> Library {
+  var library = Library {}
+  for _ in 0..shelf_count {
+    library.shelves.push(RealShelf {
+      places: [Place { mark: Mark.left_end }, Place { mark: Mark.right_end }],
+    })
+  }
+
+  for book in 0..book_count {
+    library.copies.push(Copy { label: none })
+    library.live_through(:catalog(book, book / 2, At {
+      shelf: if book < 5 { 0 } else { 1 },
+      spot: book,
+    }))
+  }
+
+  library.live_through(:set_range(0, 0, 2))
+  library.live_through(:set_range(1, 2, 5))
+  library
+}
+
+// ## What's really so
+
+pub fn Library.row(self, shelf: Int) -> List<Int> {
+  @shelves[shelf].places.filter_map(place => book_of(place.mark))
+}
+
+pub fn Library.is_in_use(self, shelf: Int) -> Bool { @shelves[shelf].range is not none }
+
+pub fn Library.belongs(self, book: Int, shelf: Int) -> Bool {
+  @copies[book].label is some(label)
+    and @shelves[shelf].range is some((first, last))
+    and first <= label <= last
+}
+
+// A scanner has passed every part of the shelf at this time or later.
+pub fn Library.swept_since(self, shelf: Int) -> Int {
+  @shelves[shelf].places[1..].map(place => place.swept_at).min() else panic("it has a right end")
+}
+
+// This is the one history that no server could tell from an innocent one. A sweep began or ended
+// with two books that had both been moved, and not just by the librarian, so it may have been
+// joined to their old place. It lasts until the shelf is swept in one go.
+pub fn Library.is_join_fooled(self, shelf: Int) -> Bool { @shelves[shelf].is_join_fooled }
+
+// ## What the server says
+
+pub fn number_in(line: Str, word: Int) -> Int {
+  line.words().list()[word].to_int() else panic("no number")
+}
+
+pub fn Library.called_missing(self) -> List<Int> {
+  reports.run(@state, :missing).map(line => number_in(line, 1))
+}
+
+pub fn Library.report(self, shelf: Int) -> List<Text> { reports.run(@state, :report("{shelf}")) }
+
+pub fn Library.moves(self, shelf: Int) -> List<Text> {
+  @report(shelf).filter(line => line.starts_with("move "))
+}
+
+// ## What happens
+
+pub fn Library.live_through(edit self, event: Event) {
+  @now += 1
+  match event {
+    :lend(book) => if @copies[book].label is not none {
+      @at_desk(book, none)
+      @copies[book].is_lent = true
+      @state.set_on_loan("{book}", true)
+    }
+    :bring_back(book, at) => if @copies[book].label is not none {
+      @at_desk(book, at)
+      @copies[book].is_lent = false
+      @state.set_on_loan("{book}", false)
+    }
+    :catalog(book, label, at) => {
+      if @copies[book].label != label { @at_desk(book, at) }
+      @copies[book].label = label
+      @state.put_book("{book}", call_number(label), "Title")
+    }
+    :withdraw(book, at) => if @copies[book].label is not none {
+      @at_desk(book, at)
+      @copies[book].label = none
+      @copies[book].is_lent = false
+      @state.withdraw("{book}")
+    }
+    :steal(book) => @carry(book, none)
+    :misplace(book, at) => @misplace(book, at)
+    :misplace_two(book, at) => {
+      row = @row(0) + @row(1)
+      next = if row.find(book) is some(i) { row.get(i + 1) } else { none }
+      @misplace(book, at)
+      if next is some(other) {
+        @misplace(other, @just_after(book, at.shelf) else panic("not there"))
+      }
+    }
+    :follow_moves(shelf) => {
+      @end_sweep()  // There's only one librarian.
+      if @is_in_use(shelf) {
+        for line in @moves(shelf) { @follow(line) }
+      }
+    }
+    :set_range(shelf, a, b) => {
+      (first, last) = (min(a, b), max(a, b))
+      @shelves[shelf].range = (first, last)
+      range = Range.of(call_number(first), call_number(last)) else panic("a backward range")
+      @state.put_shelf("{shelf}", range)
+    }
+    :remove_shelf(shelf) => if @is_in_use(shelf) {
+      @shelves[shelf].range = none
+      @state.remove_shelf("{shelf}")
+    }
+    :begin_sweep(at) => @begin_sweep(at)
+    :read_on(count) => for _ in 0..count { @read_next() }
+    :end_sweep => @end_sweep()
+    :sweep(at, count) => {
+      @begin_sweep(at)
+      for _ in 0..=count { @read_next() }
+
+      @end_sweep()
+    }
+  }
+}
+
+pub fn Library.scan_everything(edit self) {
+  for shelf in 0..shelf_count { @live_through(:sweep(At { shelf, spot: 0 }, book_count)) }
+}
+
+fn Library.at_desk(edit self, book: Int, then: At?) {
+  @carry(book, then)
+  @copies[book].accounted_at = @now
+}
+
+fn Library.misplace(edit self, book: Int, at: At) {
+  @carry(book, at)
+  @copies[book].misplaced_at = @now
+  @copies[book].moved_at = @now
+}
+
+// Does just what a line of the move list says. If the list is out of date, she leaves a book that
+// she can't find, or whose neighbor she can't.
+fn Library.follow(edit self, line: Str) {
+  book = number_in(line, 1)
+  if not @row(0).has(book) and not @row(1).has(book) { return }
+  place = line.split('|').list()[3]
+  if place == " no shelf" { return @carry(book, none) }
+
+  shelf = number_in(place, 1)
+  neighbor = if place.contains(" after ") { number_in(place, 3) } else { none }
+  if neighbor is some(left) and not @row(shelf).has(left) { return }
+  @copies[book].moved_at = @now
+  @carry(book, none)
+  @carry(
+    book,
+    if neighbor is some(left) { @just_after(left, shelf) } else { At { shelf, spot: 0 } },
+  )
+}
+
+fn Library.just_after(self, book: Int, shelf: Int) -> At? {
+  At { shelf, spot: 1 + try @row(shelf).find(book) }
+}
+
+fn Library.carry(edit self, book: Int, to: At?) {
+  for edit shelf in @shelves {
+    for edit place in shelf.places {
+      if place.mark == mark_of(book) { place.mark = none }
+    }
+  }
+
+  at = to else return
+  index = @place_of(at) + 1
+  edit places = @shelves[at.shelf].places
+  places.insert(index, Place { mark: mark_of(book), swept_at: places[index].swept_at })
+  if edit @scanner is some(scanner) and scanner.shelf == at.shelf and index <= scanner.at {
+    scanner.at += 1
+  }
+}
+
+// Returns the place of the book that's just left of the spot, or of the shelf's left end.
+fn Library.place_of(self, at: At) -> Int {
+  book = @row(at.shelf).first_items(at.spot).last() else return 0
+  @shelves[at.shelf].places.find_where(place => place.mark == mark_of(book)) else panic("not there")
+}
+
+fn Library.begin_sweep(edit self, at: At) {
+  @end_sweep()
+  if not @is_in_use(at.shelf) { return }
+  @scanner = Scanner { shelf: at.shelf, at: @place_of(at), sweep: @state.begin_sweep("{at.shelf}") }
+  @read_here()
+}
+
+fn Library.read_next(edit self) {
+  loop {
+    edit scanner = @scanner else return
+    edit place = @shelves[scanner.shelf].places.get(scanner.at + 1) else return
+    scanner.at += 1
+    place.swept_at = @now
+    if place.mark is not none { return @read_here() }
+  }
+}
+
+fn Library.read_here(edit self) {
+  edit scanner = @scanner else return
+  mark = @shelves[scanner.shelf].places[scanner.at].mark else panic("an empty place")
+  scanner.sweep.add_read(mark, @state.clock)
+  scanner.reads.push((mark, @now))
+}
+
+fn Library.end_sweep(edit self) {
+  scanner = @scanner.take() else return
+  _ = @state.finish_sweep(scanner.sweep) catch e {
+    expect e is :stale | :no_shelf or (e is :bad and scanner.sweep.reads.size < 2)
+    return
+  }
+
+  reads = scanner.reads.filter(((mark, at)) => {
+    not (book_of(mark) is some(book) and @copies[book].accounted_at > at)
+  })
+
+  marks = reads.map(((mark, _)) => mark)
+  if marks.first() == Mark.left_end and marks.last() == Mark.right_end {
+    @shelves[scanner.shelf].whole_sweep_at = reads[0].1
+    @shelves[scanner.shelf].is_join_fooled = false
+  } else if [marks.first_items(2), marks.last_items(2)].any(
+    pair => @is_moved_pair(pair, scanner.shelf)
+  ) {
+    @shelves[scanner.shelf].is_join_fooled = true
+  }
+
+  for (mark, at) in reads {
+    if book_of(mark) is some(book) { @copies[book].accounted_at = at }
+  }
+}
+
+fn Library.is_moved_pair(self, marks: [Mark], shelf: Int) -> Bool {
+  since = @shelves[shelf].whole_sweep_at
+  pair = marks.filter_map(mark => book_of(mark)).map(book => @copies[book])
+  pair.count(each => each.moved_at >= since) == 2 and pair.any(each => each.misplaced_at >= since)
+}
+
+// ## Long histories
+
+// Generated lists are too short to join many sweeps, so this makes one that's mostly sweeps.
+pub fn long_history(seed: u64) -> List<Event> {
+  var rng = random.new(seed)
+  List.filled_by(200, _ => {
+    (book, shelf) = (rng.below(book_count), rng.below(shelf_count))
+    (label, at) = (rng.below(6), At { shelf, spot: rng.below(6) })
+    match rng.below(100) {
+      0..=5 => :lend(book)
+      6..=13 => :bring_back(book, at)
+      14 => :bring_back(book, none)
+      15..=17 => :catalog(book, label, at)
+      18 => :withdraw(book, if label < 3 { at } else { none })
+      19 => :steal(book)
+      20..=23 => :misplace(book, at)
+      24..=25 => :misplace_two(book, at)
+      26..=29 => :follow_moves(shelf)
+      30 => :set_range(shelf, 2 * shelf, 2 + 2 * shelf + label % 2)
+      31 => if label == 0 { :remove_shelf(shelf) } else { :set_range(shelf, label, rng.below(6)) }
+      32..=41 => :begin_sweep(at)
+      42..=56 => :read_on(1 + rng.below(3))
+      57..=59 => :end_sweep
+      60..=69 => :sweep(At { shelf, spot: 0 }, rng.below(9))
+      else => :sweep(at, rng.below(6))
+    }
+  })
+}
