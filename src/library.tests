@@ -49,6 +49,7 @@ data Place { mark: Mark?, swept_at: Int = -1 }  // The time is for the part to i
 data RealShelf {
   places: List<Place>,
   range: (Int, Int)? = none,
+  disturbed_at: Int = 0,    // when a book was last put on it, or taken off it unseen
   whole_sweep_at: Int = 0,  // when it last began to be swept in one go
   is_join_fooled: Bool = false,
 }
@@ -115,6 +116,11 @@ pub fn Library.swept_since(self, shelf: Int) -> Int {
   @shelves[shelf].places[1..].map(place => place.swept_at).min() else panic("it has a right end")
 }
 
+// All that has happened to the shelf since its parts were swept is that the desk has taken books.
+pub fn Library.is_as_swept(self, shelf: Int) -> Bool {
+  @scanner?.shelf != shelf and @swept_since(shelf) > @shelves[shelf].disturbed_at
+}
+
 // This is the one history that no server could tell from an innocent one. A sweep began or ended
 // with two books that had both been moved, and not just by the librarian, so it may have been
 // joined to their old place. It lasts until the shelf is swept in one go.
@@ -162,7 +168,7 @@ pub fn Library.live_through(edit self, event: Event) {
       @copies[book].is_lent = false
       @state.withdraw("{book}")
     }
-    :steal(book) => @carry(book, none)
+    :steal(book) => @take_unseen(book)
     :misplace(book, at) => @misplace(book, at)
     :misplace_two(book, at) => {
       row = @row(0) + @row(1)
@@ -175,7 +181,7 @@ pub fn Library.live_through(edit self, event: Event) {
     :follow_moves(shelf) => {
       @end_sweep()  // There's only one librarian.
       if @is_in_use(shelf) {
-        for line in @moves(shelf) { @follow(line) }
+        for line in @moves(shelf) { _ = @follow(line) }
       }
     }
     :set_range(shelf, a, b) => {
@@ -210,28 +216,38 @@ fn Library.at_desk(edit self, book: Int, then: At?) {
 }
 
 fn Library.misplace(edit self, book: Int, at: At) {
+  @take_unseen(book)
   @carry(book, at)
   @copies[book].misplaced_at = @now
-  @copies[book].moved_at = @now
 }
 
-// Does just what a line of the move list says. If the list is out of date, she leaves a book that
-// she can't find, or whose neighbor she can't.
-fn Library.follow(edit self, line: Str) {
-  book = number_in(line, 1)
-  if not @row(0).has(book) and not @row(1).has(book) { return }
-  place = line.split('|').list()[3]
-  if place == " no shelf" { return @carry(book, none) }
+fn Library.take_unseen(edit self, book: Int) {
+  for shelf in 0..shelf_count {
+    if @row(shelf).has(book) { @shelves[shelf].disturbed_at = @now }
+  }
 
-  shelf = number_in(place, 1)
-  neighbor = if place.contains(" after ") { number_in(place, 3) } else { none }
-  if neighbor is some(left) and not @row(shelf).has(left) { return }
   @copies[book].moved_at = @now
   @carry(book, none)
-  @carry(
-    book,
-    if neighbor is some(left) { @just_after(left, shelf) } else { At { shelf, spot: 0 } },
-  )
+}
+
+// Does just what a line of the move list says. Returns false if she can't find the book, or the one
+// that it goes after, in which case she puts it at the left end.
+pub fn Library.follow(edit self, line: Str) -> Bool {
+  book = number_in(line, 1)
+  if not @row(0).has(book) and not @row(1).has(book) { return false }
+  @take_unseen(book)
+  place = line.split('|').list()[3]
+  if place == " no shelf" { return true }
+
+  left_end = At { shelf: number_in(place, 1), spot: 0 }
+  at = if place.contains(" after ") {
+    @just_after(number_in(place, 3), left_end.shelf)
+  } else {
+    left_end
+  }
+
+  @carry(book, at else left_end)
+  at is not none
 }
 
 fn Library.just_after(self, book: Int, shelf: Int) -> At? {
@@ -247,6 +263,7 @@ fn Library.carry(edit self, book: Int, to: At?) {
 
   at = to else return
   index = @place_of(at) + 1
+  @shelves[at.shelf].disturbed_at = @now
   edit places = @shelves[at.shelf].places
   places.insert(index, Place { mark: mark_of(book), swept_at: places[index].swept_at })
   if edit @scanner is some(scanner) and scanner.shelf == at.shelf and index <= scanner.at {

@@ -1,5 +1,5 @@
 // These tests compare the reports with what's really so in a simulated library.
-import ./library { book_count, shelf_count, Event, Library, ShelfNumber }
+import ./library { book_count, shelf_count, BookNumber, Event, Library }
 
 fn expect_no_false_alarm(town: Library) {
   for book in town.called_missing() {
@@ -22,6 +22,55 @@ fn expect_each_book_once(town: Library) {
   }
 }
 
+// The books that are lent or unknown go to the desk, and aren't on the move list.
+fn to_arrange(town: Library, shelf: Int) -> List<Int> {
+  town.row(shelf)
+    .filter(book => town.copies[book].label is not none and not town.copies[book].is_lent)
+}
+
+// For each book, finds the most that could stay if it were the last of them.
+fn fewest_moves(town: Library, shelf: Int) -> Int {
+  row = to_arrange(town, shelf)
+  labels = row.filter(book => town.belongs(book, shelf)).filter_map(book => town.copies[book].label)
+  var most = List.filled(labels.size, 1)
+  for last in 0..labels.size {
+    for earlier in 0..last {
+      if labels[earlier] <= labels[last] { most[last] = max(most[last], most[earlier] + 1) }
+    }
+  }
+
+  row.size - (most.max() else 0)
+}
+
+// The server has been told all that it needs to know the shelf's order.
+fn is_known(town: Library, shelf: Int) -> Bool {
+  town.is_in_use(shelf)
+    and town.is_as_swept(shelf)
+    and not town.is_join_fooled(shelf)
+    and town.report(shelf)[0].starts_with("scanned")
+}
+
+fn expect_right_moves(town: Library) {
+  for shelf in 0..shelf_count {
+    if not is_known(town, shelf) { continue }
+    expect town.moves(shelf).size == fewest_moves(town, shelf)
+
+    other = 1 - shelf
+    var after = copy town
+    for line in town.moves(shelf) {
+      was_done = after.follow(line)
+      expect was_done or (line.contains("| to {other} after") and not is_known(town, other))
+    }
+
+    expect fewest_moves(after, shelf) == 0
+
+    // The books that are sent to another shelf make no more work there.
+    if is_known(town, other) {
+      expect fewest_moves(after, other) == fewest_moves(town, other)
+    }
+  }
+}
+
 // Returns the library after the events, having checked the reports after each one.
 fn checked(events: [Event]) -> Library {
   var town = Library()
@@ -29,6 +78,7 @@ fn checked(events: [Event]) -> Library {
     town.live_through(event)
     expect_no_false_alarm(town)
     expect_each_book_once(town)
+    expect_right_moves(town)
   }
 
   town
@@ -49,9 +99,7 @@ fn expect_two_scans_find_the_missing(take town: Library) {
     == List.filled_by(book_count, book => book).filter(book => is_really_missing(town, book))
 }
 
-test "no report gives a false alarm or counts a book twice, and two scans find all that's missing" (
-  events: List<Event>,
-) {
+test "every report is right, and two scans find all that's missing" (events: List<Event>) {
   expect_two_scans_find_the_missing(checked(events))
 }
 
@@ -59,16 +107,25 @@ test "so it is in a long history that's mostly sweeps" (seed: u64) {
   expect_two_scans_find_the_missing(checked(library.long_history(seed)))
 }
 
-test "following a shelf's move list puts it in order" (events: List<Event>, shelf: ShelfNumber) {
+test "after a scan, the move list is as short as can be, whatever the desk takes before the report" (
+  events: List<Event>,
+  lent: List<BookNumber>,
+) {
   var town = checked(events)
-  if not town.is_in_use(shelf) { return }
   town.scan_everything()
-  town.live_through(:follow_moves(shelf))
+  for book in lent {
+    town.live_through(if book % 2 == 0 { :lend(book) } else { :bring_back(book, none) })
+    for shelf in 0..shelf_count {
+      if town.is_in_use(shelf) { expect is_known(town, shelf) }
+    }
 
-  row = town.row(shelf)
-    .filter(book => town.copies[book].label is not none and not town.copies[book].is_lent)
-  expect row.all(book => town.belongs(book, shelf))
-    and row.map(book => town.copies[book].label else 0).is_sorted()
-  town.scan_everything()
-  expect town.moves(shelf).is_empty()
+    expect_right_moves(town)
+  }
+
+  for shelf in 0..shelf_count {
+    if not town.is_in_use(shelf) { continue }
+    town.live_through(:follow_moves(shelf))
+    town.scan_everything()
+    expect town.moves(shelf).is_empty()
+  }
 }
