@@ -15,6 +15,8 @@ pub fn Shelf.whole(self) -> read Stretch? { @stretches.first_where(part => part.
 // Two stretches may share the book where they meet, which is listed once.
 pub fn Shelf.marks(self) -> List<Mark> { Set.of(@stretches.flat_map(part => part.marks())).keys() }
 
+pub fn Shelf.book_count(self) -> Size { @marks().count(mark => mark is :book(_) | :stray(_)) }
+
 pub type Progress = unscanned | partial | scanned
 
 pub fn Shelf.progress(self) -> Progress {

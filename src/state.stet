@@ -208,7 +208,7 @@ pub fn State.finish_sweep(edit self, sweep: Sweep) -> Progress {
   @mark_moves(shelf)
   if shelf.whole() is some(whole) { @end_sightings_outside(whole, sweep) }
 
-  is_overfull = shelf.stretches.sum(part => part.book_count()) > max_books_per_shelf
+  is_overfull = shelf.book_count() > max_books_per_shelf
     or @books.count_by(it => it.shelf, sweep.shelf) > max_sightings_per_shelf
   if is_overfull { fail Rejection.full }
 

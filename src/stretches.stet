@@ -44,8 +44,6 @@ pub fn Stretch.last_gap(self) -> read Gap { @gaps[@gaps.size - 1] }
 
 pub fn Stretch.marks(self) -> List<Mark> { [@first_gap().left] + @gaps.map(gap => gap.right) }
 
-pub fn Stretch.book_count(self) -> Size { @marks().count(mark => mark is :book(_) | :stray(_)) }
-
 pub fn Stretch.is_whole_shelf(self) -> Bool {
   @first_gap().left is :left_end and @last_gap().right is :right_end
 }
