@@ -26,8 +26,27 @@ spec fn is_made_of(stretch: Stretch, gaps: [Gap]) -> Bool {
   }
 }
 
+// A claim picks a point on a shelf by listing the marks that are to its left, as they were read.
+pub spec fn is_left_of(mark: Mark, point: [Mark]) -> Bool {
+  point.has(if mark is :stray(id) { Mark.book(id) } else { mark })
+}
+
+pub spec fn passes(left: Mark, right: Mark, point: [Mark]) -> Bool {
+  is_left_of(left, point) and not is_left_of(right, point)
+}
+
+// The stretch counts the point as swept at that time or later.
+pub spec fn Stretch.covers(self, point: [Mark], since: Tick) -> Bool {
+  any gap in @gaps { passes(gap.left, gap.right, point) and gap.swept_at >= since }
+}
+
 // Returns none if there are too few marks to have a gap between them.
 pub fn Stretch.of(marks: [Mark], swept_at: Tick) -> Stretch? {
+  claim (result is none) == (marks.size < 2)
+  claim if result is some(stretch) {
+    stretch.row() == marks and every gap in stretch.gaps { gap.swept_at == swept_at }
+  }
+
   if marks.size < 2 { return none }
   Stretch {
     gaps: List.filled_by(marks.size - 1, i => Gap {
@@ -42,7 +61,20 @@ pub fn Stretch.first_gap(self) -> read Gap { @gaps[0] }
 
 pub fn Stretch.last_gap(self) -> read Gap { @gaps[@gaps.size - 1] }
 
-pub fn Stretch.marks(self) -> List<Mark> { [@first_gap().left] + @gaps.map(gap => gap.right) }
+pub spec fn Stretch.row(self) -> [Mark] {
+  claim result.size == @gaps.size + 1
+  claim every at, gap in @gaps { result[at] == gap.left and result[at + 1] == gap.right }
+
+  [@gaps[0].left] + @gaps.map(gap => gap.right)
+}
+
+pub spec fn Stretch.has_no_repeats(self) -> Bool { @row().all_distinct(mark => mark) }
+
+pub fn Stretch.marks(self) -> List<Mark> {
+  claim result == @row()
+
+  [@first_gap().left] + @gaps.map(gap => gap.right)
+}
 
 pub fn Stretch.is_whole_shelf(self) -> Bool {
   @first_gap().left is :left_end and @last_gap().right is :right_end
@@ -62,10 +94,39 @@ pub fn Stretch.swept_since(self) -> Tick {
 // Returns the stretch as it is without the marks that have gone, whose neighbors now stand side by
 // side. Returns none if too few are left.
 pub fn Stretch.keeping(self, is_there: fn(Mark) -> Bool) -> Stretch? {
+  spec marks = @row()
+  spec kept = marks.filter(mark => is_there(mark))
+
+  claim if result is some(rest) { rest.row() == kept } else { kept.size < 2 }
+
+  // Closing a gap never makes a point seem swept that wasn't, or swept more recently.
+  claim if result is some(rest) {
+    every point: List<Mark> {
+      every since: Tick {
+        if rest.covers(point, since) { @covers(point, since) }
+      }
+    }
+  }
+
+  // Nor does it make the stretch seem older than it is.
+  claim if result is some(rest) { rest.swept_since() >= @swept_since() }
+
   var gaps = List<Gap>(), latest: Mark? = none, swept_at = Tick.max_value()
   if is_there(@first_gap().left) { latest = @first_gap().left }
-  for gap in @gaps {
+  for at, gap in @gaps {
     invariant is_unbroken(gaps) and if gaps.last() is some(last) { latest == last.right }
+    invariant marks[..at + 1].filter(mark => is_there(mark))
+      == gaps.map(each => each.left) + if latest is some(left) { [left] } else { [] }
+    invariant swept_at >= @swept_since() and every each in gaps { each.swept_at >= @swept_since() }
+    invariant every point: List<Mark> {
+      if latest is some(left) and passes(left, marks[at], point) { @covers(point, swept_at) }
+    }
+
+    invariant every point: List<Mark> {
+      every each in gaps {
+        if passes(each.left, each.right, point) { @covers(point, each.swept_at) }
+      }
+    }
 
     swept_at = min(swept_at, gap.swept_at)
     if not is_there(gap.right) { continue }
@@ -90,8 +151,33 @@ pub fn add_sweep(
   // Joining never makes up a gap that no sweep crossed, or makes one seem more recent.
   claim every part in result { is_made_of(part, swept) }
 
+  claim every point: List<Mark> {
+    every since: Tick {
+      if any part in result { part.covers(point, since) } {
+        (old sweep).covers(point, since) or any part in old stretches { part.covers(point, since) }
+      }
+    }
+  }
+
+  // A scan of the whole shelf stands alone, and joining puts no book in a stretch twice.
+  claim if any part in result { part.is_whole_shelf() } { result.size == 1 }
+  claim if (old sweep).has_no_repeats() and every part in old stretches { part.has_no_repeats() } {
+    every part in result { part.has_no_repeats() }
+  }
+
+  // A sweep from end to end is always believed.
+  claim if (old sweep).is_whole_shelf() { result == [old sweep] }
+
   var joined = sweep, pending = stretches, apart = List<Stretch>()
   while pending.pop() is some(older) {
+    invariant if (old sweep).is_whole_shelf() { joined == old sweep }
+    invariant if (old sweep).has_no_repeats()
+        and every part in old stretches { part.has_no_repeats() } {
+      joined.has_no_repeats()
+        and (every part in pending { part.has_no_repeats() })
+        and every part in apart { part.has_no_repeats() }
+    }
+
     invariant is_made_of(joined, swept)
     invariant every part in pending { is_made_of(part, swept) }
     invariant every part in apart { is_made_of(part, swept) }
@@ -121,6 +207,7 @@ pub fn add_sweep(
 // books that are on the move list.
 fn join(older: Stretch, newer: Stretch, movable: Set<Mark>) -> Stretch? {
   claim if result is some(both) { is_made_of(both, older.gaps + newer.gaps) }
+  claim if result is some(both) { both.has_no_repeats() }
 
   start = older.find(newer.first_gap())
   end = older.find(newer.last_gap())
@@ -199,11 +286,23 @@ fn oldest_in_dispute(older: Stretch, newer: Stretch) -> Tick {
 // Returns the pieces that are left without the gaps of one sweep.
 fn Stretch.without_sweep(self, swept_at: Tick) -> List<Stretch> {
   claim every piece in result { is_made_of(piece, @gaps) }
+  claim if @has_no_repeats() {
+    every piece in result { piece.has_no_repeats() }
+  }
 
   var pieces = List<Stretch>(), start = 0
   for end in 0..=@gaps.size {
+    invariant if @has_no_repeats() {
+      every piece in pieces { piece.has_no_repeats() }
+    }
+
     if end == @gaps.size or @gaps[end].swept_at == swept_at {
-      if start < end { pieces.push(Stretch { gaps: @gaps[start..end] }) }
+      if start < end {
+        piece = Stretch { gaps: @gaps[start..end] }
+        prove piece.row() == @row()[start..end + 1]
+        pieces.push(piece)
+      }
+
       start = end + 1
     }
   }
