@@ -40,6 +40,32 @@ pub spec fn Stretch.covers(self, point: [Mark], since: Tick) -> Bool {
   any gap in @gaps { passes(gap.left, gap.right, point) and gap.swept_at >= since }
 }
 
+// The stretch has these three marks side by side, and counts both gaps as swept at that time or
+// later.
+spec fn Stretch.has_trio(self, left: Mark, middle: Mark, right: Mark, since: Tick) -> Bool {
+  any i in 1..@gaps.size {
+    @gaps[i - 1].left == left
+      and @gaps[i].left == middle
+      and @gaps[i].right == right
+      and @gaps[i - 1].swept_at >= since
+      and @gaps[i].swept_at >= since
+  }
+}
+
+// Each book in the stretch was seen with both of its neighbors in one of the sources.
+spec fn has_no_seam(stretch: Stretch, sources: [Stretch]) -> Bool {
+  every i in 1..stretch.gaps.size {
+    any source in sources {
+      source.has_trio(
+        stretch.gaps[i - 1].left,
+        stretch.gaps[i].left,
+        stretch.gaps[i].right,
+        min(stretch.gaps[i - 1].swept_at, stretch.gaps[i].swept_at),
+      )
+    }
+  }
+}
+
 // Returns none if there are too few marks to have a gap between them.
 pub fn Stretch.of(marks: [Mark], swept_at: Tick) -> Stretch? {
   claim (result is none) == (marks.size < 2)
@@ -146,6 +172,7 @@ pub fn add_sweep(
   take sweep: Stretch,
   movable: Set<Mark>,
 ) -> List<Stretch> {
+  spec sources = old stretches + [old sweep]
   spec swept = (old stretches).flat_map(part => part.gaps) + (old sweep).gaps
 
   // Joining never makes up a gap that no sweep crossed, or makes one seem more recent.
@@ -158,6 +185,9 @@ pub fn add_sweep(
       }
     }
   }
+
+  // One shared book never joins two sweeps, even with the help of an older one.
+  claim every part in result { has_no_seam(part, sources) }
 
   // A scan of the whole shelf stands alone, and joining puts no book in a stretch twice.
   claim if any part in result { part.is_whole_shelf() } { result.size == 1 }
@@ -178,6 +208,9 @@ pub fn add_sweep(
         and every part in apart { part.has_no_repeats() }
     }
 
+    invariant has_no_seam(joined, sources)
+    invariant every part in pending { has_no_seam(part, sources) }
+    invariant every part in apart { has_no_seam(part, sources) }
     invariant is_made_of(joined, swept)
     invariant every part in pending { is_made_of(part, swept) }
     invariant every part in apart { is_made_of(part, swept) }
@@ -207,7 +240,7 @@ pub fn add_sweep(
 // books that are on the move list.
 fn join(older: Stretch, newer: Stretch, movable: Set<Mark>) -> Stretch? {
   claim if result is some(both) { is_made_of(both, older.gaps + newer.gaps) }
-  claim if result is some(both) { both.has_no_repeats() }
+  claim if result is some(both) { both.has_no_repeats() and has_no_seam(both, [older, newer]) }
 
   start = older.find(newer.first_gap())
   end = older.find(newer.last_gap())
@@ -286,12 +319,14 @@ fn oldest_in_dispute(older: Stretch, newer: Stretch) -> Tick {
 // Returns the pieces that are left without the gaps of one sweep.
 fn Stretch.without_sweep(self, swept_at: Tick) -> List<Stretch> {
   claim every piece in result { is_made_of(piece, @gaps) }
+  claim every piece in result { has_no_seam(piece, [self]) }
   claim if @has_no_repeats() {
     every piece in result { piece.has_no_repeats() }
   }
 
   var pieces = List<Stretch>(), start = 0
   for end in 0..=@gaps.size {
+    invariant every piece in pieces { has_no_seam(piece, [self]) }
     invariant if @has_no_repeats() {
       every piece in pieces { piece.has_no_repeats() }
     }
