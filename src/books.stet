@@ -16,6 +16,18 @@ pub data Book {
   accounted_at: Tick,  // The latest time when it's known to have been in the library or on loan.
 }
 
+pub spec fn Book.has_same_entry(self, other: Book) -> Bool {
+  @call_number == other.call_number and @title == other.title and @is_on_loan == other.is_on_loan
+}
+
+// Nothing has happened to the book, except that it may have come onto the move list.
+pub spec fn Book.is_as_before(self, earlier: Book) -> Bool {
+  @has_same_entry(earlier)
+    and @accounted_at == earlier.accounted_at
+    and @sighting?.shelf == earlier.sighting?.shelf
+    and if earlier.is_misplaced() { @is_misplaced() }
+}
+
 pub fn Book.is_on(self, shelf: ShelfName) -> Bool {
   @sighting is some(seen) and seen.shelf == shelf
 }

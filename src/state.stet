@@ -1,5 +1,7 @@
 // The stored data, and the changes that can be made to it. Each change edits a draft, which is
 // discarded if the change is rejected.
+part state_rules
+
 import server/saved_state
 import server/store
 import ./books { Book }
@@ -9,7 +11,7 @@ import ./names { BookId, ShelfName, Tick, Title }
 import ./rejection { Rejection }
 import ./shelves { Progress, Shelf, Summary }
 import ./stretches { Mark, Stretch }
-import ./sweeps { max_books_per_shelf, Sweep }
+import ./sweeps { max_books_per_shelf, Read, Sweep }
 
 const max_books = 200_000
 const max_shelves = 5_000
@@ -35,10 +37,6 @@ pub type State {
 
 pub State is store.Tables
 
-pub State is saved_state.Stored {
-  fn rules(_before: State, _after: State, edit _tx: saved_state.Tx) {}
-}
-
 pub const database = saved_state.Database<State>.new()
 
 pub fn State.new() -> State { State {} }
@@ -46,6 +44,26 @@ pub fn State.new() -> State { State {} }
 fn State.next_tick(edit self) -> Tick {
   @clock += 1
   @clock
+}
+
+pub spec fn State.has_book_as_in(self, earlier: State, id: BookId) -> Bool {
+  match (earlier.books.row(id), @books.row(id)) {
+    (some(was), some(book)) => book.is_as_before(was)
+    (was, book) => was is none and book is none
+  }
+}
+
+pub spec fn State.has_other_books_as_in(self, earlier: State, id: BookId) -> Bool {
+  every other: BookId { other == id or @has_book_as_in(earlier, other) }
+}
+
+// Somebody has just had the book in their hands.
+pub spec fn State.has_just_handled(self, id: BookId) -> Bool {
+  @books.row(id) is some(book) and book.sighting is none and book.accounted_at == @clock
+}
+
+pub spec fn State.is_lent(self, id: BookId) -> Bool {
+  @books.row(id) is some(book) and book.is_on_loan
 }
 
 // ## The catalog
@@ -61,6 +79,20 @@ pub fn State.each_book(self, within: Range?, visit: fn(BookId, Book)) {
 
 // Adds a book, or corrects its entry.
 pub fn State.put_book(edit self, id: BookId, call_number: CallNumber, title: Title) {
+  claim @clock == old @clock + 1 and identical(@shelves, old @shelves)
+  claim @has_other_books_as_in(old self, id)
+  claim if succeeds {
+    @books.row(id) is some(book)
+      and book.call_number == call_number
+      and book.title == title
+      and book.is_on_loan == (old self).is_lent(id)
+      and if (old @books).row(id) is some(was) and was.call_number.key == call_number.key {
+        book.sighting == was.sighting and book.accounted_at == was.accounted_at
+      } else {
+        @has_just_handled(id)
+      }
+  }
+
   now = @next_tick()
   if @books.get(id) is some(known) {
     if known.call_number.key != call_number.key { @take_off_shelf(id, now) }
@@ -75,6 +107,10 @@ pub fn State.put_book(edit self, id: BookId, call_number: CallNumber, title: Tit
 }
 
 pub fn State.withdraw(edit self, id: BookId) {
+  claim @clock == old @clock + 1 and identical(@shelves, old @shelves)
+  claim @has_other_books_as_in(old self, id)
+  claim if succeeds { @books.row(id) is none }
+
   now = @next_tick()
   @take_off_shelf(id, now)
   @books.remove(id)
@@ -83,12 +119,26 @@ pub fn State.withdraw(edit self, id: BookId) {
 // Records a loan or a return. The desk has the book in its hands, so it's believed whatever was
 // recorded before.
 pub fn State.set_on_loan(edit self, id: BookId, is_on_loan: Bool) {
+  claim @clock == old @clock + 1 and identical(@shelves, old @shelves)
+  claim @has_other_books_as_in(old self, id)
+  claim if succeeds { @is_lent(id) == is_on_loan and @has_just_handled(id) }
+
   now = @next_tick()
   @take_off_shelf(id, now)
   _ = @books.update(id, book => { book.is_on_loan = is_on_loan })
 }
 
 fn State.take_off_shelf(edit self, id: BookId, now: Tick) {
+  claim @clock == old @clock and identical(@shelves, old @shelves)
+  claim @has_other_books_as_in(old self, id)
+  claim if succeeds {
+    (old @books).row(id) is some(was)
+      and @books.row(id) is some(book)
+      and book.has_same_entry(was)
+      and book.sighting is none
+      and book.accounted_at == now
+  }
+
   sighting = @book(id).sighting
   _ = @books.update(id, book => book.take_off_shelf(now))
   if sighting is some(seen) { @mark_moves(@shelf(seen.shelf)) }
@@ -116,6 +166,16 @@ fn State.is_still_on(self, shelf: ShelfName, mark: Mark) -> Bool {
 
 // The shelves are in the order of their call numbers.
 pub fn State.summaries(self) -> List<Summary> {
+  claim every each in result {
+    @shelves.row(each.name) is some(shelf) and each == shelf.summary(each.name)
+  }
+
+  claim every name: ShelfName {
+    if @shelves.row(name) is not none {
+      any each in result { each.name == name }
+    }
+  }
+
   var all = @shelves.all().map(row => row.value().summary(row.key()))
   all.sort_by(shelf => shelf.range.first.key[..])
   all
@@ -138,7 +198,12 @@ pub fn State.plan(self, shelf: Shelf) -> Plan {
 // Remembers which books are on a shelf's move list. The fewest moves may be different ones after a
 // book has left, so this has to follow that too, and not only a sweep.
 fn State.mark_moves(edit self, shelf: Shelf) {
+  claim @clock == old @clock and identical(@shelves, old @shelves)
+  claim every id: BookId { @has_book_as_in(old self, id) }
+
   for entry in @plan(shelf).moving {
+    invariant every id: BookId { @has_book_as_in(old self, id) }
+
     if not @book(entry.id).is_misplaced() {
       _ = @books.update(entry.id, book => book.mark_misplaced())
     }
@@ -146,35 +211,107 @@ fn State.mark_moves(edit self, shelf: Shelf) {
 }
 
 fn State.ids_sighted_on(self, shelf: ShelfName) -> List<BookId> {
+  claim every id: BookId {
+    result.has(id) == (@books.row(id) is some(book) and book.is_on(shelf))
+  }
+
   @books.all_with_key(it => it.shelf, shelf).keys()
 }
 
 // Adds a shelf, or changes its range.
 pub fn State.put_shelf(edit self, name: ShelfName, range: Range) {
+  claim @clock == old @clock + 1 and identical(@books, old @books)
+  claim if succeeds { @shelves.row(name)?.range == range }
+  claim if succeeds {
+    if (old @shelves).row(name) is some(was) and not was.range.is_same_as(range) {
+      @has_forgotten(old self, was.range, name)
+    }
+  }
+
   now = @next_tick()
   if @shelves.get(name) is some(shelf) {
-    if not shelf.range.is_same_as(range) { @forget_scans(shelf.range, now) }
-    _ = @shelves.update(name, changed => { changed.range = range })
-  } else {
-    if @shelves.size() >= max_shelves { fail Rejection.full }
-    @shelves.insert(name, Shelf { range, reset_at: now })
+    if shelf.range.is_same_as(range) { return @shelves.put(name, Shelf { ..shelf, range }) }
+    @forget_scans(shelf.range, now)
+  } else if @shelves.size() >= max_shelves {
+    fail Rejection.full
   }
+
+  @shelves.put(name, Shelf { range, reset_at: now })
 }
 
 pub fn State.remove_shelf(edit self, name: ShelfName) {
+  claim if succeeds {
+    @clock == old @clock + 1
+      and @shelves.row(name) is none
+      and (old @shelves).row(name) is some(was)
+      and @has_forgotten(old self, was.range, name)
+  }
+
+  claim if succeeds {
+    every id: BookId {
+      if (old @books).row(id) is some(was) and was.is_on(name) {
+        @has_just_handled(id) and @books.row(id) is some(book) and book.has_same_entry(was)
+      } else {
+        @has_book_as_in(old self, id)
+      }
+    }
+  }
+
   shelf = @shelves.get(name) else fail Rejection.no_shelf
   now = @next_tick()
   @shelves.remove(name)
   @forget_scans(shelf.range, now)
-  for id in @ids_sighted_on(name) { _ = @books.update(id, book => book.take_off_shelf(now)) }
+  ids = @ids_sighted_on(name)
+  for done, id in ids {
+    invariant every each: BookId {
+      if ids[..done].has(each) {
+        @has_just_handled(each)
+          and (old @books).row(each) is some(was)
+          and @books.row(each) is some(book)
+          and book.has_same_entry(was)
+      } else {
+        @books.row(each) == (old @books).row(each)
+      }
+    }
+
+    _ = @books.update(id, book => book.take_off_shelf(now))
+  }
 }
 
 // When a shelf gives up its range, its books may have been shifted to any that shares the range.
 fn State.forget_scans(edit self, range: Range, now: Tick) {
-  for shelf in @summaries() {
+  claim @clock == old @clock and identical(@books, old @books)
+  claim every name: ShelfName {
+    @shelves.row(name) == after_forgetting((old @shelves).row(name), range, now)
+  }
+
+  all_shelves = @summaries()
+  for done, shelf in all_shelves {
+    invariant every name: ShelfName {
+      @shelves.row(name) == after_forgetting((old @shelves).row(name), range, now)
+        or (@shelves.row(name) == (old @shelves).row(name)
+          and any each in all_shelves[done..] { each.name == name })
+    }
+
     if shelf.range.overlaps(range) {
       @shelves.put(shelf.name, Shelf { range: shelf.range, reset_at: now })
     }
+  }
+}
+
+// Apart from the one that's named, just the shelves that share the range have lost their scans.
+spec fn State.has_forgotten(self, earlier: State, range: Range, name: ShelfName) -> Bool {
+  every other: ShelfName {
+    other == name
+      or @shelves.row(other) == after_forgetting(earlier.shelves.row(other), range, @clock)
+  }
+}
+
+spec fn after_forgetting(saved: Shelf?, range: Range, now: Tick) -> Shelf? {
+  if saved is some(shelf) and shelf.range.overlaps(range) {
+    Shelf { range: shelf.range, reset_at: now }
+  } else {
+    saved
   }
 }
 
@@ -186,6 +323,8 @@ pub fn State.begin_sweep(self, name: ShelfName) -> Sweep {
 }
 
 pub fn State.finish_sweep(edit self, sweep: Sweep) -> Progress {
+  require sweep.begun_at <= @clock
+
   var shelf = @shelf(sweep.shelf)
   if sweep.begun_at < shelf.reset_at { fail Rejection.stale }
 
@@ -226,10 +365,38 @@ fn State.movable_along(self, shelf: Shelf) -> Set<Mark> {
   }))
 }
 
+// The book was in the catalog when it was read, and hasn't been accounted for since.
+spec fn State.is_read_in(self, reads: [Read], id: BookId) -> Bool {
+  @books.row(id) is some(book)
+    and any each in reads { each.mark == :book(id) and each.at >= book.accounted_at }
+}
+
+spec fn State.has_recorded(
+  self,
+  earlier: State,
+  shelf: ShelfName,
+  reads: [Read],
+  id: BookId,
+) -> Bool {
+  if not earlier.is_read_in(reads, id) { return @has_book_as_in(earlier, id) }
+  earlier.books.row(id) is some(was)
+    and @books.row(id) is some(book)
+    and book.has_same_entry(was)
+    and book.is_on(shelf)
+    and book.accounted_at == @clock
+}
+
 fn State.record_reads(edit self, sweep: Sweep) {
+  claim @clock == old @clock + 1 and identical(@shelves, old @shelves)
+  claim every id: BookId { @has_recorded(old self, sweep.shelf, sweep.reads, id) }
+
   now = @next_tick()
   var former_shelves = Set<ShelfName>()
-  for each in sweep.reads {
+  for done, each in sweep.reads {
+    invariant every id: BookId {
+      @has_recorded(old self, sweep.shelf, sweep.reads[..done], id)
+    }
+
     :book(id) = each.mark else continue
     _ = @books.update(id, book => {
       if book.sighting is some(seen) and seen.shelf != sweep.shelf {
@@ -240,11 +407,32 @@ fn State.record_reads(edit self, sweep: Sweep) {
     })
   }
 
-  for name in former_shelves { @mark_moves(@shelf(name)) }
+  for name in former_shelves {
+    invariant @clock == now and identical(@shelves, old @shelves)
+    invariant every id: BookId { @has_recorded(old self, sweep.shelf, sweep.reads, id) }
+
+    @mark_moves(@shelf(name))
+  }
+}
+
+spec fn State.has_lost(self, earlier: State, sweep: Sweep, id: BookId) -> Bool {
+  earlier.books.row(id) is some(was)
+    and @books.row(id) is some(book)
+    and book.has_same_entry(was)
+    and was.is_on(sweep.shelf)
+    and book.sighting is none
+    and was.accounted_at <= book.accounted_at <= max(was.accounted_at, sweep.begun_at)
+    and if was.is_misplaced() { book.accounted_at >= sweep.begun_at }
 }
 
 // Only a scan of the whole shelf shows that a book has left it.
 fn State.end_sightings_outside(edit self, whole: Stretch, sweep: Sweep) {
+  claim @clock == old @clock and identical(@shelves, old @shelves)
+  claim every id: BookId {
+    @has_book_as_in(old self, id)
+      or (not whole.row().has(:book(id)) and @has_lost(old self, sweep, id))
+  }
+
   present = Set.of(whole.marks())
   for id in @ids_sighted_on(sweep.shelf) {
     if not present.has(:book(id)) {

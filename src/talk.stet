@@ -7,6 +7,7 @@ import server/auth_throttle
 import server/config
 import server/listener
 import server/rules
+import ./names { BookId }
 import ./protocol { Command }
 import ./rejection { Rejection }
 import ./reports
@@ -113,7 +114,24 @@ fn listing(lines: [Text]) -> Text {
   reply
 }
 
-fn apply(edit state: State, command: Command) {
+inline fn apply(edit state: State, command: Command) {
+  // Only a loan starts one, and only a return or a withdrawal ends one.
+  claim if succeeds {
+    every id: BookId {
+      state.is_lent(id)
+        == if command == :lend(id) {
+          true
+        } else {
+          (old state).is_lent(id) and command != :take_back(id) and command != :withdraw(id)
+        }
+    }
+  }
+
+  // Either one is dated now, even if it repeats the last.
+  claim if succeeds and command is :lend(id) | :take_back(id) {
+    state.has_just_handled(id) and state.clock > old state.clock
+  }
+
   match command {
     :put_book(id, call_number, title) => state.put_book(id, call_number, title)
     :withdraw(id) => state.withdraw(id)

@@ -1,0 +1,64 @@
+// The rules that every change has to follow. They're checked before each one is saved, and proved
+// for every request, including any that's added later.
+part of state
+
+pub State is saved_state.Stored {
+  fn rules(before: State, after: State, edit tx: saved_state.Tx) {
+    kept_clock = tx.keeps_rule("time never goes back", after.clock >= before.clock)
+    proved require kept_clock
+
+    // No scan from before a book's time counts toward calling it missing.
+    never_older = after.books.all_changes(before.books, (_, was, now) => match (was, now) {
+      (some(earlier), some(book)) => min(earlier.accounted_at, before.clock)
+        <= book.accounted_at
+        <= max(earlier.accounted_at, after.clock)
+      else => true
+    })
+
+    kept_never_older =
+      tx.keeps_rule("a book's time never goes back, or into the future", never_older)
+    proved require kept_never_older
+
+    desk_is_dated = after.books.all_changes(before.books, (_, was, now) => {
+      book = now else return true
+      is_same = was is some(earlier)
+        and earlier.is_on_loan == book.is_on_loan
+        and earlier.call_number.key == book.call_number.key
+      is_same or (book.sighting is none and book.accounted_at > before.clock)
+    })
+
+    kept_desk_is_dated = tx.keeps_rule(
+      "a book that's lent, returned, added or relabeled is off the shelves as of now",
+      desk_is_dated,
+    )
+    proved require kept_desk_is_dated
+
+    reads_are_dated = after.books.all_changes(before.books, (_, was, now) => {
+      book = now else return true
+      seen = book.sighting else return true
+      was?.sighting?.shelf == seen.shelf or book.accounted_at > before.clock
+    })
+
+    kept_reads_are_dated =
+      tx.keeps_rule("a book that's newly found on a shelf is there as of now", reads_are_dated)
+    proved require kept_reads_are_dated
+
+    loans_stand = after.books.all_changes(before.books, (_, was, now) => {
+      (was?.is_on_loan else false) == (now?.is_on_loan else false)
+    })
+
+    shelves_stand = after.shelves.all_changes(before.shelves, (_, _, _) => false)
+    kept_loans = tx.keeps_rule("a scan never starts or ends a loan", loans_stand or shelves_stand)
+    proved require kept_loans
+
+    starts_unscanned = after.shelves.all_changes(before.shelves, (_, was, now) => {
+      shelf = now else return true
+      is_same = was is some(earlier) and earlier.range.is_same_as(shelf.range)
+      is_same or (shelf.stretches.is_empty() and shelf.reset_at > before.clock)
+    })
+
+    kept_starts_unscanned =
+      tx.keeps_rule("a shelf with a new range hasn't been scanned", starts_unscanned)
+    proved require kept_starts_unscanned
+  }
+}
