@@ -8,7 +8,29 @@ import ./shelves { Shelf, Summary }
 import ./state { State }
 import ./stretches { Mark }
 
+// The book isn't lent or on any shelf, and wherever it belongs has all been swept since it was last
+// accounted for.
+spec fn may_be_called_missing(state: State, book: Book) -> Bool {
+  not book.is_on_loan
+    and book.sighting is none
+    and (any name: ShelfName {
+      state.shelves.row(name) is some(shelf) and shelf.range.holds(book.call_number)
+    })
+    and every name: ShelfName {
+      if state.shelves.row(name) is some(shelf) and shelf.range.holds(book.call_number) {
+        shelf.is_all_covered(book.accounted_at)
+      }
+    }
+}
+
 pub fn run(state: State, query: Query) -> List<Text> {
+  // That's the only function that writes the word "missing".
+  claim before describe_standing(id, _, standing) {
+    if standing is :missing {
+      state.books.row(id) is some(book) and may_be_called_missing(state, book)
+    }
+  }
+
   match query {
     :find(id) => [find(state, id)]
     :shelves => state.summaries().map(shelf => describe_shelf(shelf))
@@ -17,16 +39,23 @@ pub fn run(state: State, query: Query) -> List<Text> {
   }
 }
 
+fn standing_of(state: State, book: Book, all_shelves: [Summary]) -> Standing {
+  proved require state.is_summed_up_by(all_shelves)
+  claim if result is :missing { may_be_called_missing(state, book) }
+
+  missing.standing(book, all_shelves)
+}
+
 fn find(state: State, id: BookId) -> Text {
   book = state.book(id)
-  describe_standing(id, book, missing.standing(book, state.summaries()))
+  describe_standing(id, book, standing_of(state, book, state.summaries()))
 }
 
 fn list_missing(state: State) -> List<Text> {
   all_shelves = state.summaries()
   var lines = List<Text>()
   state.each_book(none, (id, book) => {
-    if missing.standing(book, all_shelves) is :missing {
+    if standing_of(state, book, all_shelves) is :missing {
       lines.push(describe_standing(id, book, :missing))
     }
   })
@@ -52,10 +81,12 @@ fn report(state: State, name: ShelfName) -> List<Text> {
 
 // Lists the books that belong on a shelf and weren't read there.
 fn list_absent(state: State, name: ShelfName, shelf: Shelf, all_shelves: [Summary]) -> List<Text> {
+  proved require state.is_summed_up_by(all_shelves)
+
   var lines = List<Text>()
   state.each_book(shelf.range, (id, book) => {
     if not book.is_on(name) {
-      lines.push(describe_standing(id, book, missing.standing(book, all_shelves)))
+      lines.push(describe_standing(id, book, standing_of(state, book, all_shelves)))
     }
   })
 

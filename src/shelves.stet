@@ -9,6 +9,17 @@ pub data Shelf {
   reset_at: Tick,  // A sweep that began before this time doesn't count.
 }
 
+pub spec fn Shelf.covers(self, point: [Mark], since: Tick) -> Bool {
+  any part in @stretches { part.covers(point, since) }
+}
+
+// No point between the shelf's two ends has gone unswept since that time.
+pub spec fn Shelf.is_all_covered(self, since: Tick) -> Bool {
+  every point: List<Mark> {
+    if stretches.passes(:left_end, :right_end, point) { @covers(point, since) }
+  }
+}
+
 // Returns the stretch that runs from one end of the shelf to the other, if the sweeps join up.
 pub fn Shelf.whole(self) -> read Stretch? { @stretches.first_where(part => part.is_whole_shelf()) }
 
@@ -32,6 +43,14 @@ pub fn Shelf.progress(self) -> Progress {
 // A shelf without its books, for work that looks at all the shelves.
 pub data Summary { name: ShelfName, range: Range, progress: Progress, scanned_since: Tick? }
 
+pub spec fn Summary.sums_up(self, shelf: Shelf) -> Bool {
+  opaque
+
+  @range == shelf.range
+    and (@progress is :scanned) == (@scanned_since is not none)
+    and if @scanned_since is some(since) { shelf.is_all_covered(since) }
+}
+
 pub fn Shelf.summary(self, name: ShelfName) -> Summary {
   // A shelf only counts as scanned since some time if it has been swept from end to end since then.
   claim if result.scanned_since is some(since) {
@@ -39,6 +58,18 @@ pub fn Shelf.summary(self, name: ShelfName) -> Summary {
       part.gaps[0].left is :left_end
         and part.gaps[part.gaps.size - 1].right is :right_end
         and every gap in part.gaps { gap.swept_at >= since }
+    }
+  }
+
+  claim result.name == name and result.sums_up(self) by {
+    if @whole() is some(whole) {
+      prove every point: List<Mark> {
+        if stretches.passes(:left_end, :right_end, point) {
+          whole.covers(point, whole.swept_since())
+        }
+      } by {
+        stretches.covers_what_is_between(whole, point, whole.gaps.size - 1)
+      }
     }
   }
 

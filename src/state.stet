@@ -149,6 +149,18 @@ fn State.take_off_shelf(edit self, id: BookId, now: Tick) {
 // Returns a shelf as it stands now, without the books that the desk has handled or that have been
 // read elsewhere since its sweeps.
 pub fn State.shelf(self, name: ShelfName) -> Shelf {
+  claim succeeds == (@shelves.row(name) is not none)
+  claim if succeeds {
+    @shelves.row(name) is some(stored)
+      and result.range == stored.range
+      and result.reset_at == stored.reset_at
+      and every point: List<Mark> {
+        every since: Tick {
+          if result.covers(point, since) { stored.covers(point, since) }
+        }
+      }
+  }
+
   saved = @shelves.get(name) else fail Rejection.no_shelf
   Shelf {
     ..saved,
@@ -164,20 +176,31 @@ fn State.is_still_on(self, shelf: ShelfName, mark: Mark) -> Bool {
   }
 }
 
+pub spec fn State.is_summed_up_by(self, all_shelves: [Summary]) -> Bool {
+  (every each in all_shelves {
+    @shelves.row(each.name) is some(shelf) and each.sums_up(shelf)
+  })
+    and every name: ShelfName {
+      if @shelves.row(name) is not none {
+        any each in all_shelves { each.name == name }
+      }
+    }
+}
+
 // The shelves are in the order of their call numbers.
 pub fn State.summaries(self) -> List<Summary> {
-  claim every each in result {
-    @shelves.row(each.name) is some(shelf) and each == shelf.summary(each.name)
-  }
+  claim @is_summed_up_by(result)
 
-  claim every name: ShelfName {
+  var all = @shelves.all().map(row => row.value().summary(row.key()))
+  spec unsorted = all
+  prove every name: ShelfName {
     if @shelves.row(name) is not none {
-      any each in result { each.name == name }
+      any each in unsorted { each.name == name }
     }
   }
 
-  var all = @shelves.all().map(row => row.value().summary(row.key()))
   all.sort_by(shelf => shelf.range.first.key[..])
+  prove every each in unsorted { all.has(each) }
   all
 }
 
@@ -325,6 +348,39 @@ pub fn State.begin_sweep(self, name: ShelfName) -> Sweep {
 pub fn State.finish_sweep(edit self, sweep: Sweep) -> Progress {
   require sweep.begun_at <= @clock
 
+  // A point only counts as swept since some time if it already did, or if this sweep passed it and
+  // began no earlier. A sweep doesn't count at all if the shelves were rearranged meanwhile.
+  claim if succeeds {
+    (old @shelves).row(sweep.shelf) is some(was)
+      and @shelves.row(sweep.shelf) is some(now)
+      and now.range == was.range
+      and sweep.begun_at >= was.reset_at
+      and every point: List<Mark> {
+        every since: Tick {
+          if now.covers(point, since) {
+            was.covers(point, since) or (sweep.passes(point) and sweep.begun_at >= since)
+          }
+        }
+      }
+  }
+
+  claim every other: ShelfName {
+    other == sweep.shelf or @shelves.row(other) == (old @shelves).row(other)
+  }
+
+  claim if succeeds {
+    every id: BookId { @is_lent(id) == (old self).is_lent(id) }
+  }
+
+  // Each book that was read is dated later than the read, so no scan from before that counts.
+  claim if succeeds {
+    every each in sweep.reads {
+      if each.mark is :book(id) and @books.row(id) is some(book) {
+        book.accounted_at > min(each.at, old @clock)
+      }
+    }
+  }
+
   var shelf = @shelf(sweep.shelf)
   if sweep.begun_at < shelf.reset_at { fail Rejection.stale }
 
@@ -335,6 +391,17 @@ pub fn State.finish_sweep(edit self, sweep: Sweep) -> Progress {
   })
 
   swept = Stretch.of(marks, sweep.begun_at) else fail Rejection.bad
+  prove every point: List<Mark> {
+    every at, gap in swept.gaps {
+      if stretches.passes(gap.left, gap.right, point) { sweep.passes(point) }
+    }
+  } by {
+    prove gap.left == marks[at] and gap.right == marks[at + 1]
+    prove stretches.is_left_of(marks[at], point)
+      == stretches.is_left_of(sweep.reads[at].mark, point)
+    prove stretches.is_left_of(marks[at + 1], point)
+      == stretches.is_left_of(sweep.reads[at + 1].mark, point)
+  }
 
   movable = @movable_along(shelf)
   @record_reads(sweep)

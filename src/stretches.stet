@@ -40,6 +40,16 @@ pub spec fn Stretch.covers(self, point: [Mark], since: Tick) -> Bool {
   any gap in @gaps { passes(gap.left, gap.right, point) and gap.swept_at >= since }
 }
 
+// A stretch has no break, so it can't get from one side of a point to the other without passing it.
+pub proof fn covers_what_is_between(stretch: Stretch, point: [Mark], at: Int) {
+  require 0 <= at < stretch.gaps.size
+  claim if passes(stretch.gaps[0].left, stretch.gaps[at].right, point) {
+    any gap in stretch.gaps { passes(gap.left, gap.right, point) }
+  }
+
+  if at > 0 { covers_what_is_between(stretch, point, at - 1) }
+}
+
 // The stretch has these three marks side by side, and counts both gaps as swept at that time or
 // later.
 spec fn Stretch.has_trio(self, left: Mark, middle: Mark, right: Mark, since: Tick) -> Bool {

@@ -17,6 +17,11 @@ pub type Sweep {
 
 pub fn Sweep.new(shelf: ShelfName, begun_at: Tick) -> Sweep { Sweep { shelf, begun_at } }
 
+// The scanner read one mark to the left of the point, and the next to its right.
+pub spec fn Sweep.passes(self, point: [Mark]) -> Bool {
+  any i in 1..@reads.size { stretches.passes(@reads[i - 1].mark, @reads[i].mark, point) }
+}
+
 // A scanner that lingers or wobbles reads a mark again, so only the first read of each counts.
 pub fn Sweep.add_read(edit self, mark: Mark, now: Tick) {
   spec is_repeat = (old @reads).any(each => each.mark == mark)

@@ -7,7 +7,7 @@ import server/auth_throttle
 import server/config
 import server/listener
 import server/rules
-import ./names { BookId }
+import ./names { BookId, ShelfName }
 import ./protocol { Command }
 import ./rejection { Rejection }
 import ./reports
@@ -127,7 +127,16 @@ inline fn apply(edit state: State, command: Command) {
     }
   }
 
-  // Either one is dated now, even if it repeats the last.
+  // No command makes any part of a shelf count as swept.
+  claim if succeeds {
+    every name: ShelfName {
+      if state.shelves.row(name) is some(shelf) and not shelf.stretches.is_empty() {
+        (old state).shelves.row(name) is some(was) and was.stretches == shelf.stretches
+      }
+    }
+  }
+
+  // A loan or a return is dated now, even if it repeats the last.
   claim if succeeds and command is :lend(id) | :take_back(id) {
     state.has_just_handled(id) and state.clock > old state.clock
   }
