@@ -13,6 +13,10 @@ import server/saved_state
 import ./state { database }
 import ./talk
 
+// The claims on commands and on sweeps cover every change, since there's no other way to make one.
+claim never uses saved_state.Database.change except [talk.save_command, talk.save_sweep]
+claim never uses saved_state.Database.write
+
 data Options is cli.Cli {
   listen: net.Address,  // where the scanner and the desk connect
   data: cli.File?,      // the folder that holds the catalog and the scans (data by default)

@@ -468,6 +468,29 @@ test "whatever fails, a confirmed loan is kept" {
   })
 }
 
+test "whatever fails, a confirmed return is kept" {
+  with_server(() => {
+    tell(["BOOK b1 520 SAG | Cosmos", "LOAN b1"])
+    reply = simulate(() => send("desk", "RETURN b1"))
+    power_loss()
+    start([])
+    found = ask("FIND b1")
+    expect found == ["no-shelf b1 | 520 SAG | Cosmos"]
+      or (reply != "OK" and found == ["on-loan b1 | 520 SAG | Cosmos"])
+  })
+}
+
+test "after a restart, an old scan still doesn't count against a book that's returned" {
+  with_library(() => {
+    tell(["LOAN y"])
+    expect sweep("B", "[ z ]") == "OK scanned"
+    power_loss()
+    start([])
+    expect send("later", "RETURN y") == "OK"
+    expect ask("FIND y") == ["unscanned y | 800 | Yaks"]
+  })
+}
+
 test "a line that isn't a command closes the connection, and the lines after it aren't run" {
   with_server(() => {
     reply = write_bytes("stranger", "HELLO\nBOOK b1 520 SAG | Cosmos\n", 1s)

@@ -7,10 +7,12 @@ import server/auth_throttle
 import server/config
 import server/listener
 import server/rules
+import server/saved_state
 import ./names { BookId, ShelfName }
 import ./protocol { Command }
 import ./rejection { Rejection }
 import ./reports
+import ./shelves { Progress }
 import ./state { database, State }
 import ./sweeps { Sweep }
 
@@ -78,6 +80,15 @@ pub fn send_goodbye(socket: net.Conn, reason: listener.EndReason) {
 
 // Returns none for a read in a sweep, which gets no reply.
 fn respond(edit session: Session, line: [u8]) -> Text? {
+  // A command or the end of a sweep only gets its OK once the store has taken it.
+  claim if succeeds {
+    after protocol.parse(_) returned :command(command) { save_command(command) returned _ }
+  }
+
+  claim if succeeds and old session is :sweeping(sweep) and result is not none {
+    save_sweep(sweep) returned _
+  }
+
   if edit session is :sweeping(sweep) {
     if protocol.parse_read(line) is some(mark) {
       sweep.add_read(mark, database.state().clock)
@@ -86,8 +97,7 @@ fn respond(edit session: Session, line: [u8]) -> Text? {
 
     finished = copy sweep
     session = :taking_requests
-    progress = database.change(rules.no_caller(), (state, _) => state.finish_sweep(finished))
-    return "OK {progress.name}"
+    return "OK {save_sweep(finished).name}"
   }
 
   match protocol.parse(line) {
@@ -101,10 +111,22 @@ fn respond(edit session: Session, line: [u8]) -> Text? {
       cores.compute(() => listing(reports.run(state, query))) else "ERR busy"
     }
     :command(command) => {
-      database.change(rules.no_caller(), (state, _) => apply(edit state, command))
+      save_command(command)
       "OK"
     }
   }
+}
+
+fn save_sweep(sweep: Sweep) -> Progress {
+  claim if succeeds { saved_state.Database.change returned _ }
+
+  database.change(rules.no_caller(), (state, _) => state.finish_sweep(sweep))
+}
+
+fn save_command(command: Command) {
+  claim if succeeds { saved_state.Database.change returned _ }
+
+  database.change(rules.no_caller(), (state, _) => apply(edit state, command))
 }
 
 fn listing(lines: [Text]) -> Text {
