@@ -1,4 +1,6 @@
 // Decides which of a shelf's books to move, and where each one goes.
+part moves_proofs
+
 import ./call_numbers { CallNumber, Range }
 import ./names { BookId }
 import ./subsequence { is_in_order, longest_in_order }
@@ -7,8 +9,39 @@ pub data Entry { id: BookId, call_number: CallNumber }
 
 pub data Plan { staying: List<Entry>, moving: List<Entry> }
 
+// Where a book goes. It may just be sent to another shelf, with no exact place there.
+pub type Place = left_end | after(Entry) | another_shelf
+
+pub data Move { entry: Entry, place: Place }
+
 pub spec fn is_shelf_order(row: [Entry]) -> Bool {
   every i in 1..row.size { row[i - 1].call_number.key <= row[i].call_number.key }
+}
+
+pub spec fn is_distinct(row: [Entry]) -> Bool { row.all_distinct(entry => entry) }
+
+pub spec fn other_than(row: [Entry], entries: [Entry]) -> [Entry] {
+  row.filter(entry => not entries.has(entry))
+}
+
+// The librarian takes the book off the shelf and puts it where she's told. If that's after a book
+// that isn't there, it's left off.
+pub spec fn after_move(row: [Entry], move: Move) -> [Entry] {
+  rest = other_than(row, [move.entry])
+  match move.place {
+    :another_shelf => rest
+    :left_end => [move.entry] + rest
+    :after(left) => if rest.find(left) is some(at) {
+      rest[..at + 1] + [move.entry] + rest[at + 1..]
+    } else {
+      rest
+    }
+  }
+}
+
+pub spec fn after_moves(row: [Entry], list: [Move]) -> [Entry] {
+  last = list.last() else return row
+  after_move(after_moves(row, list[..list.size - 1]), last)
 }
 
 spec fn keys_of(row: [Entry]) -> [Text] { row.map(entry => entry.call_number.key) }
@@ -22,6 +55,8 @@ pub fn plan(row: [Entry], range: Range) -> Plan {
   claim is_permutation(result.staying + result.moving, row)
   claim is_shelf_order(result.staying)
   claim is_subsequence(result.staying, belonging)
+
+  claim if is_distinct(row) { result.staying == other_than(row, result.moving) }
 
   // No choice of books that could stay leaves fewer to move.
   claim every others: List<Int> {
@@ -41,6 +76,10 @@ pub fn plan(row: [Entry], range: Range) -> Plan {
     prove is_in_order(keys, range_list(0, own.size))
   }
 
+  prove other_than(row, out_of_order + foreign) == other_than(own, out_of_order) by {
+    foreign_books_leave(row, range, out_of_order, foreign)
+  }
+
   Plan { staying, moving: out_of_order + foreign }
 }
 
@@ -50,13 +89,17 @@ fn split(row: [Entry], positions: [Int]) -> (List<Entry>, List<Entry>) {
   proved require every i in 1..positions.size { positions[i - 1] < positions[i] }
   claim result.0.size == positions.size and every i, at in positions { result.0[i] == row[at] }
   claim is_permutation(result.0 + result.1, row)
+  claim if is_distinct(row) { result.0 == other_than(row, result.1) }
 
   var chosen = List<Entry>(), rest = List<Entry>()
   for at, entry in row {
     invariant every i, each in chosen { each == row[positions[i]] }
     invariant chosen.size == positions.size or positions[chosen.size] >= at
     invariant is_permutation(chosen + rest, row[..at])
+    invariant if is_distinct(row) { chosen == other_than(row[..at], rest) }
 
+    proof one_more_left_out(row[..at], rest, entry)
+    prove if is_distinct(row) { not row[..at].has(entry) and not rest.has(entry) }
     if positions.get(chosen.size) == at { chosen.push(entry) } else { rest.push(entry) }
   }
 
@@ -75,14 +118,96 @@ pub fn from_other_shelves(row: [Entry], range: Range) -> List<Entry> {
   row.filter(entry => not range.holds(entry.call_number))
 }
 
-// Puts a book into a row, and returns the one to its left, or none if it goes at the left end.
-pub fn insert(edit row: List<Entry>, entry: Entry) -> Entry? {
+// The moves are listed in call number order, and are meant to be made in that order, since a book
+// may go after one that was moved before it.
+pub fn list(decided: Plan, range: Range) -> List<Move> {
+  claim is_permutation(result.map(move => move.entry), decided.moving)
+  claim every move in result {
+    (move.place is :another_shelf) == not range.holds(move.entry.call_number)
+  }
+
+  // Wherever on the shelf the moving books stand, following the list leaves it in order.
+  claim every row: List<Entry> {
+    if fits(decided, row) {
+      is_shelf_order(after_moves(row, result))
+        and is_permutation(
+          after_moves(row, result),
+          decided.staying + decided.moving.filter(entry => range.holds(entry.call_number)),
+        )
+    }
+  }
+
+  moving = decided.moving.sorted_by(entry => entry.call_number.key[..])
+  prove every row: List<Entry> { other_than(row, moving) == other_than(row, decided.moving) } by {
+    filter_same(row, each => not moving.has(each), each => not decided.moving.has(each))
+  }
+
+  var placed = decided.staying, listed = List<Move>()
+  for done, entry in moving {
+    invariant listed.map(move => move.entry) == moving[..done]
+    invariant every move in listed {
+      (move.place is :another_shelf) == not range.holds(move.entry.call_number)
+    }
+
+    invariant is_permutation(
+      placed,
+      decided.staying + moving[..done].filter(each => range.holds(each.call_number)),
+    )
+    invariant if is_shelf_order(decided.staying) { is_shelf_order(placed) }
+    invariant every row: List<Entry> {
+      if fits(decided, row) {
+        is_distinct(placed + moving[done..])
+          and other_than(after_moves(row, listed), moving[done..]) == placed
+      }
+    }
+
+    spec before = placed
+    place = if range.holds(entry.call_number) { insert(edit placed, entry) } else { :another_shelf }
+    move = Move { entry, place }
+    prove every row: List<Entry> {
+      if fits(decided, row) {
+        is_distinct(placed + moving[done + 1..])
+          and other_than(after_moves(row, listed + [move]), moving[done + 1..]) == placed
+      }
+    } by {
+      prove moving[done..] == [entry] + moving[done + 1..]
+      prove placed == after_move(before, move)
+      waiting_books_do_not_matter(after_moves(row, listed), before, move, moving[done + 1..])
+    }
+
+    listed.push(move)
+  }
+
+  prove every row: List<Entry> {
+    if fits(decided, row) { after_moves(row, listed) == placed }
+  } by {
+    filter_all(after_moves(row, listed), each => not moving[moving.size..].has(each))
+  }
+
+  proof permutation_filter(moving, decided.moving, each => range.holds(each.call_number))
+  listed
+}
+
+pub spec fn fits(decided: Plan, row: [Entry]) -> Bool {
+  is_distinct(decided.staying + decided.moving)
+    and is_shelf_order(decided.staying)
+    and decided.staying == other_than(row, decided.moving)
+}
+
+// Puts a book into a row, and returns its place.
+pub fn insert(edit row: List<Entry>, entry: Entry) -> Place {
   claim if is_shelf_order(old row) { is_shelf_order(row) }
   claim any at in 0..row.size {
-    row[at] == entry and row.without(at) == old row and result == row.get(at - 1)
+    row[at] == entry
+      and row.without(at) == old row
+      and result == if at == 0 { Place.left_end } else { Place.after(row[at - 1]) }
+  }
+
+  claim if is_distinct(old row + [entry]) {
+    row == after_move(old row, Move { entry, place: result })
   }
 
   at = row.partition_point(other => other.call_number.key <= entry.call_number.key)
   row.insert(at, entry)
-  row.get(at - 1)
+  if at == 0 { :left_end } else { :after(row[at - 1]) }
 }

@@ -48,7 +48,8 @@ test "no fewer moves would do" (drawn: List<Shelfmark>) {
 
 test "a book goes after its equals, or at the left end" {
   var row = row_of([2, 2, 3])
-  expect insert(edit row, Entry { id: "x", call_number: number(2) })?.id == "b1"
-  expect insert(edit row, Entry { id: "y", call_number: number(1) }) is none
+  expect insert(edit row, Entry { id: "x", call_number: number(2) })
+    is :after(Entry { id: "b1", .. })
+  expect insert(edit row, Entry { id: "y", call_number: number(1) }) is :left_end
   expect row.map(entry => entry.id) == ["y", "b0", "b1", "x", "b2"]
 }

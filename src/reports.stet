@@ -1,7 +1,7 @@
 // The queries. Each returns the lines of a listing, whose form README.md describes.
 import ./books { Book }
 import ./missing { Standing }
-import ./moves { Entry }
+import ./moves { Entry, Place }
 import ./names { BookId, ShelfName }
 import ./protocol { Query }
 import ./shelves { Shelf, Summary }
@@ -110,41 +110,41 @@ fn list_for_desk(state: State, shelf: Shelf) -> List<Text> {
   lines
 }
 
-// The moves are listed in call number order, and are meant to be made in that order, since a book
-// may go after one that was moved before it.
 fn list_moves(state: State, name: ShelfName, shelf: Shelf, all_shelves: [Summary]) -> List<Text> {
-  plan = state.plan(shelf)
-  var rows = Map.of_pairs([(name, plan.staying)]), lines = List<Text>()
-  for entry in plan.moving.sorted_by(each => each.call_number.key[..]) {
-    home = if shelf.range.holds(entry.call_number) {
-      shelf.summary(name)
+  var other_rows = Map<ShelfName, List<Entry>>(), lines = List<Text>()
+  for move in moves.list(state.plan(shelf), shelf.range) {
+    place = if move.place is :another_shelf {
+      place_elsewhere(state, edit other_rows, move.entry, all_shelves)
     } else {
-      home_of(entry, all_shelves)
+      describe_place(state, name, move.place)
     }
 
-    place = match home {
-      none => "no shelf"
-      some(other) if other.progress is not :scanned => "to {other.name}"
-      some(other) => {
-        if not rows.has(other.name) {
-          rows[other.name] = state.plan(state.shelf(other.name)).staying
-        }
-
-        match moves.insert(edit rows[other.name], entry) {
-          none => "to {other.name} at left end"
-          some(left) => "to {other.name} after {describe(left.id, state.book(left.id))}"
-        }
-      }
-    }
-
-    lines.push("move {describe(entry.id, state.book(entry.id))} | {place}")
+    lines.push("move {describe(move.entry.id, state.book(move.entry.id))} | {place}")
   }
 
   lines
 }
 
-fn home_of(entry: Entry, all_shelves: [Summary]) -> Summary? {
-  all_shelves.first_where(shelf => shelf.range.holds(entry.call_number))
+// `rows` has the shelves that this list has sent books to so far, as they'll then stand.
+fn place_elsewhere(
+  state: State,
+  edit rows: Map<ShelfName, List<Entry>>,
+  entry: Entry,
+  all_shelves: [Summary],
+) -> Text {
+  home =
+    all_shelves.first_where(shelf => shelf.range.holds(entry.call_number)) else return "no shelf"
+  if home.progress is not :scanned { return describe_place(state, home.name, :another_shelf) }
+  if not rows.has(home.name) { rows[home.name] = state.plan(state.shelf(home.name)).staying }
+  describe_place(state, home.name, moves.insert(edit rows[home.name], entry))
+}
+
+fn describe_place(state: State, shelf: ShelfName, place: Place) -> Text {
+  match place {
+    :another_shelf => "to {shelf}"
+    :left_end => "to {shelf} at left end"
+    :after(left) => "to {shelf} after {describe(left.id, state.book(left.id))}"
+  }
 }
 
 fn describe_standing(id: BookId, book: Book, standing: Standing) -> Text {
