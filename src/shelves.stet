@@ -13,10 +13,27 @@ pub spec fn Shelf.covers(self, point: [Mark], since: Tick) -> Bool {
   any part in @stretches { part.covers(point, since) }
 }
 
+pub spec fn Shelf.has_sweep_after(self, time: Tick) -> Bool {
+  any point: List<Mark> {
+    any since: Tick { since > time and @covers(point, since) }
+  }
+}
+
 // No point between the shelf's two ends has gone unswept since that time.
 pub spec fn Shelf.is_all_covered(self, since: Tick) -> Bool {
+  claim if result { @covers([Mark.left_end], since) } by {
+    prove stretches.passes(:left_end, :right_end, [Mark.left_end])
+  }
+
   every point: List<Mark> {
     if stretches.passes(:left_end, :right_end, point) { @covers(point, since) }
+  }
+}
+
+// No stretch has a book twice, and one that runs from end to end is the only one.
+pub spec fn Shelf.is_tidy(self) -> Bool {
+  every part in @stretches {
+    part.has_no_repeats() and if part.is_whole_shelf() { @stretches.size == 1 }
   }
 }
 

@@ -122,6 +122,7 @@ pub fn State.set_on_loan(edit self, id: BookId, is_on_loan: Bool) {
   claim @clock == old @clock + 1 and identical(@shelves, old @shelves)
   claim @has_other_books_as_in(old self, id)
   claim if succeeds { @is_lent(id) == is_on_loan and @has_just_handled(id) }
+  claim if (old self).is_valid() { succeeds == ((old @books).row(id) is not none) }
 
   now = @next_tick()
   @take_off_shelf(id, now)
@@ -138,6 +139,8 @@ fn State.take_off_shelf(edit self, id: BookId, now: Tick) {
       and book.sighting is none
       and book.accounted_at == now
   }
+
+  claim if (old self).is_valid() { succeeds == ((old @books).row(id) is not none) }
 
   sighting = @book(id).sighting
   _ = @books.update(id, book => book.take_off_shelf(now))
@@ -159,6 +162,10 @@ pub fn State.shelf(self, name: ShelfName) -> Shelf {
           if result.covers(point, since) { stored.covers(point, since) }
         }
       }
+  }
+
+  claim if succeeds and @shelves.row(name) is some(stored) and stored.is_tidy() {
+    every part in result.stretches { part.has_no_repeats() }
   }
 
   saved = @shelves.get(name) else fail Rejection.no_shelf
@@ -227,7 +234,7 @@ fn State.mark_moves(edit self, shelf: Shelf) {
   for entry in @plan(shelf).moving {
     invariant every id: BookId { @has_book_as_in(old self, id) }
 
-    if not @book(entry.id).is_misplaced() {
+    if @books.get(entry.id) is some(listed) and not listed.is_misplaced() {
       _ = @books.update(entry.id, book => book.mark_misplaced())
     }
   }
@@ -371,6 +378,8 @@ pub fn State.finish_sweep(edit self, sweep: Sweep) -> Progress {
   claim if succeeds {
     every id: BookId { @is_lent(id) == (old self).is_lent(id) }
   }
+
+  claim if succeeds and (old self).is_valid() { @is_valid() }
 
   // Each book that was read is dated later than the read, so no scan from before that counts.
   claim if succeeds {

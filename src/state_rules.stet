@@ -2,6 +2,25 @@
 // for every request, including any that's added later.
 part of state
 
+// What the changes rely on. This isn't checked as the server runs.
+pub spec fn State.is_valid(self) -> Bool { @has_no_stray_sighting() and @has_sound_shelves() }
+
+spec fn State.has_no_stray_sighting(self) -> Bool {
+  every id: BookId {
+    if @books.row(id) is some(book) and book.sighting is some(seen) {
+      @shelves.row(seen.shelf) is not none
+    }
+  }
+}
+
+spec fn State.has_sound_shelves(self) -> Bool {
+  every name: ShelfName {
+    if @shelves.row(name) is some(shelf) { shelf.is_tidy() and not shelf.has_sweep_after(@clock) }
+  }
+}
+
+pub proof fn new_state_is_valid() { claim State {}.is_valid() }
+
 pub State is saved_state.Stored {
   fn rules(before: State, after: State, edit tx: saved_state.Tx) {
     kept_clock = tx.keeps_rule("time never goes back", after.clock >= before.clock)
@@ -60,5 +79,9 @@ pub State is saved_state.Stored {
     kept_starts_unscanned =
       tx.keeps_rule("a shelf with a new range hasn't been scanned", starts_unscanned)
     proved require kept_starts_unscanned
+
+    if not tx.skips_proof {
+      proved require if before.is_valid() { after.is_valid() }
+    }
   }
 }

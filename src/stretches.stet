@@ -135,6 +135,8 @@ pub fn Stretch.keeping(self, is_there: fn(Mark) -> Bool) -> Stretch? {
 
   claim if result is some(rest) { rest.row() == kept } else { kept.size < 2 }
 
+  claim if result is some(rest) and @has_no_repeats() { rest.has_no_repeats() }
+
   // Closing a gap never makes a point seem swept that wasn't, or swept more recently.
   claim if result is some(rest) {
     every point: List<Mark> {

@@ -14,6 +14,7 @@ pub type Sweep {
   pub readonly reads: List<Read> = [],
 }
   claim @reads.all_distinct(each => each.mark)
+  claim every each in @reads { each.mark is not :stray(_) }
 
 pub fn Sweep.new(shelf: ShelfName, begun_at: Tick) -> Sweep { Sweep { shelf, begun_at } }
 
@@ -24,6 +25,8 @@ pub spec fn Sweep.passes(self, point: [Mark]) -> Bool {
 
 // A scanner that lingers or wobbles reads a mark again, so only the first read of each counts.
 pub fn Sweep.add_read(edit self, mark: Mark, now: Tick) {
+  require mark is not :stray(_)  // That's only decided when the sweep is done.
+
   spec is_repeat = (old @reads).any(each => each.mark == mark)
 
   claim if succeeds {

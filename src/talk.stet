@@ -163,6 +163,17 @@ inline fn apply(edit state: State, command: Command) {
     state.has_just_handled(id) and state.clock > old state.clock
   }
 
+  // It's accepted for any book in the catalog, and no scan so far counts against that book.
+  claim if (old state).is_valid() and command is :lend(id) | :take_back(id) {
+    succeeds == ((old state).books.row(id) is not none) and every name: ShelfName {
+      if succeeds and state.shelves.row(name) is some(shelf) and state.books.row(id) is some(book) {
+        not shelf.is_all_covered(book.accounted_at)
+      }
+    }
+  }
+
+  claim if succeeds and (old state).is_valid() { state.is_valid() }
+
   match command {
     :put_book(id, call_number, title) => state.put_book(id, call_number, title)
     :withdraw(id) => state.withdraw(id)
