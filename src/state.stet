@@ -1,6 +1,6 @@
 // The stored data, and the changes that can be made to it. Each change edits a draft, which is
 // discarded if the change is rejected.
-part state_rules
+part state_moves, state_rules, state_sweeps
 
 import server/saved_state
 import server/store
@@ -211,35 +211,6 @@ pub fn State.summaries(self) -> List<Summary> {
   all
 }
 
-// The fewest moves for part of a shelf may be too many for the whole. So until it's scanned to both
-// ends, only the books from other shelves are moved, and none is known to stay.
-pub fn State.plan(self, shelf: Shelf) -> Plan {
-  var row = List<Entry>()
-  for mark in shelf.marks() {
-    if mark is :book(id) and @books.get(id) is some(book) and not book.is_on_loan {
-      row.push(Entry { id, call_number: book.call_number })
-    }
-  }
-
-  if shelf.progress() is :scanned { return moves.plan(row, shelf.range) }
-  Plan { staying: [], moving: moves.from_other_shelves(row, shelf.range) }
-}
-
-// Remembers which books are on a shelf's move list. The fewest moves may be different ones after a
-// book has left, so this has to follow that too, and not only a sweep.
-fn State.mark_moves(edit self, shelf: Shelf) {
-  claim @clock == old @clock and identical(@shelves, old @shelves)
-  claim every id: BookId { @has_book_as_in(old self, id) }
-
-  for entry in @plan(shelf).moving {
-    invariant every id: BookId { @has_book_as_in(old self, id) }
-
-    if @books.get(entry.id) is some(listed) and not listed.is_misplaced() {
-      _ = @books.update(entry.id, book => book.mark_misplaced())
-    }
-  }
-}
-
 fn State.ids_sighted_on(self, shelf: ShelfName) -> List<BookId> {
   claim every id: BookId {
     result.has(id) == (@books.row(id) is some(book) and book.is_on(shelf))
@@ -342,177 +313,5 @@ spec fn after_forgetting(saved: Shelf?, range: Range, now: Tick) -> Shelf? {
     Shelf { range: shelf.range, reset_at: now }
   } else {
     saved
-  }
-}
-
-// ## Sweeps
-
-pub fn State.begin_sweep(self, name: ShelfName) -> Sweep {
-  if not @shelves.has(name) { fail Rejection.no_shelf }
-  Sweep(name, @clock)
-}
-
-pub fn State.finish_sweep(edit self, sweep: Sweep) -> Progress {
-  require sweep.begun_at <= @clock
-
-  // A point only counts as swept since some time if it already did, or if this sweep passed it and
-  // began no earlier. A sweep doesn't count at all if the shelves were rearranged meanwhile.
-  claim if succeeds {
-    (old @shelves).row(sweep.shelf) is some(was)
-      and @shelves.row(sweep.shelf) is some(now)
-      and now.range == was.range
-      and sweep.begun_at >= was.reset_at
-      and every point: List<Mark> {
-        every since: Tick {
-          if now.covers(point, since) {
-            was.covers(point, since) or (sweep.passes(point) and sweep.begun_at >= since)
-          }
-        }
-      }
-  }
-
-  claim every other: ShelfName {
-    other == sweep.shelf or @shelves.row(other) == (old @shelves).row(other)
-  }
-
-  claim if succeeds {
-    every id: BookId { @is_lent(id) == (old self).is_lent(id) }
-  }
-
-  claim if succeeds and (old self).is_valid() { @is_valid() }
-
-  // Each book that was read is dated later than the read, so no scan from before that counts.
-  claim if succeeds {
-    every each in sweep.reads {
-      if each.mark is :book(id) and @books.row(id) is some(book) {
-        book.accounted_at > min(each.at, old @clock)
-      }
-    }
-  }
-
-  var shelf = @shelf(sweep.shelf)
-  if sweep.begun_at < shelf.reset_at { fail Rejection.stale }
-
-  marks = sweep.reads.map(each => if each.mark is :book(id) and not @books.has(id) {
-    :stray(id)
-  } else {
-    each.mark
-  })
-
-  swept = Stretch.of(marks, sweep.begun_at) else fail Rejection.bad
-  prove every point: List<Mark> {
-    every at, gap in swept.gaps {
-      if stretches.passes(gap.left, gap.right, point) { sweep.passes(point) }
-    }
-  } by {
-    prove gap.left == marks[at] and gap.right == marks[at + 1]
-    prove stretches.is_left_of(marks[at], point)
-      == stretches.is_left_of(sweep.reads[at].mark, point)
-    prove stretches.is_left_of(marks[at + 1], point)
-      == stretches.is_left_of(sweep.reads[at + 1].mark, point)
-  }
-
-  movable = @movable_along(shelf)
-  @record_reads(sweep)
-
-  // A book that has left since it was read is gone from the earlier sweeps, so it would keep this
-  // one from joining them.
-  remaining = swept.keeping(mark => @is_still_on(sweep.shelf, mark)) else swept
-  shelf.stretches = stretches.add_sweep(shelf.stretches, remaining, movable)
-
-  @mark_moves(shelf)
-  if shelf.whole() is some(whole) { @end_sightings_outside(whole, sweep) }
-
-  is_overfull = shelf.book_count() > max_books_per_shelf
-    or @books.count_by(it => it.shelf, sweep.shelf) > max_sightings_per_shelf
-  if is_overfull { fail Rejection.full }
-
-  @shelves.put(sweep.shelf, shelf)
-  shelf.progress()
-}
-
-// Returns the books that have been on the move list for another place on the same shelf.
-fn State.movable_along(self, shelf: Shelf) -> Set<Mark> {
-  Set.of(shelf.marks().filter(mark => {
-    mark is :book(id)
-      and @books.get(id) is some(book)
-      and book.is_misplaced()
-      and shelf.range.holds(book.call_number)
-  }))
-}
-
-// The book was in the catalog when it was read, and hasn't been accounted for since.
-spec fn State.is_read_in(self, reads: [Read], id: BookId) -> Bool {
-  @books.row(id) is some(book)
-    and any each in reads { each.mark == :book(id) and each.at >= book.accounted_at }
-}
-
-spec fn State.has_recorded(
-  self,
-  earlier: State,
-  shelf: ShelfName,
-  reads: [Read],
-  id: BookId,
-) -> Bool {
-  if not earlier.is_read_in(reads, id) { return @has_book_as_in(earlier, id) }
-  earlier.books.row(id) is some(was)
-    and @books.row(id) is some(book)
-    and book.has_same_entry(was)
-    and book.is_on(shelf)
-    and book.accounted_at == @clock
-}
-
-fn State.record_reads(edit self, sweep: Sweep) {
-  claim @clock == old @clock + 1 and identical(@shelves, old @shelves)
-  claim every id: BookId { @has_recorded(old self, sweep.shelf, sweep.reads, id) }
-
-  now = @next_tick()
-  var former_shelves = Set<ShelfName>()
-  for done, each in sweep.reads {
-    invariant every id: BookId {
-      @has_recorded(old self, sweep.shelf, sweep.reads[..done], id)
-    }
-
-    :book(id) = each.mark else continue
-    _ = @books.update(id, book => {
-      if book.sighting is some(seen) and seen.shelf != sweep.shelf {
-        former_shelves.add(seen.shelf)
-      }
-
-      book.record_read(sweep.shelf, each.at, now)
-    })
-  }
-
-  for name in former_shelves {
-    invariant @clock == now and identical(@shelves, old @shelves)
-    invariant every id: BookId { @has_recorded(old self, sweep.shelf, sweep.reads, id) }
-
-    @mark_moves(@shelf(name))
-  }
-}
-
-spec fn State.has_lost(self, earlier: State, sweep: Sweep, id: BookId) -> Bool {
-  earlier.books.row(id) is some(was)
-    and @books.row(id) is some(book)
-    and book.has_same_entry(was)
-    and was.is_on(sweep.shelf)
-    and book.sighting is none
-    and was.accounted_at <= book.accounted_at <= max(was.accounted_at, sweep.begun_at)
-    and if was.is_misplaced() { book.accounted_at >= sweep.begun_at }
-}
-
-// Only a scan of the whole shelf shows that a book has left it.
-fn State.end_sightings_outside(edit self, whole: Stretch, sweep: Sweep) {
-  claim @clock == old @clock and identical(@shelves, old @shelves)
-  claim every id: BookId {
-    @has_book_as_in(old self, id)
-      or (not whole.row().has(:book(id)) and @has_lost(old self, sweep, id))
-  }
-
-  present = Set.of(whole.marks())
-  for id in @ids_sighted_on(sweep.shelf) {
-    if not present.has(:book(id)) {
-      _ = @books.update(id, book => book.record_gone(sweep.begun_at))
-    }
   }
 }
