@@ -44,6 +44,39 @@ pub spec fn after_moves(row: [Entry], list: [Move]) -> [Entry] {
   after_move(after_moves(row, list[..list.size - 1]), last)
 }
 
+// No choice of books that could stay leaves fewer than `count` to move.
+spec fn is_fewest(count: Int, row: [Entry], range: Range) -> Bool {
+  opaque
+
+  every others: List<Int> {
+    if is_in_order(keys_of(row.filter(entry => range.holds(entry.call_number))), others) {
+      count <= row.size - others.size
+    }
+  }
+}
+
+pub spec fn is_best_plan(decided: Plan, row: [Entry], range: Range) -> Bool {
+  opaque
+
+  fits(decided, row)
+    and is_permutation(decided.staying + decided.moving, row)
+    and (every entry in decided.staying { range.holds(entry.call_number) })
+    and is_fewest(decided.moving.size, row, range)
+}
+
+// Following the list leaves just the books that belong here, in order, and no shorter list could.
+pub spec fn is_best_list(listed: [Move], row: [Entry], range: Range) -> Bool {
+  opaque
+
+  is_shelf_order(after_moves(row, listed))
+    and is_permutation(
+      after_moves(row, listed),
+      row.filter(entry => range.holds(entry.call_number)),
+    )
+    and (every move in listed { row.has(move.entry) })
+    and is_fewest(listed.size, row, range)
+}
+
 spec fn keys_of(row: [Entry]) -> [Text] { row.map(entry => entry.call_number.key) }
 
 // `row` has all of a shelf's books, from left to right.
@@ -57,6 +90,11 @@ pub fn plan(row: [Entry], range: Range) -> Plan {
   claim is_subsequence(result.staying, belonging)
 
   claim if is_distinct(row) { result.staying == other_than(row, result.moving) }
+  claim if is_distinct(row) { is_distinct(result.staying + result.moving) } by {
+    still_distinct(row, result.staying + result.moving)
+  }
+
+  claim if is_distinct(row) { is_best_plan(result, row, range) }
 
   // No choice of books that could stay leaves fewer to move.
   claim every others: List<Int> {
@@ -128,13 +166,9 @@ pub fn list(decided: Plan, range: Range) -> List<Move> {
 
   // Wherever on the shelf the moving books stand, following the list leaves it in order.
   claim every row: List<Entry> {
-    if fits(decided, row) {
-      is_shelf_order(after_moves(row, result))
-        and is_permutation(
-          after_moves(row, result),
-          decided.staying + decided.moving.filter(entry => range.holds(entry.call_number)),
-        )
-    }
+    if is_best_plan(decided, row, range) { is_best_list(result, row, range) }
+  } by {
+    best_plan_gives_best_list(decided, result, row, range)
   }
 
   moving = decided.moving.sorted_by(entry => entry.call_number.key[..])

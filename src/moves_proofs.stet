@@ -42,3 +42,23 @@ proof fn waiting_books_do_not_matter(row: [Entry], placed: [Entry], move: Move, 
     }
   }
 }
+
+proof fn best_plan_gives_best_list(decided: Plan, listed: [Move], row: [Entry], range: Range) {
+  require is_best_plan(decided, row, range),
+    is_permutation(listed.map(move => move.entry), decided.moving)
+  require is_shelf_order(after_moves(row, listed))
+  require is_permutation(
+    after_moves(row, listed),
+    decided.staying + decided.moving.filter(entry => range.holds(entry.call_number)),
+  )
+  claim is_best_list(listed, row, range)
+
+  permutation_filter(decided.staying + decided.moving, row, entry => range.holds(entry.call_number))
+  filter_all(decided.staying, entry => range.holds(entry.call_number))
+  prove every move in listed { decided.moving.has(move.entry) }
+}
+
+proof fn still_distinct(row: [Entry], shuffled: [Entry]) {
+  require is_distinct(row), is_permutation(shuffled, row)
+  claim is_distinct(shuffled)
+}

@@ -1,7 +1,7 @@
 // The queries. Each returns the lines of a listing, whose form README.md describes.
 import ./books { Book }
 import ./missing { Standing }
-import ./moves { Entry, Place }
+import ./moves { Entry, Move, Place }
 import ./names { BookId, ShelfName }
 import ./protocol { Query }
 import ./shelves { Shelf, Summary }
@@ -73,7 +73,7 @@ fn report(state: State, name: ShelfName) -> List<Text> {
   }
 
   all_shelves = state.summaries()
-  lines.append(list_moves(state, name, shelf, all_shelves))
+  lines.append(list_moves(state, name, all_shelves))
   lines.append(list_for_desk(state, shelf))
   lines.append(list_absent(state, name, shelf, all_shelves))
   lines
@@ -110,16 +110,36 @@ fn list_for_desk(state: State, shelf: Shelf) -> List<Text> {
   lines
 }
 
-fn list_moves(state: State, name: ShelfName, shelf: Shelf, all_shelves: [Summary]) -> List<Text> {
+spec fn is_line_for(line: Text, state: State, name: ShelfName, move: Move) -> Bool {
+  move.place is :another_shelf
+    or (describe_place(state, name, move.place) returns place
+      and describe_move(state, move.entry, place) returns text
+      and line == text)
+}
+
+fn list_moves(state: State, name: ShelfName, all_shelves: [Summary]) -> List<Text> {
+  proved require state.is_summed_up_by(all_shelves)
+
+  // There's a line for each move, in order, and one for a move along this shelf gives its place.
+  claim if succeeds {
+    state.move_list(name) returns planned
+      and result.size == planned.size
+      and every at, move in planned { is_line_for(result[at], state, name, move) }
+  }
+
+  listed = state.move_list(name)
   var other_rows = Map<ShelfName, List<Entry>>(), lines = List<Text>()
-  for move in moves.list(state.plan(shelf), shelf.range) {
+  for done, move in listed {
+    invariant lines.size == done
+      and every at, line in lines { is_line_for(line, state, name, listed[at]) }
+
     place = if move.place is :another_shelf {
       place_elsewhere(state, edit other_rows, move.entry, all_shelves)
     } else {
       describe_place(state, name, move.place)
     }
 
-    lines.push("move {describe(move.entry.id, state.book(move.entry.id))} | {place}")
+    lines.push(describe_move(state, move.entry, place))
   }
 
   lines
@@ -132,11 +152,21 @@ fn place_elsewhere(
   entry: Entry,
   all_shelves: [Summary],
 ) -> Text {
+  // A book is only sent to a shelf whose range holds it.
+  proved require state.is_summed_up_by(all_shelves)
+  claim before describe_place(_, name, _) {
+    state.shelves.row(name) is some(shelf) and shelf.range.holds(entry.call_number)
+  }
+
   home =
     all_shelves.first_where(shelf => shelf.range.holds(entry.call_number)) else return "no shelf"
   if home.progress is not :scanned { return describe_place(state, home.name, :another_shelf) }
   if not rows.has(home.name) { rows[home.name] = state.plan(state.shelf(home.name)).staying }
   describe_place(state, home.name, moves.insert(edit rows[home.name], entry))
+}
+
+fn describe_move(state: State, entry: Entry, place: Str) -> Text {
+  "move {describe(entry.id, state.book(entry.id))} | {place}"
 }
 
 fn describe_place(state: State, shelf: ShelfName, place: Place) -> Text {

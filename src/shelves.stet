@@ -41,7 +41,12 @@ pub spec fn Shelf.is_tidy(self) -> Bool {
 pub fn Shelf.whole(self) -> read Stretch? { @stretches.first_where(part => part.is_whole_shelf()) }
 
 // Two stretches may share the book where they meet, which is listed once.
-pub fn Shelf.marks(self) -> List<Mark> { Set.of(@stretches.flat_map(part => part.marks())).keys() }
+pub fn Shelf.marks(self) -> List<Mark> {
+  claim result.all_distinct(mark => mark)
+  claim if @stretches is [only] and only.has_no_repeats() { result == only.row() }
+
+  Set.of(@stretches.flat_map(part => part.marks())).keys()
+}
 
 pub fn Shelf.book_count(self) -> Size { @marks().count(mark => mark is :book(_) | :stray(_)) }
 

@@ -6,7 +6,7 @@ import server/saved_state
 import server/store
 import ./books { Book }
 import ./call_numbers { CallNumber, Range }
-import ./moves { Entry, Plan }
+import ./moves { Entry, Move, Plan }
 import ./names { BookId, ShelfName, Tick, Title }
 import ./rejection { Rejection }
 import ./shelves { Progress, Shelf, Summary }
@@ -168,6 +168,15 @@ pub fn State.shelf(self, name: ShelfName) -> Shelf {
     every part in result.stretches { part.has_no_repeats() }
   }
 
+  claim if succeeds
+      and @shelves.row(name) is some(stored)
+      and stored.stretches is [scan]
+      and scan.is_whole_shelf() {
+    result.stretches is [rest]
+      and rest.is_whole_shelf()
+      and rest.row() == scan.row().filter(mark => @is_still_on(name, mark))
+  }
+
   saved = @shelves.get(name) else fail Rejection.no_shelf
   Shelf {
     ..saved,
@@ -176,6 +185,8 @@ pub fn State.shelf(self, name: ShelfName) -> Shelf {
 }
 
 fn State.is_still_on(self, shelf: ShelfName, mark: Mark) -> Bool {
+  claim if mark is :book(id) { result == (@books.row(id)?.sighting?.shelf == shelf) }
+
   match mark {
     :left_end | :right_end => true
     :book(id) => @books.get(id) is some(book) and book.is_on(shelf)
