@@ -37,10 +37,18 @@ pub fn Range.of(first: CallNumber, last: CallNumber) -> Range? {
 pub fn Range.holds(self, number: CallNumber) -> Bool { @first.key <= number.key < @end_key }
 
 pub fn Range.overlaps(self, other: Range) -> Bool {
+  claim every number: CallNumber {
+    if @holds(number) and other.holds(number) { result }
+  }
+
   @first.key < other.end_key and other.first.key < @end_key
 }
 
 pub fn Range.is_same_as(self, other: Range) -> Bool {
+  claim every number: CallNumber {
+    if result { @holds(number) == other.holds(number) }
+  }
+
   @first.key == other.first.key and @end_key == other.end_key
 }
 

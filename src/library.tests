@@ -38,6 +38,7 @@ pub type Event =
 pub data Copy {
   label: Int?,  // This is none if it isn't in the catalog.
   is_lent: Bool = false,
+  read_on: Int? = none,    // where it was last read, unless the desk has had it since
   accounted_at: Int = 0,   // when the desk last had it, or a finished sweep read it
   misplaced_at: Int = -1,  // when a reader last moved it
   moved_at: Int = -1,      // when a reader or the librarian did
@@ -213,6 +214,7 @@ pub fn Library.scan_everything(edit self) {
 fn Library.at_desk(edit self, book: Int, then: At?) {
   @carry(book, then)
   @copies[book].accounted_at = @now
+  @copies[book].read_on = none
 }
 
 fn Library.misplace(edit self, book: Int, at: At) {
@@ -323,7 +325,9 @@ fn Library.end_sweep(edit self) {
   }
 
   for (mark, at) in reads {
-    if book_of(mark) is some(book) { @copies[book].accounted_at = at }
+    book = book_of(mark) else continue
+    @copies[book].accounted_at = at
+    @copies[book].read_on = scanner.shelf
   }
 }
 

@@ -431,18 +431,30 @@ test "changing or removing a shelf forgets the scans of the shelves that shared 
   })
 }
 
-fn unknown_books(first: Int, last: Int) -> Text {
+fn numbered_books(first: Int, last: Int) -> Text {
   List.filled_by(last - first + 1, i => "u{first + i}").join(" ")
 }
 
 test "a shelf has room for a thousand books, and one that two sweeps share counts once" {
   with_library(() => {
-    expect sweep("A", "[ {unknown_books(1, 500)}") == "OK partial"
-    expect sweep("A", "{unknown_books(500, 1_000)}") == "OK partial"
+    expect sweep("A", "[ {numbered_books(1, 500)}") == "OK partial"
+    expect sweep("A", "{numbered_books(500, 1_000)}") == "OK partial"
 
     // A sweep that's refused leaves no trace, even of the books that it read.
     expect sweep("A", "u1000 a ]") == "ERR full"
     expect ask("FIND a") == ["unscanned a | 100 | Ants"]
+    expect sweep("A", "[ a ]") == "OK scanned"
+  })
+}
+
+test "at most two thousand books are found on a shelf, until a whole sweep clears them" {
+  with_library(() => {
+    for n in 1..=2_000 { tell(["BOOK u{n} 100 | Ants"]) }
+
+    // Each sweep contradicts the one before, whose books stay found.
+    expect sweep("A", "[ {numbered_books(1, 1_000)}") == "OK partial"
+    expect sweep("A", "[ {numbered_books(1_001, 2_000)}") == "OK partial"
+    expect sweep("A", "[ a") == "ERR full"
     expect sweep("A", "[ a ]") == "OK scanned"
   })
 }

@@ -14,6 +14,17 @@ fn expect_no_false_alarm(town: Library) {
   }
 }
 
+fn expect_found_where_read(town: Library) {
+  for book, real in town.copies {
+    if real.label is none { continue }
+    line = run(town.state, :find("{book}"))[0]
+    expect line.starts_with("on-loan") == real.is_lent
+    if line.starts_with("found") {
+      expect real.read_on is some(shelf) and line.ends_with("on {shelf}")
+    }
+  }
+}
+
 fn expect_each_book_once(town: Library) {
   for shelf in 0..shelf_count {
     if not town.is_in_use(shelf) { continue }
@@ -77,6 +88,7 @@ fn checked(events: [Event]) -> Library {
   for event in events {
     town.live_through(event)
     expect_no_false_alarm(town)
+    expect_found_where_read(town)
     expect_each_book_once(town)
     expect_right_moves(town)
   }

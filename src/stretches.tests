@@ -97,6 +97,9 @@ test "a book that has gone leaves one gap, as old as the older of its two" {
   rest = whole.keeping(mark => mark != :book("b")) else panic("nothing left")
   expect spell(rest) == "[acd]"
   expect rest.gaps.map(gap => gap.swept_at) == [1, 0, 0, 0]
+
+  [other] = swept(["[abcd]", "cd]"]) else panic("not joined")
+  expect other.keeping(mark => mark != :book("c"))?.gaps.map(gap => gap.swept_at) == [0, 0, 0, 1]
 }
 
 test "a stretch ends at the last book that's still there" {
