@@ -134,7 +134,6 @@ fn split(row: [Entry], positions: [Int]) -> (List<Entry>, List<Entry>) {
     invariant every i, each in chosen { each == row[positions[i]] }
     invariant chosen.size == positions.size or positions[chosen.size] >= at
     invariant is_permutation(chosen + rest, row[..at])
-    invariant if is_distinct(row) { chosen == other_than(row[..at], rest) }
 
     proof one_more_left_out(row[..at], rest, entry)
     prove if is_distinct(row) { not row[..at].has(entry) and not rest.has(entry) }

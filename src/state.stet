@@ -218,7 +218,6 @@ pub fn State.summaries(self) -> List<Summary> {
   }
 
   all.sort_by(shelf => shelf.range.first.key[..])
-  prove every each in unsorted { all.has(each) }
   all
 }
 

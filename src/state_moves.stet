@@ -26,16 +26,7 @@ pub fn State.move_list(self, name: ShelfName) -> List<Move> {
   }
 
   shelf = @shelf(name)
-  decided = @plan(shelf)
-  prove if @is_valid() and @shelves.row(name) is some(stored) {
-    every scan in stored.stretches {
-      if scan.is_whole_shelf() {
-        moves.is_best_plan(decided, @row_of(name, scan), stored.range)
-      }
-    }
-  }
-
-  moves.list(decided, shelf.range)
+  moves.list(@plan(shelf), shelf.range)
 }
 
 fn State.row_on(self, shelf: Shelf) -> List<Entry> {

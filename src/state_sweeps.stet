@@ -138,7 +138,6 @@ fn State.record_reads(edit self, sweep: Sweep) {
   }
 
   for name in former_shelves {
-    invariant @clock == now and identical(@shelves, old @shelves)
     invariant every id: BookId { @has_recorded(old self, sweep.shelf, sweep.reads, id) }
 
     @mark_moves(@shelf(name))

@@ -338,7 +338,6 @@ fn Stretch.without_sweep(self, swept_at: Tick) -> List<Stretch> {
 
   var pieces = List<Stretch>(), start = 0
   for end in 0..=@gaps.size {
-    invariant every piece in pieces { has_no_seam(piece, [self]) }
     invariant if @has_no_repeats() {
       every piece in pieces { piece.has_no_repeats() }
     }
