@@ -3,9 +3,9 @@
 part of state
 
 // What the changes rely on. This isn't checked as the server runs.
-pub spec fn State.is_valid(self) -> Bool { @has_no_stray_sighting() and @has_sound_shelves() }
+pub spec fn State.is_valid(self) -> Bool { @has_sound_sightings() and @has_sound_shelves() }
 
-spec fn State.has_no_stray_sighting(self) -> Bool {
+spec fn State.has_sound_sightings(self) -> Bool {
   every id: BookId {
     if @books.row(id) is some(book) and book.sighting is some(seen) {
       @shelves.row(seen.shelf) is not none

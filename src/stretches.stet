@@ -76,6 +76,11 @@ spec fn has_no_seam(stretch: Stretch, sources: [Stretch]) -> Bool {
   }
 }
 
+proof fn no_seam_in_a_piece(piece: Stretch, whole: Stretch, sources: [Stretch]) {
+  require has_no_seam(piece, [whole]), has_no_seam(whole, sources)
+  claim has_no_seam(piece, sources)
+}
+
 // Returns none if there are too few marks to have a gap between them.
 pub fn Stretch.of(marks: [Mark], swept_at: Tick) -> Stretch? {
   claim (result is none) == (marks.size < 2)
@@ -231,7 +236,14 @@ pub fn add_sweep(
     if join(older, joined, movable) is some(longer) {
       joined = longer
     } else if contradicts(older, joined, movable) {
-      pending.append(older.without_sweep(oldest_in_dispute(older, joined)))
+      pieces = older.without_sweep(oldest_in_dispute(older, joined))
+
+      // This step makes the search much shorter.
+      prove every piece in pieces { has_no_seam(piece, sources) } by {
+        no_seam_in_a_piece(piece, older, sources)
+      }
+
+      pending.append(pieces)
     } else {
       apart.push(older)
     }
@@ -268,6 +280,20 @@ fn join(older: Stretch, newer: Stretch, movable: Set<Mark>) -> Stretch? {
   before = if start is some(at) { older.gaps_before(at) } else { [] }
   after = if end is some(at) { older.gaps_after(at) } else { [] }
   joined = Stretch { gaps: before + newer.gaps + after }
+
+  // Each trio is the older stretch's, unless both of its gaps are the newer one's.
+  spec seam = start else 0
+  prove every i in 1..joined.gaps.size {
+    (if seam < i < seam + newer.gaps.size { newer } else { older }).has_trio(
+      joined.gaps[i - 1].left,
+      joined.gaps[i].left,
+      joined.gaps[i].right,
+      min(joined.gaps[i - 1].swept_at, joined.gaps[i].swept_at),
+    )
+  } by {
+    cases i <= seam
+    cases i < seam + newer.gaps.size
+  }
 
   // A book that's in both, but outside the overlap, has been moved.
   marks = joined.marks()
