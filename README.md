@@ -71,10 +71,32 @@ A book is `missing` when it isn't on loan or found anywhere, and every shelf who
 Call numbers are compared a word or a number at a time, ignoring case and punctuation, and numbers come before words. That suits Dewey (`92` < `510.12` < `510.2 ADA`), Library of Congress (`QA9` < `QA76 .B123` < `QA76 .B23`) and labels such as `FIC AUS`. Digits right after the letters of an author mark are a decimal, so write volumes as `v.2` and `v.10`.
 
 ## What's proved
-- Given a shelf's books from left to right, each one either stays or moves. Those that stay belong there and are in order, and no other choice leaves fewer to move. A shelf that's in order gets no moves, however its equal call numbers stand.
-- Putting a book in the place that's chosen for it keeps an ordered row in order.
-- Given a book's record and the shelves' scan times, it's never called missing while on loan, or unless every shelf that it belongs on has been scanned since it was last accounted for. If they all have, and it's neither lent nor found, it is called missing.
-- A shelf only has a scan time if an unbroken chain of neighboring reads runs from one end to the other, with none older than that time. Joining sweeps never makes up a link in that chain, or makes one seem more recent.
-- An accepted read goes at the end of its sweep unless it repeats an earlier one, so no book is in a sweep twice.
+**Missing books**
+- No reply calls a book missing while it's on loan or found on a shelf, or unless it belongs on some shelf and every shelf that it belongs on counts as swept at every point since the book's time. Given a book's record and the shelves' scan times, one that meets those conditions is called missing.
+- A book's time moves up to the present when it's lent, returned, added or relabeled, which also takes it off its shelf. After a sweep, it's later than the book's read. It never goes back.
+- Only `LOAN` starts a loan, and only `RETURN` or `WITHDRAW` ends one. A loan or a return is never rejected for a book in the catalog, and no earlier scan counts against that book.
 
-The rest is only tested. That includes the order of call numbers and which range holds one, that overlapping sweeps do join, closing the gap that a lent book leaves, keeping each book's record up to date, the protocol and the wording of reports, and that confirmed changes survive a crash. src/reports.tests checks the reports against a simulated library, and test/largest.py runs the built server at its limits, where it takes about 300 MB and `MISSING` takes a few seconds.
+**Sweeps**
+- A point on a shelf only counts as swept since some time if a sweep that began no earlier read a mark on one side of it and then one on the other. That holds through closing the gaps that lent books leave, joining and saving. It takes each book to stay on its side of the point, which is why a reader who moves two can fool a join.
+- Joining only puts a book between two neighbors if one of the stretches being joined had all three side by side, at least as recently. So one shared book never joins two sweeps.
+- A new range forgets a shelf's scan. That, or removing the shelf, also forgets the scans of all that shared its old range, and a sweep that began before then is refused.
+- An accepted read goes at the end of its sweep unless it repeats an earlier one. No book is in a sweep or a joined stretch twice.
+
+**Moves**
+- Take a shelf's saved scan from end to end, without the books that have left since or that have to go to the desk. Making the listed moves in order leaves just the books that belong there, in order, and no other choice of books to leave standing needs fewer moves. So a shelf that's in order gets none, however its equal call numbers stand.
+- The report's list has a line for each of those moves, in order, and a move along the shelf has the place that was chosen for it. A book is only sent to a shelf whose range holds it.
+
+**Saving**
+- A command or a sweep only gets its `OK` after the store has accepted the change, and the server makes changes in no other way.
+
+The proofs take the store's word for what it does. The six rules in src/state_rules.stet are proved for every request, and also checked at each save. Some proofs rely on `is_valid` there, which is proved of a new store and of every change, but isn't checked of the data on disk.
+
+## What's only tested
+- The order of call numbers, and which range holds one. The claims use the same two as the code.
+- Parsing requests, giving each sweep and read its time, the wording of replies and putting a report's parts together.
+- That overlapping sweeps do join, and that a book stops being `found` once its shelf is scanned without it.
+- That following the move list never makes a book seem missing or fools a join.
+- A book's exact place on another shelf, and the list for a `partial` shelf.
+- That confirmed changes survive a crash or a power failure.
+
+src/reports.tests checks the reports after every event in a simulated library. There the desk acts during sweeps, books are relabeled, withdrawn and stolen, ranges change, readers misplace any book, and the librarian follows her lists. It lets off a shelf where a sweep began or ended on two moved books, at least one of them by a reader, until that shelf is swept in one go. test/largest.py runs the built server at its limits, where it takes about 300 MB and `MISSING` takes a few seconds.
