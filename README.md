@@ -92,7 +92,7 @@ Call numbers are compared a word or a number at a time, ignoring case and punctu
 The proofs take the store's word for what it does. The six rules in src/state_rules.stet are proved for every request, and also checked at each save. Some proofs rely on `is_valid` there, which is proved of a new store and of every change, but isn't checked of the data on disk.
 
 ## What's only tested
-- The order of call numbers, and which range holds one. The claims use the same two as the code.
+- The order of call numbers, and which range holds one. The claims rely on the code for both.
 - Parsing requests, giving each sweep and read its time, the wording of replies and putting a report's parts together.
 - That overlapping sweeps do join, and that a book stops being `found` once its shelf is scanned without it.
 - That following the move list never makes a book seem missing or fools a join.
