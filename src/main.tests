@@ -197,6 +197,26 @@ test "a loan during a sweep doesn't keep it from joining an earlier one" {
   })
 }
 
+test "a book that's withdrawn after it's read isn't unknown, and doesn't spoil the join" {
+  with_library(() => {
+    expect sweep("A", "[ a b c d") == "OK partial"
+    expect send("scanner", "SWEEP A\nb\nc") == "OK"
+    tell(["WITHDRAW c"])
+    expect send("scanner", "d\ne\n]\nDONE") == "OK scanned"
+    expect ask("REPORT A") == ["scanned A | 100 | 599"]
+  })
+}
+
+test "a sweep that a loan leaves with one book doesn't undo the shelf's scan" {
+  with_library(() => {
+    expect sweep("A", "[ a b d e ]") == "OK scanned"
+    expect send("scanner", "SWEEP A\na\nb") == "OK"
+    tell(["LOAN b"])
+    expect send("scanner", "DONE") == "ERR stale"
+    expect ask("MISSING") == ["missing c | 300 | Cats"]
+  })
+}
+
 test "a slow sweep doesn't take back a book that another scanner has read since" {
   with_library(() => {
     expect send("slow", "SWEEP B\n[\ny\na") == "OK"
