@@ -1,5 +1,5 @@
 // These tests compare the reports with what's really so in a simulated library.
-import ./library { book_count, shelf_count, BookNumber, Event, Library }
+import ./library { book_count, shelf_count, At, BookNumber, Event, Library, Spot }
 
 fn expect_no_false_alarm(town: Library) {
   for book in town.called_missing() {
@@ -140,4 +140,32 @@ test "after a scan, the move list is as short as can be, whatever the desk takes
     town.scan_everything()
     expect town.moves(shelf).is_empty()
   }
+}
+
+type Errand = lend | bring_back | relabel | withdraw
+
+test "a shelf stays scanned and in order, whatever the desk takes from it during a sweep" (
+  start: At,
+  first_reads: Spot,
+  errands: List<(Errand, BookNumber)>,
+  last_reads: Spot,
+) {
+  var town = Library()
+  town.scan_everything()
+  town.live_through(:begin_sweep(start))
+  town.live_through(:read_on(first_reads))
+  for (errand, book) in errands {
+    town.live_through(match errand {
+      :lend => :lend(book)
+      :bring_back => :bring_back(book, none)
+      :relabel => :catalog(book, 5 - book / 2, none)
+      :withdraw => :withdraw(book, none)
+    })
+  }
+
+  town.live_through(:read_on(last_reads))
+  town.live_through(:end_sweep)
+  lines = town.report(start.shelf)
+  expect lines[0].starts_with("scanned")
+  expect lines[1..].all(line => line.cut(' ').0 is "on-loan" | "unscanned" | "missing" | "found")
 }
