@@ -50,7 +50,7 @@ data Place { mark: Mark?, swept_at: Int = -1 }  // The time is for the part to i
 data RealShelf {
   places: List<Place>,
   range: (Int, Int)? = none,
-  disturbed_at: Int = 0,    // when a book was last put on it, or taken off it unseen
+  disturbed_at: Int = 0,  // when a book was last put on it or taken unseen, or a sweep was refused
   whole_sweep_at: Int = 0,  // when it last began to be swept in one go
   is_join_fooled: Bool = false,
 }
@@ -299,17 +299,24 @@ fn Library.read_next(edit self) {
 fn Library.read_here(edit self) {
   edit scanner = @scanner else return
   mark = @shelves[scanner.shelf].places[scanner.at].mark else panic("an empty place")
-  scanner.sweep.add_read(mark, @state.clock)
+  scanner.sweep.add_read(@state.read_of(mark))
   scanner.reads.push((mark, @now))
 }
 
 fn Library.end_sweep(edit self) {
   scanner = @scanner.take() else return
-  _ = @state.finish_sweep(scanner.sweep) catch e {
+  var draft = copy @state  // The store discards a change that's rejected.
+  _ = draft.finish_sweep(scanner.sweep) catch e {
     expect e is :stale | :no_shelf or (e is :bad and scanner.sweep.reads.size < 2)
+    edit shelf = @shelves[scanner.shelf]
+    if e is :stale and scanner.reads.last() is some((_, at)) {
+      shelf.disturbed_at = max(shelf.disturbed_at, at)
+    }
+
     return
   }
 
+  @state = draft
   reads = scanner.reads.filter(((mark, at)) => {
     not (book_of(mark) is some(book) and @copies[book].accounted_at > at)
   })

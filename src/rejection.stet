@@ -4,5 +4,5 @@ pub type Rejection =
   | bad       // An argument is malformed, or a sweep is too short or runs past an end.
   | no_book   // The catalog has no such book.
   | no_shelf  // There's no such shelf.
-  | stale     // The shelves were rearranged during the sweep.
+  | stale     // What happened during the sweep has made it out of date.
   | full      // There would be too many books or shelves, or too many books on a shelf.

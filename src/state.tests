@@ -16,7 +16,7 @@ fn sample_state() -> State {
 
   sample.set_on_loan("lent", true)
   var sweep = sample.begin_sweep("A")
-  for mark in [Mark.left_end, :book("shelved"), :right_end] { sweep.add_read(mark, sample.clock) }
+  for mark in [Mark.left_end, :book("shelved"), :right_end] { sweep.add_read(sample.read_of(mark)) }
 
   _ = sample.finish_sweep(sweep)
   sample

@@ -6,6 +6,11 @@ pub fn State.begin_sweep(self, name: ShelfName) -> Sweep {
   Sweep(name, @clock)
 }
 
+// Returns a read that's made now.
+pub fn State.read_of(self, mark: Mark) -> Read {
+  Read { mark, at: @clock, is_stray: mark is :book(id) and not @books.has(id) }
+}
+
 pub fn State.finish_sweep(edit self, sweep: Sweep) -> Progress {
   require sweep.begun_at <= @clock
 
@@ -47,7 +52,7 @@ pub fn State.finish_sweep(edit self, sweep: Sweep) -> Progress {
   var shelf = @shelf(sweep.shelf)
   if sweep.begun_at < shelf.reset_at { fail Rejection.stale }
 
-  marks = sweep.reads.map(each => if each.mark is :book(id) and not @books.has(id) {
+  marks = sweep.reads.map(each => if each.mark is :book(id) and each.is_stray {
     :stray(id)
   } else {
     each.mark
@@ -71,7 +76,7 @@ pub fn State.finish_sweep(edit self, sweep: Sweep) -> Progress {
 
   // A book that has left since it was read is gone from the earlier sweeps, so it would keep this
   // one from joining them.
-  remaining = swept.keeping(mark => @is_still_on(sweep.shelf, mark)) else swept
+  remaining = swept.keeping(mark => @is_still_on(sweep.shelf, mark)) else fail Rejection.stale
   shelf.stretches = stretches.add_sweep(shelf.stretches, remaining, movable)
 
   @mark_moves(shelf)

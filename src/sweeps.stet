@@ -5,8 +5,11 @@ import ./stretches { Mark }
 
 pub const max_books_per_shelf = 1_000
 
-// The time tells whether the desk handled a book before the scanner reached it, or after.
-pub data Read { mark: Mark, at: Tick }
+pub data Read {
+  mark: Mark,
+  at: Tick,  // This tells whether the desk handled a book before the scanner reached it, or after.
+  is_stray: Bool = false,  // It's a book that wasn't in the catalog at that time.
+}
 
 pub type Sweep {
   pub readonly shelf: ShelfName,
@@ -24,15 +27,16 @@ pub spec fn Sweep.passes(self, point: [Mark]) -> Bool {
 }
 
 // A scanner that lingers or wobbles reads a mark again, so only the first read of each counts.
-pub fn Sweep.add_read(edit self, mark: Mark, now: Tick) {
-  require mark is not :stray(_)  // That's only decided when the sweep is done.
+pub fn Sweep.add_read(edit self, latest: Read) {
+  require latest.mark is not :stray(_)  // A book keeps one mark, even if the catalog changes.
 
-  spec is_repeat = (old @reads).any(each => each.mark == mark)
+  spec is_repeat = (old @reads).any(each => each.mark == latest.mark)
 
   claim if succeeds {
-    @reads == if is_repeat { old @reads } else { old @reads + [Read { mark, at: now }] }
+    @reads == if is_repeat { old @reads } else { old @reads + [latest] }
   }
 
+  mark = latest.mark
   if @reads.any(each => each.mark == mark) { return }
 
   is_past_an_end =
@@ -41,5 +45,5 @@ pub fn Sweep.add_read(edit self, mark: Mark, now: Tick) {
 
   book_count = @reads.count(each => each.mark is :book(_))
   if mark is :book(_) and book_count >= max_books_per_shelf { fail Rejection.full }
-  @reads.push(Read { mark, at: now })
+  @reads.push(latest)
 }

@@ -1,6 +1,6 @@
 fn read_all(reads: [Mark]) -> List<Mark> {
   var sweep = Sweep("A", 0)
-  for mark in reads { sweep.add_read(mark, 0) }
+  for mark in reads { sweep.add_read(Read { mark, at: 0 }) }
 
   sweep.reads.map(each => each.mark)
 }

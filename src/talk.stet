@@ -91,7 +91,7 @@ fn respond(edit session: Session, line: [u8]) -> Text? {
 
   if edit session is :sweeping(sweep) {
     if protocol.parse_read(line) is some(mark) {
-      sweep.add_read(mark, database.state().clock)
+      sweep.add_read(database.state().read_of(mark))
       return none
     }
 
