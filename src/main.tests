@@ -238,6 +238,22 @@ test "a book is found where it was last read, until that shelf is scanned withou
   })
 }
 
+test "a book stays found if a sweep from before it was read is what completes the shelf" {
+  with_library(() => {
+    expect sweep("A", "[ a b") == "OK partial"
+
+    // A reader leaves y and z at the left end, which isn't swept again after they're read there.
+    expect sweep("A", "y z") == "OK partial"
+    expect sweep("A", "a b c d e ]") == "OK scanned"
+    expect sweep("B", "[ ]") == "OK scanned"
+    expect missing_ids() == ""
+    expect ask("FIND y") == ["found y | 800 | Yaks | on A"]
+
+    expect sweep("A", "[ a b") == "OK scanned"
+    expect ask("FIND y") == ["unscanned y | 800 | Yaks"]
+  })
+}
+
 test "a report says which books to move, and where each one goes" {
   with_library(() => {
     tell(["BOOK f FIC AUS | Emma", "BOOK c2 300 | Cats"])
