@@ -38,10 +38,11 @@ pub type Event =
 pub data Copy {
   label: Int?,  // This is none if it isn't in the catalog.
   is_lent: Bool = false,
-  read_on: Int? = none,    // where it was last read, unless the desk has had it since
-  accounted_at: Int = 0,   // when the desk last had it, or a finished sweep read it
-  misplaced_at: Int = -1,  // when a reader last moved it
-  moved_at: Int = -1,      // when a reader or the librarian did
+  read_on: Int? = none,      // where it was last read, unless the desk has had it since
+  accounted_at: Int = 0,     // when the desk last had it, or a finished sweep read it
+  misplaced_at: Int = -1,    // when a reader last moved it
+  moved_at: Int = -1,        // when a reader or the librarian did
+  is_as_read: Bool = false,  // It hasn't moved since a read that counts, on a shelf that's in use.
 }
 
 // A place stays when its book leaves, so that each part of a shelf keeps the time it was swept.
@@ -194,6 +195,7 @@ pub fn Library.live_through(edit self, event: Event) {
     :remove_shelf(shelf) => if @is_in_use(shelf) {
       @shelves[shelf].range = none
       @state.remove_shelf("{shelf}")
+      for book in @row(shelf) { @copies[book].is_as_read = false }
     }
     :begin_sweep(at) => @begin_sweep(at)
     :read_on(count) => for _ in 0..count { @read_next() }
@@ -257,6 +259,7 @@ fn Library.just_after(self, book: Int, shelf: Int) -> At? {
 }
 
 fn Library.carry(edit self, book: Int, to: At?) {
+  @copies[book].is_as_read = false
   for edit shelf in @shelves {
     for edit place in shelf.places {
       if place.mark == mark_of(book) { place.mark = none }
@@ -335,6 +338,10 @@ fn Library.end_sweep(edit self) {
     book = book_of(mark) else continue
     @copies[book].accounted_at = at
     @copies[book].read_on = scanner.shelf
+
+    // Only the first read of a book in a sweep counts.
+    @copies[book].is_as_read =
+      @copies[book].moved_at < at and scanner.reads.count(each => each.0 == mark) == 1
   }
 }
 

@@ -22,6 +22,11 @@ fn expect_found_where_read(town: Library) {
     if line.starts_with("found") {
       expect real.read_on is some(shelf) and line.ends_with("on {shelf}")
     }
+
+    // The server doesn't lose track of a book that's still where it was read.
+    if real.is_as_read and real.read_on is some(shelf) and not town.is_join_fooled(shelf) {
+      expect real.is_lent or line.starts_with("found")
+    }
   }
 }
 
