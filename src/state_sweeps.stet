@@ -72,6 +72,7 @@ pub fn State.finish_sweep(edit self, sweep: Sweep) -> Progress {
   }
 
   movable = @movable_along(shelf)
+  placed = Set.of(shelf.whole()?.marks() else [])
   @record_reads(sweep)
 
   // A book that has left since it was read is gone from the earlier sweeps, so it would keep this
@@ -80,7 +81,7 @@ pub fn State.finish_sweep(edit self, sweep: Sweep) -> Progress {
   shelf.stretches = stretches.add_sweep(shelf.stretches, remaining, movable)
 
   @mark_moves(shelf)
-  if shelf.whole() is some(whole) { @end_sightings_outside(whole, sweep) }
+  if shelf.whole() is some(whole) { @end_sightings_outside(whole, placed, sweep) }
 
   is_overfull = shelf.book_count() > max_books_per_shelf
     or @books.count_by(it => it.shelf, sweep.shelf) > max_sightings_per_shelf
@@ -159,8 +160,10 @@ spec fn State.has_lost(self, earlier: State, sweep: Sweep, id: BookId) -> Bool {
     and if was.is_misplaced() { book.accounted_at >= sweep.begun_at }
 }
 
-// Only a scan of the whole shelf shows that a book has left it.
-fn State.end_sightings_outside(edit self, whole: Stretch, sweep: Sweep) {
+// Only a scan of the whole shelf shows that a book has left it. If the book is one of `placed`,
+// which were in the whole scan before, this sweep has just passed its place. Any other may stand in
+// a part that was swept before it came, until all of the shelf has been swept since it was read.
+fn State.end_sightings_outside(edit self, whole: Stretch, placed: Set<Mark>, sweep: Sweep) {
   claim @clock == old @clock and identical(@shelves, old @shelves)
   claim every id: BookId {
     @has_book_as_in(old self, id)
@@ -168,9 +171,13 @@ fn State.end_sightings_outside(edit self, whole: Stretch, sweep: Sweep) {
   }
 
   present = Set.of(whole.marks())
+  swept_since = whole.swept_since()
   for id in @ids_sighted_on(sweep.shelf) {
-    if not present.has(:book(id)) {
-      _ = @books.update(id, book => book.record_gone(sweep.begun_at))
-    }
+    if present.has(:book(id)) { continue }
+    _ = @books.update(id, book => {
+      if placed.has(:book(id)) or swept_since >= book.accounted_at {
+        book.record_gone(sweep.begun_at)
+      }
+    })
   }
 }
