@@ -227,6 +227,31 @@ test "a slow sweep doesn't take back a book that another scanner has read since"
   })
 }
 
+test "a slow sweep doesn't undo one of the same shelf that was confirmed meanwhile" {
+  with_library(() => {
+    expect send("slow", "SWEEP A\n[\nb\na\nc\nd\ne\n]") == "OK"
+    expect sweep("A", "[ a b z c d e ]") == "OK scanned"
+    reply = send("slow", "DONE")
+    expect sweep("B", "[ y ]") == "OK scanned"
+    expect missing_ids() == ""
+    expect ask("REPORT A")[1..] == ["move z | 900 | Zebras | to B after y | 800 | Yaks"]
+    expect reply == "ERR stale"
+  })
+}
+
+test "nor does it join that one on books that have been to the desk and back" {
+  with_library(() => {
+    expect send("slow", "SWEEP A\n[\na\nb\nc") == "OK"
+    tell(["LOAN b", "LOAN c", "RETURN b", "RETURN c"])
+
+    // They're put back at the right end, and neither sweep reaches d or e.
+    expect sweep("A", "b c ]") == "OK partial"
+    reply = send("slow", "DONE")
+    expect missing_ids() == ""
+    expect reply == "ERR stale"
+  })
+}
+
 test "a book is found where it was last read, until that shelf is scanned without it" {
   with_library(() => {
     expect sweep("A", "[ a b") == "OK partial"
