@@ -33,6 +33,7 @@ pub type Event =
   | begin_sweep(At)
   | read_on(Spot)
   | end_sweep
+  | swap_scanners  // She puts down one scanner, with its sweep unfinished, and picks up the other.
   | sweep(At, Spot)
 
 pub data Copy {
@@ -40,6 +41,7 @@ pub data Copy {
   is_lent: Bool = false,
   read_on: Int? = none,      // where it was last read, unless the desk has had it since
   accounted_at: Int = 0,     // when the desk last had it, or a finished sweep read it
+  recorded_at: Int = 0,      // when the desk last had it, or that sweep ended
   misplaced_at: Int = -1,    // when a reader last moved it
   moved_at: Int = -1,        // when a reader or the librarian did
   is_as_read: Bool = false,  // It hasn't moved since a read that counts, on a shelf that's in use.
@@ -63,6 +65,7 @@ pub type Library {
   pub readonly copies: List<Copy> = [],
   shelves: List<RealShelf> = [],
   scanner: Scanner? = none,
+  other_scanner: Scanner? = none,
   now: Int = 0,
 }
 
@@ -120,7 +123,9 @@ pub fn Library.swept_since(self, shelf: Int) -> Int {
 
 // All that has happened to the shelf since its parts were swept is that the desk has taken books.
 pub fn Library.is_as_swept(self, shelf: Int) -> Bool {
-  @scanner?.shelf != shelf and @swept_since(shelf) > @shelves[shelf].disturbed_at
+  @scanner?.shelf != shelf
+    and @other_scanner?.shelf != shelf
+    and @swept_since(shelf) > @shelves[shelf].disturbed_at
 }
 
 // This is the one history that no server could tell from an innocent one. A sweep began or ended
@@ -181,7 +186,7 @@ pub fn Library.live_through(edit self, event: Event) {
       }
     }
     :follow_moves(shelf) => {
-      @end_sweep()  // There's only one librarian.
+      @end_sweeps()  // There's only one librarian.
       if @is_in_use(shelf) {
         for line in @moves(shelf) { _ = @follow(line) }
       }
@@ -200,6 +205,7 @@ pub fn Library.live_through(edit self, event: Event) {
     :begin_sweep(at) => @begin_sweep(at)
     :read_on(count) => for _ in 0..count { @read_next() }
     :end_sweep => @end_sweep()
+    :swap_scanners => swap(edit @scanner, edit @other_scanner)
     :sweep(at, count) => {
       @begin_sweep(at)
       for _ in 0..=count { @read_next() }
@@ -210,12 +216,14 @@ pub fn Library.live_through(edit self, event: Event) {
 }
 
 pub fn Library.scan_everything(edit self) {
+  @end_sweeps()
   for shelf in 0..shelf_count { @live_through(:sweep(At { shelf, spot: 0 }, book_count)) }
 }
 
 fn Library.at_desk(edit self, book: Int, then: At?) {
   @carry(book, then)
   @copies[book].accounted_at = @now
+  @copies[book].recorded_at = @now
   @copies[book].read_on = none
 }
 
@@ -271,7 +279,12 @@ fn Library.carry(edit self, book: Int, to: At?) {
   @shelves[at.shelf].disturbed_at = @now
   edit places = @shelves[at.shelf].places
   places.insert(index, Place { mark: mark_of(book), swept_at: places[index].swept_at })
-  if edit @scanner is some(scanner) and scanner.shelf == at.shelf and index <= scanner.at {
+  make_room(edit @scanner, at.shelf, index)
+  make_room(edit @other_scanner, at.shelf, index)
+}
+
+fn make_room(edit held: Scanner?, shelf: Int, index: Int) {
+  if edit held is some(scanner) and scanner.shelf == shelf and index <= scanner.at {
     scanner.at += 1
   }
 }
@@ -306,6 +319,12 @@ fn Library.read_here(edit self) {
   scanner.reads.push((mark, @now))
 }
 
+fn Library.end_sweeps(edit self) {
+  @end_sweep()
+  @scanner = @other_scanner.take()
+  @end_sweep()
+}
+
 fn Library.end_sweep(edit self) {
   scanner = @scanner.take() else return
   var draft = copy @state  // The store discards a change that's rejected.
@@ -321,7 +340,7 @@ fn Library.end_sweep(edit self) {
 
   @state = draft
   reads = scanner.reads.filter(((mark, at)) => {
-    not (book_of(mark) is some(book) and @copies[book].accounted_at > at)
+    not (book_of(mark) is some(book) and @copies[book].recorded_at > at)
   })
 
   marks = reads.map(((mark, _)) => mark)
@@ -337,6 +356,7 @@ fn Library.end_sweep(edit self) {
   for (mark, at) in reads {
     book = book_of(mark) else continue
     @copies[book].accounted_at = at
+    @copies[book].recorded_at = @now
     @copies[book].read_on = scanner.shelf
 
     // Only the first read of a book in a sweep counts.
@@ -372,7 +392,8 @@ pub fn long_history(seed: u64) -> List<Event> {
       30 => :set_range(shelf, 2 * shelf, 2 + 2 * shelf + label % 2)
       31 => if label == 0 { :remove_shelf(shelf) } else { :set_range(shelf, label, rng.below(6)) }
       32..=41 => :begin_sweep(at)
-      42..=56 => :read_on(1 + rng.below(3))
+      42..=44 => :swap_scanners
+      45..=56 => :read_on(1 + rng.below(3))
       57..=59 => :end_sweep
       60..=69 => :sweep(At { shelf, spot: 0 }, rng.below(9))
       else => :sweep(at, rng.below(6))

@@ -124,6 +124,22 @@ test "so it is in a long history that's mostly sweeps" (seed: u64) {
   expect_two_scans_find_the_missing(checked(library.long_history(seed)))
 }
 
+test "a sweep that ends late changes nothing that a later scan of its shelf showed" (
+  start: At,
+  reads: Spot,
+  meanwhile: List<Event>,
+) {
+  begun: List<Event> = [:begin_sweep(start), :read_on(reads), :swap_scanners]
+  var town = checked(begun + meanwhile.filter(event => event is not :swap_scanners))
+  if not town.is_in_use(start.shelf) { return }
+  town.live_through(:sweep(At { ..start, spot: 0 }, book_count))
+  shown = town.report(start.shelf)
+
+  town.live_through(:swap_scanners)
+  town.live_through(:end_sweep)
+  expect town.report(start.shelf) == shown
+}
+
 test "after a scan, the move list is as short as can be, whatever the desk takes before the report" (
   events: List<Event>,
   lent: List<BookNumber>,
