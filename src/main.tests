@@ -92,10 +92,20 @@ test "a shelf is scanned once its sweeps join up, even across a power failure" {
   })
 }
 
-test "scanners that sweep one shelf at once have their sweeps joined" {
+// A sweep is only refused because another was saved, so among three the third try has to succeed.
+fn sweep_in_turn(shelf: Str, reads: Str) -> Text {
+  for _ in 0..2 {
+    reply = sweep_from(reads, shelf, reads)
+    if reply != "ERR stale" { return reply }
+  }
+
+  sweep_from(reads, shelf, reads)
+}
+
+test "scanners that sweep one shelf at once take turns, and have their sweeps joined" {
   with_library(() => {
     replies = simulate(only: [], () => {
-      tasks.map(["[ a b", "a b c d", "c d e ]"], reads => sweep_from(reads, "A", reads))
+      tasks.map(["[ a b", "a b c d", "c d e ]"], reads => sweep_in_turn("A", reads))
     })
 
     expect replies.sorted() == ["OK partial", "OK partial", "OK scanned"]

@@ -6,7 +6,7 @@ import ./stretches { Mark, Stretch }
 pub data Shelf {
   range: Range,
   stretches: List<Stretch> = [],
-  reset_at: Tick,  // A sweep that began before this time doesn't count.
+  reset_at: Tick,  // when its scan last changed. A sweep that began before then doesn't count.
 }
 
 pub spec fn Shelf.covers(self, point: [Mark], since: Tick) -> Bool {

@@ -30,6 +30,12 @@ pub fn State.finish_sweep(edit self, sweep: Sweep) -> Progress {
       }
   }
 
+  // Nor will any other that's under way on this shelf. So each sweep that's saved began after the
+  // one before it ended, and really is the newer.
+  claim if succeeds {
+    @shelves.row(sweep.shelf) is some(now) and now.reset_at > old @clock
+  }
+
   claim every other: ShelfName {
     other == sweep.shelf or @shelves.row(other) == (old @shelves).row(other)
   }
@@ -74,6 +80,7 @@ pub fn State.finish_sweep(edit self, sweep: Sweep) -> Progress {
   movable = @movable_along(shelf)
   placed = Set.of(shelf.whole()?.marks() else [])
   @record_reads(sweep)
+  shelf.reset_at = @clock
 
   // A book that has left since it was read is gone from the earlier sweeps, so it would keep this
   // one from joining them.
