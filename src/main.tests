@@ -478,6 +478,32 @@ test "nor do two that only came onto the move list when other books left the she
   })
 }
 
+test "nor do two that were read again while she was part of the way through the list" {
+  with_library(() => {
+    tell(["BOOK v 560 | Voles", "BOOK w 570 | Wasps"])
+    expect sweep("A", "[ b a v w c d e ]") == "OK scanned"
+    expect ask("REPORT A")[1..].map(line => "{line[..6]}") == ["move b", "move v", "move w"]
+
+    // She moves b and checks it, and then moves v and w and checks them.
+    expect sweep("A", "[ a b v w") == "OK partial"
+    reply = sweep("A", "v w ]")
+    expect missing_ids() == ""
+    expect reply == "OK partial"
+  })
+}
+
+test "a book isn't missing if it was read again before she moved it as told" {
+  with_library(() => {
+    expect sweep("A", "[ a e b c d ]") == "OK scanned"
+    expect sweep("A", "[ e b") == "OK partial"
+    expect sweep("A", "b c d ]") == "OK partial"
+
+    // She now moves e to the right end.
+    expect sweep("A", "[ b c") == "OK scanned"
+    expect ask("FIND e") == ["unscanned e | 500 | Eels"]
+  })
+}
+
 test "two books from another shelf are as good an overlap as any" {
   with_library(() => {
     expect sweep("A", "[ a y z") == "OK partial"
