@@ -28,6 +28,8 @@ pub type Event =
   | misplace(BookNumber, At)      // A reader does this unseen, even with a lent or an unknown book.
   | misplace_two(BookNumber, At)  // The next book on the shelf goes along with it.
   | follow_moves(ShelfNumber)
+  | take_list(ShelfNumber)  // She takes a shelf's move list, to work through in spare moments.
+  | make_next_move
   | set_range(ShelfNumber, Label, Label)
   | remove_shelf(ShelfNumber)
   | begin_sweep(At)
@@ -66,6 +68,7 @@ pub type Library {
   shelves: List<RealShelf> = [],
   scanner: Scanner? = none,
   other_scanner: Scanner? = none,
+  list: List<(Int, Text)> = [],  // the moves that she has yet to make, each with its shelf
   now: Int = 0,
 }
 
@@ -191,13 +194,23 @@ pub fn Library.live_through(edit self, event: Event) {
         for line in @moves(shelf) { _ = @follow(line) }
       }
     }
+    :take_list(shelf) => if @is_in_use(shelf) {
+      @end_sweeps()
+      @list = @moves(shelf).map(line => (shelf, line))
+    }
+    :make_next_move => {
+      @end_sweeps()
+      if not @list.is_empty() { _ = @follow(@list.remove(0).1) }
+    }
     :set_range(shelf, a, b) => {
+      @list.clear()
       (first, last) = (min(a, b), max(a, b))
       @shelves[shelf].range = (first, last)
       range = Range.of(call_number(first), call_number(last)) else panic("a backward range")
       @state.put_shelf("{shelf}", range)
     }
     :remove_shelf(shelf) => if @is_in_use(shelf) {
+      @list.clear()
       @shelves[shelf].range = none
       @state.remove_shelf("{shelf}")
       for book in @row(shelf) { @copies[book].is_as_read = false }
@@ -225,6 +238,11 @@ fn Library.at_desk(edit self, book: Int, then: At?) {
   @copies[book].accounted_at = @now
   @copies[book].recorded_at = @now
   @copies[book].read_on = none
+  @cross_off_books_that_left()
+}
+
+fn Library.cross_off_books_that_left(edit self) {
+  @list = @list.filter(((shelf, line)) => @copies[number_in(line, 1)].read_on == shelf)
 }
 
 fn Library.misplace(edit self, book: Int, at: At) {
@@ -328,7 +346,7 @@ fn Library.end_sweeps(edit self) {
 fn Library.end_sweep(edit self) {
   scanner = @scanner.take() else return
   var draft = copy @state  // The store discards a change that's rejected.
-  _ = draft.finish_sweep(scanner.sweep) catch e {
+  progress = draft.finish_sweep(scanner.sweep) catch e {
     expect e is :stale | :no_shelf or (e is :bad and scanner.sweep.reads.size < 2)
     edit shelf = @shelves[scanner.shelf]
     if e is :stale and scanner.reads.last() is some((_, at)) {
@@ -339,6 +357,9 @@ fn Library.end_sweep(edit self) {
   }
 
   @state = draft
+
+  // The shelf has a new list, which replaces hers.
+  if progress is :scanned { @list.retain(((shelf, _)) => shelf != scanner.shelf) }
   reads = scanner.reads.filter(((mark, at)) => {
     not (book_of(mark) is some(book) and @copies[book].recorded_at > at)
   })
@@ -363,6 +384,8 @@ fn Library.end_sweep(edit self) {
     @copies[book].is_as_read =
       @copies[book].moved_at < at and scanner.reads.count(each => each.0 == mark) == 1
   }
+
+  @cross_off_books_that_left()
 }
 
 fn Library.is_moved_pair(self, marks: [Mark], shelf: Int) -> Bool {
@@ -388,7 +411,8 @@ pub fn long_history(seed: u64) -> List<Event> {
       19 => :steal(book)
       20..=23 => :misplace(book, at)
       24..=25 => :misplace_two(book, at)
-      26..=29 => :follow_moves(shelf)
+      26..=27 => :follow_moves(shelf)
+      28..=29 => :take_list(shelf)
       30 => :set_range(shelf, 2 * shelf, 2 + 2 * shelf + label % 2)
       31 => if label == 0 { :remove_shelf(shelf) } else { :set_range(shelf, label, rng.below(6)) }
       32..=41 => :begin_sweep(at)
@@ -396,7 +420,31 @@ pub fn long_history(seed: u64) -> List<Event> {
       45..=56 => :read_on(1 + rng.below(3))
       57..=59 => :end_sweep
       60..=69 => :sweep(At { shelf, spot: 0 }, rng.below(9))
+      70..=74 => :make_next_move
       else => :sweep(at, rng.below(6))
     }
   })
+}
+
+// Readers muddle the first shelf, and she scans it. Then she makes the listed moves one at a time,
+// with short sweeps in between.
+pub fn tidying(seed: u64) -> List<Event> {
+  var rng = random.new(seed), events = List<Event>()
+  for _ in 0..4 {
+    events.push(:misplace(rng.below(6), At { shelf: 0, spot: rng.below(6) }))
+  }
+
+  for _ in 0..4 {
+    events.extend([:sweep(At { shelf: 0, spot: 0 }, book_count), :take_list(0)])
+    for _ in 0..2 {
+      events.push(:misplace(rng.below(6), At { shelf: 0, spot: rng.below(6) }))
+    }
+
+    for _ in 0..10 {
+      at = At { shelf: 0, spot: max(0, rng.below(7) - 1) }
+      events.push(if rng.below(4) == 0 { :make_next_move } else { :sweep(at, 1 + rng.below(3)) })
+    }
+  }
+
+  events
 }

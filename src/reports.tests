@@ -140,6 +140,12 @@ test "a sweep that ends late changes nothing that a later scan of its shelf show
   expect town.report(start.shelf) == shown
 }
 
+test "every report is right while she works through a list, sweeping between her moves" (
+  seed: u64,
+) {
+  expect_two_scans_find_the_missing(checked(library.tidying(seed)))
+}
+
 test "after a scan, the move list is as short as can be, whatever the desk takes before the report" (
   events: List<Event>,
   lent: List<BookNumber>,
