@@ -60,11 +60,18 @@ fn State.mark_moves(edit self, shelf: Shelf) {
   claim @clock == old @clock and identical(@shelves, old @shelves)
   claim every id: BookId { @has_book_as_in(old self, id) }
 
-  for entry in @plan(shelf).moving {
+  @mark_misplaced(@plan(shelf).moving.map(entry => entry.id))
+}
+
+fn State.mark_misplaced(edit self, ids: [BookId]) {
+  claim @clock == old @clock and identical(@shelves, old @shelves)
+  claim every id: BookId { @has_book_as_in(old self, id) }
+
+  for listed in ids {
     invariant every id: BookId { @has_book_as_in(old self, id) }
 
-    if @books.get(entry.id) is some(listed) and not listed.is_misplaced() {
-      _ = @books.update(entry.id, book => book.mark_misplaced())
+    if @books.get(listed) is some(known) and not known.is_misplaced() {
+      _ = @books.update(listed, book => book.mark_misplaced())
     }
   }
 }

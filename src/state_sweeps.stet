@@ -77,7 +77,8 @@ pub fn State.finish_sweep(edit self, sweep: Sweep) -> Progress {
       == stretches.is_left_of(sweep.reads[at + 1].mark, point)
   }
 
-  movable = @movable_along(shelf)
+  listed = @ids_sighted_on(sweep.shelf).filter(id => @is_misplaced(id))
+  movable = @movable_along(shelf, listed)
   placed = Set.of(shelf.whole()?.marks() else [])
   @record_reads(sweep)
   shelf.reset_at = @clock
@@ -88,7 +89,12 @@ pub fn State.finish_sweep(edit self, sweep: Sweep) -> Progress {
   shelf.stretches = stretches.add_sweep(shelf.stretches, remaining, movable)
 
   @mark_moves(shelf)
-  if shelf.whole() is some(whole) { @end_sightings_outside(whole, placed, sweep) }
+  if shelf.whole() is some(whole) {
+    @end_sightings_outside(whole, placed, sweep)
+  } else {
+    // There's no new list yet, so she may still be working through the last one.
+    @mark_misplaced(listed)
+  }
 
   is_overfull = shelf.book_count() > max_books_per_shelf
     or @books.count_by(it => it.shelf, sweep.shelf) > max_sightings_per_shelf
@@ -98,14 +104,14 @@ pub fn State.finish_sweep(edit self, sweep: Sweep) -> Progress {
   shelf.progress()
 }
 
-// Returns the books that have been on the move list for another place on the same shelf.
-fn State.movable_along(self, shelf: Shelf) -> Set<Mark> {
-  Set.of(shelf.marks().filter(mark => {
-    mark is :book(id)
-      and @books.get(id) is some(book)
-      and book.is_misplaced()
-      and shelf.range.holds(book.call_number)
-  }))
+fn State.is_misplaced(self, id: BookId) -> Bool {
+  @books.get(id) is some(book) and book.is_misplaced()
+}
+
+// Of the books that have been on the move list, returns those whose place is on the same shelf.
+fn State.movable_along(self, shelf: Shelf, listed: [BookId]) -> Set<Mark> {
+  own = listed.filter(id => @books.get(id) is some(book) and shelf.range.holds(book.call_number))
+  Set.of(own.map(id => Mark.book(id)))
 }
 
 // The book was in the catalog when it was read, and hasn't been accounted for since.
