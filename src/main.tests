@@ -425,6 +425,21 @@ test "a book that's moved to a shelf that was scanned earlier isn't missing" {
   })
 }
 
+test "nor is one that she fetches from the shelf where it used to belong" {
+  with_library(() => {
+    expect sweep("A", "[ a b c d e ]") == "OK scanned"
+    tell(["SHELF A 100 | 499", "SHELF B 500 | 999"])
+    expect sweep("B", "[ y z ]") == "OK scanned"
+    expect ask("REPORT B")[1..] == ["found e | 500 | Eels | on A"]
+
+    // She takes e over to B.
+    expect sweep("A", "[ a b c d ]") == "OK scanned"
+    expect missing_ids() == ""
+    expect sweep("B", "[ y z ]") == "OK scanned"
+    expect missing_ids() == "e"
+  })
+}
+
 test "a book that's moved to a part of its shelf that was swept earlier isn't missing" {
   with_library(() => {
     expect sweep("A", "[ a e b c d ]") == "OK scanned"
