@@ -30,6 +30,7 @@ pub type Event =
   | follow_moves(ShelfNumber)
   | take_list(ShelfNumber)  // She takes a shelf's move list, to work through in spare moments.
   | make_next_move
+  | fetch(ShelfNumber)  // She brings over the books that its report has found on the wrong shelf.
   | set_range(ShelfNumber, Label, Label)
   | remove_shelf(ShelfNumber)
   | begin_sweep(At)
@@ -201,6 +202,16 @@ pub fn Library.live_through(edit self, event: Event) {
     :make_next_move => {
       @end_sweeps()
       if not @list.is_empty() { _ = @follow(@list.remove(0).1) }
+    }
+    :fetch(shelf) => if @is_in_use(shelf) {
+      @end_sweeps()
+      for line in @report(shelf).filter(line => line.starts_with("found ")) {
+        book = number_in(line, 1)
+        if @row(1 - shelf).has(book) and not @belongs(book, 1 - shelf) {
+          @take_unseen(book)
+          @carry(book, At { shelf, spot: 0 })
+        }
+      }
     }
     :set_range(shelf, a, b) => {
       @list.clear()
@@ -421,6 +432,7 @@ pub fn long_history(seed: u64) -> List<Event> {
       57..=59 => :end_sweep
       60..=69 => :sweep(At { shelf, spot: 0 }, rng.below(9))
       70..=74 => :make_next_move
+      75..=76 => :fetch(shelf)
       else => :sweep(at, rng.below(6))
     }
   })

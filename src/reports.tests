@@ -1,5 +1,7 @@
 // These tests compare the reports with what's really so in a simulated library.
-import ./library { book_count, shelf_count, At, BookNumber, Event, Library, Spot }
+import ./library {
+  book_count, shelf_count, At, BookNumber, Event, Label, Library, ShelfNumber, Spot,
+}
 
 fn expect_no_false_alarm(town: Library) {
   for book in town.called_missing() {
@@ -144,6 +146,22 @@ test "every report is right while she works through a list, sweeping between her
   seed: u64,
 ) {
   expect_two_scans_find_the_missing(checked(library.tidying(seed)))
+}
+
+test "every report is right while she shifts books to suit new ranges" (
+  events: List<Event>,
+  boundary: Label,
+  shelf: ShelfNumber,
+) {
+  var history = events
+  for each in 0..shelf_count {
+    history.push(:sweep(At { shelf: each, spot: 0 }, book_count))
+  }
+
+  history.extend([:set_range(0, 0, boundary), :set_range(1, boundary, 5)])
+  history.extend([:sweep(At { shelf, spot: 0 }, book_count), :fetch(shelf)])
+  history.push(:sweep(At { shelf: 1 - shelf, spot: 0 }, book_count))
+  expect_two_scans_find_the_missing(checked(history))
 }
 
 test "after a scan, the move list is as short as can be, whatever the desk takes before the report" (
