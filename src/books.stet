@@ -5,7 +5,7 @@ import ./names { ShelfName, Tick, Title }
 // The book was read on this shelf, and nothing since has shown that it left.
 pub data Sighting {
   shelf: ShelfName,
-  is_misplaced: Bool = false,  // It's on a move list that she may have followed since the read.
+  is_misplaced: Bool = false,  // A report may have had her move it since it was read.
 }
 
 pub data Book {

@@ -70,6 +70,10 @@ pub spec fn State.is_lent(self, id: BookId) -> Bool {
 
 pub fn State.book(self, id: BookId) -> Book { @books.get(id) else fail Rejection.no_book }
 
+fn State.belongs_in(self, id: BookId, range: Range) -> Bool {
+  @books.get(id) is some(book) and range.holds(book.call_number)
+}
+
 // Walks the catalog in call number order.
 pub fn State.each_book(self, within: Range?, visit: fn(BookId, Book)) {
   var rows = @books.all_by(it => it.call_number)
@@ -231,7 +235,8 @@ fn State.ids_sighted_on(self, shelf: ShelfName) -> List<BookId> {
 
 // Adds a shelf, or changes its range.
 pub fn State.put_shelf(edit self, name: ShelfName, range: Range) {
-  claim @clock == old @clock + 1 and identical(@books, old @books)
+  claim @clock == old @clock + 1
+  claim every id: BookId { @has_book_as_in(old self, id) }
   claim if succeeds { @shelves.row(name)?.range == range }
   claim if succeeds {
     if (old @shelves).row(name) is some(was) and not was.range.is_same_as(range) {
@@ -243,6 +248,9 @@ pub fn State.put_shelf(edit self, name: ShelfName, range: Range) {
   if @shelves.get(name) is some(shelf) {
     if shelf.range.is_same_as(range) { return @shelves.put(name, Shelf { ..shelf, range }) }
     @forget_scans(shelf.range, now)
+
+    // Other shelves' reports will say that these are here, and she may fetch them.
+    @mark_misplaced(@ids_sighted_on(name).filter(id => not @belongs_in(id, range)))
   } else if @shelves.size() >= max_shelves {
     fail Rejection.full
   }

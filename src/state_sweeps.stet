@@ -78,7 +78,7 @@ pub fn State.finish_sweep(edit self, sweep: Sweep) -> Progress {
   }
 
   listed = @ids_sighted_on(sweep.shelf).filter(id => @is_misplaced(id))
-  movable = @movable_along(shelf, listed)
+  movable = Set.of(listed.filter(id => @belongs_in(id, shelf.range)).map(id => Mark.book(id)))
   placed = Set.of(shelf.whole()?.marks() else [])
   @record_reads(sweep)
   shelf.reset_at = @clock
@@ -106,12 +106,6 @@ pub fn State.finish_sweep(edit self, sweep: Sweep) -> Progress {
 
 fn State.is_misplaced(self, id: BookId) -> Bool {
   @books.get(id) is some(book) and book.is_misplaced()
-}
-
-// Of the books that have been on the move list, returns those whose place is on the same shelf.
-fn State.movable_along(self, shelf: Shelf, listed: [BookId]) -> Set<Mark> {
-  own = listed.filter(id => @books.get(id) is some(book) and shelf.range.holds(book.call_number))
-  Set.of(own.map(id => Mark.book(id)))
 }
 
 // The book was in the catalog when it was read, and hasn't been accounted for since.
