@@ -44,6 +44,10 @@ pub fn State.finish_sweep(edit self, sweep: Sweep) -> Progress {
     every id: BookId { @is_lent(id) == (old self).is_lent(id) }
   }
 
+  claim if succeeds {
+    @clock == old @clock + 1 and every id: BookId { @has_only_tracked(old self, id) }
+  }
+
   claim if succeeds and (old self).is_valid() { @is_valid() }
 
   // Each book that was read is dated later than the read, so no scan from before that counts.
@@ -102,6 +106,19 @@ pub fn State.finish_sweep(edit self, sweep: Sweep) -> Progress {
 
   @shelves.put(sweep.shelf, shelf)
   shelf.progress()
+}
+
+// The book's entry is as it was and its time is no earlier. If it's on a new shelf, that's as of
+// now.
+spec fn State.has_only_tracked(self, earlier: State, id: BookId) -> Bool {
+  match (earlier.books.row(id), @books.row(id)) {
+    (some(was), some(book)) => book.has_same_entry(was)
+      and min(was.accounted_at, @clock) <= book.accounted_at <= max(was.accounted_at, @clock)
+      and (book.sighting is none
+        or book.sighting?.shelf == was.sighting?.shelf
+        or book.accounted_at == @clock)
+    (was, book) => was is none and book is none
+  }
 }
 
 fn State.is_misplaced(self, id: BookId) -> Bool {
