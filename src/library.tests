@@ -47,6 +47,7 @@ pub data Copy {
   recorded_at: Int = 0,      // when the desk last had it, or that sweep ended
   misplaced_at: Int = -1,    // when a reader last moved it
   moved_at: Int = -1,        // when a reader or the librarian did
+  cleared_at: Int = -1,      // when the shelf that it was last read on was removed
   is_as_read: Bool = false,  // It hasn't moved since a read that counts, on a shelf that's in use.
 }
 
@@ -224,7 +225,11 @@ pub fn Library.live_through(edit self, event: Event) {
       @list.clear()
       @shelves[shelf].range = none
       @state.remove_shelf("{shelf}")
-      for book in @row(shelf) { @copies[book].is_as_read = false }
+      for edit each in @copies {
+        if each.read_on != shelf { continue }
+        each.cleared_at = @now
+        each.is_as_read = false
+      }
     }
     :begin_sweep(at) => @begin_sweep(at)
     :read_on(count) => for _ in 0..count { @read_next() }
@@ -392,8 +397,8 @@ fn Library.end_sweep(edit self) {
     @copies[book].read_on = scanner.shelf
 
     // Only the first read of a book in a sweep counts.
-    @copies[book].is_as_read =
-      @copies[book].moved_at < at and scanner.reads.count(each => each.0 == mark) == 1
+    @copies[book].is_as_read = max(@copies[book].moved_at, @copies[book].cleared_at) < at
+      and scanner.reads.count(each => each.0 == mark) == 1
   }
 
   @cross_off_books_that_left()

@@ -543,6 +543,16 @@ test "changing or removing a shelf forgets the scans of the shelves that shared 
   })
 }
 
+test "removing a shelf counts as the desk having had its books, even during another's sweep" {
+  with_library(() => {
+    expect sweep("B", "[ a y z ]") == "OK scanned"
+    expect send("scanner", "SWEEP A\n[\na") == "OK"
+    tell(["REMOVE B"])
+    expect send("scanner", "b\nc\nd\ne\n]\nDONE") == "OK scanned"
+    expect ask("REPORT A")[1..] == ["unscanned a | 100 | Ants"]
+  })
+}
+
 fn numbered_books(first: Int, last: Int) -> Text {
   List.filled_by(last - first + 1, i => "u{first + i}").join(" ")
 }
