@@ -111,10 +111,12 @@ fn list_for_desk(state: State, shelf: Shelf) -> List<Text> {
 }
 
 spec fn is_line_for(line: Text, state: State, name: ShelfName, move: Move) -> Bool {
-  move.place is :another_shelf
-    or (describe_place(state, name, move.place) returns place
-      and describe_move(state, move.entry, place) returns text
-      and line == text)
+  any place: Text {
+    describe_move(state, move.entry, place) returns text
+      and line == text
+      and (move.place is :another_shelf
+        or (describe_place(state, name, move.place) returns along and place == along))
+  }
 }
 
 fn list_moves(state: State, name: ShelfName, all_shelves: [Summary]) -> List<Text> {

@@ -119,12 +119,14 @@ fn respond(edit session: Session, line: [u8]) -> Text? {
 
 fn save_sweep(sweep: Sweep) -> Progress {
   claim if succeeds { saved_state.Database.change returned _ }
+  claim if succeeds { State.finish_sweep(_, sweep) returned _ }
 
   database.change(rules.no_caller(), (state, _) => state.finish_sweep(sweep))
 }
 
 fn save_command(command: Command) {
   claim if succeeds { saved_state.Database.change returned _ }
+  claim if succeeds { apply(_, command) returned _ }
 
   database.change(rules.no_caller(), (state, _) => apply(edit state, command))
 }
