@@ -62,7 +62,13 @@ data RealShelf {
   is_join_fooled: Bool = false,
 }
 
-data Scanner { shelf: Int, at: Int, sweep: Sweep, reads: List<(Mark, Int)> = [] }
+data Scanner {
+  shelf: Int,
+  at: Int,
+  sweep: Sweep,
+  reads: List<(Mark, Int)> = [],
+  may_be_stale: Bool = false,
+}
 
 pub type Library {
   pub readonly state: State = State(),
@@ -215,14 +221,14 @@ pub fn Library.live_through(edit self, event: Event) {
       }
     }
     :set_range(shelf, a, b) => {
-      @list.clear()
+      @rearrange()
       (first, last) = (min(a, b), max(a, b))
       @shelves[shelf].range = (first, last)
       range = Range.of(call_number(first), call_number(last)) else panic("a backward range")
       @state.put_shelf("{shelf}", range)
     }
     :remove_shelf(shelf) => if @is_in_use(shelf) {
-      @list.clear()
+      @rearrange()
       @shelves[shelf].range = none
       @state.remove_shelf("{shelf}")
       for edit each in @copies {
@@ -247,6 +253,12 @@ pub fn Library.live_through(edit self, event: Event) {
 pub fn Library.scan_everything(edit self) {
   @end_sweeps()
   for shelf in 0..shelf_count { @live_through(:sweep(At { shelf, spot: 0 }, book_count)) }
+}
+
+fn Library.rearrange(edit self) {
+  @list.clear()
+  if edit @scanner is some(scanner) { scanner.may_be_stale = true }
+  if edit @other_scanner is some(other) { other.may_be_stale = true }
 }
 
 fn Library.at_desk(edit self, book: Int, then: At?) {
@@ -363,7 +375,13 @@ fn Library.end_sweep(edit self) {
   scanner = @scanner.take() else return
   var draft = copy @state  // The store discards a change that's rejected.
   progress = draft.finish_sweep(scanner.sweep) catch e {
-    expect e is :stale | :no_shelf or (e is :bad and scanner.sweep.reads.size < 2)
+    expect match e {
+      :stale => scanner.may_be_stale or @count_current(scanner) < 2
+      :no_shelf => not @is_in_use(scanner.shelf)
+      :bad => scanner.sweep.reads.size < 2
+      else => false
+    }
+
     edit shelf = @shelves[scanner.shelf]
     if e is :stale and scanner.reads.last() is some((_, at)) {
       shelf.disturbed_at = max(shelf.disturbed_at, at)
@@ -373,13 +391,13 @@ fn Library.end_sweep(edit self) {
   }
 
   @state = draft
+  if edit @other_scanner is some(other) and other.shelf == scanner.shelf {
+    other.may_be_stale = true
+  }
 
   // The shelf has a new list, which replaces hers.
   if progress is :scanned { @list.retain(((shelf, _)) => shelf != scanner.shelf) }
-  reads = scanner.reads.filter(((mark, at)) => {
-    not (book_of(mark) is some(book) and @copies[book].recorded_at > at)
-  })
-
+  reads = scanner.reads.filter(((mark, at)) => @is_current(mark, at))
   marks = reads.map(((mark, _)) => mark)
   if marks.first() == Mark.left_end and marks.last() == Mark.right_end {
     @shelves[scanner.shelf].whole_sweep_at = reads[0].1
@@ -402,6 +420,16 @@ fn Library.end_sweep(edit self) {
   }
 
   @cross_off_books_that_left()
+}
+
+// Neither the desk nor another sweep has had the book since it was read.
+fn Library.is_current(self, mark: Mark, read_at: Int) -> Bool {
+  not (book_of(mark) is some(book) and @copies[book].recorded_at > read_at)
+}
+
+fn Library.count_current(self, scanner: Scanner) -> Int {
+  outdated = scanner.reads.filter(((mark, at)) => not @is_current(mark, at)).map(each => each.0)
+  Set.of(scanner.reads.map(each => each.0)).difference(Set.of(outdated)).size
 }
 
 fn Library.is_moved_pair(self, marks: [Mark], shelf: Int) -> Bool {
