@@ -50,7 +50,7 @@ Ids and shelf names have up to 32 letters, digits, dots, dashes and underscores.
 The error words are in src/rejection.stet, apart from `token`, `long` (a line over 1,024 bytes), `busy` (try again) and `down` (the change may or may not have been saved). The server closes the connection after `unknown`, `token`, `long`, `down` or a refused read, and after ten minutes of silence. Any change but a sweep is safe to send again.
 
 ### Sweeps
-After `SWEEP`, the scanner sends one read on each line as it goes, from left to right, and then `DONE`. Reads get no reply, and `DONE` gets `OK scanned` or `OK partial`. A read is a book's id, or `[` or `]` from a sticker at the shelf's left or right end. Only the first read of each counts. A sweep needs two different reads, and is dropped if it's cut off. It's taken to happen as it's sent, so sweep again instead of replaying a stored one.
+After `SWEEP`, the scanner sends one read on each line as it goes, from left to right, and then `DONE`. Reads get no reply, and `DONE` gets `OK scanned` or `OK partial`. A read is a book's id, or `[` or `]` from a sticker at the shelf's left or right end. Only the first read of each counts. A sweep needs two different reads, and is dropped if it's cut off. It's taken to happen as it's sent, so sweep again instead of replaying a stored one. Sweep again after `ERR stale` too, which you get if another sweep of that shelf was saved in the meantime.
 
 A shelf can be swept in pieces, in any order. **Overlap them by at least two books.** One isn't enough, since it may have been moved in between, and nor are books that you've been told to move along that shelf, unless the overlap goes on to another. Two that a reader moves together, from just where one sweep ended to just where the next begins, do fool the join, and the books in between seem missing until the shelf is swept again. If a sweep contradicts an earlier one, the earlier one is forgotten.
 
@@ -63,16 +63,16 @@ A shelf can be swept in pieces, in any order. **Overlap them by at least two boo
 | `check-in BOOK`, `unknown id` | Take it to the desk, since it's still on loan or isn't in the catalog |
 | `missing BOOK`, `unscanned BOOK`, `on-loan BOOK`, `found BOOK \| on A2` | It belongs here and wasn't read here |
 
-`BOOK` stands for `id | call number | title`. Make the moves in the order listed. Until a shelf is `scanned`, only the books from other shelves are listed, since the fewest moves for a part may be too many for the whole.
+`BOOK` stands for `id | call number | title`. Make the moves in the order listed. You can sweep between them, but once a sweep gets `OK scanned`, ask for the report again. Until a shelf is `scanned`, only the books from other shelves are listed, since the fewest moves for a part may be too many for the whole.
 
 A book is `missing` when it isn't on loan or found anywhere, and every shelf whose range holds it has been swept from end to end since it was last read, returned or cataloged.
 
 ### Call number order
-Call numbers are compared a word or a number at a time, ignoring case and punctuation, and numbers come before words. That suits Dewey (`92` < `510.12` < `510.2 ADA`), Library of Congress (`QA9` < `QA76 .B123` < `QA76 .B23`) and labels such as `FIC AUS`. Digits right after the letters of an author mark are a decimal, so write volumes as `v.2` and `v.10`.
+Call numbers are compared a word or a number at a time, ignoring case and punctuation, and numbers come before words. That suits Dewey (`92` < `510.12` < `510.2 ADA`), Library of Congress (`QA9` < `QA76 .B123` < `QA76 .B23`) and labels such as `FIC AUS`. Digits right after the letters of an author mark are a decimal, so write volumes as `v.2` and `v.10`, and a class after a prefix as `REF QA 76`.
 
 ## What's proved
 **Missing books**
-- No reply calls a book missing while it's on loan or found on a shelf, or unless it belongs on some shelf and every shelf that it belongs on counts as swept at every point since the book's time. Given a book's record and the shelves' scan times, one that meets those conditions is called missing.
+- No reply calls a book missing while it's on loan or found on a shelf, or unless it belongs on some shelf and every shelf that it belongs on counts as swept at every point since the book's time. Given a book's record and the shelves' scan times, the rule finds one that meets those conditions missing.
 - A book's time moves up to the present when it's lent, returned, added or relabeled, which also takes it off its shelf. After a sweep, it's later than the book's read. It never goes back.
 - Only `LOAN` starts a loan, and only `RETURN` or `WITHDRAW` ends one. A loan or a return is never rejected for a book in the catalog, and no earlier scan counts against that book.
 
@@ -80,6 +80,7 @@ Call numbers are compared a word or a number at a time, ignoring case and punctu
 - A point on a shelf only counts as swept since some time if a sweep that began no earlier read a mark on one side of it and then one on the other. That holds through closing the gaps that lent books leave, joining and saving. It takes each book to stay on its side of the point, which is why a reader who moves two can fool a join.
 - Joining only puts a book between two neighbors if one of the stretches being joined had all three side by side, at least as recently. So one shared book never joins two sweeps.
 - A new range forgets a shelf's scan. That, or removing the shelf, also forgets the scans of all that shared its old range, and a sweep that began before then is refused.
+- Once a sweep is saved, any other that was under way on its shelf is refused.
 - An accepted read goes at the end of its sweep unless it repeats an earlier one. No book is in a sweep or a joined stretch twice.
 
 **Moves**
@@ -87,16 +88,18 @@ Call numbers are compared a word or a number at a time, ignoring case and punctu
 - The report's list has a line for each of those moves, in order, and a move along the shelf has the place that was chosen for it. A book is only sent to a shelf whose range holds it.
 
 **Saving**
-- A command or a sweep only gets its `OK` after the store has accepted the change, and the server makes changes in no other way.
+- A command or a sweep only gets its `OK` after it has been applied and the store has accepted the change, and the server makes changes in no other way.
 
 The proofs take the store's word for what it does. The six rules in src/state_rules.stet are proved for every request, and also checked at each save. Some proofs rely on `is_valid` there, which is proved of a new store and of every change, but isn't checked of the data on disk.
 
 ## What's only tested
 - The order of call numbers, and which range holds one. The claims rely on the code for both.
 - Parsing requests, giving each sweep and read its time, the wording of replies and putting a report's parts together.
-- That overlapping sweeps do join, and that a book stops being `found` once its shelf is scanned without it.
-- That following the move list never makes a book seem missing or fools a join.
-- A book's exact place on another shelf, and the list for a `partial` shelf.
+- That `MISSING` and a report list every book that the rule finds missing.
+- That a good sweep is accepted, that overlapping sweeps do join, and that the desk doesn't undo a scan.
+- That a book is `found` while it stands where it was read, and stops being so once its shelf is scanned without it.
+- That following the move list, or fetching a book from the wrong shelf, never makes a book seem missing or fools a join.
+- That a book from another shelf is sent to one if it has one, its exact place there, and the list for a `partial` shelf.
 - That confirmed changes survive a crash or a power failure.
 
-src/reports.tests checks the reports after every event in a simulated library. There the desk acts during sweeps, books are relabeled, withdrawn and stolen, ranges change, readers misplace any book, and the librarian follows her lists. It lets off a shelf where a sweep began or ended on two moved books, at least one of them by a reader, until that shelf is swept in one go. test/largest.py runs the built server at its limits, where it takes about 300 MB and `MISSING` takes a few seconds.
+src/reports.tests checks the reports after every event in a simulated library. There the desk acts during sweeps, books are relabeled, withdrawn and stolen, ranges change, readers misplace any book, and the librarian uses two scanners, fetches books and follows her lists, at once or a move at a time. It lets off a shelf where a sweep began or ended on two moved books, at least one of them by a reader, until that shelf is swept in one go. test/largest.py runs the built server at its limits, where it takes about 300 MB and `MISSING` takes a few seconds. With the longest call numbers that can be 20 seconds, and each `MISSING` that lists the whole catalog holds about 150 MB more.
