@@ -68,8 +68,6 @@ fn State.mark_misplaced(edit self, ids: [BookId]) {
   claim every id: BookId { @has_book_as_in(old self, id) }
 
   for listed in ids {
-    invariant every id: BookId { @has_book_as_in(old self, id) }
-
     if @books.get(listed) is some(known) and not known.is_misplaced() {
       _ = @books.update(listed, book => book.mark_misplaced())
     }

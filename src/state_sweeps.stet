@@ -75,10 +75,6 @@ pub fn State.finish_sweep(edit self, sweep: Sweep) -> Progress {
     }
   } by {
     prove gap.left == marks[at] and gap.right == marks[at + 1]
-    prove stretches.is_left_of(marks[at], point)
-      == stretches.is_left_of(sweep.reads[at].mark, point)
-    prove stretches.is_left_of(marks[at + 1], point)
-      == stretches.is_left_of(sweep.reads[at + 1].mark, point)
   }
 
   listed = @ids_sighted_on(sweep.shelf).filter(id => @is_misplaced(id))
