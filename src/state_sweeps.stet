@@ -30,8 +30,8 @@ pub fn State.finish_sweep(edit self, sweep: Sweep) -> Progress {
       }
   }
 
-  // Nor will any other that's under way on this shelf. So each sweep that's saved began after the
-  // one before it ended, and really is the newer.
+  // No other sweep that's under way on this shelf will count. So each one that's saved began after
+  // the one before it ended, and really is the newer.
   claim if succeeds {
     @shelves.row(sweep.shelf) is some(now) and now.reset_at > old @clock
   }
@@ -78,6 +78,8 @@ pub fn State.finish_sweep(edit self, sweep: Sweep) -> Progress {
   }
 
   listed = @ids_sighted_on(sweep.shelf).filter(id => @is_misplaced(id))
+
+  // She was told to move these along this shelf, so they don't show where a sweep is.
   movable = Set.of(listed.filter(id => @belongs_in(id, shelf.range)).map(id => Mark.book(id)))
   placed = Set.of(shelf.whole()?.marks() else [])
   @record_reads(sweep)

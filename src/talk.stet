@@ -160,6 +160,16 @@ inline fn apply(edit state: State, command: Command) {
     }
   }
 
+  // Nor does any make a sweep that's out of date count again.
+  claim if succeeds {
+    every name: ShelfName {
+      if state.shelves.row(name) is some(shelf) {
+        shelf.reset_at > old state.clock
+          or ((old state).shelves.row(name) is some(was) and was.reset_at == shelf.reset_at)
+      }
+    }
+  }
+
   // A loan or a return is dated now, even if it repeats the last.
   claim if succeeds and command is :lend(id) | :take_back(id) {
     state.has_just_handled(id) and state.clock > old state.clock
