@@ -519,6 +519,53 @@ test "a book isn't missing if it was read again before she moved it as told" {
   })
 }
 
+// Books b1 to b10 belong on shelf A in that order, and she has been told to move b3 and b4.
+fn with_two_to_move(scenario: fn()) {
+  with_server(() => {
+    tell(["SHELF A 100 | 199"])
+    for n in 1..=10 { tell(["BOOK b{n} {100 + n} | T{n}"]) }
+
+    expect sweep("A", "[ b1 b2 b5 b6 b7 b8 b9 b3 b4 b10 ]") == "OK scanned"
+    scenario()
+  })
+}
+
+test "a book that a pass in pieces has shown back in order is missing if it's then stolen" {
+  with_two_to_move(() => {
+    expect sweep("A", "[ b1 b2 b3 b4 b5 b6") == "OK partial"
+    expect sweep("A", "b5 b6 b7 b8 b9 b10 ]") == "OK scanned"
+    expect sweep("A", "[ b1 b2 b4") == "OK partial"
+    expect sweep("A", "b2 b4 b5 b6 b7 b8 b9 b10 ]") == "OK scanned"
+    expect ask("MISSING") == ["missing b3 | 103 | T3"]
+  })
+}
+
+test "two books that a pass in pieces has shown back in order are as good an overlap as any" {
+  with_two_to_move(() => {
+    expect sweep("A", "[ b1 b2 b3 b4 b5 b6") == "OK partial"
+    expect sweep("A", "b5 b6 b7 b8 b9 b10 ]") == "OK scanned"
+    tell(["LOAN b2", "RETURN b2"])
+    expect sweep("A", "[ b1 b2 b3 b4") == "OK scanned"
+    expect sweep("A", "b3 b4 b5 b6 b7 b8 b9 b10 ]") == "OK scanned"
+    expect ask("REPORT A") == ["scanned A | 100 | 199"]
+  })
+}
+
+test "it doesn't matter which pieces read them, or that the server restarts" {
+  with_two_to_move(() => {
+    expect sweep("A", "[ b1 b2 b3") == "OK partial"
+    power_loss()
+    start([])
+    expect sweep_from("second", "A", "b2 b3 b4 b5 b6") == "OK partial"
+    expect sweep_from("second", "A", "b5 b6 b7 b8 b9 b10 ]") == "OK scanned"
+    power_loss()
+    start([])
+    expect sweep_from("third", "A", "[ b1 b2 b5") == "OK partial"
+    expect sweep_from("third", "A", "b2 b5 b6 b7 b8 b9 b10 ]") == "OK scanned"
+    expect ask("MISSING") == ["missing b3 | 103 | T3", "missing b4 | 104 | T4"]
+  })
+}
+
 test "two books from another shelf are as good an overlap as any" {
   with_library(() => {
     expect sweep("A", "[ a y z") == "OK partial"
