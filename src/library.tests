@@ -493,3 +493,47 @@ pub fn tidying(seed: u64) -> List<Event> {
 
   events
 }
+
+// ## Passes in pieces
+
+// Every book is on the first shelf, where readers have muddled them. She has scanned it, and has
+// its move list in her hand.
+pub fn with_a_list(edit rng: random.Rng) -> Library {
+  var library = Library()
+  library.live_through(:remove_shelf(1))
+  library.live_through(:set_range(0, 0, 5))
+  for book in 0..book_count {
+    library.live_through(:misplace(book, At { shelf: 0, spot: book }))
+  }
+
+  for _ in 0..=rng.below(3) {
+    (book, at) = (rng.below(book_count), At { shelf: 0, spot: rng.below(book_count + 1) })
+    library.live_through(
+      if rng.below(2) == 0 { :misplace(book, at) } else { :misplace_two(book, at) }
+    )
+  }
+
+  library.scan_everything()
+  library.live_through(:take_list(0))
+  library
+}
+
+// Cuts the first shelf into sweeps that overlap by two books, which are never both in `avoided`.
+// They come in any order.
+pub fn Library.pieces(self, avoided: [Int], edit rng: random.Rng) -> List<Event> {
+  row = @row(0)
+  var sweeps = List<Event>(), start = 0
+  for end in 2..=row.size {
+    // Around a shorter piece, two others would share just one book, which dates that spot earlier.
+    if start > 0 and end - start < 3 { continue }
+    if rng.below(2) > 0 or row[end - 2..end].all(book => avoided.has(book)) { continue }
+    sweeps.push(:sweep(At { shelf: 0, spot: start }, end - start - 1))
+    start = end - 1
+  }
+
+  sweeps.push(:sweep(At { shelf: 0, spot: start }, book_count))
+  rng.shuffle(edit sweeps)
+  sweeps
+}
+
+pub fn Library.listed_books(self) -> List<Int> { @moves(0).map(line => number_in(line, 1)) }

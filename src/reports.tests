@@ -1,4 +1,5 @@
 // These tests compare the reports with what's really so in a simulated library.
+import random
 import ./library {
   book_count, shelf_count, At, BookNumber, Event, Label, Library, ShelfNumber, Spot,
 }
@@ -213,4 +214,41 @@ test "a shelf stays scanned and in order, whatever the desk takes from it during
   lines = town.report(start.shelf)
   expect lines[0].starts_with("scanned")
   expect lines[1..].all(line => line.cut(' ').0 is "on-loan" | "unscanned" | "missing" | "found")
+}
+
+test "once a pass has shown books back in order, it's as if they had never been listed" (
+  seed: u64,
+) {
+  var rng = random.new(seed), town = library.with_a_list(edit rng)
+  listed = town.listed_books()
+  moved = listed.first_items(1 + rng.below(listed.size + 1))
+  for _ in moved { town.live_through(:make_next_move) }
+
+  // In the twin, the desk has had those books and put them back, which wipes out their past.
+  var twin = copy town
+  for spot, book in town.row(0) {
+    if moved.has(book) { twin.live_through(:bring_back(book, At { shelf: 0, spot })) }
+  }
+
+  for sweep in town.pieces(listed, edit rng) {
+    town.live_through(sweep)
+    twin.live_through(sweep)
+  }
+
+  expect is_known(town, 0) and is_known(twin, 0)
+  for _ in 0..4 {
+    book = rng.below(book_count)
+    change: Event = match town.row(0).find(book) {
+      some(spot) if rng.below(2) == 0 => :bring_back(book, At { shelf: 0, spot })
+      else => :steal(book)
+    }
+
+    town.live_through(change)
+    twin.live_through(change)
+    for sweep in town.pieces([], edit rng) {
+      town.live_through(sweep)
+      twin.live_through(sweep)
+      expect town.report(0) == twin.report(0)
+    }
+  }
 }
