@@ -566,6 +566,69 @@ test "it doesn't matter which pieces read them, or that the server restarts" {
   })
 }
 
+test "a piece doesn't end a move just because the book is in order with the rest of that piece" {
+  with_two_to_move(() => {
+    tell(["LOAN b9", "RETURN b9"])
+    expect sweep("A", "b9 b3 b4 b10 ]") == "OK partial"
+
+    // She now moves b3 and b4.
+    expect sweep("A", "[ b1 b2 b3 b4") == "OK partial"
+    expect missing_ids() == ""
+  })
+}
+
+test "a pass doesn't end the move of a book that it didn't read" {
+  with_two_to_move(() => {
+    // She moves b3 before the first piece, and b4 after it.
+    expect sweep("A", "[ b1 b2 b3 b5 b6") == "OK partial"
+    expect sweep("A", "b5 b6 b7 b8 b9 b10 ]") == "OK scanned"
+    expect ask("FIND b4") == ["unscanned b4 | 104 | T4"]
+    expect missing_ids() == ""
+  })
+}
+
+// The shelf is scanned, and b3 and b4 aren't on its list. But she may have moved them since they
+// were read, so a sweep that meets the scan only at them mustn't join it.
+fn expect_two_still_due() {
+  expect not ask("REPORT A").any(line => line.starts_with("move b3") or line.starts_with("move b4"))
+  tell(["RETURN b2"])
+  expect sweep("A", "[ b1 b2 b3 b4") == "OK partial"
+}
+
+test "nor of one that was last read before it was listed, though it no longer needs moving" {
+  with_two_to_move(() => {
+    for n in 5..=9 { tell(["LOAN b{n}"]) }
+
+    expect sweep("A", "[ b1 b2") == "OK scanned"
+    expect_two_still_due()
+  })
+}
+
+test "nor of one that it read out of place, though the books that it had to pass then leave" {
+  with_two_to_move(() => {
+    tell(["SHELF B 200 | 299", "RETURN b10"])
+    expect sweep("A", "b1 b2 b5 b6 b7 b8 b9 b3 b4 b10 ]") == "OK partial"
+    leaving = List.filled_by(each(4, 5), i => "b{5 + i}")
+    match each("LOAN", "RETURN", "WITHDRAW", "BOOK", "SWEEP") {
+      "BOOK" => for id in leaving { tell(["BOOK {id} 200 | Other"]) }
+      "SWEEP" => expect sweep("B", leaving.join(" ")) == "OK partial"
+      verb => for id in leaving { tell(["{verb} {id}"]) }
+    }
+
+    expect sweep("A", "[ b1 b2") == "OK scanned"
+    expect_two_still_due()
+  })
+}
+
+test "nor if so many of those were stolen that it's now fewer moves to take the last past it" {
+  with_two_to_move(() => {
+    tell(["RETURN b10"])
+    expect sweep("A", "b1 b2 b9 b3 b4 b10 ]") == "OK partial"
+    expect sweep("A", "[ b1 b2") == "OK scanned"
+    expect_two_still_due()
+  })
+}
+
 test "two books from another shelf are as good an overlap as any" {
   with_library(() => {
     expect sweep("A", "[ a y z") == "OK partial"

@@ -252,3 +252,52 @@ test "once a pass has shown books back in order, it's as if they had never been 
     }
   }
 }
+
+// The book has yet to pass one that wasn't on the list.
+fn is_out_of_place(town: Library, book: Int, listed: [Int]) -> Bool {
+  row = town.row(0)
+  at = row.find(book) else return false
+  row[..at].any(other => not listed.has(other) and other / 2 > book / 2)
+    or row[at + 1..].any(other => not listed.has(other) and other / 2 < book / 2)
+}
+
+test "a book that she may yet move stays due to be moved, whichever others leave" (seed: u64) {
+  var rng = random.new(seed), town = library.with_a_list(edit rng)
+  listed = town.listed_books()
+  when_listed = copy town.copies
+  var due = Set.of(listed), is_list_replaced = false
+  for _ in 0..3 {
+    for sweep in town.pieces(listed, edit rng) {
+      for _ in 0..rng.below(3) {
+        book = rng.below(book_count)
+        town.live_through(match rng.below(5) {
+          0 => :lend(book)
+          1 => :bring_back(book, none)
+          2 => :withdraw(book, none)
+          3 => :steal(book)
+          else => :make_next_move
+        })
+      }
+
+      earlier = copy town.copies
+      town.live_through(sweep)
+      expect_no_false_alarm(town)
+
+      // Only a new read can end a move, and not while the move is still for her to make.
+      if town.report(0)[0].starts_with("scanned") { is_list_replaced = true }
+      for book in listed {
+        real = town.copies[book]
+        if real.accounted_at == earlier[book].accounted_at { continue }
+        is_moved = real.moved_at > when_listed[book].moved_at
+        if is_list_replaced or is_moved or not is_out_of_place(town, book, listed) {
+          due.swap_remove(book)
+        }
+      }
+
+      for book in due {
+        known = town.state.books.get("{book}") else continue
+        expect known.is_misplaced() or known.sighting is none
+      }
+    }
+  }
+}
