@@ -5,7 +5,8 @@ import ./names { ShelfName, Tick, Title }
 // The book was read on this shelf, and nothing since has shown that it left.
 pub data Sighting {
   shelf: ShelfName,
-  is_misplaced: Bool = false,  // A report may have had her move it since it was read.
+  is_misplaced: Bool = false,    // A report may have had her move it since it was read.
+  needs_new_read: Bool = false,  // It's known to have been out of place at that read.
 }
 
 pub data Book {
@@ -25,7 +26,8 @@ pub spec fn Book.is_as_before(self, earlier: Book) -> Bool {
   @has_same_entry(earlier)
     and @accounted_at == earlier.accounted_at
     and @sighting?.shelf == earlier.sighting?.shelf
-    and if earlier.is_misplaced() { @is_misplaced() }
+    and (if earlier.is_misplaced() { @is_misplaced() })
+    and if earlier.needs_new_read() { @needs_new_read() }
 }
 
 pub fn Book.is_on(self, shelf: ShelfName) -> Bool {
@@ -33,6 +35,8 @@ pub fn Book.is_on(self, shelf: ShelfName) -> Bool {
 }
 
 pub fn Book.is_misplaced(self) -> Bool { @sighting is some(seen) and seen.is_misplaced }
+
+pub fn Book.needs_new_read(self) -> Bool { @sighting is some(seen) and seen.needs_new_read }
 
 // Records that somebody has the book in their hands, so that it's on no shelf.
 pub fn Book.take_off_shelf(edit self, now: Tick) {
@@ -48,8 +52,21 @@ pub fn Book.record_read(edit self, shelf: ShelfName, read_at: Tick, now: Tick) {
   @accounted_at = now
 }
 
+// Records that it's out of place where it was last read.
 pub fn Book.mark_misplaced(edit self) {
+  if edit @sighting is some(seen) {
+    seen.is_misplaced = true
+    seen.needs_new_read = true
+  }
+}
+
+// Keeps it due to be moved, until a scan of the whole shelf shows whether it was read in order.
+pub fn Book.keep_misplaced(edit self) {
   if edit @sighting is some(seen) { seen.is_misplaced = true }
+}
+
+pub fn Book.end_move(edit self) {
+  if edit @sighting is some(seen) { seen.is_misplaced = false }
 }
 
 // Records that a sweep that began at `begun_at` has shown it to be gone from its shelf.

@@ -566,6 +566,17 @@ test "it doesn't matter which pieces read them, or that the server restarts" {
   })
 }
 
+test "or that readers have left other books beside them, or that the desk lends one meanwhile" {
+  with_two_to_move(() => {
+    // Going by this piece alone, it would be fewer moves to leave b8 to b10 where they are.
+    expect sweep("A", "[ b1 b2 b8 b9 b10 b3 b4 b5") == "OK partial"
+    tell(["LOAN b1"])
+    expect sweep("A", "b4 b5 b6 b7 ]") == "OK scanned"
+    expect sweep("A", "[ b2 b8 b9 b10 b4 b5") == "OK scanned"
+    expect missing_ids() == "b3"
+  })
+}
+
 test "a piece doesn't end a move just because the book is in order with the rest of that piece" {
   with_two_to_move(() => {
     tell(["LOAN b9", "RETURN b9"])

@@ -155,6 +155,51 @@ pub fn from_other_shelves(row: [Entry], range: Range) -> List<Entry> {
   row.filter(entry => not range.holds(entry.call_number))
 }
 
+// Returns those of the books on an earlier list that a row shows back in order.
+//
+// It isn't enough that they'd stay. If some of the books that they had to pass have left, the
+// fewest moves may now be to take the rest past them instead. So a book that's out of order with
+// one of them counts against it, unless it's also out of order with one that stays and wasn't
+// listed.
+pub fn back_in_order(row: [Entry], range: Range, listed: Set<BookId>) -> Set<BookId> {
+  staying = Set.of(plan(row, range).staying.map(entry => entry.id))
+  is_fixed = row.map(entry => staying.has(entry.id) and not listed.has(entry.id))
+  is_astray = out_of_order_with(row, is_fixed)
+  counts = List.filled_by(row.size, at => range.holds(row[at].call_number) and not is_astray[at])
+  is_in_doubt = out_of_order_with(row, counts)
+
+  var back = Set<BookId>()
+  for at, entry in row {
+    if listed.has(entry.id) and staying.has(entry.id) and not is_in_doubt[at] { back.add(entry.id) }
+  }
+
+  back
+}
+
+// Returns for each book whether it's out of order with any of those that are chosen.
+fn out_of_order_with(row: [Entry], is_chosen: [Bool]) -> List<Bool> {
+  require is_chosen.size == row.size
+
+  var found = List.filled(row.size, false), highest: Int? = none, lowest: Int? = none
+  for at, entry in row {
+    if highest is some(left) and row[left].call_number.key > entry.call_number.key {
+      found[at] = true
+    } else if is_chosen[at] {
+      highest = at
+    }
+  }
+
+  for at, entry in reverse row {
+    if lowest is some(right) and entry.call_number.key > row[right].call_number.key {
+      found[at] = true
+    } else if is_chosen[at] {
+      lowest = at
+    }
+  }
+
+  found
+}
+
 // The moves are listed in call number order, and are meant to be made in that order, since a book
 // may go after one that was moved before it.
 pub fn list(decided: Plan, range: Range) -> List<Move> {

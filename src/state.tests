@@ -1,5 +1,5 @@
-// These tests break each rule on purpose. The requests never do, so nothing else would notice if
-// one were weakened.
+// These tests make states that no request does. Most break a rule on purpose, since nothing else
+// would notice if one were weakened.
 
 fn number(label: Str) -> CallNumber { CallNumber.parse(label) else panic("not a call number") }
 
@@ -89,4 +89,48 @@ test "a shelf with a new range hasn't been scanned" {
   expect broken_rule((state, now) => {
     state.shelves.put("C", Shelf { range: range("100", "299"), reset_at: now - 1 })
   }) == rule
+}
+
+fn sweep_of_a(edit state: State, reads: Str) -> Progress {
+  var sweep = state.begin_sweep("A")
+  for word in reads.words() {
+    sweep.add_read(state.read_of(match word {
+      "[" => :left_end
+      "]" => :right_end
+      else => :book("{word}")
+    }))
+  }
+
+  state.finish_sweep(sweep)
+}
+
+// A row from before there was `needs_new_read` is read with its default.
+fn list_in_older_data(edit state: State, id: BookId) {
+  expect state.books.update(id, book => {
+    book.sighting = books.Sighting { shelf: "A", is_misplaced: true }
+  })
+}
+
+test "in older data, a move is over just if the scan has the book in order" {
+  var state = State()
+  state.put_shelf("A", range("100", "199"))
+  for n in 1..=9 { state.put_book("b{n}", number("10{n}"), "Ants") }
+
+  // It was saved after the pass, or before its last piece. Of the listed books, she had moved b2.
+  _ = sweep_of_a(edit state, each("[ b1 b2 b3 b6 b4 b5 b7 b8", "[ b1 b2 b3 b6 b4 b5 b7 b8 b9 ]"))
+  for id in ["b2", "b4", "b5"] { list_in_older_data(edit state, id) }
+
+  expect sweep_of_a(edit state, "b7 b8 b9 ]") is :scanned
+  expect state.ids_misplaced_on("A") == Set.of(["b4", "b5", "b6"])
+}
+
+test "in older data, a move that's over doesn't count against the very next sweep" {
+  var state = State()
+  state.put_shelf("A", range("100", "199"))
+  for n in 1..=4 { state.put_book("b{n}", number("10{n}"), "Ants") }
+
+  _ = sweep_of_a(edit state, "[ b1 b2 b3 b4 ]")
+  for id in ["b2", "b3"] { list_in_older_data(edit state, id) }
+
+  expect sweep_of_a(edit state, "b2 b3") is :scanned
 }

@@ -1,4 +1,4 @@
-// A shelf's move list, as it is now.
+// A shelf's move list as it is now, and the books that are still due to be moved.
 part of state
 
 // A book that's still on loan goes to the desk, as an unknown one does, so neither is in the row.
@@ -33,7 +33,11 @@ fn State.row_on(self, shelf: Shelf) -> List<Entry> {
   claim moves.is_distinct(result)
   claim result == shelf.marks().filter_map(mark => @entry_for(mark))
 
-  shelf.marks().filter_map(mark => {
+  @entries_for(shelf.marks())
+}
+
+fn State.entries_for(self, marks: [Mark]) -> List<Entry> {
+  marks.filter_map(mark => {
     if mark is :book(id) and @books.get(id) is some(book) and not book.is_on_loan {
       Entry { id, call_number: book.call_number }
     } else {
@@ -68,8 +72,79 @@ fn State.mark_misplaced(edit self, ids: [BookId]) {
   claim every id: BookId { @has_book_as_in(old self, id) }
 
   for listed in ids {
-    if @books.get(listed) is some(known) and not known.is_misplaced() {
+    if @books.get(listed) is some(known) and not known.needs_new_read() {
       _ = @books.update(listed, book => book.mark_misplaced())
     }
+  }
+}
+
+fn State.keep_misplaced(edit self, ids: Set<BookId>) {
+  claim @clock == old @clock and identical(@shelves, old @shelves)
+  claim every id: BookId { @has_book_as_in(old self, id) }
+
+  for listed in ids {
+    if @books.get(listed) is some(known) and not known.is_misplaced() {
+      _ = @books.update(listed, book => book.keep_misplaced())
+    }
+  }
+}
+
+fn State.ids_misplaced_on(self, name: ShelfName) -> Set<BookId> {
+  Set.of(@ids_sighted_on(name).filter(id => @books.get(id) is some(book) and book.is_misplaced()))
+}
+
+// The book has been read since it was listed, and it's not yet known whether that was in order.
+fn State.is_undecided(self, id: BookId) -> Bool {
+  @books.get(id) is some(book) and book.is_misplaced() and not book.needs_new_read()
+}
+
+spec fn State.has_ended_move(self, earlier: State, id: BookId) -> Bool {
+  earlier.is_undecided(id)
+    and earlier.books.row(id) is some(was)
+    and @books.row(id) is some(book)
+    and book.has_same_entry(was)
+    and book.accounted_at == was.accounted_at
+    and book.sighting?.shelf == was.sighting?.shelf
+}
+
+// Once a shelf is scanned, a listed book's move is over if it was read in order. That waits for the
+// whole scan, since a piece may have too little of the shelf to show which books are out of place.
+fn State.end_moves(edit self, shelf: Shelf, listed: Set<BookId>) {
+  claim @clock == old @clock and identical(@shelves, old @shelves)
+  claim every id: BookId {
+    @has_book_as_in(old self, id) or @has_ended_move(old self, id)
+  }
+
+  undecided = listed.filter(id => @is_undecided(id))
+  if shelf.progress() is not :scanned or undecided.is_empty() { return }
+
+  back = moves.back_in_order(@row_on(shelf), shelf.range, listed)
+  for id in undecided {
+    _ = @books.update(id, book => if back.has(id) {
+      book.end_move()
+    } else {
+      book.mark_misplaced()
+    })
+  }
+}
+
+// Remembers which of a shelf's books are due to be moved, now that some others have left it.
+fn State.note_departures(edit self, name: ShelfName, gone: Set<BookId>) {
+  claim @clock == old @clock and identical(@shelves, old @shelves)
+  claim every id: BookId { @has_book_as_in(old self, id) }
+
+  @mark_moves(@shelf(name))
+  listed = @ids_misplaced_on(name)
+  if not listed.any(id => @is_undecided(id)) { return }
+
+  // A book that's only in order without them was out of place when it was read.
+  saved = @shelves.get(name) else fail Rejection.no_shelf
+  unsettled = listed.union(gone)
+  for part in saved.stretches {
+    before = @entries_for(part.marks())
+      .filter(entry => gone.has(entry.id) or @is_still_on(name, :book(entry.id)))
+    after = before.filter(entry => not gone.has(entry.id))
+    were_back = moves.back_in_order(before, saved.range, unsettled)
+    @mark_misplaced(moves.back_in_order(after, saved.range, listed).difference(were_back).keys())
   }
 }

@@ -77,7 +77,9 @@ pub fn State.finish_sweep(edit self, sweep: Sweep) -> Progress {
     prove gap.left == marks[at] and gap.right == marks[at + 1]
   }
 
-  listed = @ids_sighted_on(sweep.shelf).filter(id => @is_misplaced(id))
+  // An earlier release may have saved a scan without ending the moves that it showed were made.
+  @end_moves(shelf, @ids_misplaced_on(sweep.shelf))
+  listed = @ids_misplaced_on(sweep.shelf)
 
   // She was told to move these along this shelf, so they don't show where a sweep is.
   movable = Set.of(listed.filter(id => @belongs_in(id, shelf.range)).map(id => Mark.book(id)))
@@ -93,9 +95,10 @@ pub fn State.finish_sweep(edit self, sweep: Sweep) -> Progress {
   @mark_moves(shelf)
   if shelf.whole() is some(whole) {
     @end_sightings_outside(whole, placed, sweep)
+    @end_moves(shelf, listed)
   } else {
     // There's no new list yet, so she may still be working through the last one.
-    @mark_misplaced(listed)
+    @keep_misplaced(listed)
   }
 
   is_overfull = shelf.book_count() > max_books_per_shelf
@@ -117,10 +120,6 @@ spec fn State.has_only_tracked(self, earlier: State, id: BookId) -> Bool {
         or book.accounted_at == @clock)
     (was, book) => was is none and book is none
   }
-}
-
-fn State.is_misplaced(self, id: BookId) -> Bool {
-  @books.get(id) is some(book) and book.is_misplaced()
 }
 
 // The book was in the catalog when it was read, and hasn't been accounted for since.
@@ -149,7 +148,7 @@ fn State.record_reads(edit self, sweep: Sweep) {
   claim every id: BookId { @has_recorded(old self, sweep.shelf, sweep.reads, id) }
 
   now = @next_tick()
-  var former_shelves = Set<ShelfName>()
+  var departures = Map<ShelfName, Set<BookId>>()
   for done, each in sweep.reads {
     invariant every id: BookId {
       @has_recorded(old self, sweep.shelf, sweep.reads[..done], id)
@@ -158,17 +157,17 @@ fn State.record_reads(edit self, sweep: Sweep) {
     :book(id) = each.mark else continue
     _ = @books.update(id, book => {
       if book.sighting is some(seen) and seen.shelf != sweep.shelf {
-        former_shelves.add(seen.shelf)
+        departures.get_or_insert(seen.shelf, Set()).add(id)
       }
 
       book.record_read(sweep.shelf, each.at, now)
     })
   }
 
-  for name in former_shelves {
+  for name, gone in departures {
     invariant every id: BookId { @has_recorded(old self, sweep.shelf, sweep.reads, id) }
 
-    @mark_moves(@shelf(name))
+    @note_departures(name, gone)
   }
 }
 
