@@ -155,6 +155,10 @@ pub fn from_other_shelves(row: [Entry], range: Range) -> List<Entry> {
   row.filter(entry => not range.holds(entry.call_number))
 }
 
+spec fn is_out_of_order(row: [Entry], a: Int, b: Int) -> Bool {
+  row[min(a, b)].call_number.key > row[max(a, b)].call_number.key
+}
+
 // Returns those of the books on an earlier list that a row shows back in order.
 //
 // It isn't enough that they'd stay. If some of the books that they had to pass have left, the
@@ -162,15 +166,89 @@ pub fn from_other_shelves(row: [Entry], range: Range) -> List<Entry> {
 // one of them counts against it, unless it's also out of order with one that stays and wasn't
 // listed.
 pub fn back_in_order(row: [Entry], range: Range, listed: Set<BookId>) -> Set<BookId> {
-  staying = Set.of(plan(row, range).staying.map(entry => entry.id))
+  // If the whole shelf is in order, that's all of them.
+  claim if is_shelf_order(row) and every entry in row { range.holds(entry.call_number) } {
+    every entry in row { result.has(entry.id) == listed.has(entry.id) }
+  }
+
+  // It's never one that has yet to pass a book that's in order with all the unlisted ones.
+  claim if row.all_distinct(entry => entry.id) {
+    every at, entry in row {
+      every other in 0..row.size {
+        if result.has(entry.id)
+            and range.holds(row[other].call_number)
+            and is_out_of_order(row, at, other) {
+          any third in 0..row.size {
+            not listed.has(row[third].id) and is_out_of_order(row, other, third)
+          }
+        }
+      }
+    }
+  }
+
+  decided = plan(row, range)
+  staying = Set.of(decided.staying.map(entry => entry.id))
   is_fixed = row.map(entry => staying.has(entry.id) and not listed.has(entry.id))
   is_astray = out_of_order_with(row, is_fixed)
   counts = List.filled_by(row.size, at => range.holds(row[at].call_number) and not is_astray[at])
   is_in_doubt = out_of_order_with(row, counts)
 
+  prove every at in 0..row.size {
+    every other in 0..row.size {
+      if is_shelf_order(row) { not is_out_of_order(row, at, other) }
+    }
+  } by {
+    in_order_all_along(row, min(at, other), max(at, other))
+  }
+
+  prove if is_shelf_order(row) {
+    every at in 0..row.size { not is_in_doubt[at] }
+  }
+
+  prove every entry in row {
+    if is_shelf_order(row) and every each in row { range.holds(each.call_number) } {
+      staying.has(entry.id)
+    }
+  } by {
+    filter_all(row, each => range.holds(each.call_number))
+    prove decided.moving.is_empty()
+    prove decided.staying.has(entry)
+  }
+
+  prove every other in 0..row.size {
+    if is_astray[other] {
+      any third in 0..row.size {
+        not listed.has(row[third].id) and is_out_of_order(row, other, third)
+      }
+    }
+  }
+
+  prove every at in 0..row.size {
+    every other in 0..row.size {
+      if not is_in_doubt[at]
+          and range.holds(row[other].call_number)
+          and is_out_of_order(row, at, other) {
+        is_astray[other]
+      }
+    }
+  }
+
   var back = Set<BookId>()
   for at, entry in row {
+    invariant every id: BookId {
+      back.has(id)
+        == (listed.has(id)
+          and staying.has(id)
+          and any i in 0..at { row[i].id == id and not is_in_doubt[i] })
+    }
+
     if listed.has(entry.id) and staying.has(entry.id) and not is_in_doubt[at] { back.add(entry.id) }
+  }
+
+  prove if row.all_distinct(entry => entry.id) {
+    every at, entry in row {
+      if back.has(entry.id) { not is_in_doubt[at] }
+    }
   }
 
   back
@@ -179,9 +257,24 @@ pub fn back_in_order(row: [Entry], range: Range, listed: Set<BookId>) -> Set<Boo
 // Returns for each book whether it's out of order with any of those that are chosen.
 fn out_of_order_with(row: [Entry], is_chosen: [Bool]) -> List<Bool> {
   require is_chosen.size == row.size
+  claim result.size == row.size and every at in 0..row.size {
+    result[at] == any other in 0..row.size { is_chosen[other] and is_out_of_order(row, at, other) }
+  }
 
   var found = List.filled(row.size, false), highest: Int? = none, lowest: Int? = none
   for at, entry in row {
+    invariant if highest is some(left) { 0 <= left < at and is_chosen[left] }
+    invariant every i in 0..at {
+      if is_chosen[i] {
+        highest is some(left) and row[i].call_number.key <= row[left].call_number.key
+      }
+    }
+
+    invariant found.size == row.size and every i in 0..row.size {
+      found[i]
+        == (i < at and any other in 0..i { is_chosen[other] and is_out_of_order(row, i, other) })
+    }
+
     if highest is some(left) and row[left].call_number.key > entry.call_number.key {
       found[at] = true
     } else if is_chosen[at] {
@@ -190,6 +283,19 @@ fn out_of_order_with(row: [Entry], is_chosen: [Bool]) -> List<Bool> {
   }
 
   for at, entry in reverse row {
+    invariant if lowest is some(right) { at <= right < row.size and is_chosen[right] }
+    invariant every i in at..row.size {
+      if is_chosen[i] {
+        lowest is some(right) and row[i].call_number.key >= row[right].call_number.key
+      }
+    }
+
+    invariant found.size == row.size and every i in 0..row.size {
+      found[i] == any other in 0..row.size {
+        (other < i or i >= at) and is_chosen[other] and is_out_of_order(row, i, other)
+      }
+    }
+
     if lowest is some(right) and entry.call_number.key > row[right].call_number.key {
       found[at] = true
     } else if is_chosen[at] {

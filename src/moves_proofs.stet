@@ -62,3 +62,10 @@ proof fn still_distinct(row: [Entry], shuffled: [Entry]) {
   require is_distinct(row), is_permutation(shuffled, row)
   claim is_distinct(shuffled)
 }
+
+proof fn in_order_all_along(row: [Entry], left: Int, right: Int) {
+  require is_shelf_order(row), 0 <= left <= right < row.size
+  claim row[left].call_number.key <= row[right].call_number.key
+
+  if left < right { in_order_all_along(row, left, right - 1) }
+}

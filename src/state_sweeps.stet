@@ -59,6 +59,21 @@ pub fn State.finish_sweep(edit self, sweep: Sweep) -> Progress {
     }
   }
 
+  // A book that was out of place at its last read stays due to be moved until it's read again, or
+  // is shown to have gone.
+  claim if succeeds {
+    every id: BookId {
+      if (old @books).row(id) is some(was)
+          and was.is_misplaced()
+          and was.needs_new_read()
+          and @books.row(id) is some(book) {
+        book.is_misplaced()
+          or book.sighting is none
+          or sweep.reads.any(each => each.mark == :book(id))
+      }
+    }
+  }
+
   var shelf = @shelf(sweep.shelf)
   if sweep.begun_at < shelf.reset_at { fail Rejection.stale }
 
