@@ -211,7 +211,6 @@ pub fn back_in_order(row: [Entry], range: Range, listed: Set<BookId>) -> Set<Boo
     }
   } by {
     filter_all(row, each => range.holds(each.call_number))
-    prove decided.moving.is_empty()
     prove decided.staying.has(entry)
   }
 
@@ -287,12 +286,6 @@ fn out_of_order_with(row: [Entry], is_chosen: [Bool]) -> List<Bool> {
     invariant every i in at..row.size {
       if is_chosen[i] {
         lowest is some(right) and row[i].call_number.key >= row[right].call_number.key
-      }
-    }
-
-    invariant found.size == row.size and every i in 0..row.size {
-      found[i] == any other in 0..row.size {
-        (other < i or i >= at) and is_chosen[other] and is_out_of_order(row, i, other)
       }
     }
 
