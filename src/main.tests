@@ -640,6 +640,20 @@ test "nor if so many of those were stolen that it's now fewer moves to take the 
   })
 }
 
+test "a spot where she backed up can be swept again, from two marks before it to two after" {
+  with_two_to_move(() => {
+    (first, again) = each(
+      ("[ b1 b2 b4 b3 b4 b5 b6 b7 b8 b9 b10 ]", "b1 b2 b3 b4 b5 b6"),
+      ("[ b1 b3 b2 b3 b4 b5 b6 b7 b8 b9 b10 ]", "[ b1 b2 b3 b4 b5"),
+      ("[ b1 b2 b3 b4 b5 b6 b7 b9 b8 b9 b10 ]", "b6 b7 b8 b9 b10 ]"),
+    )
+    expect sweep("A", first) == "OK scanned"
+    expect ask("REPORT A").count(line => line.starts_with("move ")) == 1
+    expect sweep("A", again) == "OK scanned"
+    expect ask("REPORT A") == ["scanned A | 100 | 199"]
+  })
+}
+
 test "two books from another shelf are as good an overlap as any" {
   with_library(() => {
     expect sweep("A", "[ a y z") == "OK partial"
