@@ -1,20 +1,17 @@
 # Notes
 
 ## Open questions
-- **When has a book's proper place been scanned?** The spec doesn't say. Having read a book on each side of it isn't enough, since one misplaced book at the end of a sweep would make everything up to its call number look scanned. So each shelf is given a range of call numbers, the scanner reads a mark at each end of it, and a place counts as scanned once the sweeps join up from one end to the other.
-- **How long does reshelving take?** The spec doesn't say, so there's no period of grace. A book that's still on the returns trolley when its shelf is scanned seems missing, until a scanner or the desk next reads it. The alternative is to wait a set time after a return, or for a second scan.
-- **Is it enough to keep rules 2 to 5 for a shelf as it was swept?** If a reader moves two books from where one sweep ended to where the next begins, the reads are just those of a shelf whose books in between were stolen, so those seem missing until it's swept again. The alternative is to call a book missing only after its shelf is swept in one go.
-- **Does rule 4 cover several lists at once?** It's taken to be about one. Each move list is worked out by itself, so if two shelves' lists send books to the same spot, they may end up out of order there, which the next scan shows. The alternative is to give a book from another shelf no exact place, and leave her to find it by its call number.
-- **May two scanners sweep one shelf at the same time?** There's only one librarian, so the sweep that ends second is refused and has to be made again. Accepting it where the two agree would need a change to the saved data.
-- **Are there Library of Congress numbers with a prefix?** In `REF QA76`, the `QA76` is taken for an author mark, as the `B23` of `FIC B23` is, so it sorts before `REF QA9`. Written as `REF QA 76`, it sorts properly. The alternative is a list of the library's prefixes.
+- **Will she skip a move that's no longer needed?** If the books that a listed one had to pass all leave, it can be read in order without having moved, which ends its move (rule 7). Should she then make the move anyway before the pass ends, it may still pass an equal copy or a book that has just been put back, and that can fool a join (rules 5 and 8). The reads are the same as if she had moved it first, so README.md tells her to skip it. The alternative is to keep distrusting such a book until it's read again after the shelf is `scanned`.
 
 ## Rules that must always hold
 1. A book that's on loan is never called missing.
 2. A book is never called missing before its proper place has been scanned. A scan from before it was returned, cataloged or last read doesn't count.
 3. I'm never asked to move more books than a scanned shelf needs, and never to swap copies with equal call numbers.
-4. When I've made the moves on the list, the shelf is in order.
+4. When I've made the moves on one shelf's list, that shelf is in order.
 5. Overlapping sweeps and repeated reads never count a book twice, and never pass over a part of the shelf that I didn't sweep.
 6. A loan, a return or a sweep that the server has confirmed is never lost.
+7. Once a pass has shown a book back in order, its having been on a list makes no difference to any later answer, however that pass was cut into pieces.
+8. Following a move list, at once or a move at a time between sweeps, never makes a book seem missing.
 
 ## Other rules
 - Shelves' ranges may overlap, as when copies run over from one to the next. Such a book may stand on either. One that's on neither is sent to the shelf whose range begins first.
@@ -25,7 +22,10 @@
 - A book is `unknown` if it wasn't in the catalog when it was read. It's listed until a sweep passes its place without it, except while its id is in the catalog.
 - The desk is always believed, so lending a book that's on loan, or returning one that isn't, is accepted.
 - A book stays `found` where it was last read until a sweep shows it gone from a `scanned` shelf that had it, or the whole shelf has been swept without it since that read.
-- If she may have moved that book as a report told her, scans that began before the sweep that showed it gone don't count toward calling it missing. That covers a book that has been on the move list, or left on the wrong shelf by a change of range, until it's read on another shelf or by a sweep that gets `OK scanned`.
+- If she may have moved that book as a report told her, scans that began before the sweep that showed it gone don't count toward calling it missing. That covers a book that has been on the move list, or left on the wrong shelf by a change of range, until it's read on another shelf or its move is over.
+- A move is over once a later sweep has read the book in order and the shelf is then `scanned`, with the book not on the new list. The sweep that gets `OK scanned` ends the move of any book that it reads and leaves off the list.
+- For an earlier piece, "in order" is judged by the whole scan. A book that's out of order with the listed one counts against it, unless that book is also out of order with one that stays and wasn't listed. Nor was it read in order if it only became so when others left the shelf afterward.
+- In data saved before that was recorded, a listed book is taken to have been read since it was listed, and is judged by its shelf's scan at the next sweep that finds or leaves the shelf `scanned`.
 - A sweep that meets an earlier one only at books that were to be moved along that shelf contradicts it, so the earlier one is forgotten.
 - On a shelf that's swept again in pieces, two pieces that share only one book leave that spot as old as the scan before, until a later sweep passes it with two books or an end on each side.
 - A sweep gets `ERR full` if the shelf's unjoined sweeps would hold over 1,000 books, or over 2,000 would be `found` on it. A sweep of the whole shelf clears both.

@@ -50,9 +50,11 @@ Ids and shelf names have up to 32 letters, digits, dots, dashes and underscores.
 The error words are in src/rejection.stet, apart from `token`, `long` (a line over 1,024 bytes), `busy` (try again) and `down` (the change may or may not have been saved). The server closes the connection after `unknown`, `token`, `long`, `down` or a refused read, and after ten minutes of silence. Any change but a sweep is safe to send again.
 
 ### Sweeps
-After `SWEEP`, the scanner sends one read on each line as it goes, from left to right, and then `DONE`. Reads get no reply, and `DONE` gets `OK scanned` or `OK partial`. A read is a book's id, or `[` or `]` from a sticker at the shelf's left or right end. Only the first read of each counts. A sweep needs two different reads, and is dropped if it's cut off. It's taken to happen as it's sent, so sweep again instead of replaying a stored one. Sweep again after `ERR stale` too, which you get if another sweep of that shelf was saved in the meantime.
+After `SWEEP`, the scanner sends one read on each line as it goes, from left to right, and then `DONE`. Reads get no reply, and `DONE` gets `OK scanned` or `OK partial`. A read is a book's id, or `[` or `]` from a sticker at the shelf's left or right end. Only the first read of each counts. A sweep needs two different reads, and is dropped if it's cut off. It's taken to happen as it's sent, so sweep again instead of replaying a stored one. Sweep again after `ERR stale` too. If two sweeps of one shelf are under way at once, the one that ends second gets that.
 
-A shelf can be swept in pieces, in any order. **Overlap them by at least two books.** One isn't enough, since it may have been moved in between, and nor are books that you've been told to move along that shelf, unless the overlap goes on to another. Two that a reader moves together, from just where one sweep ended to just where the next begins, do fool the join, and the books in between seem missing until the shelf is swept again. If a sweep contradicts an earlier one, the earlier one is forgotten.
+A shelf can be swept in pieces, in any order. **Overlap them by at least two books.** One isn't enough, since it may have been moved in between, and nor are books that you've been told to move along that shelf, unless the overlap goes on to another. Those are as good as any again once they've been read in order, by any piece, and the shelf is `scanned`. Two that a reader moves together, from just where one sweep ended to just where the next begins, do fool the join, and the books in between seem missing until the shelf is swept again. If a sweep contradicts an earlier one, the earlier one is forgotten.
+
+**If you skip a book and back up for it,** it seems out of order, since only first reads count. Finish the sweep, and then sweep that spot again, from two books before the ones that were read out of turn to two books after them. The shelf keeps its scan, and the needless move goes. Use books that were in that scan and aren't on the move list, and an end's sticker can be one of the two. If the shelf's first or last book was read out of turn, there aren't two on that side, so sweep the whole shelf again.
 
 ### A shelf's report
 | Line | Meaning |
@@ -63,9 +65,9 @@ A shelf can be swept in pieces, in any order. **Overlap them by at least two boo
 | `check-in BOOK`, `unknown id` | Take it to the desk, since it's still on loan or isn't in the catalog |
 | `missing BOOK`, `unscanned BOOK`, `on-loan BOOK`, `found BOOK \| on A2` | It belongs here and wasn't read here |
 
-`BOOK` stands for `id | call number | title`. Make the moves in the order listed. You can sweep between them, but once a sweep gets `OK scanned`, ask for the report again. Until a shelf is `scanned`, only the books from other shelves are listed, since the fewest moves for a part may be too many for the whole.
+`BOOK` stands for `id | call number | title`. Make the moves in the order listed. You can sweep between them, but once a sweep gets `OK scanned`, ask for the report again. Skip a move if the book is already in order, as it may be after others have been lent, since a sweep that reads it there counts the move as made. Each list is worked out by itself, so if two shelves' lists send books to one spot, they may stand out of order there until the next scan shows it. Until a shelf is `scanned`, only the books from other shelves are listed, since the fewest moves for a part may be too many for the whole.
 
-A book is `missing` when it isn't on loan or found anywhere, and every shelf whose range holds it has been swept from end to end since it was last read, returned or cataloged.
+A book is `missing` when it isn't on loan or found anywhere, and every shelf whose range holds it has been swept from end to end, in one go or in pieces, since it was last read, returned or cataloged. There's no period of grace after a return, so a book that's still on the trolley when its shelf is scanned seems missing until it's next read.
 
 ### Call number order
 Call numbers are compared a word or a number at a time, ignoring case and punctuation, and numbers come before words. That suits Dewey (`92` < `510.12` < `510.2 ADA`), Library of Congress (`QA9` < `QA76 .B123` < `QA76 .B23`) and labels such as `FIC AUS`. Digits right after the letters of an author mark are a decimal, so write volumes as `v.2` and `v.10`, and a class after a prefix as `REF QA 76`.
@@ -86,6 +88,8 @@ Call numbers are compared a word or a number at a time, ignoring case and punctu
 **Moves**
 - Take a shelf's saved scan from end to end, without the books that have left since or that have to go to the desk. Making the listed moves in order leaves just the books that belong there, in order, and no other choice of books to leave standing needs fewer moves. So a shelf that's in order gets none, however its equal call numbers stand.
 - The report's list has a line for each of those moves, in order, and a move along the shelf has the place that was chosen for it. A book is only sent to a shelf whose range holds it.
+- Given a shelf's books and the ones that were listed, all of those count as back in order if every book belongs there and is in order. None does that has yet to pass a book of that shelf which is in order with all the unlisted ones.
+- A book that's recorded as out of place at its last read stays due to be moved through any sweep that doesn't read it or show it gone.
 
 **Saving**
 - A command or a sweep only gets its `OK` after it has been applied and the store has accepted the change, and the server makes changes in no other way.
@@ -99,6 +103,7 @@ The proofs take the store's word for what it does. The six rules in src/state_ru
 - That a good sweep is accepted, that overlapping sweeps do join, and that the desk doesn't undo a scan.
 - That a book is `found` while it stands where it was read, and stops being so once its shelf is scanned without it.
 - That following the move list, or fetching a book from the wrong shelf, never makes a book seem missing or fools a join.
+- That a move is over once a pass has shown the book back in order, however the pass was cut, and that a book is recorded as out of place when it should be.
 - That a book from another shelf is sent to one if it has one, its exact place there, and the list for a `partial` shelf.
 - That confirmed changes survive a crash or a power failure.
 
