@@ -1,7 +1,7 @@
 # Notes
 
 ## Open questions
-- **Will she skip a move that's no longer needed?** If the books that a listed one had to pass all leave, it can be read in order without having moved, which ends its move (rule 7). Should she then make the move anyway before the pass ends, it may still pass an equal copy or a book that has just been put back, and that can fool a join (rules 5 and 8). The reads are the same as if she had moved it first, so README.md tells her to skip it. The alternative is to keep distrusting such a book until it's read again after the shelf is `scanned`.
+None.
 
 ## Rules that must always hold
 1. A book that's on loan is never called missing.
@@ -12,13 +12,16 @@
 6. A loan, a return or a sweep that the server has confirmed is never lost.
 7. Once a pass has shown a book back in order, its having been on a list makes no difference to any later answer, however that pass was cut into pieces.
 8. Following a move list, at once or a move at a time between sweeps, never makes a book seem missing.
+9. A book is never called missing while it's set aside, or because of a scan that began before it was known to have left its place.
+10. A book is in one place or on one shelf at most, and a confirmed change to a place is never lost.
+11. A book that's gone from a place is called missing once I've swept that place and then scanned all the shelves that it belongs on.
 
 ## Other rules
 - Shelves' ranges may overlap, as when copies run over from one to the next. Such a book may stand on either. One that's on neither is sent to the shelf whose range begins first.
 - A book that's in no shelf's range is never called missing.
 - Changing a shelf's range or removing it forgets its scan, and those of the shelves that overlapped its old range. A sweep that's under way on one of them gets `ERR stale`.
-- A loan, a return or a new call number takes a book off its shelf until it's next read. A scan never ends a loan.
-- A read is ignored if the desk, or a sweep that ends first, accounts for that book between the read and `DONE`. Removing the shelf where it was `found` counts as that too. A sweep that's left with fewer than two reads gets `ERR stale`.
+- A loan, a return, a new call number or being set aside takes a book off its shelf until it's next read there. A scan never ends a loan.
+- A read is ignored if the desk, or a sweep that ends first, accounts for that book between the read and `DONE`. `PUT` counts as that, and so does removing the shelf where it was `found`. A shelf's sweep that's left with fewer than two reads gets `ERR stale`.
 - A book is `unknown` if it wasn't in the catalog when it was read. It's listed until a sweep passes its place without it, except while its id is in the catalog.
 - The desk is always believed, so lending a book that's on loan, or returning one that isn't, is accepted.
 - A book stays `found` where it was last read until a sweep shows it gone from a `scanned` shelf that had it, or the whole shelf has been swept without it since that read.
@@ -30,3 +33,9 @@
 - On a shelf that's swept again in pieces, two pieces that share only one book leave that spot as old as the scan before, until a later sweep passes it with two books or an end on each side.
 - A sweep gets `ERR full` if the shelf's unjoined sweeps would hold over 1,000 books, or over 2,000 would be `found` on it. A sweep of the whole shelf clears both.
 - `DONE` can't be a book's id.
+- Removing a place, or sweeping it without a book, doesn't account for that book. So a read of it in a sweep that's under way elsewhere still counts.
+- A new call number in the middle of a place's sweep doesn't put a book there. One that was already there stays just if the sweep reads it, before or after.
+- A lent book that was read at a place takes up room there, and an `unknown` one doesn't. A book that's already in a full place can be put or returned there again.
+- A place's sweep gets `ERR full` if it reads over 1,000 ids, or if the books put there meanwhile would take the place over 1,000.
+- `SWEEP`, `REPORT` and `REMOVE` get `ERR no_shelf` for a name that's neither a shelf's nor a place's. A sweep whose place is removed gets `ERR no_place`, or `ERR stale` if it has been added again.
+- `RETURN id place` gets `ERR bad`, and returns nothing, if no place could have that name.
