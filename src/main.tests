@@ -716,6 +716,48 @@ test "at most two thousand books are found on a shelf, until a whole sweep clear
   })
 }
 
+// Books b1 to b5 belong on shelf A, and c1 on shelf B. The places are show and cart.
+fn with_places(scenario: fn()) {
+  with_server(() => {
+    tell(["SHELF A 100 | 199", "SHELF B 200 | 299"])
+    for n in 1..=5 { tell(["BOOK b{n} {100 + n} | T{n}"]) }
+
+    tell(["BOOK c1 201 | C1", "PLACE show", "PLACE cart"])
+    scenario()
+  })
+}
+
+test "places are added, removed, and listed in byte order, apart from the shelves" {
+  with_places(() => {
+    tell(["PLACE cart.2", "PLACE Mending", "PLACE cart-10", "PLACE cart", "REMOVE show"])
+    expect ask("PLACES")
+      == ["place Mending | 0", "place cart | 0", "place cart-10 | 0", "place cart.2 | 0"]
+    expect ask("SHELVES") == ["unscanned A | 100 | 199", "unscanned B | 200 | 299"]
+    expect send("desk", "REMOVE show") == "ERR no_shelf"
+    for line in ["PLACE", "PLACE a/b", "PLACE two words", "PLACES cart"] {
+      expect send("desk", line) == "ERR bad"
+    }
+  })
+}
+
+test "a shelf and a place can't have the same name" {
+  with_places(() => {
+    expect send("desk", "PLACE A") == "ERR taken"
+    expect send("desk", "SHELF cart 300 | 399") == "ERR taken"
+    tell(["REMOVE A", "REMOVE cart", "PLACE A", "SHELF cart 300 | 399"])
+  })
+}
+
+test "there's room for a hundred places" {
+  with_places(() => {
+    for n in 3..=100 { tell(["PLACE p{n}"]) }
+
+    expect send("desk", "PLACE extra") == "ERR full"
+    expect send("desk", "PLACE A") == "ERR taken"
+    tell(["PLACE cart", "REMOVE show", "PLACE extra"])
+  })
+}
+
 test "a loan that can't be saved isn't confirmed or shown" {
   with_server(() => {
     tell(["BOOK b1 520 SAG | Cosmos"])

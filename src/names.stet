@@ -3,6 +3,7 @@
 
 pub type BookId = Text where is_name(it) and it != "DONE"  // That word ends a sweep.
 pub type ShelfName = Text where is_name(it)
+pub type PlaceName = ShelfName  // No shelf and place have the same one.
 pub type Title = Text where is_title(it)
 
 // A count of the events so far, which puts loans, returns and sweeps in order whatever the clock

@@ -1,6 +1,6 @@
 // Parses a line into a request. README.md describes the protocol.
 import ./call_numbers { CallNumber, Range }
-import ./names { BookId, ShelfName, Title }
+import ./names { BookId, PlaceName, ShelfName, Title }
 import ./rejection { Rejection }
 import ./stretches { Mark }
 
@@ -12,9 +12,10 @@ pub type Command =
   | lend(BookId)
   | take_back(BookId)
   | put_shelf(ShelfName, Range)
-  | remove_shelf(ShelfName)
+  | put_place(PlaceName)
+  | remove(ShelfName)  // a shelf or a place
 
-pub type Query = find(BookId) | shelves | missing | report(ShelfName)
+pub type Query = find(BookId) | shelves | places | missing | report(ShelfName)
 
 pub fn parse(line: [u8]) -> Request {
   (verb, rest) = line.trim().cut(' ')
@@ -32,12 +33,14 @@ pub fn parse(line: [u8]) -> Request {
       range = Range.of(call_number(first), call_number(last)) else fail Rejection.bad
       :command(:put_shelf(shelf_name(name), range))
     }
-    "REMOVE" => :command(:remove_shelf(shelf_name(arguments)))
+    "PLACE" => :command(:put_place(place_name(arguments)))
+    "REMOVE" => :command(:remove(shelf_name(arguments)))
     "SWEEP" => :sweep(shelf_name(arguments))
     "FIND" => :query(:find(book_id(arguments)))
     "REPORT" => :query(:report(shelf_name(arguments)))
     "MISSING" => if arguments.is_empty() { :query(:missing) } else { fail Rejection.bad }
     "SHELVES" => if arguments.is_empty() { :query(:shelves) } else { fail Rejection.bad }
+    "PLACES" => if arguments.is_empty() { :query(:places) } else { fail Rejection.bad }
     else => fail Rejection.unknown
   }
 }
@@ -66,6 +69,8 @@ fn text(field: [u8]) -> Str { field.trim().utf8() else fail Rejection.bad }
 fn book_id(field: [u8]) -> BookId { BookId.of(text(field)) else fail Rejection.bad }
 
 fn shelf_name(field: [u8]) -> ShelfName { ShelfName.of(text(field)) else fail Rejection.bad }
+
+fn place_name(field: [u8]) -> PlaceName { shelf_name(field) }
 
 fn book_title(field: [u8]) -> Title { Title.of(text(field)) else fail Rejection.bad }
 

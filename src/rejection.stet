@@ -1,8 +1,10 @@
 // Why a request was rejected. The client gets "ERR" and the case's name.
 pub type Rejection =
-  | unknown   // There's no such command.
-  | bad       // An argument is malformed, or a sweep is too short or runs past an end.
-  | no_book   // The catalog has no such book.
+  | unknown  // There's no such command.
+  | bad  // An argument is malformed, or a sweep is too short or runs past an end.
+  | no_book  // The catalog has no such book.
   | no_shelf  // There's no such shelf.
-  | stale     // What happened during the sweep has made it out of date.
-  | full      // There would be too many books or shelves, or too many books on a shelf.
+  | no_place  // There's no such place.
+  | taken  // A shelf and a place would have the same name.
+  | stale  // What happened during the sweep has made it out of date.
+  | full  // There would be too many books, shelves or places, or too many books in one of those.

@@ -34,6 +34,7 @@ pub fn run(state: State, query: Query) -> List<Text> {
   match query {
     :find(id) => [find(state, id)]
     :shelves => state.summaries().map(shelf => describe_shelf(shelf))
+    :places => state.places.all().keys().map(name => "place {name} | 0")
     :missing => list_missing(state)
     :report(name) => report(state, name)
   }

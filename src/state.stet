@@ -1,13 +1,14 @@
 // The stored data, and the changes that can be made to it. Each change edits a draft, which is
 // discarded if the change is rejected.
-part state_moves, state_rules, state_sweeps
+part state_moves, state_places, state_rules, state_sweeps
 
 import server/saved_state
 import server/store
 import ./books { Book }
 import ./call_numbers { CallNumber, Range }
 import ./moves { Entry, Move, Plan }
-import ./names { BookId, ShelfName, Tick, Title }
+import ./names { BookId, PlaceName, ShelfName, Tick, Title }
+import ./places { Place }
 import ./rejection { Rejection }
 import ./shelves { Progress, Shelf, Summary }
 import ./stretches { Mark, Stretch }
@@ -15,6 +16,7 @@ import ./sweeps { max_books_per_shelf, Read, Sweep }
 
 const max_books = 200_000
 const max_shelves = 5_000
+const max_places = 100
 
 // This leaves room for the books that have left a shelf, until it's scanned to the end.
 const max_sightings_per_shelf = 2 * max_books_per_shelf
@@ -33,6 +35,7 @@ pub type State {
   pub readonly books: store.Table<BookId, Book, store.InMemory, BookIndexes> =
     store.Table(max_rows: max_books),
   pub readonly shelves: store.Table<ShelfName, Shelf> = store.Table(max_rows: max_shelves),
+  pub readonly places: store.Table<PlaceName, Place> = store.Table(max_rows: max_places),
 }
 
 pub State is store.Tables
@@ -251,6 +254,8 @@ pub fn State.put_shelf(edit self, name: ShelfName, range: Range) {
 
     // Other shelves' reports will say that these are here, and she may fetch them.
     @mark_misplaced(@ids_sighted_on(name).filter(id => not @belongs_in(id, range)))
+  } else if @places.has(name) {
+    fail Rejection.taken
   } else if @shelves.size() >= max_shelves {
     fail Rejection.full
   }

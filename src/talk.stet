@@ -192,6 +192,11 @@ inline fn apply(edit state: State, command: Command) {
     :lend(id) => state.set_on_loan(id, true)
     :take_back(id) => state.set_on_loan(id, false)
     :put_shelf(name, range) => state.put_shelf(name, range)
-    :remove_shelf(name) => state.remove_shelf(name)
+    :put_place(name) => state.put_place(name)
+    :remove(name) => if state.places.has(name) {
+      state.remove_place(name)
+    } else {
+      state.remove_shelf(name)
+    }
   }
 }

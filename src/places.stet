@@ -1,0 +1,7 @@
+// A place holds books in no order and has no range, as the returns trolley or a display does. Each
+// book's own record says which place it's in.
+import ./names { Tick }
+
+pub data Place {
+  reset_at: Tick,  // when it was added or last swept. A sweep that began before then doesn't count.
+}
