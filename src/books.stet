@@ -1,6 +1,6 @@
 // What's known about one copy of a book.
 import ./call_numbers { CallNumber }
-import ./names { ShelfName, Tick, Title }
+import ./names { PlaceName, ShelfName, Tick, Title }
 
 // The book was read on this shelf, and nothing since has shown that it left.
 pub data Sighting {
@@ -9,16 +9,28 @@ pub data Sighting {
   needs_new_read: Bool = false,  // It's known to have been out of place at that read.
 }
 
+// The book was put or read at this place, and nothing since has shown that it left.
+pub data Placement { place: PlaceName, at: Tick }
+
 pub data Book {
   call_number: CallNumber,
   title: Title,
   is_on_loan: Bool = false,
   sighting: Sighting? = none,
   accounted_at: Tick,  // The latest time when it's known to have been in the library or on loan.
+  placement: Placement? = none,
+
+  // When it last left a place for nowhere known. Nobody saw it then, so this doesn't put a read out
+  // of date, as a later `accounted_at` does.
+  left_place_at: Tick = 0,
 }
 
 pub spec fn Book.has_same_entry(self, other: Book) -> Bool {
   @call_number == other.call_number and @title == other.title and @is_on_loan == other.is_on_loan
+}
+
+pub spec fn Book.has_same_placement(self, other: Book) -> Bool {
+  @placement == other.placement and @left_place_at == other.left_place_at
 }
 
 // Nothing has happened to the book, except that it may have come onto the move list.
@@ -26,12 +38,17 @@ pub spec fn Book.is_as_before(self, earlier: Book) -> Bool {
   @has_same_entry(earlier)
     and @accounted_at == earlier.accounted_at
     and @sighting?.shelf == earlier.sighting?.shelf
+    and @has_same_placement(earlier)
     and (if earlier.is_misplaced() { @is_misplaced() })
     and if earlier.needs_new_read() { @needs_new_read() }
 }
 
 pub fn Book.is_on(self, shelf: ShelfName) -> Bool {
   @sighting is some(seen) and seen.shelf == shelf
+}
+
+pub fn Book.is_at(self, place: PlaceName) -> Bool {
+  @placement is some(aside) and aside.place == place
 }
 
 pub fn Book.is_misplaced(self) -> Bool { @sighting is some(seen) and seen.is_misplaced }
@@ -49,6 +66,7 @@ pub fn Book.record_read(edit self, shelf: ShelfName, read_at: Tick, now: Tick) {
   // The desk or another scanner has had the book since, so the read is out of date.
   if @accounted_at > read_at { return }
   @sighting = Sighting { shelf }
+  @placement = none
   @accounted_at = now
 }
 
@@ -74,4 +92,10 @@ pub fn Book.record_gone(edit self, begun_at: Tick) {
   // The librarian was told to move it, and may have done so after she last swept its proper place.
   if @is_misplaced() { @accounted_at = max(@accounted_at, begun_at) }
   @sighting = none
+}
+
+// Records that it's no longer in its place, and that nobody knows where it went.
+pub fn Book.leave_place(edit self, now: Tick) {
+  @placement = none
+  @left_place_at = now
 }

@@ -453,7 +453,8 @@ test "nor is one that only came onto the move list when other books left the she
   with_library(() => {
     expect sweep("A", "[ c d e a b ]") == "OK scanned"
     expect sweep("A", "a b ]") == "OK scanned"
-    match each("LOAN", "RETURN", "WITHDRAW", "BOOK", "SWEEP") {
+    match each("LOAN", "RETURN", "WITHDRAW", "BOOK", "SWEEP", "PUT") {
+      "PUT" => tell(["PLACE cart", "PUT d cart", "PUT e cart"])
       "BOOK" => tell(["BOOK d 700 | Dogs", "BOOK e 710 | Eels"])
       "SWEEP" => expect sweep("B", "d e") == "OK partial"
       verb => tell(["{verb} d", "{verb} e"])
@@ -479,7 +480,8 @@ test "nor do two that only came onto the move list when other books left the she
   with_library(() => {
     tell(["BOOK a2 110 | Apes", "BOOK f 510 | Fish", "BOOK w 570 | Wasps"])
     expect sweep("A", "[ c d e f a a2 b w ]") == "OK scanned"
-    match each("LOAN", "RETURN", "WITHDRAW", "BOOK", "SWEEP") {
+    match each("LOAN", "RETURN", "WITHDRAW", "BOOK", "SWEEP", "PUT") {
+      "PUT" => tell(["PLACE cart", "PUT e cart", "PUT f cart"])
       "BOOK" => tell(["BOOK e 700 | Eels", "BOOK f 710 | Fish"])
       "SWEEP" => expect sweep("B", "e f") == "OK partial"
       verb => tell(["{verb} e", "{verb} f"])
@@ -620,7 +622,8 @@ test "nor of one that it read out of place, though the books that it had to pass
     tell(["SHELF B 200 | 299", "RETURN b10"])
     expect sweep("A", "b1 b2 b5 b6 b7 b8 b9 b3 b4 b10 ]") == "OK partial"
     leaving = List.filled_by(each(4, 5), i => "b{5 + i}")
-    match each("LOAN", "RETURN", "WITHDRAW", "BOOK", "SWEEP") {
+    match each("LOAN", "RETURN", "WITHDRAW", "BOOK", "SWEEP", "PUT") {
+      "PUT" => for id in leaving { tell(["PLACE cart", "PUT {id} cart"]) }
       "BOOK" => for id in leaving { tell(["BOOK {id} 200 | Other"]) }
       "SWEEP" => expect sweep("B", leaving.join(" ")) == "OK partial"
       verb => for id in leaving { tell(["{verb} {id}"]) }
@@ -755,6 +758,87 @@ test "there's room for a hundred places" {
     expect send("desk", "PLACE extra") == "ERR full"
     expect send("desk", "PLACE A") == "ERR taken"
     tell(["PLACE cart", "REMOVE show", "PLACE extra"])
+  })
+}
+
+test "a book can only be put in a place that exists, and not while it's on loan" {
+  with_places(() => {
+    expect send("desk", "PUT zz attic") == "ERR no_book"
+    expect send("desk", "PUT b1 A") == "ERR no_place"
+    tell(["LOAN b1"])
+    expect send("desk", "PUT b1 attic") == "ERR no_place"
+    expect send("desk", "PUT b1 cart") == "ERR on_loan"
+    for line in ["PUT", "PUT b2", "PUT b2 a/b", "PUT b2 cart show"] {
+      expect send("desk", line) == "ERR bad"
+    }
+
+    expect ask("PLACES") == ["place cart | 0", "place show | 0"]
+  })
+}
+
+test "a book that's set aside leaves its shelf, and stays aside until its place is removed" {
+  with_places(() => {
+    expect sweep("A", "[ b5 b1 b2 b3 b4 ]") == "OK scanned"
+    tell(["PUT b5 show"])
+    expect ask("REPORT A") == ["scanned A | 100 | 199", "aside b5 | 105 | T5 | at show"]
+
+    tell(["BOOK b5 205 | T5"])
+    expect sweep("B", "[ c1 ]") == "OK scanned"
+    expect ask("FIND b5") == ["aside b5 | 205 | T5 | at show"]
+
+    tell(["REMOVE show"])
+    expect ask("FIND b5") == ["unscanned b5 | 205 | T5"]
+    expect ask("SHELVES") == ["scanned A | 100 | 199", "scanned B | 200 | 299"]
+
+    tell(["PLACE show"])
+    expect sweep("B", "[ c1 ]") == "OK scanned"
+    expect missing_ids() == "b5"
+  })
+}
+
+test "a book leaves its place when it's lent, returned, withdrawn, put elsewhere or shelved" {
+  with_places(() => {
+    tell(["PUT b1 cart", "PUT b2 cart"])
+    expect sweep("A", "[ b3 b4 b5 ]") == "OK scanned"
+    (commands, line) = each(
+      ("LOAN b1", "on-loan b1 | 101 | T1"),
+      ("RETURN b1", "unscanned b1 | 101 | T1"),
+      ("WITHDRAW b1,BOOK b1 101 | T1", "unscanned b1 | 101 | T1"),
+      ("PUT b1 show", "aside b1 | 101 | T1 | at show"),
+      ("SWEEP", "found b1 | 101 | T1 | on B"),
+    )
+    if commands == "SWEEP" {
+      expect sweep("B", "b1 c1") == "OK partial"
+    } else {
+      tell(commands.split(',').list())
+    }
+
+    expect ask("FIND b1") == [line]
+    expect ask("PLACES")[0] == "place cart | 1"
+  })
+}
+
+test "a book that's set aside after it's read on a shelf stays aside" {
+  with_places(() => {
+    expect send("scanner", "SWEEP A\n[\nb2\nb1") == "OK"
+    tell(["PUT b2 show"])
+    expect send("scanner", "b3\nb4\nb5\n]\nDONE") == "OK scanned"
+    expect ask("REPORT A") == ["scanned A | 100 | 199", "aside b2 | 102 | T2 | at show"]
+  })
+}
+
+// Adds the books u1 to u1000, and puts them in the cart.
+fn fill_cart() {
+  for n in 1..=1_000 { tell(["BOOK u{n} 300 | U", "PUT u{n} cart"]) }
+}
+
+test "a place has room for a thousand books" {
+  with_places(() => {
+    fill_cart()
+    expect send("desk", "PUT b2 cart") == "ERR full"
+    tell(["PUT u7 cart", "PLACE cart"])
+    expect ask("PLACES") == ["place cart | 1000", "place show | 0"]
+    tell(["PUT u7 show", "PUT b2 cart"])
   })
 }
 

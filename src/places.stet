@@ -2,6 +2,8 @@
 // book's own record says which place it's in.
 import ./names { Tick }
 
+pub const max_books_per_place = 1_000
+
 pub data Place {
   reset_at: Tick,  // when it was added or last swept. A sweep that began before then doesn't count.
 }

@@ -11,6 +11,7 @@ pub type Command =
   | withdraw(BookId)
   | lend(BookId)
   | take_back(BookId)
+  | set_aside(BookId, PlaceName)
   | put_shelf(ShelfName, Range)
   | put_place(PlaceName)
   | remove(ShelfName)  // a shelf or a place
@@ -28,6 +29,10 @@ pub fn parse(line: [u8]) -> Request {
     "WITHDRAW" => :command(:withdraw(book_id(arguments)))
     "LOAN" => :command(:lend(book_id(arguments)))
     "RETURN" => :command(:take_back(book_id(arguments)))
+    "PUT" => {
+      (id, some(place)) = arguments.cut(' ') else fail Rejection.bad
+      :command(:set_aside(book_id(id), place_name(place)))
+    }
     "SHELF" => {
       (name, first, last) = three_fields(arguments)
       range = Range.of(call_number(first), call_number(last)) else fail Rejection.bad

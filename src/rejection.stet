@@ -5,6 +5,7 @@ pub type Rejection =
   | no_book  // The catalog has no such book.
   | no_shelf  // There's no such shelf.
   | no_place  // There's no such place.
+  | on_loan  // The book can't be set aside until it's returned.
   | taken  // A shelf and a place would have the same name.
   | stale  // What happened during the sweep has made it out of date.
   | full  // There would be too many books, shelves or places, or too many books in one of those.

@@ -2,23 +2,24 @@
 import ./books { Book }
 import ./missing { Standing }
 import ./moves { Entry, Move, Place }
-import ./names { BookId, ShelfName }
+import ./names { BookId, PlaceName, ShelfName }
 import ./protocol { Query }
 import ./shelves { Shelf, Summary }
 import ./state { State }
 import ./stretches { Mark }
 
-// The book isn't lent or on any shelf, and wherever it belongs has all been swept since it was last
-// accounted for.
+// The book isn't lent, set aside or on any shelf, and wherever it belongs has all been swept since
+// it was last accounted for, and since it last left a place.
 spec fn may_be_called_missing(state: State, book: Book) -> Bool {
   not book.is_on_loan
     and book.sighting is none
+    and book.placement is none
     and (any name: ShelfName {
       state.shelves.row(name) is some(shelf) and shelf.range.holds(book.call_number)
     })
     and every name: ShelfName {
       if state.shelves.row(name) is some(shelf) and shelf.range.holds(book.call_number) {
-        shelf.is_all_covered(book.accounted_at)
+        shelf.is_all_covered(max(book.accounted_at, book.left_place_at))
       }
     }
 }
@@ -34,7 +35,8 @@ pub fn run(state: State, query: Query) -> List<Text> {
   match query {
     :find(id) => [find(state, id)]
     :shelves => state.summaries().map(shelf => describe_shelf(shelf))
-    :places => state.places.all().keys().map(name => "place {name} | 0")
+    :places =>
+      state.places.all().keys().map(name => describe_contents(name, books_aside(state, name).size))
     :missing => list_missing(state)
     :report(name) => report(state, name)
   }
@@ -111,6 +113,11 @@ fn list_for_desk(state: State, shelf: Shelf) -> List<Text> {
   lines
 }
 
+// A book that's still on loan isn't aside, though it may have been read there.
+fn books_aside(state: State, name: PlaceName) -> List<(BookId, Book)> {
+  state.ids_at(name).map(id => (id, state.book(id))).filter(((_, book)) => not book.is_on_loan)
+}
+
 spec fn is_line_for(line: Text, state: State, name: ShelfName, move: Move) -> Bool {
   any place: Text {
     describe_move(state, move.entry, place) returns text
@@ -185,6 +192,7 @@ fn describe_standing(id: BookId, book: Book, standing: Standing) -> Text {
   match standing {
     :on_loan => "on-loan {entry}"
     :found(shelf) => "found {entry} | on {shelf}"
+    :aside(place) => "aside {entry} | at {place}"
     :missing => "missing {entry}"
     :unscanned => "unscanned {entry}"
     :no_shelf => "no-shelf {entry}"
@@ -202,5 +210,7 @@ fn spell(mark: Mark) -> Str {
 fn describe_shelf(shelf: Summary) -> Text {
   "{shelf.progress.name} {shelf.name} | {shelf.range.first.label} | {shelf.range.last.label}"
 }
+
+fn describe_contents(name: PlaceName, count: Size) -> Text { "place {name} | {count}" }
 
 fn describe(id: BookId, book: Book) -> Text { "{id} | {book.call_number.label} | {book.title}" }

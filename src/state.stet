@@ -4,11 +4,11 @@ part state_moves, state_places, state_rules, state_sweeps
 
 import server/saved_state
 import server/store
-import ./books { Book }
+import ./books { Book, Placement }
 import ./call_numbers { CallNumber, Range }
 import ./moves { Entry, Move, Plan }
 import ./names { BookId, PlaceName, ShelfName, Tick, Title }
-import ./places { Place }
+import ./places { max_books_per_place, Place }
 import ./rejection { Rejection }
 import ./shelves { Progress, Shelf, Summary }
 import ./stretches { Mark, Stretch }
@@ -21,12 +21,17 @@ const max_places = 100
 // This leaves room for the books that have left a shelf, until it's scanned to the end.
 const max_sightings_per_shelf = 2 * max_books_per_shelf
 
-data BookIndexes { call_number: store.Index<Text>, shelf: store.Index<ShelfName> }
+data BookIndexes {
+  call_number: store.Index<Text>,
+  shelf: store.Index<ShelfName>,
+  place: store.Index<PlaceName>,
+}
 
 BookIndexes is store.Indexes<BookId, Book> {
   fn add_keys(edit self, _id: BookId, book: Book) {
     @call_number.add(book.call_number.key)
     if book.sighting is some(seen) { @shelf.add(seen.shelf) }
+    if book.placement is some(aside) { @place.add(aside.place) }
   }
 }
 
@@ -84,7 +89,8 @@ pub fn State.each_book(self, within: Range?, visit: fn(BookId, Book)) {
   for row in take rows { visit(row.key(), row.value()) }
 }
 
-// Adds a book, or corrects its entry.
+// Adds a book, or corrects its entry. A new call number takes it off its shelf, but leaves it in
+// its place.
 pub fn State.put_book(edit self, id: BookId, call_number: CallNumber, title: Title) {
   claim @clock == old @clock + 1 and identical(@shelves, old @shelves)
   claim @has_other_books_as_in(old self, id)
@@ -133,7 +139,10 @@ pub fn State.set_on_loan(edit self, id: BookId, is_on_loan: Bool) {
 
   now = @next_tick()
   @take_off_shelf(id, now)
-  _ = @books.update(id, book => { book.is_on_loan = is_on_loan })
+  _ = @books.update(id, book => {
+    book.is_on_loan = is_on_loan
+    book.placement = none
+  })
 }
 
 fn State.take_off_shelf(edit self, id: BookId, now: Tick) {

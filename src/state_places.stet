@@ -13,5 +13,28 @@ pub fn State.put_place(edit self, name: PlaceName) {
 
 pub fn State.remove_place(edit self, name: PlaceName) {
   if not @places.has(name) { fail Rejection.no_place }
+
+  now = @next_tick()
   @places.remove(name)
+  for id in @ids_at(name) { _ = @books.update(id, book => book.leave_place(now)) }
+}
+
+// This includes the books that are still on loan.
+pub fn State.ids_at(self, name: PlaceName) -> List<BookId> {
+  @books.all_with_key(it => it.place, name).keys()
+}
+
+fn State.has_room_for(self, id: BookId, name: PlaceName) -> Bool {
+  @book(id).is_at(name) or @books.count_by(it => it.place, name) < max_books_per_place
+}
+
+pub fn State.set_aside(edit self, id: BookId, name: PlaceName) {
+  is_on_loan = @book(id).is_on_loan
+  if not @places.has(name) { fail Rejection.no_place }
+  if is_on_loan { fail Rejection.on_loan }
+  if not @has_room_for(id, name) { fail Rejection.full }
+
+  now = @next_tick()
+  @take_off_shelf(id, now)
+  _ = @books.update(id, book => { book.placement = Placement { place: name, at: now } })
 }

@@ -191,6 +191,7 @@ inline fn apply(edit state: State, command: Command) {
     :withdraw(id) => state.withdraw(id)
     :lend(id) => state.set_on_loan(id, true)
     :take_back(id) => state.set_on_loan(id, false)
+    :set_aside(id, place) => state.set_aside(id, place)
     :put_shelf(name, range) => state.put_shelf(name, range)
     :put_place(name) => state.put_place(name)
     :remove(name) => if state.places.has(name) {
