@@ -827,6 +827,31 @@ test "a book that's set aside after it's read on a shelf stays aside" {
   })
 }
 
+test "a book that's returned to the trolley isn't missing, even after a restart" {
+  with_places(() => {
+    tell(["LOAN b3", "RETURN b3 cart"])
+    expect sweep("A", "[ b1 b2 b4 b5 ]") == "OK scanned"
+    power_loss()
+    start([])
+    expect ask("MISSING") == []
+    expect ask("REPORT A") == ["scanned A | 100 | 199", "aside b3 | 103 | T3 | at cart"]
+
+    expect sweep_from("later", "A", "[ b1 b2 b3 b4 b5 ]") == "OK scanned"
+    expect ask("FIND b3") == ["found b3 | 103 | T3 | on A"]
+    expect ask("PLACES") == ["place cart | 0", "place show | 0"]
+  })
+}
+
+test "a return to a place that doesn't exist is a plain return" {
+  with_places(() => {
+    tell([each("LOAN b1", "PUT b1 show")])
+    expect send("desk", "RETURN b1 {each("attic", "A")}") == "OK unplaced"
+    expect ask("FIND b1") == ["unscanned b1 | 101 | T1"]
+    expect send("desk", "RETURN zz cart") == "ERR no_book"
+    expect send("desk", "RETURN b1 cart show") == "ERR bad"
+  })
+}
+
 // Adds the books u1 to u1000, and puts them in the cart.
 fn fill_cart() {
   for n in 1..=1_000 { tell(["BOOK u{n} 300 | U", "PUT u{n} cart"]) }
@@ -836,7 +861,11 @@ test "a place has room for a thousand books" {
   with_places(() => {
     fill_cart()
     expect send("desk", "PUT b2 cart") == "ERR full"
-    tell(["PUT u7 cart", "PLACE cart"])
+    tell(["PUT u7 cart", "RETURN u8 cart", "LOAN b1"])
+    expect send("desk", "RETURN b1 cart") == "OK unplaced"
+    expect ask("FIND b1") == ["unscanned b1 | 101 | T1"]
+
+    tell(["PLACE cart"])
     expect ask("PLACES") == ["place cart | 1000", "place show | 0"]
     tell(["PUT u7 show", "PUT b2 cart"])
   })
@@ -872,6 +901,18 @@ test "whatever fails, a confirmed return is kept" {
     found = ask("FIND b1")
     expect found == ["no-shelf b1 | 520 SAG | Cosmos"]
       or (reply != "OK" and found == ["on-loan b1 | 520 SAG | Cosmos"])
+  })
+}
+
+test "whatever fails, a return to a place is saved whole or not at all, and a confirmed one is kept" {
+  with_places(() => {
+    tell(["LOAN b1"])
+    reply = simulate(() => send("desk", "RETURN b1 cart"))
+    power_loss()
+    start([])
+    found = ask("FIND b1")
+    expect found == ["aside b1 | 101 | T1 | at cart"]
+      or (reply != "OK" and found == ["on-loan b1 | 101 | T1"])
   })
 }
 

@@ -11,6 +11,7 @@ pub type Command =
   | withdraw(BookId)
   | lend(BookId)
   | take_back(BookId)
+  | take_back_to(BookId, PlaceName)
   | set_aside(BookId, PlaceName)
   | put_shelf(ShelfName, Range)
   | put_place(PlaceName)
@@ -28,7 +29,10 @@ pub fn parse(line: [u8]) -> Request {
     }
     "WITHDRAW" => :command(:withdraw(book_id(arguments)))
     "LOAN" => :command(:lend(book_id(arguments)))
-    "RETURN" => :command(:take_back(book_id(arguments)))
+    "RETURN" => match arguments.cut(' ') {
+      (id, some(place)) => :command(:take_back_to(book_id(id), place_name(place)))
+      (id, none) => :command(:take_back(book_id(id)))
+    }
     "PUT" => {
       (id, some(place)) = arguments.cut(' ') else fail Rejection.bad
       :command(:set_aside(book_id(id), place_name(place)))

@@ -38,3 +38,12 @@ pub fn State.set_aside(edit self, id: BookId, name: PlaceName) {
   @take_off_shelf(id, now)
   _ = @books.update(id, book => { book.placement = Placement { place: name, at: now } })
 }
+
+// Records a return, and sets the book aside if it can. The return stands either way, since the desk
+// has the book. Returns false if it isn't set aside.
+pub fn State.take_back_to(edit self, id: BookId, name: PlaceName) -> Bool {
+  @set_on_loan(id, false)
+  if not @places.has(name) or not @has_room_for(id, name) { return false }
+  @set_aside(id, name)
+  true
+}

@@ -26,6 +26,10 @@ pub const options: listener.Options = listener.Options {
 
 type Session = taking_requests | sweeping(Sweep)
 
+type Outcome =
+  | done
+  | unplaced  // The book was returned, but couldn't be set aside.
+
 pub fn handle_connection(edit connection: listener.Connection, tokens: config.Tokens?) {
   if tokens is some(known) and not sign_in(edit connection, known) { return }
 
@@ -110,9 +114,9 @@ fn respond(edit session: Session, line: [u8]) -> Text? {
       state = database.state()
       cores.compute(() => listing(reports.run(state, query))) else "ERR busy"
     }
-    :command(command) => {
-      save_command(command)
-      "OK"
+    :command(command) => match save_command(command) {
+      :done => "OK"
+      :unplaced => "OK unplaced"
     }
   }
 }
@@ -124,7 +128,7 @@ fn save_sweep(sweep: Sweep) -> Progress {
   database.change(rules.no_caller(), (state, _) => state.finish_sweep(sweep))
 }
 
-fn save_command(command: Command) {
+fn save_command(command: Command) -> Outcome {
   claim if succeeds { saved_state.Database.change returned _ }
   claim if succeeds { apply(_, command) returned _ }
 
@@ -138,7 +142,11 @@ fn listing(lines: [Text]) -> Text {
   reply
 }
 
-inline fn apply(edit state: State, command: Command) {
+spec fn is_return_of(command: Command, id: BookId) -> Bool {
+  command is :take_back(returned) | :take_back_to(returned, _) and returned == id
+}
+
+inline fn apply(edit state: State, command: Command) -> Outcome {
   // Only a loan starts one, and only a return or a withdrawal ends one.
   claim if succeeds {
     every id: BookId {
@@ -146,7 +154,7 @@ inline fn apply(edit state: State, command: Command) {
         == if command == :lend(id) {
           true
         } else {
-          (old state).is_lent(id) and command != :take_back(id) and command != :withdraw(id)
+          (old state).is_lent(id) and not is_return_of(command, id) and command != :withdraw(id)
         }
     }
   }
@@ -171,12 +179,12 @@ inline fn apply(edit state: State, command: Command) {
   }
 
   // A loan or a return is dated now, even if it repeats the last.
-  claim if succeeds and command is :lend(id) | :take_back(id) {
+  claim if succeeds and command is :lend(id) | :take_back(id) | :take_back_to(id, _) {
     state.has_just_handled(id) and state.clock > old state.clock
   }
 
   // It's accepted for any book in the catalog, and no scan so far counts against that book.
-  claim if (old state).is_valid() and command is :lend(id) | :take_back(id) {
+  claim if (old state).is_valid() and command is :lend(id) | :take_back(id) | :take_back_to(id, _) {
     succeeds == ((old state).books.row(id) is not none) and every name: ShelfName {
       if succeeds and state.shelves.row(name) is some(shelf) and state.books.row(id) is some(book) {
         not shelf.is_all_covered(book.accounted_at)
@@ -191,6 +199,7 @@ inline fn apply(edit state: State, command: Command) {
     :withdraw(id) => state.withdraw(id)
     :lend(id) => state.set_on_loan(id, true)
     :take_back(id) => state.set_on_loan(id, false)
+    :take_back_to(id, place) => if not state.take_back_to(id, place) { return :unplaced }
     :set_aside(id, place) => state.set_aside(id, place)
     :put_shelf(name, range) => state.put_shelf(name, range)
     :put_place(name) => state.put_place(name)
@@ -200,4 +209,6 @@ inline fn apply(edit state: State, command: Command) {
       state.remove_shelf(name)
     }
   }
+
+  :done
 }
