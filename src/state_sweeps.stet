@@ -17,8 +17,8 @@ pub fn State.finish_sweep(edit self, sweep: Sweep) -> Progress {
   // A point only counts as swept since some time if it already did, or if this sweep passed it and
   // began no earlier. A sweep doesn't count at all if the shelves were rearranged meanwhile.
   claim if succeeds {
-    (old @shelves).row(sweep.shelf) is some(was)
-      and @shelves.row(sweep.shelf) is some(now)
+    (old @shelves).row(sweep.name) is some(was)
+      and @shelves.row(sweep.name) is some(now)
       and now.range == was.range
       and sweep.begun_at >= was.reset_at
       and every point: List<Mark> {
@@ -33,11 +33,11 @@ pub fn State.finish_sweep(edit self, sweep: Sweep) -> Progress {
   // No other sweep that's under way on this shelf will count. So each one that's saved began after
   // the one before it ended, and really is the newer.
   claim if succeeds {
-    @shelves.row(sweep.shelf) is some(now) and now.reset_at > old @clock
+    @shelves.row(sweep.name) is some(now) and now.reset_at > old @clock
   }
 
   claim every other: ShelfName {
-    other == sweep.shelf or @shelves.row(other) == (old @shelves).row(other)
+    other == sweep.name or @shelves.row(other) == (old @shelves).row(other)
   }
 
   claim if succeeds {
@@ -74,7 +74,7 @@ pub fn State.finish_sweep(edit self, sweep: Sweep) -> Progress {
     }
   }
 
-  var shelf = @shelf(sweep.shelf)
+  var shelf = @shelf(sweep.name)
   if sweep.begun_at < shelf.reset_at { fail Rejection.stale }
 
   marks = sweep.reads.map(each => if each.mark is :book(id) and each.is_stray {
@@ -93,8 +93,8 @@ pub fn State.finish_sweep(edit self, sweep: Sweep) -> Progress {
   }
 
   // An earlier release may have saved a scan without ending the moves that it showed were made.
-  @end_moves(shelf, @ids_misplaced_on(sweep.shelf))
-  listed = @ids_misplaced_on(sweep.shelf)
+  @end_moves(shelf, @ids_misplaced_on(sweep.name))
+  listed = @ids_misplaced_on(sweep.name)
 
   // She was told to move these along this shelf, so they don't show where a sweep is.
   movable = Set.of(listed.filter(id => @belongs_in(id, shelf.range)).map(id => Mark.book(id)))
@@ -104,7 +104,7 @@ pub fn State.finish_sweep(edit self, sweep: Sweep) -> Progress {
 
   // A book that has left since it was read is gone from the earlier sweeps, so it would keep this
   // one from joining them.
-  remaining = swept.keeping(mark => @is_still_on(sweep.shelf, mark)) else fail Rejection.stale
+  remaining = swept.keeping(mark => @is_still_on(sweep.name, mark)) else fail Rejection.stale
   shelf.stretches = stretches.add_sweep(shelf.stretches, remaining, movable)
 
   @mark_moves(shelf)
@@ -117,10 +117,10 @@ pub fn State.finish_sweep(edit self, sweep: Sweep) -> Progress {
   }
 
   is_overfull = shelf.book_count() > max_books_per_shelf
-    or @books.count_by(it => it.shelf, sweep.shelf) > max_sightings_per_shelf
+    or @books.count_by(it => it.shelf, sweep.name) > max_sightings_per_shelf
   if is_overfull { fail Rejection.full }
 
-  @shelves.put(sweep.shelf, shelf)
+  @shelves.put(sweep.name, shelf)
   shelf.progress()
 }
 
@@ -160,27 +160,25 @@ spec fn State.has_recorded(
 
 fn State.record_reads(edit self, sweep: Sweep) {
   claim @clock == old @clock + 1 and identical(@shelves, old @shelves)
-  claim every id: BookId { @has_recorded(old self, sweep.shelf, sweep.reads, id) }
+  claim every id: BookId { @has_recorded(old self, sweep.name, sweep.reads, id) }
 
   now = @next_tick()
   var departures = Map<ShelfName, Set<BookId>>()
   for done, each in sweep.reads {
-    invariant every id: BookId {
-      @has_recorded(old self, sweep.shelf, sweep.reads[..done], id)
-    }
+    invariant every id: BookId { @has_recorded(old self, sweep.name, sweep.reads[..done], id) }
 
     :book(id) = each.mark else continue
     _ = @books.update(id, book => {
-      if book.sighting is some(seen) and seen.shelf != sweep.shelf {
+      if book.sighting is some(seen) and seen.shelf != sweep.name {
         departures.get_or_insert(seen.shelf, Set()).add(id)
       }
 
-      book.record_read(sweep.shelf, each.at, now)
+      book.record_read(sweep.name, each.at, now)
     })
   }
 
   for name, gone in departures {
-    invariant every id: BookId { @has_recorded(old self, sweep.shelf, sweep.reads, id) }
+    invariant every id: BookId { @has_recorded(old self, sweep.name, sweep.reads, id) }
 
     @note_departures(name, gone)
   }
@@ -190,7 +188,7 @@ spec fn State.has_lost(self, earlier: State, sweep: Sweep, id: BookId) -> Bool {
   earlier.books.row(id) is some(was)
     and @books.row(id) is some(book)
     and book.has_same_entry(was)
-    and was.is_on(sweep.shelf)
+    and was.is_on(sweep.name)
     and book.sighting is none
     and was.accounted_at <= book.accounted_at <= max(was.accounted_at, sweep.begun_at)
     and if was.is_misplaced() { book.accounted_at >= sweep.begun_at }
@@ -208,7 +206,7 @@ fn State.end_sightings_outside(edit self, whole: Stretch, placed: Set<Mark>, swe
 
   present = Set.of(whole.marks())
   swept_since = whole.swept_since()
-  for id in @ids_sighted_on(sweep.shelf) {
+  for id in @ids_sighted_on(sweep.name) {
     if present.has(:book(id)) { continue }
     _ = @books.update(id, book => {
       if placed.has(:book(id)) or swept_since >= book.accounted_at {

@@ -12,14 +12,14 @@ pub data Read {
 }
 
 pub type Sweep {
-  pub readonly shelf: ShelfName,
+  pub readonly name: ShelfName,
   pub readonly begun_at: Tick,
   pub readonly reads: List<Read> = [],
 }
   claim @reads.all_distinct(each => each.mark)
   claim every each in @reads { each.mark is not :stray(_) }
 
-pub fn Sweep.new(shelf: ShelfName, begun_at: Tick) -> Sweep { Sweep { shelf, begun_at } }
+pub fn Sweep.new(name: ShelfName, begun_at: Tick) -> Sweep { Sweep { name, begun_at } }
 
 // The scanner read one mark to the left of the point, and the next to its right.
 pub spec fn Sweep.passes(self, point: [Mark]) -> Bool {
