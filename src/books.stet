@@ -61,13 +61,22 @@ pub fn Book.take_off_shelf(edit self, now: Tick) {
   @accounted_at = now
 }
 
+// A read is out of date if the desk or another scanner has had the book since.
+fn Book.has_news_since(self, read_at: Tick) -> Bool { @accounted_at > read_at }
+
 // Records a read that was made at `read_at`, in a sweep that's now done.
 pub fn Book.record_read(edit self, shelf: ShelfName, read_at: Tick, now: Tick) {
-  // The desk or another scanner has had the book since, so the read is out of date.
-  if @accounted_at > read_at { return }
+  if @has_news_since(read_at) { return }
   @sighting = Sighting { shelf }
   @placement = none
   @accounted_at = now
+}
+
+// The same, for a sweep of a place.
+pub fn Book.record_read_at_place(edit self, place: PlaceName, read_at: Tick, now: Tick) {
+  if @has_news_since(read_at) { return }
+  @take_off_shelf(now)
+  @placement = Placement { place, at: now }
 }
 
 // Records that it's out of place where it was last read.

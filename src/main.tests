@@ -24,7 +24,7 @@ fn tell(commands: [Str]) {
 // Sends a whole sweep, whose reads are separated by spaces, and returns the reply to its end.
 fn sweep_from(scanner: Str, shelf: Str, reads: Str) -> Text {
   expect send(scanner, "SWEEP {shelf}") == "OK"
-  send(scanner, "{reads.replace(" ", "\n")}\nDONE")
+  send(scanner, "{reads} DONE".trim().replace(" ", "\n"))
 }
 
 fn sweep(shelf: Str, reads: Str) -> Text { sweep_from("scanner", shelf, reads) }
@@ -453,8 +453,12 @@ test "nor is one that only came onto the move list when other books left the she
   with_library(() => {
     expect sweep("A", "[ c d e a b ]") == "OK scanned"
     expect sweep("A", "a b ]") == "OK scanned"
-    match each("LOAN", "RETURN", "WITHDRAW", "BOOK", "SWEEP", "PUT") {
+    match each("LOAN", "RETURN", "WITHDRAW", "BOOK", "SWEEP", "PUT", "PLACE") {
       "PUT" => tell(["PLACE cart", "PUT d cart", "PUT e cart"])
+      "PLACE" => {
+        tell(["PLACE cart"])
+        expect sweep("cart", "d e") == "OK scanned"
+      }
       "BOOK" => tell(["BOOK d 700 | Dogs", "BOOK e 710 | Eels"])
       "SWEEP" => expect sweep("B", "d e") == "OK partial"
       verb => tell(["{verb} d", "{verb} e"])
@@ -852,6 +856,140 @@ test "a return to a place that doesn't exist is a plain return" {
   })
 }
 
+test "a book that's gone from a place is missing once the place and then its shelf are swept" {
+  with_places(() => {
+    tell(["PUT b2 show", "PUT b3 show"])
+    expect sweep("A", "[ b1 b4 b5 ]") == "OK scanned"
+    expect sweep("show", "b3") == "OK scanned"
+    expect ask("FIND b2") == ["unscanned b2 | 102 | T2"]
+    expect sweep("A", "[ b1 b4 b5 ]") == "OK scanned"
+    expect ask("MISSING") == ["missing b2 | 102 | T2"]
+
+    expect sweep("show", "b3") == "OK scanned"
+    expect missing_ids() == "b2"
+  })
+}
+
+test "a book that's read at a place leaves its shelf or its other place" {
+  with_places(() => {
+    expect sweep("A", "[ b5 b1 b2 b3 b4 ]") == "OK scanned"
+    tell(["PUT c1 show"])
+    expect sweep("cart", "c1 b5 c1") == "OK scanned"
+    expect ask("REPORT A") == ["scanned A | 100 | 199", "aside b5 | 105 | T5 | at cart"]
+    expect ask("PLACES") == ["place cart | 2", "place show | 0"]
+  })
+}
+
+test "what the desk does during a place's sweep stands" {
+  with_places(() => {
+    tell(["PUT b1 cart"])
+    expect send("scanner", "SWEEP cart\nb2\nb3\nb5") == "OK"
+    tell(["PUT b4 cart", "PUT b3 show", "RETURN b5", "PLACE cart"])
+    expect send("scanner", "b3\nDONE") == "OK scanned"
+    expect ask("REPORT A")[1..] == [
+      "unscanned b1 | 101 | T1",
+      "aside b2 | 102 | T2 | at cart",
+      "aside b3 | 103 | T3 | at show",
+      "aside b4 | 104 | T4 | at cart",
+      "unscanned b5 | 105 | T5",
+    ]
+  })
+}
+
+test "a book that's relabeled during a place's sweep stays if it was there and is read" {
+  with_places(() => {
+    tell(["PUT b1 cart", "PUT b2 cart", "PUT b3 cart"])
+    expect send("scanner", "SWEEP cart\nb1\nb4") == "OK"
+    for n in 1..=4 { tell(["BOOK b{n} 20{n} A | T{n}"]) }
+
+    expect send("scanner", "b2\nDONE") == "OK scanned"
+    expect ask("REPORT B")[2..] == [
+      "aside b1 | 201 A | T1 | at cart",
+      "aside b2 | 202 A | T2 | at cart",
+      "unscanned b3 | 203 A | T3",
+      "unscanned b4 | 204 A | T4",
+    ]
+  })
+}
+
+test "a scan that began before a book was known to have left its place doesn't make it missing" {
+  with_places(() => {
+    tell(["PUT b3 cart"])
+    expect send("slow", "SWEEP A\n[\nb1\nb2\nb4") == "OK"
+    expect sweep("cart", "") == "OK scanned"
+    expect send("slow", "b5\n]\nDONE") == "OK scanned"
+    expect ask("FIND b3") == ["unscanned b3 | 103 | T3"]
+    expect ask("MISSING") == []
+  })
+}
+
+test "nor does one that began before the place's sweep was done" {
+  with_places(() => {
+    tell(["PUT b3 cart"])
+    expect send("slow", "SWEEP cart") == "OK"
+    expect sweep("A", "[ b1 b2 b4 b5 ]") == "OK scanned"
+    expect send("slow", "DONE") == "OK scanned"
+    expect ask("FIND b3") == ["unscanned b3 | 103 | T3"]
+  })
+}
+
+test "a read still counts if the book's old place is then swept without it, or removed" {
+  with_places(() => {
+    tell(["PUT b3 cart"])
+    (reads, line) = each(
+      ("A\n[\nb3\n]", "found b3 | 103 | T3 | on A"),
+      ("show\nb3", "aside b3 | 103 | T3 | at show"),
+    )
+    expect send("slow", "SWEEP {reads}") == "OK"
+    if each(false, true) { tell(["REMOVE cart"]) } else { expect sweep("cart", "") == "OK scanned" }
+
+    expect send("slow", "DONE") == "OK scanned"
+    expect ask("FIND b3") == [line]
+  })
+}
+
+test "a place's sweep that reads an end, or that's cut off, is dropped" {
+  with_places(() => {
+    reply = write_bytes("scanner", "SWEEP cart\n{each("b2\n[", "[\nb2", "b2\n]")}\nDONE\n", 1s)
+    expect reply.bytes() == "OK\nERR bad\n"
+    expect reply.is_closed()
+
+    expect send("flat", "SWEEP cart\nb2") == "OK"
+    close("flat")
+    expect ask("PLACES") == ["place cart | 0", "place show | 0"]
+  })
+}
+
+test "of two sweeps of one place at once, the one that ends second is refused" {
+  with_places(() => {
+    expect send("first", "SWEEP cart\nb1") == "OK"
+    expect send("second", "SWEEP cart\nb2\nb3") == "OK"
+    replies = simulate(only: [], () => {
+      lines = [("first", "DONE"), ("second", "DONE"), ("desk", "RETURN b4 cart")]
+      tasks.map(lines, ((client, line)) => send(client, line))
+    })
+
+    expect replies.sorted() == ["ERR stale", "OK", "OK scanned"]
+    expect ask("PLACES")[0] == "place cart | {if replies[0] == "OK scanned" { 2 } else { 3 }}"
+    expect ask("FIND b4") == ["aside b4 | 104 | T4 | at cart"]
+  })
+}
+
+test "a sweep is refused if its shelf or place is removed, whatever then has the name" {
+  with_places(() => {
+    (name, commands, reply) = each(
+      ("cart", "REMOVE cart", "ERR no_place"),
+      ("cart", "REMOVE cart,PLACE cart", "ERR stale"),
+      ("cart", "REMOVE cart,SHELF cart 300 | 399", "ERR no_place"),
+      ("B", "REMOVE B,PLACE B", "ERR no_shelf"),
+    )
+    expect send("scanner", "SWEEP {name}\nb1\nb2") == "OK"
+    tell(commands.split(',').list())
+    expect send("scanner", "DONE") == reply
+    expect ask("FIND b1") == ["unscanned b1 | 101 | T1"]
+  })
+}
+
 // Adds the books u1 to u1000, and puts them in the cart.
 fn fill_cart() {
   for n in 1..=1_000 { tell(["BOOK u{n} 300 | U", "PUT u{n} cart"]) }
@@ -868,6 +1006,23 @@ test "a place has room for a thousand books" {
     tell(["PLACE cart"])
     expect ask("PLACES") == ["place cart | 1000", "place show | 0"]
     tell(["PUT u7 show", "PUT b2 cart"])
+  })
+}
+
+test "a sweep can't take a place over a thousand books, and lent ones count" {
+  with_places(() => {
+    fill_cart()
+    tell(["LOAN u1"])
+    expect send("slow", "SWEEP cart\n{numbered_books(1, 1_000).replace(" ", "\n")}") == "OK"
+    tell(["PUT b1 cart"])
+    expect send("slow", "DONE") == "ERR full"
+    expect sweep_from("slow", "cart", numbered_books(1, 1_001)) == "ERR full"
+    expect ask("FIND b1") == ["aside b1 | 101 | T1 | at cart"]
+
+    expect sweep("cart", numbered_books(1, 1_000)) == "OK scanned"
+    expect ask("PLACES")[0] == "place cart | 999"
+    expect send("desk", "PUT b1 cart") == "ERR full"
+    tell(["RETURN u1 cart"])
   })
 }
 
@@ -944,6 +1099,20 @@ test "whatever fails, a sweep is saved whole or not at all, and a confirmed one 
     shown = ask("FIND a") + ask("MISSING")
     expect shown == ["found a | 100 | Ants | on B", "missing z | 900 | Zebras"]
       or (reply != "OK scanned" and shown == ["unscanned a | 100 | Ants"])
+  })
+}
+
+test "so is a sweep of a place" {
+  with_places(() => {
+    tell(["PUT b1 cart"])
+    expect send("scanner", "SWEEP cart\nb2") == "OK"
+    reply = simulate(() => send("scanner", "DONE"))
+    power_loss()
+    start([])
+    shown = ask("FIND b1") + ask("FIND b2")
+    expect shown == ["unscanned b1 | 101 | T1", "aside b2 | 102 | T2 | at cart"]
+      or (reply != "OK scanned"
+        and shown == ["aside b1 | 101 | T1 | at cart", "unscanned b2 | 102 | T2"])
   })
 }
 

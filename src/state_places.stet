@@ -47,3 +47,29 @@ pub fn State.take_back_to(edit self, id: BookId, name: PlaceName) -> Bool {
   @set_aside(id, name)
   true
 }
+
+// A sweep of a place covers all of it.
+pub fn State.finish_place_sweep(edit self, sweep: Sweep) {
+  require sweep.is_of_place, sweep.begun_at <= @clock
+
+  place = @places.get(sweep.name) else fail Rejection.no_place
+  if sweep.begun_at < place.reset_at { fail Rejection.stale }
+
+  @record_reads(sweep)
+  @end_placements_outside(sweep)
+  if @books.count_by(it => it.place, sweep.name) > max_books_per_place { fail Rejection.full }
+  @places.put(sweep.name, Place { reset_at: @clock })
+}
+
+// A book that's still there after an out-of-date read has only been relabeled, or put there again,
+// so any read keeps it. One that was put there during the sweep may be behind the scanner.
+fn State.end_placements_outside(edit self, sweep: Sweep) {
+  now = @clock
+  present = Set.of(sweep.reads.map(each => each.mark))
+  for id in @ids_at(sweep.name) {
+    if present.has(:book(id)) { continue }
+    _ = @books.update(id, book => {
+      if book.placement is some(aside) and aside.at <= sweep.begun_at { book.leave_place(now) }
+    })
+  }
+}

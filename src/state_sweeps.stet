@@ -2,6 +2,7 @@
 part of state
 
 pub fn State.begin_sweep(self, name: ShelfName) -> Sweep {
+  if @places.has(name) { return Sweep.of_place(name, @clock) }
   if not @shelves.has(name) { fail Rejection.no_shelf }
   Sweep(name, @clock)
 }
@@ -12,7 +13,7 @@ pub fn State.read_of(self, mark: Mark) -> Read {
 }
 
 pub fn State.finish_sweep(edit self, sweep: Sweep) -> Progress {
-  require sweep.begun_at <= @clock
+  require not sweep.is_of_place, sweep.begun_at <= @clock
 
   // A point only counts as swept since some time if it already did, or if this sweep passed it and
   // began no earlier. A sweep doesn't count at all if the shelves were rearranged meanwhile.
@@ -143,29 +144,28 @@ spec fn State.is_read_in(self, reads: [Read], id: BookId) -> Bool {
     and any each in reads { each.mark == :book(id) and each.at >= book.accounted_at }
 }
 
-spec fn State.has_recorded(
-  self,
-  earlier: State,
-  shelf: ShelfName,
-  reads: [Read],
-  id: BookId,
-) -> Bool {
+spec fn State.has_recorded(self, earlier: State, sweep: Sweep, reads: [Read], id: BookId) -> Bool {
   if not earlier.is_read_in(reads, id) { return @has_book_as_in(earlier, id) }
   earlier.books.row(id) is some(was)
     and @books.row(id) is some(book)
     and book.has_same_entry(was)
-    and book.is_on(shelf)
     and book.accounted_at == @clock
+    and book.left_place_at == was.left_place_at
+    and if sweep.is_of_place {
+      book.placement == Placement { place: sweep.name, at: @clock } and book.sighting is none
+    } else {
+      book.is_on(sweep.name) and book.placement is none
+    }
 }
 
 fn State.record_reads(edit self, sweep: Sweep) {
   claim @clock == old @clock + 1 and identical(@shelves, old @shelves)
-  claim every id: BookId { @has_recorded(old self, sweep.name, sweep.reads, id) }
+  claim every id: BookId { @has_recorded(old self, sweep, sweep.reads, id) }
 
   now = @next_tick()
   var departures = Map<ShelfName, Set<BookId>>()
   for done, each in sweep.reads {
-    invariant every id: BookId { @has_recorded(old self, sweep.name, sweep.reads[..done], id) }
+    invariant every id: BookId { @has_recorded(old self, sweep, sweep.reads[..done], id) }
 
     :book(id) = each.mark else continue
     _ = @books.update(id, book => {
@@ -173,12 +173,16 @@ fn State.record_reads(edit self, sweep: Sweep) {
         departures.get_or_insert(seen.shelf, Set()).add(id)
       }
 
-      book.record_read(sweep.name, each.at, now)
+      if sweep.is_of_place {
+        book.record_read_at_place(sweep.name, each.at, now)
+      } else {
+        book.record_read(sweep.name, each.at, now)
+      }
     })
   }
 
   for name, gone in departures {
-    invariant every id: BookId { @has_recorded(old self, sweep.name, sweep.reads, id) }
+    invariant every id: BookId { @has_recorded(old self, sweep, sweep.reads, id) }
 
     @note_departures(name, gone)
   }

@@ -1,5 +1,6 @@
 // A sweep that a scanner is sending. It's kept with its connection until it's done.
-import ./names { ShelfName, Tick }
+import ./names { PlaceName, ShelfName, Tick }
+import ./places { max_books_per_place }
 import ./rejection { Rejection }
 import ./stretches { Mark }
 
@@ -13,6 +14,7 @@ pub data Read {
 
 pub type Sweep {
   pub readonly name: ShelfName,
+  pub readonly is_of_place: Bool = false,  // Otherwise it's of a shelf.
   pub readonly begun_at: Tick,
   pub readonly reads: List<Read> = [],
 }
@@ -20,6 +22,10 @@ pub type Sweep {
   claim every each in @reads { each.mark is not :stray(_) }
 
 pub fn Sweep.new(name: ShelfName, begun_at: Tick) -> Sweep { Sweep { name, begun_at } }
+
+pub fn Sweep.of_place(name: PlaceName, begun_at: Tick) -> Sweep {
+  Sweep { name, is_of_place: true, begun_at }
+}
 
 // The scanner read one mark to the left of the point, and the next to its right.
 pub spec fn Sweep.passes(self, point: [Mark]) -> Bool {
@@ -38,12 +44,14 @@ pub fn Sweep.add_read(edit self, latest: Read) {
 
   mark = latest.mark
   if @reads.any(each => each.mark == mark) { return }
+  if @is_of_place and mark is not :book(_) { fail Rejection.bad }  // A place has no ends.
 
   is_past_an_end =
     @reads.last()?.mark is some(:right_end) or (mark is :left_end and @reads.size > 0)
   if is_past_an_end { fail Rejection.bad }
 
   book_count = @reads.count(each => each.mark is :book(_))
-  if mark is :book(_) and book_count >= max_books_per_shelf { fail Rejection.full }
+  max_books = if @is_of_place { max_books_per_place } else { max_books_per_shelf }
+  if mark is :book(_) and book_count >= max_books { fail Rejection.full }
   @reads.push(latest)
 }
