@@ -880,6 +880,66 @@ test "a book that's read at a place leaves its shelf or its other place" {
   })
 }
 
+test "a place's report is a shelving list, and then the books that have to go to the desk" {
+  with_places(() => {
+    tell(["BOOK z1 900 | Z1", "LOAN b1"])
+    expect sweep("cart", "z1 c1 b4 b4 xx b1 b2") == "OK scanned"
+    expect ask("REPORT cart") == [
+      "place cart | 4",
+      "here b2 | 102 | T2 | for A",
+      "here b4 | 104 | T4 | for A",
+      "here c1 | 201 | C1 | for B",
+      "here z1 | 900 | Z1 | no shelf",
+      "unknown xx",
+      "check-in b1 | 101 | T1",
+    ]
+    expect ask("FIND b1") == ["on-loan b1 | 101 | T1"]
+
+    expect sweep("cart", "") == "OK scanned"
+    expect ask("REPORT cart") == ["place cart | 0"]
+    expect ask("FIND z1") == ["no-shelf z1 | 900 | Z1"]
+  })
+}
+
+test "equal call numbers are shelved in byte order of id, on the shelf whose range begins first" {
+  with_places(() => {
+    tell(["SHELF Z 90 | 101", "BOOK a9 150 ada | T", "BOOK a10 150 ADA | T", "BOOK Z 150.ADA | T"])
+    tell(["BOOK y 92 | T"])
+    expect sweep("cart", "a9 b1 a10 Z y") == "OK scanned"
+    expect ask("REPORT cart")[1..] == [
+      "here y | 92 | T | for Z",
+      "here b1 | 101 | T1 | for Z",
+      "here Z | 150.ADA | T | for A",
+      "here a10 | 150 ADA | T | for A",
+      "here a9 | 150 ada | T | for A",
+    ]
+  })
+}
+
+test "a book comes off a place's list for the desk once it has been dealt with" {
+  with_places(() => {
+    tell(["LOAN b1", "LOAN b2", "LOAN b3", "LOAN b4"])
+    expect sweep("cart", "b4 yy b3 b2 b1 xx b5") == "OK scanned"
+    tell(["RETURN b1 cart", "LOAN b2", "LOAN b5", "BOOK xx 300 | X", "BOOK b4 204 | T4"])
+    expect sweep("show", "b3") == "OK scanned"
+    expect ask("REPORT cart")
+      == ["place cart | 1", "here b1 | 101 | T1 | for A", "check-in b4 | 204 | T4", "unknown yy"]
+  })
+}
+
+test "a book that's put in a place during its sweep is there, whether or not it was read" {
+  with_places(() => {
+    tell(["PUT b1 cart"])
+    expect send("scanner", "SWEEP cart\nb2\nb3") == "OK"
+    tell(["PUT b4 cart", "PUT b3 show"])
+    expect send("scanner", "DONE") == "OK scanned"
+    expect ask("REPORT cart")
+      == ["place cart | 2", "here b2 | 102 | T2 | for A", "here b4 | 104 | T4 | for A"]
+    expect ask("FIND b3") == ["aside b3 | 103 | T3 | at show"]
+    expect ask("FIND b1") == ["unscanned b1 | 101 | T1"]
+  })
+}
+
 test "what the desk does during a place's sweep stands" {
   with_places(() => {
     tell(["PUT b1 cart"])

@@ -1,5 +1,6 @@
 // The queries. Each returns the lines of a listing, whose form README.md describes.
 import ./books { Book }
+import ./call_numbers { CallNumber }
 import ./missing { Standing }
 import ./moves { Entry, Move, Place }
 import ./names { BookId, PlaceName, ShelfName }
@@ -38,7 +39,11 @@ pub fn run(state: State, query: Query) -> List<Text> {
     :places =>
       state.places.all().keys().map(name => describe_contents(name, books_aside(state, name).size))
     :missing => list_missing(state)
-    :report(name) => report(state, name)
+    :report(name) => if state.places.has(name) {
+      shelving_list(state, name)
+    } else {
+      report(state, name)
+    }
   }
 }
 
@@ -77,7 +82,7 @@ fn report(state: State, name: ShelfName) -> List<Text> {
 
   all_shelves = state.summaries()
   lines.append(list_moves(state, name, all_shelves))
-  lines.append(list_for_desk(state, shelf))
+  lines.append(list_for_desk(state, shelf.marks()))
   lines.append(list_absent(state, name, shelf, all_shelves))
   lines
 }
@@ -96,10 +101,10 @@ fn list_absent(state: State, name: ShelfName, shelf: Shelf, all_shelves: [Summar
   lines
 }
 
-// Lists the books that were read on a shelf, but aren't in the catalog or are still on loan.
-fn list_for_desk(state: State, shelf: Shelf) -> List<Text> {
+// Lists the books that were read, but aren't in the catalog or are still on loan.
+fn list_for_desk(state: State, marks: [Mark]) -> List<Text> {
   var lines = List<Text>()
-  for mark in shelf.marks() {
+  for mark in marks {
     match mark {
       :left_end | :right_end => {}
       :stray(id) => lines.push("unknown {id}")
@@ -110,6 +115,26 @@ fn list_for_desk(state: State, shelf: Shelf) -> List<Text> {
     }
   }
 
+  lines
+}
+
+// Lists a place's books in the order that she'd shelve them.
+fn shelving_list(state: State, name: PlaceName) -> List<Text> {
+  var here = books_aside(state, name)
+  here.sort_by(((id, book)) => (book.call_number.key[..], id[..]))
+
+  all_shelves = state.summaries()
+  var lines: List<Text> = [describe_contents(name, here.size)]
+  for (id, book) in here {
+    destination = match home_of(book.call_number, all_shelves) {
+      some(home) => "for {home.name}"
+      none => "no shelf"
+    }
+
+    lines.push("here {describe(id, book)} | {destination}")
+  }
+
+  lines.append(list_for_desk(state, state.marks_at(name)))
   lines
 }
 
@@ -168,11 +193,15 @@ fn place_elsewhere(
     state.shelves.row(name) is some(shelf) and shelf.range.holds(entry.call_number)
   }
 
-  home =
-    all_shelves.first_where(shelf => shelf.range.holds(entry.call_number)) else return "no shelf"
+  home = home_of(entry.call_number, all_shelves) else return "no shelf"
   if home.progress is not :scanned { return describe_place(state, home.name, :another_shelf) }
   if not rows.has(home.name) { rows[home.name] = state.plan(state.shelf(home.name)).staying }
   describe_place(state, home.name, moves.insert(edit rows[home.name], entry))
+}
+
+// Returns the shelf that a book is sent to.
+fn home_of(call_number: CallNumber, all_shelves: [Summary]) -> read Summary? {
+  all_shelves.first_where(shelf => shelf.range.holds(call_number))
 }
 
 fn describe_move(state: State, entry: Entry, place: Str) -> Text {

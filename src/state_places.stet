@@ -24,6 +24,20 @@ pub fn State.ids_at(self, name: PlaceName) -> List<BookId> {
   @books.all_with_key(it => it.place, name).keys()
 }
 
+// Returns what a place's last sweep read, without the books that have left since.
+pub fn State.marks_at(self, name: PlaceName) -> List<Mark> {
+  place = @places.get(name) else fail Rejection.no_place
+  place.marks.filter(mark => @is_still_at(name, mark))
+}
+
+fn State.is_still_at(self, name: PlaceName, mark: Mark) -> Bool {
+  match mark {
+    :left_end | :right_end => false
+    :book(id) => @books.get(id) is some(book) and book.is_at(name)
+    :stray(id) => not @books.has(id)
+  }
+}
+
 fn State.has_room_for(self, id: BookId, name: PlaceName) -> Bool {
   @book(id).is_at(name) or @books.count_by(it => it.place, name) < max_books_per_place
 }
@@ -58,7 +72,9 @@ pub fn State.finish_place_sweep(edit self, sweep: Sweep) {
   @record_reads(sweep)
   @end_placements_outside(sweep)
   if @books.count_by(it => it.place, sweep.name) > max_books_per_place { fail Rejection.full }
-  @places.put(sweep.name, Place { reset_at: @clock })
+
+  marks = sweep.marks().filter(mark => @is_still_at(sweep.name, mark))
+  @places.put(sweep.name, Place { marks, reset_at: @clock })
 }
 
 // A book that's still there after an out-of-date read has only been relabeled, or put there again,

@@ -78,12 +78,7 @@ pub fn State.finish_sweep(edit self, sweep: Sweep) -> Progress {
   var shelf = @shelf(sweep.name)
   if sweep.begun_at < shelf.reset_at { fail Rejection.stale }
 
-  marks = sweep.reads.map(each => if each.mark is :book(id) and each.is_stray {
-    :stray(id)
-  } else {
-    each.mark
-  })
-
+  marks = sweep.marks()
   swept = Stretch.of(marks, sweep.begun_at) else fail Rejection.bad
   prove every point: List<Mark> {
     every at, gap in swept.gaps {

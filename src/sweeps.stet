@@ -27,6 +27,10 @@ pub fn Sweep.of_place(name: PlaceName, begun_at: Tick) -> Sweep {
   Sweep { name, is_of_place: true, begun_at }
 }
 
+pub fn Sweep.marks(self) -> List<Mark> {
+  @reads.map(each => if each.mark is :book(id) and each.is_stray { :stray(id) } else { each.mark })
+}
+
 // The scanner read one mark to the left of the point, and the next to its right.
 pub spec fn Sweep.passes(self, point: [Mark]) -> Bool {
   any i in 1..@reads.size { stretches.passes(@reads[i - 1].mark, @reads[i].mark, point) }
