@@ -9,9 +9,11 @@ import ./sweeps { Sweep }
 
 pub const book_count = 12
 pub const shelf_count = 2
+pub const pile_count = 2  // A pile is what the server calls a place.
 
 pub type BookNumber = Int where 0 <= it < book_count
 pub type ShelfNumber = Int where 0 <= it < shelf_count
+pub type PileNumber = Int where 0 <= it < pile_count
 pub type Label = Int where 0 <= it < 6  // With so few call numbers, many are equal.
 pub type Spot = Int where 0 <= it < 14
 
@@ -38,6 +40,16 @@ pub type Event =
   | end_sweep
   | swap_scanners  // She puts down one scanner, with its sweep unfinished, and picks up the other.
   | sweep(At, Spot)
+  | set_aside(BookNumber, PileNumber)
+  | bring_back_to(BookNumber, PileNumber)
+  | leave_in(BookNumber, PileNumber)  // A reader does this unseen.
+  | shelve(PileNumber, Spot)          // She shelves the first book of its list that she can find.
+  | add_pile(PileNumber)
+  | remove_pile(PileNumber)
+  // Each of these has a scanner of its own, and reads all that's there.
+  | begin_pile_sweep(PileNumber)
+  | read_piles_again
+  | end_pile_sweep(PileNumber, Bool)  // This ends the pile's newest sweep, or else its oldest.
 
 pub data Copy {
   label: Int?,  // This is none if it isn't in the catalog.
@@ -49,6 +61,10 @@ pub data Copy {
   moved_at: Int = -1,        // when a reader or the librarian did
   cleared_at: Int = -1,      // when the shelf that it was last read on was removed
   is_as_read: Bool = false,  // It hasn't moved since a read that counts, on a shelf that's in use.
+  aside_in: Int? = none,     // the pile that the server should have it in
+  aside_since: Int = 0,
+  left_at: Int = 0,         // when a pile that it was aside in was swept without it, or removed
+  is_as_put: Bool = false,  // It hasn't moved since the desk put it in a pile that's in use.
 }
 
 // A place stays when its book leaves, so that each part of a shelf keeps the time it was swept.
@@ -70,10 +86,16 @@ data Scanner {
   may_be_stale: Bool = false,
 }
 
+pub data Pile { books: List<Int> = [], is_in_use: Bool = false, reset_at: Int = 0 }
+
+data PileScanner { pile: Int, begun_at: Int, sweep: Sweep, first_reads: Map<Int, Int> = Map() }
+
 pub type Library {
   pub readonly state: State = State(),
   pub readonly copies: List<Copy> = [],
   shelves: List<RealShelf> = [],
+  pub readonly piles: List<Pile> = [],
+  pile_scanners: List<PileScanner> = [],
   scanner: Scanner? = none,
   other_scanner: Scanner? = none,
   list: List<(Int, Text)> = [],  // the moves that she has yet to make, each with its shelf
@@ -98,6 +120,11 @@ pub fn Library.new() -> Library {
     library.shelves.push(RealShelf {
       places: [Place { mark: Mark.left_end }, Place { mark: Mark.right_end }],
     })
+  }
+
+  for pile in 0..pile_count {
+    library.piles.push(Pile {})
+    library.live_through(:add_pile(pile))
   }
 
   for book in 0..book_count {
@@ -156,6 +183,10 @@ pub fn Library.called_missing(self) -> List<Int> {
 
 pub fn Library.report(self, shelf: Int) -> List<Text> { reports.run(@state, :report("{shelf}")) }
 
+pub fn Library.shelving_list(self, pile: Int) -> List<Text> {
+  reports.run(@state, :report("p{pile}"))
+}
+
 pub fn Library.moves(self, shelf: Int) -> List<Text> {
   @report(shelf).filter(line => line.starts_with("move "))
 }
@@ -176,7 +207,7 @@ pub fn Library.live_through(edit self, event: Event) {
       @state.set_on_loan("{book}", false)
     }
     :catalog(book, label, at) => {
-      if @copies[book].label != label { @at_desk(book, at) }
+      if @copies[book].label != label { @relabel(book, at) }
       @copies[book].label = label
       @state.put_book("{book}", call_number(label), "Title")
     }
@@ -228,6 +259,7 @@ pub fn Library.live_through(edit self, event: Event) {
       @state.put_shelf("{shelf}", range)
     }
     :remove_shelf(shelf) => if @is_in_use(shelf) {
+      @end_pile_sweeps()
       @rearrange()
       @shelves[shelf].range = none
       @state.remove_shelf("{shelf}")
@@ -247,11 +279,67 @@ pub fn Library.live_through(edit self, event: Event) {
 
       @end_sweep()
     }
+    :set_aside(book, pile) => if @copies[book].label is not none
+        and not @copies[book].is_lent
+        and @piles[pile].is_in_use {
+      @put(book, pile)
+      @state.set_aside("{book}", "p{pile}")
+    }
+    :bring_back_to(book, pile) => if @copies[book].label is not none {
+      if @piles[pile].is_in_use { @put(book, pile) } else { @at_desk(book, none) }
+      @copies[book].is_lent = false
+      expect @state.take_back_to("{book}", "p{pile}") == @piles[pile].is_in_use
+    }
+    :leave_in(book, pile) => {
+      @take_unseen(book)
+      @piles[pile].books.push(book)
+      @copies[book].misplaced_at = @now
+    }
+    :shelve(pile, spot) => if @piles[pile].is_in_use { @shelve(pile, spot) }
+    :add_pile(pile) => {
+      @piles[pile].is_in_use = true
+      @state.put_place("p{pile}")
+    }
+    :remove_pile(pile) => if @piles[pile].is_in_use {
+      @piles[pile].is_in_use = false
+      @piles[pile].reset_at = @now
+      @state.remove_place("p{pile}")
+      for book in 0..book_count {
+        if @copies[book].aside_in != pile { continue }
+        @leave_pile(book)
+        @copies[book].is_as_put = false
+      }
+    }
+    :begin_pile_sweep(pile) => if @piles[pile].is_in_use {
+      sweep = @state.begin_sweep("p{pile}")
+      @pile_scanners.push(PileScanner { pile, begun_at: @now, sweep })
+      @read_piles()
+    }
+    :read_piles_again => @read_piles()
+    :end_pile_sweep(pile, is_newest) => {
+      at = if is_newest {
+        @pile_scanners.find_last_where(scanner => scanner.pile == pile)
+      } else {
+        @pile_scanners.find_where(scanner => scanner.pile == pile)
+      }
+
+      if at is some(index) { @end_pile_sweep(@pile_scanners.remove(index)) }
+    }
   }
 }
 
-pub fn Library.scan_everything(edit self) {
+pub fn Library.end_all_sweeps(edit self) {
   @end_sweeps()
+  @end_pile_sweeps()
+}
+
+pub fn Library.scan_everything(edit self) {
+  @end_all_sweeps()
+  for pile in 0..pile_count {
+    @live_through(:begin_pile_sweep(pile))
+    @end_pile_sweeps()
+  }
+
   for shelf in 0..shelf_count { @live_through(:sweep(At { shelf, spot: 0 }, book_count)) }
 }
 
@@ -263,6 +351,17 @@ fn Library.rearrange(edit self) {
 
 fn Library.at_desk(edit self, book: Int, then: At?) {
   @carry(book, then)
+  @copies[book].aside_in = none
+  @account_for(book)
+}
+
+// A book that's in a pile gets its new label there.
+fn Library.relabel(edit self, book: Int, then: At?) {
+  if not @piles.any(pile => pile.books.has(book)) { @carry(book, then) }
+  @account_for(book)
+}
+
+fn Library.account_for(edit self, book: Int) {
   @copies[book].accounted_at = @now
   @copies[book].recorded_at = @now
   @copies[book].read_on = none
@@ -314,6 +413,9 @@ fn Library.just_after(self, book: Int, shelf: Int) -> At? {
 
 fn Library.carry(edit self, book: Int, to: At?) {
   @copies[book].is_as_read = false
+  @copies[book].is_as_put = false
+  for edit pile in @piles { pile.books.retain(each => each != book) }
+
   for edit shelf in @shelves {
     for edit place in shelf.places {
       if place.mark == mark_of(book) { place.mark = none }
@@ -413,6 +515,7 @@ fn Library.end_sweep(edit self) {
     @copies[book].accounted_at = at
     @copies[book].recorded_at = @now
     @copies[book].read_on = scanner.shelf
+    @copies[book].aside_in = none
 
     // Only the first read of a book in a sweep counts.
     @copies[book].is_as_read = max(@copies[book].moved_at, @copies[book].cleared_at) < at
@@ -436,6 +539,84 @@ fn Library.is_moved_pair(self, marks: [Mark], shelf: Int) -> Bool {
   since = @shelves[shelf].whole_sweep_at
   pair = marks.filter_map(mark => book_of(mark)).map(book => @copies[book])
   pair.count(each => each.moved_at >= since) == 2 and pair.any(each => each.misplaced_at >= since)
+}
+
+// ## Piles
+
+fn Library.put(edit self, book: Int, pile: Int) {
+  @at_desk(book, none)
+  @piles[pile].books.push(book)
+  @copies[book].aside_in = pile
+  @copies[book].aside_since = @now
+  @copies[book].is_as_put = true
+}
+
+fn Library.leave_pile(edit self, book: Int) {
+  @copies[book].aside_in = none
+  @copies[book].left_at = @now
+}
+
+fn Library.shelve(edit self, pile: Int, spot: Spot) {
+  for line in @shelving_list(pile) {
+    (_, some(shelf)) = line.cut_text(" | for ") else continue
+    book = number_in(line, 1)
+    if not @piles[pile].books.has(book) { continue }
+    @take_unseen(book)
+    return @carry(book, At { shelf: number_in(shelf, 0), spot })
+  }
+}
+
+fn Library.read_piles(edit self) {
+  for edit scanner in @pile_scanners {
+    for book in @piles[scanner.pile].books {
+      scanner.sweep.add_read(@state.read_of(mark_of(book)))
+      if not scanner.first_reads.has(book) { scanner.first_reads[book] = @now }
+    }
+  }
+}
+
+fn Library.end_pile_sweeps(edit self) {
+  while @pile_scanners.pop() is some(scanner) {
+    @now += 1
+    @end_pile_sweep(scanner)
+  }
+}
+
+fn Library.end_pile_sweep(edit self, scanner: PileScanner) {
+  if @piles[scanner.pile].reset_at > scanner.begun_at {
+    var draft = copy @state
+    if @piles[scanner.pile].is_in_use {
+      expect draft.finish_place_sweep(scanner.sweep) fails :stale
+    } else {
+      expect draft.finish_place_sweep(scanner.sweep) fails :no_place
+    }
+
+    return
+  }
+
+  @state.finish_place_sweep(scanner.sweep)
+  @piles[scanner.pile].reset_at = @now
+  for book in 0..book_count {
+    real = @copies[book]
+    if scanner.first_reads.get(book) is some(at) {
+      if real.label is none or not @is_current(mark_of(book), at) { continue }
+      @account_for(book)
+      @copies[book] = Copy {
+        ..@copies[book],
+        accounted_at: at,
+        is_as_read: false,
+        aside_in: scanner.pile,
+        aside_since: @now,
+      }
+
+      // It may have been shelved since, and a scanner that has read it there won't be believed.
+      for shelf in 0..shelf_count {
+        if @row(shelf).has(book) { @shelves[shelf].disturbed_at = @now }
+      }
+    } else if real.aside_in == scanner.pile and real.aside_since < scanner.begun_at {
+      @leave_pile(book)
+    }
+  }
 }
 
 // ## Long histories
@@ -469,6 +650,28 @@ pub fn long_history(seed: u64) -> List<Event> {
       else => :sweep(at, rng.below(6))
     }
   })
+}
+
+// The same, with the piles in use all along.
+pub fn long_history_with_piles(seed: u64) -> List<Event> {
+  var rng = random.new(seed +% 1), events = List<Event>()
+  for event in long_history(seed)[..120] {
+    (book, pile) = (rng.below(book_count), rng.below(pile_count))
+    events.push(event)
+    events.push(match rng.below(50) {
+      0..=3 => :set_aside(book, pile)
+      4..=7 => :bring_back_to(book, pile)
+      8..=11 => :leave_in(book, pile)
+      12..=24 => :shelve(pile, rng.below(6))
+      25..=28 => :add_pile(pile)
+      29 => :remove_pile(pile)
+      30..=36 => :begin_pile_sweep(pile)
+      37..=39 => :read_piles_again
+      else => :end_pile_sweep(pile, rng.below(2) == 0)
+    })
+  }
+
+  events
 }
 
 // Readers muddle the first shelf, and she scans it. Then she makes the listed moves one at a time,

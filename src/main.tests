@@ -1008,6 +1008,23 @@ test "a read still counts if the book's old place is then swept without it, or r
   })
 }
 
+test "a read at a place still counts if a shelf whose move list had the book is then swept without it" {
+  with_places(() => {
+    expect sweep("A", "[ b5 b1 b2 b3 b4 ]") == "OK scanned"
+    expect send("slow", "SWEEP show\nb5") == "OK"
+    tell(["LOAN c1"])
+
+    // A read on the shelf in between does put it out of date.
+    is_read_again = each(false, true)
+    if is_read_again { expect sweep("A", "[ b5 b1 b2 b3 b4 ]") == "OK scanned" }
+    tell(["RETURN c1"])
+    expect sweep("A", "[ b1 b2 b3 b4 ]") == "OK scanned"
+    expect send("slow", "DONE") == "OK scanned"
+    expect ask("FIND b5")
+      == [if is_read_again { "missing b5 | 105 | T5" } else { "aside b5 | 105 | T5 | at show" }]
+  })
+}
+
 test "a place's sweep that reads an end, or that's cut off, is dropped" {
   with_places(() => {
     reply = write_bytes("scanner", "SWEEP cart\n{each("b2\n[", "[\nb2", "b2\n]")}\nDONE\n", 1s)

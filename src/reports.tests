@@ -1,17 +1,17 @@
 // These tests compare the reports with what's really so in a simulated library.
 import random
 import ./library {
-  book_count, shelf_count, At, BookNumber, Event, Label, Library, ShelfNumber, Spot,
+  book_count, pile_count, shelf_count, At, BookNumber, Event, Label, Library, ShelfNumber, Spot,
 }
 
 fn expect_no_false_alarm(town: Library) {
   for book in town.called_missing() {
     real = town.copies[book]
-    expect not real.is_lent
+    expect not real.is_lent and real.aside_in is none
     expect any shelf in 0..shelf_count { town.belongs(book, shelf) }
     for shelf in 0..shelf_count {
       if not town.belongs(book, shelf) or town.is_join_fooled(shelf) { continue }
-      expect town.swept_since(shelf) >= real.accounted_at
+      expect town.swept_since(shelf) >= max(real.accounted_at, real.left_at)
       expect not town.row(shelf).has(book) or real.misplaced_at >= real.accounted_at
     }
   }
@@ -24,6 +24,12 @@ fn expect_found_where_read(town: Library) {
     expect line.starts_with("on-loan") == real.is_lent
     if line.starts_with("found") {
       expect real.read_on is some(shelf) and line.ends_with("on {shelf}")
+    }
+
+    if real.aside_in is some(pile) and not real.is_lent {
+      expect line.starts_with("aside") and line.ends_with("at p{pile}")
+    } else {
+      expect not line.starts_with("aside") and not real.is_as_put
     }
 
     // The server doesn't lose track of a book that's still where it was read.
@@ -39,6 +45,35 @@ fn expect_each_book_once(town: Library) {
     lines = town.report(shelf)[1..].filter(line => not line.starts_with("swept "))
     expect Set.of(lines.map(line => library.number_in(line, 1))).size == lines.size
   }
+}
+
+fn expect_right_shelving_lists(town: Library) {
+  var heads = List<Text>()
+  for pile in 0..pile_count {
+    if not town.piles[pile].is_in_use { continue }
+    inside =
+      List.filled_by(book_count, book => book).filter(book => town.copies[book].aside_in == pile)
+    aside = inside
+      .filter(book => not town.copies[book].is_lent)
+      .sorted_by(book => (town.copies[book].label else panic("not cataloged"), "{book}"))
+    heads.push("place p{pile} | {aside.size}")
+
+    lines = town.shelving_list(pile)
+    expect lines[0] == heads.last()
+    for at, book in aside {
+      line = lines[1 + at]
+      homes = List.filled_by(shelf_count, shelf => shelf).filter(shelf => town.belongs(book, shelf))
+      expect line.starts_with("here {book} |")
+      expect homes.any(shelf => line.ends_with("| for {shelf}"))
+        or (homes.is_empty() and line.ends_with("| no shelf"))
+    }
+
+    lent = lines[1 + aside.size..].filter(line => not line.starts_with("unknown "))
+    expect lent.map(line => library.number_in(line, 1)).sorted()
+      == inside.filter(book => town.copies[book].is_lent)
+  }
+
+  expect run(town.state, :places) == heads
 }
 
 // The books that are lent or unknown go to the desk, and aren't on the move list.
@@ -98,6 +133,7 @@ fn checked(events: [Event]) -> Library {
     expect_no_false_alarm(town)
     expect_found_where_read(town)
     expect_each_book_once(town)
+    expect_right_shelving_lists(town)
     expect_right_moves(town)
   }
 
@@ -106,14 +142,25 @@ fn checked(events: [Event]) -> Library {
 
 fn is_really_missing(town: Library, book: Int) -> Bool {
   not town.copies[book].is_lent
+    and not town.piles.any(pile => pile.is_in_use and pile.books.has(book))
     and (any shelf in 0..shelf_count { town.belongs(book, shelf) })
     and not any shelf in 0..shelf_count { town.is_in_use(shelf) and town.row(shelf).has(book) }
 }
 
 // One round may not be enough, since a book that left a shelf may be on one that was scanned first.
 fn expect_two_scans_find_the_missing(take town: Library) {
+  town.end_all_sweeps()
+  before = copy town.copies
   town.scan_everything()
   expect town.called_missing().all(book => is_really_missing(town, book))
+
+  // It's enough for one that's gone from a place.
+  for book, real in before {
+    if real.aside_in is not none and is_really_missing(town, book) {
+      expect town.called_missing().has(book)
+    }
+  }
+
   town.scan_everything()
   expect town.called_missing().sorted()
     == List.filled_by(book_count, book => book).filter(book => is_really_missing(town, book))
@@ -125,6 +172,10 @@ test "every report is right, and two scans find all that's missing" (events: Lis
 
 test "so it is in a long history that's mostly sweeps" (seed: u64) {
   expect_two_scans_find_the_missing(checked(library.long_history(seed)))
+}
+
+test "so it is while books are set aside and shelved, and places are swept" (seed: u64) {
+  expect_two_scans_find_the_missing(checked(library.long_history_with_piles(seed)))
 }
 
 test "a sweep that ends late changes nothing that a later scan of its shelf showed" (

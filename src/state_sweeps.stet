@@ -134,13 +134,14 @@ spec fn State.has_only_tracked(self, earlier: State, id: BookId) -> Bool {
 }
 
 // The book was in the catalog when it was read, and hasn't been accounted for since.
-spec fn State.is_read_in(self, reads: [Read], id: BookId) -> Bool {
-  @books.row(id) is some(book)
-    and any each in reads { each.mark == :book(id) and each.at >= book.accounted_at }
+spec fn State.is_read_in(self, sweep: Sweep, reads: [Read], id: BookId) -> Bool {
+  book = @books.row(id) else return false
+  since = if sweep.is_of_place { book.last_seen_at() } else { book.accounted_at }
+  any each in reads { each.mark == :book(id) and each.at >= since }
 }
 
 spec fn State.has_recorded(self, earlier: State, sweep: Sweep, reads: [Read], id: BookId) -> Bool {
-  if not earlier.is_read_in(reads, id) { return @has_book_as_in(earlier, id) }
+  if not earlier.is_read_in(sweep, reads, id) { return @has_book_as_in(earlier, id) }
   earlier.books.row(id) is some(was)
     and @books.row(id) is some(book)
     and book.has_same_entry(was)
