@@ -57,6 +57,7 @@ pub data Copy {
   read_on: Int? = none,      // where it was last read, unless the desk has had it since
   accounted_at: Int = 0,     // when the desk last had it, or a finished sweep read it
   recorded_at: Int = 0,      // when the desk last had it, or that sweep ended
+  seen_at: Int = 0,          // the same, but only if the sweep's first read of it was still current
   misplaced_at: Int = -1,    // when a reader last moved it
   moved_at: Int = -1,        // when a reader or the librarian did
   cleared_at: Int = -1,      // when the shelf that it was last read on was removed
@@ -364,6 +365,7 @@ fn Library.relabel(edit self, book: Int, then: At?) {
 fn Library.account_for(edit self, book: Int) {
   @copies[book].accounted_at = @now
   @copies[book].recorded_at = @now
+  @copies[book].seen_at = @now
   @copies[book].read_on = none
   @cross_off_books_that_left()
 }
@@ -515,9 +517,13 @@ fn Library.end_sweep(edit self) {
     @copies[book].accounted_at = at
     @copies[book].recorded_at = @now
     @copies[book].read_on = scanner.shelf
-    @copies[book].aside_in = none
 
     // Only the first read of a book in a sweep counts.
+    if scanner.reads.all(each => each.0 != mark or each.1 >= @copies[book].seen_at) {
+      @copies[book].aside_in = none
+      @copies[book].seen_at = @now
+    }
+
     @copies[book].is_as_read = max(@copies[book].moved_at, @copies[book].cleared_at) < at
       and scanner.reads.count(each => each.0 == mark) == 1
   }
@@ -599,7 +605,7 @@ fn Library.end_pile_sweep(edit self, scanner: PileScanner) {
   for book in 0..book_count {
     real = @copies[book]
     if scanner.first_reads.get(book) is some(at) {
-      if real.label is none or not @is_current(mark_of(book), at) { continue }
+      if real.label is none or real.seen_at > at { continue }
       @account_for(book)
       @copies[book] = Copy {
         ..@copies[book],

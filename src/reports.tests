@@ -178,6 +178,17 @@ test "so it is while books are set aside and shelved, and places are swept" (see
   expect_two_scans_find_the_missing(checked(library.long_history_with_piles(seed)))
 }
 
+test "a book that's set aside in mid-sweep stays aside, though she shelves it ahead of the scanner" {
+  town = checked([
+    :begin_sweep(At { shelf: 0, spot: 1 }),
+    :set_aside(0, 0),
+    :shelve(0, 2),
+    :read_on(3),
+    :end_sweep,
+  ])
+  expect town.copies[0].aside_in == 0
+}
+
 test "a sweep that ends late changes nothing that a later scan of its shelf showed" (
   start: At,
   reads: Spot,
