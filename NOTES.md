@@ -33,7 +33,7 @@ None.
 - On a shelf that's swept again in pieces, two pieces that share only one book leave that spot as old as the scan before, until a later sweep passes it with two books or an end on each side.
 - A sweep gets `ERR full` if the shelf's unjoined sweeps would hold over 1,000 books, or over 2,000 would be `found` on it. A sweep of the whole shelf clears both.
 - `DONE` can't be a book's id.
-- Removing a place, or sweeping it without a book, doesn't account for that book. So a read of it in a sweep that's under way elsewhere still counts.
+- Removing a place, or sweeping a place or a shelf without a book, doesn't account for that book. So a read of it in a sweep that's under way elsewhere still counts.
 - A new call number in the middle of a place's sweep doesn't put a book there. One that was already there stays just if the sweep reads it, before or after.
 - A lent book that was read at a place takes up room there, and an `unknown` one doesn't. A book that's already in a full place can be put or returned there again.
 - A place's sweep gets `ERR full` if it reads over 1,000 ids, or if the books put there meanwhile would take the place over 1,000.

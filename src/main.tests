@@ -237,6 +237,18 @@ test "a slow sweep doesn't take back a book that another scanner has read since"
   })
 }
 
+test "a slow sweep's read isn't lost when the shelf that had the book listed is swept without it" {
+  with_library(() => {
+    expect sweep("A", "[ e a b c d ]") == "OK scanned"
+    expect send("slow", "SWEEP B\n[\ny\ne") == "OK"
+    tell(["LOAN a"])
+    expect sweep("A", "[ b c d ]") == "OK scanned"
+    expect send("slow", "z\n]\nDONE") == "OK scanned"
+    expect missing_ids() == ""
+    expect ask("REPORT B")[1..] == ["move e | 500 | Eels | to A after d | 400 | Dogs"]
+  })
+}
+
 test "a slow sweep doesn't undo one of the same shelf that was confirmed meanwhile" {
   with_library(() => {
     expect send("slow", "SWEEP A\n[\nb\na\nc\nd\ne\n]") == "OK"

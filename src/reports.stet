@@ -10,7 +10,7 @@ import ./state { State }
 import ./stretches { Mark }
 
 // The book isn't lent, set aside or on any shelf, and wherever it belongs has all been swept since
-// it was last accounted for, and since it last left a place.
+// it was last accounted for, and since it left for nowhere known.
 spec fn may_be_called_missing(state: State, book: Book) -> Bool {
   not book.is_on_loan
     and book.sighting is none
@@ -20,7 +20,7 @@ spec fn may_be_called_missing(state: State, book: Book) -> Bool {
     })
     and every name: ShelfName {
       if state.shelves.row(name) is some(shelf) and shelf.range.holds(book.call_number) {
-        shelf.is_all_covered(max(book.accounted_at, book.left_place_at))
+        shelf.is_all_covered(max(book.accounted_at, book.left_at))
       }
     }
 }

@@ -178,6 +178,18 @@ test "so it is while books are set aside and shelved, and places are swept" (see
   expect_two_scans_find_the_missing(checked(library.long_history_with_piles(seed)))
 }
 
+test "so it is in the histories that once lost a slow sweep's read" {
+  expect_two_scans_find_the_missing(
+    checked(
+      each(
+        library.long_history(13_287),
+        library.long_history_with_piles(3_632),
+        library.long_history_with_piles(16_117),
+      )
+    )
+  )
+}
+
 test "a book that's set aside in mid-sweep stays aside, though she shelves it ahead of the scanner" {
   town = checked([
     :begin_sweep(At { shelf: 0, spot: 1 }),

@@ -134,19 +134,18 @@ spec fn State.has_only_tracked(self, earlier: State, id: BookId) -> Bool {
 }
 
 // The book was in the catalog when it was read, and hasn't been accounted for since.
-spec fn State.is_read_in(self, sweep: Sweep, reads: [Read], id: BookId) -> Bool {
-  book = @books.row(id) else return false
-  since = if sweep.is_of_place { book.last_seen_at() } else { book.accounted_at }
-  any each in reads { each.mark == :book(id) and each.at >= since }
+spec fn State.is_read_in(self, reads: [Read], id: BookId) -> Bool {
+  @books.row(id) is some(book)
+    and any each in reads { each.mark == :book(id) and each.at >= book.accounted_at }
 }
 
 spec fn State.has_recorded(self, earlier: State, sweep: Sweep, reads: [Read], id: BookId) -> Bool {
-  if not earlier.is_read_in(sweep, reads, id) { return @has_book_as_in(earlier, id) }
+  if not earlier.is_read_in(reads, id) { return @has_book_as_in(earlier, id) }
   earlier.books.row(id) is some(was)
     and @books.row(id) is some(book)
     and book.has_same_entry(was)
     and book.accounted_at == @clock
-    and book.left_place_at == was.left_place_at
+    and book.left_at == was.left_at
     and if sweep.is_of_place {
       book.placement == Placement { place: sweep.name, at: @clock } and book.sighting is none
     } else {
@@ -190,8 +189,10 @@ spec fn State.has_lost(self, earlier: State, sweep: Sweep, id: BookId) -> Bool {
     and book.has_same_entry(was)
     and was.is_on(sweep.name)
     and book.sighting is none
-    and was.accounted_at <= book.accounted_at <= max(was.accounted_at, sweep.begun_at)
-    and if was.is_misplaced() { book.accounted_at >= sweep.begun_at }
+    and book.placement == was.placement
+    and book.accounted_at == was.accounted_at
+    and book.left_at
+      == if was.is_misplaced() { max(was.left_at, sweep.begun_at) } else { was.left_at }
 }
 
 // Only a scan of the whole shelf shows that a book has left it. If the book is one of `placed`,
