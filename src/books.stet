@@ -29,13 +29,16 @@ pub spec fn Book.has_same_entry(self, other: Book) -> Bool {
   @call_number == other.call_number and @title == other.title and @is_on_loan == other.is_on_loan
 }
 
+pub spec fn Book.has_same_placement(self, other: Book) -> Bool {
+  @placement == other.placement and @left_at == other.left_at
+}
+
 // Nothing has happened to the book, except that it may have come onto the move list.
 pub spec fn Book.is_as_before(self, earlier: Book) -> Bool {
   @has_same_entry(earlier)
     and @accounted_at == earlier.accounted_at
     and @sighting?.shelf == earlier.sighting?.shelf
-    and @placement == earlier.placement
-    and @left_at == earlier.left_at
+    and @has_same_placement(earlier)
     and (if earlier.is_misplaced() { @is_misplaced() })
     and if earlier.needs_new_read() { @needs_new_read() }
 }

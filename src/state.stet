@@ -74,6 +74,8 @@ pub spec fn State.is_lent(self, id: BookId) -> Bool {
   @books.row(id) is some(book) and book.is_on_loan
 }
 
+pub spec fn State.place_of(self, id: BookId) -> PlaceName? { @books.row(id)?.placement?.place }
+
 // ## The catalog
 
 pub fn State.book(self, id: BookId) -> Book { @books.get(id) else fail Rejection.no_book }
@@ -99,6 +101,11 @@ pub fn State.put_book(edit self, id: BookId, call_number: CallNumber, title: Tit
       and book.call_number == call_number
       and book.title == title
       and book.is_on_loan == (old self).is_lent(id)
+      and (if (old @books).row(id) is some(was) {
+        book.has_same_placement(was)
+      } else {
+        book.placement is none
+      })
       and if (old @books).row(id) is some(was) and was.call_number.key == call_number.key {
         book.sighting == was.sighting and book.accounted_at == was.accounted_at
       } else {
@@ -135,6 +142,10 @@ pub fn State.set_on_loan(edit self, id: BookId, is_on_loan: Bool) {
   claim @clock == old @clock + 1 and identical(@shelves, old @shelves)
   claim @has_other_books_as_in(old self, id)
   claim if succeeds { @is_lent(id) == is_on_loan and @has_just_handled(id) }
+  claim if succeeds {
+    @place_of(id) is none and @books.row(id)?.left_at == (old @books).row(id)?.left_at
+  }
+
   claim if (old self).is_valid() { succeeds == ((old @books).row(id) is not none) }
 
   now = @next_tick()
@@ -154,6 +165,7 @@ fn State.take_off_shelf(edit self, id: BookId, now: Tick) {
       and book.has_same_entry(was)
       and book.sighting is none
       and book.accounted_at == now
+      and book.has_same_placement(was)
   }
 
   claim if (old self).is_valid() { succeeds == ((old @books).row(id) is not none) }
@@ -283,7 +295,10 @@ pub fn State.remove_shelf(edit self, name: ShelfName) {
   claim if succeeds {
     every id: BookId {
       if (old @books).row(id) is some(was) and was.is_on(name) {
-        @has_just_handled(id) and @books.row(id) is some(book) and book.has_same_entry(was)
+        @has_just_handled(id)
+          and @books.row(id) is some(book)
+          and book.has_same_entry(was)
+          and book.has_same_placement(was)
       } else {
         @has_book_as_in(old self, id)
       }
@@ -302,6 +317,7 @@ pub fn State.remove_shelf(edit self, name: ShelfName) {
           and (old @books).row(each) is some(was)
           and @books.row(each) is some(book)
           and book.has_same_entry(was)
+          and book.has_same_placement(was)
       } else {
         @books.row(each) == (old @books).row(each)
       }

@@ -7,14 +7,16 @@ fn range(first: Str, last: Str) -> Range {
   Range.of(number(first), number(last)) else panic("a backward range")
 }
 
-// Shelf A has been scanned, with one book on it, and the other is on loan.
+// Shelf A has been scanned, with one book on it. Another is on loan, and the third is in the cart.
 fn sample_state() -> State {
   var sample = State()
   sample.put_shelf("A", range("100", "199"))
   sample.put_shelf("B", range("200", "299"))
-  for id in ["shelved", "lent"] { sample.put_book(id, number("100"), "Ants") }
+  for id in ["shelved", "lent", "aside"] { sample.put_book(id, number("100"), "Ants") }
 
   sample.set_on_loan("lent", true)
+  sample.put_place("cart")
+  sample.set_aside("aside", "cart")
   var sweep = sample.begin_sweep("A")
   for mark in [Mark.left_end, :book("shelved"), :right_end] { sweep.add_read(sample.read_of(mark)) }
 
@@ -45,6 +47,8 @@ test "a book's time never goes back, or into the future" {
   expect broken_by_book("shelved", (book, now) => { book.accounted_at = now }) is none
   expect broken_by_book("shelved", (book, now) => { book.accounted_at = now + 1 }) == rule
   expect broken_by_book("shelved", (book, _) => { book.accounted_at -= 1 }) == rule
+  expect broken_by_book("shelved", (book, now) => { book.left_at = now + 1 }) == rule
+  expect broken_by_book("shelved", (book, _) => { book.left_at -= 1 }) == rule
 }
 
 test "what the desk does is dated, and takes the book off its shelf" {
@@ -73,7 +77,21 @@ test "a read is dated" {
     == "a book that's newly found on a shelf is there as of now"
 }
 
+test "a book that leaves its place is dated" {
+  rule = "a book that leaves its place does so as of now"
+  expect broken_by_book("aside", (book, now) => book.leave_place(now)) is none
+  expect broken_by_book("aside", (book, now) => book.leave_place(now - 1)) == rule
+  expect broken_by_book("aside", (book, now) => {
+    book.placement = Placement { place: "show", at: now }
+  }) == rule
+}
+
 test "a scan never starts or ends a loan" {
+  expect broken_rule((state, now) => {
+    state.set_on_loan("lent", false)
+    state.places.put("cart", Place { reset_at: now })
+  }) == "a scan never starts or ends a loan"
+
   expect broken_rule((state, now) => {
     state.set_on_loan("lent", false)
     state.shelves.put("A", Shelf { range: range("100", "199"), reset_at: now })

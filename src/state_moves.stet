@@ -103,6 +103,7 @@ spec fn State.has_ended_move(self, earlier: State, id: BookId) -> Bool {
     and earlier.books.row(id) is some(was)
     and @books.row(id) is some(book)
     and book.has_same_entry(was)
+    and book.has_same_placement(was)
     and book.accounted_at == was.accounted_at
     and book.sighting?.shelf == was.sighting?.shelf
 }

@@ -3,7 +3,9 @@
 part of state
 
 // What the changes rely on. This isn't checked as the server runs.
-pub spec fn State.is_valid(self) -> Bool { @has_sound_sightings() and @has_sound_shelves() }
+pub spec fn State.is_valid(self) -> Bool {
+  @has_sound_sightings() and @has_sound_shelves() and @has_sound_places()
+}
 
 spec fn State.has_sound_sightings(self) -> Bool {
   every id: BookId {
@@ -19,6 +21,15 @@ spec fn State.has_sound_shelves(self) -> Bool {
   }
 }
 
+// A book is in one place or on one shelf at most, and a name means one or the other.
+spec fn State.has_sound_places(self) -> Bool {
+  (every id: BookId {
+    if @books.row(id) is some(book) and book.placement is some(aside) {
+      @places.row(aside.place) is not none and book.sighting is none
+    }
+  }) and every name: PlaceName { @places.row(name) is none or @shelves.row(name) is none }
+}
+
 pub proof fn new_state_is_valid() { claim State {}.is_valid() }
 
 pub State is saved_state.Stored {
@@ -29,8 +40,9 @@ pub State is saved_state.Stored {
     // No scan from before a book's time counts toward calling it missing.
     never_older = after.books.all_changes(before.books, (_, was, now) => match (was, now) {
       (some(earlier), some(book)) => min(earlier.accounted_at, before.clock)
-        <= book.accounted_at
-        <= max(earlier.accounted_at, after.clock)
+          <= book.accounted_at
+          <= max(earlier.accounted_at, after.clock)
+        and min(earlier.left_at, before.clock) <= book.left_at <= max(earlier.left_at, after.clock)
       else => true
     })
 
@@ -62,12 +74,26 @@ pub State is saved_state.Stored {
       tx.keeps_rule("a book that's newly found on a shelf is there as of now", reads_are_dated)
     proved require kept_reads_are_dated
 
+    leaving_is_dated = after.books.all_changes(before.books, (_, was, now) => {
+      book = now else return true
+      aside = was?.placement else return true
+      book.is_at(aside.place) or max(book.accounted_at, book.left_at) > before.clock
+    })
+
+    kept_leaving_is_dated =
+      tx.keeps_rule("a book that leaves its place does so as of now", leaving_is_dated)
+    proved require kept_leaving_is_dated
+
     loans_stand = after.books.all_changes(before.books, (_, was, now) => {
       (was?.is_on_loan else false) == (now?.is_on_loan else false)
     })
 
     shelves_stand = after.shelves.all_changes(before.shelves, (_, _, _) => false)
-    kept_loans = tx.keeps_rule("a scan never starts or ends a loan", loans_stand or shelves_stand)
+    places_stand = after.places.all_changes(before.places, (_, _, _) => false)
+    kept_loans = tx.keeps_rule(
+      "a scan never starts or ends a loan",
+      loans_stand or (shelves_stand and places_stand),
+    )
     proved require kept_loans
 
     starts_unscanned = after.shelves.all_changes(before.shelves, (_, was, now) => {

@@ -60,6 +60,13 @@ pub fn State.finish_sweep(edit self, sweep: Sweep) -> Progress {
     }
   }
 
+  // A book that's set aside stays so unless it's read here.
+  claim if succeeds {
+    every id: BookId {
+      @place_of(id) == (old self).place_of(id) or sweep.reads.any(each => each.mark == :book(id))
+    }
+  }
+
   // A book that was out of place at its last read stays due to be moved until it's read again, or
   // is shown to have gone.
   claim if succeeds {
@@ -97,6 +104,7 @@ pub fn State.finish_sweep(edit self, sweep: Sweep) -> Progress {
   placed = Set.of(shelf.whole()?.marks() else [])
   @record_reads(sweep)
   shelf.reset_at = @clock
+  prove every id: BookId { @has_only_tracked(old self, id) }
 
   // A book that has left since it was read is gone from the earlier sweeps, so it would keep this
   // one from joining them.
@@ -104,8 +112,10 @@ pub fn State.finish_sweep(edit self, sweep: Sweep) -> Progress {
   shelf.stretches = stretches.add_sweep(shelf.stretches, remaining, movable)
 
   @mark_moves(shelf)
+  prove every id: BookId { @has_only_tracked(old self, id) }
   if shelf.whole() is some(whole) {
     @end_sightings_outside(whole, placed, sweep)
+    prove every id: BookId { @has_only_tracked(old self, id) }
     @end_moves(shelf, listed)
   } else {
     // There's no new list yet, so she may still be working through the last one.
@@ -120,12 +130,15 @@ pub fn State.finish_sweep(edit self, sweep: Sweep) -> Progress {
   shelf.progress()
 }
 
-// The book's entry is as it was and its time is no earlier. If it's on a new shelf, that's as of
-// now.
+// The book's entry is as it was and its time is no earlier. If it's on a new shelf, or has left its
+// place, that's as of now.
 spec fn State.has_only_tracked(self, earlier: State, id: BookId) -> Bool {
   match (earlier.books.row(id), @books.row(id)) {
     (some(was), some(book)) => book.has_same_entry(was)
       and min(was.accounted_at, @clock) <= book.accounted_at <= max(was.accounted_at, @clock)
+      and was.left_at <= book.left_at <= max(was.left_at, @clock)
+      and (book.placement == was.placement
+        or (book.placement is none and book.accounted_at == @clock))
       and (book.sighting is none
         or book.sighting?.shelf == was.sighting?.shelf
         or book.accounted_at == @clock)
@@ -191,8 +204,8 @@ spec fn State.has_lost(self, earlier: State, sweep: Sweep, id: BookId) -> Bool {
     and book.sighting is none
     and book.placement == was.placement
     and book.accounted_at == was.accounted_at
-    and book.left_at
-      == if was.is_misplaced() { max(was.left_at, sweep.begun_at) } else { was.left_at }
+    and was.left_at <= book.left_at <= max(was.left_at, sweep.begun_at)
+    and if was.is_misplaced() { book.left_at >= sweep.begun_at }
 }
 
 // Only a scan of the whole shelf shows that a book has left it. If the book is one of `placed`,

@@ -8,7 +8,7 @@ import server/config
 import server/listener
 import server/rules
 import server/saved_state
-import ./names { BookId, ShelfName }
+import ./names { BookId, PlaceName, ShelfName }
 import ./protocol { Command }
 import ./rejection { Rejection }
 import ./reports
@@ -151,6 +151,16 @@ spec fn is_return_of(command: Command, id: BookId) -> Bool {
   command is :take_back(returned) | :take_back_to(returned, _) and returned == id
 }
 
+spec fn place_after(command: Command, outcome: Outcome, id: BookId, was: PlaceName?) -> PlaceName? {
+  match command {
+    :set_aside(book, place) if book == id => place
+    :take_back_to(book, place) if book == id => if outcome is :done { place } else { none }
+    :lend(book) | :take_back(book) | :withdraw(book) if book == id => none
+    :remove(name) if was == name => none
+    else => was
+  }
+}
+
 inline fn apply(edit state: State, command: Command) -> Outcome {
   // Only a loan starts one, and only a return or a withdrawal ends one.
   claim if succeeds {
@@ -162,6 +172,18 @@ inline fn apply(edit state: State, command: Command) -> Outcome {
           (old state).is_lent(id) and not is_return_of(command, id) and command != :withdraw(id)
         }
     }
+  }
+
+  // A book is where the desk last said that it was, until that place is removed.
+  claim if succeeds and (old state).is_valid() {
+    every id: BookId {
+      state.place_of(id) == place_after(command, result, id, (old state).place_of(id))
+    }
+  }
+
+  // Setting up a place, or removing one, costs no shelf its scan.
+  claim if command is :put_place(name) | :remove(name) and (old state).shelves.row(name) is none {
+    identical(state.shelves, old state.shelves)
   }
 
   // No command makes any part of a shelf count as swept.
@@ -183,12 +205,14 @@ inline fn apply(edit state: State, command: Command) -> Outcome {
     }
   }
 
-  // A loan or a return is dated now, even if it repeats the last.
-  claim if succeeds and command is :lend(id) | :take_back(id) | :take_back_to(id, _) {
+  // A loan, a return or a PUT is dated now, even if it repeats the last.
+  claim if succeeds
+      and command is :lend(id) | :take_back(id) | :take_back_to(id, _) | :set_aside(id, _) {
     state.has_just_handled(id) and state.clock > old state.clock
   }
 
-  // It's accepted for any book in the catalog, and no scan so far counts against that book.
+  // A loan or a return is accepted for any book in the catalog, and no scan so far counts against
+  // it.
   claim if (old state).is_valid() and command is :lend(id) | :take_back(id) | :take_back_to(id, _) {
     succeeds == ((old state).books.row(id) is not none) and every name: ShelfName {
       if succeeds and state.shelves.row(name) is some(shelf) and state.books.row(id) is some(book) {
