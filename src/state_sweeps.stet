@@ -189,11 +189,7 @@ fn State.record_reads(edit self, sweep: Sweep) {
     })
   }
 
-  for name, gone in departures {
-    invariant every id: BookId { @has_recorded(old self, sweep, sweep.reads, id) }
-
-    @note_departures(name, gone)
-  }
+  for name, gone in departures { @note_departures(name, gone) }
 }
 
 spec fn State.has_lost(self, earlier: State, sweep: Sweep, id: BookId) -> Bool {
