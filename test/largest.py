@@ -1,6 +1,6 @@
 #!/usr/bin/env python3
-# Runs the built server with a full catalog and the longest shelf, and kills it to check that
-# nothing confirmed is lost. The test runner sets PROGRAM and PORT.
+# Runs the built server with a full catalog, the longest shelf and full places, and kills it to
+# check that nothing confirmed is lost. The test runner sets PROGRAM and PORT.
 import os
 import socket
 import subprocess
@@ -10,6 +10,7 @@ from contextlib import contextmanager
 
 BOOKS, SHELVES, LONGEST = 200_000, 5_000, 1_000
 PER_SHELF = BOOKS // SHELVES
+PLACES, PER_PLACE = 100, 1_000
 CLIENTS = 100
 PORT = int(os.environ["PORT"])
 
@@ -70,6 +71,15 @@ def sweep(shelf, books):
     return [f"SWEEP s{shelf}", "[", *map(book, books), "]", "DONE"]
 
 
+def pile(place):
+    """Returns the books for a place, each from a different shelf."""
+    return range(place, BOOKS, BOOKS // PER_PLACE)
+
+
+def sweep_place(place, books):
+    return [f"SWEEP p{place:02}", *map(book, books), "DONE"]
+
+
 with server():
     with timed("catalog"):
         books = [[f"BOOK {book(n)} {n} | {'t' * 300}"] for n in range(BOOKS)]
@@ -97,7 +107,7 @@ with server():
         assert talk_at_once(sweeps) == ["OK", "OK scanned"] * SHELVES
         assert talk([f"LOAN {book(0)}"]) == ["OK"]
 
-with server() as process:
+with server():
     with timed("after a kill"):
         lost = [f"missing {entry(s * PER_SHELF)}" for s in range(1, SHELVES)]
         assert talk(["MISSING"]) == [f"OK {len(lost)}"] + lost
@@ -114,6 +124,31 @@ with server() as process:
         assert talk(sweep(0, range(LONGEST, 0, -1))) == ["OK", "OK scanned"]
         assert sum(line.startswith("move") for line in talk(["REPORT s0"])) == LONGEST - 1
         assert talk(sweep(0, range(LONGEST + 1))) == ["OK", "ERR full"]
+
+    with timed("every place full"):
+        assert talk([f"RETURN {book(0)}"]) == ["OK"]
+        assert talk([f"PLACE p{p:02}" for p in range(PLACES + 1)]) == ["OK"] * PLACES + ["ERR full"]
+        for p in range(PLACES):
+            assert talk(sweep_place(p, reversed(pile(p)))) == ["OK", "OK scanned"]
+
+    with timed("a put and a return to a full place"):
+        extra, inside = book(BOOKS - 1), book(pile(0)[-1])
+        replies = talk([f"PUT {extra} p00", f"RETURN {extra} p00", f"PUT {inside} p00"])
+        assert replies == ["ERR full", "OK unplaced", "OK"]
+
+with server() as process:
+    with timed("every place, after a kill"):
+        assert talk(["PLACES"])[1:] == [f"place p{p:02} | {PER_PLACE}" for p in range(PLACES)]
+
+    with timed("a full shelving list"):
+        assert talk([f"SHELF s0 0 | {PER_SHELF - 1}"]) == ["OK"]
+        here = [f"here {entry(n)} | for s{n // PER_SHELF}" for n in pile(1)]
+        assert talk(["REPORT p01"])[2:] == here
+
+    with timed("a full place emptied, and another removed"):
+        assert talk(sweep_place(0, []) + ["REMOVE p01"]) == ["OK", "OK scanned", "OK"]
+        found = talk([f"FIND {book(n)}" for n in range(3)])[1::2]
+        assert [line.split()[0] for line in found] == ["unscanned", "unscanned", "aside"]
 
     process.terminate()
     assert process.wait(10) == 0, "the server didn't stop cleanly"
