@@ -1,7 +1,7 @@
 # Notes
 
 ## Open questions
-None.
+- **Is one changed answer without places all right?** A shelf's sweep used to lose its read of a book if, before its `DONE`, another shelf that had the book on its move list was swept without it. The book could then be called missing, and was left off the first shelf's list. That broke rules 4 and 6, so the read now counts, as it does at a place.
 
 ## Rules that must always hold
 1. A book that's on loan is never called missing.

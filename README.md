@@ -1,6 +1,6 @@
 # Reading the Library Shelves
 
-A TCP server that collects a librarian's shelf scans, and the desk's loans and returns. It tells her the fewest books to move, where each belongs, and which books seem truly missing and which are just on shelves that she hasn't scanned yet.
+A TCP server that collects a librarian's shelf scans, and the desk's loans and returns. It tells her the fewest books to move, where each belongs, and which books seem truly missing and which are just set aside, or on shelves that she hasn't scanned yet.
 
     stet build
     tmp/main --listen 127.0.0.1:7070 --data data
@@ -27,6 +27,27 @@ That prints:
     OK 1
     unscanned b7 | 641.5 NOS | Salt, Fat, Acid, Heat
 
+Now a day with the returns trolley. In the morning, one book comes back and another goes on display. She scans the shelf, where neither is called missing, and asks for her shelving list. Once she has emptied the trolley, she sweeps it with no reads:
+
+    printf '%s\n' 'PLACE trolley' 'PLACE display' 'RETURN b3 trolley' 'PUT b6 display' \
+      'SWEEP A1' [ b1 b2 b4 b5 ] DONE 'REPORT A1' 'REPORT trolley' \
+      'SWEEP trolley' DONE 'FIND b3' >&3
+    head -n 17 <&3 | tail -n 11
+
+That prints the following, and b3 is `found` once a sweep reads it on its shelf:
+
+    OK 3
+    scanned A1 | 500 | 599
+    aside b3 | 530 FEY | Six Easy Pieces | at trolley
+    aside b6 | 598 MAC | H is for Hawk | at display
+    OK 2
+    place trolley | 1
+    here b3 | 530 FEY | Six Easy Pieces | for A1
+    OK
+    OK scanned
+    OK 1
+    unscanned b3 | 530 FEY | Six Easy Pieces
+
 To listen where other machines can connect, set `TOKENS=desk:TOKEN,scanner:TOKEN`, with tokens from `openssl rand -hex 16`. Each connection then begins with the line `TOKEN token`. Any token may do everything, and nothing is encrypted, so keep it on the staff's own network.
 
 ## The protocol
@@ -37,15 +58,19 @@ A request is one line. The reply is `OK` or `ERR word`, and a listing is `OK n` 
 | `BOOK id call number \| title` | Adds a copy to the catalog, or corrects its entry |
 | `WITHDRAW id` | Removes it |
 | `LOAN id`, `RETURN id` | Records a loan or a return |
+| `PUT id place` | Sets a book aside, unless it's on loan |
+| `RETURN id place` | Records a return and sets the book aside. If the place is full or doesn't exist, it's a plain return, and gets `OK unplaced` |
 | `SHELF name first \| last` | Adds a shelf or changes its range, which runs from `first` through every call number that begins with `last` |
-| `REMOVE name` | Removes a shelf |
-| `SWEEP name` | Begins a sweep |
-| `REPORT name` | Lists what to do about one shelf |
+| `PLACE name` | Adds a place, such as the trolley, a display or the repair shelf |
+| `REMOVE name` | Removes a shelf or a place |
+| `SWEEP name` | Begins a sweep of either |
+| `REPORT name` | Lists what to do about one shelf or place |
 | `MISSING` | Lists every book that seems missing |
 | `SHELVES` | Lists each shelf as `unscanned`, `partial` or `scanned` |
-| `FIND id` | Lists one book as `on-loan`, `found`, `missing`, `unscanned` or `no-shelf` |
+| `PLACES` | Lists each place as `place name \| n`, where n books are `aside` there |
+| `FIND id` | Lists one book as `on-loan`, `found`, `aside`, `missing`, `unscanned` or `no-shelf` |
 
-Ids and shelf names have up to 32 letters, digits, dots, dashes and underscores. A call number has up to 64 ASCII characters and a title 300 bytes, and neither may have a `|`. There's room for 200,000 books and 5,000 shelves, with 1,000 books on a shelf.
+Ids and names have up to 32 letters, digits, dots, dashes and underscores, and a shelf and a place can't share a name. A call number has up to 64 ASCII characters and a title 300 bytes, and neither may have a `|`. There's room for 200,000 books, 5,000 shelves and 100 places, with 1,000 books on a shelf or in a place.
 
 The error words are in src/rejection.stet, apart from `token`, `long` (a line over 1,024 bytes), `busy` (try again) and `down` (the change may or may not have been saved). The server closes the connection after `unknown`, `token`, `long`, `down` or a refused read, and after ten minutes of silence. Any change but a sweep is safe to send again.
 
@@ -61,21 +86,36 @@ A shelf can be swept in pieces, in any order. **Overlap them by at least two boo
 |-|-|
 | `scanned A1 \| first \| last` | The first line, as in `SHELVES` |
 | `swept b1 to b9` | A part that's done, on a `partial` shelf |
-| `move BOOK \| to A1 after BOOK` | Put it just to the right of that one. The place may also be `to A1 at left end`, just `to A2` if that shelf isn't scanned, or `no shelf` |
+| `move BOOK \| to A1 after BOOK` | Put it just to the right of that one. The destination may also be `to A1 at left end`, just `to A2` if that shelf isn't scanned, or `no shelf` |
 | `check-in BOOK`, `unknown id` | Take it to the desk, since it's still on loan or isn't in the catalog |
-| `missing BOOK`, `unscanned BOOK`, `on-loan BOOK`, `found BOOK \| on A2` | It belongs here and wasn't read here |
+| `missing BOOK`, `unscanned BOOK`, `on-loan BOOK`, `found BOOK \| on A2`, `aside BOOK \| at trolley` | It belongs here and wasn't read here |
 
 `BOOK` stands for `id | call number | title`. Make the moves in the order listed. You can sweep between them, but once a sweep gets `OK scanned`, ask for the report again. Skip a move if the book is already in order, as it may be after others have been lent, since a sweep that reads it there counts the move as made. Each list is worked out by itself, so if two shelves' lists send books to one spot, they may stand out of order there until the next scan shows it. Until a shelf is `scanned`, only the books from other shelves are listed, since the fewest moves for a part may be too many for the whole.
 
-A book is `missing` when it isn't on loan or found anywhere, and every shelf whose range holds it has been swept from end to end, in one go or in pieces, since it was last read, returned or cataloged. There's no period of grace after a return, so a book that's still on the trolley when its shelf is scanned seems missing until it's next read.
+A book is `missing` when it isn't on loan, set aside or found anywhere, and every shelf whose range holds it has been swept from end to end, in one go or in pieces, since it was last read, returned or cataloged, or left a place. There's no period of grace after a plain return, so return a book to the trolley, or it seems missing if its shelf is scanned first.
+
+### Places
+A place holds books in no order, and has no range. A book is set aside there by `PUT`, by `RETURN id place` or by being read there, and leaves its shelf as a lent one does. It leaves the place when it's lent, plainly returned, withdrawn, put elsewhere or read elsewhere, or when the place is removed. A new call number leaves it there.
+
+**A book that's taken from a place stays `aside` until the place is swept,** unless the desk or a scanner meets it first. So sweep the trolley once you've emptied it, and the others now and then. A book that has gone is then `unscanned`, and is `missing` once every shelf that it belongs on has been scanned by sweeps that began after that.
+
+A sweep of a place always covers all of it, in any order, and gets `OK scanned`. No reads at all says that it's empty, and a `[` or `]` gets `ERR bad`. Each book that's read is now there, though a loan still stands. Any other has left, unless it was put there after the sweep began. Repeated reads, a sweep that's cut off and two at once are treated as on a shelf.
+
+A place's report is a shelving list:
+
+| Line | Meaning |
+|-|-|
+| `place trolley \| n` | The first line, as in `PLACES` |
+| `here BOOK \| for A1`, `here BOOK \| no shelf` | It's aside here, and goes to that shelf. These are in call number order, and then in byte order of id |
+| `check-in BOOK`, `unknown id` | Take it to the desk. These come last, in the order read |
 
 ### Call number order
 Call numbers are compared a word or a number at a time, ignoring case and punctuation, and numbers come before words. That suits Dewey (`92` < `510.12` < `510.2 ADA`), Library of Congress (`QA9` < `QA76 .B123` < `QA76 .B23`) and labels such as `FIC AUS`. Digits right after the letters of an author mark are a decimal, so write volumes as `v.2` and `v.10`, and a class after a prefix as `REF QA 76`.
 
 ## What's proved
 **Missing books**
-- No reply calls a book missing while it's on loan or found on a shelf, or unless it belongs on some shelf and every shelf that it belongs on counts as swept at every point since the book's time. Given a book's record and the shelves' scan times, the rule finds one that meets those conditions missing.
-- A book's time moves up to the present when it's lent, returned, added or relabeled, which also takes it off its shelf. After a sweep, it's later than the book's read. It never goes back.
+- No reply calls a book missing while it's on loan, set aside or found on a shelf, or unless it belongs on some shelf and every shelf that it belongs on counts as swept at every point since the book's time. Given a book's record and the shelves' scan times, the rule finds one that meets those conditions missing.
+- A book's time moves up to the present when it's lent, returned, put in a place, added or relabeled, which also takes it off its shelf, and whenever it leaves a place. After a sweep, it's later than the book's read. It never goes back.
 - Only `LOAN` starts a loan, and only `RETURN` or `WITHDRAW` ends one. A loan or a return is never rejected for a book in the catalog, and no earlier scan counts against that book.
 
 **Sweeps**
@@ -84,6 +124,13 @@ Call numbers are compared a word or a number at a time, ignoring case and punctu
 - A new range forgets a shelf's scan. That, or removing the shelf, also forgets the scans of all that shared its old range, and a sweep that began before then is refused.
 - Once a sweep is saved, any other that was under way on its shelf is refused.
 - An accepted read goes at the end of its sweep unless it repeats an earlier one. No book is in a sweep or a joined stretch twice.
+
+**Places**
+- A book is in one place or on one shelf at most, and no name is both a shelf's and a place's.
+- After an accepted `PUT`, or a `RETURN id place` that doesn't get `OK unplaced`, the book is in that place. No command takes it out but a loan, a return, a withdrawal or a `PUT` of that book, or removing the place. A shelf's sweep only does if it read the book.
+- After a place's sweep, each book that it read is there, unless the book wasn't in the catalog or has been accounted for since. One that was there before the sweep began, and wasn't read, has left as of `DONE`. No other book's place changes, nor any loan.
+- Saving a place's sweep makes any other that's under way there out of date, and one that's out of date is refused.
+- Adding, sweeping or removing a place changes no shelf's saved scan.
 
 **Moves**
 - Take a shelf's saved scan from end to end, without the books that have left since or that have to go to the desk. Making the listed moves in order leaves just the books that belong there, in order, and no other choice of books to leave standing needs fewer moves. So a shelf that's in order gets none, however its equal call numbers stand.
@@ -94,7 +141,7 @@ Call numbers are compared a word or a number at a time, ignoring case and punctu
 **Saving**
 - A command or a sweep only gets its `OK` after it has been applied and the store has accepted the change, and the server makes changes in no other way.
 
-The proofs take the store's word for what it does. The six rules in src/state_rules.stet are proved for every request, and also checked at each save. Some proofs rely on `is_valid` there, which is proved of a new store and of every change, but isn't checked of the data on disk.
+The proofs take the store's word for what it does. The seven rules in src/state_rules.stet are proved for every request, and also checked at each save. Some proofs rely on `is_valid` there, which is proved of a new store and of every change, but isn't checked of the data on disk.
 
 ## What's only tested
 - The order of call numbers, and which range holds one. The claims rely on the code for both.
@@ -105,6 +152,8 @@ The proofs take the store's word for what it does. The six rules in src/state_ru
 - That following the move list, or fetching a book from the wrong shelf, never makes a book seem missing or fools a join.
 - That a move is over once a pass has shown the book back in order, however the pass was cut, and that a book is recorded as out of place when it should be.
 - That a book from another shelf is sent to one if it has one, its exact place there, and the list for a `partial` shelf.
+- That a `PUT`, a return to a place or a place's sweep is accepted just when it should be, the limits on places, and what `PLACES` and a shelving list say.
+- That a book that's gone from a place is in the end listed as missing, which takes several of the steps above.
 - That confirmed changes survive a crash or a power failure.
 
-src/reports.tests checks the reports after every event in a simulated library. There the desk acts during sweeps, books are relabeled, withdrawn and stolen, ranges change, readers misplace any book, and the librarian uses two scanners, fetches books and follows her lists, at once or a move at a time. It lets off a shelf where a sweep began or ended on two moved books, at least one of them by a reader, until that shelf is swept in one go. test/largest.py runs the built server at its limits, where it takes about 300 MB and `MISSING` takes a few seconds. With the longest call numbers that can be 20 seconds, and each `MISSING` that lists the whole catalog holds about 150 MB more.
+src/reports.tests checks the reports after every event in a simulated library. There the desk acts during sweeps, books are relabeled, withdrawn and stolen, ranges change, places are filled, swept and removed, readers misplace any book, and the librarian uses two scanners, fetches books and follows her lists, at once or a move at a time. It lets off a shelf where a sweep began or ended on two moved books, at least one of them by a reader, until that shelf is swept in one go. test/largest.py runs the built server at its limits, where it takes about 300 MB and `MISSING` takes a few seconds. With the longest call numbers that can be 20 seconds, and each `MISSING` that lists the whole catalog holds about 150 MB more.
