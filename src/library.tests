@@ -260,7 +260,7 @@ pub fn Library.live_through(edit self, event: Event) {
       @state.put_shelf("{shelf}", range)
     }
     :remove_shelf(shelf) => if @is_in_use(shelf) {
-      @end_pile_sweeps()
+      @end_pile_sweeps()  // This would put some of their reads out of date, which isn't modeled.
       @rearrange()
       @shelves[shelf].range = none
       @state.remove_shelf("{shelf}")

@@ -1037,6 +1037,16 @@ test "a read at a place still counts if a shelf whose move list had the book is 
   })
 }
 
+test "removing the shelf where a book was found puts a place's read of it out of date" {
+  with_places(() => {
+    expect sweep("B", "[ c1 b1 ]") == "OK scanned"
+    expect send("scanner", "SWEEP cart\nb1\nb2") == "OK"
+    tell(["REMOVE B"])
+    expect send("scanner", "DONE") == "OK scanned"
+    expect ask("REPORT cart") == ["place cart | 1", "here b2 | 102 | T2 | for A"]
+  })
+}
+
 test "a place's sweep that reads an end, or that's cut off, is dropped" {
   with_places(() => {
     reply = write_bytes("scanner", "SWEEP cart\n{each("b2\n[", "[\nb2", "b2\n]")}\nDONE\n", 1s)
