@@ -1,7 +1,7 @@
 # Notes
 
 ## Open questions
-- **Is one changed answer without places all right?** A shelf's sweep used to lose its read of a book if, before its `DONE`, another shelf that had the book on its move list was swept without it. The book could then be called missing, and was left off the first shelf's list. That broke rules 4 and 6, so the read now counts, as it does at a place.
+- **Should a scan from before `CHECKIN` count toward calling one of its books missing?** "As if they hadn't been on loan" says yes, but rule 2 says that a scan from before a return doesn't count, so it doesn't. That only shows if the book then goes from its shelf, and a sweep that began between its last read and `CHECKIN` would have helped to make it `missing`. It's `unscanned` until that part is swept again.
 
 ## Rules that must always hold
 1. A book that's on loan is never called missing.
@@ -15,13 +15,17 @@
 9. A book is never called missing while it's set aside, or because of a scan that began before it was known to have left its place.
 10. A book is in one place or on one shelf at most, and a confirmed change to a place is never lost.
 11. A book that's gone from a place is called missing once I've swept that place and then scanned all the shelves that it belongs on.
+12. `CHECKIN` ends the loans that the report lists as `check-in`, and no others.
+13. `CHECKIN` takes no book off its shelf or out of its place, and costs no shelf its scan.
 
 ## Other rules
 - Shelves' ranges may overlap, as when copies run over from one to the next. Such a book may stand on either. One that's on neither is sent to the shelf whose range begins first.
 - A book that's in no shelf's range is never called missing.
 - Changing a shelf's range or removing it forgets its scan, and those of the shelves that overlapped its old range. A sweep that's under way on one of them gets `ERR stale`.
-- A loan, a return, a new call number or being set aside takes a book off its shelf until it's next read there. A scan never ends a loan.
+- A loan, a `RETURN`, a new call number or being set aside takes a book off its shelf until it's next read there. A scan never ends a loan.
 - A read is ignored if the desk, or a sweep that ends first, accounts for that book between the read and `DONE`. `PUT` counts as that, and so does removing the shelf where it was `found`. A shelf's sweep that's left with fewer than two reads gets `ERR stale`.
+- `CHECKIN` doesn't account for a book, since nobody has it in their hands. A sweep that's under way goes on, and decides where the book is as it would for any other.
+- A lent book whose sweep has been forgotten has no `check-in` line, so `CHECKIN` leaves it on loan until it's read again.
 - A book is `unknown` if it wasn't in the catalog when it was read. It's listed until a sweep passes its place without it, except while its id is in the catalog.
 - The desk is always believed, so lending a book that's on loan, or returning one that isn't, is accepted.
 - A book stays `found` where it was last read until a sweep shows it gone from a `scanned` shelf that had it, or the whole shelf has been swept without it since that read.
@@ -37,5 +41,5 @@
 - A new call number in the middle of a place's sweep doesn't put a book there. One that was already there stays just if the sweep reads it, before or after.
 - A lent book that was read at a place takes up room there, and an `unknown` one doesn't. A book that's already in a full place can be put or returned there again.
 - A place's sweep gets `ERR full` if it reads over 1,000 ids, or if the books put there meanwhile would take the place over 1,000.
-- `SWEEP`, `REPORT` and `REMOVE` get `ERR no_shelf` for a name that's neither a shelf's nor a place's. A sweep whose place is removed gets `ERR no_place`, or `ERR stale` if it has been added again.
+- `SWEEP`, `REPORT`, `CHECKIN` and `REMOVE` get `ERR no_shelf` for a name that's neither a shelf's nor a place's. A sweep whose place is removed gets `ERR no_place`, or `ERR stale` if it has been added again.
 - `RETURN id place` gets `ERR bad`, and returns nothing, if no place could have that name.
