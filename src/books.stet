@@ -20,8 +20,9 @@ pub data Book {
   accounted_at: Tick,  // The latest time when it's known to have been in the library or on loan.
   placement: Placement? = none,
 
-  // When it last left a place, or a spot that she was told to move it from, for nowhere known. No
-  // earlier scan counts against it. But nobody saw it then, so this doesn't put a read out of date.
+  // When it last left a place, or a spot that she was told to move it from, for nowhere known, or
+  // was checked in. No earlier scan counts against it. But nobody saw it then, so this doesn't put
+  // a read out of date.
   left_at: Tick = 0,
 }
 
@@ -43,6 +44,16 @@ pub spec fn Book.is_as_before(self, earlier: Book) -> Bool {
     and if earlier.needs_new_read() { @needs_new_read() }
 }
 
+// Its loan has ended, and it's still where a sweep read it.
+pub fn Book.is_checked_in_from(self, earlier: Book) -> Bool {
+  earlier.is_on_loan
+    and not @is_on_loan
+    and @call_number == earlier.call_number
+    and (@sighting is not none or @placement is not none)
+    and @sighting?.shelf == earlier.sighting?.shelf
+    and @placement == earlier.placement
+}
+
 pub fn Book.is_on(self, shelf: ShelfName) -> Bool {
   @sighting is some(seen) and seen.shelf == shelf
 }
@@ -59,6 +70,12 @@ pub fn Book.needs_new_read(self) -> Bool { @sighting is some(seen) and seen.need
 pub fn Book.take_off_shelf(edit self, now: Tick) {
   @sighting = none
   @accounted_at = now
+}
+
+// Ends its loan where it was last read. As after any return, no earlier scan counts against it.
+pub fn Book.check_in(edit self, now: Tick) {
+  @is_on_loan = false
+  @left_at = now
 }
 
 // A read is out of date if the desk or another scanner has had the book since.

@@ -1125,6 +1125,89 @@ test "a sweep can't take a place over a thousand books, and lent ones count" {
   })
 }
 
+fn check_in(name: Str) -> Text { send("desk", "CHECKIN {name}") }
+
+test "the books that are checked in at a place are on its shelving list, even after a restart" {
+  with_places(() => {
+    tell(["LOAN b1", "LOAN b2", "LOAN b3"])
+    expect sweep("cart", "b2 xx b1 b4") == "OK scanned"
+    expect check_in("cart") == "OK returned 2"
+    power_loss()
+    start([])
+    expect ask("REPORT cart") == [
+      "place cart | 3",
+      "here b1 | 101 | T1 | for A",
+      "here b2 | 102 | T2 | for A",
+      "here b4 | 104 | T4 | for A",
+      "unknown xx",
+    ]
+    expect ask("FIND b3") == ["on-loan b3 | 103 | T3"]
+    expect send("later", "CHECKIN cart") == "OK returned 0"
+  })
+}
+
+test "a book that's checked in on a shelf is found there, until the shelf is scanned without it" {
+  with_places(() => {
+    tell(["LOAN b3"])
+    expect sweep("A", "[ b1 b2 b3 b4 b5 ]") == "OK scanned"
+    expect check_in("A") == "OK returned 1"
+    expect ask("FIND b3") == ["found b3 | 103 | T3 | on A"]
+    expect ask("REPORT A") == ["scanned A | 100 | 199"]
+
+    expect sweep("A", "[ b1 b2 b4 b5 ]") == "OK scanned"
+    expect ask("MISSING") == ["missing b3 | 103 | T3"]
+  })
+}
+
+test "a book that's checked in gets a move if it needs one" {
+  with_places(() => {
+    tell(["LOAN b5", "LOAN c1"])
+    expect sweep("A", "[ b5 b1 c1 b2 b3 b4 ]") == "OK scanned"
+    expect check_in("A") == "OK returned 2"
+    expect ask("REPORT A") == [
+      "scanned A | 100 | 199",
+      "move b5 | 105 | T5 | to A after b4 | 104 | T4",
+      "move c1 | 201 | C1 | to B",
+    ]
+  })
+}
+
+test "a book that's checked in on part of a shelf still joins that sweep to the next" {
+  with_places(() => {
+    tell(["LOAN b2", "LOAN b5"])
+    expect sweep("A", "[ b1 b2 b3") == "OK partial"
+    expect check_in("A") == "OK returned 1"
+    expect sweep("A", "b2 b3 b4 ]") == "OK scanned"
+    expect ask("REPORT A") == ["scanned A | 100 | 199", "on-loan b5 | 105 | T5"]
+  })
+}
+
+test "a check-in leaves the loans that were read elsewhere, and a book that the desk has had" {
+  with_places(() => {
+    tell(["LOAN b1", "LOAN b2", "LOAN c1"])
+    expect sweep("A", "[ b1 b3 b4 b5 ]") == "OK scanned"
+    expect sweep("cart", "b2") == "OK scanned"
+    expect sweep("B", "[ c1 ]") == "OK scanned"
+    expect check_in("B") == "OK returned 1"
+    expect ask("FIND b1") == ["on-loan b1 | 101 | T1"]
+    expect ask("FIND b2") == ["on-loan b2 | 102 | T2"]
+
+    tell(["RETURN b1"])
+    expect check_in("A") == "OK returned 0"
+    expect ask("FIND b1") == ["unscanned b1 | 101 | T1"]
+  })
+}
+
+test "a check-in needs the name of one shelf or place" {
+  with_places(() => {
+    expect check_in("attic") == "ERR no_shelf"
+    for line in ["CHECKIN", "CHECKIN A B"] { expect send("desk", line) == "ERR bad" }
+
+    expect check_in("A") == "OK returned 0"
+    expect ask("SHELVES") == ["unscanned A | 100 | 199", "unscanned B | 200 | 299"]
+  })
+}
+
 test "a loan that can't be saved isn't confirmed or shown" {
   with_server(() => {
     tell(["BOOK b1 520 SAG | Cosmos"])

@@ -12,6 +12,7 @@ pub type Command =
   | lend(BookId)
   | take_back(BookId)
   | take_back_to(BookId, PlaceName)
+  | check_in(ShelfName)  // a shelf or a place
   | set_aside(BookId, PlaceName)
   | put_shelf(ShelfName, Range)
   | put_place(PlaceName)
@@ -33,6 +34,7 @@ pub fn parse(line: [u8]) -> Request {
       (id, some(place)) => :command(:take_back_to(book_id(id), place_name(place)))
       (id, none) => :command(:take_back(book_id(id)))
     }
+    "CHECKIN" => :command(:check_in(shelf_name(arguments)))
     "PUT" => {
       (id, some(place)) = arguments.cut(' ') else fail Rejection.bad
       :command(:set_aside(book_id(id), place_name(place)))

@@ -1,6 +1,6 @@
 // The stored data, and the changes that can be made to it. Each change edits a draft, which is
 // discarded if the change is rejected.
-part state_moves, state_places, state_rules, state_sweeps
+part state_check_ins, state_moves, state_places, state_rules, state_sweeps
 
 import server/saved_state
 import server/store

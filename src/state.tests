@@ -26,7 +26,10 @@ fn sample_state() -> State {
 
 // The edit is given the present time.
 fn broken_rule<E>(make_edit: fn(edit State, Tick) fails E) -> Text? {
-  before = sample_state()
+  broken_rule_from(sample_state(), make_edit)
+}
+
+fn broken_rule_from<E>(before: State, make_edit: fn(edit State, Tick) fails E) -> Text? {
   var after = copy before, tx = saved_state.fake_tx("", Moment.epoch())
   now = after.next_tick()
   make_edit(edit after, now)
@@ -52,7 +55,8 @@ test "a book's time never goes back, or into the future" {
 }
 
 test "what the desk does is dated, and takes the book off its shelf" {
-  rule = "a book that's lent, returned, added or relabeled is off the shelves as of now"
+  rule =
+    "a book that's lent, returned, added or relabeled is off the shelves or checked in, as of now"
   expect broken_by_book("lent", (book, _) => { book.is_on_loan = false }) == rule
   expect broken_by_book("lent", (book, _) => { book.call_number = number("101") }) == rule
   expect broken_by_book("shelved", (book, _) => { book.title = "Emmets" }) is none
@@ -68,6 +72,26 @@ test "what the desk does is dated, and takes the book off its shelf" {
       accounted_at: now - 1,
     })
   }) == rule
+}
+
+test "only a check-in ends a loan and leaves the book where it was read, and that's dated too" {
+  rule =
+    "a book that's lent, returned, added or relabeled is off the shelves or checked in, as of now"
+  var before = sample_state()
+  _ = sweep_of_a(edit before, "[ shelved lent ]")
+
+  fault = each("none", "undated", "moved", "relabeled")
+  expect broken_rule_from(
+    before,
+    (state, now) => expect state.books.update("lent", book => {
+      book.check_in(if fault == "undated" { now - 1 } else { now })
+      if fault == "moved" { book.record_read("B", now, now) }
+      if fault == "relabeled" { book.call_number = number("101") }
+    }),
+  ) == if fault == "none" { none } else { rule }
+
+  // No sweep has read it in this state.
+  expect broken_by_book("lent", (book, now) => book.check_in(now)) == rule
 }
 
 test "a read is dated" {

@@ -55,11 +55,13 @@ pub State is saved_state.Stored {
       is_same = was is some(earlier)
         and earlier.is_on_loan == book.is_on_loan
         and earlier.call_number.key == book.call_number.key
-      is_same or (book.sighting is none and book.accounted_at > before.clock)
+      is_same
+        or (book.sighting is none and book.accounted_at > before.clock)
+        or (was is some(lent) and book.is_checked_in_from(lent) and book.left_at > before.clock)
     })
 
     kept_desk_is_dated = tx.keeps_rule(
-      "a book that's lent, returned, added or relabeled is off the shelves as of now",
+      "a book that's lent, returned, added or relabeled is off the shelves or checked in, as of now",
       desk_is_dated,
     )
     proved require kept_desk_is_dated

@@ -28,7 +28,8 @@ type Session = taking_requests | sweeping(Sweep)
 
 type Outcome =
   | done
-  | unplaced  // The book was returned, but couldn't be set aside.
+  | unplaced        // The book was returned, but couldn't be set aside.
+  | returned(Size)  // That many books were checked in.
 
 pub fn handle_connection(edit connection: listener.Connection, tokens: config.Tokens?) {
   if tokens is some(known) and not sign_in(edit connection, known) { return }
@@ -117,6 +118,7 @@ fn respond(edit session: Session, line: [u8]) -> Text? {
     :command(command) => match save_command(command) {
       :done => "OK"
       :unplaced => "OK unplaced"
+      :returned(count) => "OK returned {count}"
     }
   }
 }
@@ -229,6 +231,7 @@ inline fn apply(edit state: State, command: Command) -> Outcome {
     :lend(id) => state.set_on_loan(id, true)
     :take_back(id) => state.set_on_loan(id, false)
     :take_back_to(id, place) => if not state.take_back_to(id, place) { return :unplaced }
+    :check_in(name) => return :returned(state.check_in(name))
     :set_aside(id, place) => state.set_aside(id, place)
     :put_shelf(name, range) => state.put_shelf(name, range)
     :put_place(name) => state.put_place(name)
