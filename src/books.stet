@@ -76,6 +76,9 @@ pub fn Book.take_off_shelf(edit self, now: Tick) {
 pub fn Book.check_in(edit self, now: Tick) {
   @is_on_loan = false
   @left_at = now
+
+  // No report has had her move a lent book, though a change of range may have marked it.
+  if @sighting is some(seen) { @sighting = Sighting { shelf: seen.shelf } }
 }
 
 // A read is out of date if the desk or another scanner has had the book since.

@@ -1208,6 +1208,135 @@ test "a check-in needs the name of one shelf or place" {
   })
 }
 
+test "a check-in leaves a loan that was made after the read, or whose sweep is forgotten" {
+  with_places(() => {
+    tell(["LOAN b1", "LOAN b2"])
+    expect sweep("A", "[ b1 b3 ]") == "OK scanned"
+    expect sweep("cart", "b2 b4") == "OK scanned"
+    tell(["LOAN b2", "LOAN b3", "LOAN b4", "SHELF A 100 | 198"])
+    for name in ["A", "cart"] { expect check_in(name) == "OK returned 0" }
+
+    for n in 1..=4 { expect ask("FIND b{n}") == ["on-loan b{n} | 10{n} | T{n}"] }
+  })
+}
+
+test "a check-in doesn't spoil a sweep that's under way, or put its read out of date" {
+  with_places(() => {
+    tell(["LOAN b1"])
+    name = each("A", "cart")
+    expect sweep(name, if name == "A" { "[ b1 ]" } else { "b1" }) == "OK scanned"
+    (reads, line) = each(
+      ("A\n[\nb1\n]", "found b1 | 101 | T1 | on A"),
+      ("B\n[\nb1\n]", "found b1 | 101 | T1 | on B"),
+      ("cart\nb1", "aside b1 | 101 | T1 | at cart"),
+      ("show\nb1", "aside b1 | 101 | T1 | at show"),
+    )
+    expect send("slow", "SWEEP {reads}") == "OK"
+    expect check_in(name) == "OK returned 1"
+    expect send("slow", "DONE") == "OK scanned"
+    expect ask("FIND b1") == [line]
+  })
+}
+
+test "a sweep from before a check-in shows that the book has gone, but doesn't make it missing" {
+  with_places(() => {
+    tell(["LOAN b3"])
+    (name, with_it, without_it) =
+      each(("A", "[ b1 b2 b3 b4 b5 ]", "\n[\nb1\nb2\nb4\nb5\n]"), ("cart", "b3", ""))
+    expect sweep(name, with_it) == "OK scanned"
+    expect send("slow", "SWEEP {name}{without_it}") == "OK"
+    expect check_in(name) == "OK returned 1"
+    expect send("slow", "DONE") == "OK scanned"
+    expect ask("FIND b3") == ["unscanned b3 | 103 | T3"]
+
+    expect sweep("A", "[ b1 b2 b4 b5 ]") == "OK scanned"
+    expect missing_ids() == "b3"
+  })
+}
+
+test "a book that a check-in puts on the move list isn't missing once she has moved it" {
+  with_places(() => {
+    tell(["LOAN c1"])
+    expect sweep("A", "[ b1 c1 b2") == "OK partial"
+    expect check_in("A") == "OK returned 1"
+    expect ask("REPORT A")[2] == "move c1 | 201 | C1 | to B"
+    expect sweep("B", "[ ]") == "OK scanned"
+
+    // She now takes c1 over to B.
+    expect sweep("A", "[ b1 b2 b3 b4 b5 ]") == "OK scanned"
+    expect missing_ids() == ""
+  })
+}
+
+test "nor is one that was never lent, and has to move past the books that were checked in" {
+  with_places(() => {
+    tell(["LOAN b1", "LOAN b2"])
+    expect sweep("A", "[ b3 b1 b2 b4 b5 ]") == "OK scanned"
+    expect check_in("A") == "OK returned 2"
+    expect ask("REPORT A")[1..] == ["move b3 | 103 | T3 | to A after b2 | 102 | T2"]
+    expect sweep("A", "b1 b2 b4 b5 ]") == "OK scanned"
+
+    // She now moves b3.
+    expect sweep("A", "[ b1 b2") == "OK scanned"
+    expect ask("FIND b3") == ["unscanned b3 | 103 | T3"]
+  })
+}
+
+test "a check-in leaves no move due for a book that's in order, whatever the range once was" {
+  with_places(() => {
+    is_lent = each(false, true)
+    if is_lent { tell(["LOAN b1"]) }
+    expect sweep("A", "[ b1 b2 b3 b4 b5 ]") == "OK scanned"
+    tell(["SHELF A 102 | 199", "SHELF A 100 | 199"])
+    expect sweep("A", "[ b1 b2 b3") == "OK partial"
+    expect sweep("A", "b2 b3 b4 b5 ]") == "OK scanned"
+    expect check_in("A") == "OK returned {if is_lent { 1 } else { 0 }}"
+
+    expect sweep("A", "b2 b3 b4 b5 ]") == "OK scanned"
+    expect sweep("A", "[ b2 b3 b4") == "OK scanned"
+    expect missing_ids() == "b1"
+  })
+}
+
+test "check-ins that race with the desk and a sweep return each book once, and undo no loan" {
+  with_places(() => {
+    tell(["LOAN b1", "LOAN b2", "LOAN b3"])
+    expect sweep("cart", "b1 b2 b4") == "OK scanned"
+    expect send("scanner", "SWEEP cart\nb1\nb2\nb3\nb4") == "OK"
+    replies = simulate(only: [], () => {
+      lines = [
+        ("first", "CHECKIN cart"),
+        ("second", "CHECKIN cart"),
+        ("desk", "LOAN b4"),
+        ("scanner", "DONE"),
+      ]
+      tasks.map(lines, ((client, line)) => send(client, line))
+    })
+
+    expect replies[2..] == ["OK", "OK scanned"]
+    counts = [replies[0], replies[1], check_in("cart")].map(
+      reply => reply.trim_prefix("OK returned ").to_int() else panic("refused")
+    )
+    expect counts.sum() == 3
+    expect ask("PLACES")[0] == "place cart | 3"
+    expect ask("FIND b4") == ["on-loan b4 | 104 | T4"]
+  })
+}
+
+test "whatever fails, a check-in is saved whole or not at all, and a confirmed one is kept" {
+  with_places(() => {
+    tell(["LOAN b1", "LOAN b2"])
+    expect sweep("A", "[ b1 b2 ]") == "OK scanned"
+    reply = simulate(() => check_in("A"))
+    power_loss()
+    start([])
+    shown = ask("FIND b1") + ask("FIND b2")
+    expect shown == ["found b1 | 101 | T1 | on A", "found b2 | 102 | T2 | on A"]
+      or (not reply.starts_with("OK")
+        and shown == ["on-loan b1 | 101 | T1", "on-loan b2 | 102 | T2"])
+  })
+}
+
 test "a loan that can't be saved isn't confirmed or shown" {
   with_server(() => {
     tell(["BOOK b1 520 SAG | Cosmos"])
