@@ -29,6 +29,7 @@ pub type Event =
   | steal(BookNumber)
   | misplace(BookNumber, At)      // A reader does this unseen, even with a lent or an unknown book.
   | misplace_two(BookNumber, At)  // The next book on the shelf goes along with it.
+  | check_in(ShelfNumber)
   | follow_moves(ShelfNumber)
   | take_list(ShelfNumber)  // She takes a shelf's move list, to work through in spare moments.
   | make_next_move
@@ -44,6 +45,7 @@ pub type Event =
   | bring_back_to(BookNumber, PileNumber)
   | leave_in(BookNumber, PileNumber)  // A reader does this unseen.
   | shelve(PileNumber, Spot)          // She shelves the first book of its list that she can find.
+  | check_in_pile(PileNumber)
   | add_pile(PileNumber)
   | remove_pile(PileNumber)
   // Each of these has a scanner of its own, and reads all that's there.
@@ -64,7 +66,8 @@ pub data Copy {
   is_as_read: Bool = false,  // It hasn't moved since a read that counts, on a shelf that's in use.
   aside_in: Int? = none,     // the pile that the server should have it in
   aside_since: Int = 0,
-  left_at: Int = 0,         // when a pile that it was aside in was swept without it, or removed
+  left_at: Int = 0,  // when a pile that it was aside in was swept without it, or removed
+  checked_in_at: Int = 0,
   is_as_put: Bool = false,  // It hasn't moved since the desk put it in a pile that's in use.
 }
 
@@ -228,6 +231,9 @@ pub fn Library.live_through(edit self, event: Event) {
         @misplace(other, @just_after(book, at.shelf) else panic("not there"))
       }
     }
+    :check_in(shelf) => if @is_in_use(shelf) {
+      for book in @check_in("{shelf}") { expect @copies[book].read_on == shelf }
+    }
     :follow_moves(shelf) => {
       @end_sweeps()  // There's only one librarian.
       if @is_in_use(shelf) {
@@ -297,6 +303,9 @@ pub fn Library.live_through(edit self, event: Event) {
       @copies[book].misplaced_at = @now
     }
     :shelve(pile, spot) => if @piles[pile].is_in_use { @shelve(pile, spot) }
+    :check_in_pile(pile) => if @piles[pile].is_in_use {
+      for book in @check_in("p{pile}") { expect @copies[book].aside_in == pile }
+    }
     :add_pile(pile) => {
       @piles[pile].is_in_use = true
       @state.put_place("p{pile}")
@@ -342,6 +351,24 @@ pub fn Library.scan_everything(edit self) {
   }
 
   for shelf in 0..shelf_count { @live_through(:sweep(At { shelf, spot: 0 }, book_count)) }
+}
+
+// Returns the books that the report lists for it. Their loans end, and nobody touches them.
+fn Library.check_in(edit self, name: Str) -> List<Int> {
+  listed = reports.run(@state, :report("{name}"))
+    .filter(line => line.starts_with("check-in "))
+    .map(line => number_in(line, 1))
+  scans = reports.run(@state, :shelves)
+  expect @state.check_in("{name}") == listed.size
+  expect reports.run(@state, :shelves) == scans
+
+  for book in listed {
+    expect @copies[book].is_lent
+    @copies[book].is_lent = false
+    @copies[book].checked_in_at = @now
+  }
+
+  listed
 }
 
 fn Library.rearrange(edit self) {
@@ -675,6 +702,24 @@ pub fn long_history_with_piles(seed: u64) -> List<Event> {
       37..=39 => :read_piles_again
       else => :end_pile_sweep(pile, rng.below(2) == 0)
     })
+  }
+
+  events
+}
+
+// The same, with readers leaving lent books about, and the librarian checking them in.
+pub fn long_history_with_check_ins(seed: u64) -> List<Event> {
+  var rng = random.new(seed +% 2), events = List<Event>()
+  for event in long_history_with_piles(seed)[..160] {
+    (book, shelf, pile) = (rng.below(book_count), rng.below(shelf_count), rng.below(pile_count))
+    events.push(event)
+    match rng.below(20) {
+      0..=1 => events.extend([:lend(book), :misplace(book, At { shelf, spot: rng.below(6) })])
+      2 => events.extend([:lend(book), :leave_in(book, pile)])
+      3..=6 => events.push(:check_in(shelf))
+      7..=8 => events.push(:check_in_pile(pile))
+      else => {}
+    }
   }
 
   events

@@ -12,6 +12,7 @@ fn expect_no_false_alarm(town: Library) {
     for shelf in 0..shelf_count {
       if not town.belongs(book, shelf) or town.is_join_fooled(shelf) { continue }
       expect town.swept_since(shelf) >= max(real.accounted_at, real.left_at)
+      expect town.swept_since(shelf) >= real.checked_in_at
       expect not town.row(shelf).has(book) or real.misplaced_at >= real.accounted_at
     }
   }
@@ -176,6 +177,10 @@ test "so it is in a long history that's mostly sweeps" (seed: u64) {
 
 test "so it is while books are set aside and shelved, and places are swept" (seed: u64) {
   expect_two_scans_find_the_missing(checked(library.long_history_with_piles(seed)))
+}
+
+test "so it is while readers leave lent books about, and she checks them in" (seed: u64) {
+  expect_two_scans_find_the_missing(checked(library.long_history_with_check_ins(seed)))
 }
 
 test "so it is in the histories that once lost a slow sweep's read" {
@@ -372,6 +377,48 @@ test "a book that she may yet move stays due to be moved, whichever others leave
         known = town.state.books.get("{book}") else continue
         expect known.is_misplaced() or known.sighting is none
       }
+    }
+  }
+}
+
+test "once books are checked in, it's as if they had never been on loan" (
+  borrowed: List<(BookNumber, Spot)>,
+  shelf: ShelfNumber,
+  seed: u64,
+) {
+  // In the twin, the desk has had each of them before it's left there.
+  var town = Library(), twin = Library()
+  for (book, spot) in borrowed {
+    town.live_through(:lend(book))
+    twin.live_through(:bring_back(book, none))
+    dropped: Event = if spot < 10 {
+      :misplace(book, At { shelf, spot })
+    } else {
+      :leave_in(book, 0)
+    }
+
+    town.live_through(dropped)
+    twin.live_through(dropped)
+  }
+
+  scanning: List<Event> = [
+    :begin_pile_sweep(0),
+    :end_pile_sweep(0, true),
+    :check_in_pile(0),
+    :sweep(At { shelf, spot: 0 }, book_count),
+    :check_in(shelf),
+  ]
+  for done, event in scanning + library.long_history_with_piles(seed)[..100] {
+    town.live_through(event)
+    twin.live_through(event)
+    if done < scanning.size - 1 { continue }
+    for book, real in town.copies {
+      if real.label is none { continue }
+      expect run(town.state, :find("{book}")) == run(twin.state, :find("{book}"))
+    }
+
+    for each in 0..shelf_count {
+      if town.is_in_use(each) { expect town.report(each) == twin.report(each) }
     }
   }
 }
