@@ -25,11 +25,26 @@ spec fn may_be_called_missing(state: State, book: Book) -> Bool {
     }
 }
 
+spec fn has_check_in_line(lines: [Text], state: State, id: BookId) -> Bool {
+  state.books.row(id) is some(book) and lines.has(describe_check_in(id, book))
+}
+
 pub fn run(state: State, query: Query) -> List<Text> {
   // That's the only function that writes the word "missing".
   claim before describe_standing(id, _, standing) {
     if standing is :missing {
       state.books.row(id) is some(book) and may_be_called_missing(state, book)
+    }
+  }
+
+  // A report has a "check-in" line for just the books that CHECKIN would return.
+  claim before describe_check_in(id, _) {
+    query is :report(name) and state.awaits_check_in(name, id)
+  }
+
+  claim if succeeds and query is :report(name) {
+    every id: BookId {
+      if state.awaits_check_in(name, id) { has_check_in_line(result, state, id) }
     }
   }
 
@@ -103,14 +118,24 @@ fn list_absent(state: State, name: ShelfName, shelf: Shelf, all_shelves: [Summar
 
 // Lists the books that were read, but aren't in the catalog or are still on loan.
 fn list_for_desk(state: State, marks: [Mark]) -> List<Text> {
+  claim if succeeds {
+    every id: BookId {
+      if marks.has(:book(id)) and state.is_lent(id) { has_check_in_line(result, state, id) }
+    }
+  }
+
   var lines = List<Text>()
-  for mark in marks {
+  for done, mark in marks {
+    invariant every id: BookId {
+      if marks[..done].has(:book(id)) and state.is_lent(id) { has_check_in_line(lines, state, id) }
+    }
+
     match mark {
       :left_end | :right_end => {}
       :stray(id) => lines.push("unknown {id}")
       :book(id) => {
         book = state.book(id)
-        if book.is_on_loan { lines.push("check-in {describe(id, book)}") }
+        if book.is_on_loan { lines.push(describe_check_in(id, book)) }
       }
     }
   }
@@ -203,6 +228,8 @@ fn place_elsewhere(
 fn home_of(call_number: CallNumber, all_shelves: [Summary]) -> read Summary? {
   all_shelves.first_where(shelf => shelf.range.holds(call_number))
 }
+
+fn describe_check_in(id: BookId, book: Book) -> Text { "check-in {describe(id, book)}" }
 
 fn describe_move(state: State, entry: Entry, place: Str) -> Text {
   "move {describe(entry.id, state.book(entry.id))} | {place}"

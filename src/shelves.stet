@@ -43,6 +43,10 @@ pub fn Shelf.whole(self) -> read Stretch? { @stretches.first_where(part => part.
 // Two stretches may share the book where they meet, which is listed once.
 pub fn Shelf.marks(self) -> List<Mark> {
   claim result.all_distinct(mark => mark)
+  claim every mark in result {
+    any part in @stretches { part.row().has(mark) }
+  }
+
   claim if @stretches is [only] and only.has_no_repeats() { result == only.row() }
 
   Set.of(@stretches.flat_map(part => part.marks())).keys()

@@ -192,6 +192,12 @@ pub fn State.shelf(self, name: ShelfName) -> Shelf {
       }
   }
 
+  claim if succeeds {
+    every part in result.stretches {
+      every mark in part.row() { @is_still_on(name, mark) }
+    }
+  }
+
   claim if succeeds and @shelves.row(name) is some(stored) and stored.is_tidy() {
     every part in result.stretches { part.has_no_repeats() }
   }

@@ -1,8 +1,42 @@
 // Returns the lent books that a sweep has read, and leaves them where they are.
 part of state
 
+// The book is on loan, and is among those that the shelf's or the place's report has as read there.
+pub spec fn State.awaits_check_in(self, name: ShelfName, id: BookId) -> Bool {
+  @is_lent(id)
+    and if @places.row(name) is some(place) {
+      place.marks.has(:book(id)) and @place_of(id) == name
+    } else {
+      @shelf(name) returns shelf and shelf.marks().has(:book(id))
+    }
+}
+
+// The book's loan has just ended, and it's where it was.
+spec fn State.has_just_checked_in(self, earlier: State, id: BookId) -> Bool {
+  earlier.books.row(id) is some(was)
+    and @books.row(id) is some(book)
+    and book.is_checked_in_from(was)
+    and book.title == was.title
+    and book.accounted_at == was.accounted_at
+    and book.left_at == @clock
+}
+
 // Returns how many loans it ended.
 pub fn State.check_in(edit self, name: ShelfName) -> Size {
+  claim succeeds == ((old @places).row(name) is not none or (old @shelves).row(name) is not none)
+  claim identical(@shelves, old @shelves) and identical(@places, old @places)
+
+  // It ends just the loans that await it, and every book stays where it was.
+  claim if succeeds {
+    @clock == old @clock + 1 and every id: BookId {
+      if (old self).awaits_check_in(name, id) {
+        @has_just_checked_in(old self, id)
+      } else {
+        @has_book_as_in(old self, id)
+      }
+    }
+  }
+
   if @places.has(name) { return @end_loans(@marks_at(name)) }
 
   shelf = @shelf(name)
@@ -14,12 +48,39 @@ pub fn State.check_in(edit self, name: ShelfName) -> Size {
 }
 
 fn State.end_loans(edit self, marks: [Mark]) -> Size {
+  proved require every id: BookId {
+    if marks.has(:book(id)) and @books.row(id) is some(book) {
+      book.sighting is not none or book.placement is not none
+    }
+  }
+
+  claim @clock == old @clock + 1
+  claim identical(@shelves, old @shelves) and identical(@places, old @places)
+  claim every id: BookId {
+    if marks.has(:book(id)) and (old self).is_lent(id) {
+      @has_just_checked_in(old self, id)
+    } else {
+      @books.row(id) == (old @books).row(id)
+    }
+  }
+
   now = @next_tick()
   lent = marks.filter_map(mark => {
     if mark is :book(id) and @books.get(id) is some(book) and book.is_on_loan { id } else { none }
   })
 
-  for id in lent { _ = @books.update(id, book => book.check_in(now)) }
+  prove every id: BookId { lent.has(id) == (marks.has(:book(id)) and @is_lent(id)) }
+  for done, id in lent {
+    invariant every each: BookId {
+      if lent[..done].has(each) {
+        @has_just_checked_in(old self, each)
+      } else {
+        @books.row(each) == (old @books).row(each)
+      }
+    }
+
+    _ = @books.update(id, book => book.check_in(now))
+  }
 
   lent.size
 }

@@ -149,7 +149,8 @@ fn listing(lines: [Text]) -> Text {
   reply
 }
 
-spec fn is_return_of(command: Command, id: BookId) -> Bool {
+spec fn is_return_of(state: State, command: Command, id: BookId) -> Bool {
+  if command is :check_in(name) { return state.awaits_check_in(name, id) }
   command is :take_back(returned) | :take_back_to(returned, _) and returned == id
 }
 
@@ -164,14 +165,16 @@ spec fn place_after(command: Command, outcome: Outcome, id: BookId, was: PlaceNa
 }
 
 inline fn apply(edit state: State, command: Command) -> Outcome {
-  // Only a loan starts one, and only a return or a withdrawal ends one.
+  // Only a loan starts one, and only a return, a check-in or a withdrawal ends one.
   claim if succeeds {
     every id: BookId {
       state.is_lent(id)
         == if command == :lend(id) {
           true
         } else {
-          (old state).is_lent(id) and not is_return_of(command, id) and command != :withdraw(id)
+          (old state).is_lent(id)
+            and not is_return_of(old state, command, id)
+            and command != :withdraw(id)
         }
     }
   }
@@ -186,6 +189,14 @@ inline fn apply(edit state: State, command: Command) -> Outcome {
   // Setting up a place, or removing one, costs no shelf its scan.
   claim if command is :put_place(name) | :remove(name) and (old state).shelves.row(name) is none {
     identical(state.shelves, old state.shelves)
+  }
+
+  // Nor does a check-in, which also leaves every book where it was.
+  claim if succeeds and command is :check_in(_) {
+    identical(state.shelves, old state.shelves) and every id: BookId {
+      state.books.row(id)?.sighting?.shelf == (old state).books.row(id)?.sighting?.shelf
+        and state.books.row(id)?.placement == (old state).books.row(id)?.placement
+    }
   }
 
   // No command makes any part of a shelf count as swept.
@@ -203,6 +214,18 @@ inline fn apply(edit state: State, command: Command) -> Outcome {
       if state.shelves.row(name) is some(shelf) {
         shelf.reset_at > old state.clock
           or ((old state).shelves.row(name) is some(was) and was.reset_at == shelf.reset_at)
+      }
+    }
+  }
+
+  // No command moves a book's time back, or into the future.
+  claim if succeeds {
+    every id: BookId {
+      if (old state).books.row(id) is some(was) and state.books.row(id) is some(book) {
+        min(was.accounted_at, old state.clock)
+            <= book.accounted_at
+            <= max(was.accounted_at, state.clock)
+          and min(was.left_at, old state.clock) <= book.left_at <= max(was.left_at, state.clock)
       }
     }
   }
