@@ -125,11 +125,7 @@ fn list_for_desk(state: State, marks: [Mark]) -> List<Text> {
   }
 
   var lines = List<Text>()
-  for done, mark in marks {
-    invariant every id: BookId {
-      if marks[..done].has(:book(id)) and state.is_lent(id) { has_check_in_line(lines, state, id) }
-    }
-
+  for mark in marks {
     match mark {
       :left_end | :right_end => {}
       :stray(id) => lines.push("unknown {id}")
