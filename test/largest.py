@@ -150,5 +150,14 @@ with server() as process:
         found = talk([f"FIND {book(n)}" for n in range(3)])[1::2]
         assert [line.split()[0] for line in found] == ["unscanned", "unscanned", "aside"]
 
+    lent = range(LONGEST, 0, -1)
+    assert talk([f"SHELF s0 0 | {BOOKS}"]) == ["OK"]
+    for name, reads in [("p00", sweep_place(0, lent)), ("s0", sweep(0, lent))]:
+        assert talk_at_once([[f"LOAN {book(n)}"] for n in lent]) == ["OK"] * LONGEST
+        assert talk(reads) == ["OK", "OK scanned"]
+        with timed(f"all of {name} checked in"):
+            assert talk([f"CHECKIN {name}"] * 2) == [f"OK returned {LONGEST}", "OK returned 0"]
+    assert sum(line.startswith("move") for line in talk(["REPORT s0"])) == LONGEST - 1
+
     process.terminate()
     assert process.wait(10) == 0, "the server didn't stop cleanly"
