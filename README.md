@@ -48,6 +48,24 @@ That prints the following, and b3 is `found` once a sweep reads it on its shelf:
     OK 1
     unscanned b3 | 530 FEY | Six Easy Pieces
 
+Now the book drop. Two books go out and come back through it. She empties it onto the trolley, sweeps that, and checks them both in with one command:
+
+    printf '%s\n' 'LOAN b1' 'LOAN b5' 'SWEEP trolley' b5 b1 DONE \
+      'REPORT trolley' 'CHECKIN trolley' 'REPORT trolley' >&3
+    head -n 13 <&3 | tail -n 9
+
+That prints:
+
+    OK 3
+    place trolley | 0
+    check-in b5 | 577 CAR | Silent Spring
+    check-in b1 | 510 EUC | Elements
+    OK returned 2
+    OK 3
+    place trolley | 2
+    here b1 | 510 EUC | Elements | for A1
+    here b5 | 577 CAR | Silent Spring | for A1
+
 To listen where other machines can connect, set `TOKENS=desk:TOKEN,scanner:TOKEN`, with tokens from `openssl rand -hex 16`. Each connection then begins with the line `TOKEN token`. Any token may do everything, and nothing is encrypted, so keep it on the staff's own network.
 
 ## The protocol
@@ -60,6 +78,7 @@ A request is one line. The reply is `OK` or `ERR word`, and a listing is `OK n` 
 | `LOAN id`, `RETURN id` | Records a loan or a return |
 | `PUT id place` | Sets a book aside, unless it's on loan |
 | `RETURN id place` | Records a return and sets the book aside. If the place is full or doesn't exist, it's a plain return, and gets `OK unplaced` |
+| `CHECKIN name` | Returns every book that a shelf's or a place's report lists as `check-in`, leaves them where they are, and gets `OK returned n` |
 | `SHELF name first \| last` | Adds a shelf or changes its range, which runs from `first` through every call number that begins with `last` |
 | `PLACE name` | Adds a place, such as the trolley, a display or the repair shelf |
 | `REMOVE name` | Removes a shelf or a place |
@@ -72,7 +91,7 @@ A request is one line. The reply is `OK` or `ERR word`, and a listing is `OK n` 
 
 Ids and names have up to 32 letters, digits, dots, dashes and underscores, and a shelf and a place can't share a name. A call number has up to 64 ASCII characters and a title 300 bytes, and neither may have a `|`. There's room for 200,000 books, 5,000 shelves and 100 places, with 1,000 books on a shelf or in a place.
 
-The error words are in src/rejection.stet, apart from `token`, `long` (a line over 1,024 bytes), `busy` (try again) and `down` (the change may or may not have been saved). The server closes the connection after `unknown`, `token`, `long`, `down` or a refused read, and after ten minutes of silence. Any change but a sweep is safe to send again.
+The error words are in src/rejection.stet, apart from `token`, `long` (a line over 1,024 bytes), `busy` (try again) and `down` (the change may or may not have been saved). The server closes the connection after `unknown`, `token`, `long`, `down` or a refused read, and after ten minutes of silence. Any change but a sweep is safe to send again, though `CHECKIN` goes by the report as it is then.
 
 ### Sweeps
 After `SWEEP`, the scanner sends one read on each line as it goes, from left to right, and then `DONE`. Reads get no reply, and `DONE` gets `OK scanned` or `OK partial`. A read is a book's id, or `[` or `]` from a sticker at the shelf's left or right end. Only the first read of each counts. A sweep needs two different reads, and is dropped if it's cut off. It's taken to happen as it's sent, so sweep again instead of replaying a stored one. Sweep again after `ERR stale` too. If two sweeps of one shelf are under way at once, the one that ends second gets that.
@@ -87,10 +106,11 @@ A shelf can be swept in pieces, in any order. **Overlap them by at least two boo
 | `scanned A1 \| first \| last` | The first line, as in `SHELVES` |
 | `swept b1 to b9` | A part that's done, on a `partial` shelf |
 | `move BOOK \| to A1 after BOOK` | Put it just to the right of that one. The destination may also be `to A1 at left end`, just `to A2` if that shelf isn't scanned, or `no shelf` |
-| `check-in BOOK`, `unknown id` | Take it to the desk, since it's still on loan or isn't in the catalog |
+| `check-in BOOK` | It's still on loan, so send `CHECKIN`. It's then `found` where it was read, and may need moving |
+| `unknown id` | Take it to the desk, since it isn't in the catalog |
 | `missing BOOK`, `unscanned BOOK`, `on-loan BOOK`, `found BOOK \| on A2`, `aside BOOK \| at trolley` | It belongs here and wasn't read here |
 
-`BOOK` stands for `id | call number | title`. Make the moves in the order listed. You can sweep between them, but once a sweep gets `OK scanned`, ask for the report again. Skip a move if the book is already in order, as it may be after others have been lent, since a sweep that reads it there counts the move as made. Each list is worked out by itself, so if two shelves' lists send books to one spot, they may stand out of order there until the next scan shows it. Until a shelf is `scanned`, only the books from other shelves are listed, since the fewest moves for a part may be too many for the whole.
+`BOOK` stands for `id | call number | title`. Make the moves in the order listed. You can sweep between them, but once a sweep gets `OK scanned`, or you've checked books in there, ask for the report again. Skip a move if the book is already in order, as it may be after others have been lent, since a sweep that reads it there counts the move as made. Each list is worked out by itself, so if two shelves' lists send books to one spot, they may stand out of order there until the next scan shows it. Until a shelf is `scanned`, only the books from other shelves are listed, since the fewest moves for a part may be too many for the whole.
 
 A book is `missing` when it isn't on loan, set aside or found anywhere, and every shelf whose range holds it has been swept from end to end, in one go or in pieces, since it was last read, returned or cataloged, or left a place. There's no period of grace after a plain return, so return a book to the trolley, or it seems missing if its shelf is scanned first.
 
@@ -107,7 +127,7 @@ A place's report is a shelving list:
 |-|-|
 | `place trolley \| n` | The first line, as in `PLACES` |
 | `here BOOK \| for A1`, `here BOOK \| no shelf` | It's aside here, and goes to that shelf. These are in call number order, and then in byte order of id |
-| `check-in BOOK`, `unknown id` | Take it to the desk. These come last, in the order read |
+| `check-in BOOK`, `unknown id` | `CHECKIN` puts a lent one on the list above, and an unknown one goes to the desk. These come last, in the order read |
 
 ### Call number order
 Call numbers are compared a word or a number at a time, ignoring case and punctuation, and numbers come before words. That suits Dewey (`92` < `510.12` < `510.2 ADA`), Library of Congress (`QA9` < `QA76 .B123` < `QA76 .B23`) and labels such as `FIC AUS`. Digits right after the letters of an author mark are a decimal, so write volumes as `v.2` and `v.10`, and a class after a prefix as `REF QA 76`.
@@ -115,8 +135,8 @@ Call numbers are compared a word or a number at a time, ignoring case and punctu
 ## What's proved
 **Missing books**
 - No reply calls a book missing while it's on loan, set aside or found on a shelf, or unless it belongs on some shelf and every shelf that it belongs on counts as swept at every point since the book's time. Given a book's record and the shelves' scan times, the rule finds one that meets those conditions missing.
-- A book's time moves up to the present when it's lent, returned, put in a place, added or relabeled, which also takes it off its shelf, and whenever it leaves a place. After a sweep, it's later than the book's read. It never goes back.
-- Only `LOAN` starts a loan, and only `RETURN` or `WITHDRAW` ends one. A loan or a return is never rejected for a book in the catalog, and no earlier scan counts against that book.
+- A book's time moves up to the present when it's lent, returned, put in a place, added or relabeled, which also takes it off its shelf, and whenever it's checked in or leaves a place. After a sweep, it's later than the book's read. It never goes back.
+- Only `LOAN` starts a loan, and only `RETURN`, `CHECKIN` or `WITHDRAW` ends one. A `LOAN` or a `RETURN` is never rejected for a book in the catalog, and no earlier scan counts against that book.
 
 **Sweeps**
 - A point on a shelf only counts as swept since some time if a sweep that began no earlier read a mark on one side of it and then one on the other. That holds through closing the gaps that lent books leave, joining and saving. It takes each book to stay on its side of the point, which is why a reader who moves two can fool a join.
@@ -132,8 +152,12 @@ Call numbers are compared a word or a number at a time, ignoring case and punctu
 - Saving a place's sweep makes any other that's under way there out of date, and one that's out of date is refused.
 - Adding, sweeping or removing a place changes no shelf's saved scan.
 
+**Checking in**
+- `CHECKIN` is accepted for any shelf or place. It ends the loans of the books that its report would give a `check-in` line, and no others.
+- It leaves every book on its shelf or in its place, and changes no shelf's or place's saved scan.
+
 **Moves**
-- Take a shelf's saved scan from end to end, without the books that have left since or that have to go to the desk. Making the listed moves in order leaves just the books that belong there, in order, and no other choice of books to leave standing needs fewer moves. So a shelf that's in order gets none, however its equal call numbers stand.
+- Take a shelf's saved scan from end to end, without the books that have left since, are on loan or are unknown. Making the listed moves in order leaves just the books that belong there, in order, and no other choice of books to leave standing needs fewer moves. So a shelf that's in order gets none, however its equal call numbers stand.
 - The report's list has a line for each of those moves, in order, and a move along the shelf has the place that was chosen for it. A book is only sent to a shelf whose range holds it.
 - Given a shelf's books and the ones that were listed, all of those count as back in order if every book belongs there and is in order. None does that has yet to pass a book of that shelf which is in order with all the unlisted ones.
 - A book that's recorded as out of place at its last read stays due to be moved through any sweep that doesn't read it or show it gone.
@@ -154,6 +178,7 @@ The proofs take the store's word for what it does. The seven rules in src/state_
 - That a book from another shelf is sent to one if it has one, its exact place there, and the list for a `partial` shelf.
 - That a `PUT`, a return to a place or a place's sweep is accepted just when it should be, the limits on places, and what `PLACES` and a shelving list say.
 - That a book that's gone from a place is in the end listed as missing, which takes several of the steps above.
+- The number in `CHECKIN`'s reply, that just the lent books that were read there get a `check-in` line, and that they're then treated like any others.
 - That confirmed changes survive a crash or a power failure.
 
-src/reports.tests checks the reports after every event in a simulated library. There the desk acts during sweeps, books are relabeled, withdrawn and stolen, ranges change, places are filled, swept and removed, readers misplace any book, and the librarian uses two scanners, fetches books and follows her lists, at once or a move at a time. It lets off a shelf where a sweep began or ended on two moved books, at least one of them by a reader, until that shelf is swept in one go. test/largest.py runs the built server at its limits, where it takes about 300 MB and `MISSING` takes a few seconds. With the longest call numbers that can be 20 seconds, and each `MISSING` that lists the whole catalog holds about 150 MB more.
+src/reports.tests checks the reports after every event in a simulated library. There the desk acts during sweeps, books are relabeled, withdrawn and stolen, ranges change, places are filled, swept and removed, readers misplace any book, and the librarian uses two scanners, checks books in, fetches books and follows her lists, at once or a move at a time. It lets off a shelf where a sweep began or ended on two moved books, at least one of them by a reader, until that shelf is swept in one go. test/largest.py runs the built server at its limits, where it takes about 300 MB and `MISSING` takes a few seconds. With the longest call numbers that can be 20 seconds, and each `MISSING` that lists the whole catalog holds about 150 MB more.

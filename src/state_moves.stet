@@ -1,7 +1,7 @@
 // A shelf's move list as it is now, and the books that are still due to be moved.
 part of state
 
-// A book that's still on loan goes to the desk, as an unknown one does, so neither is in the row.
+// A book isn't in the row while it's on loan or unknown.
 spec fn State.entry_for(self, mark: Mark) -> Entry? {
   if mark is :book(id) and @books.row(id) is some(book) and not book.is_on_loan {
     Entry { id, call_number: book.call_number }
