@@ -133,47 +133,50 @@ A place's report is a shelving list:
 Call numbers are compared a word or a number at a time, ignoring case and punctuation, and numbers come before words. That suits Dewey (`92` < `510.12` < `510.2 ADA`), Library of Congress (`QA9` < `QA76 .B123` < `QA76 .B23`) and labels such as `FIC AUS`. Digits right after the letters of an author mark are a decimal, so write volumes as `v.2` and `v.10`, and a class after a prefix as `REF QA 76`.
 
 ## What's proved
+These rules are about the server's records. A shelf's *scan* is what it has saved from that shelf's sweeps. Time is counted in saved changes, so two sweeps that begin with no change saved between them count as beginning together. REVIEWS.md has the known bugs.
+
 **Missing books**
-- No reply calls a book missing while it's on loan, set aside or found on a shelf, or unless it belongs on some shelf and every shelf that it belongs on counts as swept at every point since the book's time. Given a book's record and the shelves' scan times, the rule finds one that meets those conditions missing.
-- A book's time moves up to the present when it's lent, returned, put in a place, added or relabeled, which also takes it off its shelf, and whenever it's checked in or leaves a place. After a sweep, it's later than the book's read. It never goes back.
-- Only `LOAN` starts a loan, and only `RETURN`, `CHECKIN` or `WITHDRAW` ends one. A `LOAN` or a `RETURN` is never rejected for a book in the catalog, and no earlier scan counts against that book.
+- No reply calls a book missing while it's on loan, set aside or found on a shelf, or if it belongs on no shelf.
+- A book isn't called missing until every shelf that it belongs on counts as swept from end to end since it was last read, lent, returned, checked in, set aside, added or relabeled, or left a place.
+- Lending a book, returning it with `RETURN`, setting it aside or giving it a new call number takes it off its shelf.
+- Only `LOAN` starts a loan, and only `RETURN`, `CHECKIN` or `WITHDRAW` ends one. A well-formed `LOAN` or `RETURN` is never rejected for a book in the catalog.
 
 **Sweeps**
-- A point on a shelf only counts as swept since some time if a sweep that began no earlier read a mark on one side of it and then one on the other. That holds through closing the gaps that lent books leave, joining and saving. It takes each book to stay on its side of the point, which is why a reader who moves two can fool a join.
-- Joining only puts a book between two neighbors if one of the stretches being joined had all three side by side, at least as recently. So one shared book never joins two sweeps.
-- A new range forgets a shelf's scan. That, or removing the shelf, also forgets the scans of all that shared its old range, and a sweep that began before then is refused.
-- Once a sweep is saved, any other that was under way on its shelf is refused.
-- An accepted read goes at the end of its sweep unless it repeats an earlier one. No book is in a sweep or a joined stretch twice.
+- A spot on a shelf only counts as swept if one sweep read a book or a sticker on one side of it, and next read one on the other. It never counts as swept later than that sweep began. This takes each book to stay on its side of the spot, which is why a reader who moves two can fool a join.
+- One shared book never joins two sweeps. A join only puts a book between two neighbors if one of the parts being joined had all three side by side, at least as recently.
+- Changing a shelf's range or removing it forgets its scan, and the scans of all shelves that shared its old range. A sweep that was under way on any of them is refused.
+- Once a sweep is saved, any other that was under way on that shelf or place is refused.
+- A sweep keeps its reads in the order they came, without the repeats. Joining sweeps never counts a book twice.
 
 **Places**
 - A book is in one place or on one shelf at most, and no name is both a shelf's and a place's.
-- After an accepted `PUT`, or a `RETURN id place` that doesn't get `OK unplaced`, the book is in that place. No command takes it out but a loan, a return, a withdrawal or a `PUT` of that book, or removing the place. A shelf's sweep only does if it read the book.
-- After a place's sweep, each book that it read is there, unless the book wasn't in the catalog or has been accounted for since. One that was there before the sweep began, and wasn't read, has left as of `DONE`. No other book's place changes, nor any loan.
-- Saving a place's sweep makes any other that's under way there out of date, and one that's out of date is refused.
-- Adding, sweeping or removing a place changes no shelf's saved scan.
+- After an accepted `PUT`, or a `RETURN id place` that doesn't get `OK unplaced`, the book is in that place. It only leaves if it's lent, returned, withdrawn, put elsewhere or read elsewhere, or if the place is removed or swept without it.
+- After a place's sweep, each cataloged book that it read is there, unless the read was out of date. A book that was there before the sweep began, and wasn't read, has left as of `DONE`. No other book's place changes, nor any loan. A read goes out of date when, for instance, the desk handles the book, or another sweep that read it ends first, even one that read it earlier.
+- Adding, sweeping or removing a place costs no shelf its scan.
 
 **Checking in**
 - `CHECKIN` is accepted for any shelf or place. It ends the loans of the books that its report would give a `check-in` line, and no others.
-- It leaves every book on its shelf or in its place, and changes no shelf's or place's saved scan.
+- It leaves every book on its shelf or in its place, and changes no shelf's or place's scan.
 
 **Moves**
-- Take a shelf's saved scan from end to end, without the books that have left since, are on loan or are unknown. Making the listed moves in order leaves just the books that belong there, in order, and no other choice of books to leave standing needs fewer moves. So a shelf that's in order gets none, however its equal call numbers stand.
-- The report's list has a line for each of those moves, in order, and a move along the shelf has the place that was chosen for it. A book is only sent to a shelf whose range holds it.
-- Given a shelf's books and the ones that were listed, all of those count as back in order if every book belongs there and is in order. None does that has yet to pass a book of that shelf which is in order with all the unlisted ones.
-- A book that's recorded as out of place at its last read stays due to be moved through any sweep that doesn't read it or show it gone.
+- On a `scanned` shelf, making the listed moves in order leaves just the books that belong there, in order, and no shorter list could. So a shelf that's in order gets no moves, however its equal call numbers stand. This goes by the scan, without the books that have left since, are on loan or are unknown.
+- Each move gets its own line, in that order. A move along the shelf says where the book goes, and a `move` line only sends a book to a shelf whose range holds it.
+- Once a book is recorded as out of place at its last read, the server expects that she may move it, even if its `move` line has gone. No sweep ends that, unless it reads the book or takes it off that shelf's record.
+- The rule for whether listed books are back in order accepts them all if the whole shelf is in order. It never accepts one that still has to get past a book of that shelf which is in order with all the unlisted ones.
 
 **Saving**
-- A command or a sweep only gets its `OK` after it has been applied and the store has accepted the change, and the server makes changes in no other way.
+- A command, or a sweep's `DONE`, only gets its `OK` after the change has been made and the store has accepted it. The server makes changes in no other way.
 
 The proofs take the store's word for what it does. The seven rules in src/state_rules.stet are proved for every request, and also checked at each save. Some proofs rely on `is_valid` there, which is proved of a new store and of every change, but isn't checked of the data on disk.
 
 ## What's only tested
 - The order of call numbers, and which range holds one. The claims rely on the code for both.
 - Parsing requests, giving each sweep and read its time, the wording of replies and putting a report's parts together.
-- That `MISSING` and a report list every book that the rule finds missing.
+- That a shelf's scan has all the books that were read there, in the order read. The proved move list is only as right as that scan.
+- That a book which really is missing gets listed. The rule for one book is proved, given when each shelf was last swept from end to end. But it's only tested that sweeping a shelf again brings that time forward, and that `MISSING` and a report go through every book. Pieces that are swept out of order can leave the time too old (bug 2 in REVIEWS.md).
 - That a good sweep is accepted, that overlapping sweeps do join, and that the desk doesn't undo a scan.
 - That a book is `found` while it stands where it was read, and stops being so once its shelf is scanned without it.
-- That following the move list, or fetching a book from the wrong shelf, never makes a book seem missing or fools a join.
+- That following the move list, or fetching a book from the wrong shelf, never makes a book seem missing or fools a join. With two scanners at once, a moved book can seem missing (bug 1 in REVIEWS.md).
 - That a move is over once a pass has shown the book back in order, however the pass was cut, and that a book is recorded as out of place when it should be.
 - That a book from another shelf is sent to one if it has one, its exact place there, and the list for a `partial` shelf.
 - That a `PUT`, a return to a place or a place's sweep is accepted just when it should be, the limits on places, and what `PLACES` and a shelving list say.
