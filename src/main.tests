@@ -1337,6 +1337,73 @@ test "whatever fails, a check-in is saved whole or not at all, and a confirmed o
   })
 }
 
+// Books b1 to b7 belong on shelf A in that order, and c1 on shelf B.
+fn with_seven_books(scenario: fn()) {
+  with_server(() => {
+    tell(["SHELF A 100 | 199", "SHELF B 200 | 299", "BOOK c1 201 | C1"])
+    for n in 1..=7 { tell(["BOOK b{n} {100 + n} | T{n}"]) }
+
+    scenario()
+  })
+}
+
+fn scan_a() {
+  expect sweep("A", "[ b1 b2 b3 b4 b5 b6 b7 ]") == "OK scanned"
+}
+
+test "a book that she takes to another shelf, behind a scanner there, isn't missing" {
+  with_seven_books(() => {
+    expect sweep("A", "[ b1 c1 b2 b3 b4 b5 b6 b7 ]") == "OK scanned"
+    expect send("slow", "SWEEP B\n[") == "OK"
+    scan_a()
+    expect send("slow", "]\nDONE") == "OK scanned"
+    expect ask("MISSING") == []
+    expect ask("FIND c1") == ["unscanned c1 | 201 | C1"]
+
+    expect sweep("B", "[ ]") == "OK scanned"
+    expect ask("MISSING") == ["missing c1 | 201 | C1"]
+  })
+}
+
+test "nor is one that she takes there in the middle of its old shelf's sweep" {
+  with_seven_books(() => {
+    expect sweep("A", "[ b1 b3 b4 c1 b5 b2 b6 b7 ]") == "OK scanned"
+    expect send("slow", "SWEEP A\n[\nb1") == "OK"
+    expect sweep("B", "[ ]") == "OK scanned"
+    expect send("slow", "b3\nb4\nb5\nb6\nb7\n]\nDONE") == "OK scanned"
+
+    // The move for b2 was along the shelf, so that sweep does count against it.
+    expect ask("MISSING") == ["missing b2 | 102 | T2"]
+  })
+}
+
+test "nor is one that was sent there before its old shelf's range came to hold it too" {
+  with_seven_books(() => {
+    expect sweep("A", "[ b1 b2 b3 b4 b5 b6 b7 c1 ]") == "OK scanned"
+    tell(["SHELF A 100 | 201"])
+    if each(false, true) { expect sweep("A", "b7 c1") == "OK partial" }
+    expect send("slow", "SWEEP B\n[") == "OK"
+    scan_a()
+    expect send("slow", "]\nDONE") == "OK scanned"
+    expect ask("MISSING") == []
+
+    // It's only the other shelf that has to be scanned again.
+    expect sweep("B", "[ ]") == "OK scanned"
+    expect missing_ids() == "c1"
+  })
+}
+
+test "any shelf's scan counts against a book that was only to be moved along its own" {
+  with_seven_books(() => {
+    tell(["SHELF B 107 | 299"])
+    expect sweep("A", "[ b7 b1 b2 b3 b4 b5 b6 ]") == "OK scanned"
+    expect send("slow", "SWEEP A\n[\nb1") == "OK"
+    expect sweep("B", "[ c1 ]") == "OK scanned"
+    expect send("slow", "b2\nb3\nb4\nb5\nb6\n]\nDONE") == "OK scanned"
+    expect missing_ids() == "b7"
+  })
+}
+
 test "a loan that can't be saved isn't confirmed or shown" {
   with_server(() => {
     tell(["BOOK b1 520 SAG | Cosmos"])
