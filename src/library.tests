@@ -34,6 +34,8 @@ pub type Event =
   | take_list(ShelfNumber)  // She takes a shelf's move list, to work through in spare moments.
   | make_next_move
   | fetch(ShelfNumber)  // She brings over the books that its report has found on the wrong shelf.
+  // While sweeps go on, she carries just the books that its report takes from one shelf to another.
+  | carry_across(ShelfNumber)
   | set_range(ShelfNumber, Label, Label)
   | remove_shelf(ShelfNumber)
   | begin_sweep(At)
@@ -250,13 +252,14 @@ pub fn Library.live_through(edit self, event: Event) {
     }
     :fetch(shelf) => if @is_in_use(shelf) {
       @end_sweeps()
-      for line in @report(shelf).filter(line => line.starts_with("found ")) {
-        book = number_in(line, 1)
-        if @row(1 - shelf).has(book) and not @belongs(book, 1 - shelf) {
-          @take_unseen(book)
-          @carry(book, At { shelf, spot: 0 })
-        }
+      @fetch(shelf)
+    }
+    :carry_across(shelf) => if @is_in_use(shelf) {
+      for line in @moves(shelf).filter(line => line.contains("| to {1 - shelf}")) {
+        if @row(shelf).has(number_in(line, 1)) { _ = @follow(line) }
       }
+
+      @fetch(shelf)
     }
     :set_range(shelf, a, b) => {
       @rearrange()
@@ -434,6 +437,16 @@ pub fn Library.follow(edit self, line: Str) -> Bool {
 
   @carry(book, at else left_end)
   at is not none
+}
+
+fn Library.fetch(edit self, shelf: Int) {
+  for line in @report(shelf).filter(line => line.starts_with("found ")) {
+    book = number_in(line, 1)
+    if @row(1 - shelf).has(book) and not @belongs(book, 1 - shelf) {
+      @take_unseen(book)
+      @carry(book, At { shelf, spot: 0 })
+    }
+  }
 }
 
 fn Library.just_after(self, book: Int, shelf: Int) -> At? {
@@ -743,6 +756,39 @@ pub fn tidying(seed: u64) -> List<Event> {
       at = At { shelf: 0, spot: max(0, rng.below(7) - 1) }
       events.push(if rng.below(4) == 0 { :make_next_move } else { :sweep(at, 1 + rng.below(3)) })
     }
+  }
+
+  events
+}
+
+// Readers leave books on the wrong shelf, some of them lent, and the boundary between the shelves
+// shifts. She carries books across while a scanner is part of the way along each shelf.
+pub fn carrying(seed: u64) -> List<Event> {
+  var rng = random.new(seed), events = List<Event>()
+  for _ in 0..6 {
+    (book, shelf) = (rng.below(book_count), rng.below(shelf_count))
+    if rng.below(3) == 0 { events.push(:lend(book)) }
+    events.push(:misplace(book, At { shelf, spot: rng.below(6) }))
+    events.push(:sweep(At { shelf, spot: 0 }, book_count))
+    if rng.below(3) == 0 {
+      boundary = 1 + rng.below(4)
+      events.extend([:set_range(0, 0, boundary), :set_range(1, boundary, 5)])
+    }
+
+    events.push(:check_in(shelf))
+    for each in [shelf, 1 - shelf] {
+      events.extend([:begin_sweep(At { shelf: each, spot: 0 }), :swap_scanners])
+    }
+
+    for _ in 0..6 {
+      events.push(match rng.below(4) {
+        0 => :carry_across(rng.below(shelf_count))
+        1 => :swap_scanners
+        else => :read_on(rng.below(8))
+      })
+    }
+
+    for _ in 0..2 { events.extend([:read_on(book_count + 1), :end_sweep, :swap_scanners]) }
   }
 
   events

@@ -228,6 +228,12 @@ test "every report is right while she works through a list, sweeping between her
   expect_two_scans_find_the_missing(checked(library.tidying(seed)))
 }
 
+test "every report is right while she carries books from shelf to shelf, with both being swept" (
+  seed: u64,
+) {
+  expect_two_scans_find_the_missing(checked(library.carrying(seed)))
+}
+
 test "every report is right while she shifts books to suit new ranges" (
   events: List<Event>,
   boundary: Label,
