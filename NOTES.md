@@ -11,7 +11,7 @@
 5. Overlapping sweeps and repeated reads never count a book twice, and never pass over a part of the shelf that I didn't sweep.
 6. A loan, a return or a sweep that the server has confirmed is never lost.
 7. Once a pass has shown a book back in order, its having been on a list makes no difference to any later answer, however that pass was cut into pieces.
-8. Following a move list, at once or a move at a time between sweeps, never makes a book seem missing.
+8. Following a report never makes a book seem missing, with one scanner or two. Moves along a shelf may be made at once or one at a time, between that shelf's sweeps.
 9. A book is never called missing while it's set aside, or because of a scan that began before it was known to have left its place.
 10. A book is in one place or on one shelf at most, and a confirmed change to a place is never lost.
 11. A book that's gone from a place is called missing once I've swept that place and then scanned all the shelves that it belongs on.
@@ -30,6 +30,7 @@
 - The desk is always believed, so lending a book that's on loan, or returning one that isn't, is accepted.
 - A book stays `found` where it was last read until a sweep shows it gone from a `scanned` shelf that had it, or the whole shelf has been swept without it since that read.
 - If she may have moved that book as a report told her, scans that began before the sweep that showed it gone don't count toward calling it missing. That covers a book that has been on the move list, or left on the wrong shelf by a change of range, until it's read on another shelf or its move is over.
+- If a report may have had her take it to another shelf, any other shelf's scan only counts if it began after that sweep had ended. That covers a book that's outside its shelf's range, or that was until a change of range and hasn't been in a whole scan there since.
 - A move is over once a later sweep has read the book in order and the shelf is then `scanned`, with the book not on the new list. The sweep that gets `OK scanned` ends the move of any book that it reads and leaves off the list.
 - For an earlier piece, "in order" is judged by the whole scan. A book that's out of order with the listed one counts against it, unless that book is also out of order with one that stays and wasn't listed. Nor was it read in order if it only became so when others left the shelf afterward.
 - In data saved before that was recorded, a listed book is taken to have been read since it was listed, and is judged by its shelf's scan at the next sweep that finds or leaves the shelf `scanned`.

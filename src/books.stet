@@ -1,5 +1,5 @@
 // What's known about one copy of a book.
-import ./call_numbers { CallNumber }
+import ./call_numbers { CallNumber, Range }
 import ./names { PlaceName, ShelfName, Tick, Title }
 
 // The book was read on this shelf, and nothing since has shown that it left.
@@ -7,7 +7,15 @@ pub data Sighting {
   shelf: ShelfName,
   is_misplaced: Bool = false,    // A report may have had her move it since it was read.
   needs_new_read: Bool = false,  // It's known to have been out of place at that read.
+
+  // A change of the shelf's range has left it out or taken it in, and the shelf hasn't been scanned
+  // with it since. So she may still have a report from when it was on the other side.
+  has_crossed_range: Bool = false,
 }
+
+// A sweep of this shelf, which ended at this time, showed the book gone. She may have taken it to
+// another at any moment until then.
+pub data Departure { shelf: ShelfName, at: Tick }
 
 // The book was put or read at this place, and nothing since has shown that it left.
 pub data Placement { place: PlaceName, at: Tick }
@@ -24,6 +32,7 @@ pub data Book {
   // was checked in. No earlier scan counts against it. But nobody saw it then, so this doesn't put
   // a read out of date.
   left_at: Tick = 0,
+  departure: Departure? = none,
 }
 
 pub spec fn Book.has_same_entry(self, other: Book) -> Bool {
@@ -31,7 +40,7 @@ pub spec fn Book.has_same_entry(self, other: Book) -> Bool {
 }
 
 pub spec fn Book.has_same_placement(self, other: Book) -> Bool {
-  @placement == other.placement and @left_at == other.left_at
+  @placement == other.placement and @left_at == other.left_at and @departure == other.departure
 }
 
 // Nothing has happened to the book, except that it may have come onto the move list.
@@ -66,6 +75,19 @@ pub fn Book.is_misplaced(self) -> Bool { @sighting is some(seen) and seen.is_mis
 
 pub fn Book.needs_new_read(self) -> Bool { @sighting is some(seen) and seen.needs_new_read }
 
+pub fn Book.has_crossed_range(self) -> Bool { @sighting is some(seen) and seen.has_crossed_range }
+
+// A report may have had her take it off its shelf, which has this range, to put it on another.
+pub fn Book.may_be_sent_away(self, range: Range) -> Bool {
+  not range.holds(@call_number) or @has_crossed_range()
+}
+
+// A scan of that shelf only counts against the book if it began at this time or later.
+pub fn Book.sought_since(self, shelf: ShelfName) -> Tick {
+  since = max(@accounted_at, @left_at)
+  if @departure is some(from) and from.shelf != shelf { max(since, from.at) } else { since }
+}
+
 // Records that somebody has the book in their hands, so that it's on no shelf.
 pub fn Book.take_off_shelf(edit self, now: Tick) {
   @sighting = none
@@ -78,7 +100,9 @@ pub fn Book.check_in(edit self, now: Tick) {
   @left_at = now
 
   // No report has had her move a lent book, though a change of range may have marked it.
-  if @sighting is some(seen) { @sighting = Sighting { shelf: seen.shelf } }
+  if @sighting is some(seen) {
+    @sighting = Sighting { shelf: seen.shelf, has_crossed_range: false }
+  }
 }
 
 // A read is out of date if the desk or another scanner has had the book since.
@@ -87,7 +111,7 @@ fn Book.has_news_since(self, read_at: Tick) -> Bool { @accounted_at > read_at }
 // Records a read that was made at `read_at`, in a sweep that's now done.
 pub fn Book.record_read(edit self, shelf: ShelfName, read_at: Tick, now: Tick) {
   if @has_news_since(read_at) { return }
-  @sighting = Sighting { shelf }
+  @sighting = Sighting { shelf, has_crossed_range: @is_on(shelf) and @has_crossed_range() }
   @placement = none
   @accounted_at = now
 }
@@ -116,10 +140,18 @@ pub fn Book.end_move(edit self) {
   if edit @sighting is some(seen) { seen.is_misplaced = false }
 }
 
-// Records that a sweep that began at `begun_at` has shown it to be gone from its shelf.
-pub fn Book.record_gone(edit self, begun_at: Tick) {
+pub fn Book.set_crossed_range(edit self, has_crossed: Bool) {
+  if edit @sighting is some(seen) { seen.has_crossed_range = has_crossed }
+}
+
+// Records that a sweep that began at `begun_at` has shown it to be gone from its shelf, which has
+// this range.
+pub fn Book.record_gone(edit self, range: Range, begun_at: Tick, now: Tick) {
+  seen = @sighting else return
+
   // The librarian was told to move it, and may have done so after she last swept its proper place.
-  if @is_misplaced() { @left_at = max(@left_at, begun_at) }
+  if seen.is_misplaced { @left_at = max(@left_at, begun_at) }
+  if @may_be_sent_away(range) { @departure = Departure { shelf: seen.shelf, at: now } }
   @sighting = none
 }
 

@@ -558,6 +558,11 @@ fn Library.end_sweep(edit self) {
     @copies[book].recorded_at = @now
     @copies[book].read_on = scanner.shelf
 
+    // If it has since been carried to the other scanner's shelf and read there, this sweep wins.
+    if @other_scanner is some(other) and other.reads.any(each => each.0 == mark and each.1 > at) {
+      @shelves[other.shelf].disturbed_at = @now
+    }
+
     // Only the first read of a book in a sweep counts.
     if scanner.reads.all(each => each.0 != mark or each.1 >= @copies[book].seen_at) {
       @copies[book].aside_in = none
@@ -788,7 +793,9 @@ pub fn carrying(seed: u64) -> List<Event> {
       })
     }
 
-    for _ in 0..2 { events.extend([:read_on(book_count + 1), :end_sweep, :swap_scanners]) }
+    for _ in 0..2 {
+      events.extend([:read_on(book_count + 1), :end_sweep, :swap_scanners])
+    }
   }
 
   events

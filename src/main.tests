@@ -1393,6 +1393,19 @@ test "nor is one that was sent there before its old shelf's range came to hold i
   })
 }
 
+test "one that's read on both shelves is found where the first sweep to end read it" {
+  with_seven_books(() => {
+    expect sweep("A", "[ c1 b1 b2 b3 b4 b5 b6 b7 ]") == "OK scanned"
+    expect send("first", "SWEEP A\n[\nc1") == "OK"
+    expect send("second", "SWEEP B\n[\nc1") == "OK"
+    expect send("first", "b1\nDONE") == "OK scanned"
+    expect send("second", "]\nDONE") == "OK scanned"
+    expect ask("FIND c1") == ["found c1 | 201 | C1 | on A"]
+    scan_a()
+    expect ask("FIND c1") == ["unscanned c1 | 201 | C1"]
+  })
+}
+
 test "any shelf's scan counts against a book that was only to be moved along its own" {
   with_seven_books(() => {
     tell(["SHELF B 107 | 299"])

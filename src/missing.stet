@@ -15,7 +15,10 @@ pub fn standing(book: Book, all_shelves: [Summary]) -> Standing {
   spec homes = all_shelves.filter(shelf => shelf.range.holds(book.call_number))
   spec is_unaccounted_for = not book.is_on_loan and book.sighting is none and book.placement is none
   spec was_searched_for = homes.size > 0 and every home in homes {
-    home.scanned_since is some(since) and since >= book.accounted_at and since >= book.left_at
+    home.scanned_since is some(since)
+      and since >= book.accounted_at
+      and since >= book.left_at
+      and if book.departure is some(from) and from.shelf != home.name { since >= from.at }
   }
 
   claim (result is :missing) == (is_unaccounted_for and was_searched_for)
@@ -35,7 +38,7 @@ pub fn standing(book: Book, all_shelves: [Summary]) -> Standing {
   for shelf in all_shelves {
     if not shelf.range.holds(book.call_number) { continue }
     since = shelf.scanned_since else return :unscanned
-    if since < max(book.accounted_at, book.left_at) { return :unscanned }
+    if since < book.sought_since(shelf.name) { return :unscanned }
     has_home = true
   }
 

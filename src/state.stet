@@ -281,6 +281,7 @@ pub fn State.put_shelf(edit self, name: ShelfName, range: Range) {
 
     // Other shelves' reports will say that these are here, and she may fetch them.
     @mark_misplaced(@ids_sighted_on(name).filter(id => not @belongs_in(id, range)))
+    @note_crossings(name, shelf.range, range)
   } else if @places.has(name) {
     fail Rejection.taken
   } else if @shelves.size() >= max_shelves {

@@ -149,3 +149,28 @@ fn State.note_departures(edit self, name: ShelfName, gone: Set<BookId>) {
     @mark_misplaced(moves.back_in_order(after, saved.range, listed).difference(were_back).keys())
   }
 }
+
+// Remembers which of a shelf's books a change of its range leaves out or takes in.
+fn State.note_crossings(edit self, name: ShelfName, was: Range, range: Range) {
+  claim @clock == old @clock and identical(@shelves, old @shelves)
+  claim every id: BookId { @has_book_as_in(old self, id) }
+
+  for id in @ids_sighted_on(name) {
+    if @belongs_in(id, was) != @belongs_in(id, range) {
+      _ = @books.update(id, book => book.set_crossed_range(true))
+    }
+  }
+}
+
+// A change of range forgets the scan, so all the books in this one have been read since, and the
+// shelf has a new list.
+fn State.end_crossings(edit self, whole: Stretch) {
+  claim @clock == old @clock and identical(@shelves, old @shelves)
+  claim every id: BookId { @has_book_as_in(old self, id) }
+
+  for mark in whole.marks() {
+    if mark is :book(id) and @books.get(id) is some(known) and known.has_crossed_range() {
+      _ = @books.update(id, book => book.set_crossed_range(false))
+    }
+  }
+}

@@ -114,9 +114,10 @@ pub fn State.finish_sweep(edit self, sweep: Sweep) -> Progress {
   @mark_moves(shelf)
   prove every id: BookId { @has_only_tracked(old self, id) }
   if shelf.whole() is some(whole) {
-    @end_sightings_outside(whole, placed, sweep)
+    @end_sightings_outside(whole, shelf.range, placed, sweep)
     prove every id: BookId { @has_only_tracked(old self, id) }
     @end_moves(shelf, listed)
+    @end_crossings(whole)
   } else {
     // There's no new list yet, so she may still be working through the last one.
     @keep_misplaced(listed)
@@ -207,20 +208,27 @@ spec fn State.has_lost(self, earlier: State, sweep: Sweep, id: BookId) -> Bool {
 // Only a scan of the whole shelf shows that a book has left it. If the book is one of `placed`,
 // which were in the whole scan before, this sweep has just passed its place. Any other may stand in
 // a part that was swept before it came, until all of the shelf has been swept since it was read.
-fn State.end_sightings_outside(edit self, whole: Stretch, placed: Set<Mark>, sweep: Sweep) {
+fn State.end_sightings_outside(
+  edit self,
+  whole: Stretch,
+  range: Range,
+  placed: Set<Mark>,
+  sweep: Sweep,
+) {
   claim @clock == old @clock and identical(@shelves, old @shelves)
   claim every id: BookId {
     @has_book_as_in(old self, id)
       or (not whole.row().has(:book(id)) and @has_lost(old self, sweep, id))
   }
 
+  now = @clock
   present = Set.of(whole.marks())
   swept_since = whole.swept_since()
   for id in @ids_sighted_on(sweep.name) {
     if present.has(:book(id)) { continue }
     _ = @books.update(id, book => {
       if placed.has(:book(id)) or swept_since >= book.accounted_at {
-        book.record_gone(sweep.begun_at)
+        book.record_gone(range, sweep.begun_at, now)
       }
     })
   }
