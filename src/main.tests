@@ -1417,6 +1417,60 @@ test "any shelf's scan counts against a book that was only to be moved along its
   })
 }
 
+test "a shelf can be scanned in pieces once its range is put right" {
+  with_seven_books(() => {
+    tell(["BOOK b8 108 | T8"])
+    scan_a()
+    if each("a slip", "too narrow") == "a slip" {
+      tell(["SHELF A 200 | 299"])
+    } else {
+      tell(["SHELF A 100 | 103"])
+      scan_a()
+    }
+
+    tell(["SHELF A 100 | 199"])
+    power_loss()
+    start([])
+    expect sweep_from("later", "A", "[ b1 b2 b3 b4 b5") == "OK partial"
+    expect sweep_from("later", "A", "b4 b5 b6 b7 ]") == "OK scanned"
+    expect ask("REPORT A") == ["scanned A | 100 | 199", "missing b8 | 108 | T8"]
+  })
+}
+
+test "books that were to be moved along the shelf spoil an overlap, whatever becomes of its range" {
+  with_seven_books(() => {
+    expect sweep("A", "[ b1 b2 b5 b6 b7 b3 b4 ]") == "OK scanned"
+    match each("a slip", "a slip and a scan", "narrowed") {
+      "narrowed" => tell(["SHELF A 105 | 199"])
+      history => {
+        tell(["SHELF A 200 | 299"])
+        if history != "a slip" {
+          expect sweep("A", "[ b1 b2 b5 b6 b7 b3 b4 ]") == "OK scanned"
+        }
+
+        tell(["SHELF A 100 | 199"])
+      }
+    }
+
+    expect sweep("A", each("b7 b3 b4 ]", "b3 b4 ]")) == "OK partial"
+
+    // She now moves b3 and b4.
+    reply = sweep("A", "[ b1 b2 b3 b4")
+    expect ask("MISSING") == []
+    expect reply == "OK partial"
+  })
+}
+
+test "a book that a range left out isn't missing if she puts it back behind the pass" {
+  with_seven_books(() => {
+    scan_a()
+    tell(["SHELF A 103 | 199", "SHELF A 100 | 199"])
+    expect sweep("A", "[ b1 b3 b4") == "OK partial"
+    expect sweep("A", "b3 b4 b5 b6 b7 ]") == "OK scanned"
+    expect ask("FIND b2") == ["unscanned b2 | 102 | T2"]
+  })
+}
+
 test "a loan that can't be saved isn't confirmed or shown" {
   with_server(() => {
     tell(["BOOK b1 520 SAG | Cosmos"])
