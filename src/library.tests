@@ -803,9 +803,8 @@ pub fn carrying(seed: u64) -> List<Event> {
 
 // ## Passes in pieces
 
-// Every book is on the first shelf, where readers have muddled them. She has scanned it, and has
-// its move list in her hand.
-pub fn with_a_list(edit rng: random.Rng) -> Library {
+// Every book is in order on the first shelf, whose range holds them all.
+pub fn in_one_row() -> Library {
   var library = Library()
   library.live_through(:remove_shelf(1))
   library.live_through(:set_range(0, 0, 5))
@@ -813,6 +812,12 @@ pub fn with_a_list(edit rng: random.Rng) -> Library {
     library.live_through(:misplace(book, At { shelf: 0, spot: book }))
   }
 
+  library
+}
+
+// Readers have muddled that shelf. She has scanned it, and has its move list in her hand.
+pub fn with_a_list(edit rng: random.Rng) -> Library {
+  var library = in_one_row()
   for _ in 0..=rng.below(3) {
     (book, at) = (rng.below(book_count), At { shelf: 0, spot: rng.below(book_count + 1) })
     library.live_through(

@@ -338,6 +338,48 @@ test "once a pass has shown books back in order, it's as if they had never been 
   }
 }
 
+test "a range that's changed and put back makes no overlap better or worse" (
+  seed: u64,
+  first: Label,
+  last: Label,
+) {
+  var rng = random.new(seed), town = library.with_a_list(edit rng)
+  var lines = town.moves(0)
+
+  // In the twin, it's another shelf's coming and going that costs this one its scan.
+  var twin = copy town
+  for event in [Event.set_range(1, 0, 0), :remove_shelf(1)] { twin.live_through(event) }
+
+  for event in [Event.set_range(0, first, last), :set_range(0, 0, 5)] { town.live_through(event) }
+
+  for sweep in town.pieces([], edit rng) + town.pieces([], edit rng) {
+    if rng.below(3) == 0 and not lines.is_empty() {
+      line = lines.remove(0)
+      expect town.follow(line) and twin.follow(line)
+    }
+
+    town.live_through(sweep)
+    twin.live_through(sweep)
+    expect town.report(0) == twin.report(0)
+  }
+}
+
+test "a shelf that's in order can be scanned in pieces, whatever ranges it has had" (
+  past: List<(Label, Label, Spot, Spot)>,
+  seed: u64,
+) {
+  var rng = random.new(seed), town = library.in_one_row()
+  for (first, last, spot, count) in past {
+    town.live_through(:set_range(0, first, last))
+    town.live_through(:sweep(At { shelf: 0, spot }, count))
+  }
+
+  town.live_through(:set_range(0, 0, 5))
+  for sweep in town.pieces([], edit rng) { town.live_through(sweep) }
+
+  expect town.report(0) == ["scanned 0 | 0 | 5"]
+}
+
 // The book has yet to pass one that wasn't on the list.
 fn is_out_of_place(town: Library, book: Int, listed: [Int]) -> Bool {
   row = town.row(0)
