@@ -5,8 +5,8 @@ import ./names { PlaceName, ShelfName, Tick, Title }
 // The book was read on this shelf, and nothing since has shown that it left.
 pub data Sighting {
   shelf: ShelfName,
-  is_misplaced: Bool = false,    // A report may have had her move it since it was read.
-  needs_new_read: Bool = false,  // It's known to have been out of place at that read.
+  is_misplaced: Bool = false,    // A report may have had her move it along this shelf since then.
+  needs_new_read: Bool = false,  // It's known to have been out of order at that read.
 
   // A change of the shelf's range has left it out or taken it in, and the shelf hasn't been scanned
   // with it since. So she may still have a report from when it was on the other side.
@@ -82,6 +82,12 @@ pub fn Book.may_be_sent_away(self, range: Range) -> Bool {
   not range.holds(@call_number) or @has_crossed_range()
 }
 
+// A report may have had her move it along its shelf, which has this range. Earlier releases also
+// marked a book as misplaced just for being outside the range, and that doesn't count.
+pub fn Book.may_be_moved_along(self, range: Range) -> Bool {
+  @is_misplaced() and (range.holds(@call_number) or @has_crossed_range())
+}
+
 // A scan of that shelf only counts against the book if it began at this time or later.
 pub fn Book.sought_since(self, shelf: ShelfName) -> Tick {
   since = max(@accounted_at, @left_at)
@@ -123,7 +129,7 @@ pub fn Book.record_read_at_place(edit self, place: PlaceName, read_at: Tick, now
   @placement = Placement { place, at: now }
 }
 
-// Records that it's out of place where it was last read.
+// Records that it's out of order where it was last read.
 pub fn Book.mark_misplaced(edit self) {
   if edit @sighting is some(seen) {
     seen.is_misplaced = true
@@ -150,8 +156,9 @@ pub fn Book.record_gone(edit self, range: Range, begun_at: Tick, now: Tick) {
   seen = @sighting else return
 
   // The librarian was told to move it, and may have done so after she last swept its proper place.
-  if seen.is_misplaced { @left_at = max(@left_at, begun_at) }
-  if @may_be_sent_away(range) { @departure = Departure { shelf: seen.shelf, at: now } }
+  is_sent_away = @may_be_sent_away(range)
+  if seen.is_misplaced or is_sent_away { @left_at = max(@left_at, begun_at) }
+  if is_sent_away { @departure = Departure { shelf: seen.shelf, at: now } }
   @sighting = none
 }
 

@@ -346,10 +346,10 @@ test "a range that's changed and put back makes no overlap better or worse" (
   var rng = random.new(seed), town = library.with_a_list(edit rng)
   var lines = town.moves(0)
 
-  // In the twin, it's another shelf's coming and going that costs this one its scan.
-  var twin = copy town
-  for event in [Event.set_range(1, 0, 0), :remove_shelf(1)] { twin.live_through(event) }
+  // Another shelf's coming and going costs this one its scan, as a change of range would.
+  for event in [Event.set_range(1, 0, 0), :remove_shelf(1)] { town.live_through(event) }
 
+  var twin = copy town
   for event in [Event.set_range(0, first, last), :set_range(0, 0, 5)] { town.live_through(event) }
 
   for sweep in town.pieces([], edit rng) + town.pieces([], edit rng) {

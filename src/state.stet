@@ -278,9 +278,6 @@ pub fn State.put_shelf(edit self, name: ShelfName, range: Range) {
   if @shelves.get(name) is some(shelf) {
     if shelf.range.is_same_as(range) { return @shelves.put(name, Shelf { ..shelf, range }) }
     @forget_scans(shelf.range, now)
-
-    // Other shelves' reports will say that these are here, and she may fetch them.
-    @mark_misplaced(@ids_sighted_on(name).filter(id => not @belongs_in(id, range)))
     @note_crossings(name, shelf.range, range)
   } else if @places.has(name) {
     fail Rejection.taken

@@ -176,3 +176,14 @@ test "in older data, a move that's over doesn't count against the very next swee
 
   expect sweep_of_a(edit state, "b2 b3") is :scanned
 }
+
+test "in older data, two books from another shelf are still as good an overlap as any" {
+  var state = State()
+  state.put_shelf("A", range("100", "199"))
+  for n in 1..=4 { state.put_book("b{n}", number("{n}00"), "Ants") }
+
+  _ = sweep_of_a(edit state, "[ b1 b2 b3")
+  for id in ["b2", "b3"] { list_in_older_data(edit state, id) }
+
+  expect sweep_of_a(edit state, "b2 b3 b4 ]") is :scanned
+}

@@ -58,13 +58,14 @@ pub fn State.plan(self, shelf: Shelf) -> Plan {
   Plan { staying: [], moving: moves.from_other_shelves(row, shelf.range) }
 }
 
-// Remembers which books are on a shelf's move list. The fewest moves may be different ones after a
-// book has left, so this has to follow that too, and not only a sweep.
+// Remembers which books a shelf's list moves along it. The fewest moves may be different ones after
+// a book has left, so this has to follow that too, and not only a sweep.
 fn State.mark_moves(edit self, shelf: Shelf) {
   claim @clock == old @clock and identical(@shelves, old @shelves)
   claim every id: BookId { @has_book_as_in(old self, id) }
 
-  @mark_misplaced(@plan(shelf).moving.map(entry => entry.id))
+  along = @plan(shelf).moving.filter(entry => shelf.range.holds(entry.call_number))
+  @mark_misplaced(along.map(entry => entry.id))
 }
 
 fn State.mark_misplaced(edit self, ids: [BookId]) {

@@ -100,7 +100,11 @@ pub fn State.finish_sweep(edit self, sweep: Sweep) -> Progress {
   listed = @ids_misplaced_on(sweep.name)
 
   // She was told to move these along this shelf, so they don't show where a sweep is.
-  movable = Set.of(listed.filter(id => @belongs_in(id, shelf.range)).map(id => Mark.book(id)))
+  movable = Set.of(
+    listed
+      .filter(id => @books.get(id) is some(book) and book.may_be_moved_along(shelf.range))
+      .map(id => Mark.book(id))
+  )
   placed = Set.of(shelf.whole()?.marks() else [])
   @record_reads(sweep)
   shelf.reset_at = @clock
@@ -112,6 +116,9 @@ pub fn State.finish_sweep(edit self, sweep: Sweep) -> Progress {
   shelf.stretches = stretches.add_sweep(shelf.stretches, remaining, movable)
 
   @mark_moves(shelf)
+
+  // No read shows a book back in order while the range leaves it out.
+  @mark_misplaced(listed.keys().filter(id => not @belongs_in(id, shelf.range)))
   prove every id: BookId { @has_only_tracked(old self, id) }
   if shelf.whole() is some(whole) {
     @end_sightings_outside(whole, shelf.range, placed, sweep)
