@@ -1471,6 +1471,17 @@ test "a book that a range left out isn't missing if she puts it back behind the 
   })
 }
 
+test "zeros at the end of a decimal make no difference, but a range's last call number keeps them" {
+  with_seven_books(() => {
+    tell(["SHELF C 500.00 | 510.10", "BOOK s1 500 BRY | S1", "BOOK s2 500.0 SAG | S2"])
+    tell(["BOOK s3 510.10 ADA | S3", "BOOK s4 510.1 ZIM | S4", "BOOK s5 510.105 | S5"])
+    tell(["BOOK s6 510.11 | S6"])
+    expect sweep("C", "[ s1 s3 s4 s5 ]") == "OK scanned"
+    expect ask("REPORT C") == ["scanned C | 500.00 | 510.10", "missing s2 | 500.0 SAG | S2"]
+    expect ask("FIND s6") == ["no-shelf s6 | 510.11 | S6"]
+  })
+}
+
 test "a loan that can't be saved isn't confirmed or shown" {
   with_server(() => {
     tell(["BOOK b1 520 SAG | Cosmos"])
