@@ -44,6 +44,46 @@ test "two decimals sort by value" (a: u16, b: u16) {
   expect (key("{first} ABC") < key("{second} ABC")) == (a < b)
 }
 
+type Thousandths = Int where 0 <= it < 3_000
+type Places = Int where 0 <= it <= 5
+
+// Writes the digits of the fraction, with as many zeros at the end as it takes to fill the places.
+fn fraction(value: Thousandths, places: Places) -> Text {
+  var text = (value % 1_000).zero_pad(3) + "00"
+  while text.size > places and text.ends_with("0") { _ = text.pop() }
+
+  text
+}
+
+fn decimal(value: Thousandths, places: Places) -> Text {
+  rest = fraction(value, places)
+  if rest.is_empty() { "{value / 1_000}" } else { "{value / 1_000}.{rest}" }
+}
+
+// The second number is often the same as the first, or close to it.
+fn near(value: Thousandths, step: u8) -> Thousandths { (value + Int(step) % 4 * 5) % 3_000 }
+
+test "however two decimals are written, they sort by value, and then by what follows" (
+  tenths: u8,
+  step: u8,
+  places: (Places, Places),
+) {
+  a = Int(tenths) * 10
+  b = near(a, step)
+  prefix = each("", "QA", "REF ")
+  for (after_a, after_b) in [("", ""), ("", " ADA"), (" ADA", " ZIM"), (" ZIM", " ADA")] {
+    first = key("{prefix}{decimal(a, places.0)}{after_a}")
+    second = key("{prefix}{decimal(b, places.1)}{after_b}")
+    expect (first < second) == ((a, after_a) < (b, after_b))
+    expect (first == second) == ((a, after_a) == (b, after_b))
+  }
+}
+
+test "so do the digits of two author marks" (value: Thousandths, places: (Places, Places)) {
+  expect key("QA76 .B{fraction(value, places.0)} 1999")
+    == key("QA76 .B{fraction(value, places.1)} 1999")
+}
+
 test "an accepted label is kept as it was written" (label: Text) {
   if CallNumber.parse(label) is some(parsed) { expect parsed.label == label }
 }
@@ -58,6 +98,21 @@ test "a range holds its ends, and whatever begins with its last call number" {
   expect not holds("500", "599", each("499.9", "600", "5990", "59", "FIC"))
   expect holds("FIC DAV", "FIC D", each("FIC DAV", "FIC DYE"))
   expect not holds("FIC A", "FIC D", "FIC E")
+}
+
+test "however they're written, a range runs from its first decimal through its last one's places" (
+  tenths: u8,
+  step: u8,
+  places: (Places, Places),
+) {
+  end = Int(tenths) * 10
+  value = near(end, step)
+  (written, label) = (decimal(end, places.0), "{decimal(value, places.1)}{each("", " ZIM")}")
+  expect holds(written, "9", label) == (value >= end)
+
+  // So 1.10 reaches up to 1.11, and 1.1 up to 1.2.
+  reach = 10.pow(max(3 - fraction(end, places.0).size, 0))
+  expect holds("0", written, label) == (value < end + reach)
 }
 
 expect Range.of(number("600"), number("599")) is none
