@@ -17,8 +17,11 @@
 11. A book that's gone from a place is called missing once I've swept that place and then scanned all the shelves that it belongs on.
 12. `CHECKIN` ends the loans that the report lists as `check-in`, and no others.
 13. `CHECKIN` takes no book off its shelf or out of its place, and costs no shelf its scan.
+14. Two ways to write one decimal sort alike.
 
 ## Other rules
+- An author mark's digits are a decimal, so `B20` sorts as `B2` does.
+- A saved range that runs backward once its zeros are ignored, such as `1.1 Z | 1.10 A`, holds no book.
 - Shelves' ranges may overlap, as when copies run over from one to the next. Such a book may stand on either. One that's on neither is sent to the shelf whose range begins first.
 - A book that's in no shelf's range is never called missing.
 - Changing a shelf's range or removing it forgets its scan, and those of the shelves that overlapped its old range. A sweep that's under way on one of them gets `ERR stale`.

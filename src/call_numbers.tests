@@ -33,6 +33,10 @@ test "case, spacing, punctuation and leading zeros don't matter" {
   expect key("004.6") == key("4.6")
 }
 
+test "the zeros at the end of a whole number do" {
+  expect is_rising(["0", "5", "5.05", "50", "50.0 v.1", "50 v.10", "500.00", "QA76", "QA760"])
+}
+
 test "a label is short, printable ASCII with a letter or a digit" {
   expect CallNumber.parse(each("", " . ", "510|A", "510\tA", "FIC MÜL")) is none
   expect CallNumber.parse("9".repeat(64)) is not none

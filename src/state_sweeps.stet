@@ -95,7 +95,9 @@ pub fn State.finish_sweep(edit self, sweep: Sweep) -> Progress {
     prove gap.left == marks[at] and gap.right == marks[at + 1]
   }
 
-  // An earlier release may have saved a scan without ending the moves that it showed were made.
+  // An earlier release may have sorted the scan in another order, or saved it without ending the
+  // moves that it showed were made.
+  @mark_moves(shelf)
   @end_moves(shelf, @ids_misplaced_on(sweep.name))
   listed = @ids_misplaced_on(sweep.name)
 
