@@ -1482,6 +1482,31 @@ test "zeros at the end of a decimal make no difference, but a range's last call 
   })
 }
 
+test "pieces that are swept out of order show a missing book, and a further one doesn't hide it" {
+  with_seven_books(() => {
+    scan_a()
+    tell(["BOOK b8 108 | T8"])
+    expect sweep("A", "[ b1 b2 b3 b4") == "OK scanned"
+    expect sweep("A", "b4 b5 b6 b7 ]") == "OK scanned"
+    expect ask("MISSING") == []
+    for reads in ["b3 b4 b5", "b2 b3 b4 b5 b6"] {
+      expect sweep("A", reads) == "OK scanned"
+      expect ask("MISSING") == ["missing b8 | 108 | T8"]
+    }
+  })
+}
+
+test "a piece isn't lost because another meets it at just one book that was to be moved" {
+  with_seven_books(() => {
+    expect sweep("A", "[ b4 b1 b2 b3 b5 b6 b7 ]") == "OK scanned"
+
+    // She moves b4.
+    expect sweep("A", "[ b1 b2 b3 b4") == "OK partial"
+    expect sweep("A", "b4 b5 b6 b7 ]") == "OK partial"
+    expect sweep("A", "b3 b4 b5") == "OK scanned"
+  })
+}
+
 test "a loan that can't be saved isn't confirmed or shown" {
   with_server(() => {
     tell(["BOOK b1 520 SAG | Cosmos"])
