@@ -836,8 +836,6 @@ pub fn Library.pieces(self, avoided: [Int], edit rng: random.Rng) -> List<Event>
   row = @row(0)
   var sweeps = List<Event>(), start = 0
   for end in 2..=row.size {
-    // Around a shorter piece, two others would share just one book, which dates that spot earlier.
-    if start > 0 and end - start < 3 { continue }
     if rng.below(2) > 0 or row[end - 2..end].all(book => avoided.has(book)) { continue }
     sweeps.push(:sweep(At { shelf: 0, spot: start }, end - start - 1))
     start = end - 1

@@ -380,6 +380,28 @@ test "a shelf that's in order can be scanned in pieces, whatever ranges it has h
   expect town.report(0) == ["scanned 0 | 0 | 5"]
 }
 
+test "pieces in any order show what one sweep would, and further sweeps change nothing" (
+  taken: List<(BookNumber, Bool)>,
+  further: List<(Spot, Spot)>,
+  seed: u64,
+) {
+  var rng = random.new(seed), town = library.in_one_row()
+  town.scan_everything()
+  for (book, is_stolen) in taken {
+    town.live_through(if is_stolen { :steal(book) } else { :bring_back(book, none) })
+  }
+
+  var twin = copy town
+  twin.scan_everything()
+  for sweep in town.pieces([], edit rng) { town.live_through(sweep) }
+
+  expect town.report(0) == twin.report(0)
+  for (spot, count) in further {
+    town.live_through(:sweep(At { shelf: 0, spot }, count))
+    expect town.report(0) == twin.report(0)
+  }
+}
+
 // The book has yet to pass one that wasn't on the list.
 fn is_out_of_place(town: Library, book: Int, listed: [Int]) -> Bool {
   row = town.row(0)

@@ -122,3 +122,16 @@ test "on a shelf that doesn't change, sweeps join up exactly when they cover it 
   is_covered = every book in 1..=6 { spans.any(((first, last)) => first < book < last) }
   expect stretches.any(part => part.is_whole_shelf()) == is_covered
 }
+
+test "and in any order, the scan is as new as the last sweep past the book that has waited longest" (
+  ends: List<(Position, Position)>,
+) {
+  shelf = each(still_shelf, "[aXbcYd]")
+  drawn = ends.filter(((a, b)) => a != b).map(((a, b)) => (min(a, b), max(a, b)))
+  spans = if each(false, true) { [(0, 7)] + drawn } else { drawn }
+  stretches = swept(spans.map(((first, last)) => shelf[first..last + 1]))
+
+  passed_at = List.filled_by(6, i => spans.find_last_where(((first, last)) => first < i + 1 < last))
+  since = if passed_at.has(none) { none } else { passed_at.filter_map(tick => tick).min() }
+  expect stretches.first_where(part => part.is_whole_shelf())?.swept_since() == since
+}
