@@ -37,8 +37,8 @@
 - A move is over once a later sweep has read the book in order and the shelf is then `scanned`, with the book not on the new list. The sweep that gets `OK scanned` ends the move of any book that it reads and leaves off the list.
 - For an earlier piece, "in order" is judged by the whole scan. A book that's out of order with the listed one counts against it, unless that book is also out of order with one that stays and wasn't listed. Nor was it read in order if it only became so when others left the shelf afterward.
 - In data saved before that was recorded, a listed book is taken to have been read since it was listed, and is judged by its shelf's scan at the next sweep that finds or leaves the shelf `scanned`.
-- A sweep that meets an earlier one only at books that were to be moved along that shelf contradicts it, so the earlier one is forgotten. A change of range doesn't end such a move, and a book that was merely outside the range never counts as one. In older data it may, once the range holds it, until a pass has shown it in order.
-- On a shelf that's swept again in pieces, two pieces that share only one book leave that spot as old as the scan before, until a later sweep passes it with two books or an end on each side.
+- A sweep that overlaps an earlier one by two or more books, all of which were to be moved along that shelf, contradicts it, so the earlier one is forgotten. A change of range doesn't end such a move, and a book that was merely outside the range never counts as one. In older data it may, once the range holds it, until a pass has shown it in order.
+- On a shelf that's swept again in pieces, two pieces that share only one book leave that spot as old as the scan before, until a sweep reads that book with both of its neighbors. In older data, that may take two books or an end on each side.
 - A sweep gets `ERR full` if the shelf's unjoined sweeps would hold over 1,000 books, or over 2,000 would be `found` on it. A sweep of the whole shelf clears both.
 - `DONE` can't be a book's id.
 - Removing a place, or sweeping a place or a shelf without a book, doesn't account for that book. So a read of it in a sweep that's under way elsewhere still counts.

@@ -6,7 +6,18 @@ import ./names { BookId, Tick }
 pub type Mark = left_end | book(BookId) | stray(BookId) | right_end
 
 // The scanner read `left` and then `right`, so nothing stood between them.
-pub data Gap { left: Mark, right: Mark, swept_at: Tick }
+pub data Gap {
+  left: Mark,
+  right: Mark,
+  swept_at: Tick,
+
+  // Where a sweep began or ended at `left`, this is when one last read that book with both of its
+  // neighbors. It may have been moved between the sweeps on its two sides.
+  seam_at: Tick? = none,
+}
+
+// The gap, and any seam at its left, have been swept at this time or later.
+pub fn Gap.swept_since(self) -> Tick { min(@swept_at, @seam_at else @swept_at) }
 
 // A part of a shelf that has been swept with no break.
 pub type Stretch { pub readonly gaps: List<Gap> } where gaps.size > 0
@@ -50,15 +61,14 @@ pub proof fn covers_what_is_between(stretch: Stretch, point: [Mark], at: Int) {
   if at > 0 { covers_what_is_between(stretch, point, at - 1) }
 }
 
-// The stretch has these three marks side by side, and counts both gaps as swept at that time or
+// The stretch has these three marks side by side, and counts them as read together at that time or
 // later.
 spec fn Stretch.has_trio(self, left: Mark, middle: Mark, right: Mark, since: Tick) -> Bool {
   any i in 1..@gaps.size {
     @gaps[i - 1].left == left
       and @gaps[i].left == middle
       and @gaps[i].right == right
-      and @gaps[i - 1].swept_at >= since
-      and @gaps[i].swept_at >= since
+      and @passed_at(i) >= since
   }
 }
 
@@ -70,7 +80,7 @@ spec fn has_no_seam(stretch: Stretch, sources: [Stretch]) -> Bool {
         stretch.gaps[i - 1].left,
         stretch.gaps[i].left,
         stretch.gaps[i].right,
-        min(stretch.gaps[i - 1].swept_at, stretch.gaps[i].swept_at),
+        stretch.passed_at(i),
       )
     }
   }
@@ -121,13 +131,18 @@ pub fn Stretch.is_whole_shelf(self) -> Bool {
   @first_gap().left is :left_end and @last_gap().right is :right_end
 }
 
+// When one sweep last read the mark at that position along with both of its neighbors.
+pub fn Stretch.passed_at(self, at: Int) -> Tick {
+  min(@gaps[at - 1].swept_at, @gaps[at].swept_since())
+}
+
 // Every part of the stretch has been swept at this time or later.
 pub fn Stretch.swept_since(self) -> Tick {
-  claim every gap in @gaps { result <= gap.swept_at }
-  claim any gap in @gaps { result == gap.swept_at }
+  claim every gap in @gaps { result <= gap.swept_since() }
+  claim any gap in @gaps { result == gap.swept_since() }
 
-  var oldest = @first_gap().swept_at
-  for gap in @gaps { oldest = min(oldest, gap.swept_at) }
+  var oldest = @first_gap().swept_since()
+  for gap in @gaps { oldest = min(oldest, gap.swept_since()) }
 
   oldest
 }
@@ -155,12 +170,14 @@ pub fn Stretch.keeping(self, is_there: fn(Mark) -> Bool) -> Stretch? {
   claim if result is some(rest) { rest.swept_since() >= @swept_since() }
 
   var gaps = List<Gap>(), latest: Mark? = none, swept_at = Tick.max_value()
+  var seam_at: Tick? = none
   if is_there(@first_gap().left) { latest = @first_gap().left }
   for at, gap in @gaps {
     invariant is_unbroken(gaps) and if gaps.last() is some(last) { latest == last.right }
     invariant marks[..at + 1].filter(mark => is_there(mark))
       == gaps.map(each => each.left) + if latest is some(left) { [left] } else { [] }
-    invariant swept_at >= @swept_since() and every each in gaps { each.swept_at >= @swept_since() }
+    invariant min(swept_at, seam_at else swept_at) >= @swept_since()
+    invariant every each in gaps { each.swept_since() >= @swept_since() }
     invariant every point: List<Mark> {
       if latest is some(left) and passes(left, marks[at], point) { @covers(point, swept_at) }
     }
@@ -171,9 +188,11 @@ pub fn Stretch.keeping(self, is_there: fn(Mark) -> Bool) -> Stretch? {
       }
     }
 
-    swept_at = min(swept_at, gap.swept_at)
+    // A seam at a book that has gone is now inside the gap.
+    if latest == gap.left { seam_at = gap.seam_at }
+    swept_at = min(swept_at, if latest == gap.left { gap.swept_at } else { gap.swept_since() })
     if not is_there(gap.right) { continue }
-    if latest is some(left) { gaps.push(Gap { left, right: gap.right, swept_at }) }
+    if latest is some(left) { gaps.push(Gap { left, right: gap.right, swept_at, seam_at }) }
     latest = gap.right
     swept_at = Tick.max_value()
   }
@@ -235,7 +254,7 @@ pub fn add_sweep(
     if joined.is_whole_shelf() { break }
     if join(older, joined, movable) is some(longer) {
       joined = longer
-    } else if contradicts(older, joined, movable) {
+    } else if contradicts(older, joined) {
       pieces = older.without_sweep(oldest_in_dispute(older, joined))
 
       // This step makes the search much shorter.
@@ -252,7 +271,7 @@ pub fn add_sweep(
   if joined.is_whole_shelf() { return [joined] }
 
   // It may have grown since they were compared.
-  apart.retain(older => not contradicts(older, joined, movable))
+  apart.retain(older => not contradicts(older, joined))
   apart.reversed() + [joined]
 }
 
@@ -277,22 +296,25 @@ fn join(older: Stretch, newer: Stretch, movable: Set<Mark>) -> Stretch? {
     return none
   }
 
-  before = if start is some(at) { older.gaps_before(at) } else { [] }
-  after = if end is some(at) { older.gaps_after(at) } else { [] }
-  joined = Stretch { gaps: before + newer.gaps + after }
+  before = start else 0
+  after = if end is some(at) { at + 1 } else { older.gaps.size }
+  joined = Stretch {
+    gaps: older.gaps[..before]
+      + with_seam(newer.gaps, older.seam_for(before))
+      + with_seam(older.gaps[after..], older.seam_for(after)),
+  }
 
   // Each trio is the older stretch's, unless both of its gaps are the newer one's.
-  spec seam = start else 0
   prove every i in 1..joined.gaps.size {
-    (if seam < i < seam + newer.gaps.size { newer } else { older }).has_trio(
+    (if before < i < before + newer.gaps.size { newer } else { older }).has_trio(
       joined.gaps[i - 1].left,
       joined.gaps[i].left,
       joined.gaps[i].right,
-      min(joined.gaps[i - 1].swept_at, joined.gaps[i].swept_at),
+      joined.passed_at(i),
     )
   } by {
-    cases i <= seam
-    cases i < seam + newer.gaps.size
+    cases i <= before
+    cases i < before + newer.gaps.size
   }
 
   // A book that's in both, but outside the overlap, has been moved.
@@ -300,22 +322,17 @@ fn join(older: Stretch, newer: Stretch, movable: Set<Mark>) -> Stretch? {
   if Set.of(marks).size == marks.size { joined } else { none }
 }
 
-// Returns the gaps to the left of one that a newer sweep replaces. Only the replaced gap showed
-// that the book at the seam stayed put, so the gap beside it can't count as any newer than it was.
-fn Stretch.gaps_before(self, at: Int) -> List<Gap> {
-  var gaps = copy @gaps[..at]
-  if at > 0 {
-    gaps[at - 1].swept_at = min(gaps[at - 1].swept_at, @gaps[at].swept_at)
-  }
-
-  gaps
+// A newer sweep that begins or ends at a book doesn't show that it stayed put, so that book keeps
+// the time that it has here. There's no seam at either end of the stretch.
+fn Stretch.seam_for(self, at: Int) -> Tick? {
+  if 0 < at < @gaps.size { @passed_at(at) } else { none }
 }
 
-// The same, to the right.
-fn Stretch.gaps_after(self, at: Int) -> List<Gap> {
-  var gaps = copy @gaps[at + 1..]
-  if gaps.size > 0 { gaps[0].swept_at = min(gaps[0].swept_at, @gaps[at].swept_at) }
-  gaps
+// Returns the gaps with that seam at their left end.
+fn with_seam(gaps: [Gap], seam_at: Tick?) -> List<Gap> {
+  var changed = copy gaps
+  if changed.size > 0 { changed[0].seam_at = seam_at }
+  changed
 }
 
 // True if the two lists agree from their start as far as a mark that isn't movable.
@@ -334,16 +351,15 @@ fn Gap.has_same_marks(self, other: Gap) -> Bool { @left == other.left and @right
 fn Stretch.find(self, wanted: Gap) -> Int? { @gaps.find_where(gap => gap.has_same_marks(wanted)) }
 
 // Two stretches that didn't join can only share a book if one ends with it and the other begins
-// with it, and it can be trusted not to have moved. A whole shelf leaves no room for another
-// stretch.
-fn contradicts(older: Stretch, newer: Stretch, movable: Set<Mark>) -> Bool {
+// with it. A whole shelf leaves no room for another stretch.
+fn contradicts(older: Stretch, newer: Stretch) -> Bool {
   if older.is_whole_shelf() { return true }
 
   newer_marks = Set.of(newer.marks())
-  shared = older.marks().filter(mark => newer_marks.has(mark))
+  shared = older.marks().count(mark => newer_marks.has(mark))
   is_touching = older.last_gap().right == newer.first_gap().left
     or newer.last_gap().right == older.first_gap().left
-  shared.size > (if is_touching { 1 } else { 0 }) or shared.any(mark => movable.has(mark))
+  shared > (if is_touching { 1 } else { 0 })
 }
 
 // Returns the time of the oldest sweep in `older` that read a mark of `newer`, or of its oldest
@@ -351,10 +367,13 @@ fn contradicts(older: Stretch, newer: Stretch, movable: Set<Mark>) -> Bool {
 fn oldest_in_dispute(older: Stretch, newer: Stretch) -> Tick {
   newer_marks = Set.of(newer.marks())
   disputed = older.gaps.filter(gap => newer_marks.has(gap.left) or newer_marks.has(gap.right))
-  disputed.map(gap => gap.swept_at).min() else older.swept_since()
+  times =
+    disputed.map(gap => if newer_marks.has(gap.left) { gap.swept_since() } else { gap.swept_at })
+  times.min() else older.swept_since()
 }
 
-// Returns the pieces that are left without the gaps of one sweep.
+// Returns the pieces that are left without the gaps of one sweep, or the seams that it held
+// together.
 fn Stretch.without_sweep(self, swept_at: Tick) -> List<Stretch> {
   claim every piece in result { is_made_of(piece, @gaps) }
   claim every piece in result { has_no_seam(piece, [self]) }
@@ -368,14 +387,15 @@ fn Stretch.without_sweep(self, swept_at: Tick) -> List<Stretch> {
       every piece in pieces { piece.has_no_repeats() }
     }
 
-    if end == @gaps.size or @gaps[end].swept_at == swept_at {
+    is_gap_gone = end == @gaps.size or @gaps[end].swept_at == swept_at
+    if is_gap_gone or @gaps[end].seam_at == swept_at {
       if start < end {
-        piece = Stretch { gaps: @gaps[start..end] }
+        piece = Stretch { gaps: with_seam(@gaps[start..end], none) }
         prove piece.row() == @row()[start..end + 1]
         pieces.push(piece)
       }
 
-      start = end + 1
+      start = if is_gap_gone { end + 1 } else { end }
     }
   }
 

@@ -64,7 +64,7 @@ test "books on the move list only make an overlap along with one that isn't on i
   expect joined(["[abcXYd]", "[XY"]) == "[XY"
   expect joined(["[aXYZbcde]", "XYZde]"]) == "XYZde]"
   expect joined(["[aXY", "XYb]"]) == "XYb]"
-  expect joined(["[aXY", "Y]"]) == "Y]"
+  expect joined(["[aXY", "Y]"]) == "[aXY Y]"
   expect joined(["[aXYb", "XYbc]"]) == "[aXYbc]"
   expect joined(["aXYb]", "[caXY"]) == "[caXYb]"
   expect joined(["[aX", "aXb]"]) == "[aXb]"
@@ -87,9 +87,22 @@ test "only the gaps that a sweep crosses get its time" {
 
 test "where two new sweeps share only one book, the old time is kept" {
   [whole] = swept(["[abcd]", "[ab", "bcd]"]) else panic("not joined")
-  expect whole.gaps.map(gap => gap.swept_at) == [1, 0, 2, 2, 2]
+  expect whole.gaps.map(gap => gap.swept_at) == [1, 1, 2, 2, 2]
+  expect List.filled_by(4, i => whole.passed_at(i + 1)) == [1, 0, 2, 2]
+  expect whole.swept_since() == 0
   expect swept(["[abcd]", "bcd]", "[ab"])[0].swept_since() == 0
   expect swept(["[abcd]", "[abc", "bcd]"])[0].swept_since() == 1
+}
+
+test "they come apart there if the sweep that joined them is forgotten" {
+  expect joined(["[abcd]", "[ab", "bcd]", "pq"]) == "[ab bcd] pq"
+  expect joined(["[abcd]", "[ab", "bcd]", "bxc"]) == "[ab bxc"
+}
+
+test "the old time is kept there whichever book then goes" {
+  [whole] = swept(["[abcde]", "[abc", "cde]"]) else panic("not joined")
+  gone = Mark.book(each("a", "b", "c", "d", "e"))
+  expect whole.keeping(mark => mark != gone)?.swept_since() == 0
 }
 
 test "a book that has gone leaves one gap, as old as the older of its two" {
