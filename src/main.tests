@@ -1507,6 +1507,51 @@ test "a piece isn't lost because another meets it at just one book that was to b
   })
 }
 
+test "a lent book can be checked in when the desk has left no other from its sweep" {
+  with_seven_books(() => {
+    tell(["LOAN b1", "LOAN b2"])
+    expect sweep("A", "b1 b2") == "OK partial"
+    tell(["RETURN b1"])
+    expect ask("SHELVES")[0] == "partial A | 100 | 199"
+    expect ask("REPORT A")[..3]
+      == ["partial A | 100 | 199", "check-in b2 | 102 | T2", "unscanned b1 | 101 | T1"]
+    expect check_in("A") == "OK returned 1"
+    expect ask("FIND b2") == ["found b2 | 102 | T2 | on A"]
+  })
+}
+
+test "or when a change of range has forgotten the sweep, and she can then fetch it" {
+  with_seven_books(() => {
+    tell(["LOAN b7"])
+    scan_a()
+    tell(["SHELF A 100 | 106", "SHELF B 107 | 299"])
+    expect ask("REPORT A") == ["unscanned A | 100 | 106", "check-in b7 | 107 | T7"]
+    expect check_in("A") == "OK returned 1"
+    expect sweep("B", "[ c1 ]") == "OK scanned"
+    expect ask("REPORT B")[1..] == ["found b7 | 107 | T7 | on A"]
+
+    // She takes b7 over to B.
+    expect sweep("A", "[ b1 b2 b3 b4 b5 b6 ]") == "OK scanned"
+    expect ask("MISSING") == []
+  })
+}
+
+test "or when another sweep has contradicted it, and such books come last, in call number order" {
+  with_seven_books(() => {
+    tell(["BOOK a8 108 | T8", "LOAN a8", "LOAN b2", "LOAN b5"])
+    expect sweep("A", "b1 a8 b2 b3") == "OK partial"
+    expect sweep("A", "b3 b1 b5 gift") == "OK partial"
+    expect ask("REPORT A")[1..6] == [
+      "swept b3 to gift",
+      "check-in b5 | 105 | T5",
+      "unknown gift",
+      "check-in b2 | 102 | T2",
+      "check-in a8 | 108 | T8",
+    ]
+    expect check_in("A") == "OK returned 3"
+  })
+}
+
 test "a loan that can't be saved isn't confirmed or shown" {
   with_server(() => {
     tell(["BOOK b1 520 SAG | Cosmos"])
