@@ -35,8 +35,18 @@ fn expect_found_where_read(town: Library) {
 
     // The server doesn't lose track of a book that's still where it was read.
     if real.is_as_read and real.read_on is some(shelf) and not town.is_join_fooled(shelf) {
-      expect real.is_lent or line.starts_with("found")
+      if real.is_lent {
+        expect town.report(shelf).any(each => each.starts_with("check-in {book} |"))
+      } else {
+        expect line.starts_with("found")
+      }
     }
+  }
+}
+
+fn expect_reports_agree_with_shelves(town: Library) {
+  for line in run(town.state, :shelves) {
+    expect town.report(library.number_in(line, 1))[0] == line
   }
 }
 
@@ -133,6 +143,7 @@ fn checked(events: [Event]) -> Library {
     town.live_through(event)
     expect_no_false_alarm(town)
     expect_found_where_read(town)
+    expect_reports_agree_with_shelves(town)
     expect_each_book_once(town)
     expect_right_shelving_lists(town)
     expect_right_moves(town)
