@@ -18,6 +18,7 @@
 12. `CHECKIN` ends the loans that the report lists as `check-in`, and no others.
 13. `CHECKIN` takes no book off its shelf or out of its place, and costs no shelf its scan.
 14. Two ways to write one decimal sort alike.
+15. `SHELVES` and a shelf's report always agree.
 
 ## Other rules
 - An author mark's digits are a decimal, so `B20` sorts as `B2` does.
@@ -28,7 +29,8 @@
 - A loan, a `RETURN`, a new call number or being set aside takes a book off its shelf until it's next read there. A scan never ends a loan.
 - A read is ignored if the desk, or a sweep that ends first, accounts for that book between the read and `DONE`. `PUT` counts as that, and so does removing the shelf where it was `found`. A shelf's sweep that's left with fewer than two reads gets `ERR stale`.
 - `CHECKIN` doesn't account for a book, since nobody has it in their hands. A sweep that's under way goes on, and decides where the book is as it would for any other.
-- A lent book whose sweep has been forgotten has no `check-in` line, so `CHECKIN` leaves it on loan until it's read again.
+- A lent book has a `check-in` line on the shelf where it would be `found` if it weren't on loan. Those whose sweeps have been forgotten come after the rest, in call number order.
+- A shelf stays `partial` even if the desk takes so many of its books that it has no `swept` line.
 - A book is `unknown` if it wasn't in the catalog when it was read. It's listed until a sweep passes its place without it, except while its id is in the catalog.
 - The desk is always believed, so lending a book that's on loan, or returning one that isn't, is accepted.
 - A book stays `found` where it was last read until a sweep shows it gone from a `scanned` shelf that had it, or the whole shelf has been swept without it since that read.

@@ -1208,12 +1208,13 @@ test "a check-in needs the name of one shelf or place" {
   })
 }
 
-test "a check-in leaves a loan that was made after the read, or whose sweep is forgotten" {
+test "a check-in leaves a loan that was made after the read, or whose shelf was removed" {
   with_places(() => {
     tell(["LOAN b1", "LOAN b2"])
     expect sweep("A", "[ b1 b3 ]") == "OK scanned"
     expect sweep("cart", "b2 b4") == "OK scanned"
-    tell(["LOAN b2", "LOAN b3", "LOAN b4", "SHELF A 100 | 198"])
+    tell(["LOAN b2", "LOAN b3", "LOAN b4", each("LOAN b1", "REMOVE A")])
+    tell(["SHELF A 100 | 198"])
     for name in ["A", "cart"] { expect check_in(name) == "OK returned 0" }
 
     for n in 1..=4 { expect ask("FIND b{n}") == ["on-loan b{n} | 10{n} | T{n}"] }

@@ -91,16 +91,17 @@ fn list_missing(state: State) -> List<Text> {
 
 fn report(state: State, name: ShelfName) -> List<Text> {
   shelf = state.shelf(name)
-  var lines: List<Text> = [describe_shelf(shelf.summary(name))]
+  all_shelves = state.summaries()
+  summary = all_shelves.first_where(each => each.name == name) else panic("it was just found")
+  var lines: List<Text> = [describe_shelf(summary)]
   if shelf.progress() is :partial {
     for part in shelf.stretches {
       lines.push("swept {spell(part.first_gap().left)} to {spell(part.last_gap().right)}")
     }
   }
 
-  all_shelves = state.summaries()
   lines.append(list_moves(state, name, all_shelves))
-  lines.append(list_for_desk(state, shelf.marks()))
+  lines.append(list_for_desk(state, state.marks_on(name)))
   lines.append(list_absent(state, name, shelf, all_shelves))
   lines
 }

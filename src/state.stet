@@ -263,6 +263,24 @@ fn State.ids_sighted_on(self, shelf: ShelfName) -> List<BookId> {
   @books.all_with_key(it => it.shelf, shelf).keys()
 }
 
+// Returns what a shelf's sweeps read, without the books that have left since. The books that are
+// still there, but whose sweeps have been forgotten, come last and in call number order.
+pub fn State.marks_on(self, name: ShelfName) -> List<Mark> {
+  claim succeeds == (@shelves.row(name) is not none)
+  claim if succeeds {
+    every id: BookId {
+      result.has(:book(id)) == (@books.row(id)?.sighting?.shelf == name)
+    }
+  }
+
+  swept = @shelf(name).marks()
+  present = Set.of(swept)
+  others = @ids_sighted_on(name)
+    .filter(id => not present.has(:book(id)))
+    .sorted_by(id => @books.get(id)?.call_number.key else panic("it was just found"))
+  swept + others.map(id => Mark.book(id))
+}
+
 // Adds a shelf, or changes its range.
 pub fn State.put_shelf(edit self, name: ShelfName, range: Range) {
   claim @clock == old @clock + 1

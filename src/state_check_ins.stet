@@ -1,13 +1,13 @@
 // Returns the lent books that a sweep has read, and leaves them where they are.
 part of state
 
-// The book is on loan, and is among those that the shelf's or the place's report has as read there.
+// The book is on loan, and would otherwise be found on that shelf or aside in that place.
 pub spec fn State.awaits_check_in(self, name: ShelfName, id: BookId) -> Bool {
   @is_lent(id)
     and if @places.row(name) is some(place) {
       place.marks.has(:book(id)) and @place_of(id) == name
     } else {
-      @shelf(name) returns shelf and shelf.marks().has(:book(id))
+      @books.row(id)?.sighting?.shelf == name
     }
 }
 
@@ -40,7 +40,7 @@ pub fn State.check_in(edit self, name: ShelfName) -> Size {
   if @places.has(name) { return @end_loans(@marks_at(name)) }
 
   shelf = @shelf(name)
-  count = @end_loans(shelf.marks())
+  count = @end_loans(@marks_on(name))
 
   // They now count in the shelf's order, which may put them or their neighbors on the move list.
   if count > 0 { @mark_moves(shelf) }
