@@ -43,12 +43,13 @@ pub spec fn Book.has_same_placement(self, other: Book) -> Bool {
   @placement == other.placement and @left_at == other.left_at and @departure == other.departure
 }
 
-// Nothing has happened to the book, except that it may have come onto the move list.
+// Nothing has happened to the book, except that it may have become due to be moved.
 pub spec fn Book.is_as_before(self, earlier: Book) -> Bool {
   @has_same_entry(earlier)
     and @accounted_at == earlier.accounted_at
     and @sighting?.shelf == earlier.sighting?.shelf
     and @has_same_placement(earlier)
+    and (if earlier.has_crossed_range() { @has_crossed_range() })
     and (if earlier.is_misplaced() { @is_misplaced() })
     and if earlier.needs_new_read() { @needs_new_read() }
 }

@@ -10,7 +10,7 @@ import ./state { State }
 import ./stretches { Mark }
 
 // The book isn't lent, set aside or on any shelf, and wherever it belongs has all been swept since
-// it was last accounted for, and since it left for nowhere known.
+// it was last accounted for, and since it left for nowhere known or could have been brought there.
 spec fn may_be_called_missing(state: State, book: Book) -> Bool {
   not book.is_on_loan
     and book.sighting is none
@@ -49,6 +49,15 @@ pub fn run(state: State, query: Query) -> List<Text> {
     every id: BookId {
       if state.awaits_check_in(name, id) { has_check_in_line(result, state, id) }
     }
+  }
+
+  // A shelf's report begins with that shelf's line in SHELVES.
+  claim if succeeds and query is :report(name) and state.places.row(name) is none {
+    any shelf in state.summaries() { shelf.name == name and result[0] == describe_shelf(shelf) }
+  }
+
+  claim if succeeds and query is :shelves {
+    result == state.summaries().map(shelf => describe_shelf(shelf))
   }
 
   match query {

@@ -4,7 +4,7 @@ part state_check_ins, state_moves, state_places, state_rules, state_sweeps
 
 import server/saved_state
 import server/store
-import ./books { Book, Placement }
+import ./books { Book, Departure, Placement, Sighting }
 import ./call_numbers { CallNumber, Range }
 import ./moves { Entry, Move, Plan }
 import ./names { BookId, PlaceName, ShelfName, Tick, Title }
@@ -275,9 +275,11 @@ pub fn State.marks_on(self, name: ShelfName) -> List<Mark> {
 
   swept = @shelf(name).marks()
   present = Set.of(swept)
-  others = @ids_sighted_on(name)
+  sighted = @ids_sighted_on(name)
+  others = sighted
     .filter(id => not present.has(:book(id)))
     .sorted_by(id => @books.get(id)?.call_number.key else panic("it was just found"))
+  prove every id in sighted { swept.has(:book(id)) or others.has(id) }
   swept + others.map(id => Mark.book(id))
 }
 

@@ -106,6 +106,7 @@ spec fn State.has_ended_move(self, earlier: State, id: BookId) -> Bool {
     and book.has_same_entry(was)
     and book.has_same_placement(was)
     and book.accounted_at == was.accounted_at
+    and book.has_crossed_range() == was.has_crossed_range()
     and book.sighting?.shelf == was.sighting?.shelf
 }
 
@@ -163,11 +164,19 @@ fn State.note_crossings(edit self, name: ShelfName, was: Range, range: Range) {
   }
 }
 
+spec fn State.has_ended_crossing(self, earlier: State, id: BookId) -> Bool {
+  earlier.books.row(id) is some(was)
+    and was.sighting is some(seen)
+    and @books.row(id) == Book { ..was, sighting: Sighting { ..seen, has_crossed_range: false } }
+}
+
 // A change of range forgets the scan, so all the books in this one have been read since, and the
 // shelf has a new list.
 fn State.end_crossings(edit self, whole: Stretch) {
   claim @clock == old @clock and identical(@shelves, old @shelves)
-  claim every id: BookId { @has_book_as_in(old self, id) }
+  claim every id: BookId {
+    @books.row(id) == (old @books).row(id) or @has_ended_crossing(old self, id)
+  }
 
   for mark in whole.marks() {
     if mark is :book(id) and @books.get(id) is some(known) and known.has_crossed_range() {

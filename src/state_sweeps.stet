@@ -82,6 +82,19 @@ pub fn State.finish_sweep(edit self, sweep: Sweep) -> Progress {
     }
   }
 
+  // If she may have taken a book to another shelf, and this sweep shows it gone, no scan of any
+  // other shelf counts against it unless it begins after this one has ended.
+  claim if succeeds and (old @shelves).row(sweep.name) is some(saved) {
+    every id: BookId {
+      if (old @books).row(id) is some(was)
+          and was.is_on(sweep.name)
+          and (was.has_crossed_range() or not saved.range.holds(was.call_number))
+          and @books.row(id) is some(book) {
+        book.is_on(sweep.name) or book.departure == Departure { shelf: sweep.name, at: @clock }
+      }
+    }
+  }
+
   var shelf = @shelf(sweep.name)
   if sweep.begun_at < shelf.reset_at { fail Rejection.stale }
 
@@ -147,6 +160,7 @@ spec fn State.has_only_tracked(self, earlier: State, id: BookId) -> Bool {
     (some(was), some(book)) => book.has_same_entry(was)
       and min(was.accounted_at, @clock) <= book.accounted_at <= max(was.accounted_at, @clock)
       and was.left_at <= book.left_at <= max(was.left_at, @clock)
+      and (book.departure == was.departure or book.departure?.at == @clock)
       and (book.placement == was.placement
         or (book.placement is none and book.accounted_at == @clock))
       and (book.sighting is none
@@ -169,10 +183,13 @@ spec fn State.has_recorded(self, earlier: State, sweep: Sweep, reads: [Read], id
     and book.has_same_entry(was)
     and book.accounted_at == @clock
     and book.left_at == was.left_at
+    and book.departure == was.departure
     and if sweep.is_of_place {
       book.placement == Placement { place: sweep.name, at: @clock } and book.sighting is none
     } else {
-      book.is_on(sweep.name) and book.placement is none
+      book.is_on(sweep.name)
+        and book.placement is none
+        and if was.is_on(sweep.name) and was.has_crossed_range() { book.has_crossed_range() }
     }
 }
 
@@ -202,7 +219,7 @@ fn State.record_reads(edit self, sweep: Sweep) {
   for name, gone in departures { @note_departures(name, gone) }
 }
 
-spec fn State.has_lost(self, earlier: State, sweep: Sweep, id: BookId) -> Bool {
+spec fn State.has_lost(self, earlier: State, range: Range, sweep: Sweep, id: BookId) -> Bool {
   earlier.books.row(id) is some(was)
     and @books.row(id) is some(book)
     and book.has_same_entry(was)
@@ -211,7 +228,13 @@ spec fn State.has_lost(self, earlier: State, sweep: Sweep, id: BookId) -> Bool {
     and book.placement == was.placement
     and book.accounted_at == was.accounted_at
     and was.left_at <= book.left_at <= max(was.left_at, sweep.begun_at)
-    and if was.is_misplaced() { book.left_at >= sweep.begun_at }
+    and (if was.is_misplaced() or was.may_be_sent_away(range) { book.left_at >= sweep.begun_at })
+    and book.departure
+      == if was.may_be_sent_away(range) {
+        Departure { shelf: sweep.name, at: @clock }
+      } else {
+        was.departure
+      }
 }
 
 // Only a scan of the whole shelf shows that a book has left it. If the book is one of `placed`,
@@ -227,13 +250,18 @@ fn State.end_sightings_outside(
   claim @clock == old @clock and identical(@shelves, old @shelves)
   claim every id: BookId {
     @has_book_as_in(old self, id)
-      or (not whole.row().has(:book(id)) and @has_lost(old self, sweep, id))
+      or (not whole.row().has(:book(id)) and @has_lost(old self, range, sweep, id))
   }
 
   now = @clock
   present = Set.of(whole.marks())
   swept_since = whole.swept_since()
   for id in @ids_sighted_on(sweep.name) {
+    invariant every each: BookId {
+      @books.row(each) == (old @books).row(each)
+        or (not whole.row().has(:book(each)) and @has_lost(old self, range, sweep, each))
+    }
+
     if present.has(:book(id)) { continue }
     _ = @books.update(id, book => {
       if placed.has(:book(id)) or swept_since >= book.accounted_at {
