@@ -39,7 +39,19 @@ pub fn State.remove_place(edit self, name: PlaceName) {
 
   now = @next_tick()
   @places.remove(name)
-  for id in @ids_at(name) { _ = @books.update(id, book => book.leave_place(now)) }
+  ids = @ids_at(name)
+  for done, id in ids {
+    // Without this, the proof takes a long search.
+    invariant every each: BookId {
+      if ids[..done].has(each) {
+        @has_just_left(old self, each)
+      } else {
+        @books.row(each) == (old @books).row(each)
+      }
+    }
+
+    _ = @books.update(id, book => book.leave_place(now))
+  }
 }
 
 // This includes the books that are still on loan.

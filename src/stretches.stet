@@ -182,6 +182,7 @@ pub fn Stretch.keeping(self, is_there: fn(Mark) -> Bool) -> Stretch? {
       if latest is some(left) and passes(left, marks[at], point) { @covers(point, swept_at) }
     }
 
+    // Each closed gap only passes points that were swept at least as recently.
     invariant every point: List<Mark> {
       every each in gaps {
         if passes(each.left, each.right, point) { @covers(point, each.swept_at) }
@@ -247,6 +248,8 @@ pub fn add_sweep(
     invariant has_no_seam(joined, sources)
     invariant every part in pending { has_no_seam(part, sources) }
     invariant every part in apart { has_no_seam(part, sources) }
+
+    // Wherever a gap is now, some sweep crossed it.
     invariant is_made_of(joined, swept)
     invariant every part in pending { is_made_of(part, swept) }
     invariant every part in apart { is_made_of(part, swept) }
