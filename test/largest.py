@@ -159,5 +159,16 @@ with server() as process:
             assert talk([f"CHECKIN {name}"] * 2) == [f"OK returned {LONGEST}", "OK returned 0"]
     assert sum(line.startswith("move") for line in talk(["REPORT s0"])) == LONGEST - 1
 
+    # Each sweep contradicts the one before, and then a new range forgets the last.
+    lent = range(1, 2 * LONGEST + 1)
+    assert talk_at_once([[f"LOAN {book(n)}"] for n in lent]) == ["OK"] * len(lent)
+    for part in lent[LONGEST:], lent[:LONGEST]:
+        assert talk(["SWEEP s0", "[", *map(book, reversed(part)), "DONE"]) == ["OK", "OK partial"]
+    with timed("the most books that a shelf can have, checked in without their sweeps"):
+        assert talk(["SHELF s0 0 | 0"]) == ["OK"]
+        listed = [line for line in talk(["REPORT s0"]) if line.startswith("check-in")]
+        assert listed == [f"check-in {entry(n)}" for n in lent]
+        assert talk(["CHECKIN s0"]) == [f"OK returned {len(lent)}"]
+
     process.terminate()
     assert process.wait(10) == 0, "the server didn't stop cleanly"
