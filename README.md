@@ -96,7 +96,7 @@ The error words are in src/rejection.stet, apart from `token`, `long` (a line ov
 ### Sweeps
 After `SWEEP`, the scanner sends one read on each line as it goes, from left to right, and then `DONE`. Reads get no reply, and `DONE` gets `OK scanned` or `OK partial`. A read is a book's id, or `[` or `]` from a sticker at the shelf's left or right end. Only the first read of each counts. A sweep needs two different reads, and is dropped if it's cut off. It's taken to happen as it's sent, so sweep again instead of replaying a stored one. Sweep again after `ERR stale` too. If two sweeps of one shelf are under way at once, the one that ends second gets that.
 
-A shelf can be swept in pieces, in any order. **Overlap them by at least two books.** One isn't enough, since it may have been moved in between, and nor are books that you've been told to move along that shelf, unless the overlap goes on to another. Those are as good as any again once they've been read in order, by any piece, and the shelf is `scanned`. Two that a reader moves together, from just where one sweep ended to just where the next begins, do fool the join, and the books in between seem missing until the shelf is swept again. If a sweep contradicts an earlier one, the earlier one is forgotten.
+A shelf can be swept in pieces, in any order. **Overlap them by at least two books.** One isn't enough, since it may have been moved in between, and nor are books that you've been told to move along that shelf, unless the overlap goes on to another. Those are as good as any again once they've been read in order, by any piece, and the shelf is `scanned`. If two pieces share just one book, sweep that book with its two neighbors. If a sweep contradicts an earlier one, the earlier one is forgotten.
 
 **If you skip a book and back up for it,** it seems out of order, since only first reads count. Finish the sweep, and then sweep that spot again, from two books before the ones that were read out of turn to two books after them. The shelf keeps its scan, and the needless move goes. Use books that were in that scan and aren't on the move list, and an end's sticker can be one of the two. If the shelf's first or last book was read out of turn, there aren't two on that side, so sweep the whole shelf again.
 
@@ -106,13 +106,13 @@ A shelf can be swept in pieces, in any order. **Overlap them by at least two boo
 | `scanned A1 \| first \| last` | The first line, as in `SHELVES` |
 | `swept b1 to b9` | A part that's done, on a `partial` shelf |
 | `move BOOK \| to A1 after BOOK` | Put it just to the right of that one. The destination may also be `to A1 at left end`, just `to A2` if that shelf isn't scanned, or `no shelf` |
-| `check-in BOOK` | It's still on loan, so send `CHECKIN`. It's then `found` where it was read, and may need moving |
+| `check-in BOOK` | It was last read here but is still on loan, so send `CHECKIN`. It's then `found` where it was read, and may need moving |
 | `unknown id` | Take it to the desk, since it isn't in the catalog |
 | `missing BOOK`, `unscanned BOOK`, `on-loan BOOK`, `found BOOK \| on A2`, `aside BOOK \| at trolley` | It belongs here and wasn't read here |
 
-`BOOK` stands for `id | call number | title`. Make the moves in the order listed. You can sweep between them, but once a sweep gets `OK scanned`, or you've checked books in there, ask for the report again. Skip a move if the book is already in order, as it may be after others have been lent, since a sweep that reads it there counts the move as made. Each list is worked out by itself, so if two shelves' lists send books to one spot, they may stand out of order there until the next scan shows it. Until a shelf is `scanned`, only the books from other shelves are listed, since the fewest moves for a part may be too many for the whole.
+`BOOK` stands for `id | call number | title`. Make the moves in the order listed. You can sweep between them, and carry a book to another shelf even while either is being swept. But once a sweep gets `OK scanned`, or you've checked books in there, ask for the report again. Skip a move if the book is already in order, as it may be after others have been lent, since a sweep that reads it there counts the move as made. Until a shelf is `scanned`, only the books from other shelves are listed, since the fewest moves for a part may be too many for the whole.
 
-A book is `missing` when it isn't on loan, set aside or found anywhere, and every shelf whose range holds it has been swept from end to end, in one go or in pieces, since it was last read, returned or cataloged, or left a place. There's no period of grace after a plain return, so return a book to the trolley, or it seems missing if its shelf is scanned first.
+A book is `missing` when it isn't on loan, set aside or found anywhere, and every shelf whose range holds it has been swept from end to end, in one go or in pieces, since it was last read, returned or cataloged, or left a place. If a report may have had you take it to another shelf, that shelf's scan has to begin after the sweep that showed it gone has ended. There's no period of grace after a plain return, so return a book to the trolley, or it seems missing if its shelf is scanned first.
 
 ### Places
 A place holds books in no order, and has no range. A book is set aside there by `PUT`, by `RETURN id place` or by being read there, and leaves its shelf as a lent one does. It leaves the place when it's lent, plainly returned, withdrawn, put elsewhere or read elsewhere, or when the place is removed. A new call number leaves it there.
@@ -132,12 +132,38 @@ A place's report is a shelving list:
 ### Call number order
 Call numbers are compared a word or a number at a time, ignoring case and punctuation, and numbers come before words. That suits Dewey (`92` < `510.12` < `510.2 ADA`), Library of Congress (`QA9` < `QA76 .B123` < `QA76 .B23`) and labels such as `FIC AUS`. Digits right after the letters of an author mark are a decimal, so write volumes as `v.2` and `v.10`, and a class after a prefix as `REF QA 76`.
 
+Zeros at the end of a decimal make no difference to its order, so `500.00` is `500`, though labels are shown as written. In a range's last call number they still set how far it reaches: `510.10` takes in `510.1 ZIM` and `510.105`, and not `510.11`.
+
+## Limits, and what to do about them
+**A book can seem missing when it isn't.** Sweeping the shelf or place where it stands puts that right.
+- A book that's moved along its shelf during a sweep may end up behind the scanner. Make those moves between sweeps.
+- If two sweeps that are under way both read a book, the one that ends first wins, even if its read is the older. Finish a sweep before you carry off a book that it has read, or sweep the book's new shelf or place again.
+- A `found` line may name a shelf whose range holds the book too. Leave that copy where it is, or sweep it on its new shelf once you've fetched it.
+- A new call number takes a book off its shelf, with no `move` line. Fetch it as you correct it, and `PUT` it on the trolley.
+- A return to a mistyped place is a plain return. After `OK unplaced`, send `PUT`.
+- Cataloging an `unknown` book doesn't put it in the place where it was read. Send `PUT`, or sweep that place again.
+- A sweep under the wrong shelf's name is believed. Sweep both shelves again.
+- Two books that a reader moves together, from just where one sweep ended to just where the next begins, fool the join, and the books in between seem missing. Sweep the shelf in one go.
+
+**A shelf can need more sweeping than you'd expect.**
+- An overlap fails if its books have just come onto the move list, even if you haven't asked for the report. If the last piece gets `OK partial`, sweep what the `swept` lines leave out, with a longer overlap.
+- A short sweep of a book that has turned up at a shelf's end costs the shelf its scan, and so does one from right to left. Sweep the whole shelf, from the left.
+- If the desk lends a book between two pieces of a pass, a book that you've put back in order may still count as due to be moved. If it's then stolen, it's `unscanned` until one more pass.
+
+**A list can put a book in the wrong spot.**
+- Each shelf's list is worked out by itself, so two that send books to one spot may leave them out of order. Scan that shelf again afterward.
+- Biographies under `92` also belong among the 000s, since 92 is 092. Catalog them as `B LIN`.
+- A catalog record's slash splits a Dewey number, so write `113/.6` as `113.6`. A label that's only an author mark is read as a class, which puts `S64` before `S527`, so write `FIC S64`.
+
+**Stop the server before you swap its data folder for a copy,** or the next change may get `OK` and not be in the copy. Take a backup before an upgrade too, since an older release can't open what this one has saved.
+
 ## What's proved
-These rules are about the server's records. A shelf's *scan* is what it has saved from that shelf's sweeps. Time is counted in saved changes, so two sweeps that begin with no change saved between them count as beginning together. REVIEWS.md has the known bugs.
+These rules are about the server's records. A shelf's *scan* is what it has saved from that shelf's sweeps. Time is counted in saved changes, so two sweeps that begin with no change saved between them count as beginning together.
 
 **Missing books**
 - No reply calls a book missing while it's on loan, set aside or found on a shelf, or if it belongs on no shelf.
 - A book isn't called missing until every shelf that it belongs on counts as swept from end to end since it was last read, lent, returned, checked in, set aside, added or relabeled, or left a place.
+- When a sweep shows a book gone from a shelf whose range doesn't hold it, no other shelf's scan counts against it unless it began after that sweep ended. The same goes for a book that's recorded as having crossed that range when it changed.
 - Lending a book, returning it with `RETURN`, setting it aside or giving it a new call number takes it off its shelf.
 - Only `LOAN` starts a loan, and only `RETURN`, `CHECKIN` or `WITHDRAW` ends one. A well-formed `LOAN` or `RETURN` is never rejected for a book in the catalog.
 
@@ -146,6 +172,7 @@ These rules are about the server's records. A shelf's *scan* is what it has save
 - One shared book never joins two sweeps. A join only puts a book between two neighbors if one of the parts being joined had all three side by side, at least as recently.
 - Changing a shelf's range or removing it forgets its scan, and the scans of all shelves that shared its old range. A sweep that was under way on any of them is refused.
 - Once a sweep is saved, any other that was under way on that shelf or place is refused.
+- A shelf's report begins with the line that `SHELVES` has for it.
 - A sweep keeps its reads in the order they came, without the repeats. Joining sweeps never counts a book twice.
 
 **Places**
@@ -155,13 +182,13 @@ These rules are about the server's records. A shelf's *scan* is what it has save
 - Adding, sweeping or removing a place costs no shelf its scan.
 
 **Checking in**
-- `CHECKIN` is accepted for any shelf or place. It ends the loans of the books that its report would give a `check-in` line, and no others.
+- `CHECKIN` is accepted for any shelf or place. It ends the loans of the books that its report would give a `check-in` line, and no others. On a shelf, those are just the lent books that are recorded as being there, whatever has become of their sweeps.
 - It leaves every book on its shelf or in its place, and changes no shelf's or place's scan.
 
 **Moves**
 - On a `scanned` shelf, making the listed moves in order leaves just the books that belong there, in order, and no shorter list could. So a shelf that's in order gets no moves, however its equal call numbers stand. This goes by the scan, without the books that have left since, are on loan or are unknown.
 - Each move gets its own line, in that order. A move along the shelf says where the book goes, and a `move` line only sends a book to a shelf whose range holds it.
-- Once a book is recorded as out of place at its last read, the server expects that she may move it, even if its `move` line has gone. No sweep ends that, unless it reads the book or takes it off that shelf's record.
+- Once a book is recorded as out of order at its last read, the server expects that she may move it along the shelf, even if its `move` line has gone. No sweep ends that, unless it reads the book or takes it off that shelf's record.
 - The rule for whether listed books are back in order accepts them all if the whole shelf is in order. It never accepts one that still has to get past a book of that shelf which is in order with all the unlisted ones.
 
 **Saving**
@@ -170,18 +197,19 @@ These rules are about the server's records. A shelf's *scan* is what it has save
 The proofs take the store's word for what it does. The seven rules in src/state_rules.stet are proved for every request, and also checked at each save. Some proofs rely on `is_valid` there, which is proved of a new store and of every change, but isn't checked of the data on disk.
 
 ## What's only tested
-- The order of call numbers, and which range holds one. The claims rely on the code for both.
+- The order of call numbers, however their decimals are written, and which range holds one. The claims rely on the code for both.
+- That older data opens with its call numbers in today's order, which test/older_data.py checks.
 - Parsing requests, giving each sweep and read its time, the wording of replies and putting a report's parts together.
 - That a shelf's scan has all the books that were read there, in the order read. The proved move list is only as right as that scan.
-- That a book which really is missing gets listed. The rule for one book is proved, given when each shelf was last swept from end to end. But it's only tested that sweeping a shelf again brings that time forward, and that `MISSING` and a report go through every book. Pieces that are swept out of order can leave the time too old (bug 2 in REVIEWS.md).
-- That a good sweep is accepted, that overlapping sweeps do join, and that the desk doesn't undo a scan.
+- That a book which really is missing gets listed. The rule for one book is proved, given when each shelf was last swept from end to end. But it's only tested that sweeping a shelf again brings that time forward, with the pieces in any order, and that `MISSING` and a report go through every book.
+- That a good sweep is accepted, that overlapping sweeps do join, whatever ranges the shelf has had, and that the desk doesn't undo a scan.
 - That a book is `found` while it stands where it was read, and stops being so once its shelf is scanned without it.
-- That following the move list, or fetching a book from the wrong shelf, never makes a book seem missing or fools a join. With two scanners at once, a moved book can seem missing (bug 1 in REVIEWS.md).
-- That a move is over once a pass has shown the book back in order, however the pass was cut, and that a book is recorded as out of place when it should be.
+- That following the move list, or fetching a book from the wrong shelf, never makes a book seem missing or fools a join, with one scanner or two, apart from the limits above.
+- That a move is over once a pass has shown the book back in order, however the pass was cut, and that a book is recorded as out of order, or as having crossed a range, when it should be.
 - That a book from another shelf is sent to one if it has one, its exact place there, and the list for a `partial` shelf.
 - That a `PUT`, a return to a place or a place's sweep is accepted just when it should be, the limits on places, and what `PLACES` and a shelving list say.
 - That a book that's gone from a place is in the end listed as missing, which takes several of the steps above.
-- The number in `CHECKIN`'s reply, that just the lent books that were read there get a `check-in` line, and that they're then treated like any others.
+- The number in `CHECKIN`'s reply, that just the lent books that were read at a place get a `check-in` line there, and that they're then treated like any others.
 - That confirmed changes survive a crash or a power failure.
 
-src/reports.tests checks the reports after every event in a simulated library. There the desk acts during sweeps, books are relabeled, withdrawn and stolen, ranges change, places are filled, swept and removed, readers misplace any book, and the librarian uses two scanners, checks books in, fetches books and follows her lists, at once or a move at a time. It lets off a shelf where a sweep began or ended on two moved books, at least one of them by a reader, until that shelf is swept in one go. test/largest.py runs the built server at its limits, where it takes about 300 MB and `MISSING` takes a few seconds. With the longest call numbers that can be 20 seconds, and each `MISSING` that lists the whole catalog holds about 150 MB more.
+src/reports.tests checks the reports after every event in a simulated library. There the desk acts during sweeps, books are relabeled, withdrawn and stolen, ranges change, places are filled, swept and removed, readers misplace any book, and the librarian uses two scanners, checks books in, fetches books and follows her lists, at once or a move at a time, and carries books from shelf to shelf in the middle of sweeps. It lets off a shelf where a sweep began or ended on two moved books, at least one of them by a reader, until that shelf is swept in one go. test/largest.py runs the built server at its limits, where it takes about 300 MB and `MISSING` takes a few seconds. With the longest call numbers that can be 20 seconds, and each `MISSING` that lists the whole catalog holds about 150 MB more.

@@ -1,4 +1,5 @@
 # Reviews
+Each review describes the commit that it names. README.md has the limits that remain today.
 
 ## 2027-01-09, at 5ad2863
 I read the code and its claims, and drove the built server over TCP. I found three bugs. None loses a loan or a return.
