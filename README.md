@@ -75,7 +75,7 @@ A request is one line. The reply is `OK` or `ERR word`, and a listing is `OK n` 
 |-|-|
 | `BOOK id call number \| title` | Adds a copy to the catalog, or corrects its entry |
 | `WITHDRAW id` | Removes it |
-| `LOAN id`, `RETURN id` | Records a loan or a return |
+| `LOAN id`, `RETURN id` | Records a loan or a return, even if the book is already on loan or already back |
 | `PUT id place` | Sets a book aside, unless it's on loan |
 | `RETURN id place` | Records a return and sets the book aside. If the place is full or doesn't exist, it's a plain return, and gets `OK unplaced` |
 | `CHECKIN name` | Returns every book that a shelf's or a place's report lists as `check-in`, leaves them where they are, and gets `OK returned n` |
@@ -89,12 +89,12 @@ A request is one line. The reply is `OK` or `ERR word`, and a listing is `OK n` 
 | `PLACES` | Lists each place as `place name \| n`, where n books are `aside` there |
 | `FIND id` | Lists one book as `on-loan`, `found`, `aside`, `missing`, `unscanned` or `no-shelf` |
 
-Ids and names have up to 32 letters, digits, dots, dashes and underscores, and a shelf and a place can't share a name. A call number has up to 64 ASCII characters and a title 300 bytes, and neither may have a `|`. There's room for 200,000 books, 5,000 shelves and 100 places, with 1,000 books on a shelf or in a place.
+Ids and names have up to 32 letters, digits, dots, dashes and underscores. `DONE` can't be an id, and a shelf and a place can't share a name. A call number has up to 64 ASCII characters and a title 300 bytes, and neither may have a `|`. There's room for 200,000 books, 5,000 shelves and 100 places, with 1,000 books on a shelf or in a place.
 
-The error words are in src/rejection.stet, apart from `token`, `long` (a line over 1,024 bytes), `busy` (try again) and `down` (the change may or may not have been saved). The server closes the connection after `unknown`, `token`, `long`, `down` or a refused read, and after ten minutes of silence. Any change but a sweep is safe to send again, though `CHECKIN` goes by the report as it is then.
+The error words are in src/rejection.stet, apart from `token`, `long` (a line over 1,024 bytes), `busy` (try again) and `down` (the change may or may not have been saved). `SWEEP`, `REPORT`, `CHECKIN` and `REMOVE` get `ERR no_shelf` for a name that's neither a shelf's nor a place's. The server closes the connection after `unknown`, `token`, `long`, `down` or a refused read, and after ten minutes of silence. Any change but a sweep is safe to send again, though `CHECKIN` goes by the report as it is then.
 
 ### Sweeps
-After `SWEEP`, the scanner sends one read on each line as it goes, from left to right, and then `DONE`. Reads get no reply, and `DONE` gets `OK scanned` or `OK partial`. A read is a book's id, or `[` or `]` from a sticker at the shelf's left or right end. Only the first read of each counts. A sweep needs two different reads, and is dropped if it's cut off. It's taken to happen as it's sent, so sweep again instead of replaying a stored one. Sweep again after `ERR stale` too. If two sweeps of one shelf are under way at once, the one that ends second gets that.
+After `SWEEP`, the scanner sends one read on each line as it goes, from left to right, and then `DONE`. Reads get no reply, and `DONE` gets `OK scanned` or `OK partial`. A read is a book's id, or `[` or `]` from a sticker at the shelf's left or right end. Only the first read of each counts. A sweep needs two different reads, and is dropped if it's cut off. It's taken to happen as it's sent, so sweep again instead of replaying a stored one. Sweep again after `ERR stale` too. If two sweeps of one shelf are under way at once, the one that ends second gets that. So does one whose shelf loses its scan to a change of range.
 
 A shelf can be swept in pieces, in any order. **Overlap them by at least two books.** One isn't enough, since it may have been moved in between, and nor are books that you've been told to move along that shelf, unless the overlap goes on to another. Those are as good as any again once they've been read in order, by any piece, and the shelf is `scanned`. If two pieces share just one book, sweep that book with its two neighbors. If a sweep contradicts an earlier one, the earlier one is forgotten.
 
@@ -155,7 +155,7 @@ Zeros at the end of a decimal make no difference to its order, so `500.00` is `5
 - Biographies under `92` also belong among the 000s, since 92 is 092. Catalog them as `B LIN`.
 - A catalog record's slash splits a Dewey number, so write `113/.6` as `113.6`. A label that's only an author mark is read as a class, which puts `S64` before `S527`, so write `FIC S64`.
 
-**Stop the server before you swap its data folder for a copy,** or the next change may get `OK` and not be in the copy. Take a backup before an upgrade too, since an older release can't open what this one has saved.
+**Saved data needs care.** Stop the server before you swap its data folder for a copy, or the next change may get `OK` and not be in the copy. Take a backup before an upgrade too, since an older release can't open what this one has saved.
 
 ## What's proved
 These rules are about the server's records. A shelf's *scan* is what it has saved from that shelf's sweeps. Time is counted in saved changes, so two sweeps that begin with no change saved between them count as beginning together.
