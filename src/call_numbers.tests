@@ -1,6 +1,6 @@
-fn number(label: Str) -> CallNumber { CallNumber.parse(label) else panic("not a call number") }
+import ./samples { call_number, range }
 
-fn key(label: Str) -> Text { number(label).key }
+fn key(label: Str) -> Text { call_number(label).key }
 
 fn is_rising(labels: [Str]) -> Bool {
   every i in 1..labels.size { key(labels[i - 1]) < key(labels[i]) }
@@ -92,10 +92,7 @@ test "an accepted label is kept as it was written" (label: Text) {
   if CallNumber.parse(label) is some(parsed) { expect parsed.label == label }
 }
 
-fn holds(first: Str, last: Str, label: Str) -> Bool {
-  range = Range.of(number(first), number(last)) else panic("a backward range")
-  range.holds(number(label))
-}
+fn holds(first: Str, last: Str, label: Str) -> Bool { range(first, last).holds(call_number(label)) }
 
 test "a range holds its ends, and whatever begins with its last call number" {
   expect holds("500", "599", each("500", "510 EUC", "599", "599 ZIM", "599.99 ZIM"))
@@ -119,4 +116,4 @@ test "however they're written, a range runs from its first decimal through its l
   expect holds("0", written, label) == (value < end + reach)
 }
 
-expect Range.of(number("600"), number("599")) is none
+expect Range.of(call_number("600"), call_number("599")) is none

@@ -1,8 +1,8 @@
 // A library for tests, with real shelves. It tells the server what the desk and the scanner would,
 // and keeps its own account of what happened, which shares no code with the server's.
 import random
-import ./call_numbers { CallNumber, Range }
 import ./reports
+import ./samples
 import ./state { State }
 import ./stretches { Mark }
 import ./sweeps { Sweep }
@@ -108,10 +108,6 @@ pub type Library {
   now: Int = 0,
 }
 
-fn call_number(label: Int) -> CallNumber {
-  CallNumber.parse("{label}") else panic("not a call number")
-}
-
 fn mark_of(book: Int) -> Mark { :book("{book}") }
 
 fn book_of(mark: Mark?) -> Int? {
@@ -215,7 +211,7 @@ pub fn Library.live_through(edit self, event: Event) {
     :catalog(book, label, at) => {
       if @copies[book].label != label { @relabel(book, at) }
       @copies[book].label = label
-      @state.put_book("{book}", call_number(label), "Title")
+      @state.put_book("{book}", samples.call_number("{label}"), "Title")
     }
     :withdraw(book, at) => if @copies[book].label is not none {
       @at_desk(book, at)
@@ -265,8 +261,7 @@ pub fn Library.live_through(edit self, event: Event) {
       @rearrange()
       (first, last) = (min(a, b), max(a, b))
       @shelves[shelf].range = (first, last)
-      range = Range.of(call_number(first), call_number(last)) else panic("a backward range")
-      @state.put_shelf("{shelf}", range)
+      @state.put_shelf("{shelf}", samples.range("{first}", "{last}"))
     }
     :remove_shelf(shelf) => if @is_in_use(shelf) {
       @end_pile_sweeps()  // This would put some of their reads out of date, which isn't modeled.

@@ -1,17 +1,13 @@
+import ./samples { call_number, range }
+
 type Shelfmark = Int where 0 <= it <= 5  // With so few, many are equal.
 
-fn number(n: Int) -> CallNumber { CallNumber.parse("{n}") else panic("not a call number") }
-
 fn row_of(numbers: [Int]) -> List<Entry> {
-  List.filled_by(numbers.size, i => Entry { id: "b{i}", call_number: number(numbers[i]) })
-}
-
-fn range(first: Int, last: Int) -> Range {
-  Range.of(number(first), number(last)) else panic("a backward range")
+  List.filled_by(numbers.size, i => Entry { id: "b{i}", call_number: call_number("{numbers[i]}") })
 }
 
 fn moved(numbers: [Int]) -> List<Text> {
-  plan(row_of(numbers), range(1, 4)).moving.map(entry => entry.call_number.label)
+  plan(row_of(numbers), range("1", "4")).moving.map(entry => entry.call_number.label)
 }
 
 test "one book out of place is moved, and not the ones that it has passed" {
@@ -48,8 +44,8 @@ test "no fewer moves would do" (drawn: List<Shelfmark>) {
 
 test "a book goes after its equals, or at the left end" {
   var row = row_of([2, 2, 3])
-  expect insert(edit row, Entry { id: "x", call_number: number(2) })
+  expect insert(edit row, Entry { id: "x", call_number: call_number("2") })
     is :after(Entry { id: "b1", .. })
-  expect insert(edit row, Entry { id: "y", call_number: number(1) }) is :left_end
+  expect insert(edit row, Entry { id: "y", call_number: call_number("1") }) is :left_end
   expect row.map(entry => entry.id) == ["y", "b0", "b1", "x", "b2"]
 }

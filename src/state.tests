@@ -1,18 +1,13 @@
 // These tests make states that no request does. Most break a rule on purpose, since nothing else
 // would notice if one were weakened.
-
-fn number(label: Str) -> CallNumber { CallNumber.parse(label) else panic("not a call number") }
-
-fn range(first: Str, last: Str) -> Range {
-  Range.of(number(first), number(last)) else panic("a backward range")
-}
+import ./samples { call_number, range }
 
 // Shelf A has been scanned, with one book on it. Another is on loan, and the third is in the cart.
 fn sample_state() -> State {
   var sample = State()
   sample.put_shelf("A", range("100", "199"))
   sample.put_shelf("B", range("200", "299"))
-  for id in ["shelved", "lent", "aside"] { sample.put_book(id, number("100"), "Ants") }
+  for id in ["shelved", "lent", "aside"] { sample.put_book(id, call_number("100"), "Ants") }
 
   sample.set_on_loan("lent", true)
   sample.put_place("cart")
@@ -58,7 +53,7 @@ test "what the desk does is dated, and takes the book off its shelf" {
   rule =
     "a book that's lent, returned, added or relabeled is off the shelves or checked in, as of now"
   expect broken_by_book("lent", (book, _) => { book.is_on_loan = false }) == rule
-  expect broken_by_book("lent", (book, _) => { book.call_number = number("101") }) == rule
+  expect broken_by_book("lent", (book, _) => { book.call_number = call_number("101") }) == rule
   expect broken_by_book("shelved", (book, _) => { book.title = "Emmets" }) is none
   expect broken_by_book("shelved", (book, now) => {
     book.is_on_loan = true
@@ -67,7 +62,7 @@ test "what the desk does is dated, and takes the book off its shelf" {
 
   expect broken_rule((state, now) => {
     state.books.put("new", Book {
-      call_number: number("100"),
+      call_number: call_number("100"),
       title: "Ants",
       accounted_at: now - 1,
     })
@@ -86,7 +81,7 @@ test "only a check-in ends a loan and leaves the book where it was read, and tha
     (state, now) => expect state.books.update("lent", book => {
       book.check_in(if fault == "undated" { now - 1 } else { now })
       if fault == "moved" { book.record_read("B", now, now) }
-      if fault == "relabeled" { book.call_number = number("101") }
+      if fault == "relabeled" { book.call_number = call_number("101") }
     }),
   ) == if fault == "none" { none } else { rule }
 
@@ -156,7 +151,7 @@ fn list_in_older_data(edit state: State, id: BookId) {
 test "in older data, a move is over just if the scan has the book in order" {
   var state = State()
   state.put_shelf("A", range("100", "199"))
-  for n in 1..=9 { state.put_book("b{n}", number("10{n}"), "Ants") }
+  for n in 1..=9 { state.put_book("b{n}", call_number("10{n}"), "Ants") }
 
   // It was saved after the pass, or before its last piece. Of the listed books, she had moved b2.
   _ = sweep_of_a(edit state, each("[ b1 b2 b3 b6 b4 b5 b7 b8", "[ b1 b2 b3 b6 b4 b5 b7 b8 b9 ]"))
@@ -169,7 +164,7 @@ test "in older data, a move is over just if the scan has the book in order" {
 test "in older data, a move that's over doesn't count against the very next sweep" {
   var state = State()
   state.put_shelf("A", range("100", "199"))
-  for n in 1..=4 { state.put_book("b{n}", number("10{n}"), "Ants") }
+  for n in 1..=4 { state.put_book("b{n}", call_number("10{n}"), "Ants") }
 
   _ = sweep_of_a(edit state, "[ b1 b2 b3 b4 ]")
   for id in ["b2", "b3"] { list_in_older_data(edit state, id) }
@@ -180,7 +175,7 @@ test "in older data, a move that's over doesn't count against the very next swee
 test "in older data, two books from another shelf are still as good an overlap as any" {
   var state = State()
   state.put_shelf("A", range("100", "199"))
-  for n in 1..=4 { state.put_book("b{n}", number("{n}00"), "Ants") }
+  for n in 1..=4 { state.put_book("b{n}", call_number("{n}00"), "Ants") }
 
   _ = sweep_of_a(edit state, "[ b1 b2 b3")
   for id in ["b2", "b3"] { list_in_older_data(edit state, id) }
