@@ -1,30 +1,16 @@
 #!/usr/bin/env python3
 # Runs the built server with a full catalog, the longest shelf and full places, and kills it to
-# check that nothing confirmed is lost. The test runner sets PROGRAM and PORT.
-import os
-import socket
-import subprocess
+# check that nothing confirmed is lost.
 import time
 from concurrent.futures import ThreadPoolExecutor
 from contextlib import contextmanager
+
+from client import connect, server, talk
 
 BOOKS, SHELVES, LONGEST = 200_000, 5_000, 1_000
 PER_SHELF = BOOKS // SHELVES
 PLACES, PER_PLACE = 100, 1_000
 CLIENTS = 100
-PORT = int(os.environ["PORT"])
-
-
-@contextmanager
-def server():
-    command = [os.environ["PROGRAM"], "--listen", f"127.0.0.1:{PORT}", "--data", "data"]
-    process = subprocess.Popen(command, stdout=subprocess.PIPE)
-    try:
-        assert process.stdout.readline().startswith(b"listening"), "the server didn't start"
-        yield process
-    finally:
-        process.kill()
-        process.wait()
 
 
 @contextmanager
@@ -32,22 +18,6 @@ def timed(job):
     start = time.monotonic()
     yield
     print(f"{job}: {time.monotonic() - start:.2f} s", flush=True)
-
-
-def connect():
-    """Returns a connection that the server has accepted."""
-    connection = socket.create_connection(("127.0.0.1", PORT), timeout=120)
-    connection.sendall(b"LOAN\n")
-    assert connection.recv(100) == b"ERR bad\n"
-    return connection
-
-
-def talk(lines, connection=None):
-    """Sends the lines, closes the connection, and returns the lines that came back."""
-    with connection or connect() as connection:
-        connection.sendall("".join(f"{line}\n" for line in lines).encode())
-        connection.shutdown(socket.SHUT_WR)
-        return connection.makefile().read().splitlines()
 
 
 def talk_at_once(requests):
