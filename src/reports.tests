@@ -1,5 +1,6 @@
 // These tests compare the reports with what's really so in a simulated library.
 import random
+import ./histories
 import ./library {
   book_count, pile_count, shelf_count, At, BookNumber, Event, Label, Library, ShelfNumber, Spot,
 }
@@ -183,24 +184,24 @@ test "every report is right, and two scans find all that's missing" (events: Lis
 }
 
 test "so it is in a long history that's mostly sweeps" (seed: u64) {
-  expect_two_scans_find_the_missing(checked(library.long_history(seed)))
+  expect_two_scans_find_the_missing(checked(histories.long_history(seed)))
 }
 
 test "so it is while books are set aside and shelved, and places are swept" (seed: u64) {
-  expect_two_scans_find_the_missing(checked(library.long_history_with_piles(seed)))
+  expect_two_scans_find_the_missing(checked(histories.long_history_with_piles(seed)))
 }
 
 test "so it is while readers leave lent books about, and she checks them in" (seed: u64) {
-  expect_two_scans_find_the_missing(checked(library.long_history_with_check_ins(seed)))
+  expect_two_scans_find_the_missing(checked(histories.long_history_with_check_ins(seed)))
 }
 
 test "so it is in the histories that once lost a slow sweep's read" {
   expect_two_scans_find_the_missing(
     checked(
       each(
-        library.long_history(13_287),
-        library.long_history_with_piles(3_632),
-        library.long_history_with_piles(16_117),
+        histories.long_history(13_287),
+        histories.long_history_with_piles(3_632),
+        histories.long_history_with_piles(16_117),
       )
     )
   )
@@ -236,13 +237,13 @@ test "a sweep that ends late changes nothing that a later scan of its shelf show
 test "every report is right while she works through a list, sweeping between her moves" (
   seed: u64,
 ) {
-  expect_two_scans_find_the_missing(checked(library.tidying(seed)))
+  expect_two_scans_find_the_missing(checked(histories.tidying(seed)))
 }
 
 test "every report is right while she carries books from shelf to shelf, with both being swept" (
   seed: u64,
 ) {
-  expect_two_scans_find_the_missing(checked(library.carrying(seed)))
+  expect_two_scans_find_the_missing(checked(histories.carrying(seed)))
 }
 
 test "every report is right while she shifts books to suit new ranges" (
@@ -315,7 +316,7 @@ test "a shelf stays scanned and in order, whatever the desk takes from it during
 test "once a pass has shown books back in order, it's as if they had never been listed" (
   seed: u64,
 ) {
-  var rng = random.new(seed), town = library.with_a_list(edit rng)
+  var rng = random.new(seed), town = histories.with_a_list(edit rng)
   listed = town.listed_books()
   moved = listed.first_items(1 + rng.below(listed.size + 1))
   for _ in moved { town.live_through(:make_next_move) }
@@ -326,7 +327,7 @@ test "once a pass has shown books back in order, it's as if they had never been 
     if moved.has(book) { twin.live_through(:bring_back(book, At { shelf: 0, spot })) }
   }
 
-  for sweep in town.pieces(listed, edit rng) {
+  for sweep in histories.pieces(town, listed, edit rng) {
     town.live_through(sweep)
     twin.live_through(sweep)
   }
@@ -341,7 +342,7 @@ test "once a pass has shown books back in order, it's as if they had never been 
 
     town.live_through(change)
     twin.live_through(change)
-    for sweep in town.pieces([], edit rng) {
+    for sweep in histories.pieces(town, [], edit rng) {
       town.live_through(sweep)
       twin.live_through(sweep)
       expect town.report(0) == twin.report(0)
@@ -354,7 +355,7 @@ test "a range that's changed and put back makes no overlap better or worse" (
   first: Label,
   last: Label,
 ) {
-  var rng = random.new(seed), town = library.with_a_list(edit rng)
+  var rng = random.new(seed), town = histories.with_a_list(edit rng)
   var lines = town.moves(0)
 
   // Another shelf's coming and going costs this one its scan, as a change of range would.
@@ -363,7 +364,7 @@ test "a range that's changed and put back makes no overlap better or worse" (
   var twin = copy town
   for event in [Event.set_range(0, first, last), :set_range(0, 0, 5)] { town.live_through(event) }
 
-  for sweep in town.pieces([], edit rng) + town.pieces([], edit rng) {
+  for sweep in histories.pieces(town, [], edit rng) + histories.pieces(town, [], edit rng) {
     if rng.below(3) == 0 and not lines.is_empty() {
       line = lines.remove(0)
       expect town.follow(line) and twin.follow(line)
@@ -379,14 +380,14 @@ test "a shelf that's in order can be scanned in pieces, whatever ranges it has h
   past: List<(Label, Label, Spot, Spot)>,
   seed: u64,
 ) {
-  var rng = random.new(seed), town = library.in_one_row()
+  var rng = random.new(seed), town = histories.in_one_row()
   for (first, last, spot, count) in past {
     town.live_through(:set_range(0, first, last))
     town.live_through(:sweep(At { shelf: 0, spot }, count))
   }
 
   town.live_through(:set_range(0, 0, 5))
-  for sweep in town.pieces([], edit rng) { town.live_through(sweep) }
+  for sweep in histories.pieces(town, [], edit rng) { town.live_through(sweep) }
 
   expect town.report(0) == ["scanned 0 | 0 | 5"]
 }
@@ -396,7 +397,7 @@ test "pieces in any order show what one sweep would, and further sweeps change n
   further: List<(Spot, Spot)>,
   seed: u64,
 ) {
-  var rng = random.new(seed), town = library.in_one_row()
+  var rng = random.new(seed), town = histories.in_one_row()
   town.scan_everything()
   for (book, is_stolen) in taken {
     town.live_through(if is_stolen { :steal(book) } else { :bring_back(book, none) })
@@ -404,7 +405,7 @@ test "pieces in any order show what one sweep would, and further sweeps change n
 
   var twin = copy town
   twin.scan_everything()
-  for sweep in town.pieces([], edit rng) { town.live_through(sweep) }
+  for sweep in histories.pieces(town, [], edit rng) { town.live_through(sweep) }
 
   expect town.report(0) == twin.report(0)
   for (spot, count) in further {
@@ -422,12 +423,12 @@ fn is_out_of_place(town: Library, book: Int, listed: [Int]) -> Bool {
 }
 
 test "a book that she may yet move stays due to be moved, whichever others leave" (seed: u64) {
-  var rng = random.new(seed), town = library.with_a_list(edit rng)
+  var rng = random.new(seed), town = histories.with_a_list(edit rng)
   listed = town.listed_books()
   when_listed = copy town.copies
   var due = Set.of(listed), is_list_replaced = false
   for _ in 0..3 {
-    for sweep in town.pieces(listed, edit rng) {
+    for sweep in histories.pieces(town, listed, edit rng) {
       for _ in 0..rng.below(3) {
         book = rng.below(book_count)
         town.live_through(match rng.below(5) {
@@ -489,7 +490,7 @@ test "once books are checked in, it's as if they had never been on loan" (
     :sweep(At { shelf, spot: 0 }, book_count),
     :check_in(shelf),
   ]
-  for done, event in scanning + library.long_history_with_piles(seed)[..100] {
+  for done, event in scanning + histories.long_history_with_piles(seed)[..100] {
     town.live_through(event)
     twin.live_through(event)
     if done < scanning.size - 1 { continue }
