@@ -72,7 +72,7 @@ test "shelves are added, changed, removed, and listed in call number order" {
 }
 
 // Books a to e belong on shelf A in that order, and y and z on shelf B.
-fn with_library(scenario: fn()) {
+fn with_animal_books(scenario: fn()) {
   with_server(() => {
     tell(["SHELF A 100 | 599", "SHELF B 600 | 999"])
     tell(["BOOK a 100 | Ants", "BOOK b 200 | Bees", "BOOK c 300 | Cats", "BOOK d 400 | Dogs"])
@@ -81,8 +81,25 @@ fn with_library(scenario: fn()) {
   })
 }
 
+// That many books, from b1 on, belong on shelf A in that order, and c1 on shelf B. The places are
+// show and cart.
+fn with_books(count: Int, scenario: fn()) {
+  with_server(() => {
+    tell(["SHELF A 100 | 199", "SHELF B 200 | 299"])
+    for n in 1..=count { tell(["BOOK b{n} {100 + n} | T{n}"]) }
+
+    tell(["BOOK c1 201 | C1", "PLACE show", "PLACE cart"])
+    scenario()
+  })
+}
+
+// Sweeps shelf A from end to end, with b1 to b7 in order.
+fn scan_a() {
+  expect sweep("A", "[ b1 b2 b3 b4 b5 b6 b7 ]") == "OK scanned"
+}
+
 test "a shelf is scanned once its sweeps join up, even across a power failure" {
-  with_library(() => {
+  with_animal_books(() => {
     expect sweep("A", "[ a a b a c") == "OK partial"
     power_loss()
     start([])
@@ -103,7 +120,7 @@ fn sweep_in_turn(shelf: Str, reads: Str) -> Text {
 }
 
 test "scanners that sweep one shelf at once take turns, and have their sweeps joined" {
-  with_library(() => {
+  with_animal_books(() => {
     replies = simulate(only: [], () => {
       tasks.map(["[ a b", "a b c d", "c d e ]"], reads => sweep_in_turn("A", reads))
     })
@@ -113,7 +130,7 @@ test "scanners that sweep one shelf at once take turns, and have their sweeps jo
 }
 
 test "a sweep with a bad read, or that's cut off, is dropped" {
-  with_library(() => {
+  with_animal_books(() => {
     expect send("scanner", "SWEEP C") == "ERR no_shelf"
     expect sweep("A", "a a") == "ERR bad"
 
@@ -129,7 +146,7 @@ test "a sweep with a bad read, or that's cut off, is dropped" {
 }
 
 test "a report shows how far the sweeps have got, and which books have to go to the desk" {
-  with_library(() => {
+  with_animal_books(() => {
     tell(["LOAN b"])
     expect sweep("A", "[ a b gift") == "OK partial"
     expect sweep("A", "gift e") == "OK partial"
@@ -156,7 +173,7 @@ test "a report shows how far the sweeps have got, and which books have to go to 
 }
 
 test "a loan between two sweeps doesn't keep them from joining" {
-  with_library(() => {
+  with_animal_books(() => {
     expect sweep("A", "[ a b c d") == "OK partial"
     tell(["LOAN d"])
     expect sweep("A", "b c e ]") == "OK scanned"
@@ -164,7 +181,7 @@ test "a loan between two sweeps doesn't keep them from joining" {
 }
 
 test "a book that's lent during a sweep isn't taken to be on the shelf" {
-  with_library(() => {
+  with_animal_books(() => {
     expect send("scanner", "SWEEP B\n[\ny") == "OK"
     tell(["LOAN y"])
     expect send("scanner", "z\n]\nDONE") == "OK scanned"
@@ -173,7 +190,7 @@ test "a book that's lent during a sweep isn't taken to be on the shelf" {
 }
 
 test "a book that the desk handles after it's read is off the shelf, though the sweep goes on" {
-  with_library(() => {
+  with_animal_books(() => {
     expect send("scanner", "SWEEP A\n[\na\nc") == "OK"
     tell(
       each(
@@ -190,7 +207,7 @@ test "a book that the desk handles after it's read is off the shelf, though the 
 }
 
 test "a book that the desk handles during a sweep is on the shelf if it's read afterward" {
-  with_library(() => {
+  with_animal_books(() => {
     expect send("scanner", "SWEEP B\n[") == "OK"
     tell(["LOAN y", "RETURN z"])
     expect send("scanner", "y\nz\n]\nDONE") == "OK scanned"
@@ -199,7 +216,7 @@ test "a book that the desk handles during a sweep is on the shelf if it's read a
 }
 
 test "a loan during a sweep doesn't keep it from joining an earlier one" {
-  with_library(() => {
+  with_animal_books(() => {
     expect sweep("A", "[ a b c d") == "OK partial"
     expect send("scanner", "SWEEP A\nb\nc") == "OK"
     tell(["LOAN c"])
@@ -208,7 +225,7 @@ test "a loan during a sweep doesn't keep it from joining an earlier one" {
 }
 
 test "a book that's withdrawn after it's read isn't unknown, and doesn't spoil the join" {
-  with_library(() => {
+  with_animal_books(() => {
     expect sweep("A", "[ a b c d") == "OK partial"
     expect send("scanner", "SWEEP A\nb\nc") == "OK"
     tell(["WITHDRAW c"])
@@ -218,7 +235,7 @@ test "a book that's withdrawn after it's read isn't unknown, and doesn't spoil t
 }
 
 test "a sweep that a loan leaves with one book doesn't undo the shelf's scan" {
-  with_library(() => {
+  with_animal_books(() => {
     expect sweep("A", "[ a b d e ]") == "OK scanned"
     expect send("scanner", "SWEEP A\na\nb") == "OK"
     tell(["LOAN b"])
@@ -228,7 +245,7 @@ test "a sweep that a loan leaves with one book doesn't undo the shelf's scan" {
 }
 
 test "a slow sweep doesn't take back a book that another scanner has read since" {
-  with_library(() => {
+  with_animal_books(() => {
     expect send("slow", "SWEEP B\n[\ny\na") == "OK"
     expect sweep("A", "[ a b") == "OK partial"
     expect send("slow", "z\n]\nDONE") == "OK scanned"
@@ -238,7 +255,7 @@ test "a slow sweep doesn't take back a book that another scanner has read since"
 }
 
 test "a slow sweep's read isn't lost when the shelf that had the book listed is swept without it" {
-  with_library(() => {
+  with_animal_books(() => {
     expect sweep("A", "[ e a b c d ]") == "OK scanned"
     expect send("slow", "SWEEP B\n[\ny\ne") == "OK"
     tell(["LOAN a"])
@@ -250,7 +267,7 @@ test "a slow sweep's read isn't lost when the shelf that had the book listed is 
 }
 
 test "a slow sweep doesn't undo one of the same shelf that was confirmed meanwhile" {
-  with_library(() => {
+  with_animal_books(() => {
     expect send("slow", "SWEEP A\n[\nb\na\nc\nd\ne\n]") == "OK"
     expect sweep("A", "[ a b z c d e ]") == "OK scanned"
     reply = send("slow", "DONE")
@@ -262,7 +279,7 @@ test "a slow sweep doesn't undo one of the same shelf that was confirmed meanwhi
 }
 
 test "nor does it join that one on books that have been to the desk and back" {
-  with_library(() => {
+  with_animal_books(() => {
     expect send("slow", "SWEEP A\n[\na\nb\nc") == "OK"
     tell(["LOAN b", "LOAN c", "RETURN b", "RETURN c"])
 
@@ -275,7 +292,7 @@ test "nor does it join that one on books that have been to the desk and back" {
 }
 
 test "a book is found where it was last read, until that shelf is scanned without it" {
-  with_library(() => {
+  with_animal_books(() => {
     expect sweep("A", "[ a b") == "OK partial"
     expect sweep("B", "[ y z a ]") == "OK scanned"
     expect sweep("B", "[ z y") == "OK partial"
@@ -286,7 +303,7 @@ test "a book is found where it was last read, until that shelf is scanned withou
 }
 
 test "a book stays found if a sweep from before it was read is what completes the shelf" {
-  with_library(() => {
+  with_animal_books(() => {
     expect sweep("A", "[ a b") == "OK partial"
 
     // A reader leaves y and z at the left end, which isn't swept again after they're read there.
@@ -302,7 +319,7 @@ test "a book stays found if a sweep from before it was read is what completes th
 }
 
 test "a report says which books to move, and where each one goes" {
-  with_library(() => {
+  with_animal_books(() => {
     tell(["BOOK f FIC AUS | Emma", "BOOK c2 300 | Cats"])
     expect sweep("A", "[ e b z c2 c d f a y ]") == "OK scanned"
     expect ask("REPORT A") == [
@@ -324,7 +341,7 @@ test "a report says which books to move, and where each one goes" {
 }
 
 test "on part of a shelf, only the books from other shelves are moved" {
-  with_library(() => {
+  with_animal_books(() => {
     expect sweep("A", "[ c d z a") == "OK partial"
     expect ask("REPORT A") == [
       "partial A | 100 | 599",
@@ -337,7 +354,7 @@ test "on part of a shelf, only the books from other shelves are moved" {
 }
 
 test "a book that has been lent is neither moved nor used to say where another goes" {
-  with_library(() => {
+  with_animal_books(() => {
     expect sweep("A", "[ e d a b c ]") == "OK scanned"
     tell(["LOAN c", "LOAN e"])
     expect ask("REPORT A") == [
@@ -354,7 +371,7 @@ fn missing_ids() -> Text {
 }
 
 test "a missing book is told from one that's on loan, elsewhere or on a shelf not yet scanned" {
-  with_library(() => {
+  with_animal_books(() => {
     tell(["LOAN b"])
     expect sweep("B", "[ d y") == "OK partial"
     expect sweep("A", "[ a e ]") == "OK scanned"
@@ -370,14 +387,14 @@ test "a missing book is told from one that's on loan, elsewhere or on a shelf no
 }
 
 test "a misplaced book at the end of a sweep doesn't make the books before it missing" {
-  with_library(() => {
+  with_animal_books(() => {
     expect sweep("A", "[ a b e") == "OK partial"
     expect missing_ids() == ""
   })
 }
 
 test "a book that's returned, added or relabeled after a sweep began waits for the next scan" {
-  with_library(() => {
+  with_animal_books(() => {
     tell(["LOAN a"])
     expect send("scanner", "SWEEP A\n[\nb") == "OK"
     tell(["RETURN a", "BOOK new 150 | Newts", "BOOK z 350 | Zebras", "BOOK c 300 | Big Cats"])
@@ -392,7 +409,7 @@ test "a book that's returned, added or relabeled after a sweep began waits for t
 }
 
 test "an old scan doesn't make up for two new sweeps that overlap by only one book" {
-  with_library(() => {
+  with_animal_books(() => {
     tell(["LOAN c"])
     expect sweep("A", "[ a b d e ]") == "OK scanned"
     tell(["RETURN c"])
@@ -407,7 +424,7 @@ test "an old scan doesn't make up for two new sweeps that overlap by only one bo
 }
 
 test "a book stops being missing when the desk or a scanner reads it" {
-  with_library(() => {
+  with_animal_books(() => {
     expect sweep("A", "[ a b ]") == "OK scanned"
     expect missing_ids() == "c d e"
     tell(["LOAN c", "RETURN d"])
@@ -417,7 +434,7 @@ test "a book stops being missing when the desk or a scanner reads it" {
 }
 
 test "a copy that could be on either of two shelves isn't missing until both are scanned" {
-  with_library(() => {
+  with_animal_books(() => {
     tell(["SHELF B 500 | 999"])
     expect sweep("A", "[ a b c d ]") == "OK scanned"
     expect missing_ids() == ""
@@ -427,7 +444,7 @@ test "a copy that could be on either of two shelves isn't missing until both are
 }
 
 test "a book that's moved to a shelf that was scanned earlier isn't missing" {
-  with_library(() => {
+  with_animal_books(() => {
     expect sweep("B", "[ y c z ]") == "OK scanned"
     expect sweep("A", "[ a b d e ]") == "OK scanned"
     expect sweep("B", "[ y z ]") == "OK scanned"
@@ -438,7 +455,7 @@ test "a book that's moved to a shelf that was scanned earlier isn't missing" {
 }
 
 test "nor is one that she fetches from the shelf where it used to belong" {
-  with_library(() => {
+  with_animal_books(() => {
     expect sweep("A", "[ a b c d e ]") == "OK scanned"
     tell(["SHELF A 100 | 499", "SHELF B 500 | 999"])
     expect sweep("B", "[ y z ]") == "OK scanned"
@@ -453,7 +470,7 @@ test "nor is one that she fetches from the shelf where it used to belong" {
 }
 
 test "a book that's moved to a part of its shelf that was swept earlier isn't missing" {
-  with_library(() => {
+  with_animal_books(() => {
     expect sweep("A", "[ a e b c d ]") == "OK scanned"
     expect sweep("A", "b c d ]") == "OK scanned"
     expect sweep("A", "[ a b c") == "OK scanned"
@@ -462,7 +479,7 @@ test "a book that's moved to a part of its shelf that was swept earlier isn't mi
 }
 
 test "nor is one that only came onto the move list when other books left the shelf" {
-  with_library(() => {
+  with_animal_books(() => {
     expect sweep("A", "[ c d e a b ]") == "OK scanned"
     expect sweep("A", "a b ]") == "OK scanned"
     match each("LOAN", "RETURN", "WITHDRAW", "BOOK", "SWEEP", "PUT", "PLACE") {
@@ -483,7 +500,7 @@ test "nor is one that only came onto the move list when other books left the she
 }
 
 test "two books that she has moved together as told don't join the sweeps at their two places" {
-  with_library(() => {
+  with_animal_books(() => {
     tell(["BOOK v 560 | Voles", "BOOK w 570 | Wasps"])
     expect sweep("A", "[ a v w b c d e ]") == "OK scanned"
     expect sweep("A", "[ a v w") == "OK scanned"
@@ -493,7 +510,7 @@ test "two books that she has moved together as told don't join the sweeps at the
 }
 
 test "nor do two that only came onto the move list when other books left the shelf" {
-  with_library(() => {
+  with_animal_books(() => {
     tell(["BOOK a2 110 | Apes", "BOOK f 510 | Fish", "BOOK w 570 | Wasps"])
     expect sweep("A", "[ c d e f a a2 b w ]") == "OK scanned"
     match each("LOAN", "RETURN", "WITHDRAW", "BOOK", "SWEEP", "PUT") {
@@ -512,7 +529,7 @@ test "nor do two that only came onto the move list when other books left the she
 }
 
 test "nor do two that were read again while she was part of the way through the list" {
-  with_library(() => {
+  with_animal_books(() => {
     tell(["BOOK v 560 | Voles", "BOOK w 570 | Wasps"])
     expect sweep("A", "[ b a v w c d e ]") == "OK scanned"
     expect ask("REPORT A")[1..].map(line => "{line[..6]}") == ["move b", "move v", "move w"]
@@ -526,7 +543,7 @@ test "nor do two that were read again while she was part of the way through the 
 }
 
 test "a book isn't missing if it was read again before she moved it as told" {
-  with_library(() => {
+  with_animal_books(() => {
     expect sweep("A", "[ a e b c d ]") == "OK scanned"
     expect sweep("A", "[ e b") == "OK partial"
     expect sweep("A", "b c d ]") == "OK partial"
@@ -537,12 +554,9 @@ test "a book isn't missing if it was read again before she moved it as told" {
   })
 }
 
-// Books b1 to b10 belong on shelf A in that order, and she has been told to move b3 and b4.
+// There are ten books, and she has been told to move b3 and b4.
 fn with_two_to_move(scenario: fn()) {
-  with_server(() => {
-    tell(["SHELF A 100 | 199"])
-    for n in 1..=10 { tell(["BOOK b{n} {100 + n} | T{n}"]) }
-
+  with_books(10, () => {
     expect sweep("A", "[ b1 b2 b5 b6 b7 b8 b9 b3 b4 b10 ]") == "OK scanned"
     scenario()
   })
@@ -635,11 +649,11 @@ test "nor of one that was last read before it was listed, though it no longer ne
 
 test "nor of one that it read out of place, though the books that it had to pass then leave" {
   with_two_to_move(() => {
-    tell(["SHELF B 200 | 299", "RETURN b10"])
+    tell(["RETURN b10"])
     expect sweep("A", "b1 b2 b5 b6 b7 b8 b9 b3 b4 b10 ]") == "OK partial"
     leaving = List.filled_by(each(4, 5), i => "b{5 + i}")
     match each("LOAN", "RETURN", "WITHDRAW", "BOOK", "SWEEP", "PUT") {
-      "PUT" => for id in leaving { tell(["PLACE cart", "PUT {id} cart"]) }
+      "PUT" => for id in leaving { tell(["PUT {id} cart"]) }
       "BOOK" => for id in leaving { tell(["BOOK {id} 200 | Other"]) }
       "SWEEP" => expect sweep("B", leaving.join(" ")) == "OK partial"
       verb => for id in leaving { tell(["{verb} {id}"]) }
@@ -674,14 +688,14 @@ test "a spot where she backed up can be swept again, from two marks before it to
 }
 
 test "two books from another shelf are as good an overlap as any" {
-  with_library(() => {
+  with_animal_books(() => {
     expect sweep("A", "[ a y z") == "OK partial"
     expect sweep("A", "y z b ]") == "OK scanned"
   })
 }
 
 test "changing or removing a shelf forgets the scans of the shelves that shared its range" {
-  with_library(() => {
+  with_animal_books(() => {
     tell(["SHELF B 500 | 899", "SHELF C 900 | 999"])
     for (name, reads) in [("A", "[ a b c d ]"), ("B", "[ y ]"), ("C", "[ ]")] {
       expect sweep(name, reads) == "OK scanned"
@@ -698,7 +712,7 @@ test "changing or removing a shelf forgets the scans of the shelves that shared 
 }
 
 test "removing a shelf counts as the desk having had its books, even during another's sweep" {
-  with_library(() => {
+  with_animal_books(() => {
     expect sweep("B", "[ a y z ]") == "OK scanned"
     expect send("scanner", "SWEEP A\n[\na") == "OK"
     tell(["REMOVE B"])
@@ -712,7 +726,7 @@ fn numbered_books(first: Int, last: Int) -> Text {
 }
 
 test "a shelf has room for a thousand books, and one that two sweeps share counts once" {
-  with_library(() => {
+  with_animal_books(() => {
     expect sweep("A", "[ {numbered_books(1, 500)}") == "OK partial"
     expect sweep("A", "{numbered_books(500, 1_000)}") == "OK partial"
 
@@ -724,7 +738,7 @@ test "a shelf has room for a thousand books, and one that two sweeps share count
 }
 
 test "at most two thousand books are found on a shelf, until a whole sweep clears them" {
-  with_library(() => {
+  with_animal_books(() => {
     for n in 1..=2_000 { tell(["BOOK u{n} 100 | Ants"]) }
 
     // Each sweep contradicts the one before, whose books stay found.
@@ -735,19 +749,8 @@ test "at most two thousand books are found on a shelf, until a whole sweep clear
   })
 }
 
-// Books b1 to b5 belong on shelf A, and c1 on shelf B. The places are show and cart.
-fn with_places(scenario: fn()) {
-  with_server(() => {
-    tell(["SHELF A 100 | 199", "SHELF B 200 | 299"])
-    for n in 1..=5 { tell(["BOOK b{n} {100 + n} | T{n}"]) }
-
-    tell(["BOOK c1 201 | C1", "PLACE show", "PLACE cart"])
-    scenario()
-  })
-}
-
 test "places are added, removed, and listed in byte order, apart from the shelves" {
-  with_places(() => {
+  with_books(5, () => {
     tell(["PLACE cart.2", "PLACE Mending", "PLACE cart-10", "PLACE cart", "REMOVE show"])
     expect ask("PLACES")
       == ["place Mending | 0", "place cart | 0", "place cart-10 | 0", "place cart.2 | 0"]
@@ -760,7 +763,7 @@ test "places are added, removed, and listed in byte order, apart from the shelve
 }
 
 test "a shelf and a place can't have the same name" {
-  with_places(() => {
+  with_books(5, () => {
     expect send("desk", "PLACE A") == "ERR taken"
     expect send("desk", "SHELF cart 300 | 399") == "ERR taken"
     tell(["REMOVE A", "REMOVE cart", "PLACE A", "SHELF cart 300 | 399"])
@@ -768,7 +771,7 @@ test "a shelf and a place can't have the same name" {
 }
 
 test "there's room for a hundred places" {
-  with_places(() => {
+  with_books(5, () => {
     for n in 3..=100 { tell(["PLACE p{n}"]) }
 
     expect send("desk", "PLACE extra") == "ERR full"
@@ -778,7 +781,7 @@ test "there's room for a hundred places" {
 }
 
 test "a book can only be put in a place that exists, and not while it's on loan" {
-  with_places(() => {
+  with_books(5, () => {
     expect send("desk", "PUT zz attic") == "ERR no_book"
     expect send("desk", "PUT b1 A") == "ERR no_place"
     tell(["LOAN b1"])
@@ -793,7 +796,7 @@ test "a book can only be put in a place that exists, and not while it's on loan"
 }
 
 test "a book that's set aside leaves its shelf, and stays aside until its place is removed" {
-  with_places(() => {
+  with_books(5, () => {
     expect sweep("A", "[ b5 b1 b2 b3 b4 ]") == "OK scanned"
     tell(["PUT b5 show"])
     expect ask("REPORT A") == ["scanned A | 100 | 199", "aside b5 | 105 | T5 | at show"]
@@ -813,7 +816,7 @@ test "a book that's set aside leaves its shelf, and stays aside until its place 
 }
 
 test "a book leaves its place when it's lent, returned, withdrawn, put elsewhere or shelved" {
-  with_places(() => {
+  with_books(5, () => {
     tell(["PUT b1 cart", "PUT b2 cart"])
     expect sweep("A", "[ b3 b4 b5 ]") == "OK scanned"
     (commands, line) = each(
@@ -835,7 +838,7 @@ test "a book leaves its place when it's lent, returned, withdrawn, put elsewhere
 }
 
 test "a book that's set aside after it's read on a shelf stays aside" {
-  with_places(() => {
+  with_books(5, () => {
     expect send("scanner", "SWEEP A\n[\nb2\nb1") == "OK"
     tell(["PUT b2 show"])
     expect send("scanner", "b3\nb4\nb5\n]\nDONE") == "OK scanned"
@@ -844,7 +847,7 @@ test "a book that's set aside after it's read on a shelf stays aside" {
 }
 
 test "a book that's returned to the trolley isn't missing, even after a restart" {
-  with_places(() => {
+  with_books(5, () => {
     tell(["LOAN b3", "RETURN b3 cart"])
     expect sweep("A", "[ b1 b2 b4 b5 ]") == "OK scanned"
     power_loss()
@@ -859,7 +862,7 @@ test "a book that's returned to the trolley isn't missing, even after a restart"
 }
 
 test "a return to a place that doesn't exist is a plain return" {
-  with_places(() => {
+  with_books(5, () => {
     tell([each("LOAN b1", "PUT b1 show")])
     expect send("desk", "RETURN b1 {each("attic", "A")}") == "OK unplaced"
     expect ask("FIND b1") == ["unscanned b1 | 101 | T1"]
@@ -869,7 +872,7 @@ test "a return to a place that doesn't exist is a plain return" {
 }
 
 test "a book that's gone from a place is missing once the place and then its shelf are swept" {
-  with_places(() => {
+  with_books(5, () => {
     tell(["PUT b2 show", "PUT b3 show"])
     expect sweep("A", "[ b1 b4 b5 ]") == "OK scanned"
     expect sweep("show", "b3") == "OK scanned"
@@ -883,7 +886,7 @@ test "a book that's gone from a place is missing once the place and then its she
 }
 
 test "a book that's read at a place leaves its shelf or its other place" {
-  with_places(() => {
+  with_books(5, () => {
     expect sweep("A", "[ b5 b1 b2 b3 b4 ]") == "OK scanned"
     tell(["PUT c1 show"])
     expect sweep("cart", "c1 b5 c1") == "OK scanned"
@@ -893,7 +896,7 @@ test "a book that's read at a place leaves its shelf or its other place" {
 }
 
 test "a place's report is a shelving list, and then the books that have to go to the desk" {
-  with_places(() => {
+  with_books(5, () => {
     tell(["BOOK z1 900 | Z1", "LOAN b1"])
     expect sweep("cart", "z1 c1 b4 b4 xx b1 b2") == "OK scanned"
     expect ask("REPORT cart") == [
@@ -914,7 +917,7 @@ test "a place's report is a shelving list, and then the books that have to go to
 }
 
 test "equal call numbers are shelved in byte order of id, on the shelf whose range begins first" {
-  with_places(() => {
+  with_books(5, () => {
     tell(["SHELF Z 90 | 101", "BOOK a9 150 ada | T", "BOOK a10 150 ADA | T", "BOOK Z 150.ADA | T"])
     tell(["BOOK y 92 | T"])
     expect sweep("cart", "a9 b1 a10 Z y") == "OK scanned"
@@ -929,7 +932,7 @@ test "equal call numbers are shelved in byte order of id, on the shelf whose ran
 }
 
 test "a book comes off a place's list for the desk once it has been dealt with" {
-  with_places(() => {
+  with_books(5, () => {
     tell(["LOAN b1", "LOAN b2", "LOAN b3", "LOAN b4"])
     expect sweep("cart", "b4 yy b3 b2 b1 xx b5") == "OK scanned"
     tell(["RETURN b1 cart", "LOAN b2", "LOAN b5", "BOOK xx 300 | X", "BOOK b4 204 | T4"])
@@ -940,7 +943,7 @@ test "a book comes off a place's list for the desk once it has been dealt with" 
 }
 
 test "a book that's put in a place during its sweep is there, whether or not it was read" {
-  with_places(() => {
+  with_books(5, () => {
     tell(["PUT b1 cart"])
     expect send("scanner", "SWEEP cart\nb2\nb3") == "OK"
     tell(["PUT b4 cart", "PUT b3 show"])
@@ -953,7 +956,7 @@ test "a book that's put in a place during its sweep is there, whether or not it 
 }
 
 test "what the desk does during a place's sweep stands" {
-  with_places(() => {
+  with_books(5, () => {
     tell(["PUT b1 cart"])
     expect send("scanner", "SWEEP cart\nb2\nb3\nb5") == "OK"
     tell(["PUT b4 cart", "PUT b3 show", "RETURN b5", "PLACE cart"])
@@ -969,7 +972,7 @@ test "what the desk does during a place's sweep stands" {
 }
 
 test "a book that's relabeled during a place's sweep stays if it was there and is read" {
-  with_places(() => {
+  with_books(5, () => {
     tell(["PUT b1 cart", "PUT b2 cart", "PUT b3 cart"])
     expect send("scanner", "SWEEP cart\nb1\nb4") == "OK"
     for n in 1..=4 { tell(["BOOK b{n} 20{n} A | T{n}"]) }
@@ -985,7 +988,7 @@ test "a book that's relabeled during a place's sweep stays if it was there and i
 }
 
 test "a scan that began before a book was known to have left its place doesn't make it missing" {
-  with_places(() => {
+  with_books(5, () => {
     tell(["PUT b3 cart"])
     expect send("slow", "SWEEP A\n[\nb1\nb2\nb4") == "OK"
     expect sweep("cart", "") == "OK scanned"
@@ -996,7 +999,7 @@ test "a scan that began before a book was known to have left its place doesn't m
 }
 
 test "nor does one that began before the place's sweep was done" {
-  with_places(() => {
+  with_books(5, () => {
     tell(["PUT b3 cart"])
     expect send("slow", "SWEEP cart") == "OK"
     expect sweep("A", "[ b1 b2 b4 b5 ]") == "OK scanned"
@@ -1006,7 +1009,7 @@ test "nor does one that began before the place's sweep was done" {
 }
 
 test "a read still counts if the book's old place is then swept without it, or removed" {
-  with_places(() => {
+  with_books(5, () => {
     tell(["PUT b3 cart"])
     (reads, line) = each(
       ("A\n[\nb3\n]", "found b3 | 103 | T3 | on A"),
@@ -1021,7 +1024,7 @@ test "a read still counts if the book's old place is then swept without it, or r
 }
 
 test "a read at a place still counts if a shelf whose move list had the book is then swept without it" {
-  with_places(() => {
+  with_books(5, () => {
     expect sweep("A", "[ b5 b1 b2 b3 b4 ]") == "OK scanned"
     expect send("slow", "SWEEP show\nb5") == "OK"
     tell(["LOAN c1"])
@@ -1038,7 +1041,7 @@ test "a read at a place still counts if a shelf whose move list had the book is 
 }
 
 test "removing the shelf where a book was found puts a place's read of it out of date" {
-  with_places(() => {
+  with_books(5, () => {
     expect sweep("B", "[ c1 b1 ]") == "OK scanned"
     expect send("scanner", "SWEEP cart\nb1\nb2") == "OK"
     tell(["REMOVE B"])
@@ -1048,7 +1051,7 @@ test "removing the shelf where a book was found puts a place's read of it out of
 }
 
 test "a place's sweep that reads an end, or that's cut off, is dropped" {
-  with_places(() => {
+  with_books(5, () => {
     reply = write_bytes("scanner", "SWEEP cart\n{each("b2\n[", "[\nb2", "b2\n]")}\nDONE\n", 1s)
     expect reply.bytes() == "OK\nERR bad\n"
     expect reply.is_closed()
@@ -1060,7 +1063,7 @@ test "a place's sweep that reads an end, or that's cut off, is dropped" {
 }
 
 test "of two sweeps of one place at once, the one that ends second is refused" {
-  with_places(() => {
+  with_books(5, () => {
     expect send("first", "SWEEP cart\nb1") == "OK"
     expect send("second", "SWEEP cart\nb2\nb3") == "OK"
     replies = simulate(only: [], () => {
@@ -1075,7 +1078,7 @@ test "of two sweeps of one place at once, the one that ends second is refused" {
 }
 
 test "a sweep is refused if its shelf or place is removed, whatever then has the name" {
-  with_places(() => {
+  with_books(5, () => {
     (name, commands, reply) = each(
       ("cart", "REMOVE cart", "ERR no_place"),
       ("cart", "REMOVE cart,PLACE cart", "ERR stale"),
@@ -1095,7 +1098,7 @@ fn fill_cart() {
 }
 
 test "a place has room for a thousand books" {
-  with_places(() => {
+  with_books(5, () => {
     fill_cart()
     expect send("desk", "PUT b2 cart") == "ERR full"
     tell(["PUT u7 cart", "RETURN u8 cart", "LOAN b1"])
@@ -1109,7 +1112,7 @@ test "a place has room for a thousand books" {
 }
 
 test "a sweep can't take a place over a thousand books, and lent ones count" {
-  with_places(() => {
+  with_books(5, () => {
     fill_cart()
     tell(["LOAN u1"])
     expect send("slow", "SWEEP cart\n{numbered_books(1, 1_000).replace(" ", "\n")}") == "OK"
@@ -1128,7 +1131,7 @@ test "a sweep can't take a place over a thousand books, and lent ones count" {
 fn check_in(name: Str) -> Text { send("desk", "CHECKIN {name}") }
 
 test "the books that are checked in at a place are on its shelving list, even after a restart" {
-  with_places(() => {
+  with_books(5, () => {
     tell(["LOAN b1", "LOAN b2", "LOAN b3"])
     expect sweep("cart", "b2 xx b1 b4") == "OK scanned"
     expect check_in("cart") == "OK returned 2"
@@ -1147,7 +1150,7 @@ test "the books that are checked in at a place are on its shelving list, even af
 }
 
 test "a book that's checked in on a shelf is found there, until the shelf is scanned without it" {
-  with_places(() => {
+  with_books(5, () => {
     tell(["LOAN b3"])
     expect sweep("A", "[ b1 b2 b3 b4 b5 ]") == "OK scanned"
     expect check_in("A") == "OK returned 1"
@@ -1160,7 +1163,7 @@ test "a book that's checked in on a shelf is found there, until the shelf is sca
 }
 
 test "a book that's checked in gets a move if it needs one" {
-  with_places(() => {
+  with_books(5, () => {
     tell(["LOAN b5", "LOAN c1"])
     expect sweep("A", "[ b5 b1 c1 b2 b3 b4 ]") == "OK scanned"
     expect check_in("A") == "OK returned 2"
@@ -1173,7 +1176,7 @@ test "a book that's checked in gets a move if it needs one" {
 }
 
 test "a book that's checked in on part of a shelf still joins that sweep to the next" {
-  with_places(() => {
+  with_books(5, () => {
     tell(["LOAN b2", "LOAN b5"])
     expect sweep("A", "[ b1 b2 b3") == "OK partial"
     expect check_in("A") == "OK returned 1"
@@ -1183,7 +1186,7 @@ test "a book that's checked in on part of a shelf still joins that sweep to the 
 }
 
 test "a check-in leaves the loans that were read elsewhere, and a book that the desk has had" {
-  with_places(() => {
+  with_books(5, () => {
     tell(["LOAN b1", "LOAN b2", "LOAN c1"])
     expect sweep("A", "[ b1 b3 b4 b5 ]") == "OK scanned"
     expect sweep("cart", "b2") == "OK scanned"
@@ -1199,7 +1202,7 @@ test "a check-in leaves the loans that were read elsewhere, and a book that the 
 }
 
 test "a check-in needs the name of one shelf or place" {
-  with_places(() => {
+  with_books(5, () => {
     expect check_in("attic") == "ERR no_shelf"
     for line in ["CHECKIN", "CHECKIN A B"] { expect send("desk", line) == "ERR bad" }
 
@@ -1209,7 +1212,7 @@ test "a check-in needs the name of one shelf or place" {
 }
 
 test "a check-in leaves a loan that was made after the read, or whose shelf was removed" {
-  with_places(() => {
+  with_books(5, () => {
     tell(["LOAN b1", "LOAN b2"])
     expect sweep("A", "[ b1 b3 ]") == "OK scanned"
     expect sweep("cart", "b2 b4") == "OK scanned"
@@ -1222,7 +1225,7 @@ test "a check-in leaves a loan that was made after the read, or whose shelf was 
 }
 
 test "a check-in doesn't spoil a sweep that's under way, or put its read out of date" {
-  with_places(() => {
+  with_books(5, () => {
     tell(["LOAN b1"])
     name = each("A", "cart")
     expect sweep(name, if name == "A" { "[ b1 ]" } else { "b1" }) == "OK scanned"
@@ -1240,7 +1243,7 @@ test "a check-in doesn't spoil a sweep that's under way, or put its read out of 
 }
 
 test "a sweep from before a check-in shows that the book has gone, but doesn't make it missing" {
-  with_places(() => {
+  with_books(5, () => {
     tell(["LOAN b3"])
     (name, with_it, without_it) =
       each(("A", "[ b1 b2 b3 b4 b5 ]", "\n[\nb1\nb2\nb4\nb5\n]"), ("cart", "b3", ""))
@@ -1256,7 +1259,7 @@ test "a sweep from before a check-in shows that the book has gone, but doesn't m
 }
 
 test "a book that a check-in puts on the move list isn't missing once she has moved it" {
-  with_places(() => {
+  with_books(5, () => {
     tell(["LOAN c1"])
     expect sweep("A", "[ b1 c1 b2") == "OK partial"
     expect check_in("A") == "OK returned 1"
@@ -1270,7 +1273,7 @@ test "a book that a check-in puts on the move list isn't missing once she has mo
 }
 
 test "nor is one that was never lent, and has to move past the books that were checked in" {
-  with_places(() => {
+  with_books(5, () => {
     tell(["LOAN b1", "LOAN b2"])
     expect sweep("A", "[ b3 b1 b2 b4 b5 ]") == "OK scanned"
     expect check_in("A") == "OK returned 2"
@@ -1284,7 +1287,7 @@ test "nor is one that was never lent, and has to move past the books that were c
 }
 
 test "a check-in leaves no move due for a book that's in order, whatever the range once was" {
-  with_places(() => {
+  with_books(5, () => {
     is_lent = each(false, true)
     if is_lent { tell(["LOAN b1"]) }
     expect sweep("A", "[ b1 b2 b3 b4 b5 ]") == "OK scanned"
@@ -1300,7 +1303,7 @@ test "a check-in leaves no move due for a book that's in order, whatever the ran
 }
 
 test "check-ins that race with the desk and a sweep return each book once, and undo no loan" {
-  with_places(() => {
+  with_books(5, () => {
     tell(["LOAN b1", "LOAN b2", "LOAN b3"])
     expect sweep("cart", "b1 b2 b4") == "OK scanned"
     expect send("scanner", "SWEEP cart\nb1\nb2\nb3\nb4") == "OK"
@@ -1325,7 +1328,7 @@ test "check-ins that race with the desk and a sweep return each book once, and u
 }
 
 test "whatever fails, a check-in is saved whole or not at all, and a confirmed one is kept" {
-  with_places(() => {
+  with_books(5, () => {
     tell(["LOAN b1", "LOAN b2"])
     expect sweep("A", "[ b1 b2 ]") == "OK scanned"
     reply = simulate(() => check_in("A"))
@@ -1338,22 +1341,8 @@ test "whatever fails, a check-in is saved whole or not at all, and a confirmed o
   })
 }
 
-// Books b1 to b7 belong on shelf A in that order, and c1 on shelf B.
-fn with_seven_books(scenario: fn()) {
-  with_server(() => {
-    tell(["SHELF A 100 | 199", "SHELF B 200 | 299", "BOOK c1 201 | C1"])
-    for n in 1..=7 { tell(["BOOK b{n} {100 + n} | T{n}"]) }
-
-    scenario()
-  })
-}
-
-fn scan_a() {
-  expect sweep("A", "[ b1 b2 b3 b4 b5 b6 b7 ]") == "OK scanned"
-}
-
 test "a book that she takes to another shelf, behind a scanner there, isn't missing" {
-  with_seven_books(() => {
+  with_books(7, () => {
     expect sweep("A", "[ b1 c1 b2 b3 b4 b5 b6 b7 ]") == "OK scanned"
     expect send("slow", "SWEEP B\n[") == "OK"
     scan_a()
@@ -1367,7 +1356,7 @@ test "a book that she takes to another shelf, behind a scanner there, isn't miss
 }
 
 test "nor is one that she takes there in the middle of its old shelf's sweep" {
-  with_seven_books(() => {
+  with_books(7, () => {
     expect sweep("A", "[ b1 b3 b4 c1 b5 b2 b6 b7 ]") == "OK scanned"
     expect send("slow", "SWEEP A\n[\nb1") == "OK"
     expect sweep("B", "[ ]") == "OK scanned"
@@ -1379,7 +1368,7 @@ test "nor is one that she takes there in the middle of its old shelf's sweep" {
 }
 
 test "nor is one that was sent there before its old shelf's range came to hold it too" {
-  with_seven_books(() => {
+  with_books(7, () => {
     expect sweep("A", "[ b1 b2 b3 b4 b5 b6 b7 c1 ]") == "OK scanned"
     tell(["SHELF A 100 | 201"])
     if each(false, true) { expect sweep("A", "b7 c1") == "OK partial" }
@@ -1395,7 +1384,7 @@ test "nor is one that was sent there before its old shelf's range came to hold i
 }
 
 test "one that's read on both shelves is found where the first sweep to end read it" {
-  with_seven_books(() => {
+  with_books(7, () => {
     expect sweep("A", "[ c1 b1 b2 b3 b4 b5 b6 b7 ]") == "OK scanned"
     expect send("first", "SWEEP A\n[\nc1") == "OK"
     expect send("second", "SWEEP B\n[\nc1") == "OK"
@@ -1408,7 +1397,7 @@ test "one that's read on both shelves is found where the first sweep to end read
 }
 
 test "any shelf's scan counts against a book that was only to be moved along its own" {
-  with_seven_books(() => {
+  with_books(7, () => {
     tell(["SHELF B 107 | 299"])
     expect sweep("A", "[ b7 b1 b2 b3 b4 b5 b6 ]") == "OK scanned"
     expect send("slow", "SWEEP A\n[\nb1") == "OK"
@@ -1419,7 +1408,7 @@ test "any shelf's scan counts against a book that was only to be moved along its
 }
 
 test "a shelf can be scanned in pieces once its range is put right" {
-  with_seven_books(() => {
+  with_books(7, () => {
     tell(["BOOK b8 108 | T8"])
     scan_a()
     if each("a slip", "too narrow") == "a slip" {
@@ -1439,7 +1428,7 @@ test "a shelf can be scanned in pieces once its range is put right" {
 }
 
 test "books that were to be moved along the shelf spoil an overlap, whatever becomes of its range" {
-  with_seven_books(() => {
+  with_books(7, () => {
     expect sweep("A", "[ b1 b2 b5 b6 b7 b3 b4 ]") == "OK scanned"
     match each("a slip", "a slip and a scan", "narrowed") {
       "narrowed" => tell(["SHELF A 105 | 199"])
@@ -1463,7 +1452,7 @@ test "books that were to be moved along the shelf spoil an overlap, whatever bec
 }
 
 test "a book that a range left out isn't missing if she puts it back behind the pass" {
-  with_seven_books(() => {
+  with_books(7, () => {
     scan_a()
     tell(["SHELF A 103 | 199", "SHELF A 100 | 199"])
     expect sweep("A", "[ b1 b3 b4") == "OK partial"
@@ -1473,7 +1462,7 @@ test "a book that a range left out isn't missing if she puts it back behind the 
 }
 
 test "zeros at the end of a decimal make no difference, but a range's last call number keeps them" {
-  with_seven_books(() => {
+  with_books(7, () => {
     tell(["SHELF C 500.00 | 510.10", "BOOK s1 500 BRY | S1", "BOOK s2 500.0 SAG | S2"])
     tell(["BOOK s3 510.10 ADA | S3", "BOOK s4 510.1 ZIM | S4", "BOOK s5 510.105 | S5"])
     tell(["BOOK s6 510.11 | S6"])
@@ -1484,7 +1473,7 @@ test "zeros at the end of a decimal make no difference, but a range's last call 
 }
 
 test "pieces that are swept out of order show a missing book, and a further one doesn't hide it" {
-  with_seven_books(() => {
+  with_books(7, () => {
     scan_a()
     tell(["BOOK b8 108 | T8"])
     expect sweep("A", "[ b1 b2 b3 b4") == "OK scanned"
@@ -1498,7 +1487,7 @@ test "pieces that are swept out of order show a missing book, and a further one 
 }
 
 test "a piece isn't lost because another meets it at just one book that was to be moved" {
-  with_seven_books(() => {
+  with_books(7, () => {
     expect sweep("A", "[ b4 b1 b2 b3 b5 b6 b7 ]") == "OK scanned"
 
     // She moves b4.
@@ -1509,7 +1498,7 @@ test "a piece isn't lost because another meets it at just one book that was to b
 }
 
 test "a lent book can be checked in when the desk has left no other from its sweep" {
-  with_seven_books(() => {
+  with_books(7, () => {
     tell(["LOAN b1", "LOAN b2"])
     expect sweep("A", "b1 b2") == "OK partial"
     tell(["RETURN b1"])
@@ -1522,7 +1511,7 @@ test "a lent book can be checked in when the desk has left no other from its swe
 }
 
 test "or when a change of range has forgotten the sweep, and she can then fetch it" {
-  with_seven_books(() => {
+  with_books(7, () => {
     tell(["LOAN b7"])
     scan_a()
     tell(["SHELF A 100 | 106", "SHELF B 107 | 299"])
@@ -1538,7 +1527,7 @@ test "or when a change of range has forgotten the sweep, and she can then fetch 
 }
 
 test "or when another sweep has contradicted it, and such books come last, in call number order" {
-  with_seven_books(() => {
+  with_books(7, () => {
     tell(["BOOK a8 108 | T8", "LOAN a8", "LOAN b2", "LOAN b5"])
     expect sweep("A", "b1 a8 b2 b3") == "OK partial"
     expect sweep("A", "b3 b1 b5 gift") == "OK partial"
@@ -1587,7 +1576,7 @@ test "whatever fails, a confirmed return is kept" {
 }
 
 test "whatever fails, a return to a place is saved whole or not at all, and a confirmed one is kept" {
-  with_places(() => {
+  with_books(5, () => {
     tell(["LOAN b1"])
     reply = simulate(() => send("desk", "RETURN b1 cart"))
     power_loss()
@@ -1599,7 +1588,7 @@ test "whatever fails, a return to a place is saved whole or not at all, and a co
 }
 
 test "after a restart, an old scan still doesn't count against a book that's returned" {
-  with_library(() => {
+  with_animal_books(() => {
     tell(["LOAN y"])
     expect sweep("B", "[ z ]") == "OK scanned"
     power_loss()
@@ -1618,7 +1607,7 @@ test "a line that isn't a command closes the connection, and the lines after it 
 }
 
 test "whatever fails, a sweep is saved whole or not at all, and a confirmed one is kept" {
-  with_library(() => {
+  with_animal_books(() => {
     expect send("scanner", "SWEEP B\n[\na\ny\n]") == "OK"
     reply = simulate(() => send("scanner", "DONE"))
     power_loss()
@@ -1630,7 +1619,7 @@ test "whatever fails, a sweep is saved whole or not at all, and a confirmed one 
 }
 
 test "so is a sweep of a place" {
-  with_places(() => {
+  with_books(5, () => {
     tell(["PUT b1 cart"])
     expect send("scanner", "SWEEP cart\nb2") == "OK"
     reply = simulate(() => send("scanner", "DONE"))
@@ -1644,7 +1633,7 @@ test "so is a sweep of a place" {
 }
 
 test "a loan and a return that race with the end of a sweep make no book missing" {
-  with_library(() => {
+  with_animal_books(() => {
     tell(["LOAN y"])
     expect send("scanner", "SWEEP B\n[\n]") == "OK"
     replies = simulate(only: [], () => {
