@@ -33,7 +33,7 @@ test "case, spacing, punctuation and leading zeros don't matter" {
   expect key("004.6") == key("4.6")
 }
 
-test "the zeros at the end of a whole number do" {
+test "the zeros at the end of a whole number count" {
   expect is_rising(["0", "5", "5.05", "50", "50.0 v.1", "50 v.10", "500.00", "QA76", "QA760"])
 }
 
@@ -83,7 +83,10 @@ test "however two decimals are written, they sort by value, and then by what fol
   }
 }
 
-test "so do the digits of two author marks" (value: Thousandths, places: (Places, Places)) {
+test "the zeros at the end of an author mark don't count" (
+  value: Thousandths,
+  places: (Places, Places),
+) {
   expect key("QA76 .B{fraction(value, places.0)} 1999")
     == key("QA76 .B{fraction(value, places.1)} 1999")
 }

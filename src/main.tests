@@ -278,7 +278,7 @@ test "a slow sweep doesn't undo one of the same shelf that was confirmed meanwhi
   })
 }
 
-test "nor does it join that one on books that have been to the desk and back" {
+test "a slow sweep doesn't join a later one on books that have been to the desk and back" {
   with_animal_books(() => {
     expect send("slow", "SWEEP A\n[\na\nb\nc") == "OK"
     tell(["LOAN b", "LOAN c", "RETURN b", "RETURN c"])
@@ -454,7 +454,7 @@ test "a book that's moved to a shelf that was scanned earlier isn't missing" {
   })
 }
 
-test "nor is one that she fetches from the shelf where it used to belong" {
+test "a book that she fetches from the shelf where it used to belong isn't missing" {
   with_animal_books(() => {
     expect sweep("A", "[ a b c d e ]") == "OK scanned"
     tell(["SHELF A 100 | 499", "SHELF B 500 | 999"])
@@ -478,7 +478,7 @@ test "a book that's moved to a part of its shelf that was swept earlier isn't mi
   })
 }
 
-test "nor is one that only came onto the move list when other books left the shelf" {
+test "a moved book isn't missing if it was only listed when other books left the shelf" {
   with_animal_books(() => {
     expect sweep("A", "[ c d e a b ]") == "OK scanned"
     expect sweep("A", "a b ]") == "OK scanned"
@@ -499,7 +499,7 @@ test "nor is one that only came onto the move list when other books left the she
   })
 }
 
-test "two books that she has moved together as told don't join the sweeps at their two places" {
+test "two books that she has moved together as told don't join the sweeps at their two spots" {
   with_animal_books(() => {
     tell(["BOOK v 560 | Voles", "BOOK w 570 | Wasps"])
     expect sweep("A", "[ a v w b c d e ]") == "OK scanned"
@@ -509,7 +509,7 @@ test "two books that she has moved together as told don't join the sweeps at the
   })
 }
 
-test "nor do two that only came onto the move list when other books left the shelf" {
+test "two books that were only listed when others left the shelf don't join two sweeps" {
   with_animal_books(() => {
     tell(["BOOK a2 110 | Apes", "BOOK f 510 | Fish", "BOOK w 570 | Wasps"])
     expect sweep("A", "[ c d e f a a2 b w ]") == "OK scanned"
@@ -528,7 +528,7 @@ test "nor do two that only came onto the move list when other books left the she
   })
 }
 
-test "nor do two that were read again while she was part of the way through the list" {
+test "two listed books that were read again before she moved them don't join two sweeps" {
   with_animal_books(() => {
     tell(["BOOK v 560 | Voles", "BOOK w 570 | Wasps"])
     expect sweep("A", "[ b a v w c d e ]") == "OK scanned"
@@ -583,7 +583,7 @@ test "two books that a pass in pieces has shown back in order are as good an ove
   })
 }
 
-test "it doesn't matter which pieces read them, or that the server restarts" {
+test "two moves end though different pieces read the books, and the server restarts" {
   with_two_to_move(() => {
     expect sweep("A", "[ b1 b2 b3") == "OK partial"
     power_loss()
@@ -598,7 +598,7 @@ test "it doesn't matter which pieces read them, or that the server restarts" {
   })
 }
 
-test "or that readers have left other books beside them, or that the desk lends one meanwhile" {
+test "a move ends though readers have left other books beside it, and the desk lends one" {
   with_two_to_move(() => {
     // Going by this piece alone, it would be fewer moves to leave b8 to b10 where they are.
     expect sweep("A", "[ b1 b2 b8 b9 b10 b3 b4 b5") == "OK partial"
@@ -638,7 +638,7 @@ fn expect_two_still_due() {
   expect sweep("A", "[ b1 b2 b3 b4") == "OK partial"
 }
 
-test "nor of one that was last read before it was listed, though it no longer needs moving" {
+test "a move doesn't end until the book is read again, though it no longer needs moving" {
   with_two_to_move(() => {
     for n in 5..=9 { tell(["LOAN b{n}"]) }
 
@@ -647,7 +647,7 @@ test "nor of one that was last read before it was listed, though it no longer ne
   })
 }
 
-test "nor of one that it read out of place, though the books that it had to pass then leave" {
+test "a read out of order doesn't end a move, though the books that it had to pass then leave" {
   with_two_to_move(() => {
     tell(["RETURN b10"])
     expect sweep("A", "b1 b2 b5 b6 b7 b8 b9 b3 b4 b10 ]") == "OK partial"
@@ -664,7 +664,7 @@ test "nor of one that it read out of place, though the books that it had to pass
   })
 }
 
-test "nor if so many of those were stolen that it's now fewer moves to take the last past it" {
+test "a read out of order doesn't end a move, though thefts make it fewer to move another book" {
   with_two_to_move(() => {
     tell(["RETURN b10"])
     expect sweep("A", "b1 b2 b9 b3 b4 b10 ]") == "OK partial"
@@ -998,7 +998,7 @@ test "a scan that began before a book was known to have left its place doesn't m
   })
 }
 
-test "nor does one that began before the place's sweep was done" {
+test "a scan that began before a place's sweep was done doesn't make a book from there missing" {
   with_books(5, () => {
     tell(["PUT b3 cart"])
     expect send("slow", "SWEEP cart") == "OK"
@@ -1272,7 +1272,7 @@ test "a book that a check-in puts on the move list isn't missing once she has mo
   })
 }
 
-test "nor is one that was never lent, and has to move past the books that were checked in" {
+test "a book that has to move past those that were checked in isn't missing once she moves it" {
   with_books(5, () => {
     tell(["LOAN b1", "LOAN b2"])
     expect sweep("A", "[ b3 b1 b2 b4 b5 ]") == "OK scanned"
@@ -1355,7 +1355,7 @@ test "a book that she takes to another shelf, behind a scanner there, isn't miss
   })
 }
 
-test "nor is one that she takes there in the middle of its old shelf's sweep" {
+test "a book that she takes to another shelf, in the middle of its old one's sweep, isn't missing" {
   with_books(7, () => {
     expect sweep("A", "[ b1 b3 b4 c1 b5 b2 b6 b7 ]") == "OK scanned"
     expect send("slow", "SWEEP A\n[\nb1") == "OK"
@@ -1367,7 +1367,7 @@ test "nor is one that she takes there in the middle of its old shelf's sweep" {
   })
 }
 
-test "nor is one that was sent there before its old shelf's range came to hold it too" {
+test "a book that was sent to another shelf isn't missing if its old one's range comes to hold it" {
   with_books(7, () => {
     expect sweep("A", "[ b1 b2 b3 b4 b5 b6 b7 c1 ]") == "OK scanned"
     tell(["SHELF A 100 | 201"])
@@ -1383,7 +1383,7 @@ test "nor is one that was sent there before its old shelf's range came to hold i
   })
 }
 
-test "one that's read on both shelves is found where the first sweep to end read it" {
+test "a book that's read on two shelves is found where the first sweep to end read it" {
   with_books(7, () => {
     expect sweep("A", "[ c1 b1 b2 b3 b4 b5 b6 b7 ]") == "OK scanned"
     expect send("first", "SWEEP A\n[\nc1") == "OK"
@@ -1510,7 +1510,7 @@ test "a lent book can be checked in when the desk has left no other from its swe
   })
 }
 
-test "or when a change of range has forgotten the sweep, and she can then fetch it" {
+test "a lent book can be checked in, and then fetched, when a new range has forgotten its sweep" {
   with_books(7, () => {
     tell(["LOAN b7"])
     scan_a()
@@ -1526,7 +1526,7 @@ test "or when a change of range has forgotten the sweep, and she can then fetch 
   })
 }
 
-test "or when another sweep has contradicted it, and such books come last, in call number order" {
+test "lent books whose sweep was contradicted can be checked in, and come last by call number" {
   with_books(7, () => {
     tell(["BOOK a8 108 | T8", "LOAN a8", "LOAN b2", "LOAN b5"])
     expect sweep("A", "b1 a8 b2 b3") == "OK partial"
@@ -1618,7 +1618,7 @@ test "whatever fails, a sweep is saved whole or not at all, and a confirmed one 
   })
 }
 
-test "so is a sweep of a place" {
+test "whatever fails, a place's sweep is saved whole or not at all, and a confirmed one is kept" {
   with_books(5, () => {
     tell(["PUT b1 cart"])
     expect send("scanner", "SWEEP cart\nb2") == "OK"

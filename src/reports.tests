@@ -183,19 +183,23 @@ test "every report is right, and two scans find all that's missing" (events: Lis
   expect_two_scans_find_the_missing(checked(events))
 }
 
-test "so it is in a long history that's mostly sweeps" (seed: u64) {
+test "every report is right in a long history that's mostly sweeps" (seed: u64) {
   expect_two_scans_find_the_missing(checked(histories.long_history(seed)))
 }
 
-test "so it is while books are set aside and shelved, and places are swept" (seed: u64) {
+test "every report is right while books are set aside and shelved, and places are swept" (
+  seed: u64,
+) {
   expect_two_scans_find_the_missing(checked(histories.long_history_with_piles(seed)))
 }
 
-test "so it is while readers leave lent books about, and she checks them in" (seed: u64) {
+test "every report is right while readers leave lent books about, and she checks them in" (
+  seed: u64,
+) {
   expect_two_scans_find_the_missing(checked(histories.long_history_with_check_ins(seed)))
 }
 
-test "so it is in the histories that once lost a slow sweep's read" {
+test "every report is right in the histories that once lost a slow sweep's read" {
   expect_two_scans_find_the_missing(
     checked(
       each(

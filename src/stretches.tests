@@ -94,12 +94,12 @@ test "where two new sweeps share only one book, the old time is kept" {
   expect swept(["[abcd]", "[abc", "bcd]"])[0].swept_since() == 1
 }
 
-test "they come apart there if the sweep that joined them is forgotten" {
+test "two sweeps that share one book come apart if the one that joined them is forgotten" {
   expect joined(["[abcd]", "[ab", "bcd]", "pq"]) == "[ab bcd] pq"
   expect joined(["[abcd]", "[ab", "bcd]", "bxc"]) == "[ab bxc"
 }
 
-test "the old time is kept there whichever book then goes" {
+test "a seam keeps its old time, whichever book then goes" {
   [whole] = swept(["[abcde]", "[abc", "cde]"]) else panic("not joined")
   gone = Mark.book(each("a", "b", "c", "d", "e"))
   expect whole.keeping(mark => mark != gone)?.swept_since() == 0
@@ -136,7 +136,7 @@ test "on a shelf that doesn't change, sweeps join up exactly when they cover it 
   expect stretches.any(part => part.is_whole_shelf()) == is_covered
 }
 
-test "and in any order, the scan is as new as the last sweep past the book that has waited longest" (
+test "in any order, a scan is as new as the last sweep past the book that has waited longest" (
   ends: List<(Position, Position)>,
 ) {
   shelf = each(still_shelf, "[aXbcYd]")
