@@ -3,39 +3,15 @@ import tasks
 import server/scenarios {
   checkpoint, close, power_loss, send_sigterm, set_disk_fault, start, write_bytes,
 }
+import ./scenes/helpers {
+  ask, check_in, missing_ids, numbered_books, scan_a, send, sweep, sweep_from, tell,
+  with_animal_books, with_books,
+}
 
 with scenarios
 
-fn with_server(scenario: fn()) {
+pub fn with_server(scenario: fn()) {
   scenarios.run(main, settings: ["--listen", "127.0.0.1:8090"], scenario)
-}
-
-// Sends a request on the named connection, which stays open. Returns the reply, which is empty if
-// there wasn't one.
-fn send(connection: Str, request: Str) -> Text {
-  write_bytes(connection, "{request}\n", 10s).bytes().utf8_lossy().trim_end()
-}
-
-// Sends commands that have to succeed.
-fn tell(commands: [Str]) {
-  for command in commands { expect send("desk", command) == "OK" }
-}
-
-// Sends a whole sweep, whose reads are separated by spaces, and returns the reply to its end.
-fn sweep_from(scanner: Str, shelf: Str, reads: Str) -> Text {
-  expect send(scanner, "SWEEP {shelf}") == "OK"
-  send(scanner, "{reads} DONE".trim().replace(" ", "\n"))
-}
-
-fn sweep(shelf: Str, reads: Str) -> Text { sweep_from("scanner", shelf, reads) }
-
-// Sends a query on a new connection, and returns the lines of its listing.
-fn ask(query: Str) -> List<Text> {
-  reply = send("asker", query)
-  close("asker")
-  lines = reply.lines()
-  expect lines[0] == "OK {lines.size - 1}"
-  lines[1..].map(line => "{line}")
 }
 
 test "a book needs an id, a call number and a title" {
@@ -69,33 +45,6 @@ test "shelves are added, changed, removed, and listed in call number order" {
     expect send("desk", "REMOVE C") == "ERR no_shelf"
     expect send("desk", "SHELF C 999 | 600") == "ERR bad"
   })
-}
-
-// Books a to e belong on shelf A in that order, and y and z on shelf B.
-fn with_animal_books(scenario: fn()) {
-  with_server(() => {
-    tell(["SHELF A 100 | 599", "SHELF B 600 | 999"])
-    tell(["BOOK a 100 | Ants", "BOOK b 200 | Bees", "BOOK c 300 | Cats", "BOOK d 400 | Dogs"])
-    tell(["BOOK e 500 | Eels", "BOOK y 800 | Yaks", "BOOK z 900 | Zebras"])
-    scenario()
-  })
-}
-
-// That many books, from b1 on, belong on shelf A in that order, and c1 on shelf B. The places are
-// show and cart.
-fn with_books(count: Int, scenario: fn()) {
-  with_server(() => {
-    tell(["SHELF A 100 | 199", "SHELF B 200 | 299"])
-    for n in 1..=count { tell(["BOOK b{n} {100 + n} | T{n}"]) }
-
-    tell(["BOOK c1 201 | C1", "PLACE show", "PLACE cart"])
-    scenario()
-  })
-}
-
-// Sweeps shelf A from end to end, with b1 to b7 in order.
-fn scan_a() {
-  expect sweep("A", "[ b1 b2 b3 b4 b5 b6 b7 ]") == "OK scanned"
 }
 
 test "a shelf is scanned once its sweeps join up, even across a power failure" {
@@ -364,10 +313,6 @@ test "a book that has been lent is neither moved nor used to say where another g
       "on-loan e | 500 | Eels",
     ]
   })
-}
-
-fn missing_ids() -> Text {
-  ask("MISSING").map(line => "{line.words().list()[1]}").join(" ")
 }
 
 test "a missing book is told from one that's on loan, elsewhere or on a shelf not yet scanned" {
@@ -719,10 +664,6 @@ test "removing a shelf counts as the desk having had its books, even during anot
     expect send("scanner", "b\nc\nd\ne\n]\nDONE") == "OK scanned"
     expect ask("REPORT A")[1..] == ["unscanned a | 100 | Ants"]
   })
-}
-
-fn numbered_books(first: Int, last: Int) -> Text {
-  List.filled_by(last - first + 1, i => "u{first + i}").join(" ")
 }
 
 test "a shelf has room for a thousand books, and one that two sweeps share counts once" {
@@ -1127,8 +1068,6 @@ test "a sweep can't take a place over a thousand books, and lent ones count" {
     tell(["RETURN u1 cart"])
   })
 }
-
-fn check_in(name: Str) -> Text { send("desk", "CHECKIN {name}") }
 
 test "the books that are checked in at a place are on its shelving list, even after a restart" {
   with_books(5, () => {
