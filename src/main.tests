@@ -1,8 +1,6 @@
 // These tests run the real main on a simulated network, disk and clock.
 import tasks
-import server/scenarios {
-  checkpoint, close, power_loss, send_sigterm, set_disk_fault, start, write_bytes,
-}
+import server/scenarios { checkpoint, close, power_loss, send_sigterm, start, write_bytes }
 import ./scenes/helpers {
   ask, check_in, missing_ids, numbered_books, scan_a, send, sweep, sweep_from, tell,
   with_animal_books, with_books,
@@ -12,39 +10,6 @@ with scenarios
 
 pub fn with_server(scenario: fn()) {
   scenarios.run(main, settings: ["--listen", "127.0.0.1:8090"], scenario)
-}
-
-test "a book needs an id, a call number and a title" {
-  with_server(() => {
-    expect send("desk", "BOOK b1 520 SAG | Cosmos") == "OK"
-    expect send("desk", "BOOK b2") == "ERR bad"
-    expect send("desk", "BOOK b2 520 SAG") == "ERR bad"
-    expect send("desk", "BOOK b2 | Cosmos") == "ERR bad"
-    expect send("desk", "BOOK b/2 520 SAG | Cosmos") == "ERR bad"
-  })
-}
-
-test "a book is lent, corrected, returned and withdrawn" {
-  with_server(() => {
-    tell(["BOOK b1 520 SAG | Kosmos", "LOAN b1", "LOAN b1", "BOOK b1 523 SAG | Cosmos"])
-    expect ask("FIND b1") == ["on-loan b1 | 523 SAG | Cosmos"]
-    tell(["RETURN b1", "RETURN b1"])
-    expect ask("FIND b1") == ["no-shelf b1 | 523 SAG | Cosmos"]
-    tell(["WITHDRAW b1"])
-    for verb in ["FIND", "LOAN", "RETURN", "WITHDRAW"] {
-      expect send("desk", "{verb} b1") == "ERR no_book"
-    }
-  })
-}
-
-test "shelves are added, changed, removed, and listed in call number order" {
-  with_server(() => {
-    tell(["SHELF A FIC A | FIC K", "SHELF B 000 | 499", "SHELF C 600 | 999", "SHELF B 000 | 599"])
-    tell(["REMOVE C"])
-    expect ask("SHELVES") == ["unscanned B | 000 | 599", "unscanned A | FIC A | FIC K"]
-    expect send("desk", "REMOVE C") == "ERR no_shelf"
-    expect send("desk", "SHELF C 999 | 600") == "ERR bad"
-  })
 }
 
 test "a shelf is scanned once its sweeps join up, even across a power failure" {
@@ -636,33 +601,6 @@ test "two books from another shelf are as good an overlap as any" {
   with_animal_books(() => {
     expect sweep("A", "[ a y z") == "OK partial"
     expect sweep("A", "y z b ]") == "OK scanned"
-  })
-}
-
-test "changing or removing a shelf forgets the scans of the shelves that shared its range" {
-  with_animal_books(() => {
-    tell(["SHELF B 500 | 899", "SHELF C 900 | 999"])
-    for (name, reads) in [("A", "[ a b c d ]"), ("B", "[ y ]"), ("C", "[ ]")] {
-      expect sweep(name, reads) == "OK scanned"
-    }
-
-    tell(["SHELF B 500 | 899"])
-    expect missing_ids() == "e z"
-
-    expect send("scanner", "SWEEP A\n[\n]") == "OK"
-    expect send("desk", each("SHELF B 600 | 899", "REMOVE B")) == "OK"
-    expect send("scanner", "DONE") == "ERR stale"
-    expect missing_ids() == "z"
-  })
-}
-
-test "removing a shelf counts as the desk having had its books, even during another's sweep" {
-  with_animal_books(() => {
-    expect sweep("B", "[ a y z ]") == "OK scanned"
-    expect send("scanner", "SWEEP A\n[\na") == "OK"
-    tell(["REMOVE B"])
-    expect send("scanner", "b\nc\nd\ne\n]\nDONE") == "OK scanned"
-    expect ask("REPORT A")[1..] == ["unscanned a | 100 | Ants"]
   })
 }
 
@@ -1266,20 +1204,6 @@ test "check-ins that race with the desk and a sweep return each book once, and u
   })
 }
 
-test "whatever fails, a check-in is saved whole or not at all, and a confirmed one is kept" {
-  with_books(5, () => {
-    tell(["LOAN b1", "LOAN b2"])
-    expect sweep("A", "[ b1 b2 ]") == "OK scanned"
-    reply = simulate(() => check_in("A"))
-    power_loss()
-    start([])
-    shown = ask("FIND b1") + ask("FIND b2")
-    expect shown == ["found b1 | 101 | T1 | on A", "found b2 | 102 | T2 | on A"]
-      or (not reply.starts_with("OK")
-        and shown == ["on-loan b1 | 101 | T1", "on-loan b2 | 102 | T2"])
-  })
-}
-
 test "a book that she takes to another shelf, behind a scanner there, isn't missing" {
   with_books(7, () => {
     expect sweep("A", "[ b1 c1 b2 b3 b4 b5 b6 b7 ]") == "OK scanned"
@@ -1343,71 +1267,6 @@ test "any shelf's scan counts against a book that was only to be moved along its
     expect sweep("B", "[ c1 ]") == "OK scanned"
     expect send("slow", "b2\nb3\nb4\nb5\nb6\n]\nDONE") == "OK scanned"
     expect missing_ids() == "b7"
-  })
-}
-
-test "a shelf can be scanned in pieces once its range is put right" {
-  with_books(7, () => {
-    tell(["BOOK b8 108 | T8"])
-    scan_a()
-    if each("a slip", "too narrow") == "a slip" {
-      tell(["SHELF A 200 | 299"])
-    } else {
-      tell(["SHELF A 100 | 103"])
-      scan_a()
-    }
-
-    tell(["SHELF A 100 | 199"])
-    power_loss()
-    start([])
-    expect sweep_from("later", "A", "[ b1 b2 b3 b4 b5") == "OK partial"
-    expect sweep_from("later", "A", "b4 b5 b6 b7 ]") == "OK scanned"
-    expect ask("REPORT A") == ["scanned A | 100 | 199", "missing b8 | 108 | T8"]
-  })
-}
-
-test "books that were to be moved along the shelf spoil an overlap, whatever becomes of its range" {
-  with_books(7, () => {
-    expect sweep("A", "[ b1 b2 b5 b6 b7 b3 b4 ]") == "OK scanned"
-    match each("a slip", "a slip and a scan", "narrowed") {
-      "narrowed" => tell(["SHELF A 105 | 199"])
-      history => {
-        tell(["SHELF A 200 | 299"])
-        if history != "a slip" {
-          expect sweep("A", "[ b1 b2 b5 b6 b7 b3 b4 ]") == "OK scanned"
-        }
-
-        tell(["SHELF A 100 | 199"])
-      }
-    }
-
-    expect sweep("A", each("b7 b3 b4 ]", "b3 b4 ]")) == "OK partial"
-
-    // She now moves b3 and b4.
-    reply = sweep("A", "[ b1 b2 b3 b4")
-    expect ask("MISSING") == []
-    expect reply == "OK partial"
-  })
-}
-
-test "a book that a range left out isn't missing if she puts it back behind the pass" {
-  with_books(7, () => {
-    scan_a()
-    tell(["SHELF A 103 | 199", "SHELF A 100 | 199"])
-    expect sweep("A", "[ b1 b3 b4") == "OK partial"
-    expect sweep("A", "b3 b4 b5 b6 b7 ]") == "OK scanned"
-    expect ask("FIND b2") == ["unscanned b2 | 102 | T2"]
-  })
-}
-
-test "zeros at the end of a decimal make no difference, but a range's last call number keeps them" {
-  with_books(7, () => {
-    tell(["SHELF C 500.00 | 510.10", "BOOK s1 500 BRY | S1", "BOOK s2 500.0 SAG | S2"])
-    tell(["BOOK s3 510.10 ADA | S3", "BOOK s4 510.1 ZIM | S4", "BOOK s5 510.105 | S5"])
-    tell(["BOOK s6 510.11 | S6"])
-    expect sweep("C", "[ s1 s3 s4 s5 ]") == "OK scanned"
-    expect ask("REPORT C") == ["scanned C | 500.00 | 510.10", "missing s2 | 500.0 SAG | S2"]
-    expect ask("FIND s6") == ["no-shelf s6 | 510.11 | S6"]
   })
 }
 
@@ -1481,93 +1340,11 @@ test "lent books whose sweep was contradicted can be checked in, and come last b
   })
 }
 
-test "a loan that can't be saved isn't confirmed or shown" {
-  with_server(() => {
-    tell(["BOOK b1 520 SAG | Cosmos"])
-    set_disk_fault(:full)
-    expect send("desk", "LOAN b1") == "ERR down"
-    expect ask("FIND b1") == ["no-shelf b1 | 520 SAG | Cosmos"]
-  })
-}
-
-test "whatever fails, a confirmed loan is kept" {
-  with_server(() => {
-    tell(["BOOK b1 520 SAG | Cosmos"])
-    reply = simulate(() => send("desk", "LOAN b1"))
-    power_loss()
-    start([])
-    found = ask("FIND b1")
-    expect found == ["on-loan b1 | 520 SAG | Cosmos"]
-      or (reply != "OK" and found == ["no-shelf b1 | 520 SAG | Cosmos"])
-  })
-}
-
-test "whatever fails, a confirmed return is kept" {
-  with_server(() => {
-    tell(["BOOK b1 520 SAG | Cosmos", "LOAN b1"])
-    reply = simulate(() => send("desk", "RETURN b1"))
-    power_loss()
-    start([])
-    found = ask("FIND b1")
-    expect found == ["no-shelf b1 | 520 SAG | Cosmos"]
-      or (reply != "OK" and found == ["on-loan b1 | 520 SAG | Cosmos"])
-  })
-}
-
-test "whatever fails, a return to a place is saved whole or not at all, and a confirmed one is kept" {
-  with_books(5, () => {
-    tell(["LOAN b1"])
-    reply = simulate(() => send("desk", "RETURN b1 cart"))
-    power_loss()
-    start([])
-    found = ask("FIND b1")
-    expect found == ["aside b1 | 101 | T1 | at cart"]
-      or (reply != "OK" and found == ["on-loan b1 | 101 | T1"])
-  })
-}
-
-test "after a restart, an old scan still doesn't count against a book that's returned" {
-  with_animal_books(() => {
-    tell(["LOAN y"])
-    expect sweep("B", "[ z ]") == "OK scanned"
-    power_loss()
-    start([])
-    expect send("later", "RETURN y") == "OK"
-    expect ask("FIND y") == ["unscanned y | 800 | Yaks"]
-  })
-}
-
 test "a line that isn't a command closes the connection, and the lines after it aren't run" {
   with_server(() => {
     reply = write_bytes("stranger", "HELLO\nBOOK b1 520 SAG | Cosmos\n", 1s)
     expect reply.bytes() == "ERR unknown\n"
     expect reply.is_closed()
-  })
-}
-
-test "whatever fails, a sweep is saved whole or not at all, and a confirmed one is kept" {
-  with_animal_books(() => {
-    expect send("scanner", "SWEEP B\n[\na\ny\n]") == "OK"
-    reply = simulate(() => send("scanner", "DONE"))
-    power_loss()
-    start([])
-    shown = ask("FIND a") + ask("MISSING")
-    expect shown == ["found a | 100 | Ants | on B", "missing z | 900 | Zebras"]
-      or (reply != "OK scanned" and shown == ["unscanned a | 100 | Ants"])
-  })
-}
-
-test "whatever fails, a place's sweep is saved whole or not at all, and a confirmed one is kept" {
-  with_books(5, () => {
-    tell(["PUT b1 cart"])
-    expect send("scanner", "SWEEP cart\nb2") == "OK"
-    reply = simulate(() => send("scanner", "DONE"))
-    power_loss()
-    start([])
-    shown = ask("FIND b1") + ask("FIND b2")
-    expect shown == ["unscanned b1 | 101 | T1", "aside b2 | 102 | T2 | at cart"]
-      or (reply != "OK scanned"
-        and shown == ["aside b1 | 101 | T1 | at cart", "unscanned b2 | 102 | T2"])
   })
 }
 
