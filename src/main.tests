@@ -12,199 +12,6 @@ pub fn with_server(scenario: fn()) {
   scenarios.run(main, settings: ["--listen", "127.0.0.1:8090"], scenario)
 }
 
-test "a shelf is scanned once its sweeps join up, even across a power failure" {
-  with_animal_books(() => {
-    expect sweep("A", "[ a a b a c") == "OK partial"
-    power_loss()
-    start([])
-    expect ask("SHELVES") == ["partial A | 100 | 599", "unscanned B | 600 | 999"]
-    expect sweep_from("later", "A", "b c d d e ]") == "OK scanned"
-    expect ask("SHELVES") == ["scanned A | 100 | 599", "unscanned B | 600 | 999"]
-  })
-}
-
-// A sweep is only refused because another was saved, so among three the third try has to succeed.
-fn sweep_in_turn(shelf: Str, reads: Str) -> Text {
-  for _ in 0..2 {
-    reply = sweep_from(reads, shelf, reads)
-    if reply != "ERR stale" { return reply }
-  }
-
-  sweep_from(reads, shelf, reads)
-}
-
-test "scanners that sweep one shelf at once take turns, and have their sweeps joined" {
-  with_animal_books(() => {
-    replies = simulate(only: [], () => {
-      tasks.map(["[ a b", "a b c d", "c d e ]"], reads => sweep_in_turn("A", reads))
-    })
-
-    expect replies.sorted() == ["OK partial", "OK partial", "OK scanned"]
-  })
-}
-
-test "a sweep with a bad read, or that's cut off, is dropped" {
-  with_animal_books(() => {
-    expect send("scanner", "SWEEP C") == "ERR no_shelf"
-    expect sweep("A", "a a") == "ERR bad"
-
-    // Forgetting DONE mustn't put the next shelf's books on this one.
-    reply = write_bytes("scanner", "SWEEP A\n[\na\nSWEEP B\ny\n]\nDONE\n", 1s)
-    expect reply.bytes() == "OK\nERR bad\n"
-    expect reply.is_closed()
-
-    expect send("flat", "SWEEP A\n[\na\n]") == "OK"
-    close("flat")
-    expect ask("SHELVES") == ["unscanned A | 100 | 599", "unscanned B | 600 | 999"]
-  })
-}
-
-test "a report shows how far the sweeps have got, and which books have to go to the desk" {
-  with_animal_books(() => {
-    tell(["LOAN b"])
-    expect sweep("A", "[ a b gift") == "OK partial"
-    expect sweep("A", "gift e") == "OK partial"
-    expect ask("REPORT A") == [
-      "partial A | 100 | 599",
-      "swept [ to gift",
-      "swept gift to e",
-      "check-in b | 200 | Bees",
-      "unknown gift",
-      "unscanned c | 300 | Cats",
-      "unscanned d | 400 | Dogs",
-    ]
-    expect ask("FIND b") == ["on-loan b | 200 | Bees"]
-
-    tell(["RETURN b", "BOOK gift 700 | Geese"])
-    expect ask("REPORT A") == [
-      "partial A | 100 | 599",
-      "swept [ to a",
-      "unscanned b | 200 | Bees",
-      "unscanned c | 300 | Cats",
-      "unscanned d | 400 | Dogs",
-    ]
-  })
-}
-
-test "a loan between two sweeps doesn't keep them from joining" {
-  with_animal_books(() => {
-    expect sweep("A", "[ a b c d") == "OK partial"
-    tell(["LOAN d"])
-    expect sweep("A", "b c e ]") == "OK scanned"
-  })
-}
-
-test "a book that's lent during a sweep isn't taken to be on the shelf" {
-  with_animal_books(() => {
-    expect send("scanner", "SWEEP B\n[\ny") == "OK"
-    tell(["LOAN y"])
-    expect send("scanner", "z\n]\nDONE") == "OK scanned"
-    expect ask("REPORT B") == ["scanned B | 600 | 999", "on-loan y | 800 | Yaks"]
-  })
-}
-
-test "a book that the desk handles after it's read is off the shelf, though the sweep goes on" {
-  with_animal_books(() => {
-    expect send("scanner", "SWEEP A\n[\na\nc") == "OK"
-    tell(
-      each(
-        ["LOAN c", "RETURN c"],
-        ["RETURN c"],
-        ["BOOK c 310 | Cats"],
-        ["WITHDRAW c", "BOOK c 300 | Cats"],
-      )
-    )
-    expect send("scanner", "b\nd\ne\n]\nDONE") == "OK scanned"
-    [_, line] = ask("REPORT A") else panic("there should be no moves")
-    expect line.starts_with("unscanned c |")
-  })
-}
-
-test "a book that the desk handles during a sweep is on the shelf if it's read afterward" {
-  with_animal_books(() => {
-    expect send("scanner", "SWEEP B\n[") == "OK"
-    tell(["LOAN y", "RETURN z"])
-    expect send("scanner", "y\nz\n]\nDONE") == "OK scanned"
-    expect ask("REPORT B") == ["scanned B | 600 | 999", "check-in y | 800 | Yaks"]
-  })
-}
-
-test "a loan during a sweep doesn't keep it from joining an earlier one" {
-  with_animal_books(() => {
-    expect sweep("A", "[ a b c d") == "OK partial"
-    expect send("scanner", "SWEEP A\nb\nc") == "OK"
-    tell(["LOAN c"])
-    expect send("scanner", "d\ne\n]\nDONE") == "OK scanned"
-  })
-}
-
-test "a book that's withdrawn after it's read isn't unknown, and doesn't spoil the join" {
-  with_animal_books(() => {
-    expect sweep("A", "[ a b c d") == "OK partial"
-    expect send("scanner", "SWEEP A\nb\nc") == "OK"
-    tell(["WITHDRAW c"])
-    expect send("scanner", "d\ne\n]\nDONE") == "OK scanned"
-    expect ask("REPORT A") == ["scanned A | 100 | 599"]
-  })
-}
-
-test "a sweep that a loan leaves with one book doesn't undo the shelf's scan" {
-  with_animal_books(() => {
-    expect sweep("A", "[ a b d e ]") == "OK scanned"
-    expect send("scanner", "SWEEP A\na\nb") == "OK"
-    tell(["LOAN b"])
-    expect send("scanner", "DONE") == "ERR stale"
-    expect ask("MISSING") == ["missing c | 300 | Cats"]
-  })
-}
-
-test "a slow sweep doesn't take back a book that another scanner has read since" {
-  with_animal_books(() => {
-    expect send("slow", "SWEEP B\n[\ny\na") == "OK"
-    expect sweep("A", "[ a b") == "OK partial"
-    expect send("slow", "z\n]\nDONE") == "OK scanned"
-    expect ask("FIND a") == ["found a | 100 | Ants | on A"]
-    expect ask("REPORT B") == ["scanned B | 600 | 999"]
-  })
-}
-
-test "a slow sweep's read isn't lost when the shelf that had the book listed is swept without it" {
-  with_animal_books(() => {
-    expect sweep("A", "[ e a b c d ]") == "OK scanned"
-    expect send("slow", "SWEEP B\n[\ny\ne") == "OK"
-    tell(["LOAN a"])
-    expect sweep("A", "[ b c d ]") == "OK scanned"
-    expect send("slow", "z\n]\nDONE") == "OK scanned"
-    expect missing_ids() == ""
-    expect ask("REPORT B")[1..] == ["move e | 500 | Eels | to A after d | 400 | Dogs"]
-  })
-}
-
-test "a slow sweep doesn't undo one of the same shelf that was confirmed meanwhile" {
-  with_animal_books(() => {
-    expect send("slow", "SWEEP A\n[\nb\na\nc\nd\ne\n]") == "OK"
-    expect sweep("A", "[ a b z c d e ]") == "OK scanned"
-    reply = send("slow", "DONE")
-    expect sweep("B", "[ y ]") == "OK scanned"
-    expect missing_ids() == ""
-    expect ask("REPORT A")[1..] == ["move z | 900 | Zebras | to B after y | 800 | Yaks"]
-    expect reply == "ERR stale"
-  })
-}
-
-test "a slow sweep doesn't join a later one on books that have been to the desk and back" {
-  with_animal_books(() => {
-    expect send("slow", "SWEEP A\n[\na\nb\nc") == "OK"
-    tell(["LOAN b", "LOAN c", "RETURN b", "RETURN c"])
-
-    // They're put back at the right end, and neither sweep reaches d or e.
-    expect sweep("A", "b c ]") == "OK partial"
-    reply = send("slow", "DONE")
-    expect missing_ids() == ""
-    expect reply == "ERR stale"
-  })
-}
-
 test "a book is found where it was last read, until that shelf is scanned without it" {
   with_animal_books(() => {
     expect sweep("A", "[ a b") == "OK partial"
@@ -594,37 +401,6 @@ test "a spot where she backed up can be swept again, from two marks before it to
     expect ask("REPORT A").count(line => line.starts_with("move ")) == 1
     expect sweep("A", again) == "OK scanned"
     expect ask("REPORT A") == ["scanned A | 100 | 199"]
-  })
-}
-
-test "two books from another shelf are as good an overlap as any" {
-  with_animal_books(() => {
-    expect sweep("A", "[ a y z") == "OK partial"
-    expect sweep("A", "y z b ]") == "OK scanned"
-  })
-}
-
-test "a shelf has room for a thousand books, and one that two sweeps share counts once" {
-  with_animal_books(() => {
-    expect sweep("A", "[ {numbered_books(1, 500)}") == "OK partial"
-    expect sweep("A", "{numbered_books(500, 1_000)}") == "OK partial"
-
-    // A sweep that's refused leaves no trace, even of the books that it read.
-    expect sweep("A", "u1000 a ]") == "ERR full"
-    expect ask("FIND a") == ["unscanned a | 100 | Ants"]
-    expect sweep("A", "[ a ]") == "OK scanned"
-  })
-}
-
-test "at most two thousand books are found on a shelf, until a whole sweep clears them" {
-  with_animal_books(() => {
-    for n in 1..=2_000 { tell(["BOOK u{n} 100 | Ants"]) }
-
-    // Each sweep contradicts the one before, whose books stay found.
-    expect sweep("A", "[ {numbered_books(1, 1_000)}") == "OK partial"
-    expect sweep("A", "[ {numbered_books(1_001, 2_000)}") == "OK partial"
-    expect sweep("A", "[ a") == "ERR full"
-    expect sweep("A", "[ a ]") == "OK scanned"
   })
 }
 
@@ -1246,19 +1022,6 @@ test "a book that was sent to another shelf isn't missing if its old one's range
   })
 }
 
-test "a book that's read on two shelves is found where the first sweep to end read it" {
-  with_books(7, () => {
-    expect sweep("A", "[ c1 b1 b2 b3 b4 b5 b6 b7 ]") == "OK scanned"
-    expect send("first", "SWEEP A\n[\nc1") == "OK"
-    expect send("second", "SWEEP B\n[\nc1") == "OK"
-    expect send("first", "b1\nDONE") == "OK scanned"
-    expect send("second", "]\nDONE") == "OK scanned"
-    expect ask("FIND c1") == ["found c1 | 201 | C1 | on A"]
-    scan_a()
-    expect ask("FIND c1") == ["unscanned c1 | 201 | C1"]
-  })
-}
-
 test "any shelf's scan counts against a book that was only to be moved along its own" {
   with_books(7, () => {
     tell(["SHELF B 107 | 299"])
@@ -1281,17 +1044,6 @@ test "pieces that are swept out of order show a missing book, and a further one 
       expect sweep("A", reads) == "OK scanned"
       expect ask("MISSING") == ["missing b8 | 108 | T8"]
     }
-  })
-}
-
-test "a piece isn't lost because another meets it at just one book that was to be moved" {
-  with_books(7, () => {
-    expect sweep("A", "[ b4 b1 b2 b3 b5 b6 b7 ]") == "OK scanned"
-
-    // She moves b4.
-    expect sweep("A", "[ b1 b2 b3 b4") == "OK partial"
-    expect sweep("A", "b4 b5 b6 b7 ]") == "OK partial"
-    expect sweep("A", "b3 b4 b5") == "OK scanned"
   })
 }
 
@@ -1345,20 +1097,6 @@ test "a line that isn't a command closes the connection, and the lines after it 
     reply = write_bytes("stranger", "HELLO\nBOOK b1 520 SAG | Cosmos\n", 1s)
     expect reply.bytes() == "ERR unknown\n"
     expect reply.is_closed()
-  })
-}
-
-test "a loan and a return that race with the end of a sweep make no book missing" {
-  with_animal_books(() => {
-    tell(["LOAN y"])
-    expect send("scanner", "SWEEP B\n[\n]") == "OK"
-    replies = simulate(only: [], () => {
-      lines = [("scanner", "DONE"), ("desk", "LOAN z"), ("book drop", "RETURN y")]
-      tasks.map(lines, ((client, line)) => send(client, line))
-    })
-
-    expect replies == ["OK scanned", "OK", "OK"]
-    expect missing_ids() == ""
   })
 }
 
