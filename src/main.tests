@@ -1,7 +1,7 @@
 // Connections, tokens, and starting and stopping. The scenes for every other subject are in
 // scenes/.
 import server/scenarios { checkpoint, send_sigterm, start, write_bytes }
-import ./scenes/helpers { send }
+import ./scenes/helpers { send, with_books }
 
 with scenarios
 
@@ -14,6 +14,21 @@ test "a line that isn't a command closes the connection, and the lines after it 
     reply = write_bytes("stranger", "HELLO\nBOOK b1 520 SAG | Cosmos\n", 1s)
     expect reply.bytes() == "ERR unknown\n"
     expect reply.is_closed()
+  })
+}
+
+// Sends the lines with a carriage return and a line feed after each, and returns the whole reply.
+fn send_with_returns(lines: [Str]) -> Text {
+  write_bytes("terminal", "{lines.join("\r\n")}\r\n", 10s).bytes().utf8_lossy()
+}
+
+test "a line may end with a carriage return and a line feed" {
+  with_books(7, () => {
+    expect send_with_returns(["LOAN b1"]) == "OK\n"
+    expect send_with_returns(["SWEEP B"]) == "OK\n"
+    expect send_with_returns(["[", "c1", "]", "DONE"]) == "OK scanned\n"
+    expect send_with_returns(["FIND c1"]) == "OK 1\nfound c1 | 201 | C1 | on B\n"
+    expect send_with_returns(["FIND b1"]) == "OK 1\non-loan b1 | 101 | T1\n"
   })
 }
 

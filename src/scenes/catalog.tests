@@ -48,3 +48,23 @@ test "zeros at the end of a decimal make no difference, but a range's last call 
     expect ask("FIND s6") == ["no-shelf s6 | 510.11 | S6"]
   })
 }
+
+test "an id can have 32 letters and a title 300 bytes, but no more, and DONE isn't an id" {
+  with_books(7, () => {
+    (id, title) = ("x".repeat(32), "é".repeat(150))
+    tell(["BOOK {id} 108 | T8", "BOOK b8 108 | {title}"])
+    for entry in ["{id}x 108 | T8", "b8 108 | {title}e", "b8 108 | a|b", "DONE 108 | T8"] {
+      expect send("desk", "BOOK {entry}") == "ERR bad"
+    }
+  })
+}
+
+test "books marked B20 and B2 may stand in either order, after B19" {
+  with_books(7, () => {
+    tell(["BOOK m1 150 B19 | M1", "BOOK m2 150 B20 | M2", "BOOK m3 150 B2 | M3"])
+    for marked in ["m1 m2 m3", "m1 m3 m2"] {
+      expect sweep("A", "[ b1 b2 b3 b4 b5 b6 b7 {marked} ]") == "OK scanned"
+      expect ask("REPORT A") == ["scanned A | 100 | 199"]
+    }
+  })
+}

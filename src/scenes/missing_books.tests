@@ -121,3 +121,16 @@ test "pieces that are swept out of order show a missing book, and a further one 
     }
   })
 }
+
+test "a sweep under the wrong shelf's name is believed, until both shelves are swept again" {
+  with_books(7, () => {
+    scan_a()
+    expect sweep("A", "[ c1 ]") == "OK scanned"
+    expect missing_ids() == "b1 b2 b3 b4 b5 b6 b7"
+
+    scan_a()
+    expect sweep("B", "[ c1 ]") == "OK scanned"
+    expect ask("MISSING") == []
+    expect ask("REPORT A") == ["scanned A | 100 | 199"]
+  })
+}

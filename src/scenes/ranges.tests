@@ -86,3 +86,15 @@ test "a book that a range left out isn't missing if she puts it back behind the 
     expect ask("FIND b2") == ["unscanned b2 | 102 | T2"]
   })
 }
+
+test "writing a label or a range with more zeros keeps the scan, unless the range reaches less far" {
+  with_books(7, () => {
+    scan_a()
+    tell(["BOOK b3 103.00 | T3", "SHELF A 100.0 | 199"])
+    expect ask("REPORT A") == ["scanned A | 100.0 | 199"]
+    expect ask("FIND b3") == ["found b3 | 103.00 | T3 | on A"]
+
+    tell(["SHELF A 100 | 199.0"])
+    expect ask("REPORT A") == ["unscanned A | 100 | 199.0"]
+  })
+}

@@ -1,7 +1,7 @@
 // Sweeping a shelf, in one go or in pieces.
 import server/scenarios { close, power_loss, start, write_bytes }
 import ./helpers {
-  ask, numbered_books, send, sweep, sweep_from, tell, with_animal_books, with_books,
+  ask, numbered_books, scan_a, send, sweep, sweep_from, tell, with_animal_books, with_books,
 }
 
 with scenarios
@@ -46,6 +46,20 @@ test "a report shows how far the sweeps have got, and which books have to go to 
       "unscanned c | 300 | Cats",
       "unscanned d | 400 | Dogs",
     ]
+  })
+}
+
+test "a book is unknown while its id isn't in the catalog, until a sweep passes without it" {
+  with_books(7, () => {
+    expect sweep("A", "[ b1 u1 b2 b3 b4 b5 b6 b7 ]") == "OK scanned"
+    expect ask("REPORT A")[1..] == ["unknown u1"]
+    tell(["BOOK u1 108 | U"])
+    expect ask("REPORT A")[1..] == ["unscanned u1 | 108 | U"]
+    tell(["WITHDRAW u1"])
+    expect ask("REPORT A")[1..] == ["unknown u1"]
+
+    scan_a()
+    expect ask("REPORT A") == ["scanned A | 100 | 199"]
   })
 }
 
