@@ -3,9 +3,18 @@
 import os
 import socket
 import subprocess
+import zipfile
 from contextlib import contextmanager
+from pathlib import Path
 
 PORT = int(os.environ["PORT"])
+
+
+def unpack_data(name):
+    """Fills the folder `data` from an archive in this folder, for the next server to open."""
+    os.umask(0o077)
+    with zipfile.ZipFile(Path(__file__).with_name(name)) as saved:
+        saved.extractall()
 
 
 @contextmanager
@@ -35,3 +44,8 @@ def talk(lines, connection=None):
         connection.sendall("".join(f"{line}\n" for line in lines).encode())
         connection.shutdown(socket.SHUT_WR)
         return connection.makefile().read().splitlines()
+
+
+def sweep(name, reads):
+    """Sends a sweep whose reads are separated by spaces, and returns the reply to its end."""
+    return talk([f"SWEEP {name}", *reads.split(), "DONE"])[1]

@@ -4,15 +4,7 @@
 #   C: [ s1 s3 s4 s5 ]
 #   D: [ d1 d2 d3 d4 d5 d6 ], and then d3 d4 d5 d6 ]
 #   E: [ e1 ]
-import os
-import zipfile
-from pathlib import Path
-
-from client import server, talk
-
-
-def sweep(shelf, reads):
-    return talk([f"SWEEP {shelf}", *reads.split(), "DONE"])[1]
+from client import server, sweep, talk, unpack_data
 
 
 def check_c_and_e():
@@ -26,9 +18,7 @@ def check_c_and_e():
     ]
 
 
-os.umask(0o077)
-with zipfile.ZipFile(Path(__file__).with_suffix(".zip")) as saved:
-    saved.extractall()
+unpack_data("older_data.zip")
 
 with server():
     check_c_and_e()
