@@ -9,10 +9,10 @@ pub data Entry { id: BookId, call_number: CallNumber }
 
 pub data Plan { staying: List<Entry>, moving: List<Entry> }
 
-// Where a book goes. It may just be sent to another shelf, with no exact place there.
-pub type Place = left_end | after(Entry) | another_shelf
+// Where a book goes. It may just be sent to another shelf, with no exact spot there.
+pub type Destination = left_end | after(Entry) | another_shelf
 
-pub data Move { entry: Entry, place: Place }
+pub data Move { entry: Entry, destination: Destination }
 
 pub spec fn is_shelf_order(row: [Entry]) -> Bool {
   every i in 1..row.size { row[i - 1].call_number.key <= row[i].call_number.key }
@@ -28,7 +28,7 @@ pub spec fn other_than(row: [Entry], entries: [Entry]) -> [Entry] {
 // that isn't there, it's left off.
 pub spec fn after_move(row: [Entry], move: Move) -> [Entry] {
   rest = other_than(row, [move.entry])
-  match move.place {
+  match move.destination {
     :another_shelf => rest
     :left_end => [move.entry] + rest
     :after(left) => if rest.find(left) is some(at) {
@@ -304,7 +304,7 @@ fn out_of_order_with(row: [Entry], is_chosen: [Bool]) -> List<Bool> {
 pub fn list(decided: Plan, range: Range) -> List<Move> {
   claim is_permutation(result.map(move => move.entry), decided.moving)
   claim every move in result {
-    (move.place is :another_shelf) == not range.holds(move.entry.call_number)
+    (move.destination is :another_shelf) == not range.holds(move.entry.call_number)
   }
 
   // Wherever on the shelf the moving books stand, following the list leaves it in order.
@@ -323,7 +323,7 @@ pub fn list(decided: Plan, range: Range) -> List<Move> {
   for done, entry in moving {
     invariant listed.map(move => move.entry) == moving[..done]
     invariant every move in listed {
-      (move.place is :another_shelf) == not range.holds(move.entry.call_number)
+      (move.destination is :another_shelf) == not range.holds(move.entry.call_number)
     }
 
     invariant is_permutation(
@@ -339,8 +339,13 @@ pub fn list(decided: Plan, range: Range) -> List<Move> {
     }
 
     spec before = placed
-    place = if range.holds(entry.call_number) { insert(edit placed, entry) } else { :another_shelf }
-    move = Move { entry, place }
+    destination = if range.holds(entry.call_number) {
+      insert(edit placed, entry)
+    } else {
+      :another_shelf
+    }
+
+    move = Move { entry, destination }
     prove every row: List<Entry> {
       if fits(decided, row) {
         is_distinct(placed + moving[done + 1..])
@@ -371,17 +376,17 @@ pub spec fn fits(decided: Plan, row: [Entry]) -> Bool {
     and decided.staying == other_than(row, decided.moving)
 }
 
-// Puts a book into a row, and returns its place.
-pub fn insert(edit row: List<Entry>, entry: Entry) -> Place {
+// Puts a book into a row, and returns where it went.
+pub fn insert(edit row: List<Entry>, entry: Entry) -> Destination {
   claim if is_shelf_order(old row) { is_shelf_order(row) }
   claim any at in 0..row.size {
     row[at] == entry
       and row.without(at) == old row
-      and result == if at == 0 { Place.left_end } else { Place.after(row[at - 1]) }
+      and result == if at == 0 { Destination.left_end } else { Destination.after(row[at - 1]) }
   }
 
   claim if is_distinct(old row + [entry]) {
-    row == after_move(old row, Move { entry, place: result })
+    row == after_move(old row, Move { entry, destination: result })
   }
 
   at = row.partition_point(other => other.call_number.key <= entry.call_number.key)

@@ -10,7 +10,7 @@ fn moved(numbers: [Int]) -> List<Text> {
   plan(row_of(numbers), range("1", "4")).moving.map(entry => entry.call_number.label)
 }
 
-test "one book out of place is moved, and not the ones that it has passed" {
+test "one book out of order is moved, and not the ones that it has passed" {
   expect moved([4, 1, 2, 3]) == ["4"]
   expect moved([2, 3, 4, 1]) == ["1"]
 }

@@ -17,11 +17,11 @@ proof fn left_out_in_turn(row: [Entry], first: [Entry], second: [Entry]) {
   claim other_than(other_than(row, first), second) == other_than(row, first + second)
 }
 
-// A move does the same to the books that are in place, wherever the ones that are waiting stand.
+// A move does the same to the books that are in order, wherever the ones that are waiting stand.
 proof fn waiting_books_do_not_matter(row: [Entry], placed: [Entry], move: Move, waiting: [Entry]) {
   require other_than(row, [move.entry] + waiting) == placed,
     is_distinct(placed + [move.entry] + waiting)
-  require if move.place is :after(left) { placed.has(left) }
+  require if move.destination is :after(left) { placed.has(left) }
   claim other_than(after_move(row, move), waiting) == after_move(placed, move)
   claim is_distinct(after_move(placed, move) + waiting)
 
@@ -29,7 +29,7 @@ proof fn waiting_books_do_not_matter(row: [Entry], placed: [Entry], move: Move, 
   left_out_in_turn(row, [move.entry], waiting)
   prove other_than(placed, [move.entry]) == placed
   prove not waiting.has(move.entry)
-  if move.place is :after(left) {
+  if move.destination is :after(left) {
     prove rest.has(left) and not waiting.has(left)
     if rest.find(left) is some(at) {
       front = other_than(rest[..at], waiting)

@@ -2,7 +2,7 @@
 import ./books { Book }
 import ./call_numbers { CallNumber }
 import ./missing { Standing }
-import ./moves { Entry, Move, Place }
+import ./moves { Entry, Move, Destination }
 import ./names { BookId, PlaceName, ShelfName }
 import ./protocol { Query }
 import ./shelves { Shelf, Summary }
@@ -64,7 +64,7 @@ pub fn run(state: State, query: Query) -> List<Text> {
     :find(id) => [find(state, id)]
     :shelves => state.summaries().map(shelf => describe_shelf(shelf))
     :places =>
-      state.places.all().keys().map(name => describe_contents(name, books_aside(state, name).size))
+      state.places.all().keys().map(name => describe_place(name, books_aside(state, name).size))
     :missing => list_missing(state)
     :report(name) => if state.places.has(name) {
       shelving_list(state, name)
@@ -158,7 +158,7 @@ fn shelving_list(state: State, name: PlaceName) -> List<Text> {
   here.sort_by(((id, book)) => (book.call_number.key[..], id[..]))
 
   all_shelves = state.summaries()
-  var lines: List<Text> = [describe_contents(name, here.size)]
+  var lines: List<Text> = [describe_place(name, here.size)]
   for (id, book) in here {
     destination = match home_of(book.call_number, all_shelves) {
       some(home) => "for {home.name}"
@@ -178,18 +178,19 @@ fn books_aside(state: State, name: PlaceName) -> List<(BookId, Book)> {
 }
 
 spec fn is_line_for(line: Text, state: State, name: ShelfName, move: Move) -> Bool {
-  any place: Text {
-    describe_move(state, move.entry, place) returns text
+  any destination: Text {
+    describe_move(state, move.entry, destination) returns text
       and line == text
-      and (move.place is :another_shelf
-        or (describe_place(state, name, move.place) returns along and place == along))
+      and (move.destination is :another_shelf
+        or (describe_destination(state, name, move.destination) returns along
+          and destination == along))
   }
 }
 
 fn list_moves(state: State, name: ShelfName, all_shelves: [Summary]) -> List<Text> {
   proved require state.is_summed_up_by(all_shelves)
 
-  // There's a line for each move, in order, and one for a move along this shelf gives its place.
+  // There's a line for each move, in order, and one for a move along this shelf says where to.
   claim if succeeds {
     state.move_list(name) returns planned
       and result.size == planned.size
@@ -202,20 +203,20 @@ fn list_moves(state: State, name: ShelfName, all_shelves: [Summary]) -> List<Tex
     invariant lines.size == done
       and every at, line in lines { is_line_for(line, state, name, listed[at]) }
 
-    place = if move.place is :another_shelf {
-      place_elsewhere(state, edit other_rows, move.entry, all_shelves)
+    destination = if move.destination is :another_shelf {
+      describe_destination_elsewhere(state, edit other_rows, move.entry, all_shelves)
     } else {
-      describe_place(state, name, move.place)
+      describe_destination(state, name, move.destination)
     }
 
-    lines.push(describe_move(state, move.entry, place))
+    lines.push(describe_move(state, move.entry, destination))
   }
 
   lines
 }
 
 // `rows` has the shelves that this list has sent books to so far, as they'll then stand.
-fn place_elsewhere(
+fn describe_destination_elsewhere(
   state: State,
   edit rows: Map<ShelfName, List<Entry>>,
   entry: Entry,
@@ -223,14 +224,17 @@ fn place_elsewhere(
 ) -> Text {
   // A book is only sent to a shelf whose range holds it.
   proved require state.is_summed_up_by(all_shelves)
-  claim before describe_place(_, name, _) {
+  claim before describe_destination(_, name, _) {
     state.shelves.row(name) is some(shelf) and shelf.range.holds(entry.call_number)
   }
 
   home = home_of(entry.call_number, all_shelves) else return "no shelf"
-  if home.progress is not :scanned { return describe_place(state, home.name, :another_shelf) }
+  if home.progress is not :scanned {
+    return describe_destination(state, home.name, :another_shelf)
+  }
+
   if not rows.has(home.name) { rows[home.name] = state.plan(state.shelf(home.name)).staying }
-  describe_place(state, home.name, moves.insert(edit rows[home.name], entry))
+  describe_destination(state, home.name, moves.insert(edit rows[home.name], entry))
 }
 
 // Returns the shelf that a book is sent to.
@@ -240,12 +244,12 @@ fn home_of(call_number: CallNumber, all_shelves: [Summary]) -> read Summary? {
 
 fn describe_check_in(id: BookId, book: Book) -> Text { "check-in {describe(id, book)}" }
 
-fn describe_move(state: State, entry: Entry, place: Str) -> Text {
-  "move {describe(entry.id, state.book(entry.id))} | {place}"
+fn describe_move(state: State, entry: Entry, destination: Str) -> Text {
+  "move {describe(entry.id, state.book(entry.id))} | {destination}"
 }
 
-fn describe_place(state: State, shelf: ShelfName, place: Place) -> Text {
-  match place {
+fn describe_destination(state: State, shelf: ShelfName, destination: Destination) -> Text {
+  match destination {
     :another_shelf => "to {shelf}"
     :left_end => "to {shelf} at left end"
     :after(left) => "to {shelf} after {describe(left.id, state.book(left.id))}"
@@ -276,6 +280,6 @@ fn describe_shelf(shelf: Summary) -> Text {
   "{shelf.progress.name} {shelf.name} | {shelf.range.first.label} | {shelf.range.last.label}"
 }
 
-fn describe_contents(name: PlaceName, count: Size) -> Text { "place {name} | {count}" }
+fn describe_place(name: PlaceName, count: Size) -> Text { "place {name} | {count}" }
 
 fn describe(id: BookId, book: Book) -> Text { "{id} | {book.call_number.label} | {book.title}" }

@@ -419,7 +419,7 @@ test "pieces in any order show what one sweep would, and further sweeps change n
 }
 
 // The book has yet to pass one that wasn't on the list.
-fn is_out_of_place(town: Library, book: Int, listed: [Int]) -> Bool {
+fn has_book_to_pass(town: Library, book: Int, listed: [Int]) -> Bool {
   row = town.row(0)
   at = row.find(book) else return false
   row[..at].any(other => not listed.has(other) and other / 2 > book / 2)
@@ -454,7 +454,7 @@ test "a book that she may yet move stays due to be moved, whichever others leave
         real = town.copies[book]
         if real.accounted_at == earlier[book].accounted_at { continue }
         is_moved = real.moved_at > when_listed[book].moved_at
-        if is_list_replaced or is_moved or not is_out_of_place(town, book, listed) {
+        if is_list_replaced or is_moved or not has_book_to_pass(town, book, listed) {
           due.swap_remove(book)
         }
       }

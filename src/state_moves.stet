@@ -111,7 +111,7 @@ spec fn State.has_ended_move(self, earlier: State, id: BookId) -> Bool {
 }
 
 // Once a shelf is scanned, a listed book's move is over if it was read in order. That waits for the
-// whole scan, since a piece may have too little of the shelf to show which books are out of place.
+// whole scan, since a piece may have too little of the shelf to show which books are out of order.
 fn State.end_moves(edit self, shelf: Shelf, listed: Set<BookId>) {
   claim @clock == old @clock and identical(@shelves, old @shelves)
   claim every id: BookId {
@@ -140,7 +140,7 @@ fn State.note_departures(edit self, name: ShelfName, gone: Set<BookId>) {
   listed = @ids_misplaced_on(name)
   if not listed.any(id => @is_undecided(id)) { return }
 
-  // A book that's only in order without them was out of place when it was read.
+  // A book that's only in order without them was out of order when it was read.
   saved = @shelves.get(name) else fail Rejection.no_shelf
   unsettled = listed.union(gone)
   for part in saved.stretches {

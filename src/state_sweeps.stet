@@ -67,7 +67,7 @@ pub fn State.finish_sweep(edit self, sweep: Sweep) -> Progress {
     }
   }
 
-  // A book that was out of place at its last read stays due to be moved until it's read again, or
+  // A book that was out of order at its last read stays due to be moved until it's read again, or
   // is shown to have gone.
   claim if succeeds {
     every id: BookId {
@@ -238,7 +238,7 @@ spec fn State.has_lost(self, earlier: State, range: Range, sweep: Sweep, id: Boo
 }
 
 // Only a scan of the whole shelf shows that a book has left it. If the book is one of `placed`,
-// which were in the whole scan before, this sweep has just passed its place. Any other may stand in
+// which were in the whole scan before, this sweep has just passed its spot. Any other may stand in
 // a part that was swept before it came, until all of the shelf has been swept since it was read.
 fn State.end_sightings_outside(
   edit self,

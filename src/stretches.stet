@@ -282,7 +282,7 @@ pub fn add_sweep(
 // the newer one is believed.
 //
 // Sharing one book isn't enough. It may have been moved between the two sweeps, and joining them
-// there would pass over all the shelf between its two places. The same goes for any number of
+// there would pass over all the shelf between its two spots. The same goes for any number of
 // books that are on the move list.
 fn join(older: Stretch, newer: Stretch, movable: Set<Mark>) -> Stretch? {
   claim if result is some(both) { is_made_of(both, older.gaps + newer.gaps) }

@@ -17,7 +17,7 @@ test "a report says which books to move, and where each one goes" {
       "move f | FIC AUS | Emma | no shelf",
     ]
 
-    // Once the other shelf is scanned, its books have an exact place too.
+    // Once the other shelf is scanned, its books have an exact spot too.
     expect sweep("B", "[ ]") == "OK scanned"
     expect ask("REPORT A")[3..5] == [
       "move y | 800 | Yaks | to B at left end",
