@@ -1,6 +1,6 @@
 // Draws the histories that reports.tests puts the simulated library through.
 import random
-import ./library { book_count, pile_count, shelf_count, At, Event, Library }
+import ./library { book_count, place_count, shelf_count, At, Event, Library }
 
 // ## Long histories
 
@@ -35,22 +35,22 @@ pub fn long_history(seed: u64) -> List<Event> {
   })
 }
 
-// The same, with the piles in use all along.
-pub fn long_history_with_piles(seed: u64) -> List<Event> {
+// The same, with the places in use all along.
+pub fn long_history_with_places(seed: u64) -> List<Event> {
   var rng = random.new(seed +% 1), events = List<Event>()
   for event in long_history(seed)[..120] {
-    (book, pile) = (rng.below(book_count), rng.below(pile_count))
+    (book, place) = (rng.below(book_count), rng.below(place_count))
     events.push(event)
     events.push(match rng.below(50) {
-      0..=3 => :set_aside(book, pile)
-      4..=7 => :bring_back_to(book, pile)
-      8..=11 => :leave_in(book, pile)
-      12..=24 => :shelve(pile, rng.below(6))
-      25..=28 => :add_pile(pile)
-      29 => :remove_pile(pile)
-      30..=36 => :begin_pile_sweep(pile)
-      37..=39 => :read_piles_again
-      else => :end_pile_sweep(pile, rng.below(2) == 0)
+      0..=3 => :set_aside(book, place)
+      4..=7 => :bring_back_to(book, place)
+      8..=11 => :leave_in(book, place)
+      12..=24 => :shelve(place, rng.below(6))
+      25..=28 => :add_place(place)
+      29 => :remove_place(place)
+      30..=36 => :begin_place_sweep(place)
+      37..=39 => :read_places_again
+      else => :end_place_sweep(place, rng.below(2) == 0)
     })
   }
 
@@ -60,14 +60,14 @@ pub fn long_history_with_piles(seed: u64) -> List<Event> {
 // The same, with readers leaving lent books about, and the librarian checking them in.
 pub fn long_history_with_check_ins(seed: u64) -> List<Event> {
   var rng = random.new(seed +% 2), events = List<Event>()
-  for event in long_history_with_piles(seed)[..160] {
-    (book, shelf, pile) = (rng.below(book_count), rng.below(shelf_count), rng.below(pile_count))
+  for event in long_history_with_places(seed)[..160] {
+    (book, shelf, place) = (rng.below(book_count), rng.below(shelf_count), rng.below(place_count))
     events.push(event)
     match rng.below(20) {
       0..=1 => events.extend([:lend(book), :misplace(book, At { shelf, spot: rng.below(6) })])
-      2 => events.extend([:lend(book), :leave_in(book, pile)])
+      2 => events.extend([:lend(book), :leave_in(book, place)])
       3..=6 => events.push(:check_in(shelf))
-      7..=8 => events.push(:check_in_pile(pile))
+      7..=8 => events.push(:check_in_place(place))
       else => {}
     }
   }

@@ -8,18 +8,18 @@ import ./sweeps { Sweep }
 
 pub const book_count = 12
 pub const shelf_count = 2
-pub const pile_count = 2  // A pile is what the server calls a place.
+pub const place_count = 2
 
 pub type BookNumber = Int where 0 <= it < book_count
 pub type ShelfNumber = Int where 0 <= it < shelf_count
-pub type PileNumber = Int where 0 <= it < pile_count
+pub type PlaceNumber = Int where 0 <= it < place_count
 pub type Label = Int where 0 <= it < 6  // With so few call numbers, many are equal.
 pub type Spot = Int where 0 <= it < 14
 
-// A place on a shelf, which is after that many books.
+// A spot on a shelf, which is after that many books.
 pub data At { shelf: ShelfNumber, spot: Spot }
 
-// The desk keeps a book that's given no place, as on the returns trolley.
+// The desk keeps a book that's given no spot, as on the returns trolley.
 pub type Event =
   | lend(BookNumber)
   | bring_back(BookNumber, At?)
@@ -42,17 +42,17 @@ pub type Event =
   | end_sweep
   | swap_scanners  // She puts down one scanner, with its sweep unfinished, and picks up the other.
   | sweep(At, Spot)
-  | set_aside(BookNumber, PileNumber)
-  | bring_back_to(BookNumber, PileNumber)
-  | leave_in(BookNumber, PileNumber)  // A reader does this unseen.
-  | shelve(PileNumber, Spot)          // She shelves the first book of its list that she can find.
-  | check_in_pile(PileNumber)
-  | add_pile(PileNumber)
-  | remove_pile(PileNumber)
+  | set_aside(BookNumber, PlaceNumber)
+  | bring_back_to(BookNumber, PlaceNumber)
+  | leave_in(BookNumber, PlaceNumber)  // A reader does this unseen.
+  | shelve(PlaceNumber, Spot)          // She shelves the first book of its list that she can find.
+  | check_in_place(PlaceNumber)
+  | add_place(PlaceNumber)
+  | remove_place(PlaceNumber)
   // Each of these has a scanner of its own, and reads all that's there.
-  | begin_pile_sweep(PileNumber)
-  | read_piles_again
-  | end_pile_sweep(PileNumber, Bool)  // This ends the pile's newest sweep, or else its oldest.
+  | begin_place_sweep(PlaceNumber)
+  | read_places_again
+  | end_place_sweep(PlaceNumber, Bool)  // This ends the place's newest sweep, or else its oldest.
 
 pub data Copy {
   label: Int?,  // This is none if it isn't in the catalog.
@@ -65,18 +65,18 @@ pub data Copy {
   moved_at: Int = -1,        // when a reader or the librarian did
   cleared_at: Int = -1,      // when the shelf that it was last read on was removed
   is_as_read: Bool = false,  // It hasn't moved since a read that counts, on a shelf that's in use.
-  aside_in: Int? = none,     // the pile that the server should have it in
+  aside_in: Int? = none,     // the place that the server should have it in
   aside_since: Int = 0,
-  left_at: Int = 0,  // when a pile that it was aside in was swept without it, or removed
+  left_at: Int = 0,  // when a place that it was aside in was swept without it, or removed
   checked_in_at: Int = 0,
-  is_as_put: Bool = false,  // It hasn't moved since the desk put it in a pile that's in use.
+  is_as_put: Bool = false,  // It hasn't moved since the desk put it in a place that's in use.
 }
 
-// A place stays when its book leaves, so that each part of a shelf keeps the time it was swept.
-data Place { mark: Mark?, swept_at: Int = -1 }  // The time is for the part to its left.
+// A slot stays when its book leaves, so that each part of a shelf keeps the time it was swept.
+data Slot { mark: Mark?, swept_at: Int = -1 }  // The time is for the part to its left.
 
 data RealShelf {
-  places: List<Place>,
+  slots: List<Slot>,
   range: (Int, Int)? = none,
   disturbed_at: Int = 0,  // when a book was last put on it or taken unseen, or a sweep was refused
   whole_sweep_at: Int = 0,  // when it last began to be swept in one go
@@ -91,16 +91,16 @@ data Scanner {
   may_be_stale: Bool = false,
 }
 
-pub data Pile { books: List<Int> = [], is_in_use: Bool = false, reset_at: Int = 0 }
+pub data RealPlace { books: List<Int> = [], is_in_use: Bool = false, reset_at: Int = 0 }
 
-data PileScanner { pile: Int, begun_at: Int, sweep: Sweep, first_reads: Map<Int, Int> = Map() }
+data PlaceScanner { place: Int, begun_at: Int, sweep: Sweep, first_reads: Map<Int, Int> = Map() }
 
 pub type Library {
   pub readonly state: State = State(),
   pub readonly copies: List<Copy> = [],
   shelves: List<RealShelf> = [],
-  pub readonly piles: List<Pile> = [],
-  pile_scanners: List<PileScanner> = [],
+  pub readonly places: List<RealPlace> = [],
+  place_scanners: List<PlaceScanner> = [],
   scanner: Scanner? = none,
   other_scanner: Scanner? = none,
   list: List<(Int, Text)> = [],  // the moves that she has yet to make, each with its shelf
@@ -119,13 +119,13 @@ pub fn Library.new() -> Library {
   var library = Library {}
   for _ in 0..shelf_count {
     library.shelves.push(RealShelf {
-      places: [Place { mark: Mark.left_end }, Place { mark: Mark.right_end }],
+      slots: [Slot { mark: Mark.left_end }, Slot { mark: Mark.right_end }],
     })
   }
 
-  for pile in 0..pile_count {
-    library.piles.push(Pile {})
-    library.live_through(:add_pile(pile))
+  for place in 0..place_count {
+    library.places.push(RealPlace {})
+    library.live_through(:add_place(place))
   }
 
   for book in 0..book_count {
@@ -144,7 +144,7 @@ pub fn Library.new() -> Library {
 // ## What's really so
 
 pub fn Library.row(self, shelf: Int) -> List<Int> {
-  @shelves[shelf].places.filter_map(place => book_of(place.mark))
+  @shelves[shelf].slots.filter_map(slot => book_of(slot.mark))
 }
 
 pub fn Library.is_in_use(self, shelf: Int) -> Bool { @shelves[shelf].range is not none }
@@ -157,7 +157,7 @@ pub fn Library.belongs(self, book: Int, shelf: Int) -> Bool {
 
 // A scanner has passed every part of the shelf at this time or later.
 pub fn Library.swept_since(self, shelf: Int) -> Int {
-  @shelves[shelf].places[1..].map(place => place.swept_at).min() else panic("it has a right end")
+  @shelves[shelf].slots[1..].map(slot => slot.swept_at).min() else panic("it has a right end")
 }
 
 // All that has happened to the shelf since its parts were swept is that the desk has taken books.
@@ -169,7 +169,7 @@ pub fn Library.is_as_swept(self, shelf: Int) -> Bool {
 
 // This is the one history that no server could tell from an innocent one. A sweep began or ended
 // with two books that had both been moved, and not just by the librarian, so it may have been
-// joined to their old place. It lasts until the shelf is swept in one go.
+// joined to their old spot. It lasts until the shelf is swept in one go.
 pub fn Library.is_join_fooled(self, shelf: Int) -> Bool { @shelves[shelf].is_join_fooled }
 
 // ## What the server says
@@ -184,8 +184,8 @@ pub fn Library.called_missing(self) -> List<Int> {
 
 pub fn Library.report(self, shelf: Int) -> List<Text> { reports.run(@state, :report("{shelf}")) }
 
-pub fn Library.shelving_list(self, pile: Int) -> List<Text> {
-  reports.run(@state, :report("p{pile}"))
+pub fn Library.shelving_list(self, place: Int) -> List<Text> {
+  reports.run(@state, :report("p{place}"))
 }
 
 pub fn Library.moves(self, shelf: Int) -> List<Text> {
@@ -265,7 +265,7 @@ pub fn Library.live_through(edit self, event: Event) {
       @state.put_shelf("{shelf}", samples.range("{first}", "{last}"))
     }
     :remove_shelf(shelf) => if @is_in_use(shelf) {
-      @end_pile_sweeps()  // This would put some of their reads out of date, which isn't modeled.
+      @end_place_sweeps()  // This would put some of their reads out of date, which isn't modeled.
       @rearrange()
       @shelves[shelf].range = none
       @state.remove_shelf("{shelf}")
@@ -285,68 +285,68 @@ pub fn Library.live_through(edit self, event: Event) {
 
       @end_sweep()
     }
-    :set_aside(book, pile) => if @copies[book].label is not none
+    :set_aside(book, place) => if @copies[book].label is not none
         and not @copies[book].is_lent
-        and @piles[pile].is_in_use {
-      @put(book, pile)
-      @state.set_aside("{book}", "p{pile}")
+        and @places[place].is_in_use {
+      @put(book, place)
+      @state.set_aside("{book}", "p{place}")
     }
-    :bring_back_to(book, pile) => if @copies[book].label is not none {
-      if @piles[pile].is_in_use { @put(book, pile) } else { @at_desk(book, none) }
+    :bring_back_to(book, place) => if @copies[book].label is not none {
+      if @places[place].is_in_use { @put(book, place) } else { @at_desk(book, none) }
       @copies[book].is_lent = false
-      expect @state.take_back_to("{book}", "p{pile}") == @piles[pile].is_in_use
+      expect @state.take_back_to("{book}", "p{place}") == @places[place].is_in_use
     }
-    :leave_in(book, pile) => {
+    :leave_in(book, place) => {
       @take_unseen(book)
-      @piles[pile].books.push(book)
+      @places[place].books.push(book)
       @copies[book].misplaced_at = @now
     }
-    :shelve(pile, spot) => if @piles[pile].is_in_use { @shelve(pile, spot) }
-    :check_in_pile(pile) => if @piles[pile].is_in_use {
-      for book in @check_in("p{pile}") { expect @copies[book].aside_in == pile }
+    :shelve(place, spot) => if @places[place].is_in_use { @shelve(place, spot) }
+    :check_in_place(place) => if @places[place].is_in_use {
+      for book in @check_in("p{place}") { expect @copies[book].aside_in == place }
     }
-    :add_pile(pile) => {
-      @piles[pile].is_in_use = true
-      @state.put_place("p{pile}")
+    :add_place(place) => {
+      @places[place].is_in_use = true
+      @state.put_place("p{place}")
     }
-    :remove_pile(pile) => if @piles[pile].is_in_use {
-      @piles[pile].is_in_use = false
-      @piles[pile].reset_at = @now
-      @state.remove_place("p{pile}")
+    :remove_place(place) => if @places[place].is_in_use {
+      @places[place].is_in_use = false
+      @places[place].reset_at = @now
+      @state.remove_place("p{place}")
       for book in 0..book_count {
-        if @copies[book].aside_in != pile { continue }
-        @leave_pile(book)
+        if @copies[book].aside_in != place { continue }
+        @leave_place(book)
         @copies[book].is_as_put = false
       }
     }
-    :begin_pile_sweep(pile) => if @piles[pile].is_in_use {
-      sweep = @state.begin_sweep("p{pile}")
-      @pile_scanners.push(PileScanner { pile, begun_at: @now, sweep })
-      @read_piles()
+    :begin_place_sweep(place) => if @places[place].is_in_use {
+      sweep = @state.begin_sweep("p{place}")
+      @place_scanners.push(PlaceScanner { place, begun_at: @now, sweep })
+      @read_places()
     }
-    :read_piles_again => @read_piles()
-    :end_pile_sweep(pile, is_newest) => {
+    :read_places_again => @read_places()
+    :end_place_sweep(place, is_newest) => {
       at = if is_newest {
-        @pile_scanners.find_last_where(scanner => scanner.pile == pile)
+        @place_scanners.find_last_where(scanner => scanner.place == place)
       } else {
-        @pile_scanners.find_where(scanner => scanner.pile == pile)
+        @place_scanners.find_where(scanner => scanner.place == place)
       }
 
-      if at is some(index) { @end_pile_sweep(@pile_scanners.remove(index)) }
+      if at is some(index) { @end_place_sweep(@place_scanners.remove(index)) }
     }
   }
 }
 
 pub fn Library.end_all_sweeps(edit self) {
   @end_sweeps()
-  @end_pile_sweeps()
+  @end_place_sweeps()
 }
 
 pub fn Library.scan_everything(edit self) {
   @end_all_sweeps()
-  for pile in 0..pile_count {
-    @live_through(:begin_pile_sweep(pile))
-    @end_pile_sweeps()
+  for place in 0..place_count {
+    @live_through(:begin_place_sweep(place))
+    @end_place_sweeps()
   }
 
   for shelf in 0..shelf_count { @live_through(:sweep(At { shelf, spot: 0 }, book_count)) }
@@ -382,9 +382,9 @@ fn Library.at_desk(edit self, book: Int, then: At?) {
   @account_for(book)
 }
 
-// A book that's in a pile gets its new label there.
+// A book that's in a place gets its new label there.
 fn Library.relabel(edit self, book: Int, then: At?) {
-  if not @piles.any(pile => pile.books.has(book)) { @carry(book, then) }
+  if not @places.any(place => place.books.has(book)) { @carry(book, then) }
   @account_for(book)
 }
 
@@ -421,12 +421,12 @@ pub fn Library.follow(edit self, line: Str) -> Bool {
   book = number_in(line, 1)
   if not @row(0).has(book) and not @row(1).has(book) { return false }
   @take_unseen(book)
-  place = line.split('|').list()[3]
-  if place == " no shelf" { return true }
+  destination = line.split('|').list()[3]
+  if destination == " no shelf" { return true }
 
-  left_end = At { shelf: number_in(place, 1), spot: 0 }
-  at = if place.contains(" after ") {
-    @just_after(number_in(place, 3), left_end.shelf)
+  left_end = At { shelf: number_in(destination, 1), spot: 0 }
+  at = if destination.contains(" after ") {
+    @just_after(number_in(destination, 3), left_end.shelf)
   } else {
     left_end
   }
@@ -452,19 +452,19 @@ fn Library.just_after(self, book: Int, shelf: Int) -> At? {
 fn Library.carry(edit self, book: Int, to: At?) {
   @copies[book].is_as_read = false
   @copies[book].is_as_put = false
-  for edit pile in @piles { pile.books.retain(each => each != book) }
+  for edit place in @places { place.books.retain(each => each != book) }
 
   for edit shelf in @shelves {
-    for edit place in shelf.places {
-      if place.mark == mark_of(book) { place.mark = none }
+    for edit slot in shelf.slots {
+      if slot.mark == mark_of(book) { slot.mark = none }
     }
   }
 
   at = to else return
-  index = @place_of(at) + 1
+  index = @slot_of(at) + 1
   @shelves[at.shelf].disturbed_at = @now
-  edit places = @shelves[at.shelf].places
-  places.insert(index, Place { mark: mark_of(book), swept_at: places[index].swept_at })
+  edit slots = @shelves[at.shelf].slots
+  slots.insert(index, Slot { mark: mark_of(book), swept_at: slots[index].swept_at })
   make_room(edit @scanner, at.shelf, index)
   make_room(edit @other_scanner, at.shelf, index)
 }
@@ -475,32 +475,32 @@ fn make_room(edit held: Scanner?, shelf: Int, index: Int) {
   }
 }
 
-// Returns the place of the book that's just left of the spot, or of the shelf's left end.
-fn Library.place_of(self, at: At) -> Int {
+// Returns the slot of the book that's just left of the spot, or of the shelf's left end.
+fn Library.slot_of(self, at: At) -> Int {
   book = @row(at.shelf).first_items(at.spot).last() else return 0
-  @shelves[at.shelf].places.find_where(place => place.mark == mark_of(book)) else panic("not there")
+  @shelves[at.shelf].slots.find_where(slot => slot.mark == mark_of(book)) else panic("not there")
 }
 
 fn Library.begin_sweep(edit self, at: At) {
   @end_sweep()
   if not @is_in_use(at.shelf) { return }
-  @scanner = Scanner { shelf: at.shelf, at: @place_of(at), sweep: @state.begin_sweep("{at.shelf}") }
+  @scanner = Scanner { shelf: at.shelf, at: @slot_of(at), sweep: @state.begin_sweep("{at.shelf}") }
   @read_here()
 }
 
 fn Library.read_next(edit self) {
   loop {
     edit scanner = @scanner else return
-    edit place = @shelves[scanner.shelf].places.get(scanner.at + 1) else return
+    edit slot = @shelves[scanner.shelf].slots.get(scanner.at + 1) else return
     scanner.at += 1
-    place.swept_at = @now
-    if place.mark is not none { return @read_here() }
+    slot.swept_at = @now
+    if slot.mark is not none { return @read_here() }
   }
 }
 
 fn Library.read_here(edit self) {
   edit scanner = @scanner else return
-  mark = @shelves[scanner.shelf].places[scanner.at].mark else panic("an empty place")
+  mark = @shelves[scanner.shelf].slots[scanner.at].mark else panic("an empty slot")
   scanner.sweep.add_read(@state.read_of(mark))
   scanner.reads.push((mark, @now))
 }
@@ -588,51 +588,51 @@ fn Library.is_moved_pair(self, marks: [Mark], shelf: Int) -> Bool {
   pair.count(each => each.moved_at >= since) == 2 and pair.any(each => each.misplaced_at >= since)
 }
 
-// ## Piles
+// ## Places
 
-fn Library.put(edit self, book: Int, pile: Int) {
+fn Library.put(edit self, book: Int, place: Int) {
   @at_desk(book, none)
-  @piles[pile].books.push(book)
-  @copies[book].aside_in = pile
+  @places[place].books.push(book)
+  @copies[book].aside_in = place
   @copies[book].aside_since = @now
   @copies[book].is_as_put = true
 }
 
-fn Library.leave_pile(edit self, book: Int) {
+fn Library.leave_place(edit self, book: Int) {
   @copies[book].aside_in = none
   @copies[book].left_at = @now
 }
 
-fn Library.shelve(edit self, pile: Int, spot: Spot) {
-  for line in @shelving_list(pile) {
+fn Library.shelve(edit self, place: Int, spot: Spot) {
+  for line in @shelving_list(place) {
     (_, some(shelf)) = line.cut_text(" | for ") else continue
     book = number_in(line, 1)
-    if not @piles[pile].books.has(book) { continue }
+    if not @places[place].books.has(book) { continue }
     @take_unseen(book)
     return @carry(book, At { shelf: number_in(shelf, 0), spot })
   }
 }
 
-fn Library.read_piles(edit self) {
-  for edit scanner in @pile_scanners {
-    for book in @piles[scanner.pile].books {
+fn Library.read_places(edit self) {
+  for edit scanner in @place_scanners {
+    for book in @places[scanner.place].books {
       scanner.sweep.add_read(@state.read_of(mark_of(book)))
       if not scanner.first_reads.has(book) { scanner.first_reads[book] = @now }
     }
   }
 }
 
-fn Library.end_pile_sweeps(edit self) {
-  while @pile_scanners.pop() is some(scanner) {
+fn Library.end_place_sweeps(edit self) {
+  while @place_scanners.pop() is some(scanner) {
     @now += 1
-    @end_pile_sweep(scanner)
+    @end_place_sweep(scanner)
   }
 }
 
-fn Library.end_pile_sweep(edit self, scanner: PileScanner) {
-  if @piles[scanner.pile].reset_at > scanner.begun_at {
+fn Library.end_place_sweep(edit self, scanner: PlaceScanner) {
+  if @places[scanner.place].reset_at > scanner.begun_at {
     var draft = copy @state
-    if @piles[scanner.pile].is_in_use {
+    if @places[scanner.place].is_in_use {
       expect draft.finish_place_sweep(scanner.sweep) fails :stale
     } else {
       expect draft.finish_place_sweep(scanner.sweep) fails :no_place
@@ -642,7 +642,7 @@ fn Library.end_pile_sweep(edit self, scanner: PileScanner) {
   }
 
   @state.finish_place_sweep(scanner.sweep)
-  @piles[scanner.pile].reset_at = @now
+  @places[scanner.place].reset_at = @now
   for book in 0..book_count {
     real = @copies[book]
     if scanner.first_reads.get(book) is some(at) {
@@ -652,7 +652,7 @@ fn Library.end_pile_sweep(edit self, scanner: PileScanner) {
         ..@copies[book],
         accounted_at: at,
         is_as_read: false,
-        aside_in: scanner.pile,
+        aside_in: scanner.place,
         aside_since: @now,
       }
 
@@ -660,8 +660,8 @@ fn Library.end_pile_sweep(edit self, scanner: PileScanner) {
       for shelf in 0..shelf_count {
         if @row(shelf).has(book) { @shelves[shelf].disturbed_at = @now }
       }
-    } else if real.aside_in == scanner.pile and real.aside_since < scanner.begun_at {
-      @leave_pile(book)
+    } else if real.aside_in == scanner.place and real.aside_since < scanner.begun_at {
+      @leave_place(book)
     }
   }
 }

@@ -2,7 +2,7 @@
 import random
 import ./histories
 import ./library {
-  book_count, pile_count, shelf_count, At, BookNumber, Event, Label, Library, ShelfNumber, Spot,
+  book_count, place_count, shelf_count, At, BookNumber, Event, Label, Library, ShelfNumber, Spot,
 }
 
 fn expect_no_false_alarm(town: Library) {
@@ -28,8 +28,8 @@ fn expect_found_where_read(town: Library) {
       expect real.read_on is some(shelf) and line.ends_with("on {shelf}")
     }
 
-    if real.aside_in is some(pile) and not real.is_lent {
-      expect line.starts_with("aside") and line.ends_with("at p{pile}")
+    if real.aside_in is some(place) and not real.is_lent {
+      expect line.starts_with("aside") and line.ends_with("at p{place}")
     } else {
       expect not line.starts_with("aside") and not real.is_as_put
     }
@@ -61,16 +61,16 @@ fn expect_each_book_once(town: Library) {
 
 fn expect_right_shelving_lists(town: Library) {
   var heads = List<Text>()
-  for pile in 0..pile_count {
-    if not town.piles[pile].is_in_use { continue }
+  for place in 0..place_count {
+    if not town.places[place].is_in_use { continue }
     inside =
-      List.filled_by(book_count, book => book).filter(book => town.copies[book].aside_in == pile)
+      List.filled_by(book_count, book => book).filter(book => town.copies[book].aside_in == place)
     aside = inside
       .filter(book => not town.copies[book].is_lent)
       .sorted_by(book => (town.copies[book].label else panic("not cataloged"), "{book}"))
-    heads.push("place p{pile} | {aside.size}")
+    heads.push("place p{place} | {aside.size}")
 
-    lines = town.shelving_list(pile)
+    lines = town.shelving_list(place)
     expect lines[0] == heads.last()
     for at, book in aside {
       line = lines[1 + at]
@@ -155,7 +155,7 @@ fn checked(events: [Event]) -> Library {
 
 fn is_really_missing(town: Library, book: Int) -> Bool {
   not town.copies[book].is_lent
-    and not town.piles.any(pile => pile.is_in_use and pile.books.has(book))
+    and not town.places.any(place => place.is_in_use and place.books.has(book))
     and (any shelf in 0..shelf_count { town.belongs(book, shelf) })
     and not any shelf in 0..shelf_count { town.is_in_use(shelf) and town.row(shelf).has(book) }
 }
@@ -190,7 +190,7 @@ test "every report is right in a long history that's mostly sweeps" (seed: u64) 
 test "every report is right while books are set aside and shelved, and places are swept" (
   seed: u64,
 ) {
-  expect_two_scans_find_the_missing(checked(histories.long_history_with_piles(seed)))
+  expect_two_scans_find_the_missing(checked(histories.long_history_with_places(seed)))
 }
 
 test "every report is right while readers leave lent books about, and she checks them in" (
@@ -204,8 +204,8 @@ test "every report is right in the histories that once lost a slow sweep's read"
     checked(
       each(
         histories.long_history(13_287),
-        histories.long_history_with_piles(3_632),
-        histories.long_history_with_piles(16_117),
+        histories.long_history_with_places(3_632),
+        histories.long_history_with_places(16_117),
       )
     )
   )
@@ -488,13 +488,13 @@ test "once books are checked in, it's as if they had never been on loan" (
   }
 
   scanning: List<Event> = [
-    :begin_pile_sweep(0),
-    :end_pile_sweep(0, true),
-    :check_in_pile(0),
+    :begin_place_sweep(0),
+    :end_place_sweep(0, true),
+    :check_in_place(0),
     :sweep(At { shelf, spot: 0 }, book_count),
     :check_in(shelf),
   ]
-  for done, event in scanning + histories.long_history_with_piles(seed)[..100] {
+  for done, event in scanning + histories.long_history_with_places(seed)[..100] {
     town.live_through(event)
     twin.live_through(event)
     if done < scanning.size - 1 { continue }

@@ -41,7 +41,7 @@ def sweep(shelf, books):
     return [f"SWEEP s{shelf}", "[", *map(book, books), "]", "DONE"]
 
 
-def pile(place):
+def books_for(place):
     """Returns the books for a place, each from a different shelf."""
     return range(place, BOOKS, BOOKS // PER_PLACE)
 
@@ -99,10 +99,10 @@ with server():
         assert talk([f"RETURN {book(0)}"]) == ["OK"]
         assert talk([f"PLACE p{p:02}" for p in range(PLACES + 1)]) == ["OK"] * PLACES + ["ERR full"]
         for p in range(PLACES):
-            assert talk(sweep_place(p, reversed(pile(p)))) == ["OK", "OK scanned"]
+            assert talk(sweep_place(p, reversed(books_for(p)))) == ["OK", "OK scanned"]
 
     with timed("a put and a return to a full place"):
-        extra, inside = book(BOOKS - 1), book(pile(0)[-1])
+        extra, inside = book(BOOKS - 1), book(books_for(0)[-1])
         replies = talk([f"PUT {extra} p00", f"RETURN {extra} p00", f"PUT {inside} p00"])
         assert replies == ["ERR full", "OK unplaced", "OK"]
 
@@ -112,7 +112,7 @@ with server() as process:
 
     with timed("a full shelving list"):
         assert talk([f"SHELF s0 0 | {PER_SHELF - 1}"]) == ["OK"]
-        here = [f"here {entry(n)} | for s{n // PER_SHELF}" for n in pile(1)]
+        here = [f"here {entry(n)} | for s{n // PER_SHELF}" for n in books_for(1)]
         assert talk(["REPORT p01"])[2:] == here
 
     with timed("a full place emptied, and another removed"):
