@@ -2,9 +2,12 @@
 // it's checked once, where it's read from a request or from the disk.
 
 pub type BookId = Text where is_name(it) and it != "DONE"  // That word ends a sweep.
-pub type ShelfName = Text where is_name(it)
-pub type PlaceName = ShelfName  // No shelf and place have the same one.
 pub type Title = Text where is_title(it)
+
+// A location is a shelf or a place, and no two have the same name.
+pub type LocationName = Text where is_name(it)
+pub type ShelfName = LocationName
+pub type PlaceName = LocationName
 
 // A count of the events so far, which puts loans, returns and sweeps in order whatever the clock
 // says.

@@ -1,10 +1,10 @@
 // Parses a line into a request. README.md describes the protocol.
 import ./call_numbers { CallNumber, Range }
-import ./names { BookId, PlaceName, ShelfName, Title }
+import ./names { BookId, LocationName, PlaceName, ShelfName, Title }
 import ./rejection { Rejection }
 import ./stretches { Mark }
 
-pub type Request = command(Command) | query(Query) | sweep(ShelfName)
+pub type Request = command(Command) | query(Query) | sweep(LocationName)
 
 pub type Command =
   | put_book(BookId, CallNumber, Title)
@@ -12,13 +12,13 @@ pub type Command =
   | lend(BookId)
   | take_back(BookId)
   | take_back_to(BookId, PlaceName)
-  | check_in(ShelfName)  // a shelf or a place
+  | check_in(LocationName)
   | set_aside(BookId, PlaceName)
   | put_shelf(ShelfName, Range)
   | put_place(PlaceName)
-  | remove(ShelfName)  // a shelf or a place
+  | remove(LocationName)
 
-pub type Query = find(BookId) | shelves | places | missing | report(ShelfName)
+pub type Query = find(BookId) | shelves | places | missing | report(LocationName)
 
 pub fn parse(line: [u8]) -> Request {
   (verb, rest) = line.trim().cut(' ')
@@ -31,24 +31,24 @@ pub fn parse(line: [u8]) -> Request {
     "WITHDRAW" => :command(:withdraw(book_id(arguments)))
     "LOAN" => :command(:lend(book_id(arguments)))
     "RETURN" => match arguments.cut(' ') {
-      (id, some(place)) => :command(:take_back_to(book_id(id), place_name(place)))
+      (id, some(place)) => :command(:take_back_to(book_id(id), location_name(place)))
       (id, none) => :command(:take_back(book_id(id)))
     }
-    "CHECKIN" => :command(:check_in(shelf_name(arguments)))
+    "CHECKIN" => :command(:check_in(location_name(arguments)))
     "PUT" => {
       (id, some(place)) = arguments.cut(' ') else fail Rejection.bad
-      :command(:set_aside(book_id(id), place_name(place)))
+      :command(:set_aside(book_id(id), location_name(place)))
     }
     "SHELF" => {
       (name, first, last) = three_fields(arguments)
       range = Range.of(call_number(first), call_number(last)) else fail Rejection.bad
-      :command(:put_shelf(shelf_name(name), range))
+      :command(:put_shelf(location_name(name), range))
     }
-    "PLACE" => :command(:put_place(place_name(arguments)))
-    "REMOVE" => :command(:remove(shelf_name(arguments)))
-    "SWEEP" => :sweep(shelf_name(arguments))
+    "PLACE" => :command(:put_place(location_name(arguments)))
+    "REMOVE" => :command(:remove(location_name(arguments)))
+    "SWEEP" => :sweep(location_name(arguments))
     "FIND" => :query(:find(book_id(arguments)))
-    "REPORT" => :query(:report(shelf_name(arguments)))
+    "REPORT" => :query(:report(location_name(arguments)))
     "MISSING" => if arguments.is_empty() { :query(:missing) } else { fail Rejection.bad }
     "SHELVES" => if arguments.is_empty() { :query(:shelves) } else { fail Rejection.bad }
     "PLACES" => if arguments.is_empty() { :query(:places) } else { fail Rejection.bad }
@@ -79,9 +79,9 @@ fn text(field: [u8]) -> Str { field.trim().utf8() else fail Rejection.bad }
 
 fn book_id(field: [u8]) -> BookId { BookId.of(text(field)) else fail Rejection.bad }
 
-fn shelf_name(field: [u8]) -> ShelfName { ShelfName.of(text(field)) else fail Rejection.bad }
-
-fn place_name(field: [u8]) -> PlaceName { shelf_name(field) }
+fn location_name(field: [u8]) -> LocationName {
+  LocationName.of(text(field)) else fail Rejection.bad
+}
 
 fn book_title(field: [u8]) -> Title { Title.of(text(field)) else fail Rejection.bad }
 

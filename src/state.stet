@@ -7,7 +7,7 @@ import server/store
 import ./books { Book, Departure, Placement, Sighting }
 import ./call_numbers { CallNumber, Range }
 import ./moves { Entry, Move, Plan }
-import ./names { BookId, PlaceName, ShelfName, Tick, Title }
+import ./names { BookId, LocationName, PlaceName, ShelfName, Tick, Title }
 import ./places { max_books_per_place, Place }
 import ./rejection { Rejection }
 import ./shelves { Progress, Shelf, Summary }

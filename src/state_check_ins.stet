@@ -2,7 +2,7 @@
 part of state
 
 // The book is on loan, and would otherwise be found on that shelf or aside in that place.
-pub spec fn State.awaits_check_in(self, name: ShelfName, id: BookId) -> Bool {
+pub spec fn State.awaits_check_in(self, name: LocationName, id: BookId) -> Bool {
   @is_lent(id)
     and if @places.row(name) is some(place) {
       place.marks.has(:book(id)) and @place_of(id) == name
@@ -22,7 +22,7 @@ spec fn State.has_just_checked_in(self, earlier: State, id: BookId) -> Bool {
 }
 
 // Returns how many loans it ended.
-pub fn State.check_in(edit self, name: ShelfName) -> Size {
+pub fn State.check_in(edit self, name: LocationName) -> Size {
   claim succeeds == ((old @places).row(name) is not none or (old @shelves).row(name) is not none)
   claim identical(@shelves, old @shelves) and identical(@places, old @places)
 

@@ -27,7 +27,7 @@ spec fn State.has_sound_places(self) -> Bool {
     if @books.row(id) is some(book) and book.placement is some(aside) {
       @places.row(aside.place) is not none and book.sighting is none
     }
-  }) and every name: PlaceName { @places.row(name) is none or @shelves.row(name) is none }
+  }) and every name: LocationName { @places.row(name) is none or @shelves.row(name) is none }
 }
 
 pub proof fn new_state_is_valid() { claim State {}.is_valid() }

@@ -1,7 +1,7 @@
 // Saves a sweep, and brings the records of the books up to date with it.
 part of state
 
-pub fn State.begin_sweep(self, name: ShelfName) -> Sweep {
+pub fn State.begin_sweep(self, name: LocationName) -> Sweep {
   if @places.has(name) { return Sweep.of_place(name, @clock) }
   if not @shelves.has(name) { fail Rejection.no_shelf }
   Sweep(name, @clock)

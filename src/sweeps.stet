@@ -1,5 +1,5 @@
 // A sweep that a scanner is sending. It's kept with its connection until it's done.
-import ./names { PlaceName, ShelfName, Tick }
+import ./names { LocationName, PlaceName, ShelfName, Tick }
 import ./places { max_books_per_place }
 import ./rejection { Rejection }
 import ./stretches { Mark }
@@ -13,7 +13,7 @@ pub data Read {
 }
 
 pub type Sweep {
-  pub readonly name: ShelfName,
+  pub readonly name: LocationName,
   pub readonly is_of_place: Bool = false,  // Otherwise it's of a shelf.
   pub readonly begun_at: Tick,
   pub readonly reads: List<Read> = [],

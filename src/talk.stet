@@ -106,8 +106,8 @@ fn respond(edit session: Session, line: [u8]) -> Text? {
   }
 
   match protocol.parse(line) {
-    :sweep(shelf) => {
-      session = :sweeping(database.state().begin_sweep(shelf))
+    :sweep(name) => {
+      session = :sweeping(database.state().begin_sweep(name))
       "OK"
     }
     :query(query) => {
