@@ -1,6 +1,6 @@
 // What's known about one copy of a book.
 import ./call_numbers { CallNumber, Range }
-import ./names { PlaceName, ShelfName, Tick, Title }
+import ./names { Location, PlaceName, ShelfName, Tick, Title }
 
 // The book was read on this shelf, and nothing since has shown that it left.
 pub data Sighting {
@@ -116,18 +116,20 @@ pub fn Book.check_in(edit self, now: Tick) {
 fn Book.has_news_since(self, read_at: Tick) -> Bool { @accounted_at > read_at }
 
 // Records a read that was made at `read_at`, in a sweep that's now done.
-pub fn Book.record_read(edit self, shelf: ShelfName, read_at: Tick, now: Tick) {
+pub fn Book.record_read(edit self, location: Location, read_at: Tick, now: Tick) {
   if @has_news_since(read_at) { return }
-  @sighting = Sighting { shelf, has_crossed_range: @is_on(shelf) and @has_crossed_range() }
-  @placement = none
-  @accounted_at = now
-}
 
-// The same, for a sweep of a place.
-pub fn Book.record_read_at_place(edit self, place: PlaceName, read_at: Tick, now: Tick) {
-  if @has_news_since(read_at) { return }
-  @take_off_shelf(now)
-  @placement = Placement { place, at: now }
+  @accounted_at = now
+  match location {
+    :shelf(shelf) => {
+      @sighting = Sighting { shelf, has_crossed_range: @is_on(shelf) and @has_crossed_range() }
+      @placement = none
+    }
+    :place(place) => {
+      @sighting = none
+      @placement = Placement { place, at: now }
+    }
+  }
 }
 
 // Records that it's out of order where it was last read.

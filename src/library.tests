@@ -633,15 +633,15 @@ fn Library.end_place_sweep(edit self, scanner: PlaceScanner) {
   if @places[scanner.place].reset_at > scanner.begun_at {
     var draft = copy @state
     if @places[scanner.place].is_in_use {
-      expect draft.finish_place_sweep(scanner.sweep) fails :stale
+      expect draft.finish_sweep(scanner.sweep) fails :stale
     } else {
-      expect draft.finish_place_sweep(scanner.sweep) fails :no_place
+      expect draft.finish_sweep(scanner.sweep) fails :no_place
     }
 
     return
   }
 
-  @state.finish_place_sweep(scanner.sweep)
+  expect @state.finish_sweep(scanner.sweep) is :scanned
   @places[scanner.place].reset_at = @now
   for book in 0..book_count {
     real = @copies[book]

@@ -8,6 +8,7 @@ pub type Title = Text where is_title(it)
 pub type LocationName = Text where is_name(it)
 pub type ShelfName = LocationName
 pub type PlaceName = LocationName
+pub type Location = shelf(ShelfName) | place(PlaceName)
 
 // A count of the events so far, which puts loans, returns and sweeps in order whatever the clock
 // says.

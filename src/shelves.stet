@@ -3,6 +3,8 @@ import ./call_numbers { Range }
 import ./names { ShelfName, Tick }
 import ./stretches { Mark, Stretch }
 
+pub const max_books_per_shelf = 1_000
+
 pub data Shelf {
   range: Range,
   stretches: List<Stretch> = [],

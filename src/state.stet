@@ -7,12 +7,12 @@ import server/store
 import ./books { Book, Departure, Placement, Sighting }
 import ./call_numbers { CallNumber, Range }
 import ./moves { Entry, Move, Plan }
-import ./names { BookId, LocationName, PlaceName, ShelfName, Tick, Title }
+import ./names { BookId, Location, LocationName, PlaceName, ShelfName, Tick, Title }
 import ./places { max_books_per_place, Place }
 import ./rejection { Rejection }
-import ./shelves { Progress, Shelf, Summary }
+import ./shelves { max_books_per_shelf, Progress, Shelf, Summary }
 import ./stretches { Mark, Stretch }
-import ./sweeps { max_books_per_shelf, Read, Sweep }
+import ./sweeps { Read, Sweep }
 
 const max_books = 200_000
 const max_shelves = 5_000

@@ -80,7 +80,7 @@ test "only a check-in ends a loan and leaves the book where it was read, and tha
     before,
     (state, now) => expect state.books.update("lent", book => {
       book.check_in(if fault == "undated" { now - 1 } else { now })
-      if fault == "moved" { book.record_read("B", now, now) }
+      if fault == "moved" { book.record_read(:shelf("B"), now, now) }
       if fault == "relabeled" { book.call_number = call_number("101") }
     }),
   ) == if fault == "none" { none } else { rule }
@@ -91,7 +91,7 @@ test "only a check-in ends a loan and leaves the book where it was read, and tha
 
 test "a read is dated" {
   id = each("lent", "shelved")
-  expect broken_by_book(id, (book, now) => book.record_read("B", now, now)) is none
+  expect broken_by_book(id, (book, now) => book.record_read(:shelf("B"), now, now)) is none
   expect broken_by_book(id, (book, _) => { book.sighting = books.Sighting { shelf: "B" } })
     == "a book that's newly found on a shelf is there as of now"
 }

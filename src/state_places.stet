@@ -127,58 +127,58 @@ pub fn State.take_back_to(edit self, id: BookId, name: PlaceName) -> Bool {
 }
 
 // The book was in the place before the sweep began, and the sweep didn't read it.
-spec fn State.is_gone_in(self, sweep: Sweep, id: BookId) -> Bool {
+spec fn State.is_gone_in(self, name: PlaceName, sweep: Sweep, id: BookId) -> Bool {
   @books.row(id)?.placement is some(aside)
-    and aside.place == sweep.name
+    and aside.place == name
     and aside.at <= sweep.begun_at
     and not sweep.reads.any(each => each.mark == :book(id))
 }
 
 // A sweep of a place covers all of it.
-pub fn State.finish_place_sweep(edit self, sweep: Sweep) {
-  require sweep.is_of_place, sweep.begun_at <= @clock
+fn State.finish_place_sweep(edit self, name: PlaceName, sweep: Sweep) {
+  require sweep.begun_at <= @clock
 
   claim identical(@shelves, old @shelves)
 
   // It only counts if it began after the last one ended, and no other that's under way will.
   claim if succeeds {
     @clock == old @clock + 1
-      and (old @places).row(sweep.name) is some(was)
+      and (old @places).row(name) is some(was)
       and sweep.begun_at >= was.reset_at
-      and @places.row(sweep.name)?.reset_at == @clock
+      and @places.row(name)?.reset_at == @clock
   }
 
   // Each book with a read that's still current is now there. One that was there all along and
   // wasn't read has left. No other book's loan, place or shelf changes.
   claim if succeeds {
     every id: BookId {
-      if (old self).is_gone_in(sweep, id) {
+      if (old self).is_gone_in(name, sweep, id) {
         @has_just_left(old self, id)
       } else {
-        @has_recorded(old self, sweep, sweep.reads, id)
+        @has_recorded(old self, :place(name), sweep.reads, id)
       }
     }
   }
 
   claim if succeeds and (old self).is_valid() { @is_valid() }
 
-  place = @places.get(sweep.name) else fail Rejection.no_place
+  place = @places.get(name) else fail Rejection.no_place
   if sweep.begun_at < place.reset_at { fail Rejection.stale }
 
-  @record_reads(sweep)
-  @end_placements_outside(sweep)
-  if @books.count_by(it => it.place, sweep.name) > max_books_per_place { fail Rejection.full }
+  @record_reads(:place(name), sweep.reads)
+  @end_placements_outside(name, sweep)
+  if @books.count_by(it => it.place, name) > max_books_per_place { fail Rejection.full }
 
-  marks = sweep.marks().filter(mark => @is_still_at(sweep.name, mark))
-  @places.put(sweep.name, Place { marks, reset_at: @clock })
+  marks = sweep.marks().filter(mark => @is_still_at(name, mark))
+  @places.put(name, Place { marks, reset_at: @clock })
 }
 
 // A book that's still there after an out-of-date read has only been relabeled, or put there again,
 // so any read keeps it. One that was put there during the sweep may be behind the scanner.
-fn State.end_placements_outside(edit self, sweep: Sweep) {
+fn State.end_placements_outside(edit self, name: PlaceName, sweep: Sweep) {
   claim @clock == old @clock and identical(@shelves, old @shelves)
   claim every id: BookId {
-    if (old self).is_gone_in(sweep, id) {
+    if (old self).is_gone_in(name, sweep, id) {
       @has_just_left(old self, id)
     } else {
       @books.row(id) == (old @books).row(id)
@@ -187,10 +187,10 @@ fn State.end_placements_outside(edit self, sweep: Sweep) {
 
   now = @clock
   present = Set.of(sweep.reads.map(each => each.mark))
-  ids = @ids_at(sweep.name)
+  ids = @ids_at(name)
   for done, id in ids {
     invariant every each: BookId {
-      if ids[..done].has(each) and (old self).is_gone_in(sweep, each) {
+      if ids[..done].has(each) and (old self).is_gone_in(name, sweep, each) {
         @has_just_left(old self, each)
       } else {
         @books.row(each) == (old @books).row(each)

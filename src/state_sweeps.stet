@@ -2,9 +2,9 @@
 part of state
 
 pub fn State.begin_sweep(self, name: LocationName) -> Sweep {
-  if @places.has(name) { return Sweep.of_place(name, @clock) }
+  if @places.has(name) { return Sweep(:place(name), @clock) }
   if not @shelves.has(name) { fail Rejection.no_shelf }
-  Sweep(name, @clock)
+  Sweep(:shelf(name), @clock)
 }
 
 // Returns a read that's made now.
@@ -12,14 +12,31 @@ pub fn State.read_of(self, mark: Mark) -> Read {
   Read { mark, at: @clock, is_stray: mark is :book(id) and not @books.has(id) }
 }
 
-pub fn State.finish_sweep(edit self, sweep: Sweep) -> Progress {
-  require not sweep.is_of_place, sweep.begun_at <= @clock
+pub inline fn State.finish_sweep(edit self, sweep: Sweep) -> Progress {
+  claim if succeeds {
+    match sweep.location {
+      :shelf(name) => State.finish_shelf_sweep(_, name, sweep) returned _
+      :place(name) => State.finish_place_sweep(_, name, sweep) returned _
+    }
+  }
+
+  match sweep.location {
+    :shelf(name) => @finish_shelf_sweep(name, sweep)
+    :place(name) => {
+      @finish_place_sweep(name, sweep)
+      :scanned
+    }
+  }
+}
+
+fn State.finish_shelf_sweep(edit self, name: ShelfName, sweep: Sweep) -> Progress {
+  require sweep.begun_at <= @clock
 
   // A point only counts as swept since some time if it already did, or if this sweep passed it and
   // began no earlier. A sweep doesn't count at all if the shelves were rearranged meanwhile.
   claim if succeeds {
-    (old @shelves).row(sweep.name) is some(was)
-      and @shelves.row(sweep.name) is some(now)
+    (old @shelves).row(name) is some(was)
+      and @shelves.row(name) is some(now)
       and now.range == was.range
       and sweep.begun_at >= was.reset_at
       and every point: List<Mark> {
@@ -34,11 +51,11 @@ pub fn State.finish_sweep(edit self, sweep: Sweep) -> Progress {
   // No other sweep that's under way on this shelf will count. So each one that's saved began after
   // the one before it ended, and really is the newer.
   claim if succeeds {
-    @shelves.row(sweep.name) is some(now) and now.reset_at > old @clock
+    @shelves.row(name) is some(now) and now.reset_at > old @clock
   }
 
   claim every other: ShelfName {
-    other == sweep.name or @shelves.row(other) == (old @shelves).row(other)
+    other == name or @shelves.row(other) == (old @shelves).row(other)
   }
 
   claim if succeeds {
@@ -84,18 +101,18 @@ pub fn State.finish_sweep(edit self, sweep: Sweep) -> Progress {
 
   // If she may have taken a book to another shelf, and this sweep shows it gone, no scan of any
   // other shelf counts against it unless it begins after this one has ended.
-  claim if succeeds and (old @shelves).row(sweep.name) is some(saved) {
+  claim if succeeds and (old @shelves).row(name) is some(saved) {
     every id: BookId {
       if (old @books).row(id) is some(was)
-          and was.is_on(sweep.name)
+          and was.is_on(name)
           and (was.has_crossed_range() or not saved.range.holds(was.call_number))
           and @books.row(id) is some(book) {
-        book.is_on(sweep.name) or book.departure == Departure { shelf: sweep.name, at: @clock }
+        book.is_on(name) or book.departure == Departure { shelf: name, at: @clock }
       }
     }
   }
 
-  var shelf = @shelf(sweep.name)
+  var shelf = @shelf(name)
   if sweep.begun_at < shelf.reset_at { fail Rejection.stale }
 
   marks = sweep.marks()
@@ -111,8 +128,8 @@ pub fn State.finish_sweep(edit self, sweep: Sweep) -> Progress {
   // An earlier release may have sorted the scan in another order, or saved it without ending the
   // moves that it showed were made.
   @mark_moves(shelf)
-  @end_moves(shelf, @ids_misplaced_on(sweep.name))
-  listed = @ids_misplaced_on(sweep.name)
+  @end_moves(shelf, @ids_misplaced_on(name))
+  listed = @ids_misplaced_on(name)
 
   // She was told to move these along this shelf, so they don't show where a sweep is.
   movable = Set.of(
@@ -121,13 +138,13 @@ pub fn State.finish_sweep(edit self, sweep: Sweep) -> Progress {
       .map(id => Mark.book(id))
   )
   placed = Set.of(shelf.whole()?.marks() else [])
-  @record_reads(sweep)
+  @record_reads(:shelf(name), sweep.reads)
   shelf.reset_at = @clock
   prove every id: BookId { @has_only_tracked(old self, id) }
 
   // A book that has left since it was read is gone from the earlier sweeps, so it would keep this
   // one from joining them.
-  remaining = swept.keeping(mark => @is_still_on(sweep.name, mark)) else fail Rejection.stale
+  remaining = swept.keeping(mark => @is_still_on(name, mark)) else fail Rejection.stale
   shelf.stretches = stretches.add_sweep(shelf.stretches, remaining, movable)
 
   @mark_moves(shelf)
@@ -136,7 +153,7 @@ pub fn State.finish_sweep(edit self, sweep: Sweep) -> Progress {
   @mark_misplaced(listed.keys().filter(id => not @belongs_in(id, shelf.range)))
   prove every id: BookId { @has_only_tracked(old self, id) }
   if shelf.whole() is some(whole) {
-    @end_sightings_outside(whole, shelf.range, placed, sweep)
+    @end_sightings_outside(name, whole, shelf.range, placed, sweep)
     prove every id: BookId { @has_only_tracked(old self, id) }
     @end_moves(shelf, listed)
     @end_crossings(whole)
@@ -146,10 +163,10 @@ pub fn State.finish_sweep(edit self, sweep: Sweep) -> Progress {
   }
 
   is_overfull = shelf.book_count() > max_books_per_shelf
-    or @books.count_by(it => it.shelf, sweep.name) > max_sightings_per_shelf
+    or @books.count_by(it => it.shelf, name) > max_sightings_per_shelf
   if is_overfull { fail Rejection.full }
 
-  @shelves.put(sweep.name, shelf)
+  @shelves.put(name, shelf)
   shelf.progress()
 }
 
@@ -176,7 +193,13 @@ spec fn State.is_read_in(self, reads: [Read], id: BookId) -> Bool {
     and any each in reads { each.mark == :book(id) and each.at >= book.accounted_at }
 }
 
-spec fn State.has_recorded(self, earlier: State, sweep: Sweep, reads: [Read], id: BookId) -> Bool {
+spec fn State.has_recorded(
+  self,
+  earlier: State,
+  location: Location,
+  reads: [Read],
+  id: BookId,
+) -> Bool {
   if not earlier.is_read_in(reads, id) { return @has_book_as_in(earlier, id) }
   earlier.books.row(id) is some(was)
     and @books.row(id) is some(book)
@@ -184,46 +207,49 @@ spec fn State.has_recorded(self, earlier: State, sweep: Sweep, reads: [Read], id
     and book.accounted_at == @clock
     and book.left_at == was.left_at
     and book.departure == was.departure
-    and if sweep.is_of_place {
-      book.placement == Placement { place: sweep.name, at: @clock } and book.sighting is none
-    } else {
-      book.is_on(sweep.name)
+    and match location {
+      :shelf(name) => book.is_on(name)
         and book.placement is none
-        and if was.is_on(sweep.name) and was.has_crossed_range() { book.has_crossed_range() }
+        and if was.is_on(name) and was.has_crossed_range() { book.has_crossed_range() }
+      :place(name) =>
+        book.placement == Placement { place: name, at: @clock } and book.sighting is none
     }
 }
 
-fn State.record_reads(edit self, sweep: Sweep) {
+fn State.record_reads(edit self, location: Location, reads: [Read]) {
   claim @clock == old @clock + 1 and identical(@shelves, old @shelves)
-  claim every id: BookId { @has_recorded(old self, sweep, sweep.reads, id) }
+  claim every id: BookId { @has_recorded(old self, location, reads, id) }
 
   now = @next_tick()
   var departures = Map<ShelfName, Set<BookId>>()
-  for done, each in sweep.reads {
-    invariant every id: BookId { @has_recorded(old self, sweep, sweep.reads[..done], id) }
+  for done, each in reads {
+    invariant every id: BookId { @has_recorded(old self, location, reads[..done], id) }
 
     :book(id) = each.mark else continue
     _ = @books.update(id, book => {
-      if book.sighting is some(seen) and seen.shelf != sweep.name {
+      if book.sighting is some(seen) and location != :shelf(seen.shelf) {
         departures.get_or_insert(seen.shelf, Set()).add(id)
       }
 
-      if sweep.is_of_place {
-        book.record_read_at_place(sweep.name, each.at, now)
-      } else {
-        book.record_read(sweep.name, each.at, now)
-      }
+      book.record_read(location, each.at, now)
     })
   }
 
   for name, gone in departures { @note_departures(name, gone) }
 }
 
-spec fn State.has_lost(self, earlier: State, range: Range, sweep: Sweep, id: BookId) -> Bool {
+spec fn State.has_lost(
+  self,
+  earlier: State,
+  name: ShelfName,
+  range: Range,
+  sweep: Sweep,
+  id: BookId,
+) -> Bool {
   earlier.books.row(id) is some(was)
     and @books.row(id) is some(book)
     and book.has_same_entry(was)
-    and was.is_on(sweep.name)
+    and was.is_on(name)
     and book.sighting is none
     and book.placement == was.placement
     and book.accounted_at == was.accounted_at
@@ -231,7 +257,7 @@ spec fn State.has_lost(self, earlier: State, range: Range, sweep: Sweep, id: Boo
     and (if was.is_misplaced() or was.may_be_sent_away(range) { book.left_at >= sweep.begun_at })
     and book.departure
       == if was.may_be_sent_away(range) {
-        Departure { shelf: sweep.name, at: @clock }
+        Departure { shelf: name, at: @clock }
       } else {
         was.departure
       }
@@ -242,6 +268,7 @@ spec fn State.has_lost(self, earlier: State, range: Range, sweep: Sweep, id: Boo
 // a part that was swept before it came, until all of the shelf has been swept since it was read.
 fn State.end_sightings_outside(
   edit self,
+  name: ShelfName,
   whole: Stretch,
   range: Range,
   placed: Set<Mark>,
@@ -250,16 +277,16 @@ fn State.end_sightings_outside(
   claim @clock == old @clock and identical(@shelves, old @shelves)
   claim every id: BookId {
     @has_book_as_in(old self, id)
-      or (not whole.row().has(:book(id)) and @has_lost(old self, range, sweep, id))
+      or (not whole.row().has(:book(id)) and @has_lost(old self, name, range, sweep, id))
   }
 
   now = @clock
   present = Set.of(whole.marks())
   swept_since = whole.swept_since()
-  for id in @ids_sighted_on(sweep.name) {
+  for id in @ids_sighted_on(name) {
     invariant every each: BookId {
       @books.row(each) == (old @books).row(each)
-        or (not whole.row().has(:book(each)) and @has_lost(old self, range, sweep, each))
+        or (not whole.row().has(:book(each)) and @has_lost(old self, name, range, sweep, each))
     }
 
     if present.has(:book(id)) { continue }

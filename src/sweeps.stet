@@ -1,10 +1,9 @@
 // A sweep that a scanner is sending. It's kept with its connection until it's done.
-import ./names { LocationName, PlaceName, ShelfName, Tick }
+import ./names { Location, Tick }
 import ./places { max_books_per_place }
 import ./rejection { Rejection }
+import ./shelves { max_books_per_shelf }
 import ./stretches { Mark }
-
-pub const max_books_per_shelf = 1_000
 
 pub data Read {
   mark: Mark,
@@ -13,19 +12,14 @@ pub data Read {
 }
 
 pub type Sweep {
-  pub readonly name: LocationName,
-  pub readonly is_of_place: Bool = false,  // Otherwise it's of a shelf.
+  pub readonly location: Location,
   pub readonly begun_at: Tick,
   pub readonly reads: List<Read> = [],
 }
   claim @reads.all_distinct(each => each.mark)
   claim every each in @reads { each.mark is not :stray(_) }
 
-pub fn Sweep.new(name: ShelfName, begun_at: Tick) -> Sweep { Sweep { name, begun_at } }
-
-pub fn Sweep.of_place(name: PlaceName, begun_at: Tick) -> Sweep {
-  Sweep { name, is_of_place: true, begun_at }
-}
+pub fn Sweep.new(location: Location, begun_at: Tick) -> Sweep { Sweep { location, begun_at } }
 
 pub fn Sweep.marks(self) -> List<Mark> {
   @reads.map(each => if each.mark is :book(id) and each.is_stray { :stray(id) } else { each.mark })
@@ -48,14 +42,18 @@ pub fn Sweep.add_read(edit self, latest: Read) {
 
   mark = latest.mark
   if @reads.any(each => each.mark == mark) { return }
-  if @is_of_place and mark is not :book(_) { fail Rejection.bad }  // A place has no ends.
+
+  max_books = match @location {
+    :shelf(_) => max_books_per_shelf
+    :place(_) if mark is :book(_) => max_books_per_place
+    :place(_) => fail Rejection.bad  // A place has no ends.
+  }
 
   is_past_an_end =
     @reads.last()?.mark is some(:right_end) or (mark is :left_end and @reads.size > 0)
   if is_past_an_end { fail Rejection.bad }
 
   book_count = @reads.count(each => each.mark is :book(_))
-  max_books = if @is_of_place { max_books_per_place } else { max_books_per_shelf }
   if mark is :book(_) and book_count >= max_books { fail Rejection.full }
   @reads.push(latest)
 }

@@ -1,5 +1,5 @@
 fn read_all(reads: [Mark]) -> List<Mark> {
-  var sweep = Sweep("A", 0)
+  var sweep = Sweep(:shelf("A"), 0)
   for mark in reads { sweep.add_read(Read { mark, at: 0 }) }
 
   sweep.reads.map(each => each.mark)

@@ -125,14 +125,9 @@ fn respond(edit session: Session, line: [u8]) -> Text? {
 
 fn save_sweep(sweep: Sweep) -> Progress {
   claim if succeeds { saved_state.Database.change returned _ }
-  claim if succeeds and not sweep.is_of_place { State.finish_sweep(_, sweep) returned _ }
-  claim if succeeds and sweep.is_of_place { State.finish_place_sweep(_, sweep) returned _ }
+  claim if succeeds { State.finish_sweep(_, sweep) returned _ }
 
-  database.change(rules.no_caller(), (state, _) => {
-    if not sweep.is_of_place { return state.finish_sweep(sweep) }
-    state.finish_place_sweep(sweep)
-    Progress.scanned
-  })
+  database.change(rules.no_caller(), (state, _) => state.finish_sweep(sweep))
 }
 
 fn save_command(command: Command) -> Outcome {
