@@ -1,17 +1,47 @@
 // What's known about one copy of a book.
+import server/store
 import ./call_numbers { CallNumber, Range }
 import ./names { Location, PlaceName, ShelfName, Tick, Title }
+
+// A book is listed from when its shelf's list has a move for it along that shelf, until that move
+// is over. She may move it at any time in between, even if its `move` line has gone.
+pub type MoveStatus =
+  | unlisted
+  | awaiting_read  // It's listed, and its last read can't show it back in order.
+  | awaiting_scan  // It's listed but has been read since. A whole scan will judge that read.
 
 // The book was read on this shelf, and nothing since has shown that it left.
 pub data Sighting {
   shelf: ShelfName,
-  is_misplaced: Bool = false,    // A report may have had her move it along this shelf since then.
-  needs_new_read: Bool = false,  // It's known to have been out of order at that read.
+  move_status: MoveStatus = :unlisted,
 
   // A change of the shelf's range has left it out or taken it in, and the shelf hasn't been scanned
   // with it since. So she may still have a report from when it was on the other side.
   has_crossed_range: Bool = false,
 }
+
+pub Sighting is store.Row {
+  version = 2
+  fn upgrade(take old: SightingV1) -> Sighting {
+    move_status: MoveStatus = match (old.is_misplaced, old.needs_new_read) {
+      (false, _) => :unlisted
+      (true, true) => :awaiting_read
+      (true, false) => :awaiting_scan
+    }
+
+    Sighting { shelf: old.shelf, move_status, has_crossed_range: old.has_crossed_range }
+  }
+}
+
+// Version 1 had two flags for the status, and never set the second without the first.
+data SightingV1 {
+  shelf: ShelfName,
+  is_misplaced: Bool = false,
+  needs_new_read: Bool = false,
+  has_crossed_range: Bool = false,
+}
+
+pub SightingV1 is store.Row
 
 // A sweep of this shelf, which ended at this time, showed the book gone. She may have taken it to
 // another at any moment until then.
@@ -43,15 +73,15 @@ pub spec fn Book.has_same_placement(self, other: Book) -> Bool {
   @placement == other.placement and @left_at == other.left_at and @departure == other.departure
 }
 
-// Nothing has happened to the book, except that it may have become due to be moved.
+// Nothing has happened to the book, except that it may have been listed, or come to await a read.
 pub spec fn Book.is_as_before(self, earlier: Book) -> Bool {
   @has_same_entry(earlier)
     and @accounted_at == earlier.accounted_at
     and @sighting?.shelf == earlier.sighting?.shelf
     and @has_same_placement(earlier)
     and (if earlier.has_crossed_range() { @has_crossed_range() })
-    and (if earlier.is_misplaced() { @is_misplaced() })
-    and if earlier.needs_new_read() { @needs_new_read() }
+    and (if earlier.is_listed() { @is_listed() })
+    and if earlier.move_status() is :awaiting_read { @move_status() is :awaiting_read }
 }
 
 // Its loan has ended, and it's still where a sweep read it.
@@ -72,9 +102,9 @@ pub fn Book.is_at(self, place: PlaceName) -> Bool {
   @placement is some(aside) and aside.place == place
 }
 
-pub fn Book.is_misplaced(self) -> Bool { @sighting is some(seen) and seen.is_misplaced }
+pub fn Book.move_status(self) -> MoveStatus { @sighting?.move_status else :unlisted }
 
-pub fn Book.needs_new_read(self) -> Bool { @sighting is some(seen) and seen.needs_new_read }
+pub fn Book.is_listed(self) -> Bool { @move_status() is not :unlisted }
 
 pub fn Book.has_crossed_range(self) -> Bool { @sighting is some(seen) and seen.has_crossed_range }
 
@@ -84,9 +114,9 @@ pub fn Book.may_be_sent_away(self, range: Range) -> Bool {
 }
 
 // A report may have had her move it along its shelf, which has this range. Earlier releases also
-// marked a book as misplaced just for being outside the range, and that doesn't count.
+// listed a book just for being outside the range, and that doesn't count.
 pub fn Book.may_be_moved_along(self, range: Range) -> Bool {
-  @is_misplaced() and (range.holds(@call_number) or @has_crossed_range())
+  @is_listed() and (range.holds(@call_number) or @has_crossed_range())
 }
 
 // A scan of that shelf only counts against the book if it began at this time or later.
@@ -106,7 +136,8 @@ pub fn Book.check_in(edit self, now: Tick) {
   @is_on_loan = false
   @left_at = now
 
-  // No report has had her move a lent book, though a change of range may have marked it.
+  // No report has had her move a lent book, though a change of range may have listed it in older
+  // data.
   if @sighting is some(seen) {
     @sighting = Sighting { shelf: seen.shelf, has_crossed_range: false }
   }
@@ -115,7 +146,8 @@ pub fn Book.check_in(edit self, now: Tick) {
 // A read is out of date if the desk or another scanner has had the book since.
 fn Book.has_news_since(self, read_at: Tick) -> Bool { @accounted_at > read_at }
 
-// Records a read that was made at `read_at`, in a sweep that's now done.
+// Records a read that was made at `read_at`, in a sweep that's now done. That unlists the book, so
+// the sweep has to settle its move afterward.
 pub fn Book.record_read(edit self, location: Location, read_at: Tick, now: Tick) {
   if @has_news_since(read_at) { return }
 
@@ -132,21 +164,8 @@ pub fn Book.record_read(edit self, location: Location, read_at: Tick, now: Tick)
   }
 }
 
-// Records that it's out of order where it was last read.
-pub fn Book.mark_misplaced(edit self) {
-  if edit @sighting is some(seen) {
-    seen.is_misplaced = true
-    seen.needs_new_read = true
-  }
-}
-
-// Keeps it due to be moved, until a scan of the whole shelf shows whether it was read in order.
-pub fn Book.keep_misplaced(edit self) {
-  if edit @sighting is some(seen) { seen.is_misplaced = true }
-}
-
-pub fn Book.end_move(edit self) {
-  if edit @sighting is some(seen) { seen.is_misplaced = false }
+pub fn Book.set_move_status(edit self, status: MoveStatus) {
+  if edit @sighting is some(seen) { seen.move_status = status }
 }
 
 pub fn Book.set_crossed_range(edit self, has_crossed: Bool) {
@@ -160,7 +179,7 @@ pub fn Book.record_gone(edit self, range: Range, begun_at: Tick, now: Tick) {
 
   // The librarian was told to move it, and may have done so after she last swept its proper place.
   is_sent_away = @may_be_sent_away(range)
-  if seen.is_misplaced or is_sent_away { @left_at = max(@left_at, begun_at) }
+  if @is_listed() or is_sent_away { @left_at = max(@left_at, begun_at) }
   if is_sent_away { @departure = Departure { shelf: seen.shelf, at: now } }
   @sighting = none
 }

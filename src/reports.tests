@@ -426,11 +426,11 @@ fn has_book_to_pass(town: Library, book: Int, listed: [Int]) -> Bool {
     or row[at + 1..].any(other => not listed.has(other) and other / 2 < book / 2)
 }
 
-test "a book that she may yet move stays due to be moved, whichever others leave" (seed: u64) {
+test "a book that she may yet move stays listed, whichever others leave" (seed: u64) {
   var rng = random.new(seed), town = histories.with_a_list(edit rng)
   listed = town.listed_books()
   when_listed = copy town.copies
-  var due = Set.of(listed), is_list_replaced = false
+  var still_listed = Set.of(listed), is_list_replaced = false
   for _ in 0..3 {
     for sweep in histories.pieces(town, listed, edit rng) {
       for _ in 0..rng.below(3) {
@@ -455,13 +455,13 @@ test "a book that she may yet move stays due to be moved, whichever others leave
         if real.accounted_at == earlier[book].accounted_at { continue }
         is_moved = real.moved_at > when_listed[book].moved_at
         if is_list_replaced or is_moved or not has_book_to_pass(town, book, listed) {
-          due.swap_remove(book)
+          still_listed.swap_remove(book)
         }
       }
 
-      for book in due {
+      for book in still_listed {
         known = town.state.books.get("{book}") else continue
-        expect known.is_misplaced() or known.sighting is none
+        expect known.is_listed() or known.sighting is none
       }
     }
   }

@@ -141,10 +141,10 @@ fn sweep_of_a(edit state: State, reads: Str) -> Progress {
   state.finish_sweep(sweep)
 }
 
-// A row from before there was `needs_new_read` is read with its default.
+// The first release didn't save whether a listed book had been read since, so it opens like this.
 fn list_in_older_data(edit state: State, id: BookId) {
   expect state.books.update(id, book => {
-    book.sighting = books.Sighting { shelf: "A", is_misplaced: true }
+    book.sighting = books.Sighting { shelf: "A", move_status: :awaiting_scan }
   })
 }
 
@@ -158,7 +158,7 @@ test "in older data, a move is over just if the scan has the book in order" {
   for id in ["b2", "b4", "b5"] { list_in_older_data(edit state, id) }
 
   expect sweep_of_a(edit state, "b7 b8 b9 ]") is :scanned
-  expect state.ids_misplaced_on("A") == Set.of(["b4", "b5", "b6"])
+  expect state.ids_listed_on("A") == Set.of(["b4", "b5", "b6"])
 }
 
 test "in older data, a move that's over doesn't count against the very next sweep" {

@@ -1,4 +1,4 @@
-// A shelf's move list as it is now, and the books that are still due to be moved.
+// A shelf's move list as it is now, and which of its books are listed (see books.MoveStatus).
 part of state
 
 // A book isn't in the row while it's on loan or unknown.
@@ -58,49 +58,51 @@ pub fn State.plan(self, shelf: Shelf) -> Plan {
   Plan { staying: [], moving: moves.from_other_shelves(row, shelf.range) }
 }
 
-// Remembers which books a shelf's list moves along it. The fewest moves may be different ones after
+// Lists the books that a shelf's plan moves along it. The fewest moves may be different ones after
 // a book has left, so this has to follow that too, and not only a sweep.
 fn State.mark_moves(edit self, shelf: Shelf) {
   claim @clock == old @clock and identical(@shelves, old @shelves)
   claim every id: BookId { @has_book_as_in(old self, id) }
 
   along = @plan(shelf).moving.filter(entry => shelf.range.holds(entry.call_number))
-  @mark_misplaced(along.map(entry => entry.id))
+  @await_reads(along.map(entry => entry.id))
 }
 
-fn State.mark_misplaced(edit self, ids: [BookId]) {
+// Lists these books, so that only a new read can end their moves.
+fn State.await_reads(edit self, ids: [BookId]) {
   claim @clock == old @clock and identical(@shelves, old @shelves)
   claim every id: BookId { @has_book_as_in(old self, id) }
 
-  for listed in ids {
-    if @books.get(listed) is some(known) and not known.needs_new_read() {
-      _ = @books.update(listed, book => book.mark_misplaced())
+  for each in ids {
+    if @books.get(each) is some(known) and known.move_status() is not :awaiting_read {
+      _ = @books.update(each, book => book.set_move_status(:awaiting_read))
     }
   }
 }
 
-fn State.keep_misplaced(edit self, ids: Set<BookId>) {
+// A read unlists a book. This puts back those of `listed` that were just read, for a whole scan to
+// judge.
+fn State.defer_to_whole_scan(edit self, listed: Set<BookId>) {
   claim @clock == old @clock and identical(@shelves, old @shelves)
   claim every id: BookId { @has_book_as_in(old self, id) }
 
-  for listed in ids {
-    if @books.get(listed) is some(known) and not known.is_misplaced() {
-      _ = @books.update(listed, book => book.keep_misplaced())
+  for each in listed {
+    if @books.get(each) is some(known) and not known.is_listed() {
+      _ = @books.update(each, book => book.set_move_status(:awaiting_scan))
     }
   }
 }
 
-fn State.ids_misplaced_on(self, name: ShelfName) -> Set<BookId> {
-  Set.of(@ids_sighted_on(name).filter(id => @books.get(id) is some(book) and book.is_misplaced()))
+fn State.ids_listed_on(self, name: ShelfName) -> Set<BookId> {
+  Set.of(@ids_sighted_on(name).filter(id => @books.get(id) is some(book) and book.is_listed()))
 }
 
-// The book has been read since it was listed, and it's not yet known whether that was in order.
-fn State.is_undecided(self, id: BookId) -> Bool {
-  @books.get(id) is some(book) and book.is_misplaced() and not book.needs_new_read()
+fn State.awaits_scan(self, id: BookId) -> Bool {
+  @books.get(id) is some(book) and book.move_status() is :awaiting_scan
 }
 
 spec fn State.has_ended_move(self, earlier: State, id: BookId) -> Bool {
-  earlier.is_undecided(id)
+  earlier.awaits_scan(id)
     and earlier.books.row(id) is some(was)
     and @books.row(id) is some(book)
     and book.has_same_entry(was)
@@ -118,27 +120,24 @@ fn State.end_moves(edit self, shelf: Shelf, listed: Set<BookId>) {
     @has_book_as_in(old self, id) or @has_ended_move(old self, id)
   }
 
-  undecided = listed.filter(id => @is_undecided(id))
-  if shelf.progress() is not :scanned or undecided.is_empty() { return }
+  waiting = listed.filter(id => @awaits_scan(id))
+  if shelf.progress() is not :scanned or waiting.is_empty() { return }
 
   back = moves.back_in_order(@row_on(shelf), shelf.range, listed)
-  for id in undecided {
-    _ = @books.update(id, book => if back.has(id) {
-      book.end_move()
-    } else {
-      book.mark_misplaced()
-    })
+  for id in waiting {
+    status: MoveStatus = if back.has(id) { :unlisted } else { :awaiting_read }
+    _ = @books.update(id, book => book.set_move_status(status))
   }
 }
 
-// Remembers which of a shelf's books are due to be moved, now that some others have left it.
+// Brings a shelf's listed books up to date, now that some others have left it.
 fn State.note_departures(edit self, name: ShelfName, gone: Set<BookId>) {
   claim @clock == old @clock and identical(@shelves, old @shelves)
   claim every id: BookId { @has_book_as_in(old self, id) }
 
   @mark_moves(@shelf(name))
-  listed = @ids_misplaced_on(name)
-  if not listed.any(id => @is_undecided(id)) { return }
+  listed = @ids_listed_on(name)
+  if not listed.any(id => @awaits_scan(id)) { return }
 
   // A book that's only in order without them was out of order when it was read.
   saved = @shelves.get(name) else fail Rejection.no_shelf
@@ -148,7 +147,7 @@ fn State.note_departures(edit self, name: ShelfName, gone: Set<BookId>) {
       .filter(entry => gone.has(entry.id) or @is_still_on(name, :book(entry.id)))
     after = before.filter(entry => not gone.has(entry.id))
     were_back = moves.back_in_order(before, saved.range, unsettled)
-    @mark_misplaced(moves.back_in_order(after, saved.range, listed).difference(were_back).keys())
+    @await_reads(moves.back_in_order(after, saved.range, listed).difference(were_back).keys())
   }
 }
 

@@ -84,17 +84,14 @@ fn State.finish_shelf_sweep(edit self, name: ShelfName, sweep: Sweep) -> Progres
     }
   }
 
-  // A book that was out of order at its last read stays due to be moved until it's read again, or
+  // A book that was out of order at its last read stays listed until it's read again, or
   // is shown to have gone.
   claim if succeeds {
     every id: BookId {
       if (old @books).row(id) is some(was)
-          and was.is_misplaced()
-          and was.needs_new_read()
+          and was.move_status() is :awaiting_read
           and @books.row(id) is some(book) {
-        book.is_misplaced()
-          or book.sighting is none
-          or sweep.reads.any(each => each.mark == :book(id))
+        book.is_listed() or book.sighting is none or sweep.reads.any(each => each.mark == :book(id))
       }
     }
   }
@@ -128,8 +125,8 @@ fn State.finish_shelf_sweep(edit self, name: ShelfName, sweep: Sweep) -> Progres
   // An earlier release may have sorted the scan in another order, or saved it without ending the
   // moves that it showed were made.
   @mark_moves(shelf)
-  @end_moves(shelf, @ids_misplaced_on(name))
-  listed = @ids_misplaced_on(name)
+  @end_moves(shelf, @ids_listed_on(name))
+  listed = @ids_listed_on(name)
 
   // She was told to move these along this shelf, so they don't show where a sweep is.
   movable = Set.of(
@@ -150,7 +147,7 @@ fn State.finish_shelf_sweep(edit self, name: ShelfName, sweep: Sweep) -> Progres
   @mark_moves(shelf)
 
   // No read shows a book back in order while the range leaves it out.
-  @mark_misplaced(listed.keys().filter(id => not @belongs_in(id, shelf.range)))
+  @await_reads(listed.keys().filter(id => not @belongs_in(id, shelf.range)))
   prove every id: BookId { @has_only_tracked(old self, id) }
   if shelf.whole() is some(whole) {
     @end_sightings_outside(name, whole, shelf.range, placed, sweep)
@@ -159,7 +156,7 @@ fn State.finish_shelf_sweep(edit self, name: ShelfName, sweep: Sweep) -> Progres
     @end_crossings(whole)
   } else {
     // There's no new list yet, so she may still be working through the last one.
-    @keep_misplaced(listed)
+    @defer_to_whole_scan(listed)
   }
 
   is_overfull = shelf.book_count() > max_books_per_shelf
@@ -254,7 +251,7 @@ spec fn State.has_lost(
     and book.placement == was.placement
     and book.accounted_at == was.accounted_at
     and was.left_at <= book.left_at <= max(was.left_at, sweep.begun_at)
-    and (if was.is_misplaced() or was.may_be_sent_away(range) { book.left_at >= sweep.begun_at })
+    and (if was.is_listed() or was.may_be_sent_away(range) { book.left_at >= sweep.begun_at })
     and book.departure
       == if was.may_be_sent_away(range) {
         Departure { shelf: name, at: @clock }

@@ -101,7 +101,7 @@ test "a check-in leaves a loan that was made after the read, or whose shelf was 
   })
 }
 
-test "a check-in leaves no move due for a book that's in order, whatever the range once was" {
+test "a check-in doesn't leave a book listed that's in order, whatever the range once was" {
   with_books(5, () => {
     is_lent = each(false, true)
     if is_lent { tell(["LOAN b1"]) }

@@ -14,7 +14,7 @@ fn with_two_to_move(scenario: fn()) {
 
 // The shelf is scanned, and b3 and b4 aren't on its list. But she may have moved them since they
 // were read, so a sweep that meets the scan only at them mustn't join it.
-fn expect_two_still_due() {
+fn expect_two_still_listed() {
   expect not ask("REPORT A").any(line => line.starts_with("move b3") or line.starts_with("move b4"))
   tell(["RETURN b2"])
   expect sweep("A", "[ b1 b2 b3 b4") == "OK partial"
@@ -111,7 +111,7 @@ test "a move doesn't end until the book is read again, though it no longer needs
     for n in 5..=9 { tell(["LOAN b{n}"]) }
 
     expect sweep("A", "[ b1 b2") == "OK scanned"
-    expect_two_still_due()
+    expect_two_still_listed()
   })
 }
 
@@ -128,7 +128,7 @@ test "a read out of order doesn't end a move, though the books that it had to pa
     }
 
     expect sweep("A", "[ b1 b2") == "OK scanned"
-    expect_two_still_due()
+    expect_two_still_listed()
   })
 }
 
@@ -137,6 +137,6 @@ test "a read out of order doesn't end a move, though thefts make it fewer to mov
     tell(["RETURN b10"])
     expect sweep("A", "b1 b2 b9 b3 b4 b10 ]") == "OK partial"
     expect sweep("A", "[ b1 b2") == "OK scanned"
-    expect_two_still_due()
+    expect_two_still_listed()
   })
 }
