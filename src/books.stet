@@ -58,19 +58,22 @@ pub data Book {
   accounted_at: Tick,  // The latest time when it's known to have been in the library or on loan.
   placement: Placement? = none,
 
-  // When it last left a place, or a spot that she was told to move it from, for nowhere known, or
-  // was checked in. No earlier scan counts against it. But nobody saw it then, so this doesn't put
-  // a read out of date.
-  left_at: Tick = 0,
-  departure: Departure? = none,
+  // A scan that began before this doesn't count against the book. It's brought forward when the
+  // book is checked in, and when it's shown gone from a place or from a spot that she may have
+  // moved it from. Nobody saw it then, so unlike `accounted_at`, this doesn't put a read out of
+  // date.
+  scan_cutoff: Tick = 0,
+  departure: Departure? = none,  // a further cutoff, for every shelf but the one that it left
 }
+
+pub Book is store.Row { scan_cutoff as "left_at" }
 
 pub spec fn Book.has_same_entry(self, other: Book) -> Bool {
   @call_number == other.call_number and @title == other.title and @is_on_loan == other.is_on_loan
 }
 
-pub spec fn Book.has_same_placement(self, other: Book) -> Bool {
-  @placement == other.placement and @left_at == other.left_at and @departure == other.departure
+pub spec fn Book.has_same_cutoffs(self, other: Book) -> Bool {
+  @scan_cutoff == other.scan_cutoff and @departure == other.departure
 }
 
 // Nothing has happened to the book, except that it may have been listed, or come to await a read.
@@ -78,7 +81,8 @@ pub spec fn Book.is_as_before(self, earlier: Book) -> Bool {
   @has_same_entry(earlier)
     and @accounted_at == earlier.accounted_at
     and @sighting?.shelf == earlier.sighting?.shelf
-    and @has_same_placement(earlier)
+    and @placement == earlier.placement
+    and @has_same_cutoffs(earlier)
     and (if earlier.has_crossed_range() { @has_crossed_range() })
     and (if earlier.is_listed() { @is_listed() })
     and if earlier.move_status() is :awaiting_read { @move_status() is :awaiting_read }
@@ -121,7 +125,7 @@ pub fn Book.may_be_moved_along(self, range: Range) -> Bool {
 
 // A scan of that shelf only counts against the book if it began at this time or later.
 pub fn Book.sought_since(self, shelf: ShelfName) -> Tick {
-  since = max(@accounted_at, @left_at)
+  since = max(@accounted_at, @scan_cutoff)
   if @departure is some(from) and from.shelf != shelf { max(since, from.at) } else { since }
 }
 
@@ -134,7 +138,7 @@ pub fn Book.take_off_shelf(edit self, now: Tick) {
 // Ends its loan where it was last read. As after any return, no earlier scan counts against it.
 pub fn Book.check_in(edit self, now: Tick) {
   @is_on_loan = false
-  @left_at = now
+  @scan_cutoff = now
 
   // No report has had her move a lent book, though a change of range may have listed it in older
   // data.
@@ -179,7 +183,7 @@ pub fn Book.record_gone(edit self, range: Range, begun_at: Tick, now: Tick) {
 
   // The librarian was told to move it, and may have done so after she last swept its proper place.
   is_sent_away = @may_be_sent_away(range)
-  if @is_listed() or is_sent_away { @left_at = max(@left_at, begun_at) }
+  if @is_listed() or is_sent_away { @scan_cutoff = max(@scan_cutoff, begun_at) }
   if is_sent_away { @departure = Departure { shelf: seen.shelf, at: now } }
   @sighting = none
 }
@@ -187,5 +191,5 @@ pub fn Book.record_gone(edit self, range: Range, begun_at: Tick, now: Tick) {
 // Records that it's no longer in its place, and that nobody knows where it went.
 pub fn Book.leave_place(edit self, now: Tick) {
   @placement = none
-  @left_at = now
+  @scan_cutoff = now
 }

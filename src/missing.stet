@@ -17,7 +17,7 @@ pub fn standing(book: Book, all_shelves: [Summary]) -> Standing {
   spec was_searched_for = homes.size > 0 and every home in homes {
     home.scanned_since is some(since)
       and since >= book.accounted_at
-      and since >= book.left_at
+      and since >= book.scan_cutoff
       and if book.departure is some(from) and from.shelf != home.name { since >= from.at }
   }
 

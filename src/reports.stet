@@ -20,7 +20,7 @@ spec fn may_be_called_missing(state: State, book: Book) -> Bool {
     })
     and every name: ShelfName {
       if state.shelves.row(name) is some(shelf) and shelf.range.holds(book.call_number) {
-        shelf.is_all_covered(max(book.accounted_at, book.left_at))
+        shelf.is_all_covered(max(book.accounted_at, book.scan_cutoff))
           and if book.departure is some(from) and from.shelf != name {
             shelf.is_all_covered(from.at)
           }

@@ -102,7 +102,7 @@ pub fn State.put_book(edit self, id: BookId, call_number: CallNumber, title: Tit
       and book.title == title
       and book.is_on_loan == (old self).is_lent(id)
       and (if (old @books).row(id) is some(was) {
-        book.has_same_placement(was)
+        book.placement == was.placement and book.has_same_cutoffs(was)
       } else {
         book.placement is none
       })
@@ -143,7 +143,7 @@ pub fn State.set_on_loan(edit self, id: BookId, is_on_loan: Bool) {
   claim @has_other_books_as_in(old self, id)
   claim if succeeds { @is_lent(id) == is_on_loan and @has_just_handled(id) }
   claim if succeeds {
-    @place_of(id) is none and @books.row(id)?.left_at == (old @books).row(id)?.left_at
+    @place_of(id) is none and @books.row(id)?.scan_cutoff == (old @books).row(id)?.scan_cutoff
   }
 
   claim if (old self).is_valid() { succeeds == ((old @books).row(id) is not none) }
@@ -165,7 +165,8 @@ fn State.take_off_shelf(edit self, id: BookId, now: Tick) {
       and book.has_same_entry(was)
       and book.sighting is none
       and book.accounted_at == now
-      and book.has_same_placement(was)
+      and book.placement == was.placement
+      and book.has_same_cutoffs(was)
   }
 
   claim if (old self).is_valid() { succeeds == ((old @books).row(id) is not none) }
@@ -322,7 +323,8 @@ pub fn State.remove_shelf(edit self, name: ShelfName) {
         @has_just_handled(id)
           and @books.row(id) is some(book)
           and book.has_same_entry(was)
-          and book.has_same_placement(was)
+          and book.placement == was.placement
+          and book.has_same_cutoffs(was)
       } else {
         @has_book_as_in(old self, id)
       }
@@ -341,7 +343,8 @@ pub fn State.remove_shelf(edit self, name: ShelfName) {
           and (old @books).row(each) is some(was)
           and @books.row(each) is some(book)
           and book.has_same_entry(was)
-          and book.has_same_placement(was)
+          and book.placement == was.placement
+          and book.has_same_cutoffs(was)
       } else {
         @books.row(each) == (old @books).row(each)
       }

@@ -45,8 +45,8 @@ test "a book's time never goes back, or into the future" {
   expect broken_by_book("shelved", (book, now) => { book.accounted_at = now }) is none
   expect broken_by_book("shelved", (book, now) => { book.accounted_at = now + 1 }) == rule
   expect broken_by_book("shelved", (book, _) => { book.accounted_at -= 1 }) == rule
-  expect broken_by_book("shelved", (book, now) => { book.left_at = now + 1 }) == rule
-  expect broken_by_book("shelved", (book, _) => { book.left_at -= 1 }) == rule
+  expect broken_by_book("shelved", (book, now) => { book.scan_cutoff = now + 1 }) == rule
+  expect broken_by_book("shelved", (book, _) => { book.scan_cutoff -= 1 }) == rule
 }
 
 test "what the desk does is dated, and takes the book off its shelf" {

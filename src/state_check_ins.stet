@@ -18,7 +18,7 @@ spec fn State.has_just_checked_in(self, earlier: State, id: BookId) -> Bool {
     and book.is_checked_in_from(was)
     and book.title == was.title
     and book.accounted_at == was.accounted_at
-    and book.left_at == @clock
+    and book.scan_cutoff == @clock
 }
 
 // Returns how many loans it ended.

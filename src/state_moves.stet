@@ -106,7 +106,8 @@ spec fn State.has_ended_move(self, earlier: State, id: BookId) -> Bool {
     and earlier.books.row(id) is some(was)
     and @books.row(id) is some(book)
     and book.has_same_entry(was)
-    and book.has_same_placement(was)
+    and book.placement == was.placement
+    and book.has_same_cutoffs(was)
     and book.accounted_at == was.accounted_at
     and book.has_crossed_range() == was.has_crossed_range()
     and book.sighting?.shelf == was.sighting?.shelf

@@ -19,7 +19,7 @@ spec fn State.has_just_left(self, earlier: State, id: BookId) -> Bool {
     and book.sighting?.shelf == was.sighting?.shelf
     and book.accounted_at == was.accounted_at
     and book.placement is none
-    and book.left_at == @clock
+    and book.scan_cutoff == @clock
 }
 
 pub fn State.remove_place(edit self, name: PlaceName) {
@@ -90,7 +90,7 @@ pub fn State.set_aside(edit self, id: BookId, name: PlaceName) {
       and @books.row(id) is some(book)
       and book.has_same_entry(was)
       and not book.is_on_loan
-      and book.left_at == was.left_at
+      and book.scan_cutoff == was.scan_cutoff
       and book.placement == Placement { place: name, at: @clock }
   }
 
@@ -114,7 +114,7 @@ pub fn State.take_back_to(edit self, id: BookId, name: PlaceName) -> Bool {
       and @has_just_handled(id)
       and not @is_lent(id)
       and @place_of(id) == (if result { name } else { none })
-      and @books.row(id)?.left_at == (old @books).row(id)?.left_at
+      and @books.row(id)?.scan_cutoff == (old @books).row(id)?.scan_cutoff
       and if result { @places.row(name) is not none }
   }
 

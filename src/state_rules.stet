@@ -42,7 +42,9 @@ pub State is saved_state.Stored {
       (some(earlier), some(book)) => min(earlier.accounted_at, before.clock)
           <= book.accounted_at
           <= max(earlier.accounted_at, after.clock)
-        and min(earlier.left_at, before.clock) <= book.left_at <= max(earlier.left_at, after.clock)
+        and min(earlier.scan_cutoff, before.clock)
+          <= book.scan_cutoff
+          <= max(earlier.scan_cutoff, after.clock)
       else => true
     })
 
@@ -57,7 +59,7 @@ pub State is saved_state.Stored {
         and earlier.call_number.key == book.call_number.key
       is_same
         or (book.sighting is none and book.accounted_at > before.clock)
-        or (was is some(lent) and book.is_checked_in_from(lent) and book.left_at > before.clock)
+        or (was is some(lent) and book.is_checked_in_from(lent) and book.scan_cutoff > before.clock)
     })
 
     kept_desk_is_dated = tx.keeps_rule(
@@ -79,7 +81,7 @@ pub State is saved_state.Stored {
     leaving_is_dated = after.books.all_changes(before.books, (_, was, now) => {
       book = now else return true
       aside = was?.placement else return true
-      book.is_at(aside.place) or max(book.accounted_at, book.left_at) > before.clock
+      book.is_at(aside.place) or max(book.accounted_at, book.scan_cutoff) > before.clock
     })
 
     kept_leaving_is_dated =

@@ -173,7 +173,7 @@ spec fn State.has_only_tracked(self, earlier: State, id: BookId) -> Bool {
   match (earlier.books.row(id), @books.row(id)) {
     (some(was), some(book)) => book.has_same_entry(was)
       and min(was.accounted_at, @clock) <= book.accounted_at <= max(was.accounted_at, @clock)
-      and was.left_at <= book.left_at <= max(was.left_at, @clock)
+      and was.scan_cutoff <= book.scan_cutoff <= max(was.scan_cutoff, @clock)
       and (book.departure == was.departure or book.departure?.at == @clock)
       and (book.placement == was.placement
         or (book.placement is none and book.accounted_at == @clock))
@@ -202,8 +202,7 @@ spec fn State.has_recorded(
     and @books.row(id) is some(book)
     and book.has_same_entry(was)
     and book.accounted_at == @clock
-    and book.left_at == was.left_at
-    and book.departure == was.departure
+    and book.has_same_cutoffs(was)
     and match location {
       :shelf(name) => book.is_on(name)
         and book.placement is none
@@ -250,8 +249,8 @@ spec fn State.has_lost(
     and book.sighting is none
     and book.placement == was.placement
     and book.accounted_at == was.accounted_at
-    and was.left_at <= book.left_at <= max(was.left_at, sweep.begun_at)
-    and (if was.is_listed() or was.may_be_sent_away(range) { book.left_at >= sweep.begun_at })
+    and was.scan_cutoff <= book.scan_cutoff <= max(was.scan_cutoff, sweep.begun_at)
+    and (if was.is_listed() or was.may_be_sent_away(range) { book.scan_cutoff >= sweep.begun_at })
     and book.departure
       == if was.may_be_sent_away(range) {
         Departure { shelf: name, at: @clock }

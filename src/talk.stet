@@ -220,7 +220,9 @@ inline fn apply(edit state: State, command: Command) -> Outcome {
         min(was.accounted_at, old state.clock)
             <= book.accounted_at
             <= max(was.accounted_at, state.clock)
-          and min(was.left_at, old state.clock) <= book.left_at <= max(was.left_at, state.clock)
+          and min(was.scan_cutoff, old state.clock)
+            <= book.scan_cutoff
+            <= max(was.scan_cutoff, state.clock)
       }
     }
   }
