@@ -173,7 +173,7 @@ fn State.take_off_shelf(edit self, id: BookId, now: Tick) {
 
   sighting = @book(id).sighting
   _ = @books.update(id, book => book.take_off_shelf(now))
-  if sighting is some(seen) { @note_departures(seen.shelf, Set.of([id])) }
+  if sighting is some(seen) { @update_moves_without(seen.shelf, Set.of([id])) }
 }
 
 // ## Shelves

@@ -132,7 +132,7 @@ fn State.end_moves(edit self, shelf: Shelf, listed: Set<BookId>) {
 }
 
 // Brings a shelf's listed books up to date, now that some others have left it.
-fn State.note_departures(edit self, name: ShelfName, gone: Set<BookId>) {
+fn State.update_moves_without(edit self, name: ShelfName, gone: Set<BookId>) {
   claim @clock == old @clock and identical(@shelves, old @shelves)
   claim every id: BookId { @has_book_as_in(old self, id) }
 

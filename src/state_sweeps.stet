@@ -217,21 +217,21 @@ fn State.record_reads(edit self, location: Location, reads: [Read]) {
   claim every id: BookId { @has_recorded(old self, location, reads, id) }
 
   now = @next_tick()
-  var departures = Map<ShelfName, Set<BookId>>()
+  var taken_from = Map<ShelfName, Set<BookId>>()
   for done, each in reads {
     invariant every id: BookId { @has_recorded(old self, location, reads[..done], id) }
 
     :book(id) = each.mark else continue
     _ = @books.update(id, book => {
       if book.sighting is some(seen) and location != :shelf(seen.shelf) {
-        departures.get_or_insert(seen.shelf, Set()).add(id)
+        taken_from.get_or_insert(seen.shelf, Set()).add(id)
       }
 
       book.record_read(location, each.at, now)
     })
   }
 
-  for name, gone in departures { @note_departures(name, gone) }
+  for name, gone in taken_from { @update_moves_without(name, gone) }
 }
 
 spec fn State.has_lost(
