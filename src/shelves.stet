@@ -85,7 +85,7 @@ pub fn Shelf.summary(self, name: ShelfName) -> Summary {
     any part in @stretches {
       part.gaps[0].left is :left_end
         and part.gaps[part.gaps.size - 1].right is :right_end
-        and every gap in part.gaps { gap.swept_since() >= since }
+        and every gap in part.gaps { gap.oldest_time() >= since }
     }
   }
 

@@ -1,4 +1,27 @@
 // Turns a scanner's reads into stretches of shelf, and joins the stretches that overlap.
+//
+// A shelf that's swept again in pieces has parts of different ages, and a book only seems missing
+// if the oldest part is new enough. So a stretch has a time for each gap, and for each book between
+// two gaps. Each of those times is when some sweep began.
+//
+// - A gap's `swept_at` is when a sweep last crossed it.
+// - A book's `passed_at` is when one sweep last read it along with both of its neighbors. That's
+//   usually the older of its two gaps' times, so it's worked out and isn't saved.
+// - A seam is a book where a newer sweep began or ended. It may have been moved between the sweeps
+//   on its two sides, so it keeps the `passed_at` that it had, even if both of its gaps are newer.
+//   That's saved as `seam_at`, in the gap to its right.
+// - A stretch's `swept_since` is the oldest of all these, and is the time that a scan counts from.
+//
+// When a book leaves, its two gaps close into one, whose `swept_at` is that book's `passed_at`.
+//
+// After the sweeps `[ a b c ]` at time 0, `[ a b` at time 1 and `b c ]` at time 2, b is a seam:
+//
+//     marks        [   a   b   c   ]
+//     swept_at       1   1   2   2
+//     seam_at              0
+//     passed_at        1   0   2
+//
+// So `swept_since` is still 0, until a sweep such as `a b c` passes b.
 import server/store
 import ./names { BookId, Tick }
 
@@ -10,14 +33,11 @@ pub data Gap {
   left: Mark,
   right: Mark,
   swept_at: Tick,
-
-  // Where a sweep began or ended at `left`, this is when one last read that book with both of its
-  // neighbors. It may have been moved between the sweeps on its two sides.
-  seam_at: Tick? = none,
+  seam_at: Tick? = none,  // If `left` is a seam, this is the time that it has kept.
 }
 
-// The gap, and any seam at its left, have been swept at this time or later.
-pub fn Gap.swept_since(self) -> Tick { min(@swept_at, @seam_at else @swept_at) }
+// The older of the gap's own time and that of any seam at its left.
+pub fn Gap.oldest_time(self) -> Tick { min(@swept_at, @seam_at else @swept_at) }
 
 // A part of a shelf that has been swept with no break.
 pub type Stretch { pub readonly gaps: List<Gap> } where gaps.size > 0
@@ -72,8 +92,9 @@ spec fn Stretch.has_trio(self, left: Mark, middle: Mark, right: Mark, since: Tic
   }
 }
 
-// Each book in the stretch was seen with both of its neighbors in one of the sources.
-spec fn has_no_seam(stretch: Stretch, sources: [Stretch]) -> Bool {
+// Each book in the stretch was read with both of its neighbors in one of the sources, no earlier
+// than the stretch says. A seam is no exception, since it keeps the time of such a read.
+spec fn has_only_trios_of(stretch: Stretch, sources: [Stretch]) -> Bool {
   every i in 1..stretch.gaps.size {
     any source in sources {
       source.has_trio(
@@ -86,9 +107,9 @@ spec fn has_no_seam(stretch: Stretch, sources: [Stretch]) -> Bool {
   }
 }
 
-proof fn no_seam_in_a_piece(piece: Stretch, whole: Stretch, sources: [Stretch]) {
-  require has_no_seam(piece, [whole]), has_no_seam(whole, sources)
-  claim has_no_seam(piece, sources)
+proof fn trios_of_a_piece(piece: Stretch, whole: Stretch, sources: [Stretch]) {
+  require has_only_trios_of(piece, [whole]), has_only_trios_of(whole, sources)
+  claim has_only_trios_of(piece, sources)
 }
 
 // Returns none if there are too few marks to have a gap between them.
@@ -133,16 +154,16 @@ pub fn Stretch.is_whole_shelf(self) -> Bool {
 
 // When one sweep last read the mark at that position along with both of its neighbors.
 pub fn Stretch.passed_at(self, at: Int) -> Tick {
-  min(@gaps[at - 1].swept_at, @gaps[at].swept_since())
+  min(@gaps[at - 1].swept_at, @gaps[at].oldest_time())
 }
 
 // Every part of the stretch has been swept at this time or later.
 pub fn Stretch.swept_since(self) -> Tick {
-  claim every gap in @gaps { result <= gap.swept_since() }
-  claim any gap in @gaps { result == gap.swept_since() }
+  claim every gap in @gaps { result <= gap.oldest_time() }
+  claim any gap in @gaps { result == gap.oldest_time() }
 
-  var oldest = @first_gap().swept_since()
-  for gap in @gaps { oldest = min(oldest, gap.swept_since()) }
+  var oldest = @first_gap().oldest_time()
+  for gap in @gaps { oldest = min(oldest, gap.oldest_time()) }
 
   oldest
 }
@@ -177,7 +198,7 @@ pub fn Stretch.keeping(self, is_there: fn(Mark) -> Bool) -> Stretch? {
     invariant marks[..at + 1].filter(mark => is_there(mark))
       == gaps.map(each => each.left) + if latest is some(left) { [left] } else { [] }
     invariant min(swept_at, seam_at else swept_at) >= @swept_since()
-    invariant every each in gaps { each.swept_since() >= @swept_since() }
+    invariant every each in gaps { each.oldest_time() >= @swept_since() }
     invariant every point: List<Mark> {
       if latest is some(left) and passes(left, marks[at], point) { @covers(point, swept_at) }
     }
@@ -191,7 +212,7 @@ pub fn Stretch.keeping(self, is_there: fn(Mark) -> Bool) -> Stretch? {
 
     // A seam at a book that has gone is now inside the gap.
     if latest == gap.left { seam_at = gap.seam_at }
-    swept_at = min(swept_at, if latest == gap.left { gap.swept_at } else { gap.swept_since() })
+    swept_at = min(swept_at, if latest == gap.left { gap.swept_at } else { gap.oldest_time() })
     if not is_there(gap.right) { continue }
     if latest is some(left) { gaps.push(Gap { left, right: gap.right, swept_at, seam_at }) }
     latest = gap.right
@@ -224,7 +245,7 @@ pub fn add_sweep(
   }
 
   // One shared book never joins two sweeps, even with the help of an older one.
-  claim every part in result { has_no_seam(part, sources) }
+  claim every part in result { has_only_trios_of(part, sources) }
 
   // A scan of the whole shelf stands alone, and joining puts no book in a stretch twice.
   claim if any part in result { part.is_whole_shelf() } { result.size == 1 }
@@ -245,9 +266,9 @@ pub fn add_sweep(
         and every part in apart { part.has_no_repeats() }
     }
 
-    invariant has_no_seam(joined, sources)
-    invariant every part in pending { has_no_seam(part, sources) }
-    invariant every part in apart { has_no_seam(part, sources) }
+    invariant has_only_trios_of(joined, sources)
+    invariant every part in pending { has_only_trios_of(part, sources) }
+    invariant every part in apart { has_only_trios_of(part, sources) }
 
     // Wherever a gap is now, some sweep crossed it.
     invariant is_made_of(joined, swept)
@@ -261,8 +282,8 @@ pub fn add_sweep(
       pieces = older.without_sweep(oldest_in_dispute(older, joined))
 
       // This step makes the search much shorter.
-      prove every piece in pieces { has_no_seam(piece, sources) } by {
-        no_seam_in_a_piece(piece, older, sources)
+      prove every piece in pieces { has_only_trios_of(piece, sources) } by {
+        trios_of_a_piece(piece, older, sources)
       }
 
       pending.append(pieces)
@@ -286,7 +307,9 @@ pub fn add_sweep(
 // books that are on the move list.
 fn join(older: Stretch, newer: Stretch, movable: Set<Mark>) -> Stretch? {
   claim if result is some(both) { is_made_of(both, older.gaps + newer.gaps) }
-  claim if result is some(both) { both.has_no_repeats() and has_no_seam(both, [older, newer]) }
+  claim if result is some(both) {
+    both.has_no_repeats() and has_only_trios_of(both, [older, newer])
+  }
 
   start = older.find(newer.first_gap())
   end = older.find(newer.last_gap())
@@ -303,8 +326,8 @@ fn join(older: Stretch, newer: Stretch, movable: Set<Mark>) -> Stretch? {
   after = if end is some(at) { at + 1 } else { older.gaps.size }
   joined = Stretch {
     gaps: older.gaps[..before]
-      + with_seam(newer.gaps, older.seam_for(before))
-      + with_seam(older.gaps[after..], older.seam_for(after)),
+      + with_seam(newer.gaps, older.seam_if_cut_at(before))
+      + with_seam(older.gaps[after..], older.seam_if_cut_at(after)),
   }
 
   // Each trio is the older stretch's, unless both of its gaps are the newer one's.
@@ -325,9 +348,9 @@ fn join(older: Stretch, newer: Stretch, movable: Set<Mark>) -> Stretch? {
   if Set.of(marks).size == marks.size { joined } else { none }
 }
 
-// A newer sweep that begins or ends at a book doesn't show that it stayed put, so that book keeps
-// the time that it has here. There's no seam at either end of the stretch.
-fn Stretch.seam_for(self, at: Int) -> Tick? {
+// Returns the `seam_at` for the mark at that position, if a newer sweep begins or ends there. A
+// mark at either end of the stretch has only one neighbor, so it isn't a seam.
+fn Stretch.seam_if_cut_at(self, at: Int) -> Tick? {
   if 0 < at < @gaps.size { @passed_at(at) } else { none }
 }
 
@@ -370,8 +393,11 @@ fn contradicts(older: Stretch, newer: Stretch) -> Bool {
 fn oldest_in_dispute(older: Stretch, newer: Stretch) -> Tick {
   newer_marks = Set.of(newer.marks())
   disputed = older.gaps.filter(gap => newer_marks.has(gap.left) or newer_marks.has(gap.right))
+
+  // A seam's time belongs to the book at the gap's left. If `newer` only has the mark at its right,
+  // the sweep that the seam dates from isn't in dispute here.
   times =
-    disputed.map(gap => if newer_marks.has(gap.left) { gap.swept_since() } else { gap.swept_at })
+    disputed.map(gap => if newer_marks.has(gap.left) { gap.oldest_time() } else { gap.swept_at })
   times.min() else older.swept_since()
 }
 
@@ -379,7 +405,7 @@ fn oldest_in_dispute(older: Stretch, newer: Stretch) -> Tick {
 // together.
 fn Stretch.without_sweep(self, swept_at: Tick) -> List<Stretch> {
   claim every piece in result { is_made_of(piece, @gaps) }
-  claim every piece in result { has_no_seam(piece, [self]) }
+  claim every piece in result { has_only_trios_of(piece, [self]) }
   claim if @has_no_repeats() {
     every piece in result { piece.has_no_repeats() }
   }

@@ -94,6 +94,16 @@ test "where two new sweeps share only one book, the old time is kept" {
   expect swept(["[abcd]", "[abc", "bcd]"])[0].swept_since() == 1
 }
 
+test "the times are as in the guide at the top of stretches.stet" {
+  sweeps: List<Str> = ["[abc]", "[ab", "bc]"]
+  [whole] = swept(sweeps) else panic("not joined")
+  expect whole.gaps.map(gap => (gap.swept_at, gap.seam_at))
+    == [(1, none), (1, none), (2, 0), (2, none)]
+  expect List.filled_by(3, i => whole.passed_at(i + 1)) == [1, 0, 2]
+  expect whole.swept_since() == 0
+  expect swept(sweeps + ["abc"])[0].swept_since() == 1
+}
+
 test "two sweeps that share one book come apart if the one that joined them is forgotten" {
   expect joined(["[abcd]", "[ab", "bcd]", "pq"]) == "[ab bcd] pq"
   expect joined(["[abcd]", "[ab", "bcd]", "bxc"]) == "[ab bxc"
