@@ -117,10 +117,9 @@ pub fn Book.may_be_sent_away(self, range: Range) -> Bool {
   not range.holds(@call_number) or @has_crossed_range()
 }
 
-// A report may have had her move it along its shelf, which has this range. Earlier releases also
-// listed a book just for being outside the range, and that doesn't count.
-pub fn Book.may_be_moved_along(self, range: Range) -> Bool {
-  @is_listed() and (range.holds(@call_number) or @has_crossed_range())
+// Its shelf's range, which is this one, holds it or did before a recent change.
+pub fn Book.may_have_belonged_in(self, range: Range) -> Bool {
+  range.holds(@call_number) or @has_crossed_range()
 }
 
 // A scan of that shelf only counts against the book if it began at this time or later.

@@ -58,6 +58,29 @@ pub fn State.plan(self, shelf: Shelf) -> Plan {
   Plan { staying: [], moving: moves.from_other_shelves(row, shelf.range) }
 }
 
+// An earlier release may have sorted a scan in another order, or saved it without ending the moves
+// that it showed were made.
+fn State.catch_up_older_data(edit self, name: ShelfName, shelf: Shelf) {
+  @mark_moves(shelf)
+  @end_moves(shelf, @ids_listed_on(name))
+}
+
+// Decides which books are listed after a sweep. `listed` has those that were before it.
+fn State.settle_moves(edit self, shelf: Shelf, listed: Set<BookId>) {
+  // The new plan's moves need a new read, and so does a listed book that the range leaves out,
+  // since no read shows that back in order. They come first, so that the step below leaves them
+  // alone.
+  @mark_moves(shelf)
+  @await_reads(listed.keys().filter(id => not @belongs_in(id, shelf.range)))
+
+  // Until the shelf is scanned there's no new list, so she may still be working through the last.
+  if shelf.progress() is :scanned {
+    @end_moves(shelf, listed)
+  } else {
+    @defer_to_whole_scan(listed)
+  }
+}
+
 // Lists the books that a shelf's plan moves along it. The fewest moves may be different ones after
 // a book has left, so this has to follow that too, and not only a sweep.
 fn State.mark_moves(edit self, shelf: Shelf) {

@@ -109,62 +109,71 @@ fn State.finish_shelf_sweep(edit self, name: ShelfName, sweep: Sweep) -> Progres
     }
   }
 
-  var shelf = @shelf(name)
-  if sweep.begun_at < shelf.reset_at { fail Rejection.stale }
+  earlier = @shelf(name)
+  if sweep.begun_at < earlier.reset_at { fail Rejection.stale }
+  swept = sweep.stretch() else fail Rejection.bad
 
-  marks = sweep.marks()
-  swept = Stretch.of(marks, sweep.begun_at) else fail Rejection.bad
-  prove every point: List<Mark> {
-    every at, gap in swept.gaps {
-      if stretches.passes(gap.left, gap.right, point) { sweep.passes(point) }
-    }
-  } by {
-    prove gap.left == marks[at] and gap.right == marks[at + 1]
+  // Recording a read unlists its book, so the listed ones have to be found first.
+  @catch_up_older_data(name, earlier)
+  listed = @ids_listed_on(name)
+  @record_reads(:shelf(name), sweep.reads)
+  prove every id: BookId { @has_only_tracked(old self, id) }
+
+  // The join comes after that, since only the reads that were recorded take part in it.
+  shelf = @joined(name, earlier, swept, listed)
+
+  // These all go by the joined scan, and don't depend on each other.
+  if shelf.whole() is some(whole) {
+    @end_sightings_outside(name, whole, earlier, sweep)
+    prove every id: BookId { @has_only_tracked(old self, id) }
+    @end_crossings(whole)
   }
 
-  // An earlier release may have sorted the scan in another order, or saved it without ending the
-  // moves that it showed were made.
-  @mark_moves(shelf)
-  @end_moves(shelf, @ids_listed_on(name))
-  listed = @ids_listed_on(name)
+  @settle_moves(shelf, listed)
 
-  // She was told to move these along this shelf, so they don't show where a sweep is.
-  movable = Set.of(
-    listed
-      .filter(id => @books.get(id) is some(book) and book.may_be_moved_along(shelf.range))
-      .map(id => Mark.book(id))
-  )
-  placed = Set.of(shelf.whole()?.marks() else [])
-  @record_reads(:shelf(name), sweep.reads)
-  shelf.reset_at = @clock
-  prove every id: BookId { @has_only_tracked(old self, id) }
+  // This comes last, since the books that have gone make room.
+  if @is_overfull(name, shelf) { fail Rejection.full }
+
+  @shelves.put(name, shelf)
+  shelf.progress()
+}
+
+// Returns the shelf with a sweep added to its scan, once that sweep's reads have been recorded.
+fn State.joined(self, name: ShelfName, shelf: Shelf, swept: Stretch, listed: Set<BookId>) -> Shelf {
+  claim if succeeds { result.range == shelf.range and result.reset_at == @clock }
+  claim if succeeds and swept.has_no_repeats() {
+    if every part in shelf.stretches { part.has_no_repeats() } { result.is_tidy() }
+  }
+
+  claim if succeeds {
+    every point: List<Mark> {
+      every since: Tick {
+        if result.covers(point, since) { shelf.covers(point, since) or swept.covers(point, since) }
+      }
+    }
+  }
 
   // A book that has left since it was read is gone from the earlier sweeps, so it would keep this
   // one from joining them.
   remaining = swept.keeping(mark => @is_still_on(name, mark)) else fail Rejection.stale
-  shelf.stretches = stretches.add_sweep(shelf.stretches, remaining, movable)
 
-  @mark_moves(shelf)
-
-  // No read shows a book back in order while the range leaves it out.
-  @await_reads(listed.keys().filter(id => not @belongs_in(id, shelf.range)))
-  prove every id: BookId { @has_only_tracked(old self, id) }
-  if shelf.whole() is some(whole) {
-    @end_sightings_outside(name, whole, shelf.range, placed, sweep)
-    prove every id: BookId { @has_only_tracked(old self, id) }
-    @end_moves(shelf, listed)
-    @end_crossings(whole)
-  } else {
-    // There's no new list yet, so she may still be working through the last one.
-    @defer_to_whole_scan(listed)
+  // She may have moved these along the shelf, so they don't show where a sweep is. Earlier releases
+  // also listed a book just for being outside the range, and that doesn't count.
+  movable = Set.of(
+    listed
+      .filter(id => @books.get(id) is some(book) and book.may_have_belonged_in(shelf.range))
+      .map(id => Mark.book(id))
+  )
+  Shelf {
+    range: shelf.range,
+    stretches: stretches.add_sweep(shelf.stretches, remaining, movable),
+    reset_at: @clock,
   }
+}
 
-  is_overfull = shelf.book_count() > max_books_per_shelf
+fn State.is_overfull(self, name: ShelfName, shelf: Shelf) -> Bool {
+  shelf.book_count() > max_books_per_shelf
     or @books.count_by(it => it.shelf, name) > max_sightings_per_shelf
-  if is_overfull { fail Rejection.full }
-
-  @shelves.put(name, shelf)
-  shelf.progress()
 }
 
 // The book's entry is as it was and its time is no earlier. If it's on a new shelf, or has left its
@@ -259,36 +268,37 @@ spec fn State.has_lost(
       }
 }
 
-// Only a scan of the whole shelf shows that a book has left it. If the book is one of `placed`,
-// which were in the whole scan before, this sweep has just passed its spot. Any other may stand in
-// a part that was swept before it came, until all of the shelf has been swept since it was read.
+// Only a scan of the whole shelf shows that a book has left it. If the shelf had a whole scan with
+// the book in it before, this sweep has just passed its spot. Any other may stand in a part that
+// was swept before it came, until all of the shelf has been swept since it was read.
 fn State.end_sightings_outside(
   edit self,
   name: ShelfName,
   whole: Stretch,
-  range: Range,
-  placed: Set<Mark>,
+  earlier: Shelf,
   sweep: Sweep,
 ) {
   claim @clock == old @clock and identical(@shelves, old @shelves)
   claim every id: BookId {
     @has_book_as_in(old self, id)
-      or (not whole.row().has(:book(id)) and @has_lost(old self, name, range, sweep, id))
+      or (not whole.row().has(:book(id)) and @has_lost(old self, name, earlier.range, sweep, id))
   }
 
   now = @clock
   present = Set.of(whole.marks())
+  present_before = Set.of(earlier.whole()?.marks() else [])
   swept_since = whole.swept_since()
   for id in @ids_sighted_on(name) {
     invariant every each: BookId {
       @books.row(each) == (old @books).row(each)
-        or (not whole.row().has(:book(each)) and @has_lost(old self, name, range, sweep, each))
+        or (not whole.row().has(:book(each))
+          and @has_lost(old self, name, earlier.range, sweep, each))
     }
 
     if present.has(:book(id)) { continue }
     _ = @books.update(id, book => {
-      if placed.has(:book(id)) or swept_since >= book.accounted_at {
-        book.record_gone(range, sweep.begun_at, now)
+      if present_before.has(:book(id)) or swept_since >= book.accounted_at {
+        book.record_gone(earlier.range, sweep.begun_at, now)
       }
     })
   }

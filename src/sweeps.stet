@@ -3,7 +3,7 @@ import ./names { Location, Tick }
 import ./places { max_books_per_place }
 import ./rejection { Rejection }
 import ./shelves { max_books_per_shelf }
-import ./stretches { Mark }
+import ./stretches { Mark, Stretch }
 
 pub data Read {
   mark: Mark,
@@ -28,6 +28,31 @@ pub fn Sweep.marks(self) -> List<Mark> {
 // The scanner read one mark to the left of the point, and the next to its right.
 pub spec fn Sweep.passes(self, point: [Mark]) -> Bool {
   any i in 1..@reads.size { stretches.passes(@reads[i - 1].mark, @reads[i].mark, point) }
+}
+
+// Returns none if the sweep has too few reads to have a gap between them.
+pub fn Sweep.stretch(self) -> Stretch? {
+  claim (result is none) == (@reads.size < 2)
+  claim if result is some(swept) { swept.has_no_repeats() }
+  claim if result is some(swept) {
+    every point: List<Mark> {
+      every since: Tick {
+        if swept.covers(point, since) { @passes(point) and @begun_at >= since }
+      }
+    }
+  }
+
+  marks = @marks()
+  swept = try Stretch.of(marks, @begun_at)
+  prove every point: List<Mark> {
+    every at, gap in swept.gaps {
+      if stretches.passes(gap.left, gap.right, point) { @passes(point) }
+    }
+  } by {
+    prove gap.left == marks[at] and gap.right == marks[at + 1]
+  }
+
+  swept
 }
 
 // A scanner that lingers or wobbles reads a mark again, so only the first read of each counts.
