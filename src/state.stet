@@ -295,6 +295,8 @@ pub fn State.put_shelf(edit self, name: ShelfName, range: Range) {
     }
   }
 
+  claim if succeeds and (old self).is_valid() { @is_valid() }
+
   now = @next_tick()
   if @shelves.get(name) is some(shelf) {
     if shelf.range.is_same_as(range) { return @shelves.put(name, Shelf { ..shelf, range }) }
@@ -330,6 +332,8 @@ pub fn State.remove_shelf(edit self, name: ShelfName) {
       }
     }
   }
+
+  claim if succeeds and (old self).is_valid() { @is_valid() }
 
   shelf = @shelves.get(name) else fail Rejection.no_shelf
   now = @next_tick()

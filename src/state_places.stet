@@ -35,6 +35,8 @@ pub fn State.remove_place(edit self, name: PlaceName) {
     }
   }
 
+  claim if succeeds and (old self).is_valid() { @is_valid() }
+
   if not @places.has(name) { fail Rejection.no_place }
 
   now = @next_tick()

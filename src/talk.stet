@@ -227,6 +227,21 @@ inline fn apply(edit state: State, command: Command) -> Outcome {
     }
   }
 
+  // A book whose loan or call number changes has just been handled, or checked in where it was.
+  claim if succeeds {
+    every id: BookId {
+      if state.books.row(id) is some(book) {
+        ((old state).books.row(id) is some(known)
+            and known.is_on_loan == book.is_on_loan
+            and known.call_number.key == book.call_number.key)
+          or (book.sighting is none and book.accounted_at > old state.clock)
+          or ((old state).books.row(id) is some(was)
+            and book.is_checked_in_from(was)
+            and book.scan_cutoff > old state.clock)
+      }
+    }
+  }
+
   // A loan, a return or a PUT is dated now, even if it repeats the last.
   claim if succeeds
       and command is :lend(id) | :take_back(id) | :take_back_to(id, _) | :set_aside(id, _) {
