@@ -11,37 +11,37 @@ pub type MoveStatus =
   | awaiting_scan  // It's listed but has been read since. A whole scan will judge that read.
 
 // The book was read on this shelf, and nothing since has shown that it left.
-pub data Sighting {
-  shelf: ShelfName,
-  move_status: MoveStatus = :unlisted,
+pub type Sighting {
+  pub readonly shelf: ShelfName,
+
+  // This is how a MoveStatus is saved, and only `move_status` and `set_move_status` use it. Any
+  // other layout would make the server slower to start on older data.
+  is_listed: Bool = false,
+  awaits_read: Bool = false,
 
   // A change of the shelf's range has left it out or taken it in, and the shelf hasn't been scanned
   // with it since. So she may still have a report from when it was on the other side.
-  has_crossed_range: Bool = false,
+  pub readonly has_crossed_range: Bool = false,
 }
 
-pub Sighting is store.Row {
-  version = 2
-  fn upgrade(take old: SightingV1) -> Sighting {
-    move_status: MoveStatus = match (old.is_misplaced, old.needs_new_read) {
-      (false, _) => :unlisted
-      (true, true) => :awaiting_read
-      (true, false) => :awaiting_scan
-    }
+pub Sighting is store.Row { is_listed as "is_misplaced", awaits_read as "needs_new_read" }
 
-    Sighting { shelf: old.shelf, move_status, has_crossed_range: old.has_crossed_range }
-  }
+// The book is unlisted.
+pub fn Sighting.new(shelf: ShelfName, has_crossed_range: Bool = false) -> Sighting {
+  Sighting { shelf, has_crossed_range }
 }
 
-// Version 1 had two flags for the status, and never set the second without the first.
-data SightingV1 {
-  shelf: ShelfName,
-  is_misplaced: Bool = false,
-  needs_new_read: Bool = false,
-  has_crossed_range: Bool = false,
+fn Sighting.move_status(self) -> MoveStatus {
+  if not @is_listed { return :unlisted }
+  if @awaits_read { :awaiting_read } else { :awaiting_scan }
 }
 
-pub SightingV1 is store.Row
+fn Sighting.set_move_status(edit self, status: MoveStatus) {
+  claim @move_status() == status
+
+  @is_listed = status is not :unlisted
+  @awaits_read = status is :awaiting_read
+}
 
 // A sweep of this shelf, which ended at this time, showed the book gone. She may have taken it to
 // another at any moment until then.
@@ -88,6 +88,12 @@ pub spec fn Book.is_as_before(self, earlier: Book) -> Bool {
     and if earlier.move_status() is :awaiting_read { @move_status() is :awaiting_read }
 }
 
+// Nothing has happened to the book, except that it no longer counts as having crossed a range.
+pub spec fn Book.has_ended_crossing(self, earlier: Book) -> Bool {
+  earlier.sighting is some(seen)
+    and self == Book { ..earlier, sighting: Sighting { ..seen, has_crossed_range: false } }
+}
+
 // Its loan has ended, and it's still where a sweep read it.
 pub fn Book.is_checked_in_from(self, earlier: Book) -> Bool {
   earlier.is_on_loan
@@ -106,7 +112,7 @@ pub fn Book.is_at(self, place: PlaceName) -> Bool {
   @placement is some(aside) and aside.place == place
 }
 
-pub fn Book.move_status(self) -> MoveStatus { @sighting?.move_status else :unlisted }
+pub fn Book.move_status(self) -> MoveStatus { @sighting?.move_status() else :unlisted }
 
 pub fn Book.is_listed(self) -> Bool { @move_status() is not :unlisted }
 
@@ -141,9 +147,7 @@ pub fn Book.check_in(edit self, now: Tick) {
 
   // No report has had her move a lent book, though a change of range may have listed it in older
   // data.
-  if @sighting is some(seen) {
-    @sighting = Sighting { shelf: seen.shelf, has_crossed_range: false }
-  }
+  if @sighting is some(seen) { @sighting = Sighting(seen.shelf) }
 }
 
 // A read is out of date if the desk or another scanner has had the book since.
@@ -157,7 +161,7 @@ pub fn Book.record_read(edit self, location: Location, read_at: Tick, now: Tick)
   @accounted_at = now
   match location {
     :shelf(shelf) => {
-      @sighting = Sighting { shelf, has_crossed_range: @is_on(shelf) and @has_crossed_range() }
+      @sighting = Sighting(shelf, has_crossed_range: @is_on(shelf) and @has_crossed_range())
       @placement = none
     }
     :place(place) => {
@@ -168,7 +172,7 @@ pub fn Book.record_read(edit self, location: Location, read_at: Tick, now: Tick)
 }
 
 pub fn Book.set_move_status(edit self, status: MoveStatus) {
-  if edit @sighting is some(seen) { seen.move_status = status }
+  if edit @sighting is some(seen) { seen.set_move_status(status) }
 }
 
 pub fn Book.set_crossed_range(edit self, has_crossed: Bool) {

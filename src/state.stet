@@ -4,7 +4,7 @@ part state_check_ins, state_moves, state_places, state_rules, state_sweeps
 
 import server/saved_state
 import server/store
-import ./books { Book, Departure, MoveStatus, Placement, Sighting }
+import ./books { Book, Departure, MoveStatus, Placement }
 import ./call_numbers { CallNumber, Range }
 import ./moves { Entry, Move, Plan }
 import ./names { BookId, Location, LocationName, PlaceName, ShelfName, Tick, Title }

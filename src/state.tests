@@ -92,7 +92,7 @@ test "only a check-in ends a loan and leaves the book where it was read, and tha
 test "a read is dated" {
   id = each("lent", "shelved")
   expect broken_by_book(id, (book, now) => book.record_read(:shelf("B"), now, now)) is none
-  expect broken_by_book(id, (book, _) => { book.sighting = books.Sighting { shelf: "B" } })
+  expect broken_by_book(id, (book, _) => { book.sighting = books.Sighting("B") })
     == "a book that's newly found on a shelf is there as of now"
 }
 
@@ -143,9 +143,7 @@ fn sweep_of_a(edit state: State, reads: Str) -> Progress {
 
 // The first release didn't save whether a listed book had been read since, so it opens like this.
 fn list_in_older_data(edit state: State, id: BookId) {
-  expect state.books.update(id, book => {
-    book.sighting = books.Sighting { shelf: "A", move_status: :awaiting_scan }
-  })
+  expect state.books.update(id, book => book.set_move_status(:awaiting_scan))
 }
 
 test "in older data, a move is over just if the scan has the book in order" {

@@ -189,8 +189,8 @@ fn State.note_crossings(edit self, name: ShelfName, was: Range, range: Range) {
 
 spec fn State.has_ended_crossing(self, earlier: State, id: BookId) -> Bool {
   earlier.books.row(id) is some(was)
-    and was.sighting is some(seen)
-    and @books.row(id) == Book { ..was, sighting: Sighting { ..seen, has_crossed_range: false } }
+    and @books.row(id) is some(book)
+    and book.has_ended_crossing(was)
 }
 
 // A change of range forgets the scan, so all the books in this one have been read since, and the

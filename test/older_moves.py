@@ -1,5 +1,5 @@
 #!/usr/bin/env python3
-# Opens data that was saved while a book's move was recorded as two flags. Shelves A to E each have
+# Opens data that an earlier release saved, with books in each MoveStatus. Shelves A to E each have
 # ten books, a1 to a10 and so on. That release scanned A, B and C as [ 1 2 5 6 7 8 9 3 4 10 ], which
 # listed the third and fourth books, and then took what the comments below say.
 from client import server, sweep, talk, unpack_data
