@@ -61,15 +61,20 @@ pub fn State.plan(self, shelf: Shelf) -> Plan {
 // An earlier release may have sorted a scan in another order, or saved it without ending the moves
 // that it showed were made.
 fn State.catch_up_older_data(edit self, name: ShelfName, shelf: Shelf) {
+  claim @clock == old @clock and identical(@shelves, old @shelves)
+  claim every id: BookId { @has_only_tracked(old self, id) }
+
   @mark_moves(shelf)
   @end_moves(shelf, @ids_listed_on(name))
 }
 
 // Decides which books are listed after a sweep. `listed` has those that were before it.
 fn State.settle_moves(edit self, shelf: Shelf, listed: Set<BookId>) {
-  // The new plan's moves need a new read, and so does a listed book that the range leaves out,
-  // since no read shows that back in order. They come first, so that the step below leaves them
-  // alone.
+  claim @clock == old @clock and identical(@shelves, old @shelves)
+  claim every id: BookId { @has_only_tracked(old self, id) }
+
+  // The books that await a new read come first, so that the last step leaves them alone. No read
+  // shows a book back in order while the range leaves it out.
   @mark_moves(shelf)
   @await_reads(listed.keys().filter(id => not @belongs_in(id, shelf.range)))
 

@@ -131,6 +131,9 @@ fn State.finish_shelf_sweep(edit self, name: ShelfName, sweep: Sweep) -> Progres
 
   @settle_moves(shelf, listed)
 
+  // Without this, the proof takes a long search.
+  prove every id: BookId { @has_only_tracked(old self, id) }
+
   // This comes last, since the books that have gone make room.
   if @is_overfull(name, shelf) { fail Rejection.full }
 
