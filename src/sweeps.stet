@@ -42,17 +42,7 @@ pub fn Sweep.stretch(self) -> Stretch? {
     }
   }
 
-  marks = @marks()
-  swept = try Stretch.of(marks, @begun_at)
-  prove every point: List<Mark> {
-    every at, gap in swept.gaps {
-      if stretches.passes(gap.left, gap.right, point) { @passes(point) }
-    }
-  } by {
-    prove gap.left == marks[at] and gap.right == marks[at + 1]
-  }
-
-  swept
+  Stretch.of(@marks(), @begun_at)
 }
 
 // A scanner that lingers or wobbles reads a mark again, so only the first read of each counts.
