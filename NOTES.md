@@ -20,11 +20,12 @@ A book is *listed* from when a shelf's list has a move for it along that shelf, 
 
 ### Ranges
 - Shelves' ranges may overlap, as when copies run over from one to the next. Such a book may stand on either. One that's on neither is sent to the shelf whose range begins first.
+- A sweep that's under way on a shelf gets `ERR stale` if a change of range, or removing another shelf, forgets that shelf's scan.
 - A saved range that runs backward once its zeros are ignored, such as `1.1 Z | 1.10 A`, holds no book.
 
 ### Reads and sweeps
 - A read is ignored if the desk, or a sweep that ends first, accounts for that book between the read and `DONE`. A shelf's sweep that's left with fewer than two reads gets `ERR stale`. `PUT` accounts for a book, and so does removing the shelf where it was `found`. `CHECKIN`, removing its place, and sweeping its shelf or place without it don't, since nobody has it in their hands.
-- An overlap of two or more books that are all listed is a contradiction, so the earlier sweep is forgotten. A book that was merely outside the shelf's range never counts as listed. In older data it may, once the range holds it, until a pass has shown it in order.
+- An overlap of two or more books that are all listed, and that doesn't go on to another, is a contradiction, so the earlier sweep is forgotten. A book that was merely outside the shelf's range never counts as listed. In older data it may, once the range holds it, until a pass has shown it in order.
 - On a shelf that's swept again in pieces, two pieces that share only one book leave that spot as old as the scan before, until a sweep reads that book with both of its neighbors. In older data that time may have spread to the books beside it, until the next pass.
 - A shelf stays `partial` even if the desk takes so many of its books that it has no `swept` line.
 - A sweep gets `ERR full` if the shelf's unjoined sweeps would hold over 1,000 books, or over 2,000 would be `found` on it. A sweep of the whole shelf clears both.
@@ -42,7 +43,7 @@ A book is *listed* from when a shelf's list has a move for it along that shelf, 
   - Older data doesn't say whether a listed book has been read since. It's taken to have been, and is judged at the next sweep that finds or leaves the shelf `scanned`.
 
 ### Places
-- A new call number in the middle of a place's sweep doesn't put a book there. One that was already there stays just if the sweep reads it, before or after.
+- A new call number leaves a book in its place. If it comes in the middle of that place's sweep, a book that was already there stays just if the sweep reads it, before or after, and an earlier read doesn't put any other there.
 - A lent book that was read at a place takes up room there, and an `unknown` one doesn't. A book that's already in a full place can be put or returned there again.
 - A place's sweep gets `ERR full` if it reads over 1,000 ids, or if the books put there meanwhile would take the place over 1,000.
 - A sweep whose place is removed gets `ERR no_place`, or `ERR stale` if it has been added again.
