@@ -63,6 +63,7 @@ pub fn State.plan(self, shelf: Shelf) -> Plan {
 fn State.catch_up_older_data(edit self, name: ShelfName, shelf: Shelf) {
   claim @clock == old @clock and identical(@shelves, old @shelves)
   claim every id: BookId { @has_only_tracked(old self, id) }
+  claim if (old self).is_valid() { @is_valid() }
 
   @mark_moves(shelf)
   @end_moves(shelf, @ids_listed_on(name))
@@ -72,6 +73,7 @@ fn State.catch_up_older_data(edit self, name: ShelfName, shelf: Shelf) {
 fn State.settle_moves(edit self, shelf: Shelf, listed: Set<BookId>) {
   claim @clock == old @clock and identical(@shelves, old @shelves)
   claim every id: BookId { @has_only_tracked(old self, id) }
+  claim if (old self).is_valid() { @is_valid() }
 
   // The books that await a new read come first, so that the last step leaves them alone. No read
   // shows a book back in order while the range leaves it out.
@@ -205,6 +207,8 @@ fn State.end_crossings(edit self, whole: Stretch) {
   claim every id: BookId {
     @books.row(id) == (old @books).row(id) or @has_ended_crossing(old self, id)
   }
+
+  claim if (old self).is_valid() { @is_valid() }
 
   for mark in whole.marks() {
     if mark is :book(id) and @books.get(id) is some(known) and known.has_crossed_range() {

@@ -119,7 +119,7 @@ fn State.finish_shelf_sweep(edit self, name: ShelfName, sweep: Sweep) -> Progres
   @record_reads(:shelf(name), sweep.reads)
   prove every id: BookId { @has_only_tracked(old self, id) }
 
-  // The join comes after that, since only the reads that were recorded take part in it.
+  // The join comes after the reads, since only those that were recorded take part in it.
   shelf = @joined(name, earlier, swept, listed)
 
   // These all go by the joined scan, and don't depend on each other.
@@ -230,6 +230,9 @@ spec fn State.has_recorded(
 fn State.record_reads(edit self, location: Location, reads: [Read]) {
   claim @clock == old @clock + 1 and identical(@shelves, old @shelves)
   claim every id: BookId { @has_recorded(old self, location, reads, id) }
+  claim if (old self).is_valid() and location is :shelf(name) and @shelves.row(name) is not none {
+    @is_valid()
+  }
 
   now = @next_tick()
   var taken_from = Map<ShelfName, Set<BookId>>()
@@ -289,6 +292,8 @@ fn State.end_sightings_outside(
     @has_book_as_in(old self, id)
       or (not whole.row().has(:book(id)) and @has_lost(old self, name, earlier.range, sweep, id))
   }
+
+  claim if (old self).is_valid() { @is_valid() }
 
   now = @clock
   present = Set.of(whole.marks())
