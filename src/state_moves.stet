@@ -58,11 +58,25 @@ pub fn State.plan(self, shelf: Shelf) -> Plan {
   Plan { staying: [], moving: moves.from_other_shelves(row, shelf.range) }
 }
 
+// The book is as it was, except that its move may have ended if it wasn't awaiting a read.
+spec fn State.has_only_settled(self, earlier: State, id: BookId) -> Bool {
+  match (earlier.books.row(id), @books.row(id)) {
+    (some(was), some(book)) => book.has_same_entry(was)
+      and book.accounted_at == was.accounted_at
+      and book.sighting?.shelf == was.sighting?.shelf
+      and book.placement == was.placement
+      and book.has_same_cutoffs(was)
+      and (if was.has_crossed_range() { book.has_crossed_range() })
+      and if was.move_status() is :awaiting_read { book.move_status() is :awaiting_read }
+    (was, book) => was is none and book is none
+  }
+}
+
 // An earlier release may have sorted a scan in another order, or saved it without ending the moves
 // that it showed were made.
 fn State.catch_up_older_data(edit self, name: ShelfName, shelf: Shelf) {
   claim @clock == old @clock and identical(@shelves, old @shelves)
-  claim every id: BookId { @has_only_tracked(old self, id) }
+  claim every id: BookId { @has_only_settled(old self, id) }
   claim if (old self).is_valid() { @is_valid() }
 
   @mark_moves(shelf)
@@ -72,7 +86,7 @@ fn State.catch_up_older_data(edit self, name: ShelfName, shelf: Shelf) {
 // Decides which books are listed after a sweep. `listed` has those that were before it.
 fn State.settle_moves(edit self, shelf: Shelf, listed: Set<BookId>) {
   claim @clock == old @clock and identical(@shelves, old @shelves)
-  claim every id: BookId { @has_only_tracked(old self, id) }
+  claim every id: BookId { @has_only_settled(old self, id) }
   claim if (old self).is_valid() { @is_valid() }
 
   // The books that await a new read come first, so that the last step leaves them alone. No read
