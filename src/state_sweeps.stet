@@ -131,11 +131,8 @@ fn State.finish_shelf_sweep(edit self, name: ShelfName, sweep: Sweep) -> Progres
 
   @settle_moves(shelf, listed)
 
-  // Without these, the proof takes a long search.
+  // Without this, the proof takes a long search.
   prove every id: BookId { @has_only_tracked(old self, id) }
-  prove if (old self).is_valid() { shelf.is_tidy() and not shelf.has_sweep_after(@clock) } by {
-    prove not earlier.has_sweep_after(old @clock)
-  }
 
   // This comes last, since the books that have gone make room.
   if @is_overfull(name, shelf) { fail Rejection.full }
